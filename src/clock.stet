@@ -1,0 +1,82 @@
+// Times of day and lengths of time, as the manager types and reads them.
+
+pub const minutes_per_day = 1440
+
+// Minutes since midnight. The largest is 24:00, the midnight that ends the day.
+pub type TimeOfDay = Int where 0 <= it <= minutes_per_day
+
+// Reads a time such as 9, 930, 09:30, 24:00, 5pm or 5:30p.
+pub fn parse_time(text: Str) -> TimeOfDay? {
+  lower = text.trim().lower_ascii()
+  if (lower.strip_suffix("am") else lower.strip_suffix("a")) is some(digits) {
+    return parse_twelve_hour(digits)
+  }
+
+  if (lower.strip_suffix("pm") else lower.strip_suffix("p")) is some(digits) {
+    return TimeOfDay.of((try parse_twelve_hour(digits)) + 12 * 60)
+  }
+
+  parse_digits(lower)
+}
+
+// Returns the minutes since twelve o'clock.
+fn parse_twelve_hour(text: Str) -> TimeOfDay? {
+  time = try parse_digits(text.trim())
+  if 60 <= time < 13 * 60 { time % (12 * 60) } else { none }
+}
+
+fn parse_digits(text: Str) -> TimeOfDay? {
+  if not text.is_ascii() { return none }
+  (hours, minutes) = match text.cut(':') {
+    (before, some(after)) => (before, after)
+    _ if text.size > 2 => (text[..text.size - 2], text[text.size - 2..])
+    else => (text, "00")
+  }
+
+  if hours.size > 2 or minutes.size != 2 { return none }
+  TimeOfDay.of(try total_minutes(hours, minutes))
+}
+
+fn total_minutes(hours_text: Str, minutes_text: Str) -> Size? {
+  hours = try u32.of(try hours_text.parse_digits(10))
+  minutes = try minutes_text.parse_digits(10)
+  if minutes < 60 { Int(hours) * 60 + Int(minutes) } else { none }
+}
+
+pub fn format_time(time: TimeOfDay) -> Text {
+  "{(time / 60).zero_pad(2)}:{(time % 60).zero_pad(2)}"
+}
+
+// Reads a length such as 8, 8h, 37:30 or 7h 30m, and returns its minutes.
+pub fn parse_length(text: Str) -> Size? {
+  lower = text.trim().lower_ascii()
+  if lower.cut(':') is (hours, some(minutes)) {
+    return if minutes.size == 2 { total_minutes(hours, minutes) } else { none }
+  }
+
+  (hours, rest) = lower.cut('h')
+  minutes = (rest else "").trim()
+  total_minutes(hours.trim(), if minutes.is_empty() { "0" } else { minutes.trim_suffix("m") })
+}
+
+// Lengths are written with units, so that they can't be mistaken for times of day.
+pub fn format_length(minutes: Int) -> Text {
+  if minutes % 60 == 0 { "{minutes / 60}h" } else { "{minutes / 60}h {minutes % 60}m" }
+}
+
+// Splits a range such as 12:00-12:30 into its two ends.
+pub fn cut_range(text: Str) -> (Str, Str)? {
+  for dash in ["-", "–"] {
+    if text.cut_text(dash) is (from, some(to)) { return (from, to) }
+  }
+
+  none
+}
+
+// Returns the items of a list that's separated by commas or semicolons.
+pub fn list_items(text: Str) -> List<Text> {
+  text.replace(";", ",")
+    .split(',')
+    .map(item => copy item.trim())
+    .filter(item => not item.is_empty())
+}
