@@ -1,0 +1,20 @@
+// Values that several modules' tests use.
+import time { Date }
+import tzdata
+import zone { Zone }
+import ./week { Week }
+
+pub fn date(text: Str) -> Date { Date.parse(text) else panic("that isn't a date") }
+
+pub fn zone_named(name: Str) -> Zone { tzdata.load(name) else panic("that isn't a zone") }
+
+pub fn new_york() -> Zone { zone_named("America/New_York") }
+
+// The clocks don't change in this week.
+pub fn january() -> Week { Week.new(date("2027-01-04"), new_york()) }
+
+// On this week's Sunday, the clocks go forward from 02:00 to 03:00.
+pub fn spring() -> Week { Week.new(date("2027-03-08"), new_york()) }
+
+// On this week's Sunday, the clocks go back from 02:00 to 01:00.
+pub fn autumn() -> Week { Week.new(date("2027-11-01"), new_york()) }
