@@ -2,6 +2,7 @@
 import time { Date }
 import tzdata
 import zone { Zone }
+import ./entry { Entry }
 import ./week { Week }
 
 pub fn date(text: Str) -> Date { Date.parse(text) else panic("that isn't a date") }
@@ -18,3 +19,10 @@ pub fn spring() -> Week { Week.new(date("2027-03-08"), new_york()) }
 
 // On this week's Sunday, the clocks go back from 02:00 to 01:00.
 pub fn autumn() -> Week { Week.new(date("2027-11-01"), new_york()) }
+
+// Builds an entry from its cells, as in "Ann|Mon|9|17|12-13".
+pub fn row(cells: Str) -> Entry {
+  var typed = Entry {}
+  for index, text in cells.split('|').list() { typed.cell(entry.Column.all[index]) = text }
+  typed
+}

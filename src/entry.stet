@@ -1,0 +1,155 @@
+// A row of the sheet as it was typed, and how it's read as a shift.
+import unicode
+import ./clock { TimeOfDay, minutes_per_day }
+import ./shift { Shift, Span }
+import ./week { Instant, Week, Workday }
+
+pub table Column | title: Str {
+  person         | "Name"
+  day            | "Day"
+  start          | "Start"
+  finish         | "Finish"
+  breaks         | "Breaks"
+}
+
+pub data Entry {
+  name: Text = "",
+  day: Text = "",
+  start: Text = "",
+  finish: Text = "",
+  breaks: Text = "",
+}
+
+pub fn Entry.cell(self, column: Column) -> edit Text {
+  match column {
+    :person => @name
+    :day => @day
+    :start => @start
+    :finish => @finish
+    :breaks => @breaks
+  }
+}
+
+pub fn Entry.is_blank(self) -> Bool {
+  Column.all.all(column => unicode.trim(@cell(column)).is_empty())
+}
+
+// Rows that have the same key are the same person's, however the name is spaced or capitalized.
+pub fn Entry.person_key(self) -> Text { unicode.name_key(unicode.words(@name).join(" ")) }
+
+pub table Mistake | advice: Str {
+  missing         | "it has to be filled in."
+  not_a_day       | "write a day of this week, such as Mon."
+  not_a_time      | "write a time such as 9, 930, 17:30 or 5:30pm."
+  not_a_break     | "write when each break began and ended, as in 12-12:30, 15-15:15."
+  no_length       | "it ends at the same time as it begins."
+  outside_shift   | "a break has to lie between the start and the finish."
+  breaks_overlap  | "two of them overlap."
+  skipped_time    | "the clocks went forward over that time. Write the time after the change."
+  repeated_time   | "the clocks showed that time twice. Write 1st or 2nd after it."
+}
+
+// Why a row isn't a shift yet.
+pub data Incomplete { column: Column, mistake: Mistake }
+
+// Returns the shift, or fails with the leftmost cell that's in the way.
+pub fn Entry.shift(self, days: Week) -> Shift {
+  _ = @required(:person)
+  workday = days.parse_day(@required(:day))
+    else fail Incomplete { column: :day, mistake: :not_a_day }
+  start = start_instant(days, workday, @required(:start)) catch Mistake(mistake) {
+    fail Incomplete { column: :start, mistake }
+  }
+
+  span = span_until(days, workday, start, @required(:finish)) catch Mistake(mistake) {
+    fail Incomplete { column: :finish, mistake }
+  }
+
+  breaks = read_breaks(days, workday, span, @breaks) catch mistake {
+    fail Incomplete { column: :breaks, mistake }
+  }
+
+  Shift { workday, span, breaks }
+}
+
+fn Entry.required(self, column: Column) -> Str {
+  text = unicode.trim(@cell(column))
+  if text.is_empty() { fail Incomplete { column, mistake: :missing } }
+  text
+}
+
+// Which time is meant, on a night when the clock shows it twice.
+table Occurrence | suffix: Str {
+  first          | "1st"
+  second         | "2nd"
+}
+
+data TypedTime { time: TimeOfDay, occurrence: Occurrence? = none }
+
+fn parse_typed_time(text: Str) -> TypedTime? {
+  for occurrence in Occurrence.all {
+    if text.trim().strip_suffix(occurrence.suffix) is some(rest) {
+      return TypedTime { time: try clock.parse_time(rest), occurrence }
+    }
+  }
+
+  TypedTime { time: try clock.parse_time(text) }
+}
+
+// Returns the instants that this may mean on the day that begins at `midnight`.
+fn TypedTime.instants(self, days: Week, midnight: week.Reading) -> List<Instant> {
+  instants = days.instants(midnight + @time)
+  if instants.size == 2 and @occurrence is some(chosen) {
+    [instants[Int(chosen)]]
+  } else {
+    instants
+  }
+}
+
+fn start_instant(days: Week, workday: Workday, text: Str) -> Instant {
+  typed = parse_typed_time(text) else fail Mistake.not_a_time
+  match typed.instants(days, days.midnight(workday)) {
+    [] => fail Mistake.skipped_time
+    [only] => only
+    else => fail Mistake.repeated_time
+  }
+}
+
+// Returns when the clock next shows this time, from `earliest` on. That's on the workday or the day
+// after it.
+fn next_instant(days: Week, workday: Workday, earliest: Instant, text: Str) -> Instant {
+  typed = parse_typed_time(text) else fail Mistake.not_a_time
+  for midnight in [days.midnight(workday), days.midnight(workday) + minutes_per_day] {
+    instants = typed.instants(days, midnight)
+    if instants.is_empty() and midnight + typed.time > days.reading(earliest) {
+      fail Mistake.skipped_time
+    }
+
+    match instants.filter(at => at >= earliest) {
+      [] => continue
+      [only] => return only
+      else => fail Mistake.repeated_time
+    }
+  }
+
+  fail Mistake.outside_shift
+}
+
+fn span_until(days: Week, workday: Workday, start: Instant, end_text: Str) -> Span {
+  end = next_instant(days, workday, start, end_text)
+  if end == start { fail Mistake.no_length }
+  Span { start, end }
+}
+
+fn read_breaks(days: Week, workday: Workday, whole: Span, text: Str) -> List<Span> {
+  var breaks = List<Span>()
+  for item in clock.list_items(text) {
+    (from, to) = clock.cut_range(item) else fail Mistake.not_a_break
+    rest = span_until(days, workday, next_instant(days, workday, whole.start, from), to)
+    if rest.end > whole.end { fail Mistake.outside_shift }
+    if breaks.any(other => other.overlaps(rest)) { fail Mistake.breaks_overlap }
+    breaks.push(rest)
+  }
+
+  breaks.sorted_by(rest => rest.start)
+}

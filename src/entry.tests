@@ -1,0 +1,84 @@
+import ./samples { autumn, january, row, spring }
+
+fn shown(days: Week, span: Span) -> Text {
+  "{week.format_reading(days.reading(span.start))} for {span.minutes()}"
+}
+
+// Returns the shift's span and then its breaks.
+fn spans(cells: Str, days: Week = january()) -> List<Text> {
+  found = row(cells).shift(days)
+  ([found.span] + found.breaks).map(span => shown(days, span))
+}
+
+test "a day shift with two breaks" {
+  expect spans("Ann|Tue|9|5:30pm|15-15:15; 12-1230")
+    == ["Tue 09:00 for 510", "Tue 12:00 for 30", "Tue 15:00 for 15"]
+}
+
+test "a finish that's before the start is on the next day" {
+  expect spans("Ann|Sun|22|6|2345-0015, 3-330")
+    == ["Sun 22:00 for 480", "Sun 23:45 for 30", "Mon 03:00 for 30"]
+  expect row("Ann|Sun|22|6").shift(january()).workday == 6
+}
+
+test "midnight can be written either way" {
+  expect spans(each("Ann|Mon|16|24", "Ann|Mon|16|0")) == ["Mon 16:00 for 480"]
+  expect spans("Ann|Mon|0|24") == ["Mon 00:00 for 1440"]
+  expect spans("Ann|Mon|24|8") == ["Tue 00:00 for 480"]
+}
+
+test "each mistake is reported with its cell" {
+  (cells, column, mistake) = each(
+    (" |Mon|9|17", Column.person, Mistake.missing),
+    ("Ann||9|17", :day, :missing),
+    ("Ann|Mon||17", :start, :missing),
+    ("Ann|Mon|9", :finish, :missing),
+    ("Ann|T|9|17", :day, :not_a_day),
+    ("Ann|Mon|9:7|17", :start, :not_a_time),
+    ("Ann|Mon|9|late", :finish, :not_a_time),
+    ("Ann|Mon|9|9", :finish, :no_length),
+    ("Ann|Mon|24|0", :finish, :no_length),
+    ("Ann|Mon|9|17|30", :breaks, :not_a_break),
+    ("Ann|Mon|9|17|12-", :breaks, :not_a_time),
+    ("Ann|Mon|9|17|12-12", :breaks, :no_length),
+    ("Ann|Mon|9|17|8-10", :breaks, :outside_shift),
+    ("Ann|Mon|9|17|1230-1", :breaks, :outside_shift),
+    ("Ann|Mon|9|17|16-1701", :breaks, :outside_shift),
+    ("Ann|Mon|9|17|12-13, 1259-14", :breaks, :breaks_overlap),
+  )
+  expect row(cells).shift(january()) fails Incomplete { column, mistake }
+}
+
+test "a night on which the clocks change is as long as it really was" {
+  expect spans("Ann|Sat|22|6", spring()) == ["Sat 22:00 for 420"]
+  expect spans("Ann|Sat|22|6", autumn()) == ["Sat 22:00 for 540"]
+}
+
+test "a time that the clocks skipped is refused" {
+  expect spans(each("Ann|Sat|22|230", "Ann|Sun|230|9"), spring()) fails Incomplete {
+    mistake: :skipped_time,
+    ..,
+  }
+
+  expect spans("Ann|Sun|22|230", spring()) == ["Sun 22:00 for 270"]
+}
+
+test "a time that the clocks showed twice has to say which" {
+  expect spans(each("Ann|Sat|22|130", "Ann|Sun|130|9"), autumn()) fails Incomplete {
+    mistake: :repeated_time,
+    ..,
+  }
+
+  expect spans("Ann|Sat|22|130 1st", autumn()) == ["Sat 22:00 for 210"]
+  expect spans("Ann|Sat|22|130 2nd", autumn()) == ["Sat 22:00 for 270"]
+  expect spans("Ann|Sat|22|6|145 1st-115", autumn()) == ["Sat 22:00 for 540", "Sun 01:45 for 30"]
+}
+
+test "a name's case and spacing don't make another person" {
+  expect row(" ann  LEE ").person_key() == row("Ann Lee").person_key()
+  expect row("Anne Lee").person_key() != row("Ann Lee").person_key()
+}
+
+test "no row makes the reader panic" (typed: Entry) {
+  _ = typed.shift(january()) catch _ {}
+}

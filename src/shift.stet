@@ -1,0 +1,24 @@
+// A shift whose times are all known.
+import ./week { Instant, Workday }
+
+// The minutes from `start` up to `end`, without `end` itself.
+pub data Span { start: Instant, end: Instant }
+
+pub fn Span.has(self, at: Instant) -> Bool { @start <= at < @end }
+
+pub fn Span.minutes(self) -> Int { @end - @start }
+
+pub fn Span.overlaps(self, other: Span) -> Bool {
+  claim result == any at: Int { @has(at) and other.has(at) }
+
+  spec first = max(@start, other.start)
+  prove if first < min(@end, other.end) { @has(first) and other.has(first) }
+  max(@start, other.start) < min(@end, other.end)
+}
+
+// `workday` is the day whose daily threshold all of the shift counts toward.
+pub data Shift { workday: Workday, span: Span, breaks: List<Span> = [] }
+
+pub fn Shift.is_worked(self, at: Instant) -> Bool {
+  @span.has(at) and not @breaks.any(rest => rest.has(at))
+}
