@@ -39,17 +39,123 @@ pub spec fn follow_each_other(shifts: [Shift]) -> Bool {
   }
 }
 
+spec fn belongs(minute: Minute, shifts: [Shift]) -> Bool {
+  minute.shift < shifts.size
+    and shifts[minute.shift].is_worked(minute.at)
+    and minute.workday == shifts[minute.shift].workday
+}
+
+spec fn on_day(minutes: [PaidMinute], day: Int) -> Int {
+  minutes.count(paid => paid.minute.workday == day)
+}
+
+spec fn without_daily_overtime(minutes: [PaidMinute]) -> Int {
+  minutes.count(paid => paid.basis.past != :daily)
+}
+
+spec fn without_overtime(minutes: [PaidMinute]) -> Int {
+  minutes.count(paid => paid.basis.past is none)
+}
+
+spec fn ordinary_on_day(minutes: [PaidMinute], day: Int) -> Int {
+  minutes.count(paid => paid.minute.workday == day and paid.basis.rate() == :ordinary)
+}
+
+spec fn ordinary_in_week(minutes: [PaidMinute]) -> Int {
+  minutes.count(paid => paid.basis.rate() == :ordinary)
+}
+
+spec fn is_reached(threshold: Size?, minutes: Int) -> Bool {
+  threshold is some(limit) and minutes >= limit
+}
+
+// Whether this minute is past the threshold that it should be, after the `earlier` ones were
+// worked.
+spec fn has_right_threshold(paid: PaidMinute, earlier: [PaidMinute], rules: Rules) -> Bool {
+  is_daily = is_reached(rules.daily_threshold, on_day(earlier, paid.minute.workday))
+  is_weekly = not is_daily and is_reached(rules.weekly_threshold, without_daily_overtime(earlier))
+  (paid.basis.past == :daily) == is_daily and (paid.basis.past == :weekly) == is_weekly
+}
+
 // Returns each minute that was worked, in the order of time, with the reasons for its rate.
 pub fn divide(shifts: [Shift], days: Week, rules: Rules) -> List<PaidMinute> {
   proved require follow_each_other(shifts)
 
+  // Every worked minute is paid, and it's paid once, since the times only rise. No other is paid.
+  claim every at: Instant {
+    if any worked in shifts { worked.is_worked(at) } {
+      any paid in result { paid.minute.at == at }
+    }
+  }
+
+  claim every later in 0..result.size {
+    every earlier in 0..later { result[earlier].minute.at < result[later].minute.at }
+  }
+
+  claim every paid in result { belongs(paid.minute, shifts) }
+
+  // Overtime begins exactly when a threshold is reached.
+  claim every index, paid in result { has_right_threshold(paid, result[..index], rules) }
+
+  // Nights and holidays go by the clock in that minute, whenever the shift began.
+  claim every paid in result {
+    paid.basis.is_night == rules.is_night(days.reading(paid.minute.at))
+      and paid.basis.is_holiday == rules.is_holiday(days.reading(paid.minute.at))
+  }
+
+  // Nobody works for longer than a threshold at the ordinary rate.
+  claim if rules.daily_threshold is some(limit) {
+    every day in 0..7 { ordinary_on_day(result, day) <= limit }
+  }
+
+  claim if rules.weekly_threshold is some(limit) { ordinary_in_week(result) <= limit }
+
+  // The shop pays no weekly overtime until a whole week has been worked outside any overtime.
+  claim if any paid in result { paid.basis.past == :weekly } {
+    rules.weekly_threshold is some(limit) and without_overtime(result) == limit
+  }
+
   classify(worked_minutes(shifts), days, rules)
 }
 
+spec fn rise(minutes: [Minute]) -> Bool {
+  every later in 0..minutes.size {
+    every earlier in 0..later { minutes[earlier].at < minutes[later].at }
+  }
+}
+
 fn worked_minutes(shifts: [Shift]) -> List<Minute> {
+  proved require follow_each_other(shifts)
+  claim rise(result)
+  claim every at: Instant {
+    if any worked in shifts { worked.is_worked(at) } {
+      any minute in result { minute.at == at }
+    }
+  }
+
   var minutes = List<Minute>()
   for index, current in shifts {
+    invariant rise(minutes)
+    invariant every minute in minutes { belongs(minute, shifts) and minute.shift < index }
+    invariant every done: Instant {
+      if any worked in shifts[..index] { worked.is_worked(done) } {
+        any minute in minutes { minute.at == done }
+      }
+    }
+
     for at in current.span.start..current.span.end {
+      invariant rise(minutes)
+      invariant every minute in minutes {
+        belongs(minute, shifts) and minute.shift <= index and minute.at < at
+      }
+
+      invariant every done: Instant {
+        if (done < at and current.is_worked(done))
+            or (any worked in shifts[..index] { worked.is_worked(done) }) {
+          any minute in minutes { minute.at == done }
+        }
+      }
+
       if current.is_worked(at) {
         minutes.push(Minute { at, shift: index, workday: current.workday })
       }
@@ -60,8 +166,21 @@ fn worked_minutes(shifts: [Shift]) -> List<Minute> {
 }
 
 fn classify(minutes: [Minute], days: Week, rules: Rules) -> List<PaidMinute> {
+  claim result.size == minutes.size
+  claim every index, minute in minutes { result[index].minute == minute }
+
   var paid = List<PaidMinute>(), toward_day = [0; 7], toward_week = 0
   for minute in minutes {
+    invariant every index, done in paid { has_right_threshold(done, paid[..index], rules) }
+    invariant every day in 0..7 { toward_day[day] == on_day(paid, day) }
+    invariant toward_week == without_daily_overtime(paid)
+    invariant every day in 0..7 {
+      ordinary_on_day(paid, day) <= min(toward_day[day], rules.daily_threshold else toward_day[day])
+    }
+
+    invariant ordinary_in_week(paid) <= without_overtime(paid)
+    invariant without_overtime(paid) == min(toward_week, rules.weekly_threshold else toward_week)
+
     past = threshold_passed(rules, toward_day[minute.workday], toward_week)
     toward_day[minute.workday] += 1
     if past != :daily { toward_week += 1 }
