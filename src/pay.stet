@@ -1,6 +1,6 @@
 // Divides one person's week among the rates, a minute at a time.
 import ./rules { Rules }
-import ./shift { Shift }
+import ./shift { Shift, Span }
 import ./week { Instant, Week, Workday }
 
 // From the lowest to the highest.
@@ -228,3 +228,20 @@ pub fn Totals.at(self, rate: Rate) -> Int {
 }
 
 pub fn Totals.worked(self) -> Int { @ordinary + @overtime + @premium }
+
+// Minutes that follow each other without a break, and have their rate for the same reasons.
+pub data Stretch { span: Span, basis: Basis }
+
+pub fn stretches(minutes: [PaidMinute]) -> List<Stretch> {
+  var found = List<Stretch>()
+  for paid in minutes {
+    at = paid.minute.at
+    if found.last() is some(last) and last.span.end == at and last.basis == paid.basis {
+      found[found.size - 1].span.end += 1
+    } else {
+      found.push(Stretch { span: Span { start: at, end: at + 1 }, basis: paid.basis })
+    }
+  }
+
+  found
+}

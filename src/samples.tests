@@ -26,3 +26,5 @@ pub fn row(cells: Str) -> Entry {
   for index, text in cells.split('|').list() { typed.cell(entry.Column.all[index]) = text }
   typed
 }
+
+pub fn rows(lines: [Str]) -> List<Entry> { lines.map(cells => row(cells)) }

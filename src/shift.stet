@@ -17,7 +17,7 @@ pub fn Span.overlaps(self, other: Span) -> Bool {
 }
 
 // `workday` is the day whose daily threshold all of the shift counts toward.
-pub data Shift { workday: Workday, span: Span, breaks: List<Span> = [] }
+pub data Shift { workday: Workday, span: Span, breaks: List<Span> = [] } where span.start < span.end
 
 pub fn Shift.is_worked(self, at: Instant) -> Bool {
   @span.has(at) and not @breaks.any(rest => rest.has(at))

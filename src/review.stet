@@ -1,0 +1,145 @@
+// Works out a whole sheet: what's wrong with each row or how it's paid, and each person's totals.
+import unicode
+import ./entry { Entry, Incomplete }
+import ./pay { Stretch, Totals }
+import ./rules { Rules }
+import ./shift { Shift }
+import ./week { Week }
+
+pub data PaidShift { shift: Shift, totals: Totals, stretches: List<Stretch> }
+
+pub type Outcome = blank | incomplete(Incomplete) | overlaps(other_row: Size) | paid(PaidShift)
+
+pub fn Outcome.is_problem(self) -> Bool {
+  match self {
+    :blank | :paid(_) => false
+    :incomplete(_) | :overlaps(_) => true
+  }
+}
+
+// Rows that have problems aren't in `paid_rows` or `totals`.
+pub data Person {
+  name: Text,
+  // In the order of time.
+  paid_rows: List<Size>,
+  problem_count: Size,
+  totals: Totals,
+}
+
+// `outcomes` has an item for each row, and `people` goes by `Entry.person_key`.
+pub type Review { pub readonly outcomes: List<Outcome>, pub readonly people: Map<Text, Person> }
+
+pub fn Review.of(entries: [Entry], days: Week, rules: Rules) -> Review {
+  var outcomes = List.filled(entries.size, Outcome.blank), people = Map<Text, Person>()
+  var rows_by_person = Map<Text, List<Size>>()
+  for row, typed in entries {
+    if not typed.is_blank() {
+      rows_by_person.get_or_insert(typed.person_key(), []).push(row)
+    }
+  }
+
+  for key, rows in rows_by_person {
+    complete = read_rows(entries, rows, days, edit outcomes)
+    clear = without_overlaps(complete, edit outcomes)
+    totals = pay_rows(clear, days, rules, edit outcomes)
+    if key.is_empty() { continue }
+
+    people[key] = Person {
+      name: unicode.words(entries[rows[0]].name).join(" "),
+      paid_rows: clear.map(placed => placed.row),
+      problem_count: rows.size - clear.size,
+      totals,
+    }
+  }
+
+  Review { outcomes, people }
+}
+
+pub fn Review.problem_count(self) -> Int { @outcomes.count(outcome => outcome.is_problem()) }
+
+data RowShift { row: Size, shift: Shift }
+
+spec fn start_in_order(shifts: [RowShift]) -> Bool {
+  every later in 0..shifts.size {
+    every earlier in 0..later {
+      shifts[earlier].shift.span.start <= shifts[later].shift.span.start
+    }
+  }
+}
+
+// Returns the shifts of those rows that are complete, and marks the others.
+fn read_rows(
+  entries: [Entry],
+  rows: [Size],
+  days: Week,
+  edit outcomes: [Outcome],
+) -> List<RowShift> {
+  claim start_in_order(result)
+
+  var complete = List<RowShift>()
+  for row in rows {
+    found = entries[row].shift(days) catch problem {
+      outcomes[row] = :incomplete(problem)
+      continue
+    }
+
+    complete.push(RowShift { row, shift: found })
+  }
+
+  complete.sorted_by(placed => placed.shift.span.start)
+}
+
+// Returns the shifts that overlap no other, and marks the rest. Neither of two that overlap is
+// paid, since there's no telling which is right.
+fn without_overlaps(shifts: [RowShift], edit outcomes: [Outcome]) -> List<RowShift> {
+  proved require start_in_order(shifts)
+  claim pay.follow_each_other(result.map(placed => placed.shift))
+
+  var clear = List<RowShift>()
+  for index, placed in shifts {
+    invariant pay.follow_each_other(clear.map(kept => kept.shift))
+    invariant every kept in clear {
+      every later in index..shifts.size { kept.shift.span.end <= shifts[later].shift.span.start }
+    }
+
+    match first_overlap(shifts, index) {
+      some(other) => outcomes[placed.row] = :overlaps(shifts[other].row)
+      none => clear.push(placed)
+    }
+  }
+
+  clear
+}
+
+fn first_overlap(shifts: [RowShift], index: Size) -> Size? {
+  require index < shifts.size
+  claim (result is none) == every other in 0..shifts.size {
+    other == index or not shifts[other].shift.span.overlaps(shifts[index].shift.span)
+  }
+
+  span = shifts[index].shift.span
+  for other, placed in shifts {
+    if other != index and placed.shift.span.overlaps(span) { return other }
+  }
+
+  none
+}
+
+// Divides one person's shifts, stores each row's part, and returns the person's totals.
+fn pay_rows(clear: [RowShift], days: Week, rules: Rules, edit outcomes: [Outcome]) -> Totals {
+  proved require pay.follow_each_other(clear.map(placed => placed.shift))
+
+  minutes = pay.divide(clear.map(placed => placed.shift), days, rules)
+  for index, placed in clear {
+    first = minutes.partition_point(paid => paid.minute.shift < index)
+    end = minutes.partition_point(paid => paid.minute.shift <= index)
+    own = minutes[first..end]
+    outcomes[placed.row] = :paid(PaidShift {
+      shift: placed.shift,
+      totals: Totals.of(own),
+      stretches: pay.stretches(own),
+    })
+  }
+
+  Totals.of(minutes)
+}
