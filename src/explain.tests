@@ -1,0 +1,61 @@
+import ./review { Review }
+import ./samples { autumn, date, january, row, rows, spring }
+
+// The rows have to be in the order of time.
+fn paid_shifts(lines: [Str], rules: Rules) -> List<PaidShift> {
+  Review.of(rows(lines), january(), rules).outcomes.map(outcome => {
+    :paid(paid) = outcome else panic("the row has a problem")
+    paid
+  })
+}
+
+fn sentences(lines: [Str], rules: Rules = Rules.usual()) -> List<Text> {
+  onsets(paid_shifts(lines, rules)).map(onset => onset.sentence(january(), rules))
+}
+
+test "every division of a shift has its reason" {
+  rules = Rules { ..Rules.usual(), holidays: [date("2027-01-05")] }
+  expect parts(paid_shifts(["Ann|Mon|12|7|16-1630"], rules)[0]).map(part => part.line(january()))
+    == [
+      "Mon 12:00–16:00  240 min  ordinary  within the thresholds",
+      "Mon 16:00–16:30   30 min  break     unpaid",
+      "Mon 16:30–20:30  240 min  ordinary  within the thresholds",
+      "Mon 20:30–22:00   90 min  overtime  past the daily threshold",
+      "Mon 22:00–00:00  120 min  premium   night hours, outranks daily overtime",
+      "Tue 00:00–06:00  360 min  premium   holiday night, outranks daily overtime",
+      "Tue 06:00–07:00   60 min  premium   holiday, outranks daily overtime",
+    ]
+}
+
+test "working exactly to the threshold begins no overtime" {
+  expect sentences(["Ann|Mon|9|17"]) == []
+}
+
+test "overtime begins once, with the first minute that's worked past the threshold" {
+  expect sentences(["Ann|Mon|9|19|17-1730", "Ann|Mon|20|21"])
+    == ["Daily overtime began Mon 17:30, after 8h of work for Monday."]
+}
+
+test "a night's overtime names the day that it counts toward" {
+  expect sentences(["Ann|Mon|20|5"])
+    == ["Daily overtime began Tue 04:00, after 8h of work for Monday."]
+}
+
+test "weekly overtime says what it left out" {
+  rules = Rules { ..Rules.usual(), weekly_threshold: 600 }
+  expect sentences(["Ann|Mon|9|1830", "Ann|Tue|9|18", "Ann|Wed|9|10"], rules) == [
+    "Daily overtime began Mon 17:00, after 8h of work for Monday.",
+    "Weekly overtime began Tue 11:00, after 10h of work in the week. That doesn't count 1h 30m of daily overtime.",
+    "Daily overtime began Tue 17:00, after 8h of work for Tuesday.",
+  ]
+}
+
+fn remarks_on(cells: Str, days: Week) -> List<Text> { remarks(row(cells).shift(days).span, days) }
+
+test "a very long shift and a change of the clocks are pointed out" {
+  expect remarks_on("Ann|Sat|22|6", january()) == []
+  expect remarks_on("Ann|Mon|9|5", january())
+    == ["This shift lasts 20h. For the afternoon, write 17 or 5pm."]
+  expect remarks_on("Ann|Sat|22|6", spring()) == ["The clocks went forward 1h at Sun 02:00."]
+  expect remarks_on("Ann|Sat|22|6", autumn()) == ["The clocks went back 1h at Sun 02:00."]
+}
