@@ -153,3 +153,27 @@ fn read_breaks(days: Week, workday: Workday, whole: Span, text: Str) -> List<Spa
 
   breaks.sorted_by(rest => rest.start)
 }
+
+// Rewrites a cell in the usual way, such as 09:30 for 930. One that can't be read is left as it is.
+pub fn Entry.tidy(edit self, column: Column, days: Week) {
+  text = unicode.trim(@cell(column))
+  tidied: Text? = match column {
+    :person => unicode.words(text).join(" ")
+    :day => days.parse_day(text).map(day => copy week.short_day_name(days.date(day)))
+    :start | :finish => tidy_time(text)
+    :breaks => clock.list_items(text).map(item => tidy_range(item) else item).join(", ")
+  }
+
+  @cell(column) = tidied else text
+}
+
+fn tidy_time(text: Str) -> Text? {
+  typed = try parse_typed_time(text)
+  shown = clock.format_time(typed.time)
+  if typed.occurrence is some(chosen) { "{shown} {chosen.suffix}" } else { shown }
+}
+
+fn tidy_range(text: Str) -> Text? {
+  (from, to) = try clock.cut_range(text)
+  "{try tidy_time(from)}-{try tidy_time(to)}"
+}

@@ -82,3 +82,21 @@ test "a name's case and spacing don't make another person" {
 test "no row makes the reader panic" (typed: Entry) {
   _ = typed.shift(january()) catch _ {}
 }
+
+test "tidying keeps a row's meaning, and leaves what can't be read" {
+  (cells, expected) = each(
+    (
+      " Ann  Lee|2027-11-06|10pm|130 2nd|23 - 2330;0-015",
+      "Ann Lee|Sat|22:00|01:30 2nd|23:00-23:30, 00:00-00:15",
+    ),
+    ("Ann|someday|9:7||12-13, 30", "Ann|someday|9:7||12:00-13:00, 30"),
+  )
+  var typed = row(cells)
+  for column in Column.all { typed.tidy(column, autumn()) }
+  expect typed == row(expected)
+  expect shift_or_none(typed) == shift_or_none(row(cells))
+}
+
+fn shift_or_none(typed: Entry) -> Shift? {
+  typed.shift(autumn()) catch _ { none }
+}
