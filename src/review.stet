@@ -1,6 +1,6 @@
 // Works out a whole sheet: what's wrong with each row or how it's paid, and each person's totals.
 import unicode
-import ./entry { Entry, Incomplete }
+import ./entry { Column, Entry, Incomplete }
 import ./pay { Stretch, Totals }
 import ./rules { Rules }
 import ./shift { Shift }
@@ -14,6 +14,14 @@ pub fn Outcome.is_problem(self) -> Bool {
   match self {
     :blank | :paid(_) => false
     :incomplete(_) | :overlaps(_) => true
+  }
+}
+
+pub fn Outcome.column_to_fix(self) -> Column? {
+  match self {
+    :blank | :paid(_) => none
+    :incomplete(problem) => problem.column
+    :overlaps(_) => :start
   }
 }
 

@@ -1,0 +1,103 @@
+// The table of rows, each with its minutes at each rate.
+import unicode
+import extra/term_ui as ui
+import extra/tui { Run, Style }
+import ./app { App }
+import ./entry { Column }
+import ./grid { Cursor }
+import ./pay { Rate, Totals }
+import ./review { Outcome }
+import ./styles
+import ./week
+
+const number_width = 4
+const rate_width = 9
+
+// The name and the breaks share what the other columns and the scrollbar leave.
+fn column_width(column: Column, screen_width: Size) -> Int {
+  spare = max(screen_width - number_width - 3 * rate_width - 23, 12)
+  match column {
+    :person => min(spare / 2, 24)
+    :day => 3
+    :start => 6
+    :finish => 7
+    :breaks => min(spare - min(spare / 2, 24), 38)
+  }
+}
+
+pub fn show(edit state: App) {
+  ui.with_size((width, _) => {
+    titles = Column.all.map(column => unicode.fit(column.title, column_width(column, width)))
+    ui.label("{" ".repeat(number_width)} {titles.join(" ")}{rate_titles()}", style: styles.heading)
+
+    Cursor { row, column } = state.grid.cursor
+    selected = ui.list("rows", state.grid.entries.size + 1, row, shown => {
+      ui.styled_text(row_runs(state, shown, width), wraps: false)
+    })
+
+    if selected != row {
+      state.edit_grid((edit cells, days) => cells.move_to(selected, column, days))
+    }
+  })
+}
+
+pub fn rate_titles() -> Text {
+  ["Ordinary", "Overtime", "Premium"].map(title => title.pad_start(rate_width)).join("")
+}
+
+pub fn rate_runs(totals: Totals) -> List<Run> {
+  Rate.all.map(rate => Run {
+    text: "{totals.at(rate)}".pad_start(rate_width),
+    style: if totals.at(rate) == 0 { styles.muted } else { styles.of_rate(rate) },
+  })
+}
+
+fn row_runs(state: App, row: Size, width: Size) -> List<Run> {
+  outcome = state.outcome(row)
+  var runs: List<Run> = [Run { text: "{row + 1}".pad_start(number_width), style: styles.muted }]
+  for column in Column.all {
+    runs.push(Run { text: " " })
+    runs.push(cell_run(state, Cursor { row, column }, outcome, column_width(column, width)))
+  }
+
+  runs + outcome_runs(outcome)
+}
+
+fn cell_run(state: App, cell: Cursor, outcome: Outcome, width: Int) -> Run {
+  text = state.grid.entry_at(cell.row).cell(cell.column)
+  has_cursor = cell == state.grid.cursor
+  needs_fixing = outcome.column_to_fix() == cell.column
+  style = Style { ..if needs_fixing { styles.problem } else { styles.plain }, reverse: has_cursor }
+  if has_cursor and state.grid.is_typing {
+    return Run { text: unicode.fit(unicode.truncate_start("{text}_", width), width), style }
+  }
+
+  if has_cursor and state.grid.suggestion(state.days) is some(suggested) {
+    return Run {
+      text: unicode.fit(suggested, width),
+      style: Style { ..style, dim: true, italic: true },
+    }
+  }
+
+  mark = if cell.column is :finish and ends_next_day(state, outcome) { "+1" } else { "" }
+  shown = if needs_fixing and text.is_empty() { "?" } else { "{text}{mark}" }
+  Run { text: unicode.fit(shown, width), style }
+}
+
+fn ends_next_day(state: App, outcome: Outcome) -> Bool {
+  :paid(paid) = outcome else return false
+  last_minute = state.days.reading(paid.shift.span.end - 1)
+  week.date_of(last_minute) > state.days.date(paid.shift.workday)
+}
+
+fn outcome_runs(outcome: Outcome) -> List<Run> {
+  problem = match outcome {
+    :blank => return []
+    :paid(paid) => return rate_runs(paid.totals)
+    :incomplete(found) if found.mistake is :missing => "needs a {found.column.title.lower_ascii()}"
+    :incomplete(found) => "check the {found.column.title.lower_ascii()}"
+    :overlaps(other) => "overlaps row {other + 1}"
+  }
+
+  [Run { text: " ! {problem}", style: styles.problem }]
+}

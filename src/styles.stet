@@ -1,0 +1,14 @@
+// The styles that the parts of the screen share.
+import extra/tui { Style }
+import ./pay { Rate }
+
+pub const plain = Style {}
+pub const heading = Style { bold: true }
+pub const muted = Style { dim: true }
+pub const problem = Style { color: :red }
+
+pub table of_rate(rate: Rate) -> Style {
+  :ordinary => Style { color: :green }
+  :overtime => Style { color: :yellow }
+  :premium  => Style { color: :magenta }
+}
