@@ -1,9 +1,11 @@
 // The state of the program, and what the manager can do to it. It knows nothing about the screen.
 import ./entry { Entry }
 import ./grid { Grid }
-import ./review { Outcome, Review }
+import ./review { Outcome, Person, Review }
 import ./rules { Rules }
 import ./week { Week }
+
+pub type Dialog = whole_week
 
 pub type App {
   pub readonly days: Week,
@@ -11,6 +13,7 @@ pub type App {
   pub readonly grid: Grid,
   // Worked out again whenever the rows or the rules change.
   pub readonly review: Frozen<Review>,
+  pub dialog: Dialog? = none,
 }
 
 pub fn App.new(take days: Week, take rules: Rules, take entries: List<Entry>) -> App {
@@ -28,6 +31,16 @@ pub fn App.edit_grid(edit self, change: fn(edit Grid, Week)) {
 
 pub fn App.outcome(self, row: Size) -> Outcome {
   if row == @grid.entries.size { :blank } else { @review.outcomes[row] }
+}
+
+// Returns the person whose row the cursor is on.
+pub fn App.person(self) -> read Person? {
+  @review.people.get(@grid.entry_at(@grid.cursor.row).person_key())
+}
+
+pub fn App.open(edit self, take dialog: Dialog) {
+  @edit_grid((edit cells, days) => cells.finish_typing(days))
+  @dialog = dialog
 }
 
 // Goes to the next row that has a problem, and from the last of them to the first.

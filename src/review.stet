@@ -65,6 +65,14 @@ pub fn Review.of(entries: [Entry], days: Week, rules: Rules) -> Review {
 
 pub fn Review.problem_count(self) -> Int { @outcomes.count(outcome => outcome.is_problem()) }
 
+// Returns this person's shifts, in the order of time.
+pub fn Review.paid_shifts(self, person: Person) -> List<PaidShift> {
+  person.paid_rows.map(row => {
+    :paid(paid) = @outcomes[row] else panic("a person's paid rows are paid")
+    paid
+  })
+}
+
 data RowShift { row: Size, shift: Shift }
 
 spec fn start_in_order(shifts: [RowShift]) -> Bool {

@@ -5,6 +5,7 @@ import ./pay { Rate }
 pub const plain = Style {}
 pub const heading = Style { bold: true }
 pub const muted = Style { dim: true }
+pub const remark = Style { color: :cyan }
 pub const problem = Style { color: :red }
 
 pub table of_rate(rate: Rate) -> Style {

@@ -6,6 +6,7 @@ import ./grid { Grid }
 import ./rows_view
 import ./styles
 import ./week { Week }
+import ./why_view
 
 // The cursor's cell is the one in reverse video, so its row is only bold.
 pub const theme = ui.Theme { selection: Style { bold: true }, inactive_selection: Style {} }
@@ -14,14 +15,12 @@ pub const theme = ui.Theme { selection: Style { bold: true }, inactive_selection
 pub fn show(edit state: App) {
   header(state)
   rows_view.show(edit state)
-  ui.intercept_keys(event => {
-    var is_taken = false
-    state.edit_grid((edit cells, days) => is_taken = edit_cell(edit cells, days, event))
-    is_taken
-  })
-
-  commands(edit state)
-  ui.key_help()
+  why_view.panel(state)
+  ui.column(height: :fixed(2), () => ui.key_help())
+  match state.dialog {
+    none => sheet_keys(edit state)
+    some(:whole_week) => why_view.week_dialog(edit state)
+  }
 }
 
 fn header(state: App) {
@@ -56,7 +55,14 @@ fn is_command(letter: Char, help: Str) -> Bool {
   ui.is_pressed(:char(letter), mods: :ctrl, help: help)
 }
 
-fn commands(edit state: App) {
+fn sheet_keys(edit state: App) {
+  ui.intercept_keys(event => {
+    var is_taken = false
+    state.edit_grid((edit cells, days) => is_taken = edit_cell(edit cells, days, event))
+    is_taken
+  })
+
+  if state.person() is not none and is_command('w', "whole week") { state.open(:whole_week) }
   if is_command('g', "next problem") { state.go_to_problem() }
   if is_command('n', "insert") {
     state.edit_grid((edit cells, days) => cells.insert_row(days))

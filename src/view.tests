@@ -55,3 +55,43 @@ test "an arrow ends the typing, and Escape cancels it" {
   expect desk.press("\t\t830{down}").contains("1 Ann Mon 08:30 17 480 30 0")
   expect desk.press("{up}7{escape}").contains("1 Ann Mon 08:30 17 480 30 0")
 }
+
+const long_week = [
+  "Ann|Mon|8|18",
+  "Ann|Tue|9|17",
+  "Ann|Wed|9|17",
+  "Ann|Thu|9|17",
+  "Ann|Fri|9|13",
+  "Ann|Sat|16|23|19-1930",
+]
+
+test "the panel says when overtime began and why, as the row is typed" {
+  var desk = Desk.new()
+  expect desk.press("Ann\rmo\r9\r").contains("Finish: it has to be filled in.")
+  expect desk.press("17").contains("No overtime in this shift.")
+  screen = desk.press("30")
+  expect screen.contains("Daily overtime began Mon 17:00, after 8h of work for Monday.")
+  expect screen.contains("Mon 17:00–17:30 30 min overtime past the daily threshold")
+  expect screen.contains("Ann's week: 480 ordinary, 30 overtime, 0 premium")
+}
+
+test "the panel shows weekly overtime, and not another day's" {
+  var desk = Desk.new(long_week)
+  screen = desk.press(down.repeat(5))
+  expect screen.contains("Weekly overtime began Sat 20:30") and not screen.contains("began Mon")
+  expect screen.contains("Sat 22:00–23:00 60 min premium night hours, outranks weekly overtime")
+}
+
+test "the panel warns that a person's other rows need fixing" {
+  var desk = Desk.new(["Ann|Mon|9|17", "Ann|Tue|9|12", "Ann|Tue|11|13"])
+  expect desk.press("").contains("it leaves out 2 rows to fix")
+  expect desk.press(down).contains("This shift overlaps row 3, Tue 11–13.")
+}
+
+test "the whole week can be read, and keys don't reach the sheet meanwhile" {
+  var desk = Desk.new(long_week)
+  screen = desk.press("{ctrl('w')}x")
+  expect screen.contains("Daily overtime began Mon 16:00") and screen.contains("Monday, row 1: 10h")
+  expect desk.press("\x1b[F").contains("Saturday, row 6: 6h 30m")
+  expect desk.press(escape).contains("1 Ann Mon 8 18")
+}

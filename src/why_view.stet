@@ -1,0 +1,90 @@
+// The explanations: a panel for the cursor's row, and a dialog for that person's whole week.
+import extra/term_ui as ui
+import ./app { App }
+import ./clock
+import ./explain { Onset }
+import ./pay { Rate }
+import ./review { PaidShift, Person }
+import ./styles
+import ./week
+
+const instructions = [
+  "Type a name, a day, and the times, with Enter after each. Enter in an empty cell repeats the name above, and then gives the next day.",
+  "Times: 9, 930, 17:30 or 5:30pm. A finish before the start is on the next day.",
+  "Breaks are unpaid: 12-12:30, 15-15:15.",
+]
+
+pub fn panel(state: App) {
+  row = state.grid.cursor.row
+  title = if state.person() is some(person) { summary(person) } else { "Row {row + 1}" }
+  ui.panel(title, height: :percent(45), padding: (1, 0), () => match state.outcome(row) {
+    :blank => for line in instructions { ui.text(line, style: styles.muted) }
+    :incomplete(problem) => ui.text(explain.advice(problem), style: styles.problem)
+    :overlaps(other) => ui.text(overlap_advice(state, other), style: styles.problem)
+    :paid(paid) => explain_shift(state, paid)
+  })
+}
+
+fn summary(person: Person) -> Text {
+  rates = Rate.all.map(rate => "{person.totals.at(rate)} {rate.name}").join(", ")
+  "{person.name}'s week: {rates}"
+}
+
+fn overlap_advice(state: App, row: Size) -> Text {
+  other = state.grid.entries[row]
+  times = "{other.day} {other.start}–{other.finish}"
+  "This shift overlaps row {row + 1}, {times}. Neither is counted until one is changed."
+}
+
+fn explain_shift(state: App, paid: PaidShift) {
+  person = state.person() else panic("a row that's paid has a name")
+  onsets = explain.onsets(state.review.paid_shifts(person))
+  warn_if_partial(person)
+  show_onsets(state, onsets.filter(onset => onset.bears_on(paid.shift.workday)), "in this shift")
+  show_parts(state, paid)
+}
+
+fn warn_if_partial(person: Person) {
+  if person.problem_count == 0 { return }
+  count = Int(person.problem_count).with_noun("row", "rows")
+  ui.text("This may change, since it leaves out {count} to fix.", style: styles.problem)
+}
+
+fn show_onsets(state: App, onsets: [Onset], scope: Str) {
+  if onsets.is_empty() { ui.text("No overtime {scope}.") }
+  for onset in onsets {
+    ui.text(onset.sentence(state.days, state.rules), style: styles.heading)
+  }
+}
+
+fn show_parts(state: App, paid: PaidShift) {
+  for remark in explain.remarks(paid.shift.span, state.days) {
+    ui.text(remark, style: styles.remark)
+  }
+
+  for part in explain.parts(paid) {
+    style = if part.rate is some(rate) { styles.of_rate(rate) } else { styles.muted }
+    ui.label(part.line(state.days), style: style)
+  }
+}
+
+pub fn week_dialog(edit state: App) {
+  person = copy (state.person() else panic("it's only opened for a person"))
+  ui.dialog("week", summary(person), width: :fixed(80), height: :fill, () => {
+    ui.scroll("shifts", () => ui.column(padding: (1, 0), () => {
+      shifts = state.review.paid_shifts(person)
+      warn_if_partial(person)
+      show_onsets(state, explain.onsets(shifts), "this week")
+      for index, paid in shifts {
+        ui.label("")
+        length = clock.format_length(paid.totals.worked())
+        day = week.day_name(state.days.date(paid.shift.workday))
+        ui.label("{day}, row {person.paid_rows[index] + 1}: {length}", style: styles.heading)
+        show_parts(state, paid)
+      }
+    }))
+
+    if ui.is_pressed(:escape, help: "close") { state.dialog = none }
+    ui.key_help()
+  })
+}
