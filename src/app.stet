@@ -3,9 +3,10 @@ import ./entry { Entry }
 import ./grid { Grid }
 import ./review { Outcome, Person, Review }
 import ./rules { Rules }
+import ./rules_form { Form }
 import ./week { Week }
 
-pub type Dialog = whole_week
+pub type Dialog = whole_week | settings
 
 pub type App {
   pub readonly days: Week,
@@ -14,11 +15,13 @@ pub type App {
   // Worked out again whenever the rows or the rules change.
   pub readonly review: Frozen<Review>,
   pub dialog: Dialog? = none,
+  // What the settings dialog holds.
+  pub form: Form,
 }
 
 pub fn App.new(take days: Week, take rules: Rules, take entries: List<Entry>) -> App {
   current = Frozen.of(Review.of(entries, days, rules))
-  App { days, rules, grid: Grid.new(entries), review: current }
+  App { days, form: Form.of(rules), rules, grid: Grid.new(entries), review: current }
 }
 
 fn App.review_again(edit self) { @review = Frozen.of(Review.of(@grid.entries, @days, @rules)) }
@@ -27,6 +30,11 @@ pub fn App.edit_grid(edit self, change: fn(edit Grid, Week)) {
   before = copy @grid.entries
   change(edit @grid, @days)
   if @grid.entries != before { @review_again() }
+}
+
+pub fn App.set_rules(edit self, take rules: Rules) {
+  @rules = rules
+  @review_again()
 }
 
 pub fn App.outcome(self, row: Size) -> Outcome {
@@ -40,6 +48,7 @@ pub fn App.person(self) -> read Person? {
 
 pub fn App.open(edit self, take dialog: Dialog) {
   @edit_grid((edit cells, days) => cells.finish_typing(days))
+  @form = Form.of(@rules)
   @dialog = dialog
 }
 

@@ -4,6 +4,7 @@ import extra/tui { Event, Style }
 import ./app { App }
 import ./grid { Grid }
 import ./rows_view
+import ./rules_view
 import ./styles
 import ./week { Week }
 import ./why_view
@@ -19,6 +20,7 @@ pub fn show(edit state: App) {
   ui.column(height: :fixed(2), () => ui.key_help())
   match state.dialog {
     none => sheet_keys(edit state)
+    some(:settings) => rules_view.dialog(edit state)
     some(:whole_week) => why_view.week_dialog(edit state)
   }
 }
@@ -63,6 +65,7 @@ fn sheet_keys(edit state: App) {
   })
 
   if state.person() is not none and is_command('w', "whole week") { state.open(:whole_week) }
+  if is_command('o', "settings") { state.open(:settings) }
   if is_command('g', "next problem") { state.go_to_problem() }
   if is_command('n', "insert") {
     state.edit_grid((edit cells, days) => cells.insert_row(days))

@@ -95,3 +95,18 @@ test "the whole week can be read, and keys don't reach the sheet meanwhile" {
   expect desk.press("\x1b[F").contains("Saturday, row 6: 6h 30m")
   expect desk.press(escape).contains("1 Ann Mon 8 18")
 }
+
+test "new settings divide the rows again" {
+  var desk = Desk.new(["Ann|Mon|20|4"])
+  expect desk.press(ctrl('o')).contains("Night hours 22:00-06:00")
+  screen = desk.press("{ctrl('u')}3h\t\t{ctrl('u')}\t2027-01-05\r")
+  expect screen.contains("1 Ann Mon 20 4+1 180 60 240")
+}
+
+test "settings that can't be read aren't applied, and Escape forgets them" {
+  var desk = Desk.new()
+  expect desk.press("{ctrl('o')}x\t\r").contains("Daily threshold: write up to 24 hours")
+  expect desk.session.focused_name() == "daily"
+  expect not desk.press(escape).contains("Settings") and desk.state.rules == Rules.usual()
+  expect desk.press(ctrl('o')).contains("Daily threshold 8h ")
+}

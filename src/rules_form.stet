@@ -1,0 +1,69 @@
+// The settings as text that's being edited, and how that's read back.
+import time { Date }
+import ./clock { minutes_per_day }
+import ./rules { Night, Rules }
+
+pub table Field | title: Str         | advice: Str {
+  daily         | "Daily threshold"  | "write up to 24 hours, such as 8h or 7h 30m."
+  weekly        | "Weekly threshold" | "write up to 168 hours, such as 40h or 37h 30m."
+  night         | "Night hours"      | "write two different times, such as 22:00-06:00."
+  holidays      | "Holidays"         | "write dates with commas between, such as 2027-12-25."
+}
+
+pub data Form { daily: Text, weekly: Text, night: Text, holidays: Text }
+
+pub data Invalid { field: Field }
+
+pub fn Form.of(current: Rules) -> Form {
+  night =
+    current.night.map(hours => "{clock.format_time(hours.from)}-{clock.format_time(hours.to)}")
+  Form {
+    daily: current.daily_threshold.map(limit => clock.format_length(limit)) else "",
+    weekly: current.weekly_threshold.map(limit => clock.format_length(limit)) else "",
+    night: night else "",
+    holidays: current.holidays.map(date => "{date}").join(", "),
+  }
+}
+
+pub fn Form.text(self, field: Field) -> edit Text {
+  match field {
+    :daily => @daily
+    :weekly => @weekly
+    :night => @night
+    :holidays => @holidays
+  }
+}
+
+// A field that's left blank turns its rule off.
+pub fn Form.rules(self) -> Rules {
+  Rules {
+    daily_threshold: @threshold(:daily, minutes_per_day),
+    weekly_threshold: @threshold(:weekly, 7 * minutes_per_day),
+    night: if @night.is_blank() {
+      none
+    } else {
+      parse_night(@night) else fail Invalid { field: :night }
+    },
+    holidays: parse_dates(@holidays) else fail Invalid { field: :holidays },
+  }
+}
+
+// A threshold that's longer than its period was probably meant as minutes.
+fn Form.threshold(self, field: Field, period: Int) -> Size? {
+  if @text(field).is_blank() { return none }
+  minutes = clock.parse_length(@text(field)) else fail Invalid { field }
+  if minutes > period { fail Invalid { field } }
+  minutes
+}
+
+fn parse_night(text: Str) -> Night? {
+  (from_text, to_text) = try clock.cut_range(text)
+  (from, to) = (try clock.parse_time(from_text), try clock.parse_time(to_text))
+  if from % minutes_per_day == to % minutes_per_day { none } else { Night { from, to } }
+}
+
+fn parse_dates(text: Str) -> List<Date>? {
+  var dates = List<Date>()
+  for item in clock.list_items(text) { dates.push_unique(try Date.parse(item)) }
+  dates.sorted()
+}
