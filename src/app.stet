@@ -17,6 +17,8 @@ pub type App {
   pub dialog: Dialog? = none,
   // What the settings dialog holds.
   pub form: Form,
+  // Why the last save failed, until one succeeds.
+  pub save_failure: Text? = none,
 }
 
 pub fn App.new(take days: Week, take rules: Rules, take entries: List<Entry>) -> App {

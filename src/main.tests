@@ -1,39 +1,153 @@
-// These tests run the real main on a fake terminal. Time is simulated, so waiting takes no time.
-import sockets { FakeSignals }
-import system { FakeDisk, FakeEnv, FakeLog, FakeStdin, FakeStdout }
-import unix { FakeTerminal }
+// These tests run the real main on a simulated machine, and type into its terminal.
+import extra/tui
+import server/scenarios { HostProcess, becomes_true, read_file, run_command, start_command }
 
-with Env = FakeEnv.new(),
-  Fs, Disk = FakeDisk.new(),
-  Log = FakeLog.new(),
-  Signals = FakeSignals.new(),
-  Stdin = FakeStdin { input: [], stays_open: true },
-  Stdout, Console = FakeStdout.new(),
-  Terminal = FakeTerminal.new()
+const enter = "\r"
+const ctrl_c = "\x03"
+const ctrl_o = "\x0f"
+const ctrl_q = "\x11"
+const ctrl_u = "\x15"
 
-test "Ctrl-Q quits, and the terminal is put back" {
-  // If the key were lost, the program would rightly keep running.
-  run_as_written()
-  Stdin.after(1s, "Ann")
-  Stdin.after(2s, "\x11")
-  expect main() == 0 and Terminal.mode is :normal
-  expect Stdout.out.contains("1 row to fix")
+const monday = "Ann\rmon\r9\r18\r\r"
+const this_week = "shop/2027-01-04.json"
+
+// Returns the screen, with each run of spaces as one.
+fn screen(program: HostProcess) -> Text {
+  var pane = tui.Pane.new(80, 24, 0)
+  _ = pane.push(program.terminal_output().bytes)
+  pane.frame(0).text().lines().map(line => line.words().list().join(" ")).join("\n")
 }
 
-test "Ctrl-C isn't a success" {
-  run_as_written()
-  Stdin.after(1s, "\x03")
-  expect main() == 130
+// Types the keys, and waits for the screen to show the text.
+fn press(program: HostProcess, keys: Str, expected: Str) {
+  program.type_text(keys)
+  _ = becomes_true(5s, () => screen(program).contains(expected))
+  expect screen(program).contains(expected)
 }
 
-test "the terminal is put back after SIGTERM" {
-  run_as_written()  // If the signal were lost, the program would rightly keep running.
-  Signals.after(1s, :term)
-  _ = main()
-  expect Terminal.mode is :normal and Signals.exit_signal == :term
+fn open(options: Str = "--week 2027-01-06") -> HostProcess {
+  program = start_command("shop {options}", has_terminal: true)
+  press(program, "", "Week of")
+  program
 }
 
-test "it says so if there's no terminal" {
-  Terminal.attached = false
-  expect main() == 1 and Log.lines.any(line => line.contains("can't use the terminal"))
+// Opens a new shop, accepts the usual settings, and types a row.
+fn start_shop() -> HostProcess {
+  program = open()
+  press(program, "", "Daily threshold 8h")
+  press(program, enter + monday, "1 Ann Mon 09:00 18:00 480 60 0")
+  program
+}
+
+fn quit(program: HostProcess) {
+  program.type_text(ctrl_q)
+  expect program.wait_for_exit(5s) == 0
+}
+
+fn refusal(arguments: Str) -> Text {
+  ended = run_command(arguments, has_terminal: true)
+  expect ended.exit_code == 1
+  ended.stdout + ended.stderr
+}
+
+fn on_machine(scene: fn()) { scenarios.run(main, autostart: false, scene) }
+
+test "what was typed is there the next time, however the program ended" with scenarios {
+  ending = each("quit", "interrupt", "term", "hangup", "power")
+  on_machine(() => {
+    program = start_shop()
+    press(program, "Bo", "2 Bo_")
+    match ending {
+      "quit" => quit(program)
+      "interrupt" => {
+        program.type_text(ctrl_c)
+        expect program.wait_for_exit(5s) == 130
+      }
+      "term" => program.signal(:term)
+      "hangup" => program.signal(:hup)
+      else => {
+        scenarios.wait(1s)
+        scenarios.power_loss()
+      }
+    }
+
+    scenarios.wait(1s)
+    press(open(), "", "1 Ann Mon 09:00 18:00 480 60 0\n2 Bo ?")
+  })
+}
+
+test "a new week takes the last week's settings, and changing them leaves that week alone"
+    with scenarios {
+  on_machine(() => {
+    first = start_shop()
+    press(first, "{ctrl_o}{ctrl_u}7{enter}", "420 120 0")
+    quit(first)
+
+    second = open("--week 2027-01-17")
+    press(second, monday, "Week of Mon 2027-01-11")
+    press(second, "", "420 120 0")
+    press(second, "{ctrl_o}{ctrl_u}6{enter}", "360 180 0")
+    quit(second)
+    press(open(), "", "420 120 0")
+  })
+}
+
+test "a folder's weeks keep the day on which they start" with scenarios {
+  on_machine(() => {
+    program = open("--week 2027-01-06 --starts-on sunday")
+    press(program, enter + monday, "Week of Sun 2027-01-03")
+    quit(program)
+    expect refusal("shop --starts-on mon").contains("this folder's weeks start on Sunday")
+    expect run_command("shop --starts-on someday").exit_code == 2
+
+    later = open("--week 2027-01-16")
+    press(later, "", "Week of Sun 2027-01-10")
+    quit(later)
+    scenarios.write_file(this_week, read_file("shop/2027-01-03.json") else panic("it was saved"))
+    expect refusal("shop").contains("start on different days of the week")
+  })
+}
+
+test "a second copy can't open the folder while the first is typing" with scenarios {
+  on_machine(() => {
+    first = start_shop()
+    expect refusal("shop --week 2027-01-06").contains("already open")
+    quit(first)
+    press(open(), "", "1 Ann")
+  })
+}
+
+test "a full disk is reported, and the sheet is saved once there's room" with scenarios {
+  on_machine(() => {
+    program = start_shop()
+    scenarios.set_disk_fault(:full)
+    press(program, "Bob{ctrl_q}", "Not saved")
+    scenarios.set_disk_fault(:ok)
+    expect becomes_true(2s, () => not screen(program).contains("Not saved"))
+    expect read_file(this_week) is some(saved) and saved.contains("Bob")
+  })
+}
+
+test "a sheet that can't be saved at the end is printed" with scenarios {
+  on_machine(() => {
+    program = start_shop()
+    scenarios.set_disk_fault(:full)
+    program.type_text("Bob{ctrl_c}")
+    expect program.wait_for_exit(5s) == 1
+    expect program.terminal_output().contains(`"name": "Bob"`)
+  })
+}
+
+test "a file that isn't a sheet is left alone" with scenarios {
+  scenarios.run(main, autostart: false, files: [(this_week, "shopping list")], () => {
+    expect refusal("shop --week 2027-01-04").contains(`"2027-01-04.json" isn't a time sheet`)
+    expect read_file(this_week) == "shopping list"
+  })
+}
+
+test "it says so if there's no terminal" with scenarios {
+  on_machine(() => {
+    ended = run_command("shop")
+    expect ended.exit_code == 1 and ended.stderr.contains("can't use the terminal")
+  })
 }

@@ -12,17 +12,22 @@ import ./why_view
 // The cursor's cell is the one in reverse video, so its row is only bold.
 pub const theme = ui.Theme { selection: Style { bold: true }, inactive_selection: Style {} }
 
+// What the manager asks for that takes more than the App.
+pub type Request = quit
+
 // This runs again after every key or timer, so it changes the state only inside a handler.
-pub fn show(edit state: App) {
+pub fn show(edit state: App) -> Request? {
   header(state)
   rows_view.show(edit state)
   why_view.panel(state)
-  ui.column(height: :fixed(2), () => ui.key_help())
+  footer(state)
   match state.dialog {
-    none => sheet_keys(edit state)
+    none => return sheet_keys(edit state)
     some(:settings) => rules_view.dialog(edit state)
     some(:whole_week) => why_view.week_dialog(edit state)
   }
+
+  none
 }
 
 fn header(state: App) {
@@ -35,6 +40,17 @@ fn header(state: App) {
       ui.label("{problems.with_noun("row", "rows")} to fix", style: styles.problem)
     }
   })
+}
+
+fn footer(state: App) {
+  if state.save_failure is some(reason) {
+    ui.text(
+      "Not saved: {reason}. It will keep trying. To give up, press ctrl+c.",
+      style: styles.problem,
+    )
+  }
+
+  ui.column(height: :fixed(2), () => ui.key_help())
 }
 
 // Returns false for a key that isn't about a cell.
@@ -57,7 +73,7 @@ fn is_command(letter: Char, help: Str) -> Bool {
   ui.is_pressed(:char(letter), mods: :ctrl, help: help)
 }
 
-fn sheet_keys(edit state: App) {
+fn sheet_keys(edit state: App) -> Request? {
   ui.intercept_keys(event => {
     var is_taken = false
     state.edit_grid((edit cells, days) => is_taken = edit_cell(edit cells, days, event))
@@ -76,5 +92,6 @@ fn sheet_keys(edit state: App) {
   }
 
   if is_command('z', "undo") { state.edit_grid((edit cells, _) => cells.undo()) }
-  if is_command('q', "quit") { ui.quit() }
+  if is_command('q', "quit") { return :quit }
+  none
 }

@@ -11,7 +11,7 @@ fn Desk.new(lines: [Str] = [], size: (Int, Int) = (80, 24)) -> Desk {
 }
 
 fn Desk.frame(edit self) -> tui.Frame {
-  @session.render((edit provider) => with ui.View = edit provider { show(edit @state) })
+  @session.render((edit provider) => with ui.View = edit provider { _ = show(edit @state) })
 }
 
 // Returns the screen after these keys, with each run of spaces as one.

@@ -84,6 +84,11 @@ pub fn Week.parse_day(self, text: Str) -> Workday? {
   ((try parse_weekday(text)) - @first_day.weekday()).floor_mod(7)
 }
 
+// Returns the first day of the week that has this date, if weeks start on `weekday`.
+pub fn first_day_of(date: Date, weekday: Int) -> FirstDay? {
+  FirstDay.of(try date.plus_days(-(date.weekday() - weekday).floor_mod(7)))
+}
+
 // Returns 1 for Monday, as `Date.weekday` does.
 pub fn parse_weekday(text: Str) -> Int? {
   prefix = text.trim().lower_ascii()

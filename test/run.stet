@@ -2,6 +2,7 @@
 //
 // Keep this to starting, a key or two and quitting. Test whole screens with a ui.Session.
 import exec
+import io
 import net
 import settings
 import tasks
@@ -15,22 +16,24 @@ fn wait_for(terminal: net.Conn, edit screen: tui.Pane, text: Str) {
   }
 }
 
-fn main() {
+fn main() { io.with_temp_folder(folder => type_a_week(folder)) }
+
+fn type_a_week(folder: Path) {
   program = settings.program("PROGRAM") else panic("PROGRAM isn't set")
   options = exec.Start {
     input: :terminal,
     output: :terminal,
+    folder,
     rows: 24,
     columns: 80,
     input_permit: exec.any_input(),
   }
 
-  // To pass arguments, write "{program} ARG" in place of `program`.
-  :started(child) = exec.start(program, options) else panic("it didn't start")
+  :started(child) = exec.start("{program} shop", options) else panic("it didn't start")
   terminal = Exec.stream(child, :input) else panic("it has no terminal")
   var screen = tui.Pane.new(80, 24, 0)
-  wait_for(terminal, edit screen, "Week of")
-  terminal.add("Ann\rmon\r9\r18\r".bytes)
+  wait_for(terminal, edit screen, "Daily threshold")
+  terminal.add("\rAnn\rmon\r9\r18\r".bytes)
   wait_for(terminal, edit screen, "480       60")
   terminal.add("\x11".bytes)
 

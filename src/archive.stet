@@ -1,0 +1,52 @@
+// The shop's folder, which has a file for each week, named after its first day.
+import io
+import json { Json }
+import time { Date }
+import ./entry { Entry }
+import ./rules { Rules }
+import ./week { FirstDay }
+
+// Each week has its own rules, so that a new setting doesn't change a week that's been paid.
+pub data Sheet { rules: Rules, entries: List<Entry> }
+
+pub Sheet is Json { is_saved = true }
+
+pub data Damaged { first_day: FirstDay, problem: json.Error }
+
+pub Damaged is Shown {
+  fn text(self) -> LogLine { "{file_name(@first_day)} isn't a time sheet: {@problem}" }
+}
+
+pub fn file_name(first_day: FirstDay) -> Text { "{first_day}.json" }
+
+fn sheet_path(folder: Path, first_day: FirstDay) -> Path { "{folder}/{file_name(first_day)}" }
+
+// Returns the first day of each week that has a sheet, in order.
+pub fn saved_weeks(folder: Path) -> List<FirstDay> {
+  io.list_names(folder)
+    .filter_map(name => FirstDay.of(try Date.parse(try name.strip_suffix(".json"))))
+}
+
+fn read_if_there(path: Path) -> List<u8>? {
+  io.read(path) catch io.Error { reason: :missing, .. } { none }
+}
+
+pub fn load(folder: Path, first_day: FirstDay) -> Sheet? {
+  contents = try read_if_there(sheet_path(folder, first_day))
+  json.decode_saved<Sheet>(contents) catch problem { fail Damaged { first_day, problem } }
+}
+
+// A week that has no sheet yet starts with the rules of the last one before it, or else the next.
+pub fn load_or_start(folder: Path, first_day: FirstDay) -> Sheet {
+  if load(folder, first_day) is some(sheet) { return sheet }
+  weeks = saved_weeks(folder)
+  nearest = weeks.last_where(other => other < first_day) else weeks.first()
+  model = if nearest is some(other) { load(folder, other) } else { none }
+  Sheet { rules: model?.rules else Rules.usual(), entries: [] }
+}
+
+pub fn Sheet.to_json(self) -> Text { json.pretty(json.encode(self)) + "\n" }
+
+pub fn save(folder: Path, first_day: FirstDay, sheet: Sheet) {
+  io.save(sheet_path(folder, first_day), sheet.to_json())
+}
