@@ -1,12 +1,13 @@
 // The state of the program, and what the manager can do to it. It knows nothing about the screen.
 import ./entry { Entry }
 import ./grid { Grid }
+import ./payroll { Report }
 import ./review { Outcome, Person, Review }
 import ./rules { Rules }
 import ./rules_form { Form }
 import ./week { Week }
 
-pub type Dialog = whole_week | settings
+pub type Dialog = whole_week | settings | totals
 
 pub type App {
   pub readonly days: Week,
@@ -19,6 +20,9 @@ pub type App {
   pub form: Form,
   // Why the last save failed, until one succeeds.
   pub save_failure: Text? = none,
+  // What this week's payroll file holds, if there is one.
+  pub exported: List<u8>? = none,
+  pub export_failure: Text? = none,
 }
 
 pub fn App.new(take days: Week, take rules: Rules, take entries: List<Entry>) -> App {
@@ -51,7 +55,15 @@ pub fn App.person(self) -> read Person? {
 pub fn App.open(edit self, take dialog: Dialog) {
   @edit_grid((edit cells, days) => cells.finish_typing(days))
   @form = Form.of(@rules)
+  @export_failure = none
   @dialog = dialog
+}
+
+pub fn App.report(self) -> Report? { Report.of(@review, @days.first_day) }
+
+// Returns whether the payroll file has the totals as they are now.
+pub fn App.is_exported(self) -> Bool {
+  @exported is some(contents) and @report() is some(current) and contents == current.csv.bytes
 }
 
 // Goes to the next row that has a problem, and from the last of them to the first.

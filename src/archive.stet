@@ -1,8 +1,9 @@
-// The shop's folder, which has a file for each week, named after its first day.
+// The shop's folder, which has a sheet for each week and its export, named after its first day.
 import io
 import json { Json }
 import time { Date }
 import ./entry { Entry }
+import ./payroll { Report }
 import ./rules { Rules }
 import ./week { FirstDay }
 
@@ -49,4 +50,14 @@ pub fn Sheet.to_json(self) -> Text { json.pretty(json.encode(self)) + "\n" }
 
 pub fn save(folder: Path, first_day: FirstDay, sheet: Sheet) {
   io.save(sheet_path(folder, first_day), sheet.to_json())
+}
+
+pub fn payroll_name(first_day: FirstDay) -> Text { "{first_day}-payroll.csv" }
+
+pub fn load_payroll(folder: Path, first_day: FirstDay) -> List<u8>? {
+  read_if_there("{folder}/{payroll_name(first_day)}")
+}
+
+pub fn save_payroll(folder: Path, report: Report) {
+  io.save("{folder}/{payroll_name(report.first_day)}", report.csv)
 }

@@ -4,11 +4,13 @@ import server/scenarios { HostProcess, becomes_true, read_file, run_command, sta
 
 const enter = "\r"
 const ctrl_c = "\x03"
+const ctrl_e = "\x05"
 const ctrl_o = "\x0f"
 const ctrl_q = "\x11"
 const ctrl_u = "\x15"
 
 const monday = "Ann\rmon\r9\r18\r\r"
+const payroll_file = "shop/2027-01-04-payroll.csv"
 const this_week = "shop/2027-01-04.json"
 
 // Returns the screen, with each run of spaces as one.
@@ -149,5 +151,50 @@ test "it says so if there's no terminal" with scenarios {
   on_machine(() => {
     ended = run_command("shop")
     expect ended.exit_code == 1 and ended.stderr.contains("can't use the terminal")
+  })
+}
+
+test "the totals are exported only once the rows are fixed" with scenarios {
+  on_machine(() => {
+    program = start_shop()
+    press(program, "Bob\rtue\r20\r{ctrl_e}", "Fix 1 row before exporting.")
+    press(program, enter, "Finish: it has to be filled in.")
+    expect read_file(payroll_file) is none
+
+    press(program, "2{ctrl_e}", "Bob 120 0 240 360")
+    press(program, enter, "Exported to 2027-01-04-payroll.csv")
+    expect read_file(payroll_file)
+      == "week_start,name,ordinary_minutes,overtime_minutes,premium_minutes,total_minutes\r\n"
+        + "2027-01-04,Ann,480,60,0,540\r\n"
+        + "2027-01-04,Bob,120,0,240,360\r\n"
+    expect read_file(this_week) is some(saved) and saved.contains(`"finish": "02:00"`)
+  })
+}
+
+test "she's told when the sheet no longer matches the export, even in a later run" with scenarios {
+  on_machine(() => {
+    first = start_shop()
+    press(first, ctrl_e + enter, "Exported to")
+    press(first, "\x1b", "minutes exported")
+    press(first, "\r\r9\r10", "changed since the export")
+    quit(first)
+
+    second = open()
+    press(second, "", "changed since the export")
+    press(second, ctrl_e, "has other totals")
+    press(second, enter, "Exported to")
+    expect read_file(payroll_file) is some(totals) and totals.contains("Ann,540,60,0,600")
+  })
+}
+
+test "an export that fails says so" with scenarios {
+  on_machine(() => {
+    program = start_shop()
+    scenarios.wait(1s)
+    scenarios.set_disk_fault(:full)
+    press(program, ctrl_e + enter, "Not exported")
+    expect read_file(payroll_file) is none
+    scenarios.set_disk_fault(:ok)
+    press(program, enter, "Exported to")
   })
 }

@@ -3,6 +3,7 @@ import zone { Zone }
 import extra/term_ui as ui
 import ./app { App }
 import ./archive { Sheet }
+import ./payroll { Report }
 import ./view
 import ./week { FirstDay, Week }
 
@@ -17,7 +18,9 @@ pub type Office {
 
 pub fn Office.open(folder: Path, first_day: FirstDay, local: Zone) -> Office {
   sheet = archive.load_or_start(folder, first_day)
-  Office { app: App.new(Week.new(first_day, local), sheet.rules, sheet.entries), saved: sheet }
+  var opened = App.new(Week.new(first_day, local), sheet.rules, sheet.entries)
+  opened.exported = archive.load_payroll(folder, first_day)
+  Office { app: opened, saved: sheet }
 }
 
 pub fn Office.ask_for_settings(edit self) { @app.open(:settings) }
@@ -32,7 +35,7 @@ pub fn Office.save(edit self, folder: Path) {
   if @is_saved() { return }
   @saved = none
   archive.save(folder, @app.days.first_day, @sheet())
-  @saved = @sheet()
+  (@saved, @app.save_failure) = (@sheet(), none)
 }
 
 // Returns false, and says why on the screen, if the sheet couldn't be saved.
@@ -42,14 +45,27 @@ fn Office.try_save(edit self, folder: Path) -> Bool {
     return false
   }
 
-  @app.save_failure = none
   true
+}
+
+// The sheet is saved first, so that payroll never gets totals whose rows could still be lost.
+fn Office.export(edit self, folder: Path, report: Report) {
+  {
+    @save(folder)
+    archive.save_payroll(folder, report)
+  } catch e {
+    @app.export_failure = "{e}"
+    return
+  }
+
+  (@app.exported, @app.export_failure) = (copy report.csv.bytes, none)
 }
 
 // One pass of the screen.
 pub fn Office.show(edit self, folder: Path) {
   match view.show(edit @app) {
     none => {}
+    some(:export(report)) => @export(folder, report)
     some(:quit) => if @try_save(folder) { ui.quit() }
   }
 

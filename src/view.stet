@@ -3,9 +3,11 @@ import extra/term_ui as ui
 import extra/tui { Event, Style }
 import ./app { App }
 import ./grid { Grid }
+import ./payroll { Report }
 import ./rows_view
 import ./rules_view
 import ./styles
+import ./totals_view
 import ./week { Week }
 import ./why_view
 
@@ -13,7 +15,7 @@ import ./why_view
 pub const theme = ui.Theme { selection: Style { bold: true }, inactive_selection: Style {} }
 
 // What the manager asks for that takes more than the App.
-pub type Request = quit
+pub type Request = export(Report) | quit
 
 // This runs again after every key or timer, so it changes the state only inside a handler.
 pub fn show(edit state: App) -> Request? {
@@ -24,6 +26,7 @@ pub fn show(edit state: App) -> Request? {
   match state.dialog {
     none => return sheet_keys(edit state)
     some(:settings) => rules_view.dialog(edit state)
+    some(:totals) => return :export(try totals_view.dialog(edit state))
     some(:whole_week) => why_view.week_dialog(edit state)
   }
 
@@ -38,6 +41,10 @@ fn header(state: App) {
     ui.spacer()
     if problems > 0 {
       ui.label("{problems.with_noun("row", "rows")} to fix", style: styles.problem)
+    } else if state.is_exported() {
+      ui.label("exported", style: styles.remark)
+    } else if state.exported is not none {
+      ui.label("changed since the export", style: styles.problem)
     }
   })
 }
@@ -81,6 +88,7 @@ fn sheet_keys(edit state: App) -> Request? {
   })
 
   if state.person() is not none and is_command('w', "whole week") { state.open(:whole_week) }
+  if is_command('e', "totals, export") { state.open(:totals) }
   if is_command('o', "settings") { state.open(:settings) }
   if is_command('g', "next problem") { state.go_to_problem() }
   if is_command('n', "insert") {

@@ -1,0 +1,21 @@
+import ./rules { Rules }
+import ./samples { january, rows }
+
+fn exported(lines: [Str]) -> Text? {
+  Report.of(Review.of(rows(lines), january(), Rules.usual()), january().first_day)?.csv
+}
+
+test "each person has one line, in the order of their names" {
+  expect exported(["Zoe|Mon|9|10", "Élan, Jo|Mon|12|23", "", "zoe|Tue|9|10"])
+    == "week_start,name,ordinary_minutes,overtime_minutes,premium_minutes,total_minutes\r\n"
+      + "2027-01-04,\"Élan, Jo\",480,120,60,660\r\n"
+      + "2027-01-04,Zoe,120,0,0,120\r\n"
+}
+
+test "one row that needs fixing holds back everyone's totals" {
+  expect exported(["Ann|Mon|9|17", each("Bob|Mon|9", "|Mon|9|17", "Ann|Mon|16|18")]) is none
+}
+
+test "a spreadsheet won't run a name as a formula" {
+  expect exported(["=1+1|Mon|9|10"]) is some(text) and text.contains(`,"'=1+1",`)
+}
