@@ -7,7 +7,7 @@ import ./rules { Rules }
 import ./rules_form { Form }
 import ./week { Week }
 
-pub type Dialog = whole_week | settings | totals
+pub type Dialog = whole_week | settings | totals | message(Text)
 
 pub type App {
   pub readonly days: Week,

@@ -3,8 +3,10 @@ import extra/tui
 import server/scenarios { HostProcess, becomes_true, read_file, run_command, start_command }
 
 const enter = "\r"
+const ctrl_b = "\x02"
 const ctrl_c = "\x03"
 const ctrl_e = "\x05"
+const ctrl_f = "\x06"
 const ctrl_o = "\x0f"
 const ctrl_q = "\x11"
 const ctrl_u = "\x15"
@@ -196,5 +198,28 @@ test "an export that fails says so" with scenarios {
     expect read_file(payroll_file) is none
     scenarios.set_disk_fault(:ok)
     press(program, enter, "Exported to")
+  })
+}
+
+test "she can turn to other weeks, and one that she only looks at gets no file" with scenarios {
+  on_machine(() => {
+    program = start_shop()
+    press(program, ctrl_f, "Week of Mon 2027-01-11")
+    expect not screen(program).contains("Ann")
+    press(program, ctrl_b, "1 Ann Mon 09:00 18:00")
+    quit(program)
+    expect read_file("shop/2027-01-11.json") is none
+  })
+}
+
+test "she stays on this week if it can't be saved, or the other can't be read" with scenarios {
+  on_machine(() => {
+    program = start_shop()
+    scenarios.set_disk_fault(:full)
+    press(program, "Bob{ctrl_f}", "Not saved")
+    scenarios.set_disk_fault(:ok)
+    scenarios.write_file("shop/2027-01-11.json", "shopping list")
+    press(program, ctrl_f, "That week can't be opened")
+    press(program, "\x1b", "2 Bob")
   })
 }

@@ -14,13 +14,14 @@ pub type Office {
   // What opening this week again would give. It's none after a failed save, which may or may not
   // have replaced the file.
   saved: Sheet?,
+  local: Frozen<Zone>,
 }
 
-pub fn Office.open(folder: Path, first_day: FirstDay, local: Zone) -> Office {
+pub fn Office.open(folder: Path, first_day: FirstDay, take local: Zone) -> Office {
   sheet = archive.load_or_start(folder, first_day)
   var opened = App.new(Week.new(first_day, local), sheet.rules, sheet.entries)
   opened.exported = archive.load_payroll(folder, first_day)
-  Office { app: opened, saved: sheet }
+  Office { app: opened, saved: sheet, local: Frozen.of(local) }
 }
 
 pub fn Office.ask_for_settings(edit self) { @app.open(:settings) }
@@ -61,11 +62,22 @@ fn Office.export(edit self, folder: Path, report: Report) {
   (@app.exported, @app.export_failure) = (copy report.csv.bytes, none)
 }
 
+// Moves on by so many weeks, unless that would lose this week's rows.
+fn Office.turn(edit self, folder: Path, weeks: Int) {
+  if not @try_save(folder) { return }
+  first_day = week.weeks_after(@app.days.first_day, weeks) else return
+  self = Office.open(folder, first_day, @local) catch e {
+    @app.dialog = :message("That week can't be opened: {e}")
+    return
+  }
+}
+
 // One pass of the screen.
 pub fn Office.show(edit self, folder: Path) {
   match view.show(edit @app) {
     none => {}
     some(:export(report)) => @export(folder, report)
+    some(:turn(weeks)) => @turn(folder, weeks)
     some(:quit) => if @try_save(folder) { ui.quit() }
   }
 

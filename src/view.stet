@@ -15,7 +15,7 @@ import ./why_view
 pub const theme = ui.Theme { selection: Style { bold: true }, inactive_selection: Style {} }
 
 // What the manager asks for that takes more than the App.
-pub type Request = export(Report) | quit
+pub type Request = export(Report) | turn(weeks: Int) | quit
 
 // This runs again after every key or timer, so it changes the state only inside a handler.
 pub fn show(edit state: App) -> Request? {
@@ -27,6 +27,7 @@ pub fn show(edit state: App) -> Request? {
     none => return sheet_keys(edit state)
     some(:settings) => rules_view.dialog(edit state)
     some(:totals) => return :export(try totals_view.dialog(edit state))
+    some(:message(text)) => message_dialog(edit state, text)
     some(:whole_week) => why_view.week_dialog(edit state)
   }
 
@@ -60,6 +61,14 @@ fn footer(state: App) {
   ui.column(height: :fixed(2), () => ui.key_help())
 }
 
+fn message_dialog(edit state: App, text: Str) {
+  ui.dialog("message", "Sorry", width: :fixed(70), () => {
+    ui.text(text, style: styles.problem)
+    if ui.is_pressed(:escape, help: "close") { state.dialog = none }
+    ui.key_help()
+  })
+}
+
 // Returns false for a key that isn't about a cell.
 fn edit_cell(edit cells: Grid, days: Week, event: Event) -> Bool {
   match event {
@@ -87,8 +96,8 @@ fn sheet_keys(edit state: App) -> Request? {
     is_taken
   })
 
-  if state.person() is not none and is_command('w', "whole week") { state.open(:whole_week) }
-  if is_command('e', "totals, export") { state.open(:totals) }
+  if state.person() is not none and is_command('w', "why") { state.open(:whole_week) }
+  if is_command('e', "export") { state.open(:totals) }
   if is_command('o', "settings") { state.open(:settings) }
   if is_command('g', "next problem") { state.go_to_problem() }
   if is_command('n', "insert") {
@@ -100,6 +109,8 @@ fn sheet_keys(edit state: App) -> Request? {
   }
 
   if is_command('z', "undo") { state.edit_grid((edit cells, _) => cells.undo()) }
+  if is_command('b', "last week") { return :turn(-1) }
+  if is_command('f', "next week") { return :turn(1) }
   if is_command('q', "quit") { return :quit }
   none
 }

@@ -89,6 +89,11 @@ pub fn first_day_of(date: Date, weekday: Int) -> FirstDay? {
   FirstDay.of(try date.plus_days(-(date.weekday() - weekday).floor_mod(7)))
 }
 
+// Returns the first day of the week that's so many later, if the calendar goes that far.
+pub fn weeks_after(first_day: FirstDay, weeks: Int) -> FirstDay? {
+  FirstDay.of(try first_day.plus_days(7 * weeks))
+}
+
 // Returns 1 for Monday, as `Date.weekday` does.
 pub fn parse_weekday(text: Str) -> Int? {
   prefix = text.trim().lower_ascii()
