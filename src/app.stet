@@ -2,7 +2,7 @@
 import ./entry { Entry }
 import ./grid { Grid }
 import ./payroll { Report }
-import ./review { Outcome, Person, Review }
+import ./review { Neighbors, Outcome, Person, Review }
 import ./rules { Rules }
 import ./rules_form { Form }
 import ./week { Week }
@@ -13,6 +13,7 @@ pub type App {
   pub readonly days: Week,
   pub readonly rules: Rules,
   pub readonly grid: Grid,
+  neighbors: Frozen<Neighbors>,
   // Worked out again whenever the rows or the rules change.
   pub readonly review: Frozen<Review>,
   pub dialog: Dialog? = none,
@@ -25,12 +26,26 @@ pub type App {
   pub export_failure: Text? = none,
 }
 
-pub fn App.new(take days: Week, take rules: Rules, take entries: List<Entry>) -> App {
-  current = Frozen.of(Review.of(entries, days, rules))
-  App { days, form: Form.of(rules), rules, grid: Grid.new(entries), review: current }
+pub fn App.new(
+  take days: Week,
+  take rules: Rules,
+  take entries: List<Entry>,
+  take neighbors: Neighbors = Neighbors {},
+) -> App {
+  current = Frozen.of(Review.of(entries, days, rules, neighbors))
+  App {
+    days,
+    form: Form.of(rules),
+    rules,
+    grid: Grid.new(entries),
+    neighbors: Frozen.of(neighbors),
+    review: current,
+  }
 }
 
-fn App.review_again(edit self) { @review = Frozen.of(Review.of(@grid.entries, @days, @rules)) }
+fn App.review_again(edit self) {
+  @review = Frozen.of(Review.of(@grid.entries, @days, @rules, @neighbors))
+}
 
 pub fn App.edit_grid(edit self, change: fn(edit Grid, Week)) {
   before = copy @grid.entries

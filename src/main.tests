@@ -223,3 +223,13 @@ test "she stays on this week if it can't be saved, or the other can't be read" w
     press(program, "\x1b", "2 Bob")
   })
 }
+
+test "a shift that overlaps one in another week holds back both weeks" with scenarios {
+  on_machine(() => {
+    program = start_shop()
+    press(program, "\rsun\r22\r6{ctrl_f}Ann\rmon\r5\r9", "overlaps another week")
+    press(program, "", "in the week before, Sun 22:00 to Mon 06:00")
+    press(program, ctrl_b + ctrl_e, "Fix 1 row before exporting.")
+    press(program, enter, "in the week after, Mon 05:00 to Mon 09:00")
+  })
+}

@@ -4,6 +4,7 @@ import extra/term_ui as ui
 import ./app { App }
 import ./archive { Sheet }
 import ./payroll { Report }
+import ./review { Neighbors }
 import ./view
 import ./week { FirstDay, Week }
 
@@ -19,9 +20,21 @@ pub type Office {
 
 pub fn Office.open(folder: Path, first_day: FirstDay, take local: Zone) -> Office {
   sheet = archive.load_or_start(folder, first_day)
-  var opened = App.new(Week.new(first_day, local), sheet.rules, sheet.entries)
+  neighbors = load_neighbors(folder, first_day, local)
+  var opened = App.new(Week.new(first_day, local), sheet.rules, sheet.entries, neighbors)
   opened.exported = archive.load_payroll(folder, first_day)
   Office { app: opened, saved: sheet, local: Frozen.of(local) }
+}
+
+fn load_neighbors(folder: Path, first_day: FirstDay, local: Zone) -> Neighbors {
+  var neighbors = Neighbors {}
+  for weeks in [-1, 1] {
+    other = week.weeks_after(first_day, weeks) else continue
+    sheet = archive.load(folder, other) else continue
+    neighbors.add(sheet.entries, Week.new(other, local))
+  }
+
+  neighbors
 }
 
 pub fn Office.ask_for_settings(edit self) { @app.open(:settings) }
@@ -66,7 +79,7 @@ fn Office.export(edit self, folder: Path, report: Report) {
 fn Office.turn(edit self, folder: Path, weeks: Int) {
   if not @try_save(folder) { return }
   first_day = week.weeks_after(@app.days.first_day, weeks) else return
-  self = Office.open(folder, first_day, @local) catch e {
+  self = Office.open(folder, first_day, copy @local) catch e {
     @app.dialog = :message("That week can't be opened: {e}")
     return
   }

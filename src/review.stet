@@ -3,12 +3,27 @@ import unicode
 import ./entry { Column, Entry, Incomplete }
 import ./pay { Stretch, Totals }
 import ./rules { Rules }
-import ./shift { Shift }
+import ./shift { Shift, Span }
 import ./week { Week }
 
 pub data PaidShift { shift: Shift, totals: Totals, stretches: List<Stretch> }
 
-pub type Outcome = blank | incomplete(Incomplete) | overlaps(other_row: Size) | paid(PaidShift)
+// What a shift overlaps: a row of this sheet, or a shift on the sheet of the week before or after.
+pub type Clash = row(Size) | other_week(Span)
+
+// The shifts on the sheets next to this one, by `Entry.person_key`. The last night of a week can
+// run into the next, where its minutes mustn't be paid again.
+pub data Neighbors { spans: Map<Text, List<Span>> = Map() }
+
+pub fn Neighbors.add(edit self, entries: [Entry], days: Week) {
+  for typed in entries {
+    // An incomplete row holds back its own week's export, and is compared once it's fixed.
+    found = typed.shift(days) catch _ { continue }
+    @spans.get_or_insert(typed.person_key(), []).push(found.span)
+  }
+}
+
+pub type Outcome = blank | incomplete(Incomplete) | overlaps(Clash) | paid(PaidShift)
 
 pub fn Outcome.is_problem(self) -> Bool {
   match self {
@@ -37,7 +52,12 @@ pub data Person {
 // `outcomes` has an item for each row, and `people` goes by `Entry.person_key`.
 pub type Review { pub readonly outcomes: List<Outcome>, pub readonly people: Map<Text, Person> }
 
-pub fn Review.of(entries: [Entry], days: Week, rules: Rules) -> Review {
+pub fn Review.of(
+  entries: [Entry],
+  days: Week,
+  rules: Rules,
+  neighbors: Neighbors = Neighbors {},
+) -> Review {
   var outcomes = List.filled(entries.size, Outcome.blank), people = Map<Text, Person>()
   var rows_by_person = Map<Text, List<Size>>()
   for row, typed in entries {
@@ -48,7 +68,7 @@ pub fn Review.of(entries: [Entry], days: Week, rules: Rules) -> Review {
 
   for key, rows in rows_by_person {
     complete = read_rows(entries, rows, days, edit outcomes)
-    clear = without_overlaps(complete, edit outcomes)
+    clear = without_overlaps(complete, neighbors.spans.get(key) else [], edit outcomes)
     totals = pay_rows(clear, days, rules, edit outcomes)
     if key.is_empty() { continue }
 
@@ -107,7 +127,11 @@ fn read_rows(
 
 // Returns the shifts that overlap no other, and marks the rest. Neither of two that overlap is
 // paid, since there's no telling which is right.
-fn without_overlaps(shifts: [RowShift], edit outcomes: [Outcome]) -> List<RowShift> {
+fn without_overlaps(
+  shifts: [RowShift],
+  elsewhere: [Span],
+  edit outcomes: [Outcome],
+) -> List<RowShift> {
   proved require start_in_order(shifts)
   claim pay.follow_each_other(result.map(placed => placed.shift))
 
@@ -118,9 +142,12 @@ fn without_overlaps(shifts: [RowShift], edit outcomes: [Outcome]) -> List<RowShi
       every later in index..shifts.size { kept.shift.span.end <= shifts[later].shift.span.start }
     }
 
-    match first_overlap(shifts, index) {
-      some(other) => outcomes[placed.row] = :overlaps(shifts[other].row)
-      none => clear.push(placed)
+    if first_overlap(shifts, index) is some(other) {
+      outcomes[placed.row] = :overlaps(:row(shifts[other].row))
+    } else if elsewhere.first_where(span => span.overlaps(placed.shift.span)) is some(span) {
+      outcomes[placed.row] = :overlaps(:other_week(span))
+    } else {
+      clear.push(placed)
     }
   }
 

@@ -1,4 +1,4 @@
-import ./samples { date, january, rows }
+import ./samples { date, january, new_york, rows }
 
 fn reviewed(lines: [Str]) -> Review { Review.of(rows(lines), january(), Rules.usual()) }
 
@@ -12,7 +12,7 @@ test "rows may be in any order, and each person has thresholds of their own" {
 
 test "both rows of an overlap are marked, and neither is paid" {
   sheet = reviewed(["Ann|Mon|22|6", "Ann|Tue|559|9", "Ann|Wed|9|10"])
-  expect sheet.outcomes[..2] == [:overlaps(1), :overlaps(0)]
+  expect sheet.outcomes[..2] == [:overlaps(:row(1)), :overlaps(:row(0))]
   expect sheet.people["ann"].problem_count == 2 and sheet.people["ann"].totals.worked() == 60
 }
 
@@ -33,6 +33,19 @@ test "a shift that's all break pays nothing" {
   sheet = reviewed(["Ann|Mon|9|10|9-10", "Ann|Tue|9|10"])
   expect sheet.outcomes[0] is :paid(idle) and idle.totals.worked() == 0
   expect sheet.outcomes[1] is :paid(busy) and busy.totals.worked() == 60
+}
+
+test "a night that runs into the next week can't be on both sheets" {
+  var neighbors = Neighbors {}
+  neighbors.add(
+    rows(["Ann|Sun|22|6", "Bob|Sun|22|5", "Bob|Sun"]),
+    Week.new(date("2026-12-28"), new_york()),
+  )
+  neighbors.add(rows(["bob|Mon|1|9"]), Week.new(date("2027-01-11"), new_york()))
+  entries = rows(["Ann|Mon|5|9", "Bob|Mon|5|9", "Ann|Sun|22|2", "Bob|Sun|22|2"])
+  expect Review.of(entries, january(), Rules.usual(), neighbors).outcomes
+      .map(outcome => outcome is :overlaps(:other_week(_)))
+    == [true, false, false, true]
 }
 
 // The model works in minutes from Monday's midnight, and shares no code with the program.

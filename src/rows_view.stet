@@ -96,7 +96,8 @@ fn outcome_runs(outcome: Outcome) -> List<Run> {
     :paid(paid) => return rate_runs(paid.totals)
     :incomplete(found) if found.mistake is :missing => "needs a {found.column.title.lower_ascii()}"
     :incomplete(found) => "check the {found.column.title.lower_ascii()}"
-    :overlaps(other) => "overlaps row {other + 1}"
+    :overlaps(:row(other)) => "overlaps row {other + 1}"
+    :overlaps(:other_week(_)) => "overlaps another week"
   }
 
   [Run { text: " ! {problem}", style: styles.problem }]

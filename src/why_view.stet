@@ -4,7 +4,7 @@ import ./app { App }
 import ./clock
 import ./explain { Onset }
 import ./pay { Rate }
-import ./review { PaidShift, Person }
+import ./review { Clash, PaidShift, Person }
 import ./styles
 import ./week
 
@@ -20,7 +20,7 @@ pub fn panel(state: App) {
   ui.panel(title, height: :percent(45), padding: (1, 0), () => match state.outcome(row) {
     :blank => for line in instructions { ui.text(line, style: styles.muted) }
     :incomplete(problem) => ui.text(explain.advice(problem), style: styles.problem)
-    :overlaps(other) => ui.text(overlap_advice(state, other), style: styles.problem)
+    :overlaps(clash) => ui.text(overlap_advice(state, clash), style: styles.problem)
     :paid(paid) => explain_shift(state, paid)
   })
 }
@@ -30,10 +30,20 @@ fn summary(person: Person) -> Text {
   "{person.name}'s week: {rates}"
 }
 
-fn overlap_advice(state: App, row: Size) -> Text {
-  other = state.grid.entries[row]
-  times = "{other.day} {other.start}–{other.finish}"
-  "This shift overlaps row {row + 1}, {times}. Neither is counted until one is changed."
+fn overlap_advice(state: App, clash: Clash) -> Text {
+  match clash {
+    :row(row) => {
+      other = state.grid.entries[row]
+      times = "{other.day} {other.start}–{other.finish}"
+      "This shift overlaps row {row + 1}, {times}. Neither is counted until one is changed."
+    }
+    :other_week(span) => {
+      from = state.days.reading(span.start)
+      which = if from <= state.days.midnight(0) { "before" } else { "after" }
+      times = "{week.format_reading(from)} to {week.format_reading(state.days.reading(span.end))}"
+      "This shift overlaps one in the week {which}, {times}."
+    }
+  }
 }
 
 fn explain_shift(state: App, paid: PaidShift) {
