@@ -119,3 +119,30 @@ pub fn Grid.delete_row(edit self, days: Week) {
   @finish_typing(days)
   if @rows_at_cursor() == 1 { @splice(1, []) }
 }
+
+// Plain text is typed into the cell. Rows from a spreadsheet are inserted above the cursor, so that
+// they overwrite nothing.
+pub fn Grid.paste(edit self, text: Str, days: Week) {
+  lines =
+    text.replace("\r", "\n").split('\n').map(line => copy line).filter(line => not line.is_blank())
+  if lines.is_empty() { return }
+  if lines is [only] and not only.contains("\t") { return @type_text(only) }
+
+  @finish_typing(days)
+  @splice(0, lines.map(line => pasted_entry(line, days)))
+  @move_to(@cursor.row + lines.size, :person, days)
+}
+
+// Each cell after the finish is a break.
+fn pasted_entry(line: Str, days: Week) -> Entry {
+  var pasted = Entry {}
+  for index, text in line.split('\t').list() {
+    match Column.all.get(index) {
+      some(column) => pasted.cell(column) = text
+      none => pasted.breaks += ", {text}"
+    }
+  }
+
+  for column in Column.all { pasted.tidy(column, days) }
+  pasted
+}

@@ -43,8 +43,24 @@ test "rows are inserted and deleted at the cursor" {
   expect grid.entries == rows(["", "Bob"])
 }
 
+test "rows from a spreadsheet are inserted, and undone together" {
+  var grid = Grid.new([row("Cy")])
+  grid.paste("Ann\t2027-01-05\t9:00 AM\t5:00 PM\t12-13\t\t15-1510\r\n\t\t\r\nBob\tWed\r", january())
+  expect grid.entries == rows(["Ann|Tue|09:00|17:00|12:00-13:00, 15:00-15:10", "Bob|Wed", "Cy"])
+  expect grid.cursor == Cursor { row: 2 }
+  grid.undo()
+  expect grid.entries == [row("Cy")]
+}
+
+test "one cell from a spreadsheet is typed" {
+  var grid = Grid.new([row("Cy|Mon")])
+  grid.paste("Ann\r\n", january())
+  expect grid.entries == [row("Ann|Mon")]
+}
+
 type Action =
   | type_text(Text)
+  | paste(Text)
   | backspace
   | clear_cell
   | cancel_typing
@@ -63,6 +79,7 @@ test "whatever is done, the cursor stays on the sheet and it can all be undone" 
   for action in actions {
     match action {
       :type_text(text) => grid.type_text(text)
+      :paste(text) => grid.paste(text, days)
       :backspace => grid.backspace()
       :clear_cell => grid.clear_cell()
       :cancel_typing => grid.cancel_typing()

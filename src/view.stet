@@ -73,6 +73,7 @@ fn message_dialog(edit state: App, text: Str) {
 fn edit_cell(edit cells: Grid, days: Week, event: Event) -> Bool {
   match event {
     :key(:char(typed), :plain) => cells.type_text("{typed}")
+    :paste(text) => cells.paste(text, days)
     :key(:backspace, _) => cells.backspace()
     :key(:delete, _) => cells.clear_cell()
     :key(:escape, _) => cells.cancel_typing()

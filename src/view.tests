@@ -1,3 +1,4 @@
+import ./review
 import ./rules { Rules }
 import ./samples { january, rows }
 
@@ -109,4 +110,51 @@ test "settings that can't be read aren't applied, and Escape forgets them" {
   expect desk.session.focused_name() == "daily"
   expect not desk.press(escape).contains("Settings") and desk.state.rules == Rules.usual()
   expect desk.press(ctrl('o')).contains("Daily threshold 8h ")
+}
+
+test "pasted rows are divided at once" {
+  var desk = Desk.new()
+  expect desk.press("\x1b[200~Ann\tMon\t9\t18\x1b[201~").contains("1 Ann Mon 09:00 18:00 480 60 0")
+}
+
+// Whole cells and rows are among the keys, so that a random run reaches shifts that can be paid.
+const some_keys = [
+  "Ann\r",
+  "mon\r",
+  "9",
+  "17\r",
+  "12-13",
+  "é",
+  "\r",
+  "\t",
+  "\x7f",
+  "\x1b[3~",
+  "\x1b[D",
+  "\x1b[F",
+  up,
+  down,
+  escape,
+  "\x1b[200~Ann\tMon\t16\t3\x1b[201~",
+  "\x04",
+  "\x05",
+  "\x07",
+  "\x0e",
+  "\x0f",
+  "\x15",
+  "\x17",
+  "\x1a",
+]
+
+type Side = Int where 1 <= it <= 130
+
+test "after any keys on any screen, what's shown is worked out from the rows as they are" (
+  choices: List<u8>,
+  size: (Side, Side),
+) {
+  var desk = Desk.new(["Ann|Mon|9|18|12-13", "Bob|Sun|22|7"], (size.0, size.1 / 3 + 1))
+  for choice in choices.first_items(40) {
+    _ = desk.press(some_keys[choice % some_keys.size])
+    fresh = review.Review.of(desk.state.grid.entries, january(), desk.state.rules)
+    expect desk.state.review.outcomes == fresh.outcomes and desk.state.review.people == fresh.people
+  }
 }
