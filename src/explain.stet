@@ -84,13 +84,13 @@ pub fn Onset.sentence(self, days: Week, rules: Rules) -> Text {
     }
     :weekly => {
       limit = format_length(rules.weekly_threshold else panic("it was passed, so it's set"))
-      aside = if @left_out == 0 {
-        ""
+      rest = if @left_out == 0 {
+        "of work in the week"
       } else {
-        " That doesn't count {format_length(@left_out)} of daily overtime."
+        "plus {format_length(@left_out)} of daily overtime"
       }
 
-      "Weekly overtime began {moment}, after {limit} of work in the week.{aside}"
+      "Weekly overtime began {moment}, after {limit} {rest}."
     }
   }
 }

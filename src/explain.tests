@@ -45,7 +45,7 @@ test "weekly overtime says what it left out" {
   rules = Rules { ..Rules.usual(), weekly_threshold: 600 }
   expect sentences(["Ann|Mon|9|1830", "Ann|Tue|9|18", "Ann|Wed|9|10"], rules) == [
     "Daily overtime began Mon 17:00, after 8h of work for Monday.",
-    "Weekly overtime began Tue 11:00, after 10h of work in the week. That doesn't count 1h 30m of daily overtime.",
+    "Weekly overtime began Tue 11:00, after 10h plus 1h 30m of daily overtime.",
     "Daily overtime began Tue 17:00, after 8h of work for Tuesday.",
   ]
 }

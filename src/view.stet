@@ -97,7 +97,7 @@ fn sheet_keys(edit state: App) -> Request? {
     is_taken
   })
 
-  if state.person() is not none and is_command('w', "why") { state.open(:whole_week) }
+  if is_command('w', "why") and state.person() is not none { state.open(:whole_week) }
   if is_command('e', "export") { state.open(:totals) }
   if is_command('o', "settings") { state.open(:settings) }
   if is_command('g', "next problem") { state.go_to_problem() }

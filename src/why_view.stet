@@ -9,8 +9,9 @@ import ./styles
 import ./week
 
 const instructions = [
-  "Type a name, a day, and the times, with Enter after each. Enter in an empty cell repeats the name above, and then gives the next day.",
-  "Times: 9, 930, 17:30 or 5:30pm. A finish before the start is on the next day.",
+  "Type a name, a day and the times, with Enter after each, or paste rows.",
+  "Enter in an empty cell repeats the name above, and then gives the next day.",
+  "Times: 9, 930, 17:30 or 5:30pm. An earlier finish is on the next day.",
   "Breaks are unpaid: 12-12:30, 15-15:15.",
 ]
 
