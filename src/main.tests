@@ -233,3 +233,17 @@ test "a shift that overlaps one in another week holds back both weeks" with scen
     press(program, enter, "in the week after, Mon 05:00 to Mon 09:00")
   })
 }
+
+test "a power cut around a save leaves the old sheet or the new one" with scenarios {
+  delay = each(0..12)
+  on_machine(() => {
+    program = start_shop()
+    scenarios.wait(1s)
+    program.type_text("Bob")
+    scenarios.wait(496ms + 2ms * delay)
+    scenarios.power_loss()
+    reopened = screen(open())
+    expect reopened.contains("1 Ann Mon 09:00 18:00 480 60 0\n2\n")
+      or reopened.contains("1 Ann Mon 09:00 18:00 480 60 0\n2 Bob ?")
+  })
+}

@@ -1,6 +1,6 @@
 // Types into the built program, PROGRAM, on a terminal of its own, and checks what it draws.
 //
-// Keep this to starting, a key or two and quitting. Test whole screens with a ui.Session.
+// The week is a large shop's: one row is typed, 3,500 are pasted, and the totals are exported.
 import exec
 import io
 import net
@@ -13,6 +13,32 @@ fn wait_for(terminal: net.Conn, edit screen: tui.Pane, text: Str) {
   while not screen.frame(0).text().contains(text) {
     output = tasks.limit_waits(10s, () => terminal.next()) catch _ { none }
     _ = screen.push(output else panic("it didn't show {text}, but {screen.frame(0).text()}"))
+  }
+}
+
+const clerks = 500
+
+fn pasted_rows() -> Text {
+  var rows = ""
+  for clerk in 0..clerks {
+    for day in ["Mon", "Tue", "Wed", "Thu", "Fri", "Sat", "Sun"] {
+      rows.add("Clerk {clerk}\t{day}\t1pm\t11pm\t17-1730\n")
+    }
+  }
+
+  rows
+}
+
+// A clerk's day has 8 hours, half an hour of daily overtime, and an hour of night. On Saturday and
+// Sunday, the 8 hours are weekly overtime.
+fn check_export(folder: Path) {
+  names = io.list_names("{folder}/shop")
+  name = names.first_where(found => found.ends_with("-payroll.csv")) else panic("there's no export")
+  text = io.read_text("{folder}/shop/{name}")
+  totals = text.lines()
+  if not totals.any(line => line.ends_with(",Ann,480,60,0,540")) { panic("Ann's totals are wrong") }
+  if totals.count(line => line.ends_with(",2400,1170,420,3990")) != clerks {
+    panic("the clerks' totals are wrong")
   }
 }
 
@@ -35,9 +61,16 @@ fn type_a_week(folder: Path) {
   wait_for(terminal, edit screen, "Daily threshold")
   terminal.add("\rAnn\rmon\r9\r18\r".bytes)
   wait_for(terminal, edit screen, "480       60")
+  terminal.add("\r\x1b[200~{pasted_rows()}\x1b[201~\x05".bytes)
+  wait_for(terminal, edit screen, "Ready to export")
+  terminal.add("\r".bytes)
+  wait_for(terminal, edit screen, "Exported to")
+  terminal.add("\x1b".bytes)
+  wait_for(terminal, edit screen, "3501 Clerk 499")
   terminal.add("\x11".bytes)
 
   // Read to the end, since it can't end while the terminal's buffer is full.
   while tasks.limit_waits(10s, () => terminal.next()) is not none {}
   if not exec.wait_for_end(child) is :exited(0) { panic("it didn't end cleanly") }
+  check_export(folder)
 }
