@@ -20,5 +20,10 @@ pub fn Span.overlaps(self, other: Span) -> Bool {
 pub data Shift { workday: Workday, span: Span, breaks: List<Span> = [] } where span.start < span.end
 
 pub fn Shift.is_worked(self, at: Instant) -> Bool {
+  // Work runs from the start up to the finish, and stops for each break.
+  claim result
+    == (@span.start <= at < @span.end
+      and every rest in @breaks { at < rest.start or at >= rest.end })
+
   @span.has(at) and not @breaks.any(rest => rest.has(at))
 }
