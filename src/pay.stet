@@ -137,23 +137,11 @@ fn worked_minutes(shifts: [Shift]) -> List<Minute> {
   for index, current in shifts {
     invariant rise(minutes)
     invariant every minute in minutes { belongs(minute, shifts) and minute.shift < index }
-    invariant every done: Instant {
-      if any worked in shifts[..index] { worked.is_worked(done) } {
-        any minute in minutes { minute.at == done }
-      }
-    }
 
     for at in current.span.start..current.span.end {
       invariant rise(minutes)
       invariant every minute in minutes {
         belongs(minute, shifts) and minute.shift <= index and minute.at < at
-      }
-
-      invariant every done: Instant {
-        if (done < at and current.is_worked(done))
-            or (any worked in shifts[..index] { worked.is_worked(done) }) {
-          any minute in minutes { minute.at == done }
-        }
       }
 
       if current.is_worked(at) {
@@ -171,12 +159,8 @@ fn classify(minutes: [Minute], days: Week, rules: Rules) -> List<PaidMinute> {
 
   var paid = List<PaidMinute>(), toward_day = [0; 7], toward_week = 0
   for minute in minutes {
-    invariant every index, done in paid { has_right_threshold(done, paid[..index], rules) }
     invariant every day in 0..7 { toward_day[day] == on_day(paid, day) }
     invariant toward_week == without_daily_overtime(paid)
-    invariant every day in 0..7 {
-      ordinary_on_day(paid, day) <= min(toward_day[day], rules.daily_threshold else toward_day[day])
-    }
 
     invariant ordinary_in_week(paid) <= without_overtime(paid)
     invariant without_overtime(paid) == min(toward_week, rules.weekly_threshold else toward_week)

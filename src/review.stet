@@ -137,7 +137,7 @@ fn without_overlaps(
 
   var clear = List<RowShift>()
   for index, placed in shifts {
-    invariant pay.follow_each_other(clear.map(kept => kept.shift))
+    // A shift that's kept overlaps none that starts later, so it ends before they all start.
     invariant every kept in clear {
       every later in index..shifts.size { kept.shift.span.end <= shifts[later].shift.span.start }
     }

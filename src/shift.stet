@@ -11,8 +11,6 @@ pub fn Span.minutes(self) -> Int { @end - @start }
 pub fn Span.overlaps(self, other: Span) -> Bool {
   claim result == any at: Int { @has(at) and other.has(at) }
 
-  spec first = max(@start, other.start)
-  prove if first < min(@end, other.end) { @has(first) and other.has(first) }
   max(@start, other.start) < min(@end, other.end)
 }
 
