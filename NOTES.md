@@ -18,7 +18,7 @@
 - A new shop starts with thresholds of 8 and 40 hours, night hours from 22:00 to 06:00, and no holidays. A blank setting turns its rule off. A threshold can't be longer than its day or week.
 - Each week keeps its own settings. A week without a sheet starts with those of the last sheet before it, or else the next. So a holiday that's added to one week doesn't reach weeks that already have sheets.
 - A week's last night is paid on that week's sheet, by that sheet's holidays.
-- All of a folder's weeks start on the same day, which is Monday unless its first sheet says otherwise.
+- All of a folder's weeks start on the same day, which is Monday unless its first sheet says otherwise. A week gets a sheet only once a row or a setting is changed, so `--starts-on` is needed until then.
 - Names that differ only in case or spacing are one person's.
 - A break needs its two clock times. A bare length is refused, since where it falls decides which minutes are paid at which rate.
 - A row is incomplete if its finish equals its start, or a break lies outside the shift or overlaps another. An empty row is ignored.
