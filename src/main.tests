@@ -3,6 +3,7 @@ import extra/tui
 import server/scenarios { HostProcess, becomes_true, read_file, run_command, start_command }
 
 const enter = "\r"
+const escape = "\x1b"
 const ctrl_b = "\x02"
 const ctrl_c = "\x03"
 const ctrl_e = "\x05"
@@ -245,5 +246,103 @@ test "a power cut around a save leaves the old sheet or the new one" with scenar
     reopened = screen(open())
     expect reopened.contains("1 Ann Mon 09:00 18:00 480 60 0\n2\n")
       or reopened.contains("1 Ann Mon 09:00 18:00 480 60 0\n2 Bob ?")
+  })
+}
+
+const sunday_night = "Ann\rsun\r20\r8\r\r"
+const monday_at_nine = "mon\r9\r17\r\r"
+
+// Opens a new shop on the week that has this date, and accepts the usual settings.
+fn new_shop(date: Str) -> HostProcess {
+  program = open("--week {date}")
+  press(program, "", "Daily threshold 8h")
+  close_dialog(program, enter)
+  program
+}
+
+fn close_dialog(program: HostProcess, keys: Str) {
+  program.type_text(keys)
+  expect becomes_true(5s, () => screen(program).contains("ctrl+q quit"))
+}
+
+// Replaces the list of holidays in the settings.
+fn set_holidays(program: HostProcess, dates: Str) {
+  press(program, ctrl_o, "Night hours")
+  close_dialog(program, "\t\t\t{ctrl_u}{dates}{enter}")
+}
+
+// Returns the holidays as the settings show them.
+fn listed_holidays(program: HostProcess) -> Text {
+  press(program, ctrl_o, "Night hours")
+  shown = screen(program)
+  close_dialog(program, escape)
+  (_, some(rest)) = shown.cut_text("Holidays ") else panic("the settings have no holidays")
+  copy rest.cut_text(" │").0
+}
+
+test "a night is premium once it crosses into a holiday that was entered on the next week"
+    with scenarios {
+  on_machine(() => {
+    first = new_shop("2027-01-11")
+    press(first, sunday_night + ctrl_f, "Week of Mon 2027-01-18")
+    set_holidays(first, "2027-01-18")
+    press(first, ctrl_b, "Week of Mon 2027-01-11")
+    expect_holiday_night(first)
+    quit(first)
+    scenarios.remove_file("shop/2027-01-11-payroll.csv")
+    expect_holiday_night(open("--week 2027-01-11"))
+  })
+}
+
+fn expect_holiday_night(program: HostProcess) {
+  press(program, "", "1 Ann Sun 20:00 08:00+1 120 0 600")
+  press(program, "", "Sun 22:00–00:00 120 min premium night hours")
+  press(program, "", "Mon 00:00–04:00 240 min premium holiday night")
+  press(program, ctrl_e + enter, "Exported to")
+  expect read_file("shop/2027-01-11-payroll.csv") is some(totals)
+    and totals.contains("Ann,120,0,600,720")
+  close_dialog(program, escape)
+}
+
+test "holidays that are entered or removed on one week hold for the others" with scenarios {
+  on_machine(() => {
+    first = new_shop("2027-01-18")
+    press(first, "Bob\r{monday_at_nine}{ctrl_b}", "Week of Mon 2027-01-11")
+    set_holidays(first, "2027-01-18, 2027-02-15")
+    press(first, ctrl_f, "1 Bob Mon 09:00 17:00 0 0 480")
+    press(first, ctrl_f.repeat(4), "Week of Mon 2027-02-15")
+    press(first, "Cy\r{monday_at_nine}", "1 Cy Mon 09:00 17:00 0 0 480")
+    set_holidays(first, "2027-02-15")
+    quit(first)
+
+    second = open("--week 2027-01-11")
+    for expected in [
+      "Week of Mon 2027-01-11",
+      "1 Bob Mon 09:00 17:00 480 0 0",
+      "Week of Mon 2027-01-25",
+      "Week of Mon 2027-02-01",
+      "Week of Mon 2027-02-08",
+      "1 Cy Mon 09:00 17:00 0 0 480",
+    ] {
+      press(second, "", expected)
+      expect listed_holidays(second) == "2027-02-15"
+      second.type_text(ctrl_f)
+    }
+  })
+}
+
+test "a holiday that changes an exported week is pointed out, and leaves its file alone"
+    with scenarios {
+  (holiday, status) = each(("2027-01-18", "changed since the export"), ("2027-01-19", "exported"))
+  on_machine(() => {
+    program = new_shop("2027-01-11")
+    press(program, sunday_night + ctrl_e + enter, "Exported to")
+    close_dialog(program, escape)
+    press(program, ctrl_f, "Week of Mon 2027-01-18")
+    set_holidays(program, holiday)
+    press(program, ctrl_b, "Week of Mon 2027-01-11, in minutes {status}")
+    quit(program)
+    expect read_file("shop/2027-01-11-payroll.csv") is some(totals)
+      and totals.contains("Ann,120,120,480,720")
   })
 }
