@@ -13,12 +13,16 @@
 4. A holiday runs from midnight to midnight, whenever the shift began.
 5. Nothing goes to payroll while a row is incomplete or overlaps another.
 6. What I typed is still there when I come back, or I'm told that it couldn't be saved.
+7. Every minute worked on one of my holidays is premium, whichever week was open when I entered the date, and whichever sheet has the shift.
+8. A holiday that I removed never comes back by itself.
 
 ## Other rules that a user would notice
 - A new shop starts with thresholds of 8 and 40 hours, night hours from 22:00 to 06:00, and no holidays. A blank setting turns its rule off. A threshold can't be longer than its day or week.
-- Each week keeps its own settings. A week without a sheet starts with those of the last sheet before it, or else the next. So a holiday that's added to one week doesn't reach weeks that already have sheets.
-- A week's last night is paid on that week's sheet, by that sheet's holidays.
-- All of a folder's weeks start on the same day, which is Monday unless its first sheet says otherwise. A week gets a sheet only once a row or a setting is changed, so `--starts-on` is needed until then.
+- Each week keeps its own thresholds and night hours. A week without a sheet starts with those of the last sheet before it, or else the next.
+- A week's last night is paid on that week's sheet.
+- In a folder whose sheets each list their own holidays, the shop's are all the dates that any of them lists. They go into holidays.json with the first change that's saved, and the sheets' lists are ignored from then on.
+- No week is opened if the holidays can't be read, and the file is left as it is. Until an older folder has holidays.json, that takes every one of its sheets.
+- All of a folder's weeks start on the same day, which is Monday unless its first sheet says otherwise. A week gets a sheet only once a row or a setting is changed on it, which includes the holidays, so `--starts-on` is needed until then.
 - Names that differ only in case or spacing are one person's.
 - A break needs its two clock times. A bare length is refused, since where it falls decides which minutes are paid at which rate.
 - A row is incomplete if its finish equals its start, or a break lies outside the shift or overlaps another. An empty row is ignored.
@@ -26,7 +30,7 @@
 - A row that needs fixing isn't counted, and the panel warns that the person's other rows may change.
 - A shift of over 16 hours gets a warning, since 5 may have been meant as 5pm, but it can be exported.
 - Times are in the computer's time zone, or the one in TZ, and a night when the clocks change is paid for as long as it really lasted. A time that the clocks skipped is refused, and one that they showed twice needs `1st` or `2nd` after it.
-- Exporting again replaces the week's CSV. Until then, the top line says if the totals have changed since the export.
+- Exporting again replaces the week's CSV. Until then, the top line says if the totals have changed since the export, as they can by a holiday that was entered on another week.
 - Pasted rows are inserted above the cursor, and overwrite nothing. Undo goes back as far as when the week was opened.
-- A change is saved within about half a second. While saving fails, Ctrl-Q, exporting and turning the week are refused. Ctrl-C still leaves, and then prints the sheet.
-- A folder can be open in one window at a time. A week isn't opened if its sheet, a neighboring one or the one that gives it its settings is damaged, and that file is left as it is.
+- A change is saved within about half a second. While saving fails, Ctrl-Q, exporting and turning the week are refused. Ctrl-C still leaves, and then prints the sheet, and the holidays if they aren't saved.
+- A folder can be open in one window at a time. A week isn't opened if its sheet, a neighboring one or the one that gives it its thresholds is damaged, and that file is left as it is.

@@ -20,7 +20,7 @@ Press Up, and the panel explains that row:
     Mon 12:30–16:30  240 min  ordinary  within the thresholds
     Mon 16:30–18:00   90 min  overtime  past the daily threshold
 
-Night hours and holidays are premium, which outranks overtime. A finish that's before the start is on the next day. You can paste rows from a spreadsheet, with the columns in the order above.
+Night hours and holidays are premium, which outranks overtime. The holidays are the whole shop's, so adding or removing one holds for every week. The thresholds and night hours belong to each week. A finish that's before the start is on the next day. You can paste rows from a spreadsheet, with the columns in the order above.
 
 | Key | What it does |
 |-|-|
@@ -35,7 +35,7 @@ Night hours and holidays are premium, which outranks overtime. A finish that's b
 | Ctrl-B, Ctrl-F | Turn to the week before or after |
 | Ctrl-Q | Quits |
 
-The sheet is saved as you type, as `shop/2027-01-04.json`. Its export is `shop/2027-01-04-payroll.csv`, with a line for each person:
+The sheet is saved as you type, as `shop/2027-01-04.json`, and the holidays as `shop/holidays.json`. The sheet's export is `shop/2027-01-04-payroll.csv`, with a line for each person:
 
     week_start,name,ordinary_minutes,overtime_minutes,premium_minutes,total_minutes
     2027-01-04,Ann,480,90,0,570

@@ -4,11 +4,38 @@ import json { Json }
 import time { Date }
 import ./entry { Entry }
 import ./payroll { Report }
-import ./rules { Rules }
+import ./rules { Night, Rules }
 import ./week { FirstDay }
 
-// Each week has its own rules, so that a new setting doesn't change a week that's been paid.
-pub data Sheet { rules: Rules, entries: List<Entry> }
+// Each week has its own thresholds and night hours, so that new ones don't change a week that's
+// been paid. Only a sheet from before the shop had one list of holidays has `old_holidays`.
+pub data WeekRules {
+  daily_threshold: Size?,
+  weekly_threshold: Size?,
+  night: Night?,
+  old_holidays: List<Date>? = none,
+}
+
+pub WeekRules is Json { old_holidays as "holidays" }
+
+pub fn WeekRules.of(all: Rules) -> WeekRules {
+  WeekRules {
+    daily_threshold: all.daily_threshold,
+    weekly_threshold: all.weekly_threshold,
+    night: all.night,
+  }
+}
+
+pub fn WeekRules.with_holidays(self, holidays: List<Date>) -> Rules {
+  Rules {
+    daily_threshold: @daily_threshold,
+    weekly_threshold: @weekly_threshold,
+    night: @night,
+    holidays,
+  }
+}
+
+pub data Sheet { rules: WeekRules, entries: List<Entry> }
 
 pub Sheet is Json { is_saved = true }
 
@@ -28,7 +55,7 @@ pub fn saved_weeks(folder: Path) -> List<FirstDay> {
     .filter_map(name => FirstDay.of(try Date.parse(try name.strip_suffix(".json"))))
 }
 
-fn read_if_there(path: Path) -> List<u8>? {
+pub fn read_if_there(path: Path) -> List<u8>? {
   io.read(path) catch io.Error { reason: :missing, .. } { none }
 }
 
@@ -43,7 +70,7 @@ pub fn load_or_start(folder: Path, first_day: FirstDay) -> Sheet {
   weeks = saved_weeks(folder)
   nearest = weeks.last_where(other => other < first_day) else weeks.first()
   model = if nearest is some(other) { load(folder, other) } else { none }
-  Sheet { rules: model?.rules else Rules.usual(), entries: [] }
+  Sheet { rules: model?.rules else WeekRules.of(Rules.usual()), entries: [] }
 }
 
 pub fn Sheet.to_json(self) -> Text { json.pretty(json.encode(self)) + "\n" }

@@ -11,6 +11,7 @@ import time { Date }
 import zone
 import extra/term_ui as ui
 import ./archive
+import ./holidays
 import ./office { Office }
 import ./view
 import ./week { FirstDay }
@@ -55,7 +56,8 @@ fn open_office(options: Options) -> Office {
   date = options.week else local.to_local(Clock.now()).date
   first_day = week.first_day_of(date, first_weekday(saved_weeks, options.starts_on))
     else fail error.other("{date} is too near the end of the calendar")
-  var opened = Office.open(folder, first_day, local)
+  shop_holidays = holidays.load(folder) catch e { fail error.other("can't read the holidays: {e}") }
+  var opened = Office.open(folder, first_day, shop_holidays, local)
   if saved_weeks.is_empty() { opened.ask_for_settings() }
   opened
 }
@@ -89,6 +91,7 @@ fn run(options: Options) -> ui.Ending {
   ending = run_on_screen(edit state, folder)
   state.save(folder) catch e {
     Console.print(state.sheet().to_json())
+    if not state.holidays.is_in_file { Console.print(state.holidays.to_json()) }
     fail error.other("can't save the sheet, so it's printed above: {e}")
   }
 

@@ -347,6 +347,103 @@ test "a holiday that changes an exported week is pointed out, and leaves its fil
   })
 }
 
+test "thresholds stay with their week when a holiday is added along with them" with scenarios {
+  on_machine(() => {
+    tuesday = "Bob\rtue\r9\r17\r\r"
+    program = new_shop("2027-01-11")
+    press(program, tuesday + ctrl_f + tuesday, "Week of Mon 2027-01-18")
+    press(program, "{ctrl_o}{ctrl_u}7h\t\t\t2027-01-18{enter}", "1 Bob Tue 09:00 17:00 420 60 0")
+    press(program, ctrl_b, "1 Bob Tue 09:00 17:00 480 0 0")
+    expect listed_holidays(program) == "2027-01-18"
+  })
+}
+
+test "a new folder that only has a holiday keeps it, and the day on which weeks start"
+    with scenarios {
+  on_machine(() => {
+    first = open("--week 2027-01-06 --starts-on Sunday")
+    close_dialog(first, "\t\t\t2027-01-18{enter}")
+    quit(first)
+
+    second = open()
+    press(second, "", "Week of Sun 2027-01-03")
+    expect listed_holidays(second) == "2027-01-18"
+  })
+}
+
+// Returns a sheet as it was saved when each had its own holidays.
+fn old_sheet(holidays: [Str], entries: Str = "") -> Text {
+  night = `"night": {"from": 1320, "to": 360}`
+  dates = holidays.map(date => "\"{date}\"").join(", ")
+  `{"rules": {"daily_threshold": 480, "weekly_threshold": 2400, `
+    + "{night}, \"holidays\": [{dates}]}, \"entries\": [{entries}]}"
+}
+
+fn in_older_folder(scene: fn()) {
+  ann = `{"name": "Ann", "day": "Sun", "start": "20:00", "finish": "08:00", "breaks": ""}`
+  on_machine(() => {
+    scenarios.write_file("shop/2027-01-11.json", old_sheet(["2027-02-15"], ann))
+    scenarios.write_file("shop/2027-01-18.json", old_sheet(["2027-01-18"]))
+    scene()
+  })
+}
+
+test "an older folder has the holidays of all its sheets, until they're removed" with scenarios {
+  in_older_folder(() => {
+    first = open("--week 2027-01-11")
+    press(first, "", "1 Ann Sun 20:00 08:00+1 120 0 600")
+    expect listed_holidays(first) == "2027-01-18, 2027-02-15"
+    press(first, ctrl_f, "Week of Mon 2027-01-18")
+    expect listed_holidays(first) == "2027-01-18, 2027-02-15"
+    set_holidays(first, "")
+    quit(first)
+
+    second = open("--week 2027-01-18")
+    expect listed_holidays(second) == "none"
+    press(second, ctrl_b, "1 Ann Sun 20:00 08:00+1 120 120 480")
+    expect listed_holidays(second) == "none"
+  })
+}
+
+test "no week is opened while the holidays, or an older sheet that may list one, can't be read"
+    with scenarios {
+  (name, problem) =
+    each(("holidays.json", "isn't a list of holidays"), ("2026-06-01.json", "isn't a time sheet"))
+  in_older_folder(() => {
+    scenarios.write_file("shop/{name}", "shopping list")
+    message = refusal("shop --week 2027-01-11")
+    expect message.contains("can't read the holidays") and message.contains(name)
+    expect message.contains(problem) and not message.contains("Week of")
+    expect read_file("shop/{name}") == "shopping list"
+  })
+}
+
+test "holidays that can't be saved are reported, and are saved once there's room" with scenarios {
+  in_older_folder(() => {
+    first = open("--week 2027-01-11")
+    scenarios.set_disk_fault(:full)
+    set_holidays(first, "2027-12-25")
+    press(first, ctrl_f + ctrl_q, `Not saved: "shop/holidays.json"`)
+    press(first, ctrl_e + enter, "Not exported")
+    close_dialog(first, escape)
+    press(first, "", "Week of Mon 2027-01-11")
+    scenarios.set_disk_fault(:ok)
+    quit(first)
+    expect listed_holidays(open()) == "2027-12-25"
+  })
+}
+
+test "holidays that can't be saved at the end are printed" with scenarios {
+  in_older_folder(() => {
+    program = open()
+    scenarios.set_disk_fault(:full)
+    set_holidays(program, "2027-12-25")
+    program.type_text(ctrl_c)
+    expect program.wait_for_exit(5s) == 1
+    expect program.terminal_output().contains(`"2027-12-25"`)
+  })
+}
+
 // A model of a shop over three weeks, which has one set of holidays. Days are those of January
 // 2027, and shifts and holidays lie on either side of the weeks' ends.
 

@@ -2,28 +2,50 @@
 import zone { Zone }
 import extra/term_ui as ui
 import ./app { App }
-import ./archive { Sheet }
+import ./archive { Sheet, WeekRules }
+import ./entry { Entry }
+import ./holidays { Holidays }
 import ./payroll { Report }
 import ./review { Neighbors }
+import ./rules { Rules }
 import ./view
 import ./week { FirstDay, Week }
 
 const save_interval = 500ms
 
+// All that the manager has typed for a week.
+data Typed { rules: Rules, entries: List<Entry> }
+
 pub type Office {
   app: App,
   // What opening this week again would give. It's none after a failed save, which may or may not
-  // have replaced the file.
-  saved: Sheet?,
+  // have replaced the files.
+  saved: Typed?,
+  // As they were last loaded or saved. The App's rules have any change since.
+  pub readonly holidays: Holidays,
   local: Frozen<Zone>,
 }
 
-pub fn Office.open(folder: Path, first_day: FirstDay, take local: Zone) -> Office {
+pub fn Office.open(
+  folder: Path,
+  first_day: FirstDay,
+  take holidays: Holidays,
+  take local: Zone,
+) -> Office {
+  // Whatever its sheet says, the week is worked out by the shop's holidays.
+  claim if succeeds { result.app.rules.holidays == holidays.dates }
+
   sheet = archive.load_or_start(folder, first_day)
+  rules = sheet.rules.with_holidays(holidays.dates)
   neighbors = load_neighbors(folder, first_day, local)
-  var opened = App.new(Week.new(first_day, local), sheet.rules, sheet.entries, neighbors)
+  var opened = App.new(Week.new(first_day, local), rules, sheet.entries, neighbors)
   opened.exported = archive.load_payroll(folder, first_day)
-  Office { app: opened, saved: sheet, local: Frozen.of(local) }
+  Office {
+    app: opened,
+    saved: Typed { rules, entries: sheet.entries },
+    holidays,
+    local: Frozen.of(local),
+  }
 }
 
 fn load_neighbors(folder: Path, first_day: FirstDay, local: Zone) -> Neighbors {
@@ -39,20 +61,29 @@ fn load_neighbors(folder: Path, first_day: FirstDay, local: Zone) -> Neighbors {
 
 pub fn Office.ask_for_settings(edit self) { @app.open(:settings) }
 
-pub fn Office.sheet(self) -> Sheet { Sheet { rules: @app.rules, entries: @app.grid.entries } }
+pub fn Office.sheet(self) -> Sheet {
+  Sheet { rules: WeekRules.of(@app.rules), entries: @app.grid.entries }
+}
 
 fn Office.is_saved(self) -> Bool {
-  @saved is some(sheet) and sheet.rules == @app.rules and sheet.entries == @app.grid.entries
+  @saved is some(typed) and typed.rules == @app.rules and typed.entries == @app.grid.entries
 }
 
+// The sheet is saved even if only the holidays have changed, since a new folder's first sheet is
+// what records the day on which its weeks start.
 pub fn Office.save(edit self, folder: Path) {
+  // Saving an older sheet drops its own list, which may be the only record of a holiday.
+  claim before archive.save(_, _, _) { Holidays.save returned _ }
+
   if @is_saved() { return }
   @saved = none
+  @holidays.save(folder, @app.rules.holidays)
   archive.save(folder, @app.days.first_day, @sheet())
-  (@saved, @app.save_failure) = (@sheet(), none)
+  @saved = Typed { rules: @app.rules, entries: @app.grid.entries }
+  @app.save_failure = none
 }
 
-// Returns false, and says why on the screen, if the sheet couldn't be saved.
+// Returns false, and says why on the screen, if the sheet or the holidays couldn't be saved.
 fn Office.try_save(edit self, folder: Path) -> Bool {
   @save(folder) catch e {
     @app.save_failure = "{e}"
@@ -79,7 +110,7 @@ fn Office.export(edit self, folder: Path, report: Report) {
 fn Office.turn(edit self, folder: Path, weeks: Int) {
   if not @try_save(folder) { return }
   first_day = week.weeks_after(@app.days.first_day, weeks) else return
-  self = Office.open(folder, first_day, copy @local) catch e {
+  self = Office.open(folder, first_day, copy @holidays, copy @local) catch e {
     @app.dialog = :message("That week can't be opened: {e}")
     return
   }

@@ -1,0 +1,48 @@
+// The shop's holidays. They hold for every week, so they're in one file beside the sheets.
+import error
+import io
+import json { Json }
+import time { Date }
+import ./archive
+
+const file_name = "holidays.json"
+
+pub data HolidayFile { holidays: List<Date> }
+
+pub HolidayFile is Json { is_saved = true }
+
+// `is_in_file` is false after a failed save, which may or may not have replaced the file.
+pub type Holidays { pub readonly dates: List<Date>, pub readonly is_in_file: Bool }
+
+pub fn load(folder: Path) -> Holidays {
+  contents = archive.read_if_there("{folder}/{file_name}")
+    else return Holidays { dates: listed_on_sheets(folder), is_in_file: false }
+  file = json.decode_saved<HolidayFile>(contents) catch problem {
+    fail error.other("{file_name} isn't a list of holidays: {problem}")
+  }
+
+  Holidays { dates: file.holidays, is_in_file: true }
+}
+
+// A folder from before there was a file has all the holidays that any of its sheets lists.
+fn listed_on_sheets(folder: Path) -> List<Date> {
+  var dates = Set<Date>()
+  for first_day in archive.saved_weeks(folder) {
+    sheet = archive.load(folder, first_day) else continue
+    if sheet.rules.old_holidays is some(listed) { dates.extend(listed) }
+  }
+
+  dates.keys().sorted()
+}
+
+pub fn Holidays.to_json(self) -> Text {
+  json.pretty(json.encode(HolidayFile { holidays: @dates })) + "\n"
+}
+
+// Makes these the shop's holidays, and writes the file unless it already has them.
+pub fn Holidays.save(edit self, folder: Path, dates: List<Date>) {
+  if @is_in_file and @dates == dates { return }
+  (@dates, @is_in_file) = (dates, false)
+  io.save("{folder}/{file_name}", @to_json())
+  @is_in_file = true
+}
