@@ -158,7 +158,11 @@ fn classify(minutes: [Minute], days: Week, rules: Rules) -> List<PaidMinute> {
   claim every index, minute in minutes { result[index].minute == minute }
 
   var paid = List<PaidMinute>(), toward_day = [0; 7], toward_week = 0
+
+  // The shop's holidays add up over the years, so they're only searched when the date changes.
+  var midnight: week.Reading? = none, is_holiday = false
   for minute in minutes {
+    invariant if midnight is some(start) { is_holiday == rules.is_holiday(start) }
     invariant every day in 0..7 { toward_day[day] == on_day(paid, day) }
     invariant toward_week == without_daily_overtime(paid)
 
@@ -170,7 +174,9 @@ fn classify(minutes: [Minute], days: Week, rules: Rules) -> List<PaidMinute> {
     if past != :daily { toward_week += 1 }
 
     reading = days.reading(minute.at)
-    basis = Basis { past, is_night: rules.is_night(reading), is_holiday: rules.is_holiday(reading) }
+    today = reading - week.time_of(reading)
+    if midnight != today { (midnight, is_holiday) = (today, rules.is_holiday(today)) }
+    basis = Basis { past, is_night: rules.is_night(reading), is_holiday }
     paid.push(PaidMinute { minute, basis })
   }
 
