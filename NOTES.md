@@ -21,7 +21,7 @@
 - Each week keeps its own thresholds and night hours. A week without a sheet starts with those of the last sheet before it, or else the next.
 - A week's last night is paid on that week's sheet.
 - In a folder whose sheets each list their own holidays, the shop's are all the dates that any of them lists. They go into holidays.json with the first change that's saved, and the sheets' lists are ignored from then on.
-- No week is opened if the holidays can't be read, and the file is left as it is. Until an older folder has holidays.json, that takes every one of its sheets.
+- No week is opened if the holidays can't be read, and the file is left as it is. Until an older folder has holidays.json, that takes every one of its sheets. If holidays.json goes missing later, no week is opened until it's put back.
 - All of a folder's weeks start on the same day, which is Monday unless its first sheet says otherwise. A week gets a sheet only once a row or a setting is changed on it, which includes the holidays, so `--starts-on` is needed until then.
 - Names that differ only in case or spacing are one person's.
 - A break needs its two clock times. A bare length is refused, since where it falls decides which minutes are paid at which rate.

@@ -29,7 +29,13 @@ fn listed_on_sheets(folder: Path) -> List<Date> {
   var dates = Set<Date>()
   for first_day in archive.saved_weeks(folder) {
     sheet = archive.load(folder, first_day) else continue
-    if sheet.rules.old_holidays is some(listed) { dates.extend(listed) }
+
+    // A newer sheet is only saved after the file, so that's been lost. The lists that are left may
+    // lack a holiday, or have one that was removed.
+    listed = sheet.rules.old_holidays else fail error.other(
+      "{file_name} is missing. Put it back, or to start with none, write \{\"holidays\": []} in it"
+    )
+    dates.extend(listed)
   }
 
   dates.keys().sorted()

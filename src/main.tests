@@ -418,6 +418,21 @@ test "no week is opened while the holidays, or an older sheet that may list one,
   })
 }
 
+test "if the holidays' file is lost, she's told, and the older sheets' lists don't come back"
+    with scenarios {
+  in_older_folder(() => {
+    first = open("--week 2027-01-11")
+    set_holidays(first, "2027-12-25")
+    quit(first)
+    scenarios.remove_file("shop/holidays.json")
+    message = refusal("shop --week 2027-01-18")
+    expect message.contains(`"holidays.json" is missing`) and message.contains(`{"holidays": []}`)
+
+    scenarios.write_file("shop/holidays.json", `{"holidays": []}`)
+    expect listed_holidays(open("--week 2027-01-18")) == "none"
+  })
+}
+
 test "holidays that can't be saved are reported, and are saved once there's room" with scenarios {
   in_older_folder(() => {
     first = open("--week 2027-01-11")
