@@ -372,7 +372,7 @@ test "a new folder that only has a holiday keeps it, and the day on which weeks 
 }
 
 // Returns a sheet as it was saved when each had its own holidays.
-fn old_sheet(holidays: [Str], entries: Str = "") -> Text {
+fn old_sheet(holidays: [Text], entries: Str = "") -> Text {
   night = `"night": {"from": 1320, "to": 360}`
   dates = holidays.map(date => "\"{date}\"").join(", ")
   `{"rules": {"daily_threshold": 480, "weekly_threshold": 2400, `
@@ -459,6 +459,25 @@ test "holidays that can't be saved at the end are printed" with scenarios {
   })
 }
 
+test "a power cut around an older folder's first save leaves the old holidays or the new"
+    with scenarios {
+  delay = each(0..20)
+  in_older_folder(() => {
+    program = open("--week 2027-01-11")
+
+    // Each sync takes a while, so the cuts fall before, between and after the two files' saves.
+    scenarios.set_disk_fault(:slow(100ms), optional: true)
+    program.type_text("{ctrl_o}\t\t\t, 2027-12-25{enter}")
+    scenarios.wait(50ms * (delay + 1))
+    scenarios.power_loss()
+    scenarios.set_disk_fault(:ok)
+    reopened = open("--week 2027-01-11")
+    press(reopened, "", "1 Ann Sun 20:00 08:00+1 120 0 600")
+    listed = listed_holidays(reopened)
+    expect listed is "2027-01-18, 2027-02-15" | "2027-01-18, 2027-02-15, 2027-12-25"
+  })
+}
+
 // A model of a shop over three weeks, which has one set of holidays. Days are those of January
 // 2027, and shifts and holidays lie on either side of the weeks' ends.
 
@@ -521,6 +540,12 @@ fn ModelShop.expect_shown(self, program: HostProcess) {
   }
 }
 
+fn open_model_week(week: WeekNumber) -> HostProcess {
+  program = open("--week {january(monday_of(week))}")
+  if screen(program).contains("Daily threshold") { close_dialog(program, escape) }
+  program
+}
+
 fn ModelShop.follow(edit self, edit program: HostProcess, step: Step) {
   match step {
     :work(work) => {
@@ -542,8 +567,7 @@ fn ModelShop.follow(edit self, edit program: HostProcess, step: Step) {
     }
     :restart_on(week) => {
       quit(program)
-      program = open("--week {january(monday_of(week))}")
-      if screen(program).contains("Daily threshold") { close_dialog(program, escape) }
+      program = open_model_week(week)
       @week = week
     }
   }
@@ -551,9 +575,18 @@ fn ModelShop.follow(edit self, edit program: HostProcess, step: Step) {
 
 test "every week lists and pays the shop's holidays, whatever was done on whichever week" (
   steps: List<Step>,
+  older_sheets: [List<EdgeDay>?; 3],
 ) with scenarios {
   on_machine(() => {
-    var program = new_shop(january(monday_of(0))), shop = ModelShop {}
+    var shop = ModelShop {}
+    for week, older in older_sheets {
+      days = (older else continue).first_items(2).map(edge => edge.day())
+      sheet = old_sheet(days.map(day => january(day)))
+      scenarios.write_file("shop/{january(monday_of(week))}.json", sheet)
+      shop.holidays.extend(days)
+    }
+
+    var program = open_model_week(0)
     tour: List<Step> = [:turn_to(0), :turn_to(1), :turn_to(2), :restart_on(1)]
     for step in steps.first_items(8) + tour {
       shop.follow(edit program, step)
