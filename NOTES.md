@@ -1,10 +1,7 @@
 # Notes
 
 ## Open questions about the spec
-- **Is premium always the highest rate?** The settings give no multipliers, so the rates rank in the order that the spec lists them: ordinary, overtime, premium. A night or holiday minute that's also overtime is paid as premium. A shop whose night rate is below its overtime rate would need another order.
-- **Which day does a night shift count toward?** The spec splits a shift at midnight only for a holiday. So the whole shift counts toward the daily threshold of the day on which it starts, and toward that day's week. Otherwise twelve hours across midnight would earn no daily overtime.
-- **Do premium minutes count toward the thresholds?** They do, since they were worked. One that's past the daily threshold is daily overtime even though it's paid as premium, so it doesn't count toward the week.
-- **Are breaks paid?** They aren't. A paid break is simply left off the sheet.
+There are none.
 
 ## Rules that must always hold
 1. Every minute that someone worked is paid exactly once, and no other minute is paid.
@@ -17,6 +14,8 @@
 8. A holiday that I removed never comes back by itself.
 
 ## Other rules that a user would notice
+- A whole shift counts toward the daily threshold of the day on which it starts, and toward that day's week.
+- Premium minutes count toward the thresholds. One that's past the daily threshold is daily overtime even though it's paid as premium, so it doesn't count toward the week.
 - A new shop starts with thresholds of 8 and 40 hours, night hours from 22:00 to 06:00, and no holidays. A blank setting turns its rule off. A threshold can't be longer than its day or week.
 - Each week keeps its own thresholds and night hours. A week without a sheet starts with those of the last sheet before it, or else the next.
 - A week's last night is paid on that week's sheet.
@@ -24,7 +23,7 @@
 - No week is opened if the holidays can't be read, and the file is left as it is. Until an older folder has holidays.json, that takes every one of its sheets. If holidays.json goes missing later, no week is opened until it's put back.
 - All of a folder's weeks start on the same day, which is Monday unless its first sheet says otherwise. A week gets a sheet only once a row or a setting is changed on it, which includes the holidays, so `--starts-on` is needed until then.
 - Names that differ only in case or spacing are one person's.
-- A break needs its two clock times. A bare length is refused, since where it falls decides which minutes are paid at which rate.
+- A break is unpaid, so a paid one is left off the sheet. It needs its two clock times. A bare length is refused, since where it falls decides which minutes are paid at which rate.
 - A row is incomplete if its finish equals its start, or a break lies outside the shift or overlaps another. An empty row is ignored.
 - Two of a person's shifts overlap if they share any minute between start and finish, even one in a break. That includes shifts on the sheets of the weeks before and after.
 - A row that needs fixing isn't counted, and the panel warns that the person's other rows may change.

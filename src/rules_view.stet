@@ -27,6 +27,7 @@ pub fn dialog(edit state: App) {
       }
 
       ui.text("Holidays are written as 2027-12-25, with commas between.", style: styles.muted)
+      ui.text("They hold for every week. The other settings are this week's.", style: styles.muted)
       if is_submitted {
         state.set_rules(typed)
         state.dialog = none

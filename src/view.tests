@@ -104,6 +104,12 @@ test "new settings divide the rows again" {
   expect screen.contains("1 Ann Mon 20 4+1 180 60 240")
 }
 
+test "the settings say which of them hold for every week" {
+  var desk = Desk.new()
+  screen = desk.press(ctrl('o'))
+  expect screen.contains("They hold for every week. The other settings are this week's.")
+}
+
 test "settings that can't be read aren't applied, and Escape forgets them" {
   var desk = Desk.new()
   expect desk.press("{ctrl('o')}x\t\r").contains("Daily threshold: write up to 24 hours")
