@@ -49,10 +49,13 @@ For any settings, and any of a person's shifts that are passed on to be paid:
 
 It's also proved that the shifts that are passed on never overlap each other, and that there's a report to export exactly when no row is marked as incomplete or overlapping.
 
+A week is proved to open with the shop's holidays as they were loaded, whatever its own sheet lists. Loading and saving them is only tested, apart from the order: the holidays are saved before the sheet.
+
 ## What's only tested
 - Reading the typed times, and what the clock shows when it changes for summer or winter.
 - Grouping the rows by person, marking those with problems, passing all the others on, and giving each row its share. These are compared with a slow model on generated sheets.
 - Overlaps with the weeks before and after, the explanations, the screen and the CSV's text.
+- That a holiday which is added or removed holds for every week, also after a restart, and that an older folder gets those of all its sheets. The whole program is compared with a model, on generated folders and keys.
 - Saving, including a full disk, a signal, a power cut and a second copy of the program.
 
 A key takes about 25 ms with 200 people on the sheet, and 200 ms with 2,000. NOTES.md has the decisions that the spec left open.
