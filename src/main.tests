@@ -271,13 +271,13 @@ fn set_holidays(program: HostProcess, dates: Str) {
   close_dialog(program, "\t\t\t{ctrl_u}{dates}{enter}")
 }
 
-// Returns the holidays as the settings show them.
+// Returns the holidays as the settings show them, without the borders between their rows.
 fn listed_holidays(program: HostProcess) -> Text {
   press(program, ctrl_o, "Night hours")
   shown = screen(program)
   close_dialog(program, escape)
   (_, some(rest)) = shown.cut_text("Holidays ") else panic("the settings have no holidays")
-  copy rest.cut_text(" │").0
+  rest.cut_text("Holidays are").0.words().filter(word => word.bytes.is_ascii()).join(" ")
 }
 
 test "a night is premium once it crosses into a holiday that was entered on the next week"

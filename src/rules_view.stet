@@ -4,6 +4,9 @@ import ./app { App }
 import ./rules_form { Field }
 import ./styles
 
+// This many fit on a screen of 24 rows. A longer list scrolls.
+const max_holiday_rows = 8
+
 pub fn dialog(edit state: App) {
   ui.dialog(
     "settings",
@@ -14,7 +17,13 @@ pub fn dialog(edit state: App) {
       for field in Field.all {
         ui.row(() => {
           ui.label(field.title, style: styles.heading, width: :fixed(18))
-          if ui.text_input(field.name, edit state.form.text(field), placeholder: "none") {
+          rows = if field is :holidays { max_holiday_rows } else { 1 }
+          if ui.text_input(
+            field.name,
+            edit state.form.text(field),
+            placeholder: "none",
+            max_rows: rows,
+          ) {
             is_submitted = true
           }
         })

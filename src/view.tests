@@ -110,6 +110,15 @@ test "the settings say which of them hold for every week" {
   expect screen.contains("They hold for every week. The other settings are this week's.")
 }
 
+test "a long list of holidays wraps, and can be replaced as a whole" {
+  dates = List.filled_by(each(5, 32), index => "{2027 + index}-12-25")
+  var desk = Desk.new()
+  screen = desk.press("{ctrl('o')}\t\t\t{dates.join(", ")}\r{ctrl('o')}")
+  expect dates.all(date => screen.contains(date)) and screen.contains("enter apply")
+  _ = desk.press("\t\t\t{ctrl('u')}\r")
+  expect desk.state.rules == Rules.usual()
+}
+
 test "settings that can't be read aren't applied, and Escape forgets them" {
   var desk = Desk.new()
   expect desk.press("{ctrl('o')}x\t\r").contains("Daily threshold: write up to 24 hours")
