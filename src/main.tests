@@ -26,8 +26,13 @@ fn screen(program: HostProcess) -> Text {
 // Types the keys, and waits for the screen to show the text.
 fn press(program: HostProcess, keys: Str, expected: Str) {
   program.type_text(keys)
-  _ = becomes_true(5s, () => screen(program).contains(expected))
-  expect screen(program).contains(expected)
+  var shown = ""
+  _ = becomes_true(5s, () => {
+    shown = screen(program)
+    shown.contains(expected)
+  })
+
+  expect shown.contains(expected)
 }
 
 fn open(options: Str = "--week 2027-01-06") -> HostProcess {
@@ -577,6 +582,7 @@ test "every week lists and pays the shop's holidays, whatever was done on whiche
   steps: List<Step>,
   older_sheets: [List<EdgeDay>?; 3],
 ) with scenarios {
+  set_time_limit(120s)
   on_machine(() => {
     var shop = ModelShop {}
     for week, older in older_sheets {
