@@ -3,18 +3,8 @@
 // The week is a large shop's: one row is typed, 3,500 are pasted, and the totals are exported.
 import exec
 import io
-import net
-import settings
-import tasks
 import extra/tui
-
-// Plays the program's output on `screen`, which is a terminal emulator, until that shows `text`.
-fn wait_for(terminal: net.Conn, edit screen: tui.Pane, text: Str) {
-  while not screen.frame(0).text().contains(text) {
-    output = tasks.limit_waits(10s, () => terminal.next()) catch _ { none }
-    _ = screen.push(output else panic("it didn't show {text}, but {screen.frame(0).text()}"))
-  }
-}
+import ./driver { play_to_end, wait_for }
 
 const clerks = 500
 
@@ -45,17 +35,7 @@ fn check_export(folder: Path) {
 fn main() { io.with_temp_folder(folder => type_a_week(folder)) }
 
 fn type_a_week(folder: Path) {
-  program = settings.program("PROGRAM") else panic("PROGRAM isn't set")
-  options = exec.Start {
-    input: :terminal,
-    output: :terminal,
-    folder,
-    rows: 24,
-    columns: 80,
-    input_permit: exec.any_input(),
-  }
-
-  :started(child) = exec.start("{program} shop", options) else panic("it didn't start")
+  child = driver.start(folder)
   terminal = Exec.stream(child, :input) else panic("it has no terminal")
   var screen = tui.Pane.new(80, 24, 0)
   wait_for(terminal, edit screen, "Daily threshold")
@@ -68,9 +48,7 @@ fn type_a_week(folder: Path) {
   terminal.add("\x1b".bytes)
   wait_for(terminal, edit screen, "3501 Clerk 499")
   terminal.add("\x11".bytes)
-
-  // Read to the end, since it can't end while the terminal's buffer is full.
-  while tasks.limit_waits(10s, () => terminal.next()) is not none {}
+  play_to_end(terminal, edit screen)
   if not exec.wait_for_end(child) is :exited(0) { panic("it didn't end cleanly") }
   check_export(folder)
 }
