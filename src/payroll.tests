@@ -1,3 +1,4 @@
+import ./model { Calendar }
 import ./rules { Rules }
 import ./samples { january, rows }
 
@@ -18,4 +19,12 @@ test "one row that needs fixing holds back everyone's totals" {
 
 test "a spreadsheet won't run a name as a formula" {
   expect exported(["=1+1|Mon|9|10"]) is some(text) and text.contains(`,"'=1+1",`)
+}
+
+test "the export agrees with the model's, or is refused when that is" (
+  seed: u64,
+  calendar: Calendar,
+) {
+  shop = model.draw_shop(seed, calendar)
+  expect Report.of(shop.reviewed(), calendar.date(0))?.csv == shop.payroll()
 }

@@ -1,3 +1,4 @@
+import ./model { Calendar, Period, Shop }
 import ./samples { date, january, new_york, rows }
 
 fn reviewed(lines: [Str]) -> Review { Review.of(rows(lines), january(), Rules.usual()) }
@@ -48,121 +49,50 @@ test "a night that runs into the next week can't be on both sheets" {
     == [true, false, false, true]
 }
 
-// The model works in minutes from Monday's midnight, and shares no code with the program.
-
-type Hour = Int where 0 <= it < 24
-type Minutes = Int where 0 <= it < 60
-type Day = Int where 0 <= it < 7
-type Hours = Int where 1 <= it <= 14
-
-data Drawn {
-  is_ann: Bool,
-  day: Day,
-  hour: Hour,
-  minute: Minutes,
-  hours: Hours,
-  break_minutes: Minutes,
-  has_finish: Bool?,
+fn period(span: Span, calendar: Calendar) -> Period {
+  Period { from: span.start - calendar.origin(), to: span.end - calendar.origin() }
 }
 
-data DrawnRules {
-  daily: Hours?,
-  weekly: Hours?,
-  night_from: Hour,
-  night_hours: Hours,
-  holiday: Day,
-}
+fn rates(totals: Totals) -> List<Int> { [totals.ordinary, totals.overtime, totals.premium] }
 
-fn Drawn.start(self) -> Int { @day * 1440 + @hour * 60 + @minute }
-
-fn Drawn.end(self) -> Int { @start() + @hours * 60 }
-
-fn Drawn.break_start(self) -> Int { @start() + @hours * 30 - 30 }
-
-fn Drawn.is_complete(self) -> Bool { @has_finish != false }
-
-fn typed_time(at: Int) -> Text { "{at / 60 % 24}:{(at % 60).zero_pad(2)}" }
-
-fn Drawn.typed(self) -> Entry {
-  rest = "{typed_time(@break_start())}-{typed_time(@break_start() + @break_minutes)}"
-  Entry {
-    name: if @is_ann { "Ann" } else { "Bob" },
-    day: ["Mon", "Tue", "Wed", "Thu", "Fri", "Sat", "Sun"][@day],
-    start: typed_time(@start()),
-    finish: if @is_complete() { typed_time(@end()) } else { "" },
-    breaks: if @break_minutes > 0 { rest } else { "" },
-  }
-}
-
-fn DrawnRules.rules(self) -> Rules {
-  Rules {
-    daily_threshold: @daily.map(hours => hours * 60),
-    weekly_threshold: @weekly.map(hours => hours * 150),
-    night: rules.Night { from: @night_from * 60, to: (@night_from + @night_hours) % 24 * 60 },
-    holidays: [date("2027-01-{(5 + @holiday).zero_pad(2)}")],
-  }
-}
-
-fn model_is_problem(drawn: [Drawn], row: Size) -> Bool {
-  own = drawn[row]
-  sharing = drawn.count(
-    other => other.is_complete()
-      and other.is_ann == own.is_ann
-      and other.start() < own.end()
-      and own.start() < other.end()
-  )
-  not own.is_complete() or sharing > 1
-}
-
-// Walks through the week by the clock, and returns each row's totals.
-fn model_totals(drawn: [Drawn], set: DrawnRules, is_ann: Bool) -> List<Totals> {
-  var totals = List.filled(drawn.size, Totals {}), by_day = [0; 7], by_week = 0
-  is_paid = List.filled_by(
-    drawn.size,
-    row => drawn[row].is_ann == is_ann and not model_is_problem(drawn, row),
-  )
-  for at in 0..8 * 1440 {
-    for row, own in drawn {
-      if not is_paid[row] or at < own.start() or at >= own.end() { continue }
-      if own.break_start() <= at < own.break_start() + own.break_minutes { continue }
-
-      by_day[own.day] += 1
-      is_daily = set.daily is some(hours) and by_day[own.day] > hours * 60
-      if not is_daily { by_week += 1 }
-      is_weekly = set.weekly is some(hours) and by_week > hours * 150
-      if at / 1440 == set.holiday + 1 or (at / 60 + 24 - set.night_from) % 24 < set.night_hours {
-        totals[row].premium += 1
-      } else if is_daily or is_weekly {
-        totals[row].overtime += 1
-      } else {
-        totals[row].ordinary += 1
-      }
+fn expect_outcome(shop: Shop, row: Size, outcome: Outcome) {
+  own = shop.rows[row]
+  expect outcome.is_problem() == not shop.is_paid(row)
+  match outcome {
+    :blank => panic("the model has no blank rows")
+    :incomplete(_) => expect not own.is_complete()
+    :overlaps(:row(other)) => {
+      expect own.is_complete() and other != row and shop.clashes(own, shop.rows[other])
+    }
+    :overlaps(:other_week(span)) => {
+      clashing = shop.elsewhere.filter(other => shop.clashes(own, other)).map(other => other.whole)
+      expect own.is_complete() and clashing.has(period(span, shop.calendar))
+    }
+    :paid(paid) => {
+      expect period(paid.shift.span, shop.calendar) == own.whole
+      expect paid.shift.breaks.map(rest => period(rest, shop.calendar))
+        == own.breaks.sorted_by(rest => rest.from)
     }
   }
-
-  totals
 }
 
-test "a sheet agrees with a model that walks through the week" (
-  drawn: List<Drawn>,
-  set: DrawnRules,
-) {
-  sheet = Review.of(drawn.map(own => own.typed()), january(), set.rules())
-  for (key, is_ann) in [("ann", true), ("bob", false)] {
-    expected = model_totals(drawn, set, is_ann)
-    for row, own in drawn {
-      if own.is_ann != is_ann { continue }
-      expect sheet.outcomes[row].is_problem() == model_is_problem(drawn, row)
-      if sheet.outcomes[row] is :paid(paid) {
-        expect paid.totals == expected[row]
-        expect paid.stretches.sum(stretch => stretch.span.minutes()) == expected[row].worked()
-      }
+test "a sheet agrees with a model that walks through the week" (seed: u64, calendar: Calendar) {
+  shop = model.draw_shop(seed, calendar)
+  sheet = shop.reviewed()
+  for row, outcome in sheet.outcomes { expect_outcome(shop, row, outcome) }
+  for key in model.people {
+    worked = shop.worked(key)
+    expect rates(sheet.people.get(key)?.totals else Totals {}) == model.split(worked)
+    var problem_count = 0
+    for row, own in shop.rows {
+      if own.person() != key { continue }
+      if not shop.is_paid(row) { problem_count += 1 }
+      :paid(paid) = sheet.outcomes[row] else continue
+      share = worked.filter(minute => minute.row == row)
+      expect rates(paid.totals) == model.split(share)
+      expect paid.stretches.sum(stretch => stretch.span.minutes()) == share.size
     }
 
-    expect (sheet.people.get(key)?.totals else Totals {}) == Totals {
-      ordinary: expected.sum(part => part.ordinary),
-      overtime: expected.sum(part => part.overtime),
-      premium: expected.sum(part => part.premium),
-    }
+    expect (sheet.people.get(key)?.problem_count else 0) == problem_count
   }
 }

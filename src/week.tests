@@ -28,6 +28,7 @@ test "the clock agrees with the zone in every minute that a shift can reach" {
     ("America/New_York", "2027-03-08"),
     ("America/New_York", "2027-10-31"),
     ("America/Havana", "2027-03-14"),
+    ("America/Havana", "2024-03-10"),
     ("Australia/Lord_Howe", "2027-03-29"),
     ("Pacific/Apia", "2011-12-26"),
     ("Asia/Kathmandu", "9998-12-31"),

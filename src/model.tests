@@ -1,0 +1,243 @@
+// A slow model of a week's sheet, written from the spec, and a way to draw sheets for it. It shares
+// no logic with the program. Its moments are the real minutes since the week's first midnight.
+import random { Rng }
+import time { Date }
+import ./entry { Entry }
+import ./review
+import ./rules { Night, Rules }
+import ./samples { date }
+import ./week
+
+// A week in which the clock jumps by so many minutes at `change`, which may be just outside it.
+pub table Calendar | zone: Str             | first_day: Str | change: Int    | jump: Int {
+  january          | "America/New_York"    | "2027-01-04"   | 0              | 0
+  spring           | "America/New_York"    | "2027-03-08"   | 6 * 1440 + 120 | 60
+  autumn           | "America/New_York"    | "2027-11-01"   | 6 * 1440 + 120 | -60
+  first_night      | "America/New_York"    | "2027-11-07"   | 120            | -60
+  last_night       | "America/New_York"    | "2027-03-07"   | 7 * 1440 + 120 | 60
+  at_midnight      | "America/Havana"      | "2024-03-06"   | 4 * 1440       | 60
+  after_midnight   | "America/Havana"      | "2024-10-30"   | 4 * 1440 + 60  | -60
+  half_an_hour     | "Australia/Lord_Howe" | "2027-03-29"   | 6 * 1440 + 120 | -30
+}
+
+pub fn Calendar.date(self, day: Int) -> Date {
+  date(@first_day).plus_days(day) else panic("it's far from the calendar's end")
+}
+
+pub fn Calendar.day_name(self, day: Int) -> Text {
+  names = ["Monday", "Tuesday", "Wednesday", "Thursday", "Friday", "Saturday", "Sunday"]
+  copy names[@date(day).weekday() - 1]
+}
+
+fn Calendar.clock(self, at: Int) -> Int {
+  if at >= @change { at + @jump } else { at }
+}
+
+pub fn Calendar.day(self, at: Int) -> Int { @clock(at).floor_div(1440) }
+
+pub fn Calendar.time(self, at: Int) -> Text { hours_and_minutes(@clock(at).floor_mod(1440)) }
+
+pub fn hours_and_minutes(minutes: Int) -> Text {
+  "{(minutes / 60).zero_pad(2)}:{(minutes % 60).zero_pad(2)}"
+}
+
+// Returns the time as she has to type it, which says which one is meant if it's shown twice.
+pub fn Calendar.typed_time(self, at: Int) -> Text {
+  if @change + @jump <= at < @change { return "{@time(at)} 1st" }
+  if @change <= at < @change - @jump { return "{@time(at)} 2nd" }
+  @time(at)
+}
+
+pub data Period { from: Int, to: Int }
+
+fn Period.has(self, at: Int) -> Bool { @from <= at < @to }
+
+fn Period.meets(self, other: Period) -> Bool { @from < other.to and other.from < @to }
+
+pub data Work { name: Text, whole: Period, breaks: List<Period>, has_finish: Bool = true }
+
+pub fn Work.person(self) -> Text { @name.trim().lower_ascii() }
+
+pub fn Work.is_complete(self) -> Bool {
+  @has_finish
+    and @breaks.all(rest => @whole.from <= rest.from and rest.to <= @whole.to)
+    and @breaks.all(rest => @breaks.count(other => other.meets(rest)) == 1)
+}
+
+pub fn Work.typed(self, calendar: Calendar) -> Entry {
+  Entry {
+    name: @name,
+    day: calendar.day_name(calendar.day(@whole.from)),
+    start: calendar.typed_time(@whole.from),
+    finish: if @has_finish { calendar.typed_time(@whole.to) } else { "" },
+    breaks: @breaks
+      .map(rest => "{calendar.typed_time(rest.from)}-{calendar.typed_time(rest.to)}")
+      .join(", "),
+  }
+}
+
+// The thresholds and the night are in minutes, and the holidays are days of this week.
+pub data Settings { daily: Size?, weekly: Size?, night: Period?, holidays: List<Int> }
+
+pub fn Settings.rules(self, calendar: Calendar) -> Rules {
+  Rules {
+    daily_threshold: @daily,
+    weekly_threshold: @weekly,
+    night: @night.map(hours => Night { from: hours.from, to: hours.to % 1440 }),
+    holidays: @holidays.map(day => calendar.date(day)),
+  }
+}
+
+// `elsewhere` has the rows of the weeks before and after.
+pub data Shop { calendar: Calendar, settings: Settings, rows: List<Work>, elsewhere: List<Work> }
+
+pub fn Shop.clashes(self, own: Work, other: Work) -> Bool {
+  other.is_complete() and other.person() == own.person() and other.whole.meets(own.whole)
+}
+
+// A complete row clashes with itself, and mustn't with any other.
+pub fn Shop.is_paid(self, row: Size) -> Bool {
+  own = @rows[row]
+  own.is_complete() and (@rows + @elsewhere).count(other => @clashes(own, other)) == 1
+}
+
+pub data Worked {
+  at: Int,
+  row: Size,
+  day: Int,
+  is_daily: Bool,
+  is_weekly: Bool,
+  is_night: Bool,
+  is_holiday: Bool,
+}
+
+pub fn Worked.rate(self) -> Text {
+  if @is_night or @is_holiday { return "premium" }
+  if @is_daily or @is_weekly { "overtime" } else { "ordinary" }
+}
+
+// Walks through the week, and returns the minutes that this person is paid for.
+pub fn Shop.worked(self, person: Str) -> List<Worked> {
+  var worked = List<Worked>(), by_day = [0; 7], by_week = 0
+  is_theirs = List.filled_by(@rows.size, row => @rows[row].person() == person and @is_paid(row))
+  for at in 0..9 * 1440 {
+    for row, own in @rows {
+      if not is_theirs[row] or not own.whole.has(at) { continue }
+      if own.breaks.any(rest => rest.has(at)) { continue }
+
+      day = @calendar.day(own.whole.from)
+      by_day[day] += 1
+      is_daily = @settings.daily is some(limit) and by_day[day] > limit
+      if not is_daily { by_week += 1 }
+      is_weekly = not is_daily and @settings.weekly is some(limit) and by_week > limit
+      time = @calendar.clock(at) % 1440
+      is_night = @settings.night is some(night) and (night.has(time) or night.has(time + 1440))
+      is_holiday = @settings.holidays.has(@calendar.day(at))
+      worked.push(Worked { at, row, day, is_daily, is_weekly, is_night, is_holiday })
+    }
+  }
+
+  worked
+}
+
+// Returns the ordinary, overtime and premium minutes.
+pub fn split(minutes: [Worked]) -> List<Int> {
+  ["ordinary", "overtime", "premium"].map(rate => minutes.count(minute => minute.rate() == rate))
+}
+
+// Returns the payroll file, or none if a row needs fixing.
+pub fn Shop.payroll(self) -> Text? {
+  var text = "week_start,name,ordinary_minutes,overtime_minutes,premium_minutes,total_minutes\r\n"
+  for row in 0..@rows.size {
+    if not @is_paid(row) { return none }
+  }
+
+  for person in people {
+    name = (@rows.first_where(own => own.person() == person) else continue).name.trim()
+    minutes = @worked(person)
+    rates = split(minutes).map(count => "{count}").join(",")
+    text.add("{@calendar.first_day},{name},{rates},{minutes.size}\r\n")
+  }
+
+  text
+}
+
+pub const people = ["ann", "bob"]
+
+// Most times are on the hour or a minute off it, so that they often tie or only just miss.
+fn draw_minutes(edit rng: Rng, max_hours: Int) -> Int {
+  60 * rng.below(max_hours) + [0, 0, 0, 0, 1, 30, 59, rng.below(60)][rng.below(8)]
+}
+
+fn draw_period(edit rng: Rng, from: Int, max_hours: Int) -> Period {
+  Period { from, to: from + max(draw_minutes(edit rng, max_hours), 1) }
+}
+
+// A break may overlap another, or run past the finish.
+pub fn draw_work(edit rng: Rng, near: Int) -> Work {
+  whole = draw_period(edit rng, near - 12 * 60 + draw_minutes(edit rng, 24), 21)
+  breaks = List.filled_by(rng.below(4), _ => {
+    draw_period(edit rng, whole.from + draw_minutes(edit rng, 20) % (whole.to - whole.from), 1)
+  })
+
+  name = ["Ann", "Ann", " ANN", "Bob"][rng.below(4)]
+  Work { name, whole, breaks, has_finish: rng.below(12) > 0 }
+}
+
+pub fn draw_settings(edit rng: Rng) -> Settings {
+  var drawn = Settings { daily: none, weekly: none, night: none, holidays: [] }
+  if rng.below(5) > 0 { drawn.daily = draw_minutes(edit rng, 12) }
+  if rng.below(5) > 0 { drawn.weekly = draw_minutes(edit rng, 20) }
+  if rng.below(5) > 0 {
+    drawn.night = draw_period(edit rng, draw_minutes(edit rng, 24), 14)
+  }
+
+  for _ in 0..rng.below(4) { drawn.holidays.push(rng.below(9) - 1) }
+  drawn
+}
+
+// Shifts gather at the ends of the week and at the clock's change. Half the shops have no row that
+// needs fixing.
+pub fn draw_shop(seed: u64, calendar: Calendar) -> Shop {
+  var rng = random.new(seed)
+  var shop = Shop { calendar, settings: draw_settings(edit rng), rows: [], elsewhere: [] }
+  for _ in 0..rng.below(16) {
+    places = [0, 7 * 1440, calendar.change, 1440 * rng.below(7), 1440 * rng.below(7) + 720]
+    work = draw_work(edit rng, places[rng.below(5)])
+    if 0 <= calendar.day(work.whole.from) < 7 {
+      shop.rows.push(work)
+    } else {
+      shop.elsewhere.push(work)
+    }
+  }
+
+  if rng.below(2) == 0 {
+    for row in reverse 0..shop.rows.size {
+      if not shop.is_paid(row) { _ = shop.rows.remove(row) }
+    }
+  }
+
+  shop
+}
+
+// The rest hands a shop to the program.
+
+pub fn Calendar.week(self, weeks_later: Int = 0) -> week.Week {
+  week.Week.new(@date(7 * weeks_later), samples.zone_named(@zone))
+}
+
+// Returns the program's instant for the model's moment 0.
+pub fn Calendar.origin(self) -> Int {
+  samples.zone_named(@zone).start_of_day(@date(0)).seconds() / 60
+}
+
+pub fn Shop.reviewed(self) -> review.Review {
+  var neighbors = review.Neighbors {}
+  for work in @elsewhere {
+    weeks_later = @calendar.day(work.whole.from).floor_div(7)
+    neighbors.add([work.typed(@calendar)], @calendar.week(weeks_later))
+  }
+
+  entries = @rows.map(work => work.typed(@calendar))
+  review.Review.of(entries, @calendar.week(), @settings.rules(@calendar), neighbors)
+}
