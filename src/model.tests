@@ -2,8 +2,9 @@
 // no logic with the program. Its moments are the real minutes since the week's first midnight.
 import random { Rng }
 import time { Date }
+import ./app { App }
 import ./entry { Entry }
-import ./review
+import ./review { Neighbors }
 import ./rules { Night, Rules }
 import ./samples { date }
 import ./week
@@ -162,6 +163,81 @@ pub fn Shop.payroll(self) -> Text? {
   text
 }
 
+fn Calendar.moment(self, at: Int) -> Text { "{@day_name(@day(at))[..3]} {@time(at)}" }
+
+pub fn length(minutes: Int) -> Text {
+  if minutes % 60 == 0 { "{minutes / 60}h" } else { "{minutes / 60}h {minutes % 60}m" }
+}
+
+fn Worked.reason(self) -> Text {
+  threshold = if @is_daily { "daily" } else { "weekly" }
+  is_past = @is_daily or @is_weekly
+  if @rate() == "ordinary" { return "within the thresholds" }
+  if @rate() == "overtime" { return "past the {threshold} threshold" }
+  premium = if not @is_holiday {
+    "night hours"
+  } else if @is_night {
+    "holiday night"
+  } else {
+    "holiday"
+  }
+
+  if is_past { "{premium}, outranks {threshold} overtime" } else { copy premium }
+}
+
+// Returns the lines that explain a paid row, with single spaces. `worked` is its person's.
+pub fn Shop.parts(self, row: Size, worked: [Worked]) -> List<Text> {
+  own = @rows[row]
+  var labels = List.filled(own.whole.to - own.whole.from, Text("break unpaid"))
+  for minute in worked {
+    if minute.row == row {
+      labels[minute.at - own.whole.from] = "{minute.rate()} {minute.reason()}"
+    }
+  }
+
+  // Two breaks that touch are still shown apart.
+  var lines = List<Text>(), from = own.whole.from
+  for index, label in labels {
+    to = own.whole.from + index + 1
+    if labels.get(index + 1) != label or own.breaks.any(rest => rest.to == to) {
+      lines.push("{@calendar.moment(from)}–{@calendar.time(to)} {to - from} min {label}")
+      from = to
+    }
+  }
+
+  lines
+}
+
+// Says when this person's overtime began, by counting their minutes. With a day, it leaves out the
+// other days' daily overtime.
+pub fn Shop.onsets(self, worked: [Worked], day: Int? = none) -> List<Text> {
+  var sentences = List<Text>(), by_day = [0; 7], by_week = 0
+  for index, minute in worked {
+    moment = @calendar.moment(minute.at)
+    if by_day[minute.day] == @settings.daily and minute.day == (day else minute.day) {
+      after = "{length(by_day[minute.day])} of work for {@calendar.day_name(minute.day)}"
+      sentences.push("Daily overtime began {moment}, after {after}.")
+    }
+
+    by_day[minute.day] += 1
+    if minute.is_daily { continue }
+    if by_week == @settings.weekly {
+      extra = index - by_week
+      rest = if extra == 0 {
+        "of work in the week"
+      } else {
+        "plus {length(extra)} of daily overtime"
+      }
+
+      sentences.push("Weekly overtime began {moment}, after {length(by_week)} {rest}.")
+    }
+
+    by_week += 1
+  }
+
+  sentences
+}
+
 pub const people = ["ann", "bob"]
 
 // Most times are on the hour or a minute off it, so that they often tie or only just miss.
@@ -231,13 +307,13 @@ pub fn Calendar.origin(self) -> Int {
   samples.zone_named(@zone).start_of_day(@date(0)).seconds() / 60
 }
 
-pub fn Shop.reviewed(self) -> review.Review {
-  var neighbors = review.Neighbors {}
+pub fn Shop.opened(self) -> App {
+  var neighbors = Neighbors {}
   for work in @elsewhere {
     weeks_later = @calendar.day(work.whole.from).floor_div(7)
     neighbors.add([work.typed(@calendar)], @calendar.week(weeks_later))
   }
 
   entries = @rows.map(work => work.typed(@calendar))
-  review.Review.of(entries, @calendar.week(), @settings.rules(@calendar), neighbors)
+  App.new(@calendar.week(), @settings.rules(@calendar), entries, neighbors)
 }

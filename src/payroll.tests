@@ -26,5 +26,5 @@ test "the export agrees with the model's, or is refused when that is" (
   calendar: Calendar,
 ) {
   shop = model.draw_shop(seed, calendar)
-  expect Report.of(shop.reviewed(), calendar.date(0))?.csv == shop.payroll()
+  expect shop.opened().report()?.csv == shop.payroll()
 }

@@ -78,7 +78,7 @@ fn expect_outcome(shop: Shop, row: Size, outcome: Outcome) {
 
 test "a sheet agrees with a model that walks through the week" (seed: u64, calendar: Calendar) {
   shop = model.draw_shop(seed, calendar)
-  sheet = shop.reviewed()
+  sheet = copy shop.opened().review
   for row, outcome in sheet.outcomes { expect_outcome(shop, row, outcome) }
   for key in model.people {
     worked = shop.worked(key)

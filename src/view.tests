@@ -1,3 +1,4 @@
+import ./model { Calendar, Shop }
 import ./review
 import ./rules { Rules }
 import ./samples { january, rows }
@@ -97,6 +98,22 @@ test "the whole week can be read, and keys don't reach the sheet meanwhile" {
   expect desk.press(escape).contains("1 Ann Mon 8 18")
 }
 
+test "the whole week shows the longest reason in full, even beside a scrollbar" {
+  var desk = Desk.new(["Ann|Mon|1|9", "Ann|Tue|1|23", "Ann|Wed|1|23", "Ann|Thu|1|23"])
+  desk.state.set_rules(Rules {
+    ..Rules.usual(),
+    weekly_threshold: 60,
+    holidays: [january().date(0)],
+  })
+
+  expect desk.press(ctrl('w')).contains("240 min premium holiday night, outranks weekly overtime")
+}
+
+test "the panel points out a shift that may have been meant to end in the afternoon" {
+  var desk = Desk.new(["Ann|Mon|9|5"])
+  expect desk.press("").contains("This shift lasts 20h.")
+}
+
 test "new settings divide the rows again" {
   var desk = Desk.new(["Ann|Mon|20|4"])
   expect desk.press(ctrl('o')).contains("Night hours 22:00-06:00")
@@ -172,4 +189,67 @@ test "after any keys on any screen, what's shown is worked out from the rows as 
     fresh = review.Review.of(desk.state.grid.entries, january(), desk.state.rules)
     expect desk.state.review.outcomes == fresh.outcomes and desk.state.review.people == fresh.people
   }
+}
+
+// The screen is tall enough for all of a drawn shop's explanations.
+fn Desk.of(shop: Shop) -> Desk {
+  Desk { state: shop.opened(), session: ui.Session.new((80, 150), theme) }
+}
+
+// Expects just these sentences or lines to have the `mark`, in this order. A sentence may wrap.
+fn expect_only(screen: Str, mark: Str, expected: [Text]) {
+  unwrapped = screen.replace("│", "").words().list().join(" ")
+  expect unwrapped.count(mark) == expected.size
+  var rest = unwrapped[..]
+  for text in expected {
+    expect rest.contains("{text} ")
+    rest = rest.cut_text(text).1 else ""
+  }
+}
+
+fn expect_panel(shop: Shop, row: Size, screen: Str) {
+  own = shop.rows[row]
+  if not shop.is_paid(row) {
+    expect not screen.contains(" min ") and not screen.contains("overtime began")
+    return
+  }
+
+  worked = shop.worked(own.person())
+  onsets = shop.onsets(worked, shop.calendar.day(own.whole.from))
+  expect_only(screen, " min ", shop.parts(row, worked))
+  expect_only(screen, "overtime began", onsets)
+  expect screen.contains("No overtime in this shift.") == onsets.is_empty()
+
+  rates = model.split(worked)
+  expect screen.contains("'s week: {rates[0]} ordinary, {rates[1]} overtime, {rates[2]} premium")
+}
+
+test "the panel explains each row as the model does" (seed: u64, calendar: Calendar) {
+  shop = model.draw_shop(seed, calendar)
+  var desk = Desk.of(shop)
+  for row in 0..shop.rows.size {
+    expect_panel(shop, row, desk.press(if row == 0 { "" } else { down }))
+  }
+}
+
+test "a person's whole week is explained as the model does" (seed: u64, calendar: Calendar) {
+  shop = model.draw_shop(seed, calendar)
+  first = shop.rows.first() else return
+  worked = shop.worked(first.person())
+  var headings = List<Text>(), parts = List<Text>()
+  for row in List
+      .filled_by(shop.rows.size, row => row)
+      .sorted_by(row => shop.rows[row].whole.from) {
+    own = shop.rows[row]
+    if own.person() != first.person() or not shop.is_paid(row) { continue }
+    length = model.length(worked.count(minute => minute.row == row))
+    headings.push("{calendar.day_name(calendar.day(own.whole.from))}, row {row + 1}: {length}")
+    parts.append(shop.parts(row, worked))
+  }
+
+  var desk = Desk.of(shop)
+  screen = desk.press(ctrl('w'))
+  expect_only(screen, "overtime began", shop.onsets(worked))
+  expect_only(screen, "day, row ", headings)
+  expect_only(screen, " min ", parts)
 }

@@ -82,7 +82,7 @@ fn show_parts(state: App, paid: PaidShift) {
 pub fn week_dialog(edit state: App) {
   person = copy (state.person() else panic("it's only opened for a person"))
   ui.dialog("week", summary(person), width: :fixed(80), height: :fill, () => {
-    ui.scroll("shifts", () => ui.column(padding: (1, 0), () => {
+    ui.scroll("shifts", () => ui.column(() => {
       shifts = state.review.paid_shifts(person)
       warn_if_partial(person)
       show_onsets(state, explain.onsets(shifts), "this week")
