@@ -52,9 +52,68 @@ pub table Mistake | advice: Str {
 // Why a row isn't a shift yet.
 pub data Incomplete { column: Column, mistake: Mistake }
 
+// Whether the clock shows the typed time at `at`, on the workday or the day after. Unless the text
+// says 1st or 2nd, the clock hasn't shown it on either day since `earliest`.
+spec fn is_next(at: Instant, text: Str, earliest: Instant, workday: Workday, days: Week) -> Bool {
+  typed = parse_typed_time(text) else return false
+  on_workday = days.midnight(workday) + typed.time
+  at >= earliest
+    and (days.shown_at(at) == on_workday or days.shown_at(at) == on_workday + 1440)
+    and (typed.occurrence is not none or every other: Instant {
+      if earliest <= other < at {
+        days.shown_at(other) != on_workday and days.shown_at(other) != days.shown_at(at)
+      }
+    })
+}
+
+spec fn is_typed_break(
+  rest: Span,
+  text: Str,
+  start: Instant,
+  workday: Workday,
+  days: Week,
+) -> Bool {
+  (from, to) = clock.cut_range(text) else return false
+  is_next(rest.start, from, start, workday, days)
+    and is_next(rest.end, to, rest.start, workday, days)
+}
+
 // Returns the shift, or fails with the leftmost cell that's in the way.
 pub fn Entry.shift(self, days: Week) -> Shift {
-  _ = @required(:person)
+  claim if succeeds { not @person_key().is_empty() }
+  claim if succeeds { days.parse_day(unicode.trim(@day)) == result.workday }
+
+  // At the start, the clock shows the typed time on the typed day.
+  claim if succeeds {
+    parse_typed_time(unicode.trim(@start)) is some(typed)
+      and days.shown_at(result.span.start) == days.midnight(result.workday) + typed.time
+  }
+
+  claim if succeeds {
+    is_next(result.span.end, unicode.trim(@finish), result.span.start, result.workday, days)
+  }
+
+  // There's a break for each one that was typed, and no other.
+  claim if succeeds { result.breaks.size == clock.list_items(@breaks).size }
+  claim if succeeds {
+    every item in clock.list_items(@breaks) {
+      any rest in result.breaks {
+        is_typed_break(rest, item, result.span.start, result.workday, days)
+      }
+    }
+  }
+
+  claim if succeeds {
+    every rest in result.breaks {
+      any item in clock.list_items(@breaks) {
+        is_typed_break(rest, item, result.span.start, result.workday, days)
+      }
+    }
+  }
+
+  claim if succeeds { shift.lie_apart_in(result.breaks, result.span) }
+
+  if @person_key().is_empty() { fail Incomplete { column: :person, mistake: :missing } }
   workday = days.parse_day(@required(:day))
     else fail Incomplete { column: :day, mistake: :not_a_day }
   start = start_instant(days, workday, @required(:start)) catch Mistake(mistake) {
@@ -118,6 +177,8 @@ fn start_instant(days: Week, workday: Workday, text: Str) -> Instant {
 // Returns when the clock next shows this time, from `earliest` on. That's on the workday or the day
 // after it.
 fn next_instant(days: Week, workday: Workday, earliest: Instant, text: Str) -> Instant {
+  claim if succeeds { is_next(result, text, earliest, workday, days) }
+
   typed = parse_typed_time(text) else fail Mistake.not_a_time
   for midnight in [days.midnight(workday), days.midnight(workday) + minutes_per_day] {
     instants = typed.instants(days, midnight)
@@ -142,8 +203,21 @@ fn span_until(days: Week, workday: Workday, start: Instant, end_text: Str) -> Sp
 }
 
 fn read_breaks(days: Week, workday: Workday, whole: Span, text: Str) -> List<Span> {
+  claim if succeeds { shift.lie_apart_in(result, whole) }
+
   var breaks = List<Span>()
-  for item in clock.list_items(text) {
+  items = clock.list_items(text)
+  for index, item in items {
+    invariant breaks.size == index
+    invariant every done, rest in breaks {
+      is_typed_break(rest, items[done], whole.start, workday, days)
+    }
+
+    invariant every rest in breaks { whole.start <= rest.start < rest.end <= whole.end }
+    invariant every later in 0..breaks.size {
+      every earlier in 0..later { not breaks[earlier].overlaps(breaks[later]) }
+    }
+
     (from, to) = clock.cut_range(item) else fail Mistake.not_a_break
     rest = span_until(days, workday, next_instant(days, workday, whole.start, from), to)
     if rest.end > whole.end { fail Mistake.outside_shift }

@@ -31,6 +31,13 @@ pub type Week {
   offset: Int,
   pub readonly changes: List<ClockChange>,
 }
+  claim are_in_order(@changes)
+
+spec fn are_in_order(changes: [ClockChange]) -> Bool {
+  every later in 0..changes.size {
+    every earlier in 0..later { changes[earlier].at <= changes[later].at }
+  }
+}
 
 pub fn Week.new(first_day: FirstDay, local: Zone) -> Week {
   // The last shift can end two days after the week does, and no zone is a day away from UTC.
@@ -38,6 +45,9 @@ pub fn Week.new(first_day: FirstDay, local: Zone) -> Week {
   end = since + 24h * 11
   offset = offset_minutes(local, since)
   while local.next_change(since) is some(next) and next < end {
+    invariant are_in_order(changes)
+    invariant every change in changes { change.at <= since.seconds().floor_div(60) }
+
     minutes = offset_minutes(local, next) - offset_minutes(local, since)
     if minutes != 0 {
       changes.push(ClockChange { at: next.seconds().floor_div(60), minutes })
@@ -51,16 +61,34 @@ pub fn Week.new(first_day: FirstDay, local: Zone) -> Week {
 
 fn offset_minutes(local: Zone, moment: Moment) -> Int { local.offset_at(moment).seconds / 60 }
 
+spec fn moved_by(changes: [ClockChange], at: Int) -> Int {
+  changes.sum(change => if change.at <= at { change.minutes } else { 0 })
+}
+
+// This is `reading` for claims, where it can't overflow.
+pub spec fn Week.shown_at(self, at: Int) -> Int { at + @offset + moved_by(@changes, at) }
+
 pub fn Week.reading(self, at: Instant) -> Reading {
+  claim result == @shown_at(at)
+
   at + @offset + @changes.sum(change => if change.at <= at { change.minutes } else { 0 })
 }
 
 // Returns the instants at which the clock shows this, in order. There are none if the clock skips
 // it, and two if the clock goes back over it.
 pub fn Week.instants(self, reading: Reading) -> List<Instant> {
+  claim every instant: Instant { result.has(instant) == (@shown_at(instant) == reading) }
+
   var at = reading - @offset
   var candidates: List<Instant> = [at]
-  for change in @changes {
+  for index, change in @changes {
+    invariant at == reading - @offset - @changes[..index].sum(passed => passed.minutes)
+    invariant every instant: Instant {
+      if @offset + instant + moved_by(@changes[..index], instant) == reading {
+        candidates.has(instant)
+      }
+    }
+
     at -= change.minutes
     candidates.push_unique(at)
   }
