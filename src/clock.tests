@@ -23,6 +23,24 @@ test "every time reads back as it's shown" {
   for time in 0..=minutes_per_day { expect parse_time(format_time(time)) == time }
 }
 
+test "every minute of the day can be typed on either clock" {
+  for hour in 0..24 {
+    (dial, half) = ((hour + 11) % 12 + 1, if hour < 12 { "a" } else { "p" })
+    expect ["{hour}", "{dial}{half}m"].all(text => parse_time(text) == hour * 60)
+    for minute in 0..60 {
+      digits = minute.zero_pad(2)
+      for text in [
+        "{hour}{digits}",
+        "{hour}:{digits}",
+        "{dial}{digits}{half}",
+        "{dial}:{digits} {half}m",
+      ] {
+        expect parse_time(text) == hour * 60 + minute
+      }
+    }
+  }
+}
+
 test "a length can be typed in several ways" {
   expect parse_length(each("8", "8h", "8:00", " 8 H ")) == 480
   expect parse_length(each("37:30", "37h30", "37h 30m")) == 2250

@@ -1,3 +1,4 @@
+import ./model { Calendar }
 import ./samples { autumn, january, row, spring }
 
 fn shown(days: Week, span: Span) -> Text {
@@ -97,6 +98,17 @@ test "tidying keeps a row's meaning, and leaves what can't be read" {
   expect shift_or_none(typed) == shift_or_none(row(cells))
 }
 
-fn shift_or_none(typed: Entry) -> Shift? {
-  typed.shift(autumn()) catch _ { none }
+test "tidying changes no drawn row's shift or person" (seed: u64, calendar: Calendar) {
+  days = calendar.week()
+  for work in model.draw_shop(seed, calendar).rows {
+    typed = work.typed(calendar)
+    var tidied = copy typed
+    for column in Column.all { tidied.tidy(column, days) }
+    expect shift_or_none(tidied, days) == shift_or_none(typed, days)
+    expect tidied.person_key() == typed.person_key()
+  }
+}
+
+fn shift_or_none(typed: Entry, days: Week = autumn()) -> Shift? {
+  typed.shift(days) catch _ { none }
 }

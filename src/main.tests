@@ -240,6 +240,16 @@ test "a shift that overlaps one in another week holds back both weeks" with scen
   })
 }
 
+test "a night when the clocks change goes by the zone in TZ" with scenarios {
+  (rule, minutes) = each(("EST5EDT,M3.2.0,M11.1.0", "0 0 420"), ("UTC", "0 0 480"))
+  scenarios.run(main, autostart: false, settings: ["TZ={rule}"], () => {
+    program = new_shop("2027-03-08")
+    press(program, "Ann\rsat\r22\r6\r", "1 Ann Sat 22:00 06:00+1 {minutes}")
+    press(program, ctrl_f, "Week of Mon 2027-03-15")
+    press(program, ctrl_b, "1 Ann Sat 22:00 06:00+1 {minutes}")
+  })
+}
+
 test "a power cut around a save leaves the old sheet or the new one" with scenarios {
   delay = each(0..12)
   on_machine(() => {
