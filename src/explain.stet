@@ -2,7 +2,7 @@
 import ./clock { format_length, format_time }
 import ./entry { Incomplete }
 import ./pay { Basis, Rate, Threshold }
-import ./review { PaidShift }
+import ./share { PaidShift }
 import ./rules { Rules }
 import ./shift { Span }
 import ./week { Instant, Week, Workday }

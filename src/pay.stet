@@ -88,10 +88,7 @@ pub fn divide(shifts: [Shift], days: Week, rules: Rules) -> List<PaidMinute> {
     }
   }
 
-  claim every later in 0..result.size {
-    every earlier in 0..later { result[earlier].minute.at < result[later].minute.at }
-  }
-
+  claim are_in_order(result)
   claim every paid in result { belongs(paid.minute, shifts) }
 
   // Overtime begins exactly when a threshold is reached.
@@ -191,11 +188,15 @@ fn threshold_passed(rules: Rules, toward_day: Int, toward_week: Int) -> Threshol
 
 pub data Totals { ordinary: Int = 0, overtime: Int = 0, premium: Int = 0 }
 
+pub spec fn Totals.count(self, minutes: [PaidMinute]) -> Bool {
+  @ordinary == minutes.count(paid => paid.basis.rate() == :ordinary)
+    and @overtime == minutes.count(paid => paid.basis.rate() == :overtime)
+    and @premium == minutes.count(paid => paid.basis.rate() == :premium)
+    and @ordinary + @overtime + @premium == minutes.size
+}
+
 pub fn Totals.of(minutes: [PaidMinute]) -> Totals {
-  claim result.ordinary == minutes.count(paid => paid.basis.rate() == :ordinary)
-  claim result.overtime == minutes.count(paid => paid.basis.rate() == :overtime)
-  claim result.premium == minutes.count(paid => paid.basis.rate() == :premium)
-  claim result.ordinary + result.overtime + result.premium == minutes.size
+  claim result.count(minutes)
 
   var totals = Totals {}
   for paid in minutes {
@@ -222,9 +223,40 @@ pub fn Totals.worked(self) -> Int { @ordinary + @overtime + @premium }
 // Minutes that follow each other without a break, and have their rate for the same reasons.
 pub data Stretch { span: Span, basis: Basis }
 
+pub spec fn are_in_order(minutes: [PaidMinute]) -> Bool {
+  every later in 0..minutes.size {
+    every earlier in 0..later { minutes[earlier].minute.at < minutes[later].minute.at }
+  }
+}
+
+// Whether the stretches have just these minutes, in order, and each with its own reasons.
+pub spec fn sum_up(found: [Stretch], minutes: [PaidMinute]) -> Bool {
+  shift.lie_apart(found.map(stretch => stretch.span))
+    and (every paid in minutes {
+      any stretch in found {
+        stretch.span.has(paid.minute.at) and stretch.basis == paid.basis
+      }
+    })
+    and every stretch in found {
+      every at: Instant {
+        if stretch.span.has(at) {
+          any paid in minutes { paid.minute.at == at and paid.basis == stretch.basis }
+        }
+      }
+    }
+}
+
 pub fn stretches(minutes: [PaidMinute]) -> List<Stretch> {
+  proved require are_in_order(minutes)
+  claim sum_up(result, minutes)
+
   var found = List<Stretch>()
-  for paid in minutes {
+  for index, paid in minutes {
+    invariant sum_up(found, minutes[..index])
+    invariant every stretch in found {
+      index > 0 and stretch.span.end <= minutes[index - 1].minute.at + 1
+    }
+
     at = paid.minute.at
     if found.last() is some(last) and last.span.end == at and last.basis == paid.basis {
       found[found.size - 1].span.end += 1

@@ -23,8 +23,8 @@ pub fn Report.of(sheet: Review, first_day: FirstDay) -> Report? {
   for person in people_by_name(sheet) {
     writer.write_cell("{first_day}")
     writer.write_cell(person.name)
-    for rate in Rate.all { writer.write_cell("{person.totals.at(rate)}") }
-    writer.write_cell("{person.totals.worked()}")
+    for rate in Rate.all { writer.write_cell("{person.shares.totals.at(rate)}") }
+    writer.write_cell("{person.shares.totals.worked()}")
     writer.end_row()
   }
 

@@ -1,12 +1,11 @@
 // Works out a whole sheet: what's wrong with each row or how it's paid, and each person's totals.
 import unicode
 import ./entry { Column, Entry, Incomplete }
-import ./pay { Stretch, Totals }
+import ./pay
 import ./rules { Rules }
+import ./share { PaidShift, Shares }
 import ./shift { Shift, Span }
 import ./week { Week }
-
-pub data PaidShift { shift: Shift, totals: Totals, stretches: List<Stretch> }
 
 // What a shift overlaps: a row of this sheet, or a shift on the sheet of the week before or after.
 pub type Clash = row(Size) | other_week(Span)
@@ -40,13 +39,13 @@ pub fn Outcome.column_to_fix(self) -> Column? {
   }
 }
 
-// Rows that have problems aren't in `paid_rows` or `totals`.
+// Rows that have problems aren't in `paid_rows` or `shares`.
 pub data Person {
   name: Text,
-  // In the order of time.
+  // The row of each of the shares' shifts.
   paid_rows: List<Size>,
   problem_count: Size,
-  totals: Totals,
+  shares: Shares,
 }
 
 // `outcomes` has an item for each row, and `people` goes by `Entry.person_key`.
@@ -69,14 +68,14 @@ pub fn Review.of(
   for key, rows in rows_by_person {
     complete = read_rows(entries, rows, days, edit outcomes)
     clear = without_overlaps(complete, neighbors.spans.get(key) else [], edit outcomes)
-    totals = pay_rows(clear, days, rules, edit outcomes)
+    shares = pay_rows(clear, days, rules, edit outcomes)
     if key.is_empty() { continue }
 
     people[key] = Person {
       name: unicode.words(entries[rows[0]].name).join(" "),
       paid_rows: clear.map(placed => placed.row),
       problem_count: rows.size - clear.size,
-      totals,
+      shares,
     }
   }
 
@@ -84,14 +83,6 @@ pub fn Review.of(
 }
 
 pub fn Review.problem_count(self) -> Int { @outcomes.count(outcome => outcome.is_problem()) }
-
-// Returns this person's shifts, in the order of time.
-pub fn Review.paid_shifts(self, person: Person) -> List<PaidShift> {
-  person.paid_rows.map(row => {
-    :paid(paid) = @outcomes[row] else panic("a person's paid rows are paid")
-    paid
-  })
-}
 
 data RowShift { row: Size, shift: Shift }
 
@@ -103,6 +94,10 @@ spec fn start_in_order(shifts: [RowShift]) -> Bool {
   }
 }
 
+spec fn have_sound_breaks(shifts: [RowShift]) -> Bool {
+  every placed in shifts { shift.lie_apart_in(placed.shift.breaks, placed.shift.span) }
+}
+
 // Returns the shifts of those rows that are complete, and marks the others.
 fn read_rows(
   entries: [Entry],
@@ -111,6 +106,7 @@ fn read_rows(
   edit outcomes: [Outcome],
 ) -> List<RowShift> {
   claim start_in_order(result)
+  claim have_sound_breaks(result)
 
   var complete = List<RowShift>()
   for row in rows {
@@ -134,6 +130,7 @@ fn without_overlaps(
 ) -> List<RowShift> {
   proved require start_in_order(shifts)
   claim pay.follow_each_other(result.map(placed => placed.shift))
+  claim every placed in result { shifts.has(placed) }
 
   var clear = List<RowShift>()
   for index, placed in shifts {
@@ -168,21 +165,12 @@ fn first_overlap(shifts: [RowShift], index: Size) -> Size? {
   none
 }
 
-// Divides one person's shifts, stores each row's part, and returns the person's totals.
-fn pay_rows(clear: [RowShift], days: Week, rules: Rules, edit outcomes: [Outcome]) -> Totals {
+// Divides one person's shifts, and stores each row's share.
+fn pay_rows(clear: [RowShift], days: Week, rules: Rules, edit outcomes: [Outcome]) -> Shares {
   proved require pay.follow_each_other(clear.map(placed => placed.shift))
+  proved require have_sound_breaks(clear)
 
-  minutes = pay.divide(clear.map(placed => placed.shift), days, rules)
-  for index, placed in clear {
-    first = minutes.partition_point(paid => paid.minute.shift < index)
-    end = minutes.partition_point(paid => paid.minute.shift <= index)
-    own = minutes[first..end]
-    outcomes[placed.row] = :paid(PaidShift {
-      shift: placed.shift,
-      totals: Totals.of(own),
-      stretches: pay.stretches(own),
-    })
-  }
-
-  Totals.of(minutes)
+  shares = Shares.of(clear.map(placed => placed.shift), days, rules)
+  for index, placed in clear { outcomes[placed.row] = :paid(shares.shifts[index]) }
+  shares
 }

@@ -1,4 +1,5 @@
 import ./model { Calendar, Period, Shop }
+import ./pay { Totals }
 import ./samples { date, january, new_york, rows }
 
 fn reviewed(lines: [Str]) -> Review { Review.of(rows(lines), january(), Rules.usual()) }
@@ -8,13 +9,13 @@ test "rows may be in any order, and each person has thresholds of their own" {
   expect sheet.problem_count() == 0 and sheet.outcomes[2] is :blank
   expect sheet.outcomes[0] is :paid(late) and late.totals == Totals { ordinary: 180, overtime: 180 }
   expect sheet.people["ann"].paid_rows == [3, 0]
-  expect sheet.people["bob"].totals == Totals { ordinary: 480 }
+  expect sheet.people["bob"].shares.totals == Totals { ordinary: 480 }
 }
 
 test "both rows of an overlap are marked, and neither is paid" {
   sheet = reviewed(["Ann|Mon|22|6", "Ann|Tue|559|9", "Ann|Wed|9|10"])
   expect sheet.outcomes[..2] == [:overlaps(:row(1)), :overlaps(:row(0))]
-  expect sheet.people["ann"].problem_count == 2 and sheet.people["ann"].totals.worked() == 60
+  expect sheet.people["ann"].problem_count == 2 and sheet.people["ann"].shares.totals.worked() == 60
 }
 
 test "a long shift overlaps every shift inside it" {
@@ -82,7 +83,7 @@ test "a sheet agrees with a model that walks through the week" (seed: u64, calen
   for row, outcome in sheet.outcomes { expect_outcome(shop, row, outcome) }
   for key in model.people {
     worked = shop.worked(key)
-    expect rates(sheet.people.get(key)?.totals else Totals {}) == model.split(worked)
+    expect rates(sheet.people.get(key)?.shares.totals else Totals {}) == model.split(worked)
     var problem_count = 0
     for row, own in shop.rows {
       if own.person() != key { continue }

@@ -14,12 +14,15 @@ pub fn Span.overlaps(self, other: Span) -> Bool {
   max(@start, other.start) < min(@end, other.end)
 }
 
-// Whether these are inside `whole` and in order, and none is empty or overlaps another.
+// Whether these are in order, and none is empty or overlaps another.
+pub spec fn lie_apart(spans: [Span]) -> Bool {
+  (every span in spans { span.start < span.end }) and every later in 0..spans.size {
+    every earlier in 0..later { spans[earlier].end <= spans[later].start }
+  }
+}
+
 pub spec fn lie_apart_in(spans: [Span], whole: Span) -> Bool {
-  (every span in spans { whole.start <= span.start < span.end <= whole.end })
-    and every later in 0..spans.size {
-      every earlier in 0..later { spans[earlier].end <= spans[later].start }
-    }
+  lie_apart(spans) and every span in spans { whole.start <= span.start and span.end <= whole.end }
 }
 
 // `workday` is the day whose daily threshold all of the shift counts toward.

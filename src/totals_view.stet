@@ -50,8 +50,8 @@ fn totals_table(state: App) {
 
 fn person_runs(person: Person) -> List<Run> {
   var runs: List<Run> = [Run { text: unicode.fit(person.name, name_width) }]
-  runs.append(rows_view.rate_runs(person.totals))
-  runs.push(Run { text: "{person.totals.worked()}".pad_start(9) })
+  runs.append(rows_view.rate_runs(person.shares.totals))
+  runs.push(Run { text: "{person.shares.totals.worked()}".pad_start(9) })
   if person.problem_count > 0 {
     runs.push(Run { text: "  ! {person.problem_count} to fix", style: styles.problem })
   }

@@ -4,7 +4,8 @@ import ./app { App }
 import ./clock
 import ./explain { Onset }
 import ./pay { Rate }
-import ./review { Clash, PaidShift, Person }
+import ./review { Clash, Person }
+import ./share { PaidShift }
 import ./styles
 import ./week
 
@@ -27,7 +28,7 @@ pub fn panel(state: App) {
 }
 
 fn summary(person: Person) -> Text {
-  rates = Rate.all.map(rate => "{person.totals.at(rate)} {rate.name}").join(", ")
+  rates = Rate.all.map(rate => "{person.shares.totals.at(rate)} {rate.name}").join(", ")
   "{person.name}'s week: {rates}"
 }
 
@@ -49,7 +50,7 @@ fn overlap_advice(state: App, clash: Clash) -> Text {
 
 fn explain_shift(state: App, paid: PaidShift) {
   person = state.person() else panic("a row that's paid has a name")
-  onsets = explain.onsets(state.review.paid_shifts(person))
+  onsets = explain.onsets(person.shares.shifts)
   warn_if_partial(person)
   show_onsets(state, onsets.filter(onset => onset.bears_on(paid.shift.workday)), "in this shift")
   show_parts(state, paid)
@@ -83,7 +84,7 @@ pub fn week_dialog(edit state: App) {
   person = copy (state.person() else panic("it's only opened for a person"))
   ui.dialog("week", summary(person), width: :fixed(80), height: :fill, () => {
     ui.scroll("shifts", () => ui.column(() => {
-      shifts = state.review.paid_shifts(person)
+      shifts = person.shares.shifts
       warn_if_partial(person)
       show_onsets(state, explain.onsets(shifts), "this week")
       for index, paid in shifts {
