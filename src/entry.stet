@@ -34,8 +34,10 @@ pub fn Entry.is_blank(self) -> Bool {
   Column.all.all(column => unicode.trim(@cell(column)).is_empty())
 }
 
+pub fn Entry.tidy_name(self) -> Text { unicode.words(@name).join(" ") }
+
 // Rows that have the same key are the same person's, however the name is spaced or capitalized.
-pub fn Entry.person_key(self) -> Text { unicode.name_key(unicode.words(@name).join(" ")) }
+pub fn Entry.person_key(self) -> Text { unicode.name_key(@tidy_name()) }
 
 pub table Mistake | advice: Str {
   missing         | "it has to be filled in."
@@ -232,7 +234,7 @@ fn read_breaks(days: Week, workday: Workday, whole: Span, text: Str) -> List<Spa
 pub fn Entry.tidy(edit self, column: Column, days: Week) {
   text = unicode.trim(@cell(column))
   tidied: Text? = match column {
-    :person => unicode.words(text).join(" ")
+    :person => @tidy_name()
     :day => days.parse_day(text).map(day => copy week.short_day_name(days.date(day)))
     :start | :finish => tidy_time(text)
     :breaks => clock.list_items(text).map(item => tidy_range(item) else item).join(", ")
