@@ -253,9 +253,6 @@ pub fn stretches(minutes: [PaidMinute]) -> List<Stretch> {
   var found = List<Stretch>()
   for index, paid in minutes {
     invariant sum_up(found, minutes[..index])
-    invariant every stretch in found {
-      index > 0 and stretch.span.end <= minutes[index - 1].minute.at + 1
-    }
 
     at = paid.minute.at
     if found.last() is some(last) and last.span.end == at and last.basis == paid.basis {

@@ -137,7 +137,6 @@ pub fn Review.of(
   var outcomes = List.filled(entries.size, Outcome.blank), people = Map<Text, Person>()
   groups = rows_by_person(entries)
   for key, rows in groups {
-    invariant outcomes.size == entries.size
     invariant every row, typed in entries {
       own = typed.person_key()
       if typed.is_blank() {
@@ -292,24 +291,12 @@ fn read_rows(
   var complete = List<RowShift>()
   for index, row in rows {
     invariant are_different_rows(complete)
-    invariant have_sound_breaks(complete)
     invariant every placed in complete {
       placed.row < entries.size and not entries[placed.row].person_key().is_empty()
     }
 
     invariant every placed in complete {
       rows[..index].has(placed.row) and reads_as(entries[placed.row], days, placed.shift)
-    }
-
-    invariant every done in rows[..index] {
-      has_row(complete, done)
-        or (outcomes[done] is :incomplete(problem)
-          and entries[done].shift(days) fails found
-          and found == problem)
-    }
-
-    invariant every other in 0..entries.size {
-      rows.has(other) or identical(outcomes[other], (old outcomes)[other])
     }
 
     found = entries[row].shift(days) catch problem {
@@ -371,17 +358,8 @@ fn without_overlaps(
       every later in index..shifts.size { kept.shift.span.end <= shifts[later].shift.span.start }
     }
 
-    invariant are_different_rows(clear)
     invariant every kept in clear {
       shifts[..index].has(kept) and is_clear(kept, shifts, elsewhere)
-    }
-
-    invariant every done in shifts[..index] {
-      clear.has(done) or names_a_clash(outcomes[done.row], done, shifts, elsewhere)
-    }
-
-    invariant every row in 0..outcomes.size {
-      has_row(shifts, row) or identical(outcomes[row], (old outcomes)[row])
     }
 
     if first_overlap(shifts, index) is some(other) {

@@ -45,7 +45,6 @@ pub fn Week.new(first_day: FirstDay, local: Zone) -> Week {
   end = since + 24h * 11
   offset = offset_minutes(local, since)
   while local.next_change(since) is some(next) and next < end {
-    invariant are_in_order(changes)
     invariant every change in changes { change.at <= since.seconds().floor_div(60) }
 
     minutes = offset_minutes(local, next) - offset_minutes(local, since)
