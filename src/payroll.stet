@@ -1,9 +1,12 @@
 // The totals that go to payroll.
 import csv
 import unicode
-import ./pay { Rate }
-import ./review { Person, Review }
-import ./week { FirstDay }
+import ./entry { Entry }
+import ./pay
+import ./review { Neighbors, Person, Review }
+import ./rules { Rules }
+import ./shift { Span }
+import ./week { FirstDay, Instant, Week }
 
 // Only `Report.of` can make one, so a sheet that has problems can't be exported.
 pub type Report { pub readonly first_day: FirstDay, pub readonly csv: Text }
@@ -17,20 +20,104 @@ pub fn Report.of(sheet: Review, first_day: FirstDay) -> Report? {
   claim (result is none)
     == any outcome in sheet.outcomes { outcome is :incomplete(_) | :overlaps(_) }
 
+  claim if result is some(report) {
+    report.first_day == first_day and report.csv == to_csv(lines(sheet, first_day))
+  }
+
   if sheet.problem_count() > 0 { return none }
+  Report { first_day, csv: to_csv(lines(sheet, first_day)) }
+}
+
+// Whether the cells are this person's, in the order of the header.
+spec fn is_line_of(cells: [Text], person: Person, first_day: FirstDay) -> Bool {
+  totals = person.shares.totals
+  cells.size == 6
+    and cells[0] == first_day.text()
+    and cells[1] == person.name
+    and cells[2] == signed_decimal(totals.ordinary)
+    and cells[3] == signed_decimal(totals.overtime)
+    and cells[4] == signed_decimal(totals.premium)
+    and cells[5] == signed_decimal(totals.ordinary + totals.overtime + totals.premium)
+}
+
+fn lines(sheet: Review, first_day: FirstDay) -> List<List<Text>> {
+  // Everyone has a line, and there are no more lines than people.
+  claim every _, person in sheet.people {
+    any cells in result { is_line_of(cells, person, first_day) }
+  }
+
+  claim result.size == sheet.people.size
+
+  people_by_name(sheet).map(person => line(person, first_day))
+}
+
+fn line(person: Person, first_day: FirstDay) -> List<Text> {
+  claim is_line_of(result, person, first_day)
+
+  totals = person.shares.totals
+  [
+    first_day.text(),
+    person.name,
+    "{totals.ordinary}",
+    "{totals.overtime}",
+    "{totals.premium}",
+    "{totals.worked()}",
+  ]
+}
+
+fn to_csv(rows: [List<Text>]) -> Text {
   var writer = csv.Writer.for_people(',')
   writer.write_row(header)
-  for person in people_by_name(sheet) {
-    writer.write_cell("{first_day}")
-    writer.write_cell(person.name)
-    for rate in Rate.all { writer.write_cell("{person.shares.totals.at(rate)}") }
-    writer.write_cell("{person.shares.totals.worked()}")
+  for cells in rows {
+    for cell in cells { writer.write_cell(cell) }
     writer.end_row()
   }
 
-  Report { first_day, csv: writer.take_text() }
+  writer.take_text()
 }
 
 pub fn people_by_name(sheet: Review) -> List<Person> {
+  claim is_permutation(result, sheet.people.values())
+
   sheet.people.values().sorted_by(person => unicode.nfd(unicode.name_key(person.name)))
+}
+
+// Payroll never gets a sheet on which a worked minute is left out, or is on two of a person's rows.
+pub proof fn no_minute_is_lost_or_doubled(
+  entries: [Entry],
+  days: Week,
+  rules: Rules,
+  neighbors: Neighbors,
+  row: Size,
+  at: Instant,
+) {
+  require row < entries.size and not entries[row].is_blank()
+
+  spec sheet = Review.of(entries, days, rules, neighbors)
+  spec key = entries[row].person_key()
+
+  require Report.of(sheet, days.first_day) is not none
+
+  claim entries[row].shift(days) succeeds
+  claim if entries[row].shift(days).is_worked(at) {
+    sheet.people.get(key) is some(person)
+      and any paid in pay.divide(person.shares.shifts.map(share => share.shift), days, rules) {
+        paid.minute.at == at
+      }
+  }
+
+  claim if entries[row].shift(days).is_worked(at) {
+    every other, typed in entries {
+      other == row
+        or typed.is_blank()
+        or typed.person_key() != key
+        or not typed.shift(days).is_worked(at)
+    }
+  }
+
+  claim every span: Span {
+    if neighbors.has(key, span) {
+      not (span.has(at) and entries[row].shift(days).is_worked(at))
+    }
+  }
 }

@@ -16,8 +16,35 @@ pub type Clash = row(Size) | other_week(Span)
 // run into the next, where its minutes mustn't be paid again.
 pub data Neighbors { spans: Map<Text, List<Span>> = Map() }
 
+pub spec fn Neighbors.has(self, key: Str, span: Span) -> Bool {
+  @spans.get(key) is some(spans) and spans.has(span)
+}
+
+spec fn gives(typed: Entry, days: Week, key: Str, span: Span) -> Bool {
+  if typed.shift(days) returns found {
+    found.span == span and typed.person_key() == key
+  } else {
+    false
+  }
+}
+
 pub fn Neighbors.add(edit self, entries: [Entry], days: Week) {
-  for typed in entries {
+  claim every key: Text {
+    every span: Span {
+      @has(key, span)
+        == ((old self).has(key, span) or any typed in entries { gives(typed, days, key, span) })
+    }
+  }
+
+  for row, typed in entries {
+    invariant every key: Text {
+      every span: Span {
+        @has(key, span)
+          == ((old self).has(key, span)
+            or any done in entries[..row] { gives(done, days, key, span) })
+      }
+    }
+
     // An incomplete row holds back its own week's export, and is compared once it's fixed.
     found = typed.shift(days) catch _ { continue }
     @spans.get_or_insert(typed.person_key(), []).push(found.span)
