@@ -1,8 +1,10 @@
 // Puts into words why each minute has its rate, and when overtime began.
+part proofs/explain
+
 import ./clock { format_length, format_time }
 import ./entry { Incomplete }
-import ./pay { Basis, Rate, Threshold }
-import ./share { PaidShift }
+import ./pay { Basis, PaidMinute, Rate, Stretch, Threshold }
+import ./share { PaidShift, Shares }
 import ./rules { Rules }
 import ./shift { Span }
 import ./week { Instant, Week, Workday }
@@ -10,8 +12,34 @@ import ./week { Instant, Week, Workday }
 // A part of a shift. A break has no rate.
 pub data Part { span: Span, rate: Rate?, reason: Text }
 
+spec fn are_apart(found: [Part]) -> Bool {
+  every later in 0..found.size {
+    every earlier in 0..later {
+      found[earlier].span.end <= found[later].span.start
+        or found[later].span.end <= found[earlier].span.start
+    }
+  }
+}
+
 // Returns the parts that make up all of the shift, in order.
 pub fn parts(paid: PaidShift) -> List<Part> {
+  claim shift.lie_apart(result.map(part => part.span))
+  claim every at: Instant {
+    paid.shift.span.has(at) == any part in result { part.span.has(at) }
+  }
+
+  claim every part in result {
+    if part.rate is none {
+      paid.shift.breaks.has(part.span)
+    } else {
+      any stretch in paid.stretches {
+        stretch.span == part.span
+          and part.rate == stretch.basis.rate()
+          and part.reason == reason(stretch.basis)
+      }
+    }
+  }
+
   worked = paid.stretches.map(stretch => Part {
     span: stretch.span,
     rate: stretch.basis.rate(),
@@ -19,7 +47,13 @@ pub fn parts(paid: PaidShift) -> List<Part> {
   })
 
   breaks = paid.shift.breaks.map(span => Part { span, rate: none, reason: "unpaid" })
-  (worked + breaks).sorted_by(part => part.span.start)
+  all = worked + breaks
+  proof share.stretches_fit(paid)
+  prove every part in all { part.span.start < part.span.end }
+  prove are_apart(all)
+  sorted = all.sorted_by(part => part.span.start)
+  prove are_apart(sorted)
+  sorted
 }
 
 fn reason(basis: Basis) -> Text {
@@ -51,14 +85,71 @@ pub fn Part.line(self, days: Week) -> Text {
 // The first minute past a threshold. `left_out` is the daily overtime that came before it.
 pub data Onset { threshold: Threshold, at: Instant, workday: Workday, left_out: Int }
 
+// Whether the minute `at` was worked past this threshold: the week's, or else this day's.
+spec fn is_past(shifts: [PaidShift], threshold: Threshold, day: Workday, at: Instant) -> Bool {
+  any paid in shifts {
+    (threshold is :weekly or paid.shift.workday == day) and has_past(paid.stretches, threshold, at)
+  }
+}
+
+spec fn has_past(stretches: [Stretch], threshold: Threshold, at: Instant) -> Bool {
+  any stretch in stretches { stretch.span.has(at) and stretch.basis.past == threshold }
+}
+
+spec fn Onset.is_first(self, shifts: [PaidShift]) -> Bool {
+  is_past(shifts, @threshold, @workday, @at) and every earlier: Instant {
+    earlier >= @at or not is_past(shifts, @threshold, @workday, earlier)
+  }
+}
+
+spec fn mention(found: [Onset], stretches: [Stretch], day: Workday) -> Bool {
+  every stretch in stretches {
+    if stretch.basis.past is some(threshold) {
+      any onset in found { onset.threshold == threshold and onset.bears_on(day) }
+    }
+  }
+}
+
 // Returns each moment at which overtime began. `shifts` are one person's, in the order of time.
 pub fn onsets(shifts: [PaidShift]) -> List<Onset> {
+  spec are_in_order = pay.follow_each_other(shifts.map(paid => paid.shift))
+  claim if are_in_order {
+    every onset in result { onset.is_first(shifts) }
+  }
+
+  // No overtime goes unexplained.
+  claim every paid in shifts { mention(result, paid.stretches, paid.shift.workday) }
+
   var found = List<Onset>(), left_out = 0
-  for paid in shifts {
+  for index, paid in shifts {
+    invariant if are_in_order {
+      every onset in found { onset.is_first(shifts) }
+    }
+
+    invariant every done in shifts[..index] { mention(found, done.stretches, done.shift.workday) }
+
     workday = paid.shift.workday
-    for stretch in paid.stretches {
+    for position, stretch in paid.stretches {
+      invariant if are_in_order {
+        every onset in found { onset.is_first(shifts) }
+      }
+
+      invariant every done in shifts[..index] { mention(found, done.stretches, done.shift.workday) }
+      invariant mention(found, paid.stretches[..position], workday)
+
       threshold = stretch.basis.past else continue
       if not found.any(onset => onset.threshold == threshold and onset.bears_on(workday)) {
+        prove if are_in_order {
+          Onset { threshold, at: stretch.span.start, workday, left_out }.is_first(shifts)
+        } by {
+          first_stretch(shifts, index, position, found, Onset {
+            threshold,
+            at: stretch.span.start,
+            workday,
+            left_out,
+          })
+        }
+
         found.push(Onset { threshold, at: stretch.span.start, workday, left_out })
       }
 
@@ -72,6 +163,31 @@ pub fn onsets(shifts: [PaidShift]) -> List<Onset> {
 // Returns whether this is an onset of one of the two thresholds that this day counts toward.
 pub fn Onset.bears_on(self, workday: Workday) -> Bool {
   @threshold is :weekly or @workday == workday
+}
+
+// The stated moment is a minute of overtime, with exactly the threshold's minutes before it.
+pub proof fn begins_at_the_threshold(shares: Shares, days: Week, rules: Rules, onset: Onset) {
+  require shares.follow(days, rules) and onsets(shares.shifts).has(onset)
+
+  spec worked = shares.shifts.map(paid => paid.shift)
+  spec minutes = pay.divide(worked, days, rules)
+  claim any index, paid in minutes {
+    paid.minute.at == onset.at
+      and pay.is_past(paid, onset.threshold, onset.workday)
+      and pay.fill(minutes[..index], onset.threshold, onset.workday, rules)
+  }
+
+  prove pay.follow_each_other(worked) and shares.are_of(minutes)
+  prove onset.is_first(shares.shifts)
+  same_overtime(shares, minutes, onset.threshold, onset.workday)
+  index = minutes.find_where(
+    paid => paid.minute.at == onset.at and pay.is_past(paid, onset.threshold, onset.workday)
+  ) else return
+  prove every paid in minutes[..index] {
+    paid.minute.at < onset.at and not pay.is_past(paid, onset.threshold, onset.workday)
+  }
+
+  pay.first_past(minutes, index, onset.threshold, onset.workday, rules)
 }
 
 pub fn Onset.sentence(self, days: Week, rules: Rules) -> Text {

@@ -1,4 +1,6 @@
 // Divides one person's week among the rates, a minute at a time.
+part proofs/pay
+
 import ./rules { Rules }
 import ./shift { Shift, Span }
 import ./week { Instant, Week, Workday }
@@ -39,7 +41,7 @@ pub spec fn follow_each_other(shifts: [Shift]) -> Bool {
   }
 }
 
-spec fn belongs(minute: Minute, shifts: [Shift]) -> Bool {
+pub spec fn belongs(minute: Minute, shifts: [Shift]) -> Bool {
   minute.shift < shifts.size
     and shifts[minute.shift].is_worked(minute.at)
     and minute.workday == shifts[minute.shift].workday
@@ -71,7 +73,7 @@ spec fn is_reached(threshold: Size?, minutes: Int) -> Bool {
 
 // Whether this minute is past the threshold that it should be, after the `earlier` ones were
 // worked.
-spec fn has_right_threshold(paid: PaidMinute, earlier: [PaidMinute], rules: Rules) -> Bool {
+pub spec fn has_right_threshold(paid: PaidMinute, earlier: [PaidMinute], rules: Rules) -> Bool {
   is_daily = is_reached(rules.daily_threshold, on_day(earlier, paid.minute.workday))
   is_weekly = not is_daily and is_reached(rules.weekly_threshold, without_daily_overtime(earlier))
   (paid.basis.past == :daily) == is_daily and (paid.basis.past == :weekly) == is_weekly
@@ -113,6 +115,19 @@ pub fn divide(shifts: [Shift], days: Week, rules: Rules) -> List<PaidMinute> {
   }
 
   classify(worked_minutes(shifts), days, rules)
+}
+
+// Whether this minute is past this threshold: the week's, or else this day's.
+pub spec fn is_past(paid: PaidMinute, threshold: Threshold, day: Workday) -> Bool {
+  paid.basis.past == threshold and (threshold is :weekly or paid.minute.workday == day)
+}
+
+// Whether exactly as many of these minutes count toward the threshold as it allows.
+pub spec fn fill(minutes: [PaidMinute], threshold: Threshold, day: Workday, rules: Rules) -> Bool {
+  match threshold {
+    :daily => rules.daily_threshold is some(limit) and on_day(minutes, day) == limit
+    :weekly => rules.weekly_threshold is some(limit) and without_daily_overtime(minutes) == limit
+  }
 }
 
 spec fn rise(minutes: [Minute]) -> Bool {

@@ -17,6 +17,31 @@ pub type PaidShift {
     @shift.is_worked(at) == any stretch in @stretches { stretch.span.has(at) }
   }
 
+// Each stretch is inside its shift, and clear of the breaks.
+pub proof fn stretches_fit(paid: PaidShift) {
+  claim every stretch in paid.stretches {
+    paid.shift.span.start <= stretch.span.start < stretch.span.end <= paid.shift.span.end
+  }
+
+  claim every stretch in paid.stretches {
+    every rest in paid.shift.breaks {
+      rest.end <= stretch.span.start or stretch.span.end <= rest.start
+    }
+  }
+
+  prove every stretch in paid.stretches {
+    stretch.span.start < stretch.span.end
+      and paid.shift.is_worked(stretch.span.start)
+      and paid.shift.is_worked(stretch.span.end - 1)
+  }
+
+  prove every stretch in paid.stretches {
+    every rest in paid.shift.breaks {
+      not paid.shift.is_worked(rest.start) and not stretch.span.has(rest.start)
+    }
+  }
+}
+
 // One person's shifts, in the order of time, and the totals for their week.
 pub data Shares { shifts: List<PaidShift>, totals: Totals }
 
