@@ -14,7 +14,6 @@ pub type App {
   pub readonly rules: Rules,
   pub readonly grid: Grid,
   neighbors: Frozen<Neighbors>,
-  // Worked out again whenever the rows or the rules change.
   pub readonly review: Frozen<Review>,
   pub dialog: Dialog? = none,
   // What the settings dialog holds.
@@ -25,6 +24,8 @@ pub type App {
   pub exported: List<u8>? = none,
   pub export_failure: Text? = none,
 }
+  // Every figure that's shown or exported comes from `review`, which is never out of date.
+  claim identical(@review, Review.of(@grid.entries, @days, @rules, @neighbors))
 
 pub fn App.new(
   take days: Week,
@@ -43,19 +44,19 @@ pub fn App.new(
   }
 }
 
-fn App.review_again(edit self) {
-  @review = Frozen.of(Review.of(@grid.entries, @days, @rules, @neighbors))
-}
-
 pub fn App.edit_grid(edit self, change: fn(edit Grid, Week)) {
   before = copy @grid.entries
   change(edit @grid, @days)
-  if @grid.entries != before { @review_again() }
+  if @grid.entries != before {
+    @review = Frozen.of(Review.of(@grid.entries, @days, @rules, @neighbors))
+  }
 }
 
 pub fn App.set_rules(edit self, take rules: Rules) {
+  claim @rules == old rules
+
   @rules = rules
-  @review_again()
+  @review = Frozen.of(Review.of(@grid.entries, @days, @rules, @neighbors))
 }
 
 pub fn App.outcome(self, row: Size) -> Outcome {
