@@ -86,5 +86,7 @@ pub fn load_payroll(folder: Path, first_day: FirstDay) -> List<u8>? {
 }
 
 pub fn save_payroll(folder: Path, report: Report) {
+  claim before io.save(_, contents, _) { contents == report.csv.bytes }
+
   io.save("{folder}/{payroll_name(report.first_day)}", report.csv)
 }

@@ -16,6 +16,19 @@ import ./office { Office }
 import ./view
 import ./week { FirstDay }
 
+// Nothing reaches payroll or a sheet except by the two methods whose claims say what they save.
+claim never uses archive.save_payroll except [Office.export]
+claim never uses archive.save except [Office.save]
+
+claim never uses files except [
+  files.read,
+  io.make_folders,
+  io.lock,
+  archive.save,
+  archive.save_payroll,
+  holidays.Holidays.save,
+]
+
 // Divides a week's clock times among ordinary, overtime and premium pay. The sheets are kept in
 // FOLDER, which is created if it's missing.
 data Options {

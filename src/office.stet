@@ -5,7 +5,6 @@ import ./app { App }
 import ./archive { Sheet, WeekRules }
 import ./entry { Entry }
 import ./holidays { Holidays }
-import ./payroll { Report }
 import ./review { Neighbors }
 import ./rules { Rules }
 import ./view
@@ -75,6 +74,17 @@ pub fn Office.save(edit self, folder: Path) {
   // Saving an older sheet drops its own list, which may be the only record of a holiday.
   claim before archive.save(_, _, _) { Holidays.save returned _ }
 
+  // What's saved is what's on the screen, and it only counts as saved once both saves have worked.
+  claim before Holidays.save(_, _, dates) { dates == old @app.rules.holidays }
+  claim before archive.save(_, first_day, sheet) {
+    first_day == old @app.days.first_day
+      and sheet.entries == old @app.grid.entries
+      and sheet.rules.with_holidays(old @app.rules.holidays) == old @app.rules
+  }
+
+  claim @is_saved() == succeeds
+  claim if succeeds { (old self).is_saved() or archive.save returned _ }
+
   if @is_saved() { return }
   @saved = none
   @holidays.save(folder, @app.rules.holidays)
@@ -85,6 +95,9 @@ pub fn Office.save(edit self, folder: Path) {
 
 // Returns false, and says why on the screen, if the sheet or the holidays couldn't be saved.
 fn Office.try_save(edit self, folder: Path) -> Bool {
+  claim result == @is_saved()
+  claim result or @app.save_failure is not none
+
   @save(folder) catch e {
     @app.save_failure = "{e}"
     return false
@@ -94,7 +107,12 @@ fn Office.try_save(edit self, folder: Path) -> Bool {
 }
 
 // The sheet is saved first, so that payroll never gets totals whose rows could still be lost.
-fn Office.export(edit self, folder: Path, report: Report) {
+fn Office.export(edit self, folder: Path) {
+  claim before archive.save_payroll(_, written) {
+    written == (old @app).report() and Office.save returned _
+  }
+
+  report = @app.report() else return
   {
     @save(folder)
     archive.save_payroll(folder, report)
@@ -108,6 +126,8 @@ fn Office.export(edit self, folder: Path, report: Report) {
 
 // Moves on by so many weeks, unless that would lose this week's rows.
 fn Office.turn(edit self, folder: Path, weeks: Int) {
+  claim before Office.open(_, _, _, _) { last Office.try_save returned true }
+
   if not @try_save(folder) { return }
   first_day = week.weeks_after(@app.days.first_day, weeks) else return
   self = Office.open(folder, first_day, copy @holidays, copy @local) catch e {
@@ -118,9 +138,11 @@ fn Office.turn(edit self, folder: Path, weeks: Int) {
 
 // One pass of the screen.
 pub fn Office.show(edit self, folder: Path) {
+  claim before ui.quit() { last Office.try_save returned true }
+
   match view.show(edit @app) {
     none => {}
-    some(:export(report)) => @export(folder, report)
+    some(:export) => @export(folder)
     some(:turn(weeks)) => @turn(folder, weeks)
     some(:quit) => if @try_save(folder) { ui.quit() }
   }

@@ -11,16 +11,16 @@ import ./styles
 
 const name_width = 24
 
-// Returns the report once the manager asks for it to be exported.
-pub fn dialog(edit state: App) -> Report? {
-  var chosen: Report? = none
+// Returns whether the manager asks for them to be exported.
+pub fn dialog(edit state: App) -> Bool {
+  var is_asked = false
   ui.dialog("totals", "Totals, in minutes", width: :fixed(80), height: :fill, () => {
     ui.column(padding: (1, 0), () => {
       totals_table(state)
       ui.separator()
       if state.report() is some(report) {
         export_status(state, report)
-        if ui.is_pressed(:enter, help: "export") { chosen = report }
+        if ui.is_pressed(:enter, help: "export") { is_asked = true }
       } else {
         count = state.review.problem_count().with_noun("row", "rows")
         ui.text("Fix {count} before exporting.", style: styles.problem)
@@ -35,7 +35,7 @@ pub fn dialog(edit state: App) -> Report? {
     })
   })
 
-  chosen
+  is_asked
 }
 
 fn totals_table(state: App) {

@@ -3,7 +3,6 @@ import extra/term_ui as ui
 import extra/tui { Event, Style }
 import ./app { App }
 import ./grid { Grid }
-import ./payroll { Report }
 import ./rows_view
 import ./rules_view
 import ./styles
@@ -15,7 +14,7 @@ import ./why_view
 pub const theme = ui.Theme { selection: Style { bold: true }, inactive_selection: Style {} }
 
 // What the manager asks for that takes more than the App.
-pub type Request = export(Report) | turn(weeks: Int) | quit
+pub type Request = export | turn(weeks: Int) | quit
 
 // This runs again after every key or timer, so it changes the state only inside a handler.
 pub fn show(edit state: App) -> Request? {
@@ -26,7 +25,7 @@ pub fn show(edit state: App) -> Request? {
   match state.dialog {
     none => return sheet_keys(edit state)
     some(:settings) => rules_view.dialog(edit state)
-    some(:totals) => return :export(try totals_view.dialog(edit state))
+    some(:totals) => if totals_view.dialog(edit state) { return :export }
     some(:message(text)) => message_dialog(edit state, text)
     some(:whole_week) => why_view.week_dialog(edit state)
   }
