@@ -245,7 +245,7 @@ fn draw_minutes(edit rng: Rng, max_hours: Int) -> Int {
   60 * rng.below(max_hours) + [0, 0, 0, 0, 1, 30, 59, rng.below(60)][rng.below(8)]
 }
 
-fn draw_period(edit rng: Rng, from: Int, max_hours: Int) -> Period {
+pub fn draw_period(edit rng: Rng, from: Int, max_hours: Int) -> Period {
   Period { from, to: from + max(draw_minutes(edit rng, max_hours), 1) }
 }
 

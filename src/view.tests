@@ -1,4 +1,6 @@
-import ./model { Calendar, Shop }
+import random { Rng }
+import ./entry { Column }
+import ./model { Calendar, Settings, Shop, Work }
 import ./review
 import ./rules { Rules }
 import ./samples { january, rows }
@@ -252,4 +254,162 @@ test "a person's whole week is explained as the model does" (seed: u64, calendar
   expect_only(screen, "overtime began", shop.onsets(worked))
   expect_only(screen, "day, row ", headings)
   expect_only(screen, " min ", parts)
+}
+
+type Change =
+  | paste
+  | rename
+  | move_finish
+  | clear_finish
+  | erase_breaks
+  | cancel
+  | insert
+  | delete
+  | undo
+  | settings
+
+type Changes = List<Change> where it.size <= 12
+
+// The model's rows while they're edited. A blank row is none.
+data Draft { shop: Shop, rows: List<Work?>, history: List<List<Work?>> = [] }
+
+fn Draft.current(self) -> Shop { Shop { ..@shop, rows: @rows.filter_map(work => copy work) } }
+
+fn Desk.go_to(edit self, row: Size, column: Column) -> Text {
+  moves = Int(column) - Int(@state.grid.cursor.column)
+  sideways = (if moves > 0 { "\t" } else { "\x1b[D" }).repeat(moves.abs())
+  @press("{sideways}\x1b[H{down.repeat(row)}")
+}
+
+fn Desk.type_settings(edit self, settings: Settings, calendar: Calendar) {
+  night = settings.night.map(
+    hours => [hours.from, hours.to % 1440].map(at => model.hours_and_minutes(at)).join("-")
+  )
+  fields: List<Text> = [
+    settings.daily.map(limit => model.length(limit)) else "",
+    settings.weekly.map(limit => model.length(limit)) else "",
+    night else "",
+    settings.holidays.map(day => "{calendar.date(day)}").join(", "),
+  ]
+  _ = @press("{ctrl('o')}{fields.map(text => "{ctrl('u')}{text}").join("\t")}\r")
+}
+
+// Makes the change on a drawn row, both by keys and in the model.
+fn Draft.change(edit self, edit desk: Desk, change: Change, edit rng: Rng) {
+  calendar = @shop.calendar
+  row = rng.below(@rows.size + 1)
+  before = copy @rows
+  _ = desk.go_to(row, :person)
+  match change {
+    :settings => {
+      @shop.settings = model.draw_settings(edit rng)
+      return desk.type_settings(@shop.settings, calendar)
+    }
+    :undo => {
+      @rows = @history.pop() else before
+      _ = desk.press(ctrl('z'))
+      return
+    }
+    :cancel => {
+      _ = desk.press("Cy{escape}")
+      return
+    }
+    :paste => {
+      works = List.filled_by(2, _ => model.draw_work(edit rng, 1440 * (1 + rng.below(6))))
+      lines = works.map(
+        work => Column.all.map(column => copy work.typed(calendar).cell(column)).join("\t")
+      )
+      _ = desk.press("\x1b[200~{lines.join("\n")}\x1b[201~")
+      for work in reverse works { @rows.insert(row, work) }
+    }
+    :insert | :delete => {
+      _ = desk.press(ctrl(if change is :insert { 'n' } else { 'd' }))
+      if row == @rows.size { return }
+      if change is :insert { @rows.insert(row, none) } else { _ = @rows.remove(row) }
+    }
+    :rename | :move_finish | :clear_finish | :erase_breaks => {
+      var work = (@rows.get(row) else return) else return
+      (column, keys) = retype(edit work, change, calendar, edit rng) else return
+      _ = desk.go_to(row, column)
+      _ = desk.press(keys)
+      @rows[row] = work
+    }
+  }
+
+  @history.push(before)
+}
+
+// Changes one cell in the model, and returns the keys for it, or none if it's already empty.
+fn retype(edit work: Work, change: Change, calendar: Calendar, edit rng: Rng) -> (Column, Text)? {
+  match change {
+    :rename => {
+      work.name = if work.person() == "ann" { "Bob" } else { "ann" }
+      (:person, work.name)
+    }
+    :move_finish => {
+      (work.whole, work.has_finish) = (model.draw_period(edit rng, work.whole.from, 21), true)
+      (:finish, calendar.typed_time(work.whole.to))
+    }
+    :clear_finish if work.has_finish => {
+      work.has_finish = false
+      (:finish, "\x1b[3~")
+    }
+    :erase_breaks if not work.breaks.is_empty() => {
+      keys = "\x7f".repeat(work.typed(calendar).breaks.size)
+      work.breaks = []
+      (:breaks, keys)
+    }
+    else => none
+  }
+}
+
+fn figures(minutes: [model.Worked]) -> Text {
+  model.split(minutes).map(count => "{count}").join(" ")
+}
+
+// Expects the rows, the totals and the report to have the model's figures.
+fn Draft.expect_shown(self, edit desk: Desk) {
+  shop = @current()
+  screen = desk.press("")
+  lines = screen.lines()[2..]
+  var row = 0
+  for position, drawn in @rows {
+    if drawn is not some(work) {
+      // A blank row shows nothing, apart from what Enter would put under the cursor.
+      cells = desk.state.grid
+      hint = if cells.cursor.row == position { cells.suggestion(desk.state.days) } else { none }
+      expect lines[position] == "{position + 1} {hint?.trim() else ""}".trim()
+      continue
+    }
+
+    share = shop.worked(work.person()).filter(minute => minute.row == row)
+    expect lines[position].contains(" ! ") == not shop.is_paid(row)
+    if shop.is_paid(row) { expect lines[position].ends_with(" {figures(share)}") }
+    row += 1
+  }
+
+  expect desk.state.report()?.csv == shop.payroll()
+  totals = desk.press(ctrl('e')).lower_ascii()
+  expect totals.contains("ready to export") == (shop.payroll() is not none)
+  for person in model.people {
+    worked = shop.worked(person)
+    expect totals.contains("│ {person} {figures(worked)} {worked.size} ")
+      == shop.rows.any(work => work.person() == person)
+  }
+
+  _ = desk.press(escape)
+}
+
+test "the figures follow each edit, paste, undo and change of settings" (
+  changes: Changes,
+  seed: u64,
+  calendar: Calendar,
+) {
+  var rng = random.new(seed)
+  shop = model.draw_shop(seed, calendar)
+  var desk = Desk.of(shop), draft = Draft { shop, rows: shop.rows.map(work => some(work)) }
+  for change in changes {
+    draft.change(edit desk, change, edit rng)
+    draft.expect_shown(edit desk)
+  }
 }
