@@ -31,6 +31,7 @@ test "midnight can be written either way" {
 test "each mistake is reported with its cell" {
   (cells, column, mistake) = each(
     (" |Mon|9|17", Column.person, Mistake.missing),
+    ("\u{200b}|Mon|9|17", :person, :missing),
     ("Ann||9|17", :day, :missing),
     ("Ann|Mon||17", :start, :missing),
     ("Ann|Mon|9", :finish, :missing),

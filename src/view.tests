@@ -151,6 +151,13 @@ test "pasted rows are divided at once" {
   expect desk.press("\x1b[200~Ann\tMon\t9\t18\x1b[201~").contains("1 Ann Mon 09:00 18:00 480 60 0")
 }
 
+test "an invisible mark in a pasted name doesn't make a second person, who'd miss their overtime" {
+  mark = each("\u{200b}", "\u{feff}", "\u{2060}", "\u{ad}", "\u{200e}", "\u{202c}")
+  var desk = Desk.new(["Ann|Mon|7|15"])
+  expect desk.press("\x1b[200~{mark}Ann {mark}\tMon\t16\t18\x1b[201~").contains("18:00 0 120 0")
+  expect desk.state.review.people.size == 1
+}
+
 // Whole cells and rows are among the keys, so that a random run reaches shifts that can be paid.
 const some_keys = [
   "Ann\r",
