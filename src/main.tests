@@ -102,6 +102,46 @@ test "a new week takes the last week's settings, and changing them leaves that w
   })
 }
 
+test "a week without a sheet takes the settings of the last sheet before it, or else the next"
+    with scenarios {
+  on_machine(() => {
+    for (date, hours, minutes) in [
+      ("2027-01-11", 5, "300"),
+      ("2027-01-25", 6, "360"),
+      ("2027-02-08", 7, "420"),
+    ] {
+      program = open("--week {date}")
+      if hours == 5 { close_dialog(program, escape) }
+      press(program, "{monday}{ctrl_o}{ctrl_u}{hours}{enter}", "18:00 {minutes}")
+      quit(program)
+    }
+
+    for (date, hours) in [
+      ("2027-01-04", 5),
+      ("2027-01-18", 5),
+      ("2027-02-01", 6),
+      ("2027-03-01", 7),
+    ] {
+      program = open("--week {date}")
+      press(program, ctrl_o, "Daily threshold {hours}h")
+      close_dialog(program, escape)
+      quit(program)
+    }
+  })
+}
+
+test "a change is saved even while a dialog is open" with scenarios {
+  (key, title) = each((ctrl_o, "Settings"), (ctrl_e, "Totals"), ("\x17", "escape close"))
+  on_machine(() => {
+    program = start_shop()
+    scenarios.wait(1s)
+    press(program, "Bob{key}", title)
+    scenarios.wait(600ms)
+    scenarios.power_loss()
+    press(open(), "", "2 Bob")
+  })
+}
+
 test "a folder's weeks keep the day on which they start" with scenarios {
   on_machine(() => {
     program = open("--week 2027-01-06 --starts-on sunday")
@@ -247,6 +287,14 @@ test "a night when the clocks change goes by the zone in TZ" with scenarios {
     press(program, "Ann\rsat\r22\r6\r", "1 Ann Sat 22:00 06:00+1 {minutes}")
     press(program, ctrl_f, "Week of Mon 2027-03-15")
     press(program, ctrl_b, "1 Ann Sat 22:00 06:00+1 {minutes}")
+  })
+}
+
+test "the neighboring weeks' shifts are read in the same zone" with scenarios {
+  scenarios.run(main, autostart: false, settings: ["TZ=EST5"], () => {
+    program = new_shop("2027-01-04")
+    press(program, "Ann\rsun\r22\r6{ctrl_f}Ann\rmon\r6\r9", "1 Ann Mon 06:00 9_ 180 0 0")
+    press(program, "\x1b[D559", "in the week before, Sun 22:00 to Mon 06:00")
   })
 }
 
