@@ -41,21 +41,32 @@ The sheet is saved as you type, as `shop/2027-01-04.json`, and the holidays as `
     2027-01-04,Ann,480,90,0,570
 
 ## What's proved
-For any settings, and any of a person's shifts that are passed on to be paid:
-- Each minute of them outside a break is paid exactly once, and no other minute is. The three totals count those minutes by their rates.
+The proofs cover any rows and settings. Those about results hold for calls that return: it isn't proved that the program never panics.
+
+**From a row to a shift.** If a row is read as a shift, it starts when the clock shows the typed time on the typed day, and finishes when the clock next shows the typed finish. It has the typed breaks and no others, and they lie apart inside it. The proof stops at the text and the zone: what a text such as `5:30pm` means, which of two times `1st` or `2nd` picks, and when the clocks change are only tested. So is which rows are refused as incomplete.
+
+**Which rows are paid.** Each complete row is paid, unless it overlaps another of that person's or a shift that was loaded from a neighboring week. Then it isn't paid, and is marked with one that it does overlap. Each paid row counts once toward the person who has its name, and nothing else does. Which names are the same, which rows are blank, and loading the neighboring sheets are only tested.
+
+**The division** of each person's paid shifts:
+- Each minute of them outside a break is paid exactly once, and no other minute is.
 - Each minute has the highest rate that applies to it.
 - Overtime begins with the first minute past a threshold, and daily overtime doesn't count toward the weekly one. Nobody gets more ordinary minutes than a threshold, and there's no weekly overtime until that whole threshold has been worked outside any overtime.
 - Nights and holidays go by the clock in each minute, so a holiday runs from midnight to midnight.
+- A person's three totals count those minutes by their rates, and a row's count those within its shift.
 
-It's also proved that the shifts that are passed on never overlap each other, and that there's a report to export exactly when no row is marked as incomplete or overlapping.
+**The explanations.** A shift's parts cover it from start to finish, with no gap or overlap. Each is one of its breaks, or has the rate of its minutes and the reason that goes with their thresholds, night and holiday. Each threshold that's passed has a moment at which overtime began. That's the first minute worked past it, with exactly the threshold's minutes before it. The wording, the amount of daily overtime that a sentence mentions, and which sentences the panel picks are only tested.
 
-A week is proved to open with the shop's holidays as they were loaded, whatever its own sheet lists. Loading and saving them is only tested, apart from the order: the holidays are saved before the sheet.
+**Nothing is out of date.** After any edit, undo, paste or change of settings, the program's figures are those of the rows and settings as they are. That a key makes the right edit, and drawing the figures, are only tested.
+
+**The export.** There's a report exactly when no row is incomplete or overlapping. It has one line for each person, with their name and totals in the header's order. The payroll file is only ever written with the report as it is at that moment, after the sheet is saved. Turning the lines into CSV text, their order and the file's name are only tested.
+
+**Saving.** The rows and settings that are handed over to be saved are the current ones, and the holidays are saved before the sheet. A change only counts as saved once that has worked, and Ctrl-Q and turning the week wait for it. A week opens with the shop's holidays as they were loaded, whatever its own sheet lists. What's in the files, reading them back and how soon a save comes are only tested.
 
 ## What's only tested
-- Reading the typed times, and what the clock shows when it changes for summer or winter.
-- Grouping the rows by person, marking those with problems, passing all the others on, and giving each row its share. These are compared with a slow model on generated sheets.
-- Overlaps with the weeks before and after, the explanations, the screen and the CSV's text.
+Besides what's named above:
+- A slow model (src/model.tests) works out drawn weeks with several breaks and holidays, clock changes and neighboring weeks. It's compared with which rows are refused, the shifts, the totals, the CSV, and the panel's and the whole week's text on the screen. The rows' figures, the totals and the CSV are also compared after drawn edits, pastes, undos and changes of settings.
 - That a holiday which is added or removed holds for every week, also after a restart, and that an older folder gets those of all its sheets. The whole program is compared with a model, on generated folders and keys.
 - Saving, including a full disk, a signal, a power cut and a second copy of the program.
+- That the built program puts back the terminal's modes, screen and cursor after Ctrl-Q, Ctrl-C, a signal to stop or a failed save.
 
 A key takes about 25 ms with 200 people on the sheet, and 200 ms with 2,000. NOTES.md has the decisions that the spec left open.
