@@ -224,7 +224,10 @@ fn read_breaks(days: Week, workday: Workday, whole: Span, text: Str) -> List<Spa
   var breaks = List<Span>()
   items = clock.list_items(text)
   for index, item in items {
+    // Until they're sorted, the breaks match the typed items one for one.
     invariant breaks.size == index
+
+    // The claims of `Entry.shift` about its breaks rest on this.
     invariant every done, rest in breaks {
       is_typed_break(rest, items[done], whole.start, workday, days)
     }

@@ -49,11 +49,8 @@ pub fn parts(paid: PaidShift) -> List<Part> {
   breaks = paid.shift.breaks.map(span => Part { span, rate: none, reason: "unpaid" })
   all = worked + breaks
   proof share.stretches_fit(paid)
-  prove every part in all { part.span.start < part.span.end }
   prove are_apart(all)
-  sorted = all.sorted_by(part => part.span.start)
-  prove are_apart(sorted)
-  sorted
+  all.sorted_by(part => part.span.start)
 }
 
 fn reason(basis: Basis) -> Text {
@@ -135,7 +132,6 @@ pub fn onsets(shifts: [PaidShift]) -> List<Onset> {
       }
 
       invariant every done in shifts[..index] { mention(found, done.stretches, done.shift.workday) }
-      invariant mention(found, paid.stretches[..position], workday)
 
       threshold = stretch.basis.past else continue
       if not found.any(onset => onset.threshold == threshold and onset.bears_on(workday)) {
@@ -177,15 +173,11 @@ pub proof fn begins_at_the_threshold(shares: Shares, days: Week, rules: Rules, o
       and pay.fill(minutes[..index], onset.threshold, onset.workday, rules)
   }
 
-  prove pay.follow_each_other(worked) and shares.are_of(minutes)
   prove onset.is_first(shares.shifts)
   same_overtime(shares, minutes, onset.threshold, onset.workday)
   index = minutes.find_where(
     paid => paid.minute.at == onset.at and pay.is_past(paid, onset.threshold, onset.workday)
   ) else return
-  prove every paid in minutes[..index] {
-    paid.minute.at < onset.at and not pay.is_past(paid, onset.threshold, onset.workday)
-  }
 
   pay.first_past(minutes, index, onset.threshold, onset.workday, rules)
 }

@@ -25,25 +25,6 @@ proof fn first_stretch(
   claim onset.is_first(shifts)
 
   share.stretches_fit(own)
-  prove has_past(own.stretches, onset.threshold, onset.at)
-  prove every other in 0..shifts.size {
-    every earlier: Instant {
-      if earlier < onset.at
-          and (onset.threshold is :weekly or shifts[other].shift.workday == onset.workday) {
-        not has_past(shifts[other].stretches, onset.threshold, earlier)
-      }
-    }
-  } by {
-    share.stretches_fit(shifts[other])
-    prove if other > index { own.shift.span.end <= shifts[other].shift.span.start }
-    prove if other < index {
-      mention(found, shifts[other].stretches, shifts[other].shift.workday)
-    }
-
-    prove every later in position..own.stretches.size {
-      own.stretches[later].span.start >= onset.at
-    }
-  }
 }
 
 // The shifts' stretches have the same overtime as the minutes that they're made from.
@@ -58,8 +39,6 @@ proof fn same_overtime(shares: Shares, minutes: [PaidMinute], threshold: Thresho
   } by {
     spec own = shares.shifts[paid.minute.shift]
     prove share.during(minutes, own.shift).has(paid)
-    prove pay.sum_up(own.stretches, share.during(minutes, own.shift))
-    prove has_past(own.stretches, threshold, paid.minute.at)
   }
 
   claim every index, own in shares.shifts {

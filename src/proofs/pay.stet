@@ -34,8 +34,5 @@ proof fn stays_within(
     }
   }
 
-  if end > 0 {
-    stays_within(minutes, end - 1, threshold, day, rules)
-    prove has_right_threshold(minutes[end - 1], minutes[..end - 1], rules)
-  }
+  if end > 0 { stays_within(minutes, end - 1, threshold, day, rules) }
 }
