@@ -54,7 +54,7 @@ The proofs cover any rows and settings. Those about results hold for calls that 
 - Nights and holidays go by the clock in each minute, so a holiday runs from midnight to midnight.
 - A person's three totals count those minutes by their rates, and a row's count those within its shift.
 
-**The explanations.** A shift's parts cover it from start to finish, with no gap or overlap. Each is one of its breaks, or has the rate of its minutes and the reason that goes with their thresholds, night and holiday. Each threshold that's passed has a moment at which overtime began. That's the first minute worked past it, with exactly the threshold's minutes before it. The wording, the amount of daily overtime that a sentence mentions, and which sentences the panel picks are only tested.
+**The explanations.** A shift's parts cover it from start to finish, with no gap or overlap. Each is one of its breaks, or has the rate of its minutes, and a reason that's chosen from their threshold, night and holiday. Each threshold that's passed has a moment at which overtime began. That's the first minute worked past it, with exactly the threshold's minutes before it. The words for each reason and moment, the amount of daily overtime that a sentence mentions, and which sentences the panel picks are only tested.
 
 **Nothing is out of date.** After any edit, undo, paste or change of settings, the program's figures are those of the rows and settings as they are. That a key makes the right edit, and drawing the figures, are only tested.
 

@@ -65,6 +65,9 @@ pub fn Office.sheet(self) -> Sheet {
 }
 
 fn Office.is_saved(self) -> Bool {
+  // The claims about saving rest on this: any change to a row or a setting has yet to be saved.
+  claim result == (@saved == Typed { rules: @app.rules, entries: @app.grid.entries })
+
   @saved is some(typed) and typed.rules == @app.rules and typed.entries == @app.grid.entries
 }
 
