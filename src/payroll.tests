@@ -13,6 +13,20 @@ test "each person has one line, in the order of their names" {
       + "2027-01-04,Zoe,120,0,0,120\r\n"
 }
 
+test "a name that's typed on one row and pasted on another gets one line, with its overtime" {
+  (typed, pasted) = each(
+    ("O'Brien", "O’Brien"),
+    ("Mary-Jo", "Mary\u{2011}Jo"),
+    ("Ann", "Ann\u{61c}"),
+    ("Ann", "Ann\u{200d}"),
+    ("Ann", "Ann\u{fe0f}"),
+    ("Işık", "IŞIK"),
+    ("Ali", "ALİ"),
+  )
+  text = exported(["{typed}|Mon|7|15", "{pasted}|Mon|16|18"]) else panic("both rows are complete")
+  expect text.lines()[1..] == ["2027-01-04,{typed},480,120,0,600"]
+}
+
 test "one row that needs fixing holds back everyone's totals" {
   expect exported(["Ann|Mon|9|17", each("Bob|Mon|9", "|Mon|9|17", "Ann|Mon|16|18")]) is none
 }
