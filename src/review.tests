@@ -97,3 +97,53 @@ test "a sheet agrees with a model that walks through the week" (seed: u64, calen
     expect (sheet.people.get(key)?.problem_count else 0) == problem_count
   }
 }
+
+// Whether two rows for the same hours are taken for one person's, who'd otherwise be paid twice.
+fn are_one_person(name: Str, other: Str, days: Week) -> Bool {
+  entries = [name, other].map(own => Entry { name: own, day: "Mon", start: "9", finish: "901" })
+  Review.of(entries, days, Rules.usual()).problem_count() == 2
+}
+
+fn characters_where(is_wanted: fn(Char) -> Bool) -> List<Char> {
+  var found = List<Char>()
+  for code in 0..=0x10ffff {
+    if Char.of(u32(code)) is some(character) and is_wanted(character) { found.push(character) }
+  }
+
+  found
+}
+
+test "no character that Unicode calls invisible makes another person" {
+  days = january()
+  for mark in characters_where(character => unicode.is_default_ignorable(character)) {
+    expect are_one_person("Zoé Lee", "{mark}Zoe{mark}\u{301} {mark} Lee{mark}", days)
+  }
+}
+
+test "no letter makes another person in capitals or in small letters" {
+  days = january()
+  for letter in characters_where(found => unicode.is_lower(found) or unicode.is_upper(found)) {
+    name = "A{letter}a"
+    expect are_one_person(name, unicode.upper(name), days)
+    expect are_one_person(name, unicode.lower(name), days)
+  }
+}
+
+test "no dash or quote that a spreadsheet puts for the keyboard's makes another person" {
+  days = january()
+  for dash in characters_where(character => unicode.category(character) is :dash_punctuation) {
+    expect are_one_person("Mary-Jo", "Mary{dash}Jo", days)
+  }
+
+  for quote in "‘’ʼ".chars { expect are_one_person("O'Brien", "O{quote}Brien", days) }
+  expect are_one_person(`Jo "JJ" Lee`, "Jo “JJ” Lee", days)
+}
+
+test "names that look different are different people's" {
+  names = ["Ann", "Anne", "Änn", "An n", "An-n", "An'n", "Ann 2", "Анна", "安", "晏"]
+  for name in names {
+    for other in names {
+      expect are_one_person(name, other, january()) == (name == other)
+    }
+  }
+}
