@@ -22,7 +22,7 @@ There are none.
 - In a folder whose sheets each list their own holidays, the shop's are all the dates that any of them lists. They go into holidays.json with the first change that's saved, and the sheets' lists are ignored from then on.
 - No week is opened if the holidays can't be read, and the file is left as it is. Until an older folder has holidays.json, that takes every one of its sheets. If holidays.json goes missing later, no week is opened until it's put back.
 - All of a folder's weeks start on the same day, which is Monday unless its first sheet says otherwise. A week gets a sheet only once a row or a setting is changed on it, which includes the holidays, so `--starts-on` is needed until then.
-- Names that differ only in case, in spacing or in invisible marks that came with a paste, such as a zero-width space, are one person's.
+- Names are one person's if they differ only in case, in extra spaces, in invisible marks such as a zero-width space, or in the shape of a quote or a dash, as O'Brien and O’Brien do. Turkish ı and İ count as i. Other accents make another name.
 - A break is unpaid, so a paid one is left off the sheet. It needs its two clock times. A bare length is refused, since where it falls decides which minutes are paid at which rate.
 - A row is incomplete if its finish equals its start, or a break lies outside the shift or overlaps another. An empty row is ignored.
 - Two of a person's shifts overlap if they share any minute between start and finish, even one in a break. That includes shifts on the sheets of the weeks before and after.

@@ -1,6 +1,7 @@
 // A row of the sheet as it was typed, and how it's read as a shift.
 import unicode
 import ./clock { TimeOfDay, minutes_per_day }
+import ./names
 import ./shift { Shift, Span }
 import ./week { Instant, Week, Workday }
 
@@ -34,24 +35,10 @@ pub fn Entry.is_blank(self) -> Bool {
   Column.all.all(column => unicode.trim(@cell(column)).is_empty())
 }
 
-pub fn Entry.tidy_name(self) -> Text {
-  var visible = ""
-  for character in @name.chars {
-    if not is_invisible(character) { visible.push_char(character) }
-  }
+pub fn Entry.tidy_name(self) -> Text { names.tidy(@name) }
 
-  unicode.words(visible).join(" ")
-}
-
-// Soft hyphens, spaces of no width and marks of direction come along unseen with pasted text. The
-// joiners aren't among them, since some languages spell with those.
-fn is_invisible(character: Char) -> Bool {
-  character is '\u{ad}' | '\u{200b}' | '\u{2060}' | '\u{feff}'
-    or character is '\u{200e}' | '\u{200f}' | '\u{202a}'..='\u{202e}' | '\u{2066}'..='\u{2069}'
-}
-
-// Rows that have the same key are the same person's, however the name is spaced or capitalized.
-pub fn Entry.person_key(self) -> Text { unicode.name_key(@tidy_name()) }
+// Rows that have the same key are the same person's.
+pub fn Entry.person_key(self) -> Text { names.key(@tidy_name()) }
 
 pub table Mistake | advice: Str {
   missing         | "it has to be filled in."

@@ -22,7 +22,7 @@ fn review_person(
 
   claim result.has_paid_rows(key, entries, outcomes)
   claim result.shares.follow(days, rules)
-  claim unicode.name_key(result.name) == key
+  claim names.key(result.name) == key
   claim if key.is_empty() { result.paid_rows.is_empty() }
 
   complete = read_rows(entries, rows, days, edit outcomes)

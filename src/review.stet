@@ -1,8 +1,8 @@
 // Works out a whole sheet: what's wrong with each row or how it's paid, and each person's totals.
 part person_rows
 
-import unicode
 import ./entry { Column, Entry, Incomplete }
+import ./names
 import ./pay
 import ./rules { Rules }
 import ./share { PaidShift, Shares }
@@ -158,7 +158,7 @@ pub fn Review.of(
     if result.outcomes[row] is :paid(_) { result.people.has(typed.person_key()) }
   }
 
-  claim every key, person in result.people { unicode.name_key(person.name) == key }
+  claim every key, person in result.people { names.key(person.name) == key }
   claim every key, person in result.people {
     person.has_paid_rows(key, entries, result.outcomes) and person.shares.follow(days, rules)
   }
@@ -177,7 +177,7 @@ pub fn Review.of(
       }
     }
 
-    invariant every done, person in people { unicode.name_key(person.name) == done }
+    invariant every done, person in people { names.key(person.name) == done }
     invariant every done, person in people {
       not _rest.has(done)
         and person.has_paid_rows(done, entries, outcomes)

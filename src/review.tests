@@ -1,3 +1,4 @@
+import unicode
 import ./model { Calendar, Period, Shop }
 import ./pay { Totals }
 import ./samples { date, january, new_york, rows }
@@ -140,9 +141,9 @@ test "no dash or quote that a spreadsheet puts for the keyboard's makes another 
 }
 
 test "names that look different are different people's" {
-  names = ["Ann", "Anne", "Änn", "An n", "An-n", "An'n", "Ann 2", "Анна", "安", "晏"]
-  for name in names {
-    for other in names {
+  staff = ["Ann", "Anne", "Änn", "An n", "An-n", "An'n", "Ann 2", "Анна", "安", "晏"]
+  for name in staff {
+    for other in staff {
       expect are_one_person(name, other, january()) == (name == other)
     }
   }
