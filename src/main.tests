@@ -130,6 +130,26 @@ test "a week without a sheet takes the settings of the last sheet before it, or 
   })
 }
 
+test "a new threshold reaches a later week on which she only canceled a key, or entered a holiday"
+    with scenarios {
+  is_holiday = each(false, true)
+  on_machine(() => {
+    program = start_shop()
+    press(program, ctrl_f, "Week of Mon 2027-01-11")
+    if is_holiday {
+      set_holidays(program, "2027-01-15")
+    } else {
+      press(program, "x", "1 x_")
+      scenarios.wait(1s)
+      press(program, escape, "Row 1")
+    }
+
+    press(program, "{ctrl_b}{ctrl_o}{ctrl_u}7{enter}", "420 120 0")
+    press(program, ctrl_f + monday, "Week of Mon 2027-01-11")
+    press(program, "", "1 Ann Mon 09:00 18:00 420 120 0")
+  })
+}
+
 test "a change is saved even while a dialog is open" with scenarios {
   (key, title) = each((ctrl_o, "Settings"), (ctrl_e, "Totals"), ("\x17", "escape close"))
   on_machine(() => {
