@@ -17,7 +17,7 @@ There are none.
 - A whole shift counts toward the daily threshold of the day on which it starts, and toward that day's week.
 - Premium minutes count toward the thresholds. One that's past the daily threshold is daily overtime even though it's paid as premium, so it doesn't count toward the week.
 - A new shop starts with thresholds of 8 and 40 hours, night hours from 22:00 to 06:00, and no holidays. A blank setting turns its rule off. A threshold can't be longer than its day or week.
-- Each week keeps its own thresholds and night hours. A week without a sheet starts with those of the last sheet before it, or else the next.
+- A week keeps its own thresholds and night hours once it has a row, or they've been changed on it. Until then it has those of the last such week before it, or else the next. An empty sheet that was saved by an earlier version keeps its own.
 - A week's last night is paid on that week's sheet.
 - In a folder whose sheets each list their own holidays, the shop's are all the dates that any of them lists. They go into holidays.json with the first change that's saved, and the sheets' lists are ignored from then on.
 - No week is opened if the holidays can't be read, and the file is left as it is. Until an older folder has holidays.json, that takes every one of its sheets. If holidays.json goes missing later, no week is opened until it's put back.
@@ -32,4 +32,4 @@ There are none.
 - Exporting again replaces the week's CSV. Until then, the top line says if the totals have changed since the export, as they can by a holiday that was entered on another week.
 - Pasted rows are inserted above the cursor, and overwrite nothing. Undo goes back as far as when the week was opened.
 - A change is saved within about half a second. While saving fails, Ctrl-Q, exporting and turning the week are refused. Ctrl-C still leaves, and then prints the sheet, and the holidays if they aren't saved.
-- A folder can be open in one window at a time. A week isn't opened if its sheet, a neighboring one or the one that gives it its thresholds is damaged, and that file is left as it is.
+- A folder can be open in one window at a time. A week isn't opened if its sheet, a neighboring one or one that may give it its thresholds is damaged, and that file is left as it is.

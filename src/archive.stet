@@ -35,7 +35,8 @@ pub fn WeekRules.with_holidays(self, holidays: List<Date>) -> Rules {
   }
 }
 
-pub data Sheet { rules: WeekRules, entries: List<Entry> }
+// The rules are borrowed if they came from another week, and haven't been changed on this one.
+pub data Sheet { rules: WeekRules, entries: List<Entry>, borrows_rules: Bool = false }
 
 pub Sheet is Json { is_saved = true }
 
@@ -64,13 +65,26 @@ pub fn load(folder: Path, first_day: FirstDay) -> Sheet? {
   json.decode_saved<Sheet>(contents) catch problem { fail Damaged { first_day, problem } }
 }
 
-// A week that has no sheet yet starts with the rules of the last one before it, or else the next.
+// A sheet may have been saved for no more than a holiday or a stray key, and the rules of that day
+// mustn't then outlast a later change.
+fn Sheet.is_settled(self) -> Bool {
+  not @borrows_rules or @entries.any(typed => not typed.is_blank())
+}
+
+// Until a week is settled, it has the rules of the last settled one before it, or else the next.
 pub fn load_or_start(folder: Path, first_day: FirstDay) -> Sheet {
-  if load(folder, first_day) is some(sheet) { return sheet }
+  if load(folder, first_day) is some(sheet) and sheet.is_settled() { return sheet }
+  Sheet { rules: borrow_rules(folder, first_day), entries: [], borrows_rules: true }
+}
+
+fn borrow_rules(folder: Path, first_day: FirstDay) -> WeekRules {
   weeks = saved_weeks(folder)
-  nearest = weeks.last_where(other => other < first_day) else weeks.first()
-  model = if nearest is some(other) { load(folder, other) } else { none }
-  Sheet { rules: model?.rules else WeekRules.of(Rules.usual()), entries: [] }
+  earlier = weeks.filter(other => other < first_day).reversed()
+  for other in earlier + weeks.filter(other => other > first_day) {
+    if load(folder, other) is some(sheet) and sheet.is_settled() { return sheet.rules }
+  }
+
+  WeekRules.of(Rules.usual())
 }
 
 pub fn Sheet.to_json(self) -> Text { json.pretty(json.encode(self)) + "\n" }

@@ -22,6 +22,8 @@ pub type Office {
   saved: Typed?,
   // As they were last loaded or saved. The App's rules have any change since.
   pub readonly holidays: Holidays,
+  // The rules that this week had when it was opened, if they came from another.
+  borrowed: WeekRules?,
   local: Frozen<Zone>,
 }
 
@@ -43,6 +45,7 @@ pub fn Office.open(
     app: opened,
     saved: Typed { rules, entries: sheet.entries },
     holidays,
+    borrowed: if sheet.borrows_rules { WeekRules.of(rules) } else { none },
     local: Frozen.of(local),
   }
 }
@@ -61,7 +64,8 @@ fn load_neighbors(folder: Path, first_day: FirstDay, local: Zone) -> Neighbors {
 pub fn Office.ask_for_settings(edit self) { @app.open(:settings) }
 
 pub fn Office.sheet(self) -> Sheet {
-  Sheet { rules: WeekRules.of(@app.rules), entries: @app.grid.entries }
+  rules = WeekRules.of(@app.rules)
+  Sheet { borrows_rules: @borrowed == rules, rules, entries: @app.grid.entries }
 }
 
 fn Office.is_saved(self) -> Bool {
