@@ -116,6 +116,14 @@ test "the panel points out a shift that may have been meant to end in the aftern
   expect desk.press("").contains("This shift lasts 20h.")
 }
 
+test "a pasted shift of over 16 hours is pointed out before it's exported" {
+  var desk = Desk.new()
+  _ = desk.press("\x1b[200~Bob\tMon\t9\t17\nAnn\tMon\t9\t5\x1b[201~")
+  screen = desk.press(ctrl('e'))
+  expect screen.contains("Over 16h: row 2. For the afternoon, write 17 or 5pm.")
+  expect screen.contains("Ready to export")
+}
+
 test "new settings divide the rows again" {
   var desk = Desk.new(["Ann|Mon|20|4"])
   expect desk.press(ctrl('o')).contains("Night hours 22:00-06:00")
