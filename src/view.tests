@@ -124,6 +124,30 @@ test "a pasted shift of over 16 hours is pointed out before it's exported" {
   expect screen.contains("Ready to export")
 }
 
+type MinutesOver = Int where -2 <= it <= 2
+type Lengths = List<MinutesOver> where it.size <= 8
+
+test "wherever the cursor is, the totals point out just the shifts of over 16 hours" (
+  lengths: Lengths,
+  cursor_row: u8,
+) {
+  var lines = List<Text>(), long = List<Text>()
+  for row, over in lengths {
+    finish = model.hours_and_minutes(60 + over)
+    lines.push("Clerk {row % 3}|2027-01-0{4 + row / 3}|9|{finish}|12-13")
+    if over > 0 { long.push("{row + 1}") }
+  }
+
+  var desk = Desk.new(lines.map(line => line[..]))
+  screen = desk.press(down.repeat(cursor_row % 9) + ctrl('e'))
+  match long.size {
+    0 => expect not screen.contains("Over 16h")
+    1 => expect screen.contains("Over 16h: row {long[0]}.")
+    2 | 3 => expect screen.contains("Over 16h: rows {long.join(", ")}.")
+    else => expect screen.contains("rows {long[..3].join(", ")} and {long.size - 3} more.")
+  }
+}
+
 test "new settings divide the rows again" {
   var desk = Desk.new(["Ann|Mon|20|4"])
   expect desk.press(ctrl('o')).contains("Night hours 22:00-06:00")
