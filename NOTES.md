@@ -27,7 +27,7 @@ There are none.
 - A row is incomplete if its finish equals its start, or a break lies outside the shift or overlaps another. An empty row is ignored.
 - Two of a person's shifts overlap if they share any minute between start and finish, even one in a break. That includes shifts on the sheets of the weeks before and after.
 - A row that needs fixing isn't counted, and the panel warns that the person's other rows may change.
-- A shift of over 16 hours gets a warning, since 5 may have been meant as 5pm, but it can be exported.
+- A shift of over 16 hours gets a warning, in the panel and with the totals, since 5 may have been meant as 5pm, but it can be exported.
 - Times are in the computer's time zone, or the one in TZ, and a night when the clocks change is paid for as long as it really lasted. A time that the clocks skipped is refused, and one that they showed twice needs `1st` or `2nd` after it.
 - Exporting again replaces the week's CSV. Until then, the top line says if the totals have changed since the export, as they can by a holiday that was entered on another week.
 - Pasted rows are inserted above the cursor, and overwrite nothing. Undo goes back as far as when the week was opened.

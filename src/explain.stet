@@ -4,6 +4,7 @@ part proofs/explain
 import ./clock { format_length, format_time }
 import ./entry { Incomplete }
 import ./pay { Basis, PaidMinute, Rate, Stretch, Threshold }
+import ./review { Outcome }
 import ./share { PaidShift, Shares }
 import ./rules { Rules }
 import ./shift { Span }
@@ -205,14 +206,32 @@ pub fn Onset.sentence(self, days: Week, rules: Rules) -> Text {
 
 // Typing 5 for 5pm makes a shift that's valid, but twelve hours too long.
 const suspicious_length = 16 * 60
+const afternoon_advice = "For the afternoon, write 17 or 5pm."
+
+fn is_suspicious(span: Span) -> Bool { span.minutes() > suspicious_length }
+
+// Points out a sheet's long shifts, since the cursor may never have been on their rows.
+pub fn long_shifts(outcomes: [Outcome]) -> Text? {
+  var rows = List<Text>()
+  for row, outcome in outcomes {
+    if outcome is :paid(paid) and is_suspicious(paid.shift.span) { rows.push("{row + 1}") }
+  }
+
+  listed = match rows {
+    [] => return none
+    [only] => "row {only}"
+    _ if rows.size <= 3 => "rows {rows.join(", ")}"
+    else => "rows {rows[..3].join(", ")} and {rows.size - 3} more"
+  }
+
+  "Over {format_length(suspicious_length)}: {listed}. {afternoon_advice}"
+}
 
 // Returns what's worth knowing about a shift, beyond its parts.
 pub fn remarks(span: Span, days: Week) -> List<Text> {
   var found = List<Text>()
-  if span.minutes() > suspicious_length {
-    found.push(
-      "This shift lasts {format_length(span.minutes())}. For the afternoon, write 17 or 5pm."
-    )
+  if is_suspicious(span) {
+    found.push("This shift lasts {format_length(span.minutes())}. {afternoon_advice}")
   }
 
   for change in days.changes {

@@ -4,6 +4,7 @@ import extra/term_ui as ui
 import extra/tui { Run }
 import ./app { App }
 import ./archive
+import ./explain
 import ./payroll { Report }
 import ./review { Person }
 import ./rows_view
@@ -18,6 +19,10 @@ pub fn dialog(edit state: App) -> Bool {
     ui.column(padding: (1, 0), () => {
       totals_table(state)
       ui.separator()
+      if explain.long_shifts(state.review.outcomes) is some(warning) {
+        ui.text(warning, style: styles.problem)
+      }
+
       if state.report() is some(report) {
         export_status(state, report)
         if ui.is_pressed(:enter, help: "export") { is_asked = true }
