@@ -11,6 +11,7 @@ const ctrl_f = "\x06"
 const ctrl_o = "\x0f"
 const ctrl_q = "\x11"
 const ctrl_u = "\x15"
+const ctrl_z = "\x1a"
 
 const monday = "Ann\rmon\r9\r18\r\r"
 const payroll_file = "shop/2027-01-04-payroll.csv"
@@ -160,6 +161,22 @@ test "a change is saved even while a dialog is open" with scenarios {
     scenarios.power_loss()
     press(open(), "", "2 Bob")
   })
+}
+
+test "trying to undo in the settings doesn't send her to the shell" with scenarios {
+  on_machine(() => {
+    program = start_shop()
+    press(program, ctrl_o + ctrl_u, "Daily threshold none")
+    program.type_text(ctrl_z)
+    scenarios.wait(1s)
+    expect not has_left_the_screen(program)
+    press(program, "7{enter}", "420 120 0")
+  })
+}
+
+// Whether the program has ever switched the terminal back to the shell's screen.
+fn has_left_the_screen(program: HostProcess) -> Bool {
+  program.terminal_output().contains("\x1b[?1049l")
 }
 
 test "a folder's weeks keep the day on which they start" with scenarios {
