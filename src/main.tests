@@ -174,6 +174,32 @@ test "trying to undo in the settings doesn't send her to the shell" with scenari
   })
 }
 
+test "on every screen, no control key but Ctrl-C and Ctrl-Q leaves the program" with scenarios {
+  (opener, title) = each(
+    ("", "ctrl+q quit"),
+    (ctrl_o, "Settings"),
+    (ctrl_e, "Totals"),
+    ("\x1b[A\x17", "escape close"),
+    (ctrl_f, "Sorry"),
+  )
+  on_machine(() => {
+    for code in 0..32 {
+      key = "{Char(u8(code))}"
+      if key == ctrl_c or key == ctrl_q { continue }
+      scenarios.write_file(this_week, old_sheet([], `{"name": "Ann"}`))
+      scenarios.write_file("shop/2027-01-18.json", "shopping list")
+      scenarios.write_file("shop/holidays.json", `{"holidays": []}`)
+      program = open()
+      press(program, opener, title)
+      program.type_text(key)
+      scenarios.wait(1s)
+      expect not has_left_the_screen(program)
+      program.type_text(ctrl_c)
+      expect program.wait_for_exit(5s) == 130
+    }
+  })
+}
+
 // Whether the program has ever switched the terminal back to the shell's screen.
 fn has_left_the_screen(program: HostProcess) -> Bool {
   program.terminal_output().contains("\x1b[?1049l")
