@@ -30,6 +30,6 @@ There are none.
 - A shift of over 16 hours gets a warning, in the panel and with the totals, since 5 may have been meant as 5pm, but it can be exported.
 - Times are in the computer's time zone, or the one in TZ, and a night when the clocks change is paid for as long as it really lasted. A time that the clocks skipped is refused, and one that they showed twice needs `1st` or `2nd` after it.
 - Exporting again replaces the week's CSV. Until then, the top line says if the totals have changed since the export, as they can by a holiday that was entered on another week.
-- Pasted rows are inserted above the cursor, and overwrite nothing. Undo goes back as far as when the week was opened.
+- Pasted rows are inserted above the cursor, and overwrite nothing. Undo goes back as far as when the week was opened. In a dialog, Ctrl-Z does nothing.
 - A change is saved within about half a second. While saving fails, Ctrl-Q, exporting and turning the week are refused. Ctrl-C still leaves, and then prints the sheet, and the holidays if they aren't saved.
 - A folder can be open in one window at a time. A week isn't opened if its sheet, a neighboring one or one that may give it its thresholds is damaged, and that file is left as it is.

@@ -22,6 +22,10 @@ pub fn show(edit state: App) -> Request? {
   rows_view.show(edit state)
   why_view.panel(state)
   footer(state)
+
+  // Ctrl-Z is undo here. If nothing took it, it would suspend the program with the folder locked.
+  if state.dialog is not none { ui.intercept_keys(event => event is :key(:char('z'), :ctrl)) }
+
   match state.dialog {
     none => return sheet_keys(edit state)
     some(:settings) => rules_view.dialog(edit state)
