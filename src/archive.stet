@@ -90,6 +90,8 @@ fn borrow_rules(folder: Path, first_day: FirstDay) -> WeekRules {
 pub fn Sheet.to_json(self) -> Text { json.pretty(json.encode(self)) + "\n" }
 
 pub fn save(folder: Path, first_day: FirstDay, sheet: Sheet) {
+  claim if succeeds { io.save returned _ }
+
   io.save(sheet_path(folder, first_day), sheet.to_json())
 }
 
@@ -101,6 +103,7 @@ pub fn load_payroll(folder: Path, first_day: FirstDay) -> List<u8>? {
 
 pub fn save_payroll(folder: Path, report: Report) {
   claim before io.save(_, contents, _) { contents == report.csv.bytes }
+  claim if succeeds { io.save returned _ }
 
   io.save("{folder}/{payroll_name(report.first_day)}", report.csv)
 }

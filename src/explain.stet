@@ -103,7 +103,9 @@ spec fn Onset.is_first(self, shifts: [PaidShift]) -> Bool {
 spec fn mention(found: [Onset], stretches: [Stretch], day: Workday) -> Bool {
   every stretch in stretches {
     if stretch.basis.past is some(threshold) {
-      any onset in found { onset.threshold == threshold and onset.bears_on(day) }
+      any onset in found {
+        onset.threshold == threshold and (threshold is :weekly or onset.workday == day)
+      }
     }
   }
 }

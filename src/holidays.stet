@@ -47,6 +47,11 @@ pub fn Holidays.to_json(self) -> Text {
 
 // Makes these the shop's holidays, and writes the file unless it already has them.
 pub fn Holidays.save(edit self, folder: Path, dates: List<Date>) {
+  claim @dates == dates and @is_in_file == succeeds
+  claim if succeeds {
+    (old @is_in_file and old @dates == dates) or io.save returned _
+  }
+
   if @is_in_file and @dates == dates { return }
   (@dates, @is_in_file) = (dates, false)
   io.save("{folder}/{file_name}", @to_json())

@@ -119,6 +119,9 @@ fn Office.export(edit self, folder: Path) {
     written == (old @app).report() and Office.save returned _
   }
 
+  // The screen doesn't say that the totals were exported unless they were.
+  claim @app.exported == old @app.exported or archive.save_payroll returned _
+
   report = @app.report() else return
   {
     @save(folder)

@@ -97,6 +97,9 @@ pub fn Week.instants(self, reading: Reading) -> List<Instant> {
 
 // Returns the midnight that begins this day.
 pub fn Week.midnight(self, day: Workday) -> Reading {
+  // The claims that a shift is on its typed day rest on this.
+  claim time_of(result) == 0 and time.days_between(@first_day, date_of(result)) == day
+
   (@first_day.day_number() + day) * minutes_per_day
 }
 
