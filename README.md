@@ -20,7 +20,7 @@ Press Up, and the panel explains that row:
     Mon 12:30–16:30  240 min  ordinary  within the thresholds
     Mon 16:30–18:00   90 min  overtime  past the daily threshold
 
-Night hours and holidays are premium, which outranks overtime. The holidays are the whole shop's, so adding or removing one holds for every week. The thresholds and night hours belong to each week. A finish that's before the start is on the next day. You can paste rows from a spreadsheet, with the columns in the order above.
+Night hours and holidays are premium, which outranks overtime. The holidays are the whole shop's, so adding or removing one holds for every week. The thresholds and night hours belong to each week, and carry on to the later weeks that have no rows or settings of their own yet. A finish that's before the start is on the next day. You can paste rows from a spreadsheet, with the columns in the order above.
 
 | Key | What it does |
 |-|-|
@@ -58,15 +58,17 @@ The proofs cover any rows and settings. Those about results hold for calls that 
 
 **Nothing is out of date.** After any edit, undo, paste or change of settings, the program's figures are those of the rows and settings as they are. That a key makes the right edit, and drawing the figures, are only tested.
 
-**The export.** There's a report exactly when no row is incomplete or overlapping. It has one line for each person, with their name and totals in the header's order. The payroll file is only ever written with the report as it is at that moment, after the sheet is saved. Turning the lines into CSV text, their order and the file's name are only tested.
+**The export.** There's a report exactly when no row is incomplete or overlapping. It has one line for each person, with their name and totals in the header's order. The payroll file is only ever written with the report as it is at that moment, after the sheet is saved, and an export only counts as done once the file is written. Turning the lines into CSV text, their order and the file's name are only tested.
 
-**Saving.** The rows and settings that are handed over to be saved are the current ones, and the holidays are saved before the sheet. A change only counts as saved once that has worked, and Ctrl-Q and turning the week wait for it. A week opens with the shop's holidays as they were loaded, whatever its own sheet lists. What's in the files, reading them back and how soon a save comes are only tested.
+**Saving.** The rows and settings that are handed over to be saved are the current ones, and the holidays are saved before the sheet. A change only counts as saved once the files are written, and Ctrl-Q and turning the week wait for it. A week opens with the shop's holidays as they were loaded, whatever its own sheet lists. The files' names and what's in them, reading them back, which week lends its thresholds to another, and how soon a save comes are only tested.
 
 ## What's only tested
 Besides what's named above:
 - A slow model (src/model.tests) works out drawn weeks with several breaks and holidays, clock changes and neighboring weeks. It's compared with which rows are refused, the shifts, the totals, the CSV, and the panel's and the whole week's text on the screen. The rows' figures, the totals and the CSV are also compared after drawn edits, pastes, undos and changes of settings.
 - That a holiday which is added or removed holds for every week, also after a restart, and that an older folder gets those of all its sheets. The whole program is compared with a model, on generated folders and keys.
+- That a name stays one person's with any of Unicode's invisible marks or dashes in it, or with any letter in its other case.
+- The warning about shifts of over 16 hours.
 - Saving, including a full disk, a signal, a power cut and a second copy of the program.
-- That the built program puts back the terminal's modes, screen and cursor after Ctrl-Q, Ctrl-C, a signal to stop or a failed save.
+- That the built program puts back the terminal's modes, screen and cursor after Ctrl-Q, Ctrl-C, a signal to stop or a failed save. On a simulated terminal, no other control key leaves it.
 
 A key takes about 25 ms with 200 people on the sheet, and 200 ms with 2,000. NOTES.md has the decisions that the spec left open.
