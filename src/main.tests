@@ -282,6 +282,26 @@ test "the totals are exported only once the rows are fixed" with scenarios {
   })
 }
 
+test "a break with pm at just one end is exported as the half hour that it was" with scenarios {
+  keys = each("Ann\rMon\r5am\r6pm\r5-5:30pm\r", "\x1b[200~Ann\tMon\t5am\t6pm\t5-5:30pm\x1b[201~")
+  on_machine(() => {
+    program = new_shop("2027-01-04")
+    press(program, keys, "1 Ann Mon 05:00 18:00 17:00-17:30 420 270 60")
+    press(program, ctrl_e + enter, "Exported to")
+    expect read_file(payroll_file) is some(totals)
+      and totals.contains("2027-01-04,Ann,420,270,60,750")
+  })
+}
+
+test "a break that was saved on the 24-hour clock stays as it is" with scenarios {
+  ann = `{"name": "Ann", "day": "Mon", "start": "05:00", "finish": "18:00", `
+    + `"breaks": "05:00-17:30"}`
+  on_machine(() => {
+    scenarios.write_file(this_week, old_sheet([], ann))
+    press(open(), "", "1 Ann Mon 05:00 18:00 05:00-17:30 30 0 0")
+  })
+}
+
 test "she's told when the sheet no longer matches the export, even in a later run" with scenarios {
   on_machine(() => {
     first = start_shop()

@@ -38,6 +38,25 @@ test "a row splits as it's typed" {
   expect desk.press("\r\r20\r4\r").contains("2 Ann Tue 20:00 04:00+1 120 0 360")
 }
 
+test "a break needs am or pm at only one end" {
+  (keys, breaks, minutes) = each(
+    ("9am\r5pm\r1-1:30pm", "13:00-13:30", "450 0 0"),
+    ("9am\r5pm\r11:30-12:15pm, 3pm-3:15", "11:30-12:15, 15:00-15:15", "420 0 0"),
+    ("8pm\r4am\r11:45-12:15am", "23:45-00:15", "120 0 330"),
+  )
+  var desk = Desk.new(size: (120, 24))
+  expect desk.press("Bob\rMon\r{keys}").contains("_ {minutes}")
+  expect desk.press("\r").contains("{breaks} {minutes}")
+}
+
+test "a break that has no length, or runs into the night, holds back the export" {
+  (typed, shown) = each(("5-5pm", "17:00-17:00"), ("12-1", "12:00-01:00"))
+  var desk = Desk.new()
+  expect desk.press("Ann\rMon\r5am\r6pm\r{typed}").contains("{typed}_ ! check the breaks")
+  expect desk.press("\r").contains("{shown} ! check the breaks")
+  expect desk.press(ctrl('e')).contains("Fix 1 row before exporting.")
+}
+
 test "overlapping rows name each other, until one is deleted" {
   var desk = Desk.new(["Ann|Mon|9|17", "Ann|Mon|16|20"])
   screen = desk.press("")
