@@ -76,6 +76,70 @@ test "a time that the clocks showed twice has to say which" {
   expect spans("Ann|Sat|22|6|145 1st-115", autumn()) == ["Sat 22:00 for 540", "Sun 01:45 for 30"]
 }
 
+fn on_clock(minutes: Int) -> Text { model.hours_and_minutes(minutes.floor_mod(1440)) }
+
+// Rewrites a time such as 17:30 or 01:30 2nd on the 12-hour clock.
+fn on_dial(text: Str, has_am_or_pm: Bool) -> Text {
+  hour = text[..2].to_int() else panic("it begins with the hour")
+  half = if not has_am_or_pm { "" } else if hour < 12 { "am" } else { "pm" }
+  "{(hour + 11) % 12 + 1}{text[2..5]}{half}{text[5..]}"
+}
+
+// Expects the row to be read like one whose break is `meant`, and its cell then to show that.
+fn expect_break(cells: Str, typed: Str, meant: Str, days: Week) {
+  var found = row("{cells}|{typed}")
+  expected = row("{cells}|{meant}")
+  expect shift_or_none(found, days) == shift_or_none(expected, days)
+  found.tidy(:breaks, days)
+  expect found == expected
+}
+
+test "a break's end without am or pm is the nearest time that the dial shows, if it's 1 to 12" {
+  days = january()
+  times = List.filled_by(24 * 3, index => index / 3 * 60 + [0, 1, 59][index % 3])
+  for marked in times {
+    for other in times {
+      var later = marked, earlier = marked
+      period = if 60 <= other < 13 * 60 { 720 } else { 1440 }
+      while (later - other).floor_mod(period) != 0 { later += 1 }
+      while (earlier - other).floor_mod(period) != 0 { earlier -= 1 }
+
+      // Each shift is a minute short of a day, so that a break which is misread would fit in it.
+      (at, bare) = (on_clock(marked), on_clock(other))
+      expect_break(
+        "Ann|Mon|{at}|{on_clock(marked - 1)}",
+        "{on_dial(at, true)}-{bare}",
+        "{at}-{on_clock(later)}",
+        days,
+      )
+      expect_break(
+        "Ann|Mon|{on_clock(marked + 1)}|{at}",
+        "{bare}-{on_dial(at, true)}",
+        "{on_clock(earlier)}-{at}",
+        days,
+      )
+    }
+  }
+}
+
+test "am or pm can be left off either end of a short break, even as the clocks change" {
+  calendar = each(Calendar.all)
+  days = calendar.week()
+  for from in calendar.change - 135..=calendar.change + 135 by 15 {
+    for length in [1, 15, 30, 59, 60, 61, 659] {
+      start = from - 12 * 60
+      if not 0 <= calendar.day(start) < 7 { continue }
+      (first, last) = (calendar.typed_time(from), calendar.typed_time(from + length))
+      cells = "Ann|{calendar.day_name(calendar.day(start))}|{calendar.typed_time(start)}|{last}"
+      expect shift_or_none(row("{cells}|{first}-{last}"), days) is not none
+      for is_first in [true, false] {
+        typed = "{on_dial(first, is_first)}-{on_dial(last, not is_first)}"
+        expect_break(cells, typed, "{first}-{last}", days)
+      }
+    }
+  }
+}
+
 test "a name's case and spacing don't make another person" {
   expect row(" ann  LEE ").person_key() == row("Ann Lee").person_key()
   expect row("Anne Lee").person_key() != row("Ann Lee").person_key()
