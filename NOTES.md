@@ -1,7 +1,7 @@
 # Notes
 
 ## Open questions about the spec
-1. Should a time with no am or pm be questioned? It's read on the 24-hour clock, with no warning unless the shift is over 16 hours. So 1 to 5 is paid as four night hours, night hours of `10-6` last 20 hours, and in a shift from 6am to 10pm the break `6-6:30pm` lasts 12h 30m. The program could ask, or hold back the export until a long shift is confirmed.
+1. Should a time with no am or pm be questioned? It's read on the 24-hour clock, with no warning unless the shift is over 16 hours. So 1 to 5 is paid as four night hours, and night hours of `10-6` last 20 hours. The program could ask, or hold back the export until a long shift is confirmed.
 2. Should there be a list of staff? Without one, a slip such as Anne for Ann makes a second person, which can lose overtime, and two people with one name are paid as one. The totals are the only place to notice.
 3. Should work without a rest count as one day? Monday 22:00 to 06:00 and then Tuesday 06:00 to 14:00 is 16 hours with no overtime. And a start of Monday 24:00 counts toward Monday, while Tuesday 00:00 counts toward Tuesday.
 4. Should new thresholds reach later weeks that already have rows? They don't, and nothing says that the weeks differ.
@@ -18,6 +18,8 @@
 6. What I typed is still there when I come back, or I'm told that it couldn't be saved.
 7. Every minute worked on one of my holidays is premium, whichever week was open when I entered the date, and whichever sheet has the shift.
 8. A holiday that I removed never comes back by itself.
+9. A break with am or pm at just one end, and a time from 1:00 to 12:59 at the other, is never read as 12 hours or more on the clock.
+10. A saved week whose rows were complete and on the 24-hour clock keeps its figures.
 
 ## Other rules that a user would notice
 - A whole shift counts toward the daily threshold of the day on which it starts, and toward that day's week.

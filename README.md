@@ -20,7 +20,9 @@ Press Up, and the panel explains that row:
     Mon 12:30–16:30  240 min  ordinary  within the thresholds
     Mon 16:30–18:00   90 min  overtime  past the daily threshold
 
-Night hours and holidays are premium, which outranks overtime. The holidays are the whole shop's, so adding or removing one holds for every week. The thresholds and night hours belong to each week, and carry on to the later weeks that have no rows or settings of their own yet. A finish that's before the start is on the next day. You can paste rows from a spreadsheet, with the columns in the order above.
+Night hours and holidays are premium, which outranks overtime. The holidays are the whole shop's, so adding or removing one holds for every week. The thresholds and night hours belong to each week, and carry on to the later weeks that have no rows or settings of their own yet.
+
+A finish that's before the start is on the next day. If just one end of a break has am or pm, and the other is from 1:00 to 12:59, that end takes whichever makes the break shorter: `5-5:30pm` becomes 17:00-17:30, and `5-5pm` is refused. You can paste rows from a spreadsheet, with the columns in the order above.
 
 | Key | What it does |
 |-|-|
@@ -43,7 +45,7 @@ The sheet is saved as you type, as `shop/2027-01-04.json`, and the holidays as `
 ## What's proved
 The proofs cover any rows and settings. Those about results hold for calls that return: it isn't proved that the program never panics.
 
-**From a row to a shift.** If a row is read as a shift, it starts when the clock shows the typed time on the typed day, and finishes when the clock next shows the typed finish. It has the typed breaks and no others, and they lie apart inside it. The proof stops at the text and the zone: what a text such as `5:30pm` means, which of two times `1st` or `2nd` picks, and when the clocks change are only tested. So is which rows are refused as incomplete.
+**From a row to a shift.** If a row is read as a shift, it starts when the clock shows the typed time on the typed day, and finishes when the clock next shows the typed finish. It has the typed breaks and no others, and they lie apart inside it. A break's end is only moved to the other half of the day if it's from 1:00 to 12:59 and just the other end has am or pm. Such a break is under 12 hours on the clock, which is checked on every call. The proof stops at the text and the zone: what a text such as `5:30pm` means, how a cell is rewritten once it's typed or pasted, which of two times `1st` or `2nd` picks, and when the clocks change are only tested. So is which rows are refused as incomplete.
 
 **Which rows are paid.** Each complete row is paid, unless it overlaps another of that person's or a shift that was loaded from a neighboring week. Then it isn't paid, and is marked with one that it does overlap. Each paid row counts once toward the person who has its name, and nothing else does. Which names are the same, which rows are blank, and loading the neighboring sheets are only tested.
 

@@ -1,6 +1,7 @@
 // Times of day and lengths of time, as the manager types and reads them.
 
 pub const minutes_per_day = 1440
+pub const noon = 720
 
 // Minutes since midnight. The largest is 24:00, the midnight that ends the day.
 pub type TimeOfDay = Int where 0 <= it <= minutes_per_day
@@ -8,21 +9,25 @@ pub type TimeOfDay = Int where 0 <= it <= minutes_per_day
 // Reads a time such as 9, 930, 09:30, 24:00, 5pm or 5:30p.
 pub fn parse_time(text: Str) -> TimeOfDay? {
   lower = text.trim().lower_ascii()
-  if (lower.strip_suffix("am") else lower.strip_suffix("a")) is some(digits) {
-    return parse_twelve_hour(digits)
-  }
-
-  if (lower.strip_suffix("pm") else lower.strip_suffix("p")) is some(digits) {
-    return TimeOfDay.of((try parse_twelve_hour(digits)) + 12 * 60)
-  }
-
-  parse_digits(lower)
+  (digits, half) = cut_am_or_pm(lower) else return parse_digits(lower)
+  TimeOfDay.of(half + (try parse_twelve_hour(digits)))
 }
+
+pub fn has_am_or_pm(text: Str) -> Bool { cut_am_or_pm(text.trim().lower_ascii()) is not none }
+
+// Returns what's before am or pm, and when that half of the day begins.
+fn cut_am_or_pm(lower: Str) -> (Str, TimeOfDay)? {
+  if (lower.strip_suffix("am") else lower.strip_suffix("a")) is some(digits) { return (digits, 0) }
+  (try (lower.strip_suffix("pm") else lower.strip_suffix("p")), noon)
+}
+
+// Whether am or pm could follow this time, as they can from 1:00 to 12:59.
+pub fn is_on_dial(time: TimeOfDay) -> Bool { 60 <= time < 13 * 60 }
 
 // Returns the minutes since twelve o'clock.
 fn parse_twelve_hour(text: Str) -> TimeOfDay? {
   time = try parse_digits(text.trim())
-  if 60 <= time < 13 * 60 { time % (12 * 60) } else { none }
+  if is_on_dial(time) { time % noon } else { none }
 }
 
 fn parse_digits(text: Str) -> TimeOfDay? {

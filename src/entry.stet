@@ -1,6 +1,6 @@
 // A row of the sheet as it was typed, and how it's read as a shift.
 import unicode
-import ./clock { TimeOfDay, minutes_per_day }
+import ./clock { TimeOfDay, minutes_per_day, noon }
 import ./names
 import ./shift { Shift, Span }
 import ./week { Instant, Week, Workday }
@@ -55,10 +55,15 @@ pub table Mistake | advice: Str {
 // Why a row isn't a shift yet.
 pub data Incomplete { column: Column, mistake: Mistake }
 
-// Whether the clock shows the typed time at `at`, on the workday or the day after. Unless the text
-// says 1st or 2nd, the clock hasn't shown it on either day since `earliest`.
-spec fn is_next(at: Instant, text: Str, earliest: Instant, workday: Workday, days: Week) -> Bool {
-  typed = parse_typed_time(text) else return false
+// Whether the clock shows the typed time at `at`, on the workday or the day after. Unless it says
+// 1st or 2nd, the clock hasn't shown it on either day since `earliest`.
+spec fn is_next(
+  at: Instant,
+  typed: TypedTime,
+  earliest: Instant,
+  workday: Workday,
+  days: Week,
+) -> Bool {
   on_workday = days.midnight(workday) + typed.time
   at >= earliest
     and (days.shown_at(at) == on_workday or days.shown_at(at) == on_workday + 1440)
@@ -69,6 +74,21 @@ spec fn is_next(at: Instant, text: Str, earliest: Instant, workday: Workday, day
     })
 }
 
+// Whether only the other end of a break has am or pm, and this one is from 1:00 to 12:59.
+spec fn is_open(end: TypedTime, other: TypedTime) -> Bool {
+  other.has_am_or_pm and not end.has_am_or_pm and 60 <= end.time <= 12 * 60 + 59
+}
+
+// An end that's open may be in either half of the day. Any other is as it was typed.
+spec fn may_mean(end: TypedTime, other: TypedTime, meant: TypedTime) -> Bool {
+  meant.occurrence == end.occurrence
+    and if is_open(end, other) {
+      meant.time % 720 == end.time % 720
+    } else {
+      meant.time == end.time
+    }
+}
+
 spec fn is_typed_break(
   rest: Span,
   text: Str,
@@ -76,9 +96,16 @@ spec fn is_typed_break(
   workday: Workday,
   days: Week,
 ) -> Bool {
-  (from, to) = clock.cut_range(text) else return false
-  is_next(rest.start, from, start, workday, days)
-    and is_next(rest.end, to, rest.start, workday, days)
+  (from_text, to_text) = clock.cut_range(text) else return false
+  from = parse_typed_time(from_text) else return false
+  to = parse_typed_time(to_text) else return false
+  is_short = days.shown_at(rest.end) - days.shown_at(rest.start) < 12 * 60
+  (is_short or not (is_open(from, to) or is_open(to, from))) and any meant: TypedBreak {
+    may_mean(from, to, meant.from)
+      and may_mean(to, from, meant.to)
+      and is_next(rest.start, meant.from, start, workday, days)
+      and is_next(rest.end, meant.to, rest.start, workday, days)
+  }
 }
 
 // Returns the shift, or fails with the leftmost cell that's in the way.
@@ -93,7 +120,8 @@ pub fn Entry.shift(self, days: Week) -> Shift {
   }
 
   claim if succeeds {
-    is_next(result.span.end, unicode.trim(@finish), result.span.start, result.workday, days)
+    parse_typed_time(unicode.trim(@finish)) is some(typed)
+      and is_next(result.span.end, typed, result.span.start, result.workday, days)
   }
 
   // There's a break for each one that was typed, and no other.
@@ -117,13 +145,8 @@ pub fn Entry.shift(self, days: Week) -> Shift {
   claim if succeeds { shift.lie_apart_in(result.breaks, result.span) }
 
   if @person_key().is_empty() { fail Incomplete { column: :person, mistake: :missing } }
-  workday = days.parse_day(@required(:day))
-    else fail Incomplete { column: :day, mistake: :not_a_day }
-  start = start_instant(days, workday, @required(:start)) catch Mistake(mistake) {
-    fail Incomplete { column: :start, mistake }
-  }
-
-  span = span_until(days, workday, start, @required(:finish)) catch Mistake(mistake) {
+  Start { workday, at } = @read_start(days)
+  span = span_until(days, workday, at, read_time(@required(:finish))) catch Mistake(mistake) {
     fail Incomplete { column: :finish, mistake }
   }
 
@@ -132,6 +155,18 @@ pub fn Entry.shift(self, days: Week) -> Shift {
   }
 
   Shift { workday, span, breaks }
+}
+
+data Start { workday: Workday, at: Instant }
+
+fn Entry.read_start(self, days: Week) -> Start {
+  workday = days.parse_day(@required(:day))
+    else fail Incomplete { column: :day, mistake: :not_a_day }
+  at = start_instant(days, workday, read_time(@required(:start))) catch Mistake(mistake) {
+    fail Incomplete { column: :start, mistake }
+  }
+
+  Start { workday, at }
 }
 
 fn Entry.required(self, column: Column) -> Str {
@@ -146,16 +181,26 @@ table Occurrence | suffix: Str {
   second         | "2nd"
 }
 
-data TypedTime { time: TimeOfDay, occurrence: Occurrence? = none }
+data TypedTime { time: TimeOfDay, has_am_or_pm: Bool, occurrence: Occurrence? }
 
 fn parse_typed_time(text: Str) -> TypedTime? {
+  (rest, occurrence) = cut_occurrence(text.trim())
+  TypedTime { time: try clock.parse_time(rest), has_am_or_pm: clock.has_am_or_pm(rest), occurrence }
+}
+
+fn cut_occurrence(text: Str) -> (Str, Occurrence?) {
   for occurrence in Occurrence.all {
-    if text.trim().strip_suffix(occurrence.suffix) is some(rest) {
-      return TypedTime { time: try clock.parse_time(rest), occurrence }
-    }
+    if text.strip_suffix(occurrence.suffix) is some(rest) { return (rest, occurrence) }
   }
 
-  TypedTime { time: try clock.parse_time(text) }
+  (text, none)
+}
+
+fn read_time(text: Str) -> TypedTime { parse_typed_time(text) else fail Mistake.not_a_time }
+
+fn TypedTime.format(self) -> Text {
+  shown = clock.format_time(@time)
+  if @occurrence is some(chosen) { "{shown} {chosen.suffix}" } else { shown }
 }
 
 // Returns the instants that this may mean on the day that begins at `midnight`.
@@ -168,8 +213,7 @@ fn TypedTime.instants(self, days: Week, midnight: week.Reading) -> List<Instant>
   }
 }
 
-fn start_instant(days: Week, workday: Workday, text: Str) -> Instant {
-  typed = parse_typed_time(text) else fail Mistake.not_a_time
+fn start_instant(days: Week, workday: Workday, typed: TypedTime) -> Instant {
   match typed.instants(days, days.midnight(workday)) {
     [] => fail Mistake.skipped_time
     [only] => only
@@ -179,10 +223,9 @@ fn start_instant(days: Week, workday: Workday, text: Str) -> Instant {
 
 // Returns when the clock next shows this time, from `earliest` on. That's on the workday or the day
 // after it.
-fn next_instant(days: Week, workday: Workday, earliest: Instant, text: Str) -> Instant {
-  claim if succeeds { is_next(result, text, earliest, workday, days) }
+fn next_instant(days: Week, workday: Workday, earliest: Instant, typed: TypedTime) -> Instant {
+  claim if succeeds { is_next(result, typed, earliest, workday, days) }
 
-  typed = parse_typed_time(text) else fail Mistake.not_a_time
   for midnight in [days.midnight(workday), days.midnight(workday) + minutes_per_day] {
     instants = typed.instants(days, midnight)
     if instants.is_empty() and midnight + typed.time > days.reading(earliest) {
@@ -199,10 +242,49 @@ fn next_instant(days: Week, workday: Workday, earliest: Instant, text: Str) -> I
   fail Mistake.outside_shift
 }
 
-fn span_until(days: Week, workday: Workday, start: Instant, end_text: Str) -> Span {
-  end = next_instant(days, workday, start, end_text)
+fn span_until(days: Week, workday: Workday, start: Instant, to: TypedTime) -> Span {
+  end = next_instant(days, workday, start, to)
   if end == start { fail Mistake.no_length }
   Span { start, end }
+}
+
+data TypedBreak { from: TypedTime, to: TypedTime }
+
+fn TypedBreak.span(self, days: Week, start: Start) -> Span {
+  span_until(days, start.workday, next_instant(days, start.workday, start.at, @from), @to)
+}
+
+// Returns how far the clock moves on during the break. It takes the shift's start to tell that
+// 1:45 1st to 1:15 2nd goes back, and not round the clock.
+fn TypedBreak.minutes_on_clock(self, days: Week, start: Start?) -> Int {
+  round_the_clock = (@to.time - @from.time).floor_mod(minutes_per_day)
+  rest = @span(days, start else return round_the_clock) catch _ { return round_the_clock }
+  days.reading(rest.end) - days.reading(rest.start)
+}
+
+fn TypedTime.lacks_am_or_pm(self) -> Bool { not @has_am_or_pm and clock.is_on_dial(@time) }
+
+fn TypedTime.am(self) -> TypedTime { TypedTime { ..self, time: @time % noon } }
+
+fn TypedTime.pm(self) -> TypedTime { TypedTime { ..self, time: @time % noon + noon } }
+
+// If just one end has am or pm, the other takes whichever makes the break shorter.
+fn read_break(text: Str, days: Week, start: Start?) -> TypedBreak {
+  (from_text, to_text) = clock.cut_range(text) else fail Mistake.not_a_break
+  (from, to) = (read_time(from_text), read_time(to_text))
+  (am, pm) = if to.has_am_or_pm and from.lacks_am_or_pm() {
+    (TypedBreak { from: from.am(), to }, TypedBreak { from: from.pm(), to })
+  } else if from.has_am_or_pm and to.lacks_am_or_pm() {
+    (TypedBreak { from, to: to.am() }, TypedBreak { from, to: to.pm() })
+  } else {
+    return TypedBreak { from, to }
+  }
+
+  (with_am, with_pm) = (am.minutes_on_clock(days, start), pm.minutes_on_clock(days, start))
+
+  // Both are this long only if the end says 1st, and that time had passed when the break began.
+  if min(with_am, with_pm) >= 12 * 60 { fail Mistake.not_a_break }
+  if with_am < with_pm { am } else { pm }
 }
 
 fn read_breaks(days: Week, workday: Workday, whole: Span, text: Str) -> List<Span> {
@@ -210,6 +292,7 @@ fn read_breaks(days: Week, workday: Workday, whole: Span, text: Str) -> List<Spa
 
   var breaks = List<Span>()
   items = clock.list_items(text)
+  start = Start { workday, at: whole.start }
   for index, item in items {
     // Until they're sorted, the breaks match the typed items one for one.
     invariant breaks.size == index
@@ -224,8 +307,7 @@ fn read_breaks(days: Week, workday: Workday, whole: Span, text: Str) -> List<Spa
       every earlier in 0..later { not breaks[earlier].overlaps(breaks[later]) }
     }
 
-    (from, to) = clock.cut_range(item) else fail Mistake.not_a_break
-    rest = span_until(days, workday, next_instant(days, workday, whole.start, from), to)
+    rest = read_break(item, days, start).span(days, start)
     if rest.end > whole.end { fail Mistake.outside_shift }
     if breaks.any(other => other.overlaps(rest)) { fail Mistake.breaks_overlap }
     breaks.push(rest)
@@ -240,20 +322,17 @@ pub fn Entry.tidy(edit self, column: Column, days: Week) {
   tidied: Text? = match column {
     :person => @tidy_name()
     :day => days.parse_day(text).map(day => copy week.short_day_name(days.date(day)))
-    :start | :finish => tidy_time(text)
-    :breaks => clock.list_items(text).map(item => tidy_range(item) else item).join(", ")
+    :start | :finish => parse_typed_time(text).map(typed => typed.format())
+    :breaks => {
+      start: Start? = @read_start(days) catch _ { none }
+      clock.list_items(text).map(item => tidy_break(item, days, start)).join(", ")
+    }
   }
 
   @cell(column) = tidied else text
 }
 
-fn tidy_time(text: Str) -> Text? {
-  typed = try parse_typed_time(text)
-  shown = clock.format_time(typed.time)
-  if typed.occurrence is some(chosen) { "{shown} {chosen.suffix}" } else { shown }
-}
-
-fn tidy_range(text: Str) -> Text? {
-  (from, to) = try clock.cut_range(text)
-  "{try tidy_time(from)}-{try tidy_time(to)}"
+fn tidy_break(text: Str, days: Week, start: Start?) -> Text {
+  TypedBreak { from, to } = read_break(text, days, start) catch _ { return text }
+  "{from.format()}-{to.format()}"
 }

@@ -140,6 +140,19 @@ test "am or pm can be left off either end of a short break, even as the clocks c
   }
 }
 
+test "a break that's typed before its day and start is tidied to the shorter length too" {
+  expect_break("Ann|||", "5-5:30pm, 11:45pm-12:15", "17:00-17:30, 23:45-00:15", january())
+}
+
+test "a break with am at one end doesn't run round the clock to a 1st that has passed" {
+  typed = each("1:15am 2nd-1:45 1st", "1:45am 2nd-1:45 1st")
+  expect_break("Ann|Sun|1 2nd|150 1st", typed, typed, autumn())
+  expect spans("Ann|Sun|1 2nd|150 1st|{typed}", autumn()) fails Incomplete {
+    column: :breaks,
+    mistake: :not_a_break,
+  }
+}
+
 test "a name's case and spacing don't make another person" {
   expect row(" ann  LEE ").person_key() == row("Ann Lee").person_key()
   expect row("Anne Lee").person_key() != row("Ann Lee").person_key()
