@@ -525,6 +525,20 @@ fn old_sheet(holidays: [Text], entries: Str = "") -> Text {
     + "{night}, \"holidays\": [{dates}]}, \"entries\": [{entries}]}"
 }
 
+test "a week that was saved with noon in its night keeps it, and takes other settings"
+    with scenarios {
+  ann = `{"name": "Ann", "day": "Mon", "start": "09:00", "finish": "17:00"}`
+  on_machine(() => {
+    scenarios.write_file(this_week, old_sheet([], ann).replace(`"from": 1320`, `"from": 600`))
+    program = open()
+    press(program, "", "1 Ann Mon 09:00 17:00 60 0 420")
+    set_holidays(program, "2027-01-04")
+    press(program, "", "1 Ann Mon 09:00 17:00 0 0 480")
+    quit(program)
+    press(open(), ctrl_o, "Night hours 10:00-06:00")
+  })
+}
+
 fn in_older_folder(scene: fn()) {
   ann = `{"name": "Ann", "day": "Sun", "start": "20:00", "finish": "08:00", "breaks": ""}`
   on_machine(() => {

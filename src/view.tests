@@ -174,6 +174,21 @@ test "new settings divide the rows again" {
   expect screen.contains("1 Ann Mon 20 4+1 180 60 240")
 }
 
+test "night hours that include noon are refused, with advice" {
+  night = each("10-6", "10-6am", "12-6")
+  var desk = Desk.new(["Ann|Mon|9|17"])
+  screen = desk.press("{ctrl('o')}\t\t{ctrl('u')}{night}\t\r")
+  expect desk.state.rules == Rules.usual() and desk.session.focused_name() == "night"
+  expect screen.contains("Settings") and screen.contains("22-6 or 10pm-6am")
+}
+
+test "night hours may reach into the day, as far as noon" {
+  (night, minutes) = each(("10pm-6", "480 300 0"), ("0-12", "120 300 360"), ("18-7", "420 240 120"))
+  var desk = Desk.new(["Ann|Mon|6|19"])
+  screen = desk.press("{ctrl('o')}\t\t{ctrl('u')}{night}\r")
+  expect not screen.contains("Settings") and screen.contains("1 Ann Mon 6 19 {minutes}")
+}
+
 test "the settings say which of them hold for every week" {
   var desk = Desk.new()
   screen = desk.press(ctrl('o'))
