@@ -2,7 +2,7 @@ import random { Rng }
 import ./entry { Column }
 import ./model { Calendar, Settings, Shop, Work }
 import ./review
-import ./rules { Rules }
+import ./rules { Night, Rules }
 import ./samples { january, rows }
 
 type Desk { state: App, session: ui.Session }
@@ -187,6 +187,29 @@ test "night hours may reach into the day, as far as noon" {
   var desk = Desk.new(["Ann|Mon|6|19"])
   screen = desk.press("{ctrl('o')}\t\t{ctrl('u')}{night}\r")
   expect not screen.contains("Settings") and screen.contains("1 Ann Mon 6 19 {minutes}")
+}
+
+test "whatever night is typed, noon only stays premium in a week that had just that night" {
+  own = each(Night { from: 1320, to: 360 }, Night { from: 600, to: 360 })
+  times = [0, 360, 600, 719, 720, 721, 1320, 1440]
+  (from, to) = (each(times), each(times))
+  if from % 1440 == to % 1440 { return }
+  var has_noon = false, minute = from % 1440
+  while minute != to % 1440 {
+    if minute == 720 { has_noon = true }
+    minute = (minute + 1) % 1440
+  }
+
+  var desk = Desk.new()
+  before = Rules { ..Rules.usual(), night: own }
+  desk.state.set_rules(before)
+  night = Night { from, to }
+  typed = "{model.hours_and_minutes(from)}-{model.hours_and_minutes(to)}"
+  screen = desk.press("{ctrl('o')}{ctrl('u')}7\t\t{ctrl('u')}{typed}\r")
+  is_refused = has_noon and night != own
+  expect screen.contains("22-6 or 10pm-6am") == is_refused
+  expect desk.state.rules
+    == if is_refused { before } else { Rules { ..before, daily_threshold: 420, night } }
 }
 
 test "the settings say which of them hold for every week" {
