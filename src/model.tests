@@ -80,6 +80,10 @@ pub fn Work.typed(self, calendar: Calendar) -> Entry {
 // The thresholds and the night are in minutes, and the holidays are days of this week.
 pub data Settings { daily: Size?, weekly: Size?, night: Period?, holidays: List<Int> }
 
+pub fn Settings.has_noon_in_night(self) -> Bool {
+  @night is some(hours) and (hours.has(720) or hours.has(720 + 1440))
+}
+
 pub fn Settings.rules(self, calendar: Calendar) -> Rules {
   Rules {
     daily_threshold: @daily,

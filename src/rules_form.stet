@@ -12,7 +12,16 @@ pub table Field | title: Str         | advice: Str {
 
 pub data Form { daily: Text, weekly: Text, night: Text, holidays: Text }
 
-pub data Invalid { field: Field }
+pub type Mistake = unreadable | includes_noon
+
+pub data Invalid { field: Field, mistake: Mistake = :unreadable }
+
+pub fn Invalid.advice(self) -> Str {
+  match @mistake {
+    :unreadable => @field.advice
+    :includes_noon => "they can't include noon. Write 22-6 or 10pm-6am."
+  }
+}
 
 pub fn Form.of(current: Rules) -> Form {
   night =
@@ -35,8 +44,15 @@ pub fn Form.text(self, field: Field) -> edit Text {
 }
 
 // A field that's left blank turns its rule off.
-pub fn Form.rules(self) -> Rules {
-  Rules {
+pub fn Form.rules(self, current: Rules) -> Rules {
+  // No new night hours make noon premium, on any day.
+  claim if succeeds and result.night != current.night {
+    every reading: Int {
+      if reading.floor_mod(1440) == 12 * 60 { not result.is_night(reading) }
+    }
+  }
+
+  typed = Rules {
     daily_threshold: @threshold(:daily, minutes_per_day),
     weekly_threshold: @threshold(:weekly, 7 * minutes_per_day),
     night: if @night.is_blank() {
@@ -46,6 +62,13 @@ pub fn Form.rules(self) -> Rules {
     },
     holidays: parse_dates(@holidays) else fail Invalid { field: :holidays },
   }
+
+  // A week that was saved with such hours may keep them, so that its figures don't have to change.
+  if typed.night != current.night and typed.is_night(clock.noon) {
+    fail Invalid { field: :night, mistake: :includes_noon }
+  }
+
+  typed
 }
 
 // A threshold that's longer than its period was probably meant as minutes.

@@ -8,14 +8,14 @@ test "settings are read as she'd write them, and shown in the usual way" {
     holidays: "2027-12-25; 2027-01-01, 2027-12-25",
   }
 
-  expect typed.rules() == Rules {
+  expect typed.rules(Rules.usual()) == Rules {
     daily_threshold: 450,
     weekly_threshold: 2280,
     night: Night { from: 1380, to: 300 },
     holidays: [date("2027-01-01"), date("2027-12-25")],
   }
 
-  expect Form.of(typed.rules()) == Form {
+  expect Form.of(typed.rules(Rules.usual())) == Form {
     daily: "7h 30m",
     weekly: "38h",
     night: "23:00-05:00",
@@ -25,8 +25,8 @@ test "settings are read as she'd write them, and shown in the usual way" {
 
 test "a blank field turns its rule off" {
   off = Rules { daily_threshold: none, weekly_threshold: none, night: none, holidays: [] }
-  expect Form { daily: "", weekly: " ", night: "", holidays: "" }.rules() == off
-  expect Form.of(off).rules() == off
+  expect Form { daily: "", weekly: " ", night: "", holidays: "" }.rules(Rules.usual()) == off
+  expect Form.of(off).rules(Rules.usual()) == off
 }
 
 test "a field that can't be read is named" {
@@ -42,5 +42,5 @@ test "a field that can't be read is named" {
   )
   var typed = Form.of(Rules.usual())
   typed.text(field) = text
-  expect typed.rules() fails Invalid { field }
+  expect typed.rules(Rules.usual()) fails Invalid { field, mistake: :unreadable }
 }

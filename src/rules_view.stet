@@ -29,8 +29,8 @@ pub fn dialog(edit state: App) {
         })
       }
 
-      typed = state.form.rules() catch invalid {
-        ui.text("{invalid.field.title}: {invalid.field.advice}", style: styles.problem)
+      typed = state.form.rules(state.rules) catch invalid {
+        ui.text("{invalid.field.title}: {invalid.advice()}", style: styles.problem)
         if is_submitted { ui.focus(invalid.field.name) }
         return keys(edit state)
       }

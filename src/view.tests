@@ -377,7 +377,7 @@ fn Desk.go_to(edit self, row: Size, column: Column) -> Text {
   @press("{sideways}\x1b[H{down.repeat(row)}")
 }
 
-fn Desk.type_settings(edit self, settings: Settings, calendar: Calendar) {
+fn Desk.type_settings(edit self, settings: Settings, calendar: Calendar) -> Text {
   night = settings.night.map(
     hours => [hours.from, hours.to % 1440].map(at => model.hours_and_minutes(at)).join("-")
   )
@@ -387,7 +387,7 @@ fn Desk.type_settings(edit self, settings: Settings, calendar: Calendar) {
     night else "",
     settings.holidays.map(day => "{calendar.date(day)}").join(", "),
   ]
-  _ = @press("{ctrl('o')}{fields.map(text => "{ctrl('u')}{text}").join("\t")}\r")
+  @press("{ctrl('o')}{fields.map(text => "{ctrl('u')}{text}").join("\t")}\r")
 }
 
 // Makes the change on a drawn row, both by keys and in the model.
@@ -398,8 +398,18 @@ fn Draft.change(edit self, edit desk: Desk, change: Change, edit rng: Rng) {
   _ = desk.go_to(row, :person)
   match change {
     :settings => {
-      @shop.settings = model.draw_settings(edit rng)
-      return desk.type_settings(@shop.settings, calendar)
+      var drawn = model.draw_settings(edit rng)
+      screen = desk.type_settings(drawn, calendar)
+      if drawn.has_noon_in_night() and drawn.night != @shop.settings.night {
+        // She gives up those night hours, and keeps her other changes.
+        expect screen.contains("can't include noon")
+        _ = desk.press(escape)
+        drawn.night = @shop.settings.night
+        _ = desk.type_settings(drawn, calendar)
+      }
+
+      @shop.settings = drawn
+      return
     }
     :undo => {
       @rows = @history.pop() else before
