@@ -477,6 +477,35 @@ test "holidays that are entered or removed on one week hold for the others" with
   })
 }
 
+test "clearing the holidays asks first, and only Y removes them" with scenarios {
+  dates = "2027-01-01, 2027-01-06, 2027-12-25"
+  slip = "{ctrl_o}{ctrl_u}7h\t\t\t{ctrl_u}{enter}"
+  on_machine(() => {
+    first = new_shop("2027-01-04")
+    set_holidays(first, dates)
+    press(first, "Ann\rwed\r9\r17\r\r", "1 Ann Wed 09:00 17:00 0 0 480")
+    press(first, slip, "Remove 3 holidays? This changes every week.")
+    asked = screen(first)
+    expect asked.contains(dates)
+    first.type_text(enter)
+    scenarios.wait(1s)
+    expect screen(first) == asked
+    press(first, escape, "enter apply")
+    expect screen(first).contains("Daily threshold 7h") and screen(first).contains("Holidays none")
+    close_dialog(first, escape)
+    quit(first)
+
+    second = open()
+    press(second, "", "1 Ann Wed 09:00 17:00 0 0 480")
+    expect listed_holidays(second) == dates
+    press(second, ctrl_o, "Daily threshold 8h")
+    close_dialog(second, escape)
+    press(second, "{slip}Y", "1 Ann Wed 09:00 17:00 420 60 0")
+    quit(second)
+    expect listed_holidays(open()) == "none"
+  })
+}
+
 test "a holiday that changes an exported week is pointed out, and leaves its file alone"
     with scenarios {
   (holiday, status) = each(("2027-01-18", "changed since the export"), ("2027-01-19", "exported"))
