@@ -14,6 +14,11 @@ fn Desk.new(lines: [Str] = [], size: (Int, Int) = (80, 24)) -> Desk {
   }
 }
 
+fn Desk.with_holidays(dates: [Text], size: (Int, Int) = (80, 24)) -> Desk {
+  rules = Rules { ..Rules.usual(), holidays: dates.map(text => samples.date(text)) }
+  Desk { state: App.new(january(), rules, []), session: ui.Session.new(size, theme) }
+}
+
 fn Desk.frame(edit self) -> tui.Frame {
   @session.render((edit provider) => with ui.View = edit provider { _ = show(edit @state) })
 }
@@ -225,6 +230,43 @@ test "a long list of holidays wraps, and can be replaced as a whole" {
   expect dates.all(date => screen.contains(date)) and screen.contains("enter apply")
   _ = desk.press("\t\t\t{ctrl('u')}\r")
   expect desk.state.rules == Rules.usual()
+}
+
+// Whole edits are among the keys, so that a random run often gets as far as applying one.
+const settings_keys = [
+  "\x0f\t\t\t\x15\r",
+  "\x0f\t\t\t\x7f9\r",
+  "\x0f\x157\t\t\t\x152027-12-25, 2027-01-01\r",
+  "\x0f\t\t\t, 2027-05-01\r",
+  "\x0f",
+  "\t",
+  "\x15",
+  "\r",
+  " ",
+  "y",
+  "Y",
+  "n",
+  "\x19",
+  "\x1by",
+  "\x1b[200~y\x1b[201~",
+  "\x1a",
+  escape,
+]
+
+test "whatever is pressed, a holiday only goes by a Y to a question that named it" (
+  choices: List<u8>,
+) {
+  var desk = Desk.with_holidays(["2027-01-01", "2027-01-06", "2027-12-25"]), screen = ""
+  for choice in choices.first_items(20) {
+    keys = settings_keys[choice % settings_keys.size]
+    before = copy desk.state.rules.holidays
+    asked = replace(edit screen, desk.press(keys))
+    gone = before.filter(date => not desk.state.rules.holidays.has(date))
+    if gone.is_empty() { continue }
+    expect keys is "y" | "Y"
+    expect asked.contains("Remove {gone.size} holiday")
+    expect gone.all(date => asked.contains("{date}"))
+  }
 }
 
 test "settings that can't be read aren't applied, and Escape forgets them" {
