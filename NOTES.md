@@ -7,7 +7,6 @@
 4. Should new thresholds reach later weeks that already have rows? They don't, and nothing says that the weeks differ.
 5. Will anything else write to the folder, such as a sync from a second computer? A sheet that's replaced while its week is open is overwritten by the next change, and one that's removed is only written again by a change. Neither gets a warning.
 6. Is the CSV opened in Excel? It's UTF-8 with no byte-order mark, so Excel may garble a name such as Zoé. A mark would mend that, but can upset a payroll import.
-7. Should settings have an undo? Clearing the holidays and pressing Enter removes them from every week, without asking.
 
 ## Rules that must always hold
 1. Every minute that someone worked is paid exactly once, and no other minute is paid.
@@ -20,6 +19,7 @@
 8. A holiday that I removed never comes back by itself.
 9. A break with am or pm at just one end, and a time from 1:00 to 12:59 at the other, is never read as 12 hours or more on the clock.
 10. A saved week whose rows were complete and on the 24-hour clock keeps its figures.
+11. No holiday is removed unless I confirmed it.
 
 ## Other rules that a user would notice
 - A whole shift counts toward the daily threshold of the day on which it starts, and toward that day's week.

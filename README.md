@@ -20,7 +20,7 @@ Press Up, and the panel explains that row:
     Mon 12:30–16:30  240 min  ordinary  within the thresholds
     Mon 16:30–18:00   90 min  overtime  past the daily threshold
 
-Night hours and holidays are premium, which outranks overtime. Night hours can't include noon, so write `22-6` or `10pm-6am`, and not `10-6`. A week that already has such hours keeps them until you change them. The holidays are the whole shop's, so adding or removing one holds for every week. The thresholds and night hours belong to each week, and carry on to the later weeks that have no rows or settings of their own yet.
+Night hours and holidays are premium, which outranks overtime. Night hours can't include noon, so write `22-6` or `10pm-6am`, and not `10-6`. A week that already has such hours keeps them until you change them. The holidays are the whole shop's, so adding or removing one holds for every week. Before any is removed or changed, you're asked: Y goes ahead, and N or Esc returns to the settings with none of them applied. The thresholds and night hours belong to each week, and carry on to the later weeks that have no rows or settings of their own yet.
 
 A finish that's before the start is on the next day. If just one end of a break has am or pm, and the other is from 1:00 to 12:59, that end takes whichever makes the break shorter: `5-5:30pm` becomes 17:00-17:30, and `5-5pm` is refused. You can paste rows from a spreadsheet, with the columns in the order above.
 
@@ -58,7 +58,7 @@ The proofs cover any rows and settings. Those about results hold for calls that 
 
 **The explanations.** A shift's parts cover it from start to finish, with no gap or overlap. Each is one of its breaks, or has the rate of its minutes, and a reason that's chosen from their threshold, night and holiday. Each threshold that's passed has a moment at which overtime began. That's the first minute worked past it, with exactly the threshold's minutes before it. The words for each reason and moment, the amount of daily overtime that a sentence mentions, and which sentences the panel picks are only tested.
 
-**The settings.** Night hours that are accepted never include noon, unless they're the ones that the week already has. That all others are accepted, and reading the settings' text, are only tested.
+**The settings.** Night hours that are accepted never include noon, unless they're the ones that the week already has. Settings that lack one of the holidays are only applied after a Y, and the question's list is just those that they lack. That all other night hours are accepted, reading the settings' text, which keys count as Y, and drawing the question are only tested.
 
 **Nothing is out of date.** After any edit, undo, paste or change of settings, the program's figures are those of the rows and settings as they are. That a key makes the right edit, and drawing the figures, are only tested.
 

@@ -1,4 +1,5 @@
 // The state of the program, and what the manager can do to it. It knows nothing about the screen.
+import time { Date }
 import ./entry { Entry }
 import ./grid { Grid }
 import ./payroll { Report }
@@ -7,7 +8,8 @@ import ./rules { Rules }
 import ./rules_form { Form }
 import ./week { Week }
 
-pub type Dialog = whole_week | settings | totals | message(Text)
+// `removal` asks whether to apply these settings, which lack some of the holidays.
+pub type Dialog = whole_week | settings | removal(Rules) | totals | message(Text)
 
 pub type App {
   pub readonly days: Week,
@@ -57,6 +59,39 @@ pub fn App.set_rules(edit self, take rules: Rules) {
 
   @rules = rules
   @review = Frozen.of(Review.of(@grid.entries, @days, @rules, @neighbors))
+}
+
+// Returns the holidays that these settings would remove, earliest first.
+pub fn App.holidays_removed_by(self, typed: Rules) -> List<Date> {
+  claim every date: Date {
+    result.has(date) == (@rules.holidays.has(date) and not typed.holidays.has(date))
+  }
+
+  Set.of(@rules.holidays).difference(Set.of(typed.holidays)).keys().sorted()
+}
+
+// Applies the settings, unless they'd remove a holiday. Then it only asks.
+pub fn App.submit_settings(edit self, typed: Rules) {
+  claim if every date in old @rules.holidays { typed.holidays.has(date) } {
+    @rules == typed and @dialog is none
+  } else {
+    @rules == old @rules and @dialog == :removal(typed)
+  }
+
+  if @holidays_removed_by(typed).is_empty() {
+    @set_rules(typed)
+    @dialog = none
+  } else {
+    @dialog = :removal(typed)
+  }
+}
+
+pub fn App.confirm_removal(edit self) {
+  claim if old @dialog is some(:removal(typed)) { @rules == typed } else { @rules == old @rules }
+
+  some(:removal(typed)) = @dialog else return
+  @set_rules(typed)
+  @dialog = none
 }
 
 pub fn App.outcome(self, row: Size) -> Outcome {

@@ -10,15 +10,21 @@ import terminal
 import time { Date }
 import zone
 import extra/term_ui as ui
+import ./app { App }
 import ./archive
 import ./holidays
 import ./office { Office }
+import ./rules_view
 import ./view
 import ./week { FirstDay }
 
 // Nothing reaches payroll or a sheet except by the two methods whose claims say what they save.
 claim never uses archive.save_payroll except [Office.export]
 claim never uses archive.save except [Office.save]
+
+// Nor do the settings change except by the two whose claims say when a holiday may go.
+claim never uses App.set_rules except [App.submit_settings, App.confirm_removal]
+claim never uses App.confirm_removal except [rules_view.removal_dialog]
 
 claim never uses files except [
   files.read,

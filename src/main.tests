@@ -178,6 +178,7 @@ test "on every screen, no control key but Ctrl-C and Ctrl-Q leaves the program" 
   (opener, title) = each(
     ("", "ctrl+q quit"),
     (ctrl_o, "Settings"),
+    ("{ctrl_o}\t\t\t{ctrl_u}{enter}", "Remove 1 holiday?"),
     (ctrl_e, "Totals"),
     ("\x1b[A\x17", "escape close"),
     (ctrl_f, "Sorry"),
@@ -188,7 +189,7 @@ test "on every screen, no control key but Ctrl-C and Ctrl-Q leaves the program" 
       if key == ctrl_c or key == ctrl_q { continue }
       scenarios.write_file(this_week, old_sheet([], `{"name": "Ann"}`))
       scenarios.write_file("shop/2027-01-18.json", "shopping list")
-      scenarios.write_file("shop/holidays.json", `{"holidays": []}`)
+      scenarios.write_file("shop/holidays.json", `{"holidays": ["2027-12-25"]}`)
       program = open()
       press(program, opener, title)
       program.type_text(key)
@@ -417,6 +418,13 @@ fn set_holidays(program: HostProcess, dates: Str) {
   close_dialog(program, "\t\t\t{ctrl_u}{dates}{enter}")
 }
 
+// The same, for a list that lacks some of the holidays.
+fn remove_holidays(program: HostProcess, left: Str) {
+  press(program, ctrl_o, "Night hours")
+  press(program, "\t\t\t{ctrl_u}{left}{enter}", "This changes every week.")
+  close_dialog(program, "y")
+}
+
 // Returns the holidays as the settings show them, without the borders between their rows.
 fn listed_holidays(program: HostProcess) -> Text {
   press(program, ctrl_o, "Night hours")
@@ -458,7 +466,7 @@ test "holidays that are entered or removed on one week hold for the others" with
     press(first, ctrl_f, "1 Bob Mon 09:00 17:00 0 0 480")
     press(first, ctrl_f.repeat(4), "Week of Mon 2027-02-15")
     press(first, "Cy\r{monday_at_nine}", "1 Cy Mon 09:00 17:00 0 0 480")
-    set_holidays(first, "2027-02-15")
+    remove_holidays(first, left: "2027-02-15")
     quit(first)
 
     second = open("--week 2027-01-11")
@@ -503,6 +511,20 @@ test "clearing the holidays asks first, and only Y removes them" with scenarios 
     press(second, "{slip}Y", "1 Ann Wed 09:00 17:00 420 60 0")
     quit(second)
     expect listed_holidays(open()) == "none"
+  })
+}
+
+test "nothing is saved if the program ends while it's asking about holidays" with scenarios {
+  on_machine(() => {
+    program = new_shop("2027-01-04")
+    set_holidays(program, "2027-12-25")
+    scenarios.wait(1s)
+    before = (read_file(this_week), read_file("shop/holidays.json"))
+    press(program, "{ctrl_o}{ctrl_u}7h\t\t\t{ctrl_u}{enter}", "Remove 1 holiday?")
+    scenarios.wait(1s)
+    program.type_text(ctrl_c)
+    expect program.wait_for_exit(5s) == 130
+    expect (read_file(this_week), read_file("shop/holidays.json")) == before
   })
 }
 
@@ -584,7 +606,7 @@ test "an older folder has the holidays of all its sheets, until they're removed"
     expect listed_holidays(first) == "2027-01-18, 2027-02-15"
     press(first, ctrl_f, "Week of Mon 2027-01-18")
     expect listed_holidays(first) == "2027-01-18, 2027-02-15"
-    set_holidays(first, "")
+    remove_holidays(first, left: "")
     quit(first)
 
     second = open("--week 2027-01-18")
@@ -611,7 +633,7 @@ test "if the holidays' file is lost, she's told, and the older sheets' lists don
     with scenarios {
   in_older_folder(() => {
     first = open("--week 2027-01-11")
-    set_holidays(first, "2027-12-25")
+    remove_holidays(first, left: "2027-12-25")
     quit(first)
     scenarios.remove_file("shop/holidays.json")
     message = refusal("shop --week 2027-01-18")
@@ -626,7 +648,7 @@ test "holidays that can't be saved are reported, and are saved once there's room
   in_older_folder(() => {
     first = open("--week 2027-01-11")
     scenarios.set_disk_fault(:full)
-    set_holidays(first, "2027-12-25")
+    remove_holidays(first, left: "2027-12-25")
     press(first, ctrl_f + ctrl_q, `Not saved: "shop/holidays.json"`)
     press(first, ctrl_e + enter, "Not exported")
     close_dialog(first, escape)
@@ -641,7 +663,7 @@ test "holidays that can't be saved at the end are printed" with scenarios {
   in_older_folder(() => {
     program = open()
     scenarios.set_disk_fault(:full)
-    set_holidays(program, "2027-12-25")
+    remove_holidays(program, left: "2027-12-25")
     program.type_text(ctrl_c)
     expect program.wait_for_exit(5s) == 1
     expect program.terminal_output().contains(`"2027-12-25"`)
@@ -746,8 +768,13 @@ fn ModelShop.follow(edit self, edit program: HostProcess, step: Step) {
     }
     :add_or_remove(edge) => {
       day = edge.day()
-      if @holidays.has(day) { _ = @holidays.swap_remove(day) } else { @holidays.add(day) }
-      set_holidays(program, @listed())
+      if @holidays.has(day) {
+        _ = @holidays.swap_remove(day)
+        remove_holidays(program, left: @listed())
+      } else {
+        @holidays.add(day)
+        set_holidays(program, @listed())
+      }
     }
     :turn_to(week) => {
       keys = (if week > @week { ctrl_f } else { ctrl_b }).repeat((week - @week).abs())

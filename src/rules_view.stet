@@ -1,6 +1,7 @@
-// The dialog in which the settings are changed.
+// The dialog in which the settings are changed, and the one that asks before holidays are removed.
 import extra/term_ui as ui
 import ./app { App }
+import ./rules { Rules }
 import ./rules_form { Field }
 import ./styles
 
@@ -37,11 +38,7 @@ pub fn dialog(edit state: App) {
 
       ui.text("Holidays are written as 2027-12-25, with commas between.", style: styles.muted)
       ui.text("They hold for every week. The other settings are this week's.", style: styles.muted)
-      if is_submitted {
-        state.set_rules(typed)
-        state.dialog = none
-      }
-
+      if is_submitted { state.submit_settings(typed) }
       keys(edit state)
     }),
   )
@@ -50,4 +47,26 @@ pub fn dialog(edit state: App) {
 fn keys(edit state: App) {
   if ui.is_pressed(:escape) { state.dialog = none }
   ui.label("tab next field  enter apply  esc cancel", style: styles.muted)
+}
+
+// The settings stay open beneath the question, so that she returns to them as she left them.
+pub fn removal_dialog(edit state: App, typed: Rules) {
+  claim before App.confirm_removal(_) { last is_letter_pressed('y', 'Y') returned true }
+
+  dialog(edit state)
+  removed = state.holidays_removed_by(typed)
+  ui.dialog("removal", "Holidays", width: :fixed(80), height: :fill, () => {
+    ui.column(gap: 1, padding: (1, 0), () => {
+      count = removed.size.with_noun("holiday", "holidays")
+      ui.text("Remove {count}? This changes every week.", style: styles.problem)
+      ui.scroll("dates", () => ui.text(removed.map(date => "{date}").join(", ")))
+      ui.label("y remove  n or esc go back", style: styles.muted)
+      if is_letter_pressed('y', 'Y') { state.confirm_removal() }
+      if is_letter_pressed('n', 'N') or ui.is_pressed(:escape) { state.dialog = :settings }
+    })
+  })
+}
+
+fn is_letter_pressed(lower: Char, upper: Char) -> Bool {
+  ui.is_pressed(:char(lower)) or ui.is_pressed(:char(upper))
 }

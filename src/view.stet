@@ -29,6 +29,7 @@ pub fn show(edit state: App) -> Request? {
   match state.dialog {
     none => return sheet_keys(edit state)
     some(:settings) => rules_view.dialog(edit state)
+    some(:removal(typed)) => rules_view.removal_dialog(edit state, typed)
     some(:totals) => if totals_view.dialog(edit state) { return :export }
     some(:message(text)) => message_dialog(edit state, text)
     some(:whole_week) => why_view.week_dialog(edit state)

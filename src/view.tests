@@ -228,8 +228,47 @@ test "a long list of holidays wraps, and can be replaced as a whole" {
   var desk = Desk.new()
   screen = desk.press("{ctrl('o')}\t\t\t{dates.join(", ")}\r{ctrl('o')}")
   expect dates.all(date => screen.contains(date)) and screen.contains("enter apply")
-  _ = desk.press("\t\t\t{ctrl('u')}\r")
+  _ = desk.press("\t\t\t{ctrl('u')}\ry")
   expect desk.state.rules == Rules.usual()
+}
+
+test "changing a date asks about the old one, and adding or reordering dates doesn't ask" {
+  (typed, is_asked) = each(
+    ("2027-01-01, 2027-12-26", true),
+    ("2027-01-01, 2027-01-01", true),
+    ("2027-12-25, 2027-01-01", false),
+    ("2027-01-01, 2027-05-01, 2027-12-25", false),
+  )
+  var desk = Desk.with_holidays(["2027-01-01", "2027-12-25"])
+  screen = desk.press("{ctrl('o')}\t\t\t{ctrl('u')}{typed}\r")
+  expect screen.contains("Remove 1 holiday?") == is_asked
+  expect screen.contains("2027-12-25") == is_asked and not screen.contains("2027-01-01")
+  expect (desk.state.dialog is none) == not is_asked
+}
+
+test "other keys leave the question alone, and N or Escape returns to the settings as they were" {
+  answer = each("n", "N", escape)
+  var desk = Desk.with_holidays(["2027-01-01", "2027-12-25"])
+  before = copy desk.state.rules
+  typed = desk.press("{ctrl('o')}{ctrl('u')}7\t\t\t\x7f6")
+  asked = desk.press("\r")
+  for keys in ["\r", "x", " ", "\t", "\x7f", ctrl('u'), ctrl('z'), "\x1b[200~y\x1b[201~"] {
+    expect desk.press(keys) == asked
+  }
+
+  expect desk.press(answer) == typed and desk.state.rules == before
+  expect desk.press("\x7f7").contains("Holidays 2027-01-01, 2027-12-27")
+}
+
+test "the question names as many holidays as fit, earliest first, however they were listed" {
+  (count, rows, named) = each((3, 24, 3), (108, 24, 108), (200, 24, 108), (200, 40, 200))
+  dates = List.filled_by(count, index => "{2027 + index}-12-25")
+  var desk = Desk.with_holidays(dates.reversed() + [dates[0]], (80, rows))
+  screen = desk.press("{ctrl('o')}\t\t\t{ctrl('u')}\r")
+  expect screen.contains("Remove {count} holidays? This changes every week.")
+  expect screen.words().filter(word => word.contains("-12-25")).map(word => copy word[..10])
+    == dates[..named]
+  expect screen.contains("y remove n or esc go back")
 }
 
 // Whole edits are among the keys, so that a random run often gets as far as applying one.
@@ -441,15 +480,18 @@ fn Draft.change(edit self, edit desk: Desk, change: Change, edit rng: Rng) {
   match change {
     :settings => {
       var drawn = model.draw_settings(edit rng)
-      screen = desk.type_settings(drawn, calendar)
+      var screen = desk.type_settings(drawn, calendar)
       if drawn.has_noon_in_night() and drawn.night != @shop.settings.night {
         // She gives up those night hours, and keeps her other changes.
         expect screen.contains("can't include noon")
         _ = desk.press(escape)
         drawn.night = @shop.settings.night
-        _ = desk.type_settings(drawn, calendar)
+        screen = desk.type_settings(drawn, calendar)
       }
 
+      is_removing = @shop.settings.holidays.any(day => not drawn.holidays.has(day))
+      expect screen.contains("This changes every week.") == is_removing
+      if is_removing { _ = desk.press("y") }
       @shop.settings = drawn
       return
     }
