@@ -321,6 +321,19 @@ test "pasted rows are divided at once" {
   expect desk.press("\x1b[200~Ann\tMon\t9\t18\x1b[201~").contains("1 Ann Mon 09:00 18:00 480 60 0")
 }
 
+test "a spreadsheet's times can be pasted with their seconds, if those are :00" {
+  var desk = Desk.new()
+  screen = desk.press("\x1b[200~Di\tTue\t9:00:00 AM\t17:30:00\t12:00:00-12:30:00\x1b[201~")
+  expect screen.contains("1 Di Tue 09:00 17:30 12:00-12:30 480 0 0")
+}
+
+test "other seconds are refused, and the panel says that times are in whole minutes" {
+  var desk = Desk.new()
+  screen = desk.press("\x1b[200~Di\tTue\t9:00:30\t17:30:00\t12:00:00-12:30:00\x1b[201~{up}")
+  expect screen.contains("! check the start")
+  expect screen.contains("Start: times are in whole minutes")
+}
+
 test "an invisible mark in a pasted name doesn't make a second person, who'd miss their overtime" {
   mark = each("\u{200b}", "\u{feff}", "\u{2060}", "\u{ad}", "\u{200e}", "\u{202c}")
   var desk = Desk.new(["Ann|Mon|7|15"])
