@@ -1,3 +1,4 @@
+import ./explain
 import ./model { Calendar }
 import ./samples { autumn, january, row, spring }
 
@@ -150,6 +151,35 @@ test "a break with am at one end doesn't run round the clock to a 1st that has p
   expect spans("Ann|Sun|1 2nd|150 1st|{typed}", autumn()) fails Incomplete {
     column: :breaks,
     mistake: :not_a_break,
+  }
+}
+
+fn advice_on(typed: Entry) -> Text {
+  _ = typed.shift(autumn()) catch problem { return explain.advice(problem) }
+  ""
+}
+
+test "in every cell and on either clock, seconds of :00 change nothing, and others are refused" {
+  (cells, column) = each(
+    ("Ann|Mon|9:00#|17", Column.start),
+    ("Ann|Mon|12:00# AM|17", :start),
+    ("Ann|Sun|1:30#am 2nd|9", :start),
+    ("Ann|Mon|9|24:00#", :finish),
+    ("Ann|Mon|9|5:59#p", :finish),
+    ("Ann|Mon|9|17|1:00#-1:30 PM", :breaks),
+    ("Ann|Mon|9|17|10-11, 12-12:30#", :breaks),
+  )
+  var plain = row(cells.replace("#", "")), whole = row(cells.replace("#", ":00"))
+  expect whole.shift(autumn()) == plain.shift(autumn())
+  plain.tidy(column, autumn())
+  whole.tidy(column, autumn())
+  expect whole == plain
+
+  for seconds in List.filled_by(60, index => (index + 1).zero_pad(2)) + ["0", "000", "00.5"] {
+    var typed = row(cells.replace("#", ":{seconds}"))
+    typed.tidy(column, autumn())
+    expect typed.cell(column).contains(":{seconds}")
+    expect advice_on(typed).starts_with("{column.title}: times are in whole minutes")
   }
 }
 

@@ -217,6 +217,15 @@ test "whatever night is typed, noon only stays premium in a week that had just t
     == if is_refused { before } else { Rules { ..before, daily_threshold: 420, night } }
 }
 
+test "night hours take seconds of :00 at either end, and no others" {
+  (night, seconds) = (each("9:00# PM-5", "21-5:00#"), each(0..60))
+  var desk = Desk.new()
+  screen = desk.press("{ctrl('o')}\t\t{ctrl('u')}{night.replace("#", ":{seconds.zero_pad(2)}")}\r")
+  expect screen.contains("Night hours: times are in whole minutes") == (seconds != 0)
+  expect desk.state.rules.night
+    == if seconds == 0 { Night { from: 1260, to: 300 } } else { Rules.usual().night }
+}
+
 test "the settings say which of them hold for every week" {
   var desk = Desk.new()
   screen = desk.press(ctrl('o'))
