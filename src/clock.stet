@@ -6,7 +6,7 @@ pub const noon = 720
 // Minutes since midnight. The largest is 24:00, the midnight that ends the day.
 pub type TimeOfDay = Int where 0 <= it <= minutes_per_day
 
-// Reads a time such as 9, 930, 09:30, 24:00, 5pm or 5:30p.
+// Reads a time such as 9, 930, 09:30, 17:00:00, 24:00, 5pm or 5:30p.
 pub fn parse_time(text: Str) -> TimeOfDay? {
   lower = text.trim().lower_ascii()
   (digits, half) = cut_am_or_pm(lower) else return parse_digits(lower)
@@ -33,7 +33,7 @@ fn parse_twelve_hour(text: Str) -> TimeOfDay? {
 fn parse_digits(text: Str) -> TimeOfDay? {
   if not text.is_ascii() { return none }
   (hours, minutes) = match text.cut(':') {
-    (before, some(after)) => (before, after)
+    (before, some(after)) => (before, after.trim_suffix(":00"))
     _ if text.size > 2 => (text[..text.size - 2], text[text.size - 2..])
     else => (text, "00")
   }
@@ -41,6 +41,16 @@ fn parse_digits(text: Str) -> TimeOfDay? {
   if hours.size > 2 or minutes.size != 2 { return none }
   TimeOfDay.of(try total_minutes(hours, minutes))
 }
+
+const seconds_chars = ascii_set("0123456789.")
+
+// Whether this has seconds other than :00, which `parse_time` refuses.
+pub fn has_odd_seconds(text: Str) -> Bool {
+  rest = text.split(':').get(2) else return false
+  rest[..rest.skip(0, seconds_chars)] is not "" | "00"
+}
+
+pub const seconds_advice = "times are in whole minutes, so any seconds have to be :00."
 
 fn total_minutes(hours_text: Str, minutes_text: Str) -> Size? {
   hours = try u32.of(try hours_text.parse_digits(10))

@@ -15,6 +15,10 @@ test "what isn't a time is refused" {
   expect parse_time(text) is none
 }
 
+test "seconds only come once, after the hours and the minutes" {
+  expect parse_time(each("9::00", "930:00", ":00:00", "9:00:", "9:00:00:00", "25:00:00")) is none
+}
+
 test "am and pm need an hour from 1 to 12" {
   expect parse_time(each("pm", "0am", "0:30pm", "13pm", "17:00am")) is none
 }
@@ -34,6 +38,8 @@ test "every minute of the day can be typed on either clock" {
         "{hour}:{digits}",
         "{dial}{digits}{half}",
         "{dial}:{digits} {half}m",
+        "{hour}:{digits}:00",
+        "{dial}:{digits}:00 {half}m",
       ] {
         expect parse_time(text) == hour * 60 + minute
       }
@@ -44,7 +50,9 @@ test "every minute of the day can be typed on either clock" {
 test "a length can be typed in several ways" {
   expect parse_length(each("8", "8h", "8:00", " 8 H ")) == 480
   expect parse_length(each("37:30", "37h30", "37h 30m")) == 2250
-  expect parse_length(each("", "h", "37.5", "7:5", "7:60", "30m", "-8", "99999999999999")) is none
+  expect parse_length(
+    each("", "h", "37.5", "7:5", "7:60", "30m", "-8", "8:00:00", "99999999999999")
+  ) is none
 }
 
 test "a length reads back as it's shown" (minutes: u16) {
@@ -60,4 +68,5 @@ test "ranges and lists" {
 test "no text makes a parser panic" (text: Text) {
   _ = parse_time(text)
   _ = parse_length(text)
+  _ = has_odd_seconds(text)
 }

@@ -44,6 +44,7 @@ pub table Mistake | advice: Str {
   missing         | "it has to be filled in."
   not_a_day       | "write a day of this week, such as Mon."
   not_a_time      | "write a time such as 9, 930, 17:30 or 5:30pm."
+  odd_seconds     | clock.seconds_advice
   not_a_break     | "write when each break began and ended, as in 12-12:30, 15-15:15."
   no_length       | "it ends at the same time as it begins."
   outside_shift   | "a break has to lie between the start and the finish."
@@ -196,7 +197,10 @@ fn cut_occurrence(text: Str) -> (Str, Occurrence?) {
   (text, none)
 }
 
-fn read_time(text: Str) -> TypedTime { parse_typed_time(text) else fail Mistake.not_a_time }
+fn read_time(text: Str) -> TypedTime {
+  parse_typed_time(text)
+    else fail if clock.has_odd_seconds(text) { Mistake.odd_seconds } else { Mistake.not_a_time }
+}
 
 fn TypedTime.format(self) -> Text {
   shown = clock.format_time(@time)

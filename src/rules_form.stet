@@ -12,13 +12,14 @@ pub table Field | title: Str         | advice: Str {
 
 pub data Form { daily: Text, weekly: Text, night: Text, holidays: Text }
 
-pub type Mistake = unreadable | includes_noon
+pub type Mistake = unreadable | odd_seconds | includes_noon
 
 pub data Invalid { field: Field, mistake: Mistake = :unreadable }
 
 pub fn Invalid.advice(self) -> Str {
   match @mistake {
     :unreadable => @field.advice
+    :odd_seconds => clock.seconds_advice
     :includes_noon => "they can't include noon. Write 22-6 or 10pm-6am."
   }
 }
@@ -55,11 +56,7 @@ pub fn Form.rules(self, current: Rules) -> Rules {
   typed = Rules {
     daily_threshold: @threshold(:daily, minutes_per_day),
     weekly_threshold: @threshold(:weekly, 7 * minutes_per_day),
-    night: if @night.is_blank() {
-      none
-    } else {
-      parse_night(@night) else fail Invalid { field: :night }
-    },
+    night: if @night.is_blank() { none } else { read_night(@night) },
     holidays: parse_dates(@holidays) else fail Invalid { field: :holidays },
   }
 
@@ -79,10 +76,16 @@ fn Form.threshold(self, field: Field, period: Int) -> Size? {
   minutes
 }
 
-fn parse_night(text: Str) -> Night? {
-  (from_text, to_text) = try clock.cut_range(text)
-  (from, to) = (try clock.parse_time(from_text), try clock.parse_time(to_text))
-  if from % minutes_per_day == to % minutes_per_day { none } else { Night { from, to } }
+fn read_night(text: Str) -> Night {
+  (from_text, to_text) = clock.cut_range(text) else fail Invalid { field: :night }
+  (from, to) = (read_night_time(from_text), read_night_time(to_text))
+  if from % minutes_per_day == to % minutes_per_day { fail Invalid { field: :night } }
+  Night { from, to }
+}
+
+fn read_night_time(text: Str) -> clock.TimeOfDay {
+  if clock.has_odd_seconds(text) { fail Invalid { field: :night, mistake: :odd_seconds } }
+  clock.parse_time(text) else fail Invalid { field: :night }
 }
 
 fn parse_dates(text: Str) -> List<Date>? {
