@@ -66,6 +66,11 @@ test "a time that the clocks skipped is refused" {
   expect spans("Ann|Sun|22|230", spring()) == ["Sun 22:00 for 270"]
 }
 
+test "1st and 2nd can be in either case" {
+  expect spans("Ann|Sat|22|130 {each("1ST", "1St")}", autumn()) == ["Sat 22:00 for 210"]
+  expect spans("Ann|Sat|22|130 {each("2ND", "2nD")}", autumn()) == ["Sat 22:00 for 270"]
+}
+
 test "a time that the clocks showed twice has to say which" {
   expect spans(each("Ann|Sat|22|130", "Ann|Sun|130|9"), autumn()) fails Incomplete {
     mistake: :repeated_time,

@@ -62,6 +62,14 @@ test "a break that has no length, or runs into the night, holds back the export"
   expect desk.press(ctrl('e')).contains("Fix 1 row before exporting.")
 }
 
+test "on the night when the clocks go back, the table says which time a row has" {
+  (second, days) = (each("2nd", "2ND"), Week.new(samples.date("2026-10-26"), samples.new_york()))
+  var desk = Desk { ..Desk.new(), state: App.new(days, Rules.usual(), []) }
+  screen = desk.press("Ed\rSat\r18\r1:30 1st\r\rFay\rSat\r18\r1:30 {second}\r\r")
+  expect screen.contains("1 Ed Sat 18:00 01:30 1st+1 240 0 210")
+  expect screen.contains("2 Fay Sat 18:00 01:30 2nd+1 240 0 270")
+}
+
 test "overlapping rows name each other, until one is deleted" {
   var desk = Desk.new(["Ann|Mon|9|17", "Ann|Mon|16|20"])
   screen = desk.press("")
