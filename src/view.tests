@@ -1,6 +1,6 @@
 import random { Rng }
 import ./entry { Column }
-import ./model { Calendar, Settings, Shop, Work }
+import ./model { Calendar, Period, Settings, Shop, Work }
 import ./review
 import ./rules { Night, Rules }
 import ./samples { january, rows }
@@ -438,6 +438,35 @@ test "the panel explains each row as the model does" (seed: u64, calendar: Calen
   var desk = Desk.of(shop)
   for row in 0..shop.rows.size {
     expect_panel(shop, row, desk.press(if row == 0 { "" } else { down }))
+  }
+}
+
+test "at 80 columns, a row around a clock change shows all its times and figures" {
+  calendar = each(Calendar.all)
+  offsets = [-400, -61, -60, -30, -1, 0, 29, 59, 60]
+  (from, to) = (calendar.change + each(offsets), calendar.change + each(offsets))
+  if from >= to { return }
+
+  // Bob has a break, and a start that may be a repeated time.
+  (first, rest) = (calendar.change - each(30, 120), calendar.change + 180)
+  works: List<Work> = [
+    Work { name: "Ann", whole: Period { from, to }, breaks: [] },
+    Work {
+      name: "Bob",
+      whole: Period { from: first, to: rest + 60 },
+      breaks: [Period { from: rest, to: rest + 30 }],
+    },
+  ]
+  settings = Settings { daily: 60, weekly: none, night: Period { from: 0, to: 90 }, holidays: [] }
+  in_week = works.filter(work => 0 <= calendar.day(work.whole.from) < 7)
+  shop = Shop { calendar, settings, rows: in_week, elsewhere: [] }
+  var desk = Desk.of(shop)
+  screen = desk.press("")
+  for row, work in in_week {
+    typed = work.typed(calendar)
+    mark = if calendar.day(work.whole.to - 1) > calendar.day(work.whole.from) { "+1" } else { "" }
+    times = "{typed.start} {typed.finish}{mark} {typed.breaks}".trim()
+    expect screen.lines()[2 + row].ends_with(" {times} {figures(shop.worked(work.person()))}")
   }
 }
 
