@@ -191,7 +191,10 @@ fn parse_typed_time(text: Str) -> TypedTime? {
 
 fn cut_occurrence(text: Str) -> (Str, Occurrence?) {
   for occurrence in Occurrence.all {
-    if text.strip_suffix(occurrence.suffix) is some(rest) { return (rest, occurrence) }
+    ending = text.last_bytes(occurrence.suffix.size)
+    if ending.equals_no_case_ascii(occurrence.suffix) {
+      return (text.trim_suffix(ending), occurrence)
+    }
   }
 
   (text, none)
@@ -334,6 +337,14 @@ pub fn Entry.tidy(edit self, column: Column, days: Week) {
   }
 
   @cell(column) = tidied else text
+}
+
+// Returns a start or a finish as `tidy` would write it, if it says 1st or 2nd.
+pub fn Entry.repeated_time(self, column: Column) -> Text? {
+  if column is not :start | :finish { return none }
+  text = unicode.trim(@cell(column))
+  if cut_occurrence(text).1 is none { return none }
+  (try parse_typed_time(text)).format()
 }
 
 fn tidy_break(text: Str, days: Week, start: Start?) -> Text {

@@ -3,7 +3,7 @@ import unicode
 import extra/term_ui as ui
 import extra/tui { Run, Style }
 import ./app { App }
-import ./entry { Column }
+import ./entry { Column, Entry }
 import ./grid { Cursor }
 import ./pay { Rate, Totals }
 import ./review { Outcome }
@@ -13,26 +13,30 @@ import ./week
 const number_width = 4
 const rate_width = 9
 
-// The name and the breaks share what the other columns and the scrollbar leave.
-fn column_width(column: Column, screen_width: Size) -> Int {
-  spare = max(screen_width - number_width - 3 * rate_width - 23, 12)
-  match column {
-    :person => min(spare / 2, 24)
-    :day => 3
-    :start => 6
-    :finish => 7
-    :breaks => min(spare - min(spare / 2, 24), 38)
-  }
+// Returns each column's width. A start or a finish only gets room for 1st or 2nd if a row needs it.
+// The name and the breaks share what the other columns and the scrollbar leave, and one whole break
+// comes before a long name.
+fn column_widths(entries: [Entry], screen_width: Size) -> [Int; 5] {
+  start = if has_repeated_time(entries, :start) { "01:30 1st".size } else { 6 }
+  finish = if has_repeated_time(entries, :finish) { "01:30 1st+1".size } else { 7 }
+  spare = max(screen_width - number_width - 3 * rate_width - start - finish - 10, 12)
+  name = (spare - "12:00-12:30".size).clamp(6, min(spare / 2, 24))
+  [name, 3, start, finish, min(spare - name, 38)]
+}
+
+fn has_repeated_time(entries: [Entry], column: Column) -> Bool {
+  entries.any(typed => typed.repeated_time(column) is not none)
 }
 
 pub fn show(edit state: App) {
   ui.with_size((width, _) => {
-    titles = Column.all.map(column => unicode.fit(column.title, column_width(column, width)))
+    widths = column_widths(state.grid.entries, width)
+    titles = Column.all.map(column => unicode.fit(column.title, widths[Int(column)]))
     ui.label("{" ".repeat(number_width)} {titles.join(" ")}{rate_titles()}", style: styles.heading)
 
     Cursor { row, column } = state.grid.cursor
     selected = ui.list("rows", state.grid.entries.size + 1, row, shown => {
-      ui.styled_text(row_runs(state, shown, width), wraps: false)
+      ui.styled_text(row_runs(state, shown, widths), wraps: false)
     })
 
     if selected != row {
@@ -52,19 +56,20 @@ pub fn rate_runs(totals: Totals) -> List<Run> {
   })
 }
 
-fn row_runs(state: App, row: Size, width: Size) -> List<Run> {
+fn row_runs(state: App, row: Size, widths: [Int; 5]) -> List<Run> {
   outcome = state.outcome(row)
   var runs: List<Run> = [Run { text: "{row + 1}".pad_start(number_width), style: styles.muted }]
   for column in Column.all {
     runs.push(Run { text: " " })
-    runs.push(cell_run(state, Cursor { row, column }, outcome, column_width(column, width)))
+    runs.push(cell_run(state, Cursor { row, column }, outcome, widths[Int(column)]))
   }
 
   runs + outcome_runs(outcome)
 }
 
 fn cell_run(state: App, cell: Cursor, outcome: Outcome, width: Int) -> Run {
-  text = state.grid.entry_at(cell.row).cell(cell.column)
+  typed = state.grid.entry_at(cell.row)
+  text = typed.cell(cell.column)
   has_cursor = cell == state.grid.cursor
   needs_fixing = outcome.column_to_fix() == cell.column
   style = Style { ..if needs_fixing { styles.problem } else { styles.plain }, reverse: has_cursor }
@@ -80,7 +85,10 @@ fn cell_run(state: App, cell: Cursor, outcome: Outcome, width: Int) -> Run {
   }
 
   mark = if cell.column is :finish and ends_next_day(state, outcome) { "+1" } else { "" }
-  shown = if needs_fixing and text.is_empty() { "?" } else { "{text}{mark}" }
+
+  // A cell that was saved as she typed it may be too long for its 1st or 2nd to show.
+  usual = typed.repeated_time(cell.column) else text
+  shown = if needs_fixing and text.is_empty() { "?" } else { "{usual}{mark}" }
   Run { text: unicode.fit(shown, width), style }
 }
 

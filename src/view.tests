@@ -70,6 +70,18 @@ test "on the night when the clocks go back, the table says which time a row has"
   expect screen.contains("2 Fay Sat 18:00 01:30 2nd+1 240 0 270")
 }
 
+test "1st and 2nd show even in a cell that was saved in the middle of typing" {
+  entries = rows(["Ed|Sun|1:15:00 AM 1ST|1:30:00 AM 2ND"])
+  var desk = Desk { ..Desk.new(), state: App.new(samples.autumn(), Rules.usual(), entries) }
+  expect desk.press("").contains("1 Ed Sun 01:15 1st 01:30 2nd 0 0 75")
+}
+
+test "a sheet without 1st or 2nd has that room for its names" {
+  entries = rows(["Christopher L|Sat|22:00|06:00"])
+  var desk = Desk { ..Desk.new(), state: App.new(samples.autumn(), Rules.usual(), entries) }
+  expect desk.press("").contains("1 Christopher L Sat 22:00 06:00+1 0 0 540")
+}
+
 test "overlapping rows name each other, until one is deleted" {
   var desk = Desk.new(["Ann|Mon|9|17", "Ann|Mon|16|20"])
   screen = desk.press("")
