@@ -1,12 +1,7 @@
 # Notes
 
 ## Open questions about the spec
-1. Should a time with no am or pm be questioned? It's read on the 24-hour clock, with no warning unless the shift is over 16 hours. So 1 to 5 is paid as four night hours. The program could ask, or hold back the export until a long shift is confirmed.
-2. Should there be a list of staff? Without one, a slip such as Anne for Ann makes a second person, which can lose overtime, and two people with one name are paid as one. The totals are the only place to notice.
-3. Should work without a rest count as one day? Monday 22:00 to 06:00 and then Tuesday 06:00 to 14:00 is 16 hours with no overtime. And a start of Monday 24:00 counts toward Monday, while Tuesday 00:00 counts toward Tuesday.
-4. Should new thresholds reach later weeks that already have rows? They don't, and nothing says that the weeks differ.
-5. Will anything else write to the folder, such as a sync from a second computer? A sheet that's replaced while its week is open is overwritten by the next change, and one that's removed is only written again by a change. Neither gets a warning.
-6. Is the CSV opened in Excel? It's UTF-8 with no byte-order mark, so Excel may garble a name such as Zoé. A mark would mend that, but can upset a payroll import.
+1. Should night hours that include noon still carry on to new weeks? A week with no rows or settings of its own borrows them like any others, so its daytime is paid as premium until they're changed, and nothing says so.
 
 ## Rules that must always hold
 1. Every minute that someone worked is paid exactly once, and no other minute is paid.

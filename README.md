@@ -42,6 +42,16 @@ The sheet is saved as you type, as `shop/2027-01-04.json`, and the holidays as `
     week_start,name,ordinary_minutes,overtime_minutes,premium_minutes,total_minutes
     2027-01-04,Ann,480,90,0,570
 
+## Limits
+- Apart from a break with am or pm at its other end, a time with no am or pm is on the 24-hour clock, so 1 to 5 is at night.
+- A shift of over 16 hours gets a warning, but can be exported.
+- There's no list of staff, so a misspelled name is a second person, and two people with one name are paid as one.
+- Each row counts toward the day written on it, so to count unbroken work as one day, write it as one row.
+- New thresholds don't reach other weeks that already have rows.
+- Nothing else may change the folder's files while the program is open.
+- The export is UTF-8 with no byte-order mark, since it's for payroll, so Excel may garble a name such as Zoé.
+- Settings have no undo.
+
 ## What's proved
 The proofs cover any rows and settings. Those about results hold for calls that return: it isn't proved that the program never panics.
 
@@ -71,6 +81,8 @@ Besides what's named above:
 - A slow model (src/model.tests) works out drawn weeks with several breaks and holidays, clock changes and neighboring weeks. It's compared with which rows are refused, the shifts, the totals, the CSV, and the panel's and the whole week's text on the screen. The rows' figures, the totals and the CSV are also compared after drawn edits, pastes, undos and changes of settings.
 - That a holiday which is added or removed holds for every week, also after a restart, and that an older folder gets those of all its sheets. The whole program is compared with a model, on generated folders and keys.
 - That a name stays one person's with any of Unicode's invisible marks or dashes in it, or with any letter in its other case.
+- That a break with am or pm at one end is read as the shorter length, in every hour and around each clock change.
+- That seconds of `:00` are accepted in every time and no others are, and that the table shows `1st` and `2nd` at 80 columns.
 - The warning about shifts of over 16 hours.
 - Saving, including a full disk, a signal, a power cut and a second copy of the program.
 - That the built program puts back the terminal's modes, screen and cursor after Ctrl-Q, Ctrl-C, a signal to stop or a failed save. On a simulated terminal, no other control key leaves it.
