@@ -265,7 +265,13 @@ fn TypedBreak.span(self, days: Week, start: Start) -> Span {
 // 1:45 1st to 1:15 2nd goes back, and not round the clock.
 fn TypedBreak.minutes_on_clock(self, days: Week, start: Start?) -> Int {
   round_the_clock = (@to.time - @from.time).floor_mod(minutes_per_day)
-  rest = @span(days, start else return round_the_clock) catch _ { return round_the_clock }
+  known = start else return round_the_clock
+  rest = @span(days, known) catch _ {
+    // One that has yet to say whether it began at the 1st or the 2nd is measured from the 1st.
+    from = TypedTime { ..@from, occurrence: @from.occurrence else :first }
+    TypedBreak { from, to: @to }.span(days, known) catch _ { return round_the_clock }
+  }
+
   days.reading(rest.end) - days.reading(rest.start)
 }
 

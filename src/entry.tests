@@ -150,6 +150,16 @@ test "a break that's typed before its day and start is tidied to the shorter len
   expect_break("Ann|||", "5-5:30pm, 11:45pm-12:15", "17:00-17:30, 23:45-00:15", january())
 }
 
+test "a short break that only lacks its 1st is refused, and not begun in the afternoon" {
+  expect_break("Ann|Sat|13|3", "1:45-1:15am 2nd", "01:45-01:15 2nd", autumn())
+  expect spans("Ann|Sat|13|3|1:45-1:15am 2nd", autumn()) fails Incomplete {
+    column: :breaks,
+    mistake: :repeated_time,
+  }
+
+  expect spans("Ann|Sun|0|15|1:30-2pm", autumn()) == ["Sun 00:00 for 960", "Sun 13:30 for 30"]
+}
+
 test "a break with am at one end doesn't run round the clock to a 1st that has passed" {
   typed = each("1:15am 2nd-1:45 1st", "1:45am 2nd-1:45 1st")
   expect_break("Ann|Sun|1 2nd|150 1st", typed, typed, autumn())
