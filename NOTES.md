@@ -17,7 +17,7 @@
 11. No holiday is removed unless I confirmed it.
 
 ## Other rules that a user would notice
-- A whole shift counts toward the daily threshold of the day on which it starts, and toward that day's week.
+- A whole shift counts toward the daily threshold of the day written on its row, even if it starts at 24:00, and toward that day's week.
 - Premium minutes count toward the thresholds. One that's past the daily threshold is daily overtime even though it's paid as premium, so it doesn't count toward the week.
 - A new shop starts with thresholds of 8 and 40 hours, night hours from 22:00 to 06:00, and no holidays. A blank setting turns its rule off. A threshold can't be longer than its day or week.
 - A week keeps its own thresholds and night hours once it has a row, or they've been changed on it. Until then it has those of the last such week before it, or else the next. An empty sheet that was saved by an earlier version keeps its own.
@@ -27,6 +27,7 @@
 - All of a folder's weeks start on the same day, which is Monday unless its first sheet says otherwise. A week gets a sheet only once a row or a setting is changed on it, which includes the holidays, so `--starts-on` is needed until then.
 - Names are one person's if they differ only in case, in extra spaces, in invisible marks such as a zero-width space, or in the shape of a quote or a dash, as O'Brien and O’Brien do. Turkish ı and İ count as i. Other accents make another name.
 - A break is unpaid, so a paid one is left off the sheet. It needs its two clock times. A bare length is refused, since where it falls decides which minutes are paid at which rate.
+- A break that's saved in the middle of typing stays as it was typed, and is read by the same rules. One that an earlier version misread was saved on the 24-hour clock, so it stays misread until it's retyped.
 - A row is incomplete if its finish equals its start, or a break lies outside the shift or overlaps another. An empty row is ignored.
 - Two of a person's shifts overlap if they share any minute between start and finish, even one in a break. That includes shifts on the sheets of the weeks before and after.
 - A row that needs fixing isn't counted, and the panel warns that the person's other rows may change.
