@@ -1,39 +1,47 @@
 # Notes
 
 ## Open questions about the spec
-1. Should night hours that include noon still carry on to new weeks? A week with no rows or settings of its own borrows them like any others, so its daytime is paid as premium until they're changed, and nothing says so.
+None.
 
 ## Rules that must always hold
 1. Every minute that someone worked is paid exactly once, and no other minute is paid.
-2. Each minute is paid at the highest rate that applies to it.
+2. Each minute is paid at the highest rate that applies to it. In a week with rates, that's the highest percentage, and never a combination. Ties go to holiday, then night, then overtime, then ordinary, which is also the order in a week without rates.
 3. Overtime begins as soon as a threshold has been worked, and no sooner. Daily overtime never counts again toward the weekly threshold.
 4. A holiday runs from midnight to midnight, whenever the shift began.
-5. Nothing goes to payroll while a row is incomplete or overlaps another.
+5. Nothing goes to payroll while a row is incomplete or overlaps another, and no gross pay does while a worked minute has no wage.
 6. What I typed is still there when I come back, or I'm told that it couldn't be saved.
-7. Every minute worked on one of my holidays is premium, whichever week was open when I entered the date, and whichever sheet has the shift.
+7. Every minute worked on one of my holidays is paid at least the holiday rate, or as premium in a week without rates, whichever week was open when I entered the date, and whichever sheet has the shift.
 8. A holiday that I removed never comes back by itself.
 9. A break with am or pm at just one end, and a time from 1:00 to 12:59 at the other, is never read as 12 hours or more on the clock.
 10. A saved week whose rows were complete and on the 24-hour clock keeps its figures.
-11. No holiday is removed unless I confirmed it.
+11. No holiday is removed, and no wage is changed or removed, unless I confirmed it.
+12. A person's gross pay is within half a cent of the exact worth of their worked minutes, each at the wage in force then and the highest percentage that applies. It's rounded once for the week, with a half going up.
+13. A wage holds from the midnight that begins its date until that person's next wage. Nobody has two from one date.
+14. A week without rates needs no wages, and keeps its figures and its export, byte for byte.
 
 ## Other rules that a user would notice
 - A whole shift counts toward the daily threshold of the day written on its row, even if it starts at 24:00, and toward that day's week.
 - Premium minutes count toward the thresholds. One that's past the daily threshold is daily overtime even though it's paid as premium, so it doesn't count toward the week.
-- A new shop starts with thresholds of 8 and 40 hours, night hours from 22:00 to 06:00, and no holidays. A blank setting turns its rule off. A threshold can't be longer than its day or week.
-- A week keeps its own thresholds and night hours once it has a row, or they've been changed on it. Until then it has those of the last such week before it, or else the next. An empty sheet that was saved by an earlier version keeps its own.
-- A week's last night is paid on that week's sheet.
+- A new shop starts with thresholds of 8 and 40 hours, night hours from 22:00 to 06:00, and no holidays, rates or wages. A blank setting turns its rule off. A threshold can't be longer than its day or week.
+- A week keeps its own thresholds, night hours and rates once it has a row, or they've been changed on it. Until then it has those of the last such week before it, or else the next. An empty sheet that was saved by an earlier version keeps its own. A sheet from before there were rates has none.
+- A week's last night is paid on that week's sheet, at that week's rates.
 - In a folder whose sheets each list their own holidays, the shop's are all the dates that any of them lists. They go into holidays.json with the first change that's saved, and the sheets' lists are ignored from then on.
 - No week is opened if the holidays can't be read, and the file is left as it is. Until an older folder has holidays.json, that takes every one of its sheets. If holidays.json goes missing later, no week is opened until it's put back.
-- All of a folder's weeks start on the same day, which is Monday unless its first sheet says otherwise. A week gets a sheet only once a row or a setting is changed on it, which includes the holidays, so `--starts-on` is needed until then.
+- No week is opened if wages.json can't be read, or has two wages for one person and date, and the file is left as it is. If it goes missing from a shop that has had wages, no week is opened until it's put back.
+- A rate or a wage is written in digits, with a point before any decimals. A sign, a comma, an exponent or a third decimal is refused, even as in `12.500`. A wage's date is written as 2027-01-01.
+- If one of the pasted wages is refused, none is added, and the message gives its line. A line that repeats a wage exactly is refused too.
+- A wage can be entered for a name that has no rows. Changing a wage's name or date asks first too. Wages have no undo.
+- All of a folder's weeks start on the same day, which is Monday unless its first sheet says otherwise. A week gets a sheet only once a row or a setting is changed on it, which includes the holidays and the wages, so `--starts-on` is needed until then.
 - Names are one person's if they differ only in case, in extra spaces, in invisible marks such as a zero-width space, or in the shape of a quote or a dash, as O'Brien and O’Brien do. Turkish ı and İ count as i. Other accents make another name.
 - A break is unpaid, so a paid one is left off the sheet. It needs its two clock times. A bare length is refused, since where it falls decides which minutes are paid at which rate.
 - A break that's saved in the middle of typing stays as it was typed, and is read by the same rules. One that an earlier version misread was saved on the 24-hour clock, so it stays misread until it's retyped.
 - A row is incomplete if its finish equals its start, or a break lies outside the shift or overlaps another. An empty row is ignored.
 - Two of a person's shifts overlap if they share any minute between start and finish, even one in a break. That includes shifts on the sheets of the weeks before and after.
-- A row that needs fixing isn't counted, and the panel warns that the person's other rows may change.
+- A row that's incomplete or overlaps isn't counted, and the panel warns that the person's other rows may change.
+- A row that lacks a wage for a worked minute needs fixing, but is counted. The panel names the first such date. That person has no gross pay until it's fixed, and Ctrl-E says that its sum leaves them out. A break needs no wage.
 - A shift of over 16 hours gets a warning, in the panel and with the totals, since 5 may have been meant as 5pm, but it can be exported.
 - Times are in the computer's time zone, or the one in TZ, and a night when the clocks change is paid for as long as it really lasted. A time that the clocks skipped is refused, and one that they showed twice needs `1st` or `2nd` after it, in either case. The table shows that in a start or a finish, and while a row has one, the names and breaks get less room.
-- Exporting again replaces the week's CSV. Until then, the top line says if the totals have changed since the export, as they can by a holiday that was entered on another week.
+- Exporting again replaces the week's CSV. Until then, the top line says if the totals have changed since the export, as they can by a holiday or a wage that was entered on another week.
 - Pasted rows are inserted above the cursor, and overwrite nothing. Undo goes back as far as when the week was opened. In a dialog, Ctrl-Z does nothing.
-- A change is saved within about half a second. While saving fails, Ctrl-Q, exporting and turning the week are refused. Ctrl-C still leaves, and then prints the sheet, and the holidays if they aren't saved.
+- A change is saved within about half a second. While saving fails, Ctrl-Q, exporting and turning the week are refused. Ctrl-C still leaves, and then prints the sheet, and the holidays and the wages if they aren't saved.
 - A folder can be open in one window at a time. A week isn't opened if its sheet, a neighboring one or one that may give it its thresholds is damaged, and that file is left as it is.

@@ -20,7 +20,7 @@ Press Up, and the panel explains that row:
     Mon 12:30–16:30  240 min  ordinary  within the thresholds
     Mon 16:30–18:00   90 min  overtime  past the daily threshold
 
-Night hours and holidays are premium, which outranks overtime. Night hours can't include noon, so write `22-6` or `10pm-6am`, and not `10-6`. A week that already has such hours keeps them until you change them. The holidays are the whole shop's, so adding or removing one holds for every week. Before any is removed or changed, you're asked: Y goes ahead, and N or Esc returns to the settings with none of them applied. The thresholds and night hours belong to each week, and carry on to the later weeks that have no rows or settings of their own yet.
+Night hours and holidays are premium, which outranks overtime. Night hours can't include noon, so write `22-6` or `10pm-6am`, and not `10-6`. A week that already has such hours keeps them until you change them, and they carry on to other weeks like any night hours, with no warning. The holidays are the whole shop's, so adding or removing one holds for every week. Before any is removed or changed, you're asked: Y goes ahead, and N or Esc returns to the settings with none of them applied. The thresholds and night hours belong to each week, and carry on to the later weeks that have no rows or settings of their own yet.
 
 A finish that's before the start is on the next day. If just one end of a break has am or pm, and the other is from 1:00 to 12:59, that end takes whichever makes the break shorter: `5-5:30pm` becomes 17:00-17:30, and `5-5pm` is refused. You can paste rows from a spreadsheet, with the columns in the order above. Times are in whole minutes, so `9:00:00 AM` is accepted and `9:00:30` is refused.
 
