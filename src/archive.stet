@@ -4,15 +4,16 @@ import json { Json }
 import time { Date }
 import ./entry { Entry }
 import ./payroll { Report }
-import ./rules { Night, Rules }
+import ./rules { Night, Rates, Rules }
 import ./week { FirstDay }
 
-// Each week has its own thresholds and night hours, so that new ones don't change a week that's
-// been paid. Only a sheet from before the shop had one list of holidays has `old_holidays`.
+// Each week has its own thresholds, night hours and rates, so that new ones don't change a week
+// that's been paid. Only a sheet from before the shop had one list of holidays has `old_holidays`.
 pub data WeekRules {
   daily_threshold: Size?,
   weekly_threshold: Size?,
   night: Night?,
+  rates: Rates? = none,
   old_holidays: List<Date>? = none,
 }
 
@@ -23,6 +24,7 @@ pub fn WeekRules.of(all: Rules) -> WeekRules {
     daily_threshold: all.daily_threshold,
     weekly_threshold: all.weekly_threshold,
     night: all.night,
+    rates: all.rates,
   }
 }
 
@@ -32,6 +34,7 @@ pub fn WeekRules.with_holidays(self, holidays: List<Date>) -> Rules {
     weekly_threshold: @weekly_threshold,
     night: @night,
     holidays,
+    rates: @rates,
   }
 }
 

@@ -431,7 +431,7 @@ fn listed_holidays(program: HostProcess) -> Text {
   shown = screen(program)
   close_dialog(program, escape)
   (_, some(rest)) = shown.cut_text("Holidays ") else panic("the settings have no holidays")
-  rest.cut_text("Holidays are").0.words().filter(word => word.bytes.is_ascii()).join(" ")
+  rest.cut_text("Overtime rate").0.words().filter(word => word.bytes.is_ascii()).join(" ")
 }
 
 test "a night is premium once it crosses into a holiday that was entered on the next week"

@@ -1,6 +1,8 @@
 import io
 import system { FakeDisk }
 import ./grid { Grid }
+import ./money
+import ./rules { Rates }
 import ./samples { date, new_york }
 
 with Fs, Disk, FileInfo, FileControl = FakeDisk.new()
@@ -11,6 +13,8 @@ type WeekNumber = Int where 0 <= it < 4
 
 type Step =
   | change_threshold
+  | change_rates
+  | clear_rates
   | accept_settings
   | add_holiday
   | add_row
@@ -22,9 +26,15 @@ type Step =
 
 type Steps = List<Step> where it.size <= 24
 
-// A model of which daily threshold each week has. A week is settled by its rows, or by a change of
-// its settings, and nothing else that's done on it counts.
-data ModelWeek { threshold: Size = 480, is_chosen: Bool = false, row_count: Size = 0 }
+// A model of which daily threshold and rates each week has. A week is settled by its rows, or by a
+// change of its settings, and nothing else that's done on it counts.
+data ModelWeek {
+  threshold: Size = 480,
+  rates: Rates? = none,
+  is_chosen: Bool = false,
+  row_count: Size = 0,
+}
+
 data ModelShop { weeks: List<ModelWeek>, current: WeekNumber = 0 }
 
 fn ModelWeek.is_settled(self) -> Bool { @is_chosen or @row_count > 0 }
@@ -33,6 +43,7 @@ fn ModelShop.open(edit self, number: WeekNumber) {
   earlier = @weeks[..number + 1].reversed()
   lenders = (earlier + @weeks[number..]).filter(other => other.is_settled())
   @weeks[number].threshold = lenders.first()?.threshold else 480
+  @weeks[number].rates = lenders.first()?.rates
   @current = number
 }
 
@@ -59,6 +70,16 @@ fn ModelShop.follow(edit self, edit office: Office, step: Step, fresh: Size) {
     :change_threshold => {
       (current.threshold, current.is_chosen) = (fresh, true)
       rules.daily_threshold = fresh
+    }
+    :change_rates => {
+      overtime = money.parse_percent("{100 + fresh}") else panic("there are few steps")
+      rules.rates = Rates { overtime, night: 125, holiday: 200.25 }
+      (current.rates, current.is_chosen) = (rules.rates, true)
+    }
+    :clear_rates => {
+      // A new threshold makes this a change, even if the week was opened without rates.
+      (current.threshold, current.rates, current.is_chosen) = (fresh, none, true)
+      (rules.daily_threshold, rules.rates) = (fresh, none)
     }
     :accept_settings => {}
     :add_holiday => rules.holidays.push(date("{2027 + fresh}-12-25"))
@@ -99,5 +120,6 @@ test "only its rows or a change of its settings stop a week from following the o
   for index, step in steps + tour {
     shop.follow(edit office, step, index)
     expect office.app.rules.daily_threshold == shop.weeks[shop.current].threshold
+    expect office.app.rules.rates == shop.weeks[shop.current].rates
   }
 }

@@ -1,11 +1,14 @@
 // The manager's settings for overtime and premium pay.
 import time { Date }
 import ./clock { TimeOfDay, minutes_per_day }
+import ./money { Percent }
 import ./week
 
 // If `to` is before `from`, the night runs through midnight.
 pub data Night { from: TimeOfDay, to: TimeOfDay }
   where from % minutes_per_day != to % minutes_per_day
+
+pub data Rates { overtime: Percent, night: Percent, holiday: Percent }
 
 // The thresholds are in minutes. A rule that's none never applies.
 pub data Rules {
@@ -13,6 +16,8 @@ pub data Rules {
   weekly_threshold: Size?,
   night: Night?,
   holidays: List<Date>,
+  // Without these, the minutes are divided but no money is worked out.
+  rates: Rates? = none,
 }
 
 // What a new shop starts with.

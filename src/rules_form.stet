@@ -1,18 +1,32 @@
 // The settings as text that's being edited, and how that's read back.
 import time { Date }
 import ./clock { minutes_per_day }
-import ./rules { Night, Rules }
+import ./money { Percent }
+import ./rules { Night, Rates, Rules }
+
+const rate_advice = "write 100 to 1000, with at most two decimals."
 
 pub table Field | title: Str         | advice: Str {
   daily         | "Daily threshold"  | "write up to 24 hours, such as 8h or 7h 30m."
   weekly        | "Weekly threshold" | "write up to 168 hours, such as 40h or 37h 30m."
   night         | "Night hours"      | "write two different times, such as 22:00-06:00."
   holidays      | "Holidays"         | "write dates with commas between, such as 2027-12-25."
+  overtime_rate | "Overtime rate"    | rate_advice
+  night_rate    | "Night rate"       | rate_advice
+  holiday_rate  | "Holiday rate"     | rate_advice
 }
 
-pub data Form { daily: Text, weekly: Text, night: Text, holidays: Text }
+pub data Form {
+  daily: Text,
+  weekly: Text,
+  night: Text,
+  holidays: Text,
+  overtime_rate: Text = "",
+  night_rate: Text = "",
+  holiday_rate: Text = "",
+}
 
-pub type Mistake = unreadable | odd_seconds | includes_noon
+pub type Mistake = unreadable | odd_seconds | includes_noon | lacks_a_rate
 
 pub data Invalid { field: Field, mistake: Mistake = :unreadable }
 
@@ -21,6 +35,7 @@ pub fn Invalid.advice(self) -> Str {
     :unreadable => @field.advice
     :odd_seconds => clock.seconds_advice
     :includes_noon => "they can't include noon. Write 22-6 or 10pm-6am."
+    :lacks_a_rate => "fill in all three rates, or leave them all blank."
   }
 }
 
@@ -32,6 +47,9 @@ pub fn Form.of(current: Rules) -> Form {
     weekly: current.weekly_threshold.map(limit => clock.format_length(limit)) else "",
     night: night else "",
     holidays: current.holidays.map(date => "{date}").join(", "),
+    overtime_rate: current.rates.map(rates => money.format_percent(rates.overtime)) else "",
+    night_rate: current.rates.map(rates => money.format_percent(rates.night)) else "",
+    holiday_rate: current.rates.map(rates => money.format_percent(rates.holiday)) else "",
   }
 }
 
@@ -41,6 +59,9 @@ pub fn Form.text(self, field: Field) -> edit Text {
     :weekly => @weekly
     :night => @night
     :holidays => @holidays
+    :overtime_rate => @overtime_rate
+    :night_rate => @night_rate
+    :holiday_rate => @holiday_rate
   }
 }
 
@@ -58,6 +79,7 @@ pub fn Form.rules(self, current: Rules) -> Rules {
     weekly_threshold: @threshold(:weekly, 7 * minutes_per_day),
     night: if @night.is_blank() { none } else { read_night(@night) },
     holidays: parse_dates(@holidays) else fail Invalid { field: :holidays },
+    rates: @rates(),
   }
 
   // A week that was saved with such hours may keep them, so that its figures don't have to change.
@@ -74,6 +96,22 @@ fn Form.threshold(self, field: Field, period: Int) -> Size? {
   minutes = clock.parse_length(@text(field)) else fail Invalid { field }
   if minutes > period { fail Invalid { field } }
   minutes
+}
+
+fn Form.rates(self) -> Rates? {
+  match (@percent(:overtime_rate), @percent(:night_rate), @percent(:holiday_rate)) {
+    (none, none, none) => none
+    (some(overtime), some(night), some(holiday)) => Rates { overtime, night, holiday }
+    (none, _, _) => fail Invalid { field: :overtime_rate, mistake: :lacks_a_rate }
+    (_, none, _) => fail Invalid { field: :night_rate, mistake: :lacks_a_rate }
+    (_, _, none) => fail Invalid { field: :holiday_rate, mistake: :lacks_a_rate }
+  }
+}
+
+fn Form.percent(self, field: Field) -> Percent? {
+  if @text(field).is_blank() { return none }
+  percent = money.parse_percent(@text(field)) else fail Invalid { field }
+  percent
 }
 
 fn read_night(text: Str) -> Night {

@@ -44,3 +44,29 @@ test "a field that can't be read is named" {
   typed.text(field) = text
   expect typed.rules(Rules.usual()) fails Invalid { field, mistake: :unreadable }
 }
+
+fn with_rates(overtime_rate: Text, night_rate: Text, holiday_rate: Text) -> Form {
+  Form { ..Form.of(Rules.usual()), overtime_rate, night_rate, holiday_rate }
+}
+
+test "the rates are read with or without a percent sign, and shown with one" {
+  typed = with_rates("150", "162.5%", "1000.00").rules(Rules.usual())
+  expect typed.rates == Rates { overtime: 150, night: 162.5, holiday: 1000 }
+  expect Form.of(typed) == with_rates("150%", "162.5%", "1000%")
+  expect with_rates("", " ", "").rules(typed) == Rules.usual()
+}
+
+test "a rate that's out of range, has three decimals or is the only blank one is refused" {
+  field = each(Field.overtime_rate, :night_rate, :holiday_rate)
+  text = each("99", "1.5", "1001", "133.333", "")
+  var typed = with_rates("150", "125", "200")
+  typed.text(field) = text
+  mistake: Mistake = if text.is_empty() { :lacks_a_rate } else { :unreadable }
+  expect typed.rules(Rules.usual()) fails Invalid { field, mistake }
+}
+
+test "one rate isn't enough" {
+  var typed = Form.of(Rules.usual())
+  typed.text(each(Field.overtime_rate, :night_rate, :holiday_rate)) = "150"
+  expect typed.rules(Rules.usual()) fails Invalid { mistake: :lacks_a_rate, .. }
+}

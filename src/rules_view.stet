@@ -2,11 +2,17 @@
 import extra/term_ui as ui
 import ./app { App }
 import ./rules { Rules }
-import ./rules_form { Field }
+import ./rules_form { Field, Form }
 import ./styles
 
 // This many fit on a screen of 24 rows. A longer list scrolls.
 const max_holiday_rows = 8
+
+const instructions = [
+  "Holidays are written as 2027-12-25, with commas between.",
+  "They hold for every week. The other settings are this week's.",
+  "Rates are percentages of the wage, such as 150. Ordinary time is 100.",
+]
 
 pub fn dialog(edit state: App) {
   ui.dialog(
@@ -14,34 +20,36 @@ pub fn dialog(edit state: App) {
     "Settings",
     width: :fixed(76),
     () => ui.column(gap: 1, padding: (1, 0), () => {
-      var is_submitted = false
-      for field in Field.all {
-        ui.row(() => {
-          ui.label(field.title, style: styles.heading, width: :fixed(18))
-          rows = if field is :holidays { max_holiday_rows } else { 1 }
-          if ui.text_input(
-            field.name,
-            edit state.form.text(field),
-            placeholder: "none",
-            max_rows: rows,
-          ) {
-            is_submitted = true
-          }
-        })
-      }
-
+      is_submitted = fields(edit state.form)
       typed = state.form.rules(state.rules) catch invalid {
         ui.text("{invalid.field.title}: {invalid.advice()}", style: styles.problem)
         if is_submitted { ui.focus(invalid.field.name) }
         return keys(edit state)
       }
 
-      ui.text("Holidays are written as 2027-12-25, with commas between.", style: styles.muted)
-      ui.text("They hold for every week. The other settings are this week's.", style: styles.muted)
+      ui.column(() => for line in instructions { ui.text(line, style: styles.muted) })
       if is_submitted { state.submit_settings(typed) }
       keys(edit state)
     }),
   )
+}
+
+// Returns whether Enter was pressed in one of them.
+fn fields(edit form: Form) -> Bool {
+  var is_submitted = false
+  ui.column(
+    () => for field in Field.all {
+      ui.row(() => {
+        ui.label(field.title, style: styles.heading, width: :fixed(18))
+        rows = if field is :holidays { max_holiday_rows } else { 1 }
+        if ui.text_input(field.name, edit form.text(field), placeholder: "none", max_rows: rows) {
+          is_submitted = true
+        }
+      })
+    }
+  )
+
+  is_submitted
 }
 
 fn keys(edit state: App) {

@@ -2,7 +2,7 @@ import random { Rng }
 import ./entry { Column }
 import ./model { Calendar, Period, Settings, Shop, Work }
 import ./review
-import ./rules { Night, Rules }
+import ./rules { Night, Rates, Rules }
 import ./samples { january, rows }
 
 type Desk { state: App, session: ui.Session }
@@ -244,6 +244,16 @@ test "night hours take seconds of :00 at either end, and no others" {
   expect screen.contains("Night hours: times are in whole minutes") == (seconds != 0)
   expect desk.state.rules.night
     == if seconds == 0 { Night { from: 1260, to: 300 } } else { Rules.usual().night }
+}
+
+test "the rates come after the holidays, and aren't applied until all three are filled in" {
+  var desk = Desk.new()
+  screen = desk.press("{ctrl('o')}\t\t\t\t150\t125\r")
+  expect screen.contains("Holiday rate: fill in all three rates, or leave them all blank.")
+  expect desk.state.rules == Rules.usual() and desk.session.focused_name() == "holiday_rate"
+  expect desk.press("2\r").contains("Holiday rate: write 100 to 1000, with at most two decimals.")
+  expect not desk.press("00\r").contains("Settings")
+  expect desk.state.rules.rates == Rates { overtime: 150, night: 125, holiday: 200 }
 }
 
 test "the settings say which of them hold for every week" {
