@@ -3,10 +3,11 @@ part proofs/explain
 
 import ./clock { format_length, format_time }
 import ./entry { Incomplete }
+import ./money
 import ./pay { Basis, PaidMinute, Rate, Stretch, Threshold }
 import ./review { Outcome }
 import ./share { PaidShift, Shares }
-import ./rules { Rules }
+import ./rules { Rates, Rules }
 import ./shift { Span }
 import ./week { Instant, Week, Workday }
 
@@ -23,7 +24,7 @@ spec fn are_apart(found: [Part]) -> Bool {
 }
 
 // Returns the parts that make up all of the shift, in order.
-pub fn parts(paid: PaidShift) -> List<Part> {
+pub fn parts(paid: PaidShift, rates: Rates?) -> List<Part> {
   claim shift.lie_apart(result.map(part => part.span))
   claim every at: Instant {
     paid.shift.span.has(at) == any part in result { part.span.has(at) }
@@ -35,16 +36,16 @@ pub fn parts(paid: PaidShift) -> List<Part> {
     } else {
       any stretch in paid.stretches {
         stretch.span == part.span
-          and part.rate == stretch.basis.rate()
-          and part.reason == reason(stretch.basis)
+          and part.rate == stretch.basis.rate
+          and part.reason == reason(stretch.basis, rates)
       }
     }
   }
 
   worked = paid.stretches.map(stretch => Part {
     span: stretch.span,
-    rate: stretch.basis.rate(),
-    reason: reason(stretch.basis),
+    rate: stretch.basis.rate,
+    reason: reason(stretch.basis, rates),
   })
 
   breaks = paid.shift.breaks.map(span => Part { span, rate: none, reason: "unpaid" })
@@ -54,7 +55,14 @@ pub fn parts(paid: PaidShift) -> List<Part> {
   all.sorted_by(part => part.span.start)
 }
 
-fn reason(basis: Basis) -> Text {
+fn reason(basis: Basis, rates: Rates?) -> Text {
+  if rates is not none and outranked(basis) is some(others) {
+    return match (basis.rate, basis.past) {
+      (:overtime, some(threshold)) => "{threshold.name}, outranks {others}"
+      else => "outranks {others}"
+    }
+  }
+
   premium = match (basis.is_holiday, basis.is_night) {
     (true, true) => "holiday night"
     (true, false) => "holiday"
@@ -71,13 +79,30 @@ fn reason(basis: Basis) -> Text {
   }
 }
 
+// Names what else applied to a minute, if anything did. The longest list just fits in 80 columns.
+fn outranked(basis: Basis) -> Text? {
+  var others = List<Text>()
+  if basis.is_holiday and basis.rate != :holiday { others.push("holiday") }
+  if basis.is_night and basis.rate != :night { others.push("night") }
+  if basis.past is some(threshold) and basis.rate != :overtime {
+    others.push("{threshold.name} overtime")
+  }
+
+  if others.is_empty() { none } else { others.join(", ") }
+}
+
 // Returns a line such as "Mon 17:00–18:00   60 min  overtime  past the daily threshold".
-pub fn Part.line(self, days: Week) -> Text {
+pub fn Part.line(self, days: Week, rates: Rates?) -> Text {
   from = week.format_reading(days.reading(@span.start))
   to = format_time(week.time_of(days.reading(@span.end)))
   minutes = "{@span.minutes()}".pad_start(4)
-  label = if @rate is some(rate) { rate.name } else { "break" }
-  "{from}–{to} {minutes} min  {label.pad_end(8)}  {@reason}"
+  "{from}–{to} {minutes} min  {@label(rates)}  {@reason}"
+}
+
+fn Part.label(self, rates: Rates?) -> Text {
+  offered = rates else return (@rate?.category.name else "break").pad_end("overtime".size)
+  label = @rate.map(rate => "{rate.name} {money.format_percent(rate.percent(offered))}")
+  (label else "break").pad_end("overtime 150%".size)
 }
 
 // The first minute past a threshold. `left_out` is the daily overtime that came before it.

@@ -4,8 +4,9 @@ import random { Rng }
 import time { Date }
 import ./app { App }
 import ./entry { Entry }
+import ./money { Amount, Percent }
 import ./review { Neighbors }
-import ./rules { Night, Rules }
+import ./rules { Night, Rates, Rules }
 import ./samples { date }
 import ./week
 
@@ -77,8 +78,25 @@ pub fn Work.typed(self, calendar: Calendar) -> Entry {
   }
 }
 
+// These are in hundredths of a percent.
+pub data Percentages { overtime: Int, night: Int, holiday: Int }
+
+pub fn two_decimals(hundredths: Int) -> Text {
+  "{hundredths / 100}.{(hundredths % 100).zero_pad(2)}"
+}
+
+fn percent(hundredths: Int) -> Percent {
+  Percent.of(Amount.units(hundredths)) else panic("it's out of range")
+}
+
 // The thresholds and the night are in minutes, and the holidays are days of this week.
-pub data Settings { daily: Size?, weekly: Size?, night: Period?, holidays: List<Int> }
+pub data Settings {
+  daily: Size?,
+  weekly: Size?,
+  night: Period?,
+  holidays: List<Int>,
+  percentages: Percentages? = none,
+}
 
 pub fn Settings.has_noon_in_night(self) -> Bool {
   @night is some(hours) and (hours.has(720) or hours.has(720 + 1440))
@@ -90,6 +108,11 @@ pub fn Settings.rules(self, calendar: Calendar) -> Rules {
     weekly_threshold: @weekly,
     night: @night.map(hours => Night { from: hours.from, to: hours.to % 1440 }),
     holidays: @holidays.map(day => calendar.date(day)),
+    rates: @percentages.map(all => Rates {
+      overtime: percent(all.overtime),
+      night: percent(all.night),
+      holiday: percent(all.holiday),
+    }),
   }
 }
 
@@ -114,9 +137,28 @@ pub data Worked {
   is_weekly: Bool,
   is_night: Bool,
   is_holiday: Bool,
+  percentages: Percentages?,
+}
+
+// Returns the name and percentage of each rate that applies, with the winner of a tie first.
+fn Worked.offers(self, all: Percentages) -> List<(Text, Int)> {
+  var offers = List<(Text, Int)>()
+  if @is_holiday { offers.push(("holiday", all.holiday)) }
+  if @is_night { offers.push(("night", all.night)) }
+  if @is_daily or @is_weekly { offers.push(("overtime", all.overtime)) }
+  offers + [("ordinary", 10_000)]
+}
+
+fn Worked.best_offer(self, all: Percentages) -> (Text, Int) {
+  @offers(all).sorted_by(offer => -offer.1)[0]
 }
 
 pub fn Worked.rate(self) -> Text {
+  if @percentages is some(all) {
+    name = @best_offer(all).0
+    return if name is "holiday" | "night" { "premium" } else { name }
+  }
+
   if @is_night or @is_holiday { return "premium" }
   if @is_daily or @is_weekly { "overtime" } else { "ordinary" }
 }
@@ -138,7 +180,8 @@ pub fn Shop.worked(self, person: Str) -> List<Worked> {
       time = @calendar.clock(at) % 1440
       is_night = @settings.night is some(night) and (night.has(time) or night.has(time + 1440))
       is_holiday = @settings.holidays.has(@calendar.day(at))
-      worked.push(Worked { at, row, day, is_daily, is_weekly, is_night, is_holiday })
+      percentages = @settings.percentages
+      worked.push(Worked { at, row, day, is_daily, is_weekly, is_night, is_holiday, percentages })
     }
   }
 
@@ -189,14 +232,35 @@ fn Worked.reason(self) -> Text {
   if is_past { "{premium}, outranks {threshold} overtime" } else { copy premium }
 }
 
+fn shown_percent(hundredths: Int) -> Text {
+  "{two_decimals(hundredths).trim_suffix("0").trim_suffix(".0")}%"
+}
+
+// Returns the rate and the reasons, as the panel gives them.
+fn Worked.label(self) -> Text {
+  all = @percentages else return "{@rate()} {@reason()}"
+  (name, hundredths) = @best_offer(all)
+  threshold = if @is_daily { "daily" } else { "weekly" }
+  others = @offers(all)
+    .filter(offer => offer.0 != name and offer.0 != "ordinary")
+    .map(offer => offer.0.replace("overtime", "{threshold} overtime"))
+  reason = if others.is_empty() {
+    @reason()
+  } else if name == "overtime" {
+    "{threshold}, outranks {others.join(", ")}"
+  } else {
+    "outranks {others.join(", ")}"
+  }
+
+  "{name} {shown_percent(hundredths)} {reason}"
+}
+
 // Returns the lines that explain a paid row, with single spaces. `worked` is its person's.
 pub fn Shop.parts(self, row: Size, worked: [Worked]) -> List<Text> {
   own = @rows[row]
   var labels = List.filled(own.whole.to - own.whole.from, Text("break unpaid"))
   for minute in worked {
-    if minute.row == row {
-      labels[minute.at - own.whole.from] = "{minute.rate()} {minute.reason()}"
-    }
+    if minute.row == row { labels[minute.at - own.whole.from] = minute.label() }
   }
 
   // Two breaks that touch are still shown apart.
@@ -264,6 +328,10 @@ pub fn draw_work(edit rng: Rng, near: Int) -> Work {
   Work { name, whole, breaks, has_finish: rng.below(12) > 0 }
 }
 
+fn draw_percentage(edit rng: Rng) -> Int {
+  [10_000, 12_500, 15_000, 15_000, 15_001, 99_999, 10_000 + rng.below(90_001)][rng.below(7)]
+}
+
 pub fn draw_settings(edit rng: Rng) -> Settings {
   var drawn = Settings { daily: none, weekly: none, night: none, holidays: [] }
   if rng.below(5) > 0 { drawn.daily = draw_minutes(edit rng, 12) }
@@ -273,6 +341,14 @@ pub fn draw_settings(edit rng: Rng) -> Settings {
   }
 
   for _ in 0..rng.below(4) { drawn.holidays.push(rng.below(9) - 1) }
+  if rng.below(2) == 0 {
+    drawn.percentages = Percentages {
+      overtime: draw_percentage(edit rng),
+      night: draw_percentage(edit rng),
+      holiday: draw_percentage(edit rng),
+    }
+  }
+
   drawn
 }
 

@@ -1,33 +1,67 @@
 // Divides one person's week among the rates, a minute at a time.
 part proofs/pay
 
-import ./rules { Rules }
+import ./money { Percent }
+import ./rules { Rates, Rules }
 import ./shift { Shift, Span }
 import ./week { Instant, Week, Workday }
 
-// From the lowest to the highest.
-pub type Rate = ordinary | overtime | premium
+// The columns in which minutes are shown.
+pub type Category = ordinary | overtime | premium
 
-pub type Threshold = daily | weekly
+// From the lowest to the highest, where their percentages tie or the week has none.
+pub table Rate | category: Category {
+  ordinary     | :ordinary
+  overtime     | :overtime
+  night        | :premium
+  holiday      | :premium
+}
 
-// Everything that decides a minute's rate. `past` is the threshold that makes it overtime.
-pub data Basis { past: Threshold?, is_night: Bool, is_holiday: Bool }
-
-spec fn applies(rate: Rate, basis: Basis) -> Bool {
-  match rate {
-    :ordinary => true
-    :overtime => basis.past is not none
-    :premium => basis.is_night or basis.is_holiday
+pub fn Rate.percent(self, rates: Rates) -> Percent {
+  match self {
+    :ordinary => 100
+    :overtime => rates.overtime
+    :night => rates.night
+    :holiday => rates.holiday
   }
 }
 
-pub fn Basis.rate(self) -> Rate {
-  claim applies(result, self)
-  claim every other: Rate {
-    if applies(other, self) { Int(other) <= Int(result) }
-  }
+pub type Threshold = daily | weekly
 
-  if @is_night or @is_holiday { :premium } else if @past is none { :ordinary } else { :overtime }
+// A minute's rate, and everything that decides it. `past` is the threshold that makes it overtime.
+pub data Basis { rate: Rate, past: Threshold?, is_night: Bool, is_holiday: Bool }
+
+// Whether no rate that applies pays more than this minute's, or ties with it and comes first.
+pub spec fn Basis.has_highest_rate(self, rates: Rates?) -> Bool {
+  // Without rates, they all tie.
+  offered = rates else Rates { overtime: 100, night: 100, holiday: 100 }
+  (is_past, is_night, is_holiday) = (@past is not none, @is_night, @is_holiday)
+  match @rate {
+    :ordinary => not is_past and not is_night and not is_holiday
+    :overtime => is_past
+      and (not is_night or offered.overtime > offered.night)
+      and (not is_holiday or offered.overtime > offered.holiday)
+    :night => is_night
+      and (not is_past or offered.night >= offered.overtime)
+      and (not is_holiday or offered.night > offered.holiday)
+    :holiday => is_holiday
+      and (not is_past or offered.holiday >= offered.overtime)
+      and (not is_night or offered.holiday >= offered.night)
+  }
+}
+
+fn Basis.of(past: Threshold?, is_night: Bool, is_holiday: Bool, rates: Rates?) -> Basis {
+  claim result.past == past and result.is_night == is_night and result.is_holiday == is_holiday
+  claim result.has_highest_rate(rates)
+
+  var rate: Rate = if past is none { :ordinary } else { :overtime }
+  if is_night and not pays_less(:night, rate, rates) { rate = :night }
+  if is_holiday and not pays_less(:holiday, rate, rates) { rate = :holiday }
+  Basis { rate, past, is_night, is_holiday }
+}
+
+fn pays_less(rate: Rate, other: Rate, rates: Rates?) -> Bool {
+  rates is some(offered) and rate.percent(offered) < other.percent(offered)
 }
 
 // `shift` is a position among the person's shifts.
@@ -60,11 +94,11 @@ spec fn without_overtime(minutes: [PaidMinute]) -> Int {
 }
 
 spec fn ordinary_on_day(minutes: [PaidMinute], day: Int) -> Int {
-  minutes.count(paid => paid.minute.workday == day and paid.basis.rate() == :ordinary)
+  minutes.count(paid => paid.minute.workday == day and paid.basis.rate == :ordinary)
 }
 
 spec fn ordinary_in_week(minutes: [PaidMinute]) -> Int {
-  minutes.count(paid => paid.basis.rate() == :ordinary)
+  minutes.count(paid => paid.basis.rate == :ordinary)
 }
 
 spec fn is_reached(threshold: Size?, minutes: Int) -> Bool {
@@ -100,6 +134,18 @@ pub fn divide(shifts: [Shift], days: Week, rules: Rules) -> List<PaidMinute> {
   claim every paid in result {
     paid.basis.is_night == rules.is_night(days.reading(paid.minute.at))
       and paid.basis.is_holiday == rules.is_holiday(days.reading(paid.minute.at))
+  }
+
+  claim every paid in result { paid.basis.has_highest_rate(rules.rates) }
+
+  // However the rates are set, no minute of a holiday is paid less than the holiday rate.
+  claim every paid in result {
+    if rules.is_holiday(days.reading(paid.minute.at)) {
+      match rules.rates {
+        some(rates) => paid.basis.rate.percent(rates) >= rates.holiday
+        none => paid.basis.rate.category is :premium
+      }
+    }
   }
 
   // Nobody works for longer than a threshold at the ordinary rate.
@@ -188,7 +234,7 @@ fn classify(minutes: [Minute], days: Week, rules: Rules) -> List<PaidMinute> {
     reading = days.reading(minute.at)
     today = reading - week.time_of(reading)
     if midnight != today { (midnight, is_holiday) = (today, rules.is_holiday(today)) }
-    basis = Basis { past, is_night: rules.is_night(reading), is_holiday }
+    basis = Basis.of(past, rules.is_night(reading), is_holiday, rules.rates)
     paid.push(PaidMinute { minute, basis })
   }
 
@@ -201,13 +247,14 @@ fn threshold_passed(rules: Rules, toward_day: Int, toward_week: Int) -> Threshol
   none
 }
 
-pub data Totals { ordinary: Int = 0, overtime: Int = 0, premium: Int = 0 }
+pub data Totals { ordinary: Int = 0, overtime: Int = 0, night: Int = 0, holiday: Int = 0 }
 
 pub spec fn Totals.count(self, minutes: [PaidMinute]) -> Bool {
-  @ordinary == minutes.count(paid => paid.basis.rate() == :ordinary)
-    and @overtime == minutes.count(paid => paid.basis.rate() == :overtime)
-    and @premium == minutes.count(paid => paid.basis.rate() == :premium)
-    and @ordinary + @overtime + @premium == minutes.size
+  @ordinary == minutes.count(paid => paid.basis.rate == :ordinary)
+    and @overtime == minutes.count(paid => paid.basis.rate == :overtime)
+    and @night == minutes.count(paid => paid.basis.rate == :night)
+    and @holiday == minutes.count(paid => paid.basis.rate == :holiday)
+    and @ordinary + @overtime + @night + @holiday == minutes.size
 }
 
 pub fn Totals.of(minutes: [PaidMinute]) -> Totals {
@@ -215,25 +262,28 @@ pub fn Totals.of(minutes: [PaidMinute]) -> Totals {
 
   var totals = Totals {}
   for paid in minutes {
-    match paid.basis.rate() {
+    match paid.basis.rate {
       :ordinary => totals.ordinary += 1
       :overtime => totals.overtime += 1
-      :premium => totals.premium += 1
+      :night => totals.night += 1
+      :holiday => totals.holiday += 1
     }
   }
 
   totals
 }
 
-pub fn Totals.at(self, rate: Rate) -> Int {
-  match rate {
+pub fn Totals.premium(self) -> Int { @night + @holiday }
+
+pub fn Totals.at(self, category: Category) -> Int {
+  match category {
     :ordinary => @ordinary
     :overtime => @overtime
-    :premium => @premium
+    :premium => @premium()
   }
 }
 
-pub fn Totals.worked(self) -> Int { @ordinary + @overtime + @premium }
+pub fn Totals.worked(self) -> Int { @ordinary + @overtime + @premium() }
 
 // Minutes that follow each other without a break, and have their rate for the same reasons.
 pub data Stretch { span: Span, basis: Basis }

@@ -10,7 +10,7 @@ fn split(
   minutes = divide(shifts, days, rules)
   List.filled_by(shifts.size, index => {
     totals = Totals.of(minutes.filter(paid => paid.minute.shift == index))
-    (totals.ordinary, totals.overtime, totals.premium)
+    (totals.ordinary, totals.overtime, totals.premium())
   })
 }
 
@@ -70,4 +70,22 @@ test "a threshold can be off, or zero" {
   rules = Rules { ..without_nights(), daily_threshold: none, weekly_threshold: none }
   expect split(["Mon|0|24", "Tue|0|24"], rules) == [(1440, 0, 0), (1440, 0, 0)]
   expect split(["Mon|9|10"], Rules { ..rules, weekly_threshold: 0 }) == [(0, 60, 0)]
+}
+
+test "a minute that's overtime on a holiday night has the highest percentage, and ties are ranked" {
+  (overtime, night, holiday, expected) = each(
+    (Percent(150), Percent(125), Percent(200), Rate.holiday),
+    (150, 125, 110, :overtime),
+    (150, 150.01, 110, :night),
+    (150, 150, 110, :night),
+    (150, 125, 150, :holiday),
+    (110, 125, 125, :holiday),
+    (100, 100, 100, :holiday),
+  )
+  expect Basis.of(:daily, true, true, Rates { overtime, night, holiday }).rate == expected
+}
+
+test "a rate of 100 still outranks ordinary time" {
+  rules = Rules { ..Rules.usual(), rates: Rates { overtime: 100, night: 100, holiday: 100 } }
+  expect split(["Mon|13|23"], rules) == [(480, 60, 60)]
 }

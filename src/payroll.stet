@@ -37,8 +37,9 @@ spec fn is_line_of(cells: [Text], person: Person, first_day: FirstDay) -> Bool {
     and cells[1] == person.name
     and cells[2] == signed_decimal(totals.ordinary)
     and cells[3] == signed_decimal(totals.overtime)
-    and cells[4] == signed_decimal(totals.premium)
-    and cells[5] == signed_decimal(totals.ordinary + totals.overtime + totals.premium)
+    and cells[4] == signed_decimal(totals.night + totals.holiday)
+    and cells[5]
+      == signed_decimal(totals.ordinary + totals.overtime + totals.night + totals.holiday)
 }
 
 fn lines(sheet: Review, first_day: FirstDay) -> List<List<Text>> {
@@ -61,7 +62,7 @@ fn line(person: Person, first_day: FirstDay) -> List<Text> {
     person.name,
     "{totals.ordinary}",
     "{totals.overtime}",
-    "{totals.premium}",
+    "{totals.premium()}",
     "{totals.worked()}",
   ]
 }

@@ -55,7 +55,7 @@ fn period(span: Span, calendar: Calendar) -> Period {
   Period { from: span.start - calendar.origin(), to: span.end - calendar.origin() }
 }
 
-fn rates(totals: Totals) -> List<Int> { [totals.ordinary, totals.overtime, totals.premium] }
+fn rates(totals: Totals) -> List<Int> { [totals.ordinary, totals.overtime, totals.premium()] }
 
 fn expect_outcome(shop: Shop, row: Size, outcome: Outcome) {
   own = shop.rows[row]

@@ -5,7 +5,7 @@ import extra/tui { Run, Style }
 import ./app { App }
 import ./entry { Column, Entry }
 import ./grid { Cursor }
-import ./pay { Rate, Totals }
+import ./pay { Category, Totals }
 import ./review { Outcome }
 import ./styles
 import ./week
@@ -50,9 +50,9 @@ pub fn rate_titles() -> Text {
 }
 
 pub fn rate_runs(totals: Totals) -> List<Run> {
-  Rate.all.map(rate => Run {
-    text: "{totals.at(rate)}".pad_start(rate_width),
-    style: if totals.at(rate) == 0 { styles.muted } else { styles.of_rate(rate) },
+  Category.all.map(category => Run {
+    text: "{totals.at(category)}".pad_start(rate_width),
+    style: if totals.at(category) == 0 { styles.muted } else { styles.of_category(category) },
   })
 }
 

@@ -1,4 +1,5 @@
 import random { Rng }
+import time
 import ./entry { Column }
 import ./model { Calendar, Period, Settings, Shop, Work }
 import ./review
@@ -153,6 +154,27 @@ test "the whole week shows the longest reason in full, even beside a scrollbar" 
   })
 
   expect desk.press(ctrl('w')).contains("240 min premium holiday night, outranks weekly overtime")
+}
+
+test "with rates, the longest reasons still fit in the panel and the whole week" {
+  (rates, expected) = each(
+    (
+      Rates { overtime: 999.99, night: 100, holiday: 100 },
+      "overtime 999.99% weekly, outranks holiday, night",
+    ),
+    (
+      Rates { overtime: 100, night: 999.99, holiday: 100 },
+      "night 999.99% outranks holiday, weekly overtime",
+    ),
+    (
+      Rates { overtime: 100, night: 100, holiday: 999.99 },
+      "holiday 999.99% outranks night, weekly overtime",
+    ),
+  )
+  var desk = Desk.new(["Ann|Mon|1|9", "Ann|Tue|1|23", "Ann|Wed|1|23", "Ann|Thu|1|23"])
+  holidays: List<time.Date> = [january().date(0)]
+  desk.state.set_rules(Rules { ..Rules.usual(), weekly_threshold: 60, holidays, rates })
+  expect desk.press("").contains(expected) and desk.press(ctrl('w')).contains(expected)
 }
 
 test "the panel points out a shift that may have been meant to end in the afternoon" {
@@ -548,6 +570,9 @@ fn Desk.type_settings(edit self, settings: Settings, calendar: Calendar) -> Text
     settings.weekly.map(limit => model.length(limit)) else "",
     night else "",
     settings.holidays.map(day => "{calendar.date(day)}").join(", "),
+    settings.percentages.map(all => model.two_decimals(all.overtime)) else "",
+    settings.percentages.map(all => model.two_decimals(all.night)) else "",
+    settings.percentages.map(all => model.two_decimals(all.holiday)) else "",
   ]
   @press("{ctrl('o')}{fields.map(text => "{ctrl('u')}{text}").join("\t")}\r")
 }

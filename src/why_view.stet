@@ -3,7 +3,7 @@ import extra/term_ui as ui
 import ./app { App }
 import ./clock
 import ./explain { Onset }
-import ./pay { Rate }
+import ./pay { Category }
 import ./review { Clash, Person }
 import ./share { PaidShift }
 import ./styles
@@ -28,8 +28,8 @@ pub fn panel(state: App) {
 }
 
 fn summary(person: Person) -> Text {
-  rates = Rate.all.map(rate => "{person.shares.totals.at(rate)} {rate.name}").join(", ")
-  "{person.name}'s week: {rates}"
+  counts = Category.all.map(category => "{person.shares.totals.at(category)} {category.name}")
+  "{person.name}'s week: {counts.join(", ")}"
 }
 
 fn overlap_advice(state: App, clash: Clash) -> Text {
@@ -74,9 +74,9 @@ fn show_parts(state: App, paid: PaidShift) {
     ui.text(remark, style: styles.remark)
   }
 
-  for part in explain.parts(paid) {
-    style = if part.rate is some(rate) { styles.of_rate(rate) } else { styles.muted }
-    ui.label(part.line(state.days), style: style)
+  for part in explain.parts(paid, state.rules.rates) {
+    style = if part.rate is some(rate) { styles.of_category(rate.category) } else { styles.muted }
+    ui.label(part.line(state.days, state.rules.rates), style: style)
   }
 }
 
