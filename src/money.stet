@@ -2,8 +2,12 @@
 
 pub type Amount = Decimal(2)
 
+pub type Hourly = Amount where 0.01 <= it <= 9999.99
+
 // A percentage of the wage.
 pub type Percent = Amount where 100 <= it <= 1000
+
+pub fn parse_hourly(text: Str) -> Hourly? { Hourly.of(try parse_amount(text)) }
 
 // Reads a percentage such as 150, 162.5 or 162.5%.
 pub fn parse_percent(text: Str) -> Percent? {

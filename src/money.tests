@@ -11,3 +11,10 @@ test "just the percentages from 100 to 1000 are read, and each is read back as i
     if percent is some(known) { expect parse_percent(format_percent(known)) == known }
   }
 }
+
+test "a wage is from 0.01 to 9999.99, with at most two decimals and no currency sign" {
+  expect ["0.01", "18", " 12.5 ", "9999.99"].map(text => parse_hourly(text))
+    == [0.01, 18, 12.5, 9999.99]
+  expect parse_hourly(each("0", "12.345", "10000", "$12")) is none
+  expect parse_hourly(each("", ".", "-1", "12,50", "12.500", "12%", "1e1", "9".repeat(30))) is none
+}

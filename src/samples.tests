@@ -3,6 +3,8 @@ import time { Date }
 import tzdata
 import zone { Zone }
 import ./entry { Entry }
+import ./money
+import ./wages { Wage }
 import ./week { Week }
 
 pub fn date(text: Str) -> Date { Date.parse(text) else panic("that isn't a date") }
@@ -28,3 +30,13 @@ pub fn row(cells: Str) -> Entry {
 }
 
 pub fn rows(lines: [Str]) -> List<Entry> { lines.map(cells => row(cells)) }
+
+// Builds a wage from its cells, as in "Ann|2027-01-01|20".
+pub fn wage(cells: Str) -> Wage {
+  [name, from, hourly] = cells.split('|').list() else panic("a wage has three cells")
+  Wage {
+    name,
+    from: date(from),
+    hourly: money.parse_hourly(hourly) else panic("that isn't a wage"),
+  }
+}
