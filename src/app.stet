@@ -6,20 +6,24 @@ import ./payroll { Report }
 import ./review { Neighbors, Outcome, Person, Review }
 import ./rules { Rules }
 import ./rules_form { Form }
+import ./wage_form { Editor }
+import ./wages { Wage, Wages }
 import ./week { Week }
 
 // `removal` asks whether to apply these settings, which lack some of the holidays.
-pub type Dialog = whole_week | settings | removal(Rules) | totals | message(Text)
+pub type Dialog = whole_week | settings | removal(Rules) | wages | totals | message(Text)
 
 pub type App {
   pub readonly days: Week,
   pub readonly rules: Rules,
+  pub readonly wages: Frozen<Wages>,
   pub readonly grid: Grid,
   neighbors: Frozen<Neighbors>,
   pub readonly review: Frozen<Review>,
   pub dialog: Dialog? = none,
   // What the settings dialog holds.
   pub form: Form,
+  pub wage_editor: Editor = Editor {},
   // Why the last save failed, until one succeeds.
   pub save_failure: Text? = none,
   // What this week's payroll file holds, if there is one.
@@ -34,12 +38,14 @@ pub fn App.new(
   take rules: Rules,
   take entries: List<Entry>,
   take neighbors: Neighbors = Neighbors {},
+  take wages: Wages = Wages.empty(),
 ) -> App {
   current = Frozen.of(Review.of(entries, days, rules, neighbors))
   App {
     days,
     form: Form.of(rules),
     rules,
+    wages: Frozen.of(wages),
     grid: Grid.new(entries),
     neighbors: Frozen.of(neighbors),
     review: current,
@@ -94,6 +100,18 @@ pub fn App.confirm_removal(edit self) {
   @dialog = none
 }
 
+fn App.set_wages(edit self, take changed: Wages) { @wages = Frozen.of(changed) }
+
+// Adds all of these, or fails with one that's a `Duplicate`, counting from the list's first wage.
+pub fn App.add_wages(edit self, added: [Wage]) {
+  // No wage that she had is changed or removed.
+  claim every wage: Wage {
+    @wages.list.has(wage) == ((old @wages).list.has(wage) or (succeeds and added.has(wage)))
+  }
+
+  @set_wages(Wages.of(@wages.list + added))
+}
+
 pub fn App.outcome(self, row: Size) -> Outcome {
   if row == @grid.entries.size { :blank } else { @review.outcomes[row] }
 }
@@ -106,6 +124,7 @@ pub fn App.person(self) -> read Person? {
 pub fn App.open(edit self, take dialog: Dialog) {
   @edit_grid((edit cells, days) => cells.finish_typing(days))
   @form = Form.of(@rules)
+  @wage_editor = Editor {}
   @export_failure = none
   @dialog = dialog
 }

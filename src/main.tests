@@ -9,6 +9,7 @@ const ctrl_c = "\x03"
 const ctrl_e = "\x05"
 const ctrl_f = "\x06"
 const ctrl_o = "\x0f"
+const ctrl_p = "\x10"
 const ctrl_q = "\x11"
 const ctrl_u = "\x15"
 const ctrl_z = "\x1a"
@@ -179,6 +180,7 @@ test "on every screen, no control key but Ctrl-C and Ctrl-Q leaves the program" 
     ("", "ctrl+q quit"),
     (ctrl_o, "Settings"),
     ("{ctrl_o}\t\t\t{ctrl_u}{enter}", "Remove 1 holiday?"),
+    (ctrl_p, "Wages"),
     (ctrl_e, "Totals"),
     ("\x1b[A\x17", "escape close"),
     (ctrl_f, "Sorry"),

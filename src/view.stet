@@ -7,6 +7,7 @@ import ./rows_view
 import ./rules_view
 import ./styles
 import ./totals_view
+import ./wages_view
 import ./week { Week }
 import ./why_view
 
@@ -30,6 +31,7 @@ pub fn show(edit state: App) -> Request? {
     none => return sheet_keys(edit state)
     some(:settings) => rules_view.dialog(edit state)
     some(:removal(typed)) => rules_view.removal_dialog(edit state, typed)
+    some(:wages) => wages_view.dialog(edit state)
     some(:totals) => if totals_view.dialog(edit state) { return :export }
     some(:message(text)) => message_dialog(edit state, text)
     some(:whole_week) => why_view.week_dialog(edit state)
@@ -101,10 +103,14 @@ fn sheet_keys(edit state: App) -> Request? {
     is_taken
   })
 
-  if is_command('w', "why") and state.person() is not none { state.open(:whole_week) }
+  // In this order, the help for them all fits in two lines of 80 columns.
   if is_command('e', "export") { state.open(:totals) }
   if is_command('o', "settings") { state.open(:settings) }
-  if is_command('g', "next problem") { state.go_to_problem() }
+  if is_command('p', "wages") { state.open(:wages) }
+  if is_command('b', "last week") { return :turn(-1) }
+  if is_command('f', "next week") { return :turn(1) }
+  if is_command('w', "why") and state.person() is not none { state.open(:whole_week) }
+  if is_command('g', "fix") { state.go_to_problem() }
   if is_command('n', "insert") {
     state.edit_grid((edit cells, days) => cells.insert_row(days))
   }
@@ -114,8 +120,6 @@ fn sheet_keys(edit state: App) -> Request? {
   }
 
   if is_command('z', "undo") { state.edit_grid((edit cells, _) => cells.undo()) }
-  if is_command('b', "last week") { return :turn(-1) }
-  if is_command('f', "next week") { return :turn(1) }
   if is_command('q', "quit") { return :quit }
   none
 }

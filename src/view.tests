@@ -425,6 +425,7 @@ const some_keys = [
   "\x07",
   "\x0e",
   "\x0f",
+  "\x10",
   "\x15",
   "\x17",
   "\x1a",

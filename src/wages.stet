@@ -8,13 +8,17 @@ import ./week { Reading }
 
 pub data Wage { name: Text, from: Date, hourly: Hourly }
 
+pub Wage is Shown {
+  fn text(self) -> Text { "{@name}'s wage of {@hourly} from {@from}" }
+}
+
 // This is `Entry.person_key` of a row with the same name.
 pub fn Wage.person_key(self) -> Text { names.key(names.tidy(@name)) }
 
 pub type Wages {
   // By name, and then by date.
-  pub readonly list: List<Wage> = [],
-  by_person: Map<Text, List<Wage>> = Map(),
+  pub readonly list: List<Wage>,
+  by_person: Map<Text, List<Wage>>,
 }
   claim every key: Text {
     every wage: Wage {
@@ -41,6 +45,8 @@ pub data Duplicate { index: Size, first: Wage }
 pub Duplicate is Shown {
   fn text(self) -> Text { "{@first.name} already has a wage from {@first.from}." }
 }
+
+pub fn Wages.empty() -> Wages { Wages { list: [], by_person: Map() } }
 
 pub fn Wages.of(listed: [Wage]) -> Wages {
   claim if succeeds {

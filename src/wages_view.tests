@@ -1,0 +1,118 @@
+import ./rules { Rules }
+import ./samples { january, wage }
+import ./view
+import ./wages { Wages }
+
+const open = "\x10"
+const escape = "\x1b"
+const down = "\x1b[B"
+const page_down = "\x1b[6~"
+
+type Desk { state: App, session: ui.Session }
+
+// Opens the dialog on these wages, at 80 by 24.
+fn Desk.new(listed: [Str] = []) -> Desk {
+  shop_wages = Wages.of(listed.map(cells => wage(cells)))
+  var desk = Desk {
+    state: App.new(january(), Rules.usual(), [], wages: shop_wages),
+    session: ui.Session.new((80, 24), view.theme),
+  }
+
+  _ = desk.press(open)
+  desk
+}
+
+fn Desk.frame(edit self) -> tui.Frame {
+  @session.render((edit provider) => with ui.View = edit provider { _ = view.show(edit @state) })
+}
+
+// Returns the screen after these keys, with each run of spaces as one.
+fn Desk.press(edit self, keys: Str) -> Text {
+  @session.send_keys(keys)
+  @frame().text().lines().map(line => line.words().list().join(" ")).join("\n")
+}
+
+fn Desk.selection(edit self) -> Text { ui.highlighted_text(@frame()).words().list().join(" ") }
+
+fn Desk.listed(self) -> List<Text> {
+  @state.wages.list.map(own => "{own.name}|{own.from}|{own.hourly}")
+}
+
+fn pasted(text: Str) -> Text { "\x1b[200~{text}\x1b[201~" }
+
+test "wages are typed one after another, and adding one doesn't ask" {
+  var desk = Desk.new()
+  screen = desk.press(" Bob \r2027-01-01\r18\rAnn\t2027-01-04\t20.5\r")
+  expect screen.contains("│ Ann 2027-01-04 20.50 │\n│ Bob 2027-01-01 18.00 │")
+  expect screen.contains("Added Ann's wage of 20.50 from 2027-01-04.")
+  expect desk.press(escape).contains("ctrl+p wages") and desk.state.dialog is none
+  expect desk.listed() == ["Ann|2027-01-04|20.50", "Bob|2027-01-01|18.00"]
+}
+
+const wage_advice = "Hourly wage: write 0.01 to 9999.99, with at most two decimals and no sign."
+
+fn bad_lines() -> List<(List<Text>, Text, Field)> {
+  var found: List<(List<Text>, Text, Field)> = [
+    (["", "2027-01-01", "12"], "Name: it has to be filled in.", :person),
+    (["\u{200d}", "2027-01-01", "12"], "Name: it has to be filled in.", :person),
+    (["Bob", "2027-02-29", "12"], "First date: write a date such as 2027-01-01.", :from),
+    (["Bob", "12", "2027-01-01"], "First date: write a date such as 2027-01-01.", :from),
+    (["ann", "2027-01-01", "12"], "Ann already has a wage from 2027-01-01.", :from),
+  ]
+  for hourly in ["0", "12.345", "10000", "$12", ""] {
+    found.push((["Bob", "2027-01-01", hourly], wage_advice, :hourly))
+  }
+
+  found
+}
+
+test "a bad line or a second wage for one date is refused with the reason, and can be mended" {
+  (cells, reason, field) = each(bad_lines())
+  var desk = Desk.new(["Ann|2027-01-01|20"])
+  expect desk.press("{cells.join("\r")}\r").contains(reason)
+  expect desk.listed() == ["Ann|2027-01-01|20.00"] and desk.session.focused_name() == field.name
+  expect not desk.press("x").contains(reason)
+  expect desk.press("{escape}").contains("escape close")
+  expect desk.press("Bob\r2027-01-01\r12\r").contains("Added Bob's wage")
+}
+
+test "a spreadsheet's lines are pasted, whatever ends them" {
+  ending = each("\n", "\r\n", "\r", "\t\t\n\t\t\n")
+  var desk = Desk.new(["Bob|2027-01-01|18"])
+  screen = desk.press(pasted("Cy\t2027-01-01\t15{ending}Ann \t 2026-06-01\t20.00 {ending}"))
+  expect screen.contains("Added 2 wages.")
+  expect desk.listed() == ["Ann|2026-06-01|20.00", "Bob|2027-01-01|18.00", "Cy|2027-01-01|15.00"]
+}
+
+test "one bad line holds back the whole paste, and is named" {
+  (cells, reason) = each(
+    bad_lines().map(bad => (copy bad.0, copy bad.1)) + [
+      (["CY", "2027-01-01", "16"], "Cy already has a wage from 2027-01-01."),
+      (["Bob", "2027-01-01", "12", "50"], "It has more than a name, a date and a wage."),
+      (["Bob"], "First date: write a date such as 2027-01-01."),
+    ]
+  )
+  var desk = Desk.new(["Ann|2027-01-01|20"])
+  screen = desk.press(pasted("Cy\t2027-01-01\t15\r\n\r\n{cells.join("\t")}\r\nDi\t2027-01-01\t9"))
+  expect screen.contains("Nothing was added, because of line 3.") and screen.contains(reason)
+  expect desk.listed() == ["Ann|2027-01-01|20.00"]
+}
+
+test "one pasted cell goes into its field" {
+  var desk = Desk.new()
+  _ = desk.press("{pasted("Ann\r\n")}\r{pasted("2027-01-01")}\r20\r")
+  expect desk.listed() == ["Ann|2027-01-01|20.00"]
+}
+
+test "any of 200 people can be reached by the arrows, a page at a time, or by typing the name" {
+  listed = List.filled_by(200, clerk => "Clerk {clerk.zero_pad(3)}|2027-01-01|{10 + clerk}")
+  var desk = Desk.new(listed.map(cells => cells[..]))
+  _ = desk.press(down)
+  expect desk.selection() == "Clerk 001 2027-01-01 11.00"
+  _ = desk.press(page_down.repeat(16))
+  expect desk.selection() == "Clerk 199 2027-01-01 209.00"
+  _ = desk.press("clerk 12")
+  expect desk.selection() == "Clerk 120 2027-01-01 130.00"
+  _ = desk.press("3\r2027-02-01\r140\r")
+  expect desk.selection() == "clerk 123 2027-02-01 140.00"
+}
