@@ -38,14 +38,14 @@ pub fn App.new(
   take rules: Rules,
   take entries: List<Entry>,
   take neighbors: Neighbors = Neighbors {},
-  take wages: Wages = Wages.empty(),
+  take wages: Frozen<Wages> = Frozen.of(Wages.empty()),
 ) -> App {
   current = Frozen.of(Review.of(entries, days, rules, neighbors))
   App {
     days,
     form: Form.of(rules),
     rules,
-    wages: Frozen.of(wages),
+    wages,
     grid: Grid.new(entries),
     neighbors: Frozen.of(neighbors),
     review: current,

@@ -39,7 +39,13 @@ pub fn WeekRules.with_holidays(self, holidays: List<Date>) -> Rules {
 }
 
 // The rules are borrowed if they came from another week, and haven't been changed on this one.
-pub data Sheet { rules: WeekRules, entries: List<Entry>, borrows_rules: Bool = false }
+pub data Sheet {
+  rules: WeekRules,
+  entries: List<Entry>,
+  borrows_rules: Bool = false,
+  // This tells a folder that has lost its file of wages from one that never had any.
+  shop_has_wages: Bool = false,
+}
 
 pub Sheet is Json { is_saved = true }
 
@@ -68,8 +74,8 @@ pub fn load(folder: Path, first_day: FirstDay) -> Sheet? {
   json.decode_saved<Sheet>(contents) catch problem { fail Damaged { first_day, problem } }
 }
 
-// A sheet may have been saved for no more than a holiday or a stray key, and the rules of that day
-// mustn't then outlast a later change.
+// A sheet may have been saved for no more than a holiday, a wage or a stray key, and the rules of
+// that day mustn't then outlast a later change.
 fn Sheet.is_settled(self) -> Bool {
   not @borrows_rules or @entries.any(typed => not typed.is_blank())
 }

@@ -16,6 +16,7 @@ import ./holidays
 import ./office { Office }
 import ./rules_view
 import ./view
+import ./wage_file
 import ./week { FirstDay }
 
 // Nothing reaches payroll or a sheet except by the two methods whose claims say what they save.
@@ -33,6 +34,7 @@ claim never uses files except [
   archive.save,
   archive.save_payroll,
   holidays.Holidays.save,
+  wage_file.StoredWages.save,
 ]
 
 // Divides a week's clock times among ordinary, overtime and premium pay. The sheets are kept in
@@ -76,7 +78,8 @@ fn open_office(options: Options) -> Office {
   first_day = week.first_day_of(date, first_weekday(saved_weeks, options.starts_on))
     else fail error.other("{date} is too near the end of the calendar")
   shop_holidays = holidays.load(folder) catch e { fail error.other("can't read the holidays: {e}") }
-  var opened = Office.open(folder, first_day, shop_holidays, local)
+  shop_wages = wage_file.load(folder) catch e { fail error.other("can't read the wages: {e}") }
+  var opened = Office.open(folder, first_day, shop_holidays, shop_wages, local)
   if saved_weeks.is_empty() { opened.ask_for_settings() }
   opened
 }
@@ -111,6 +114,7 @@ fn run(options: Options) -> ui.Ending {
   state.save(folder) catch e {
     Console.print(state.sheet().to_json())
     if not state.holidays.is_in_file { Console.print(state.holidays.to_json()) }
+    if state.unsaved_wages() is some(text) { Console.print(text) }
     fail error.other("can't save the sheet, so it's printed above: {e}")
   }
 

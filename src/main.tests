@@ -674,11 +674,11 @@ test "holidays that can't be saved at the end are printed" with scenarios {
 
 test "a power cut around an older folder's first save leaves the old holidays or the new"
     with scenarios {
-  delay = each(0..20)
+  delay = each(0..26)
   in_older_folder(() => {
     program = open("--week 2027-01-11")
 
-    // Each sync takes a while, so the cuts fall before, between and after the two files' saves.
+    // Each sync takes a while, so the cuts fall before, between and after the three files' saves.
     scenarios.set_disk_fault(:slow(100ms), optional: true)
     program.type_text("{ctrl_o}\t\t\t, 2027-12-25{enter}")
     scenarios.wait(50ms * (delay + 1))
@@ -688,6 +688,127 @@ test "a power cut around an older folder's first save leaves the old holidays or
     press(reopened, "", "1 Ann Sun 20:00 08:00+1 120 0 600")
     listed = listed_holidays(reopened)
     expect listed is "2027-01-18, 2027-02-15" | "2027-01-18, 2027-02-15, 2027-12-25"
+  })
+}
+
+const wages_file = "shop/wages.json"
+const anns_wage = "Ann\r2027-01-01\r20\r"
+
+// Pastes lines such as "Ann|2027-01-01|20" into the list of wages.
+fn add_wages(program: HostProcess, lines: [Str]) {
+  text = lines.join("\n").replace("|", "\t")
+  press(program, "{ctrl_p}\x1b[200~{text}\x1b[201~", "Added {lines.size} wage")
+  close_dialog(program, escape)
+}
+
+test "a wage is saved while its dialog is open, and is there on every week" with scenarios {
+  on_machine(() => {
+    first = open("--week 2027-01-06 --starts-on Sunday")
+    close_dialog(first, enter)
+    press(first, ctrl_p + anns_wage, "Added")
+    scenarios.wait(600ms)
+    scenarios.power_loss()
+
+    second = open("--week 2027-03-01")
+    press(second, "", "Week of Sun 2027-02-28")
+    press(second, ctrl_f + ctrl_p, "Ann 2027-01-01 20.00")
+  })
+}
+
+test "no week is opened while the wages can't be read, and their file is left alone"
+    with scenarios {
+  ann = `{"name": "Ann", "from": "2027-01-01", "hourly": 20.00}`
+  lists: List<Text> = [
+    ann.replace("20.00", "0"),
+    ann.replace("20.00", "12.345"),
+    ann.replace("01-01", "02-30"),
+    ann.replace("Ann", " "),
+    "{ann}, {ann.replace("Ann", "ANN")}",
+  ]
+  contents = each(lists.map(list => "\{\"wages\": [{list}]}") + ["shopping list", "", `{}`])
+  on_machine(() => {
+    scenarios.write_file(wages_file, contents)
+    message = refusal("shop --week 2027-01-04")
+    expect message.contains("can't read the wages") and message.contains("isn't a list of wages")
+    expect read_file(wages_file) == contents
+
+    scenarios.write_file(wages_file, "\{\"wages\": [{ann}]}")
+    program = open()
+    close_dialog(program, escape)
+    press(program, ctrl_p, "Ann 2027-01-01 20.00")
+  })
+}
+
+test "if the wages' file is lost, she's told on any week, unless there were none" with scenarios {
+  on_machine(() => {
+    quit(start_shop())
+    scenarios.remove_file(wages_file)
+    program = open()
+    add_wages(program, ["Ann|2027-01-01|20"])
+    quit(program)
+
+    scenarios.remove_file(wages_file)
+    message = refusal("shop --week 2027-06-01")
+    expect message.contains(`"wages.json" is missing`) and message.contains(`{"wages": []}`)
+    scenarios.write_file(wages_file, `{"wages": []}`)
+    press(open(), "", "1 Ann Mon")
+  })
+}
+
+test "a folder from before there were wages still opens if a distant sheet is damaged"
+    with scenarios {
+  on_machine(() => {
+    scenarios.write_file(this_week, old_sheet([], `{"name": "Ann"}`))
+    scenarios.write_file("shop/holidays.json", `{"holidays": []}`)
+    scenarios.write_file("shop/2026-06-01.json", "shopping list")
+    press(open(), "", "1 Ann")
+  })
+}
+
+test "wages that can't be saved are reported, and are saved once there's room" with scenarios {
+  on_machine(() => {
+    first = start_shop()
+    scenarios.wait(1s)
+    scenarios.set_disk_fault(:full)
+    press(first, ctrl_p + anns_wage, `Not saved: "shop/wages.json"`)
+    close_dialog(first, escape)
+    press(first, ctrl_f + ctrl_q + ctrl_e + enter, "Not exported")
+    close_dialog(first, escape)
+    press(first, "", "Week of Mon 2027-01-04")
+    scenarios.set_disk_fault(:ok)
+    quit(first)
+    press(open(), ctrl_p, "Ann 2027-01-01 20.00")
+  })
+}
+
+test "wages that can't be saved at the end are printed, whichever file failed" with scenarios {
+  has_new_holiday = each(false, true)
+  on_machine(() => {
+    program = start_shop()
+    scenarios.wait(1s)
+    scenarios.set_disk_fault(:full)
+    if has_new_holiday { set_holidays(program, "2027-12-25") }
+    add_wages(program, ["Ann|2027-01-01|20"])
+    program.type_text(ctrl_c)
+    expect program.wait_for_exit(5s) == 1
+    expect program.terminal_output().contains(`"hourly": 20.00`)
+  })
+}
+
+test "a power cut around the first wage's save leaves a folder that opens" with scenarios {
+  delay = each(0..26)
+  in_older_folder(() => {
+    program = open("--week 2027-01-11")
+    scenarios.set_disk_fault(:slow(100ms), optional: true)
+    program.type_text(ctrl_p + anns_wage)
+    scenarios.wait(50ms * (delay + 1))
+    scenarios.power_loss()
+    scenarios.set_disk_fault(:ok)
+    reopened = open("--week 2027-01-11")
+    press(reopened, ctrl_p, "Hourly wage")
+    has_wage = screen(reopened).contains("Ann 2027-01-01 20.00")
+    expect has_wage == (read_file(wages_file) is not none)
+    if delay == 25 { expect has_wage }
   })
 }
 

@@ -8,20 +8,27 @@ import ./holidays { Holidays }
 import ./review { Neighbors }
 import ./rules { Rules }
 import ./view
+import ./wage_file { StoredWages }
+import ./wages { Wage }
 import ./week { FirstDay, Week }
 
 const save_interval = 500ms
 
 // All that the manager has typed for a week.
-data Typed { rules: Rules, entries: List<Entry> }
+data Typed { rules: Rules, wages: List<Wage>, entries: List<Entry> }
+
+fn Typed.of(state: App) -> Typed {
+  Typed { rules: state.rules, wages: state.wages.list, entries: state.grid.entries }
+}
 
 pub type Office {
   app: App,
   // What opening this week again would give. It's none after a failed save, which may or may not
   // have replaced the files.
   saved: Typed?,
-  // As they were last loaded or saved. The App's rules have any change since.
+  // As they were last loaded or saved. The App has any change since.
   pub readonly holidays: Holidays,
+  stored: StoredWages,
   // The rules that this week had when it was opened, if they came from another.
   borrowed: WeekRules?,
   local: Frozen<Zone>,
@@ -31,20 +38,23 @@ pub fn Office.open(
   folder: Path,
   first_day: FirstDay,
   take holidays: Holidays,
+  take stored: StoredWages,
   take local: Zone,
 ) -> Office {
-  // Whatever its sheet says, the week is worked out by the shop's holidays.
+  // Whatever its sheet says, the week is worked out by the shop's holidays and wages.
   claim if succeeds { result.app.rules.holidays == holidays.dates }
+  claim if succeeds { result.app.wages.list == stored.wages.list }
 
   sheet = archive.load_or_start(folder, first_day)
   rules = sheet.rules.with_holidays(holidays.dates)
   neighbors = load_neighbors(folder, first_day, local)
-  var opened = App.new(Week.new(first_day, local), rules, sheet.entries, neighbors)
+  var opened = App.new(Week.new(first_day, local), rules, sheet.entries, neighbors, stored.wages)
   opened.exported = archive.load_payroll(folder, first_day)
   Office {
+    saved: Typed.of(opened),
     app: opened,
-    saved: Typed { rules, entries: sheet.entries },
     holidays,
+    stored,
     borrowed: if sheet.borrows_rules { WeekRules.of(rules) } else { none },
     local: Frozen.of(local),
   }
@@ -65,23 +75,46 @@ pub fn Office.ask_for_settings(edit self) { @app.open(:settings) }
 
 pub fn Office.sheet(self) -> Sheet {
   rules = WeekRules.of(@app.rules)
-  Sheet { borrows_rules: @borrowed == rules, rules, entries: @app.grid.entries }
+  Sheet {
+    borrows_rules: @borrowed == rules,
+    rules,
+    entries: @app.grid.entries,
+    shop_has_wages: not @app.wages.list.is_empty(),
+  }
+}
+
+// Returns what the file of wages should hold, if it doesn't. A save may have failed before that
+// one.
+pub fn Office.unsaved_wages(self) -> Text? {
+  is_kept =
+    @stored.wages.list == @app.wages.list and (@stored.is_in_file or @app.wages.list.is_empty())
+  if is_kept { none } else { wage_file.to_json(@app.wages) }
 }
 
 fn Office.is_saved(self) -> Bool {
-  // The claims about saving rest on this: any change to a row or a setting has yet to be saved.
-  claim result == (@saved == Typed { rules: @app.rules, entries: @app.grid.entries })
+  // The claims about saving rest on this: any change to a row, a setting or a wage is yet to be
+  // saved.
+  claim result
+    == (@saved == Typed { rules: @app.rules, wages: @app.wages.list, entries: @app.grid.entries })
 
-  @saved is some(typed) and typed.rules == @app.rules and typed.entries == @app.grid.entries
+  @saved is some(typed)
+    and typed.rules == @app.rules
+    and typed.wages == @app.wages.list
+    and typed.entries == @app.grid.entries
 }
 
-// The sheet is saved even if only the holidays have changed, since a new folder's first sheet is
-// what records the day on which its weeks start.
+// The sheet is saved even if only the holidays or the wages have changed, since a new folder's
+// first sheet is what records the day on which its weeks start.
 pub fn Office.save(edit self, folder: Path) {
   // Saving an older sheet drops its own list, which may be the only record of a holiday.
   claim before archive.save(_, _, _) { Holidays.save returned _ }
 
-  // What's saved is what's on the screen, and it only counts as saved once both saves have worked.
+  // A sheet never says that the shop has wages before their file does.
+  claim before archive.save(_, _, _) { StoredWages.save returned _ }
+
+  // What's saved is what's on the screen, and it only counts as saved once all the saves have
+  // worked.
+  claim before StoredWages.save(_, _, listed) { listed.list == (old @app.wages).list }
   claim before Holidays.save(_, _, dates) { dates == old @app.rules.holidays }
   claim before archive.save(_, first_day, sheet) {
     first_day == old @app.days.first_day
@@ -95,12 +128,13 @@ pub fn Office.save(edit self, folder: Path) {
   if @is_saved() { return }
   @saved = none
   @holidays.save(folder, @app.rules.holidays)
+  @stored.save(folder, @app.wages)
   archive.save(folder, @app.days.first_day, @sheet())
-  @saved = Typed { rules: @app.rules, entries: @app.grid.entries }
+  @saved = Typed.of(@app)
   @app.save_failure = none
 }
 
-// Returns false, and says why on the screen, if the sheet or the holidays couldn't be saved.
+// Returns false, and says why on the screen, if any of the files couldn't be saved.
 fn Office.try_save(edit self, folder: Path) -> Bool {
   claim result == @is_saved()
   claim result or @app.save_failure is not none
@@ -136,11 +170,11 @@ fn Office.export(edit self, folder: Path) {
 
 // Moves on by so many weeks, unless that would lose this week's rows.
 fn Office.turn(edit self, folder: Path, weeks: Int) {
-  claim before Office.open(_, _, _, _) { last Office.try_save returned true }
+  claim before Office.open(_, _, _, _, _) { last Office.try_save returned true }
 
   if not @try_save(folder) { return }
   first_day = week.weeks_after(@app.days.first_day, weeks) else return
-  self = Office.open(folder, first_day, copy @holidays, copy @local) catch e {
+  self = Office.open(folder, first_day, copy @holidays, copy @stored, copy @local) catch e {
     @app.dialog = :message("That week can't be opened: {e}")
     return
   }

@@ -3,7 +3,7 @@ import system { FakeDisk }
 import ./grid { Grid }
 import ./money
 import ./rules { Rates }
-import ./samples { date, new_york }
+import ./samples { date, new_york, wage }
 
 with Fs, Disk, FileInfo, FileControl = FakeDisk.new()
 
@@ -17,6 +17,7 @@ type Step =
   | clear_rates
   | accept_settings
   | add_holiday
+  | add_wage
   | add_row
   | delete_row
   | cancel_a_key
@@ -35,7 +36,7 @@ data ModelWeek {
   row_count: Size = 0,
 }
 
-data ModelShop { weeks: List<ModelWeek>, current: WeekNumber = 0 }
+data ModelShop { weeks: List<ModelWeek>, current: WeekNumber = 0, wage_count: Size = 0 }
 
 fn ModelWeek.is_settled(self) -> Bool { @is_chosen or @row_count > 0 }
 
@@ -49,7 +50,7 @@ fn ModelShop.open(edit self, number: WeekNumber) {
 
 fn open_week(number: WeekNumber) -> Office {
   first_day = week.weeks_after(date("2027-01-04"), number) else panic("it's in January")
-  Office.open(folder, first_day, holidays.load(folder), new_york())
+  Office.open(folder, first_day, holidays.load(folder), wage_file.load(folder), new_york())
 }
 
 // Makes an edit on the first row, and saves it as the timer would.
@@ -83,6 +84,10 @@ fn ModelShop.follow(edit self, edit office: Office, step: Step, fresh: Size) {
     }
     :accept_settings => {}
     :add_holiday => rules.holidays.push(date("{2027 + fresh}-12-25"))
+    :add_wage => {
+      office.app.add_wages([wage("Ann|{2027 + fresh}-01-01|20")])
+      @wage_count += 1
+    }
     :add_row => {
       office.edit_and_save((edit cells, days) => cells.paste("Ann\tMon", days))
       current.row_count += 1
@@ -121,5 +126,6 @@ test "only its rows or a change of its settings stop a week from following the o
     shop.follow(edit office, step, index)
     expect office.app.rules.daily_threshold == shop.weeks[shop.current].threshold
     expect office.app.rules.rates == shop.weeks[shop.current].rates
+    expect office.app.wages.list.size == shop.wage_count
   }
 }

@@ -8,9 +8,7 @@ import ./week { Reading }
 
 pub data Wage { name: Text, from: Date, hourly: Hourly }
 
-pub Wage is Shown {
-  fn text(self) -> Text { "{@name}'s wage of {@hourly} from {@from}" }
-}
+pub fn Wage.description(self) -> Text { "{@name}'s wage of {@hourly} from {@from}" }
 
 // This is `Entry.person_key` of a row with the same name.
 pub fn Wage.person_key(self) -> Text { names.key(names.tidy(@name)) }

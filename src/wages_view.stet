@@ -67,6 +67,8 @@ fn find_name(edit state: App, start: Str) {
 }
 
 fn status(state: App) {
+  // The dialog covers the line on which the sheet says this.
+  if state.save_failure is some(reason) { ui.label("Not saved: {reason}", style: styles.problem) }
   match state.wage_editor.notice {
     some(:done(text)) => ui.text(text, style: styles.remark)
     some(:refused(text)) => ui.text(text, style: styles.problem)
@@ -125,7 +127,7 @@ fn submit(edit state: App) {
 
   clear(edit state)
   select(edit state, typed)
-  state.wage_editor.notice = :done("Added {typed.text()}.")
+  state.wage_editor.notice = :done("Added {typed.description()}.")
 }
 
 // It adds all of the lines or none, so that she can mend the spreadsheet and paste them again.

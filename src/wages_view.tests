@@ -14,7 +14,7 @@ type Desk { state: App, session: ui.Session }
 fn Desk.new(listed: [Str] = []) -> Desk {
   shop_wages = Wages.of(listed.map(cells => wage(cells)))
   var desk = Desk {
-    state: App.new(january(), Rules.usual(), [], wages: shop_wages),
+    state: App.new(january(), Rules.usual(), [], wages: Frozen.of(shop_wages)),
     session: ui.Session.new((80, 24), view.theme),
   }
 
