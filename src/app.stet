@@ -7,11 +7,19 @@ import ./review { Neighbors, Outcome, Person, Review }
 import ./rules { Rules }
 import ./rules_form { Form }
 import ./wage_form { Editor }
-import ./wages { Wage, Wages }
+import ./wages { Change, Wage, Wages }
 import ./week { Week }
 
-// `removal` asks whether to apply these settings, which lack some of the holidays.
-pub type Dialog = whole_week | settings | removal(Rules) | wages | totals | message(Text)
+// `removal` asks whether to apply these settings, which lack some of the holidays, and
+// `wage_change` whether to change or remove a wage.
+pub type Dialog =
+  | whole_week
+  | settings
+  | removal(Rules)
+  | wages
+  | wage_change(Change)
+  | totals
+  | message(Text)
 
 pub type App {
   pub readonly days: Week,
@@ -100,7 +108,7 @@ pub fn App.confirm_removal(edit self) {
   @dialog = none
 }
 
-fn App.set_wages(edit self, take changed: Wages) { @wages = Frozen.of(changed) }
+pub fn App.set_wages(edit self, take changed: Wages) { @wages = Frozen.of(changed) }
 
 // Adds all of these, or fails with one that's a `Duplicate`, counting from the list's first wage.
 pub fn App.add_wages(edit self, added: [Wage]) {
@@ -110,6 +118,27 @@ pub fn App.add_wages(edit self, added: [Wage]) {
   }
 
   @set_wages(Wages.of(@wages.list + added))
+}
+
+// Only asks, or fails if the change would give someone two wages from one date.
+pub fn App.propose_wage_change(edit self, change: Change) {
+  claim @wages.list == (old @wages).list
+  claim if succeeds { @dialog == :wage_change(change) }
+
+  _ = @wages.changed(change)
+  @dialog = :wage_change(change)
+}
+
+pub fn App.confirm_wage_change(edit self) {
+  claim if old @dialog is some(:wage_change(change)) {
+    change.leads((old @wages).list, @wages.list)
+  } else {
+    @wages.list == (old @wages).list
+  }
+
+  some(:wage_change(change)) = @dialog else return
+  @set_wages(@wages.changed(change) catch _ { panic("it was tried before she was asked") })
+  @dialog = :wages
 }
 
 pub fn App.outcome(self, row: Size) -> Outcome {

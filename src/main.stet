@@ -17,6 +17,7 @@ import ./office { Office }
 import ./rules_view
 import ./view
 import ./wage_file
+import ./wages_view
 import ./week { FirstDay }
 
 // Nothing reaches payroll or a sheet except by the two methods whose claims say what they save.
@@ -26,6 +27,10 @@ claim never uses archive.save except [Office.save]
 // Nor do the settings change except by the two whose claims say when a holiday may go.
 claim never uses App.set_rules except [App.submit_settings, App.confirm_removal]
 claim never uses App.confirm_removal except [rules_view.removal_dialog]
+
+// The same goes for a wage.
+claim never uses App.set_wages except [App.add_wages, App.confirm_wage_change]
+claim never uses App.confirm_wage_change except [wages_view.change_dialog]
 
 claim never uses files except [
   files.read,

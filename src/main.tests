@@ -181,6 +181,7 @@ test "on every screen, no control key but Ctrl-C and Ctrl-Q leaves the program" 
     (ctrl_o, "Settings"),
     ("{ctrl_o}\t\t\t{ctrl_u}{enter}", "Remove 1 holiday?"),
     (ctrl_p, "Wages"),
+    ("{ctrl_p}Bob\r2027-01-01\r18\r\x04", "Remove Bob's wage"),
     (ctrl_e, "Totals"),
     ("\x1b[A\x17", "escape close"),
     (ctrl_f, "Sorry"),
@@ -192,6 +193,7 @@ test "on every screen, no control key but Ctrl-C and Ctrl-Q leaves the program" 
       scenarios.write_file(this_week, old_sheet([], `{"name": "Ann"}`))
       scenarios.write_file("shop/2027-01-18.json", "shopping list")
       scenarios.write_file("shop/holidays.json", `{"holidays": ["2027-12-25"]}`)
+      scenarios.write_file(wages_file, `{"wages": []}`)
       program = open()
       press(program, opener, title)
       program.type_text(key)

@@ -75,6 +75,6 @@ pub fn removal_dialog(edit state: App, typed: Rules) {
   })
 }
 
-fn is_letter_pressed(lower: Char, upper: Char) -> Bool {
+pub fn is_letter_pressed(lower: Char, upper: Char) -> Bool {
   ui.is_pressed(:char(lower)) or ui.is_pressed(:char(upper))
 }

@@ -32,6 +32,7 @@ pub fn show(edit state: App) -> Request? {
     some(:settings) => rules_view.dialog(edit state)
     some(:removal(typed)) => rules_view.removal_dialog(edit state, typed)
     some(:wages) => wages_view.dialog(edit state)
+    some(:wage_change(change)) => wages_view.change_dialog(edit state, change)
     some(:totals) => if totals_view.dialog(edit state) { return :export }
     some(:message(text)) => message_dialog(edit state, text)
     some(:whole_week) => why_view.week_dialog(edit state)

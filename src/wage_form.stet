@@ -17,6 +17,10 @@ pub data Invalid { field: Field }
 
 pub fn Invalid.advice(self) -> Text { "{@field.title}: {@field.advice}" }
 
+pub fn Form.of(wage: Wage) -> Form {
+  Form { name: wage.name, from: "{wage.from}", hourly: "{wage.hourly}" }
+}
+
 pub fn Form.text(self, field: Field) -> edit Text {
   match field {
     :person => @name
@@ -64,5 +68,11 @@ pub fn read_pasted(text: Str) -> List<PastedWage> {
 
 pub type Notice = done(Text) | refused(Text)
 
-// What the wages dialog holds. `selected` is a position in the list.
-pub data Editor { form: Form = Form {}, selected: Size = 0, notice: Notice? = none }
+// What the wages dialog holds. `selected` is a position in the list, and the form is for a new
+// wage unless it's `changing` one.
+pub data Editor {
+  form: Form = Form {},
+  selected: Size = 0,
+  changing: Wage? = none,
+  notice: Notice? = none,
+}

@@ -72,6 +72,23 @@ pub fn Wages.of(listed: [Wage]) -> Wages {
   Wages { list: listed.sorted_by(wage => (unicode.nfd(wage.person_key()), wage.from)), by_person }
 }
 
+// With no `after`, the wage is removed.
+pub data Change { before: Wage, after: Wage? }
+
+pub spec fn Change.leads(self, from: [Wage], to: [Wage]) -> Bool {
+  every wage: Wage {
+    to.has(wage) == (@after == wage or (from.has(wage) and wage != @before))
+  }
+}
+
+pub fn Wages.changed(self, change: Change) -> Wages {
+  claim if succeeds { change.leads(@list, result.list) }
+
+  var listed = @list.filter(wage => wage != change.before)
+  if change.after is some(wage) { listed.push(wage) }
+  Wages.of(listed)
+}
+
 pub fn Wages.of_person(self, key: Str) -> [Wage] {
   claim every wage: Wage {
     result.has(wage) == (@list.has(wage) and wage.person_key() == key)

@@ -1,12 +1,14 @@
-// The dialog in which the shop's wages are listed and entered.
+// The dialog in which the shop's wages are listed and entered, and the one that asks before a wage
+// is changed or removed.
 import unicode
 import extra/term_ui as ui
 import extra/tui { Style }
 import ./app { App }
 import ./names
+import ./rules_view { is_letter_pressed }
 import ./styles
 import ./wage_form { Field, Form }
-import ./wages { Wage }
+import ./wages { Change, Wage }
 
 const name_width = 46
 const number_width = 13
@@ -55,7 +57,9 @@ fn fields(edit state: App) {
   typed = copy state.wage_editor.form
   if typed != before and typed != Form {} {
     state.wage_editor.notice = none
-    if typed.name != before.name { find_name(edit state, typed.name) }
+    if typed.name != before.name and state.wage_editor.changing is none {
+      find_name(edit state, typed.name)
+    }
   }
 }
 
@@ -72,6 +76,9 @@ fn status(state: App) {
   match state.wage_editor.notice {
     some(:done(text)) => ui.text(text, style: styles.remark)
     some(:refused(text)) => ui.text(text, style: styles.problem)
+    none if state.wage_editor.changing is some(wage) => ui.text(
+      "Changing {wage.description()}. For a raise, cancel this and add a wage from its date."
+    )
     none => ui.text(
       "Type a new wage, such as Ann, 2027-01-01 and 12.50, with Enter after each, "
         + "or paste those three columns. Typing a name also finds it in the list.",
@@ -92,7 +99,8 @@ fn keys(edit state: App) {
     })
   }
 
-  if state.wage_editor.form == Form {} {
+  if state.wage_editor.changing is none { selection_keys(edit state) }
+  if state.wage_editor.form == Form {} and state.wage_editor.changing is none {
     if ui.is_pressed(:escape, help: "close") { state.dialog = none }
   } else if ui.is_pressed(:escape, help: "cancel") {
     clear(edit state)
@@ -101,9 +109,23 @@ fn keys(edit state: App) {
   ui.key_help()
 }
 
+fn selection_keys(edit state: App) {
+  wage = copy (state.wages.list.get(state.wage_editor.selected) else return)
+  if ui.is_pressed(:char('r'), mods: :ctrl, help: "change") { start_changing(edit state, wage) }
+  if ui.is_pressed(:char('d'), mods: :ctrl, help: "remove") {
+    propose(edit state, Change { before: wage, after: none })
+  }
+}
+
 fn clear(edit state: App) {
   state.wage_editor = wage_form.Editor { selected: state.wage_editor.selected }
   ui.focus(Field.person.name)
+}
+
+fn start_changing(edit state: App, wage: Wage) {
+  selected = state.wage_editor.selected
+  state.wage_editor = wage_form.Editor { form: Form.of(wage), selected, changing: wage }
+  ui.focus(Field.hourly.name)
 }
 
 fn select(edit state: App, wage: Wage) {
@@ -120,14 +142,27 @@ fn submit(edit state: App) {
     return refuse(edit state, invalid.field, invalid.advice())
   }
 
-  state.add_wages([typed]) catch duplicate {
-    select(edit state, duplicate.first)
-    return refuse(edit state, :from, duplicate.text())
+  match state.wage_editor.changing {
+    none => add(edit state, typed)
+    some(before) if before == typed => clear(edit state)
+    some(before) => propose(edit state, Change { before, after: typed })
   }
+}
 
+fn refuse_duplicate(edit state: App, duplicate: wages.Duplicate) {
+  select(edit state, duplicate.first)
+  refuse(edit state, :from, duplicate.text())
+}
+
+fn add(edit state: App, typed: Wage) {
+  state.add_wages([typed]) catch duplicate { return refuse_duplicate(edit state, duplicate) }
   clear(edit state)
   select(edit state, typed)
   state.wage_editor.notice = :done("Added {typed.description()}.")
+}
+
+fn propose(edit state: App, change: Change) {
+  state.propose_wage_change(change) catch duplicate { refuse_duplicate(edit state, duplicate) }
 }
 
 // It adds all of the lines or none, so that she can mend the spreadsheet and paste them again.
@@ -148,4 +183,41 @@ fn paste(edit state: App, text: Str) {
 
 fn refuse_paste(edit state: App, line_number: Size, advice: Str) {
   state.wage_editor.notice = :refused("Nothing was added, because of line {line_number}.\n{advice}")
+}
+
+// The list stays open beneath the question, so that she returns to it as she left it.
+pub fn change_dialog(edit state: App, change: Change) {
+  claim before App.confirm_wage_change(_) { last is_letter_pressed('y', 'Y') returned true }
+
+  dialog(edit state)
+  ui.dialog("wage_change", "Wages", width: :fixed(76), () => {
+    ui.column(gap: 1, padding: (1, 0), () => {
+      verb = if change.after is none { "remove" } else { "change" }
+      ui.text("{question(change)}\nThis changes every week that it covers.", style: styles.problem)
+      ui.label("y {verb}  n or esc go back", style: styles.muted)
+      if is_letter_pressed('y', 'Y') {
+        state.confirm_wage_change()
+        report_change(edit state, change)
+      }
+
+      if is_letter_pressed('n', 'N') or ui.is_pressed(:escape) { state.dialog = :wages }
+    })
+  })
+}
+
+fn question(change: Change) -> Text {
+  match change.after {
+    some(after) => "Change {change.before.description()}\nto {after.description()}?"
+    none => "Remove {change.before.description()}?"
+  }
+}
+
+fn report_change(edit state: App, change: Change) {
+  clear(edit state)
+  if change.after is some(after) {
+    select(edit state, after)
+    state.wage_editor.notice = :done("Changed it to {after.description()}.")
+  } else {
+    state.wage_editor.notice = :done("Removed {change.before.description()}.")
+  }
 }

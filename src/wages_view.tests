@@ -4,6 +4,10 @@ import ./view
 import ./wages { Wages }
 
 const open = "\x10"
+const ctrl_r = "\x12"
+const ctrl_d = "\x04"
+const ctrl_u = "\x15"
+const back_tab = "\x1b[Z"
 const escape = "\x1b"
 const down = "\x1b[B"
 const page_down = "\x1b[6~"
@@ -11,7 +15,7 @@ const page_down = "\x1b[6~"
 type Desk { state: App, session: ui.Session }
 
 // Opens the dialog on these wages, at 80 by 24.
-fn Desk.new(listed: [Str] = []) -> Desk {
+fn Desk.new(listed: [Text] = []) -> Desk {
   shop_wages = Wages.of(listed.map(cells => wage(cells)))
   var desk = Desk {
     state: App.new(january(), Rules.usual(), [], wages: Frozen.of(shop_wages)),
@@ -106,7 +110,7 @@ test "one pasted cell goes into its field" {
 
 test "any of 200 people can be reached by the arrows, a page at a time, or by typing the name" {
   listed = List.filled_by(200, clerk => "Clerk {clerk.zero_pad(3)}|2027-01-01|{10 + clerk}")
-  var desk = Desk.new(listed.map(cells => cells[..]))
+  var desk = Desk.new(listed)
   _ = desk.press(down)
   expect desk.selection() == "Clerk 001 2027-01-01 11.00"
   _ = desk.press(page_down.repeat(16))
@@ -115,4 +119,106 @@ test "any of 200 people can be reached by the arrows, a page at a time, or by ty
   expect desk.selection() == "Clerk 120 2027-01-01 130.00"
   _ = desk.press("3\r2027-02-01\r140\r")
   expect desk.selection() == "clerk 123 2027-02-01 140.00"
+}
+
+const ann_and_bob: List<Text> = ["Ann|2027-01-01|20.00", "Bob|2027-01-01|18.00"]
+
+test "changing any part of a wage asks first, and Y goes ahead" {
+  (keys, changed) = each(
+    ("{ctrl_u}21\r", "Bob|2027-01-01|21.00"),
+    ("{back_tab}\x7f9\r\r", "Bob|2027-01-09|18.00"),
+    ("{back_tab}{back_tab}by\r\r\r", "Bobby|2027-01-01|18.00"),
+  )
+  var desk = Desk.new(ann_and_bob)
+  expect desk.press(down + ctrl_r).contains("Changing Bob's wage of 18.00 from 2027-01-01.")
+  screen = desk.press(keys)
+  expect screen.contains("Change Bob's wage of 18.00 from 2027-01-01")
+  expect screen.contains("to {wage(changed).description()}?") and desk.listed() == ann_and_bob
+  expect desk.press(each("y", "Y")).contains("Changed it to")
+  expect desk.listed() == [ann_and_bob[0], changed]
+  expect desk.press("Cy\r2027-01-01\r15\r").contains("Added Cy's wage")
+}
+
+test "a wage that was found by its name is removed after a Y, and so is the last one" {
+  var desk = Desk.new(ann_and_bob)
+  expect desk.press("b{ctrl_d}").contains("Remove Bob's wage of 18.00 from 2027-01-01?")
+  expect desk.press("y").contains("Removed Bob's wage") and desk.listed() == [ann_and_bob[0]]
+  _ = desk.press("{ctrl_d}y")
+  expect desk.listed() == [] and desk.press(ctrl_d + ctrl_r).contains("escape close")
+}
+
+test "other keys leave the question alone, and N or Escape returns to the list as it was" {
+  (before, asking) = each(("{ctrl_r}{ctrl_u}21", "\r"), (down, ctrl_d))
+  var desk = Desk.new(ann_and_bob)
+  typed = desk.press(before)
+  asked = desk.press(asking)
+  for keys in [
+    "\r",
+    "x",
+    " ",
+    "\t",
+    down,
+    ctrl_d,
+    ctrl_r,
+    pasted("y"),
+    pasted("Cy\t2027-01-01\t9"),
+  ] {
+    expect desk.press(keys) == asked
+  }
+
+  expect desk.press(each("n", "N", escape)) == typed and desk.listed() == ann_and_bob
+}
+
+test "a change that gives someone a second wage from one date is refused, and doesn't ask" {
+  var desk = Desk.new(ann_and_bob)
+  screen = desk.press("{down}{ctrl_r}{back_tab}{back_tab}{ctrl_u}ANN\r\r\r")
+  expect screen.contains("Ann already has a wage from 2027-01-01.")
+  expect desk.state.dialog == :wages and desk.listed() == ann_and_bob
+}
+
+test "a wage that's left as it was, or whose change is canceled, doesn't ask" {
+  var desk = Desk.new(ann_and_bob)
+  expect desk.press(ctrl_r + each("\r", "{ctrl_u}21{escape}")).contains("escape close")
+  expect desk.listed() == ann_and_bob
+}
+
+// Whole edits are among the keys, so that a random run often gets as far as a question.
+const some_keys = [
+  "\x12\x1521\r",
+  "\x12\x1b[Z\x7f2\r\r",
+  "Ed\r2027-01-01\r15\r",
+  "BOB\r2027-01-02\r15\r",
+  "\x1b[200~Bob\t2027-01-01\t9\x1b[201~",
+  "\x1b[200~Di\t2027-01-01\t9\x1b[201~",
+  "\x1b[200~y\x1b[201~",
+  "\x1b[A",
+  "\x19",
+  "\x1a",
+  "\x1by",
+  "\r",
+  "\t",
+  "y",
+  "Y",
+  "n",
+  ctrl_d,
+  ctrl_r,
+  ctrl_u,
+  down,
+  escape,
+  open,
+]
+
+test "whatever is pressed, a wage only changes or goes by a Y to a question that named it" (
+  choices: List<u8>,
+) {
+  var desk = Desk.new(ann_and_bob), screen = ""
+  for choice in choices.first_items(30) {
+    keys = some_keys[choice % some_keys.size]
+    before = copy desk.state.wages.list
+    asked = replace(edit screen, desk.press(keys))
+    for gone in before.filter(own => not desk.state.wages.list.has(own)) {
+      expect ["Change", "Remove"].any(verb => asked.contains("{verb} {gone.description()}"))
+      expect keys is "y" | "Y"
+    }
+  }
 }
