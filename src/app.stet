@@ -39,7 +39,7 @@ pub type App {
   pub export_failure: Text? = none,
 }
   // Every figure that's shown or exported comes from `review`, which is never out of date.
-  claim identical(@review, Review.of(@grid.entries, @days, @rules, @neighbors))
+  claim identical(@review, Review.of(@grid.entries, @days, @rules, @neighbors, @wages))
 
 pub fn App.new(
   take days: Week,
@@ -48,7 +48,7 @@ pub fn App.new(
   take neighbors: Neighbors = Neighbors {},
   take wages: Frozen<Wages> = Frozen.of(Wages.empty()),
 ) -> App {
-  current = Frozen.of(Review.of(entries, days, rules, neighbors))
+  current = Frozen.of(Review.of(entries, days, rules, neighbors, wages))
   App {
     days,
     form: Form.of(rules),
@@ -64,7 +64,7 @@ pub fn App.edit_grid(edit self, change: fn(edit Grid, Week)) {
   before = copy @grid.entries
   change(edit @grid, @days)
   if @grid.entries != before {
-    @review = Frozen.of(Review.of(@grid.entries, @days, @rules, @neighbors))
+    @review = Frozen.of(Review.of(@grid.entries, @days, @rules, @neighbors, @wages))
   }
 }
 
@@ -72,7 +72,7 @@ pub fn App.set_rules(edit self, take rules: Rules) {
   claim @rules == old rules
 
   @rules = rules
-  @review = Frozen.of(Review.of(@grid.entries, @days, @rules, @neighbors))
+  @review = Frozen.of(Review.of(@grid.entries, @days, @rules, @neighbors, @wages))
 }
 
 // Returns the holidays that these settings would remove, earliest first.
@@ -108,7 +108,12 @@ pub fn App.confirm_removal(edit self) {
   @dialog = none
 }
 
-pub fn App.set_wages(edit self, take changed: Wages) { @wages = Frozen.of(changed) }
+pub fn App.set_wages(edit self, take changed: Wages) {
+  claim @wages.list == old changed.list
+
+  @wages = Frozen.of(changed)
+  @review = Frozen.of(Review.of(@grid.entries, @days, @rules, @neighbors, @wages))
+}
 
 // Adds all of these, or fails with one that's a `Duplicate`, counting from the list's first wage.
 pub fn App.add_wages(edit self, added: [Wage]) {

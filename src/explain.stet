@@ -9,6 +9,7 @@ import ./review { Outcome }
 import ./share { PaidShift, Shares }
 import ./rules { Rates, Rules }
 import ./shift { Span }
+import ./wages { Wage }
 import ./week { Instant, Week, Workday }
 
 // A part of a shift. A break has no rate.
@@ -190,11 +191,17 @@ pub fn Onset.bears_on(self, workday: Workday) -> Bool {
 }
 
 // The stated moment is a minute of overtime, with exactly the threshold's minutes before it.
-pub proof fn begins_at_the_threshold(shares: Shares, days: Week, rules: Rules, onset: Onset) {
-  require shares.follow(days, rules) and onsets(shares.shifts).has(onset)
+pub proof fn begins_at_the_threshold(
+  shares: Shares,
+  days: Week,
+  rules: Rules,
+  own_wages: [Wage],
+  onset: Onset,
+) {
+  require shares.follow(days, rules, own_wages) and onsets(shares.shifts).has(onset)
 
   spec worked = shares.shifts.map(paid => paid.shift)
-  spec minutes = pay.divide(worked, days, rules)
+  spec minutes = pay.divide(worked, days, rules, own_wages)
   claim any index, paid in minutes {
     paid.minute.at == onset.at
       and pay.is_past(paid, onset.threshold, onset.workday)
@@ -270,6 +277,24 @@ pub fn remarks(span: Span, days: Week) -> List<Text> {
   }
 
   found
+}
+
+// Says why a shift is split where nothing but the wage changes.
+pub fn wage_changes(paid: PaidShift, days: Week) -> List<Text> {
+  var found = List<Text>()
+  for index, stretch in paid.stretches {
+    :hourly(wage) = stretch.basis.wage else continue
+    if index > 0 and paid.stretches[index - 1].basis.wage != stretch.basis.wage {
+      found.push("From {week.date_of(days.reading(stretch.span.start))}, the wage is {wage}.")
+    }
+  }
+
+  found
+}
+
+pub fn missing_wage(name: Str, paid: PaidShift, days: Week) -> Text? {
+  date = week.date_of(days.reading(try paid.first_without_wage()))
+  "{name} has no wage for {date}. Check the name, or add one with ctrl+p."
 }
 
 pub fn advice(problem: Incomplete) -> Text { "{problem.column.title}: {problem.mistake.advice}" }

@@ -4,10 +4,11 @@ import random { Rng }
 import time { Date }
 import ./app { App }
 import ./entry { Entry }
-import ./money { Amount, Percent }
+import ./money { Amount, Hourly, Percent }
 import ./review { Neighbors }
 import ./rules { Night, Rates, Rules }
 import ./samples { date }
+import ./wages { Wage, Wages }
 import ./week
 
 // A week in which the clock jumps by so many minutes at `change`, which may be just outside it.
@@ -116,8 +117,19 @@ pub fn Settings.rules(self, calendar: Calendar) -> Rules {
   }
 }
 
+// A wage, which begins on a day that's counted from the week's first.
+pub data Raise { name: Text, day: Int, cents: Int }
+
+pub fn Raise.person(self) -> Text { @name.lower_ascii() }
+
 // `elsewhere` has the rows of the weeks before and after.
-pub data Shop { calendar: Calendar, settings: Settings, rows: List<Work>, elsewhere: List<Work> }
+pub data Shop {
+  calendar: Calendar,
+  settings: Settings,
+  rows: List<Work>,
+  elsewhere: List<Work>,
+  raises: List<Raise> = [],
+}
 
 pub fn Shop.clashes(self, own: Work, other: Work) -> Bool {
   other.is_complete() and other.person() == own.person() and other.whole.meets(own.whole)
@@ -129,6 +141,17 @@ pub fn Shop.is_paid(self, row: Size) -> Bool {
   own.is_complete() and (@rows + @elsewhere).count(other => @clashes(own, other)) == 1
 }
 
+// Goes back a day at a time, until one on which this person's wage began.
+fn Shop.cents_on(self, person: Str, day: Int) -> Int? {
+  for earlier in reverse first_raise_day..day + 1 {
+    for raise in @raises {
+      if raise.day == earlier and raise.person() == person { return raise.cents }
+    }
+  }
+
+  none
+}
+
 pub data Worked {
   at: Int,
   row: Size,
@@ -138,6 +161,8 @@ pub data Worked {
   is_night: Bool,
   is_holiday: Bool,
   percentages: Percentages?,
+  // The hourly wage, if the week has rates and the person has one.
+  cents: Int?,
 }
 
 // Returns the name and percentage of each rate that applies, with the winner of a tie first.
@@ -167,6 +192,7 @@ pub fn Worked.rate(self) -> Text {
 pub fn Shop.worked(self, person: Str) -> List<Worked> {
   var worked = List<Worked>(), by_day = [0; 7], by_week = 0
   is_theirs = List.filled_by(@rows.size, row => @rows[row].person() == person and @is_paid(row))
+  wages_by_day = List.filled_by(10, day => @cents_on(person, day))
   for at in 0..9 * 1440 {
     for row, own in @rows {
       if not is_theirs[row] or not own.whole.has(at) { continue }
@@ -181,11 +207,38 @@ pub fn Shop.worked(self, person: Str) -> List<Worked> {
       is_night = @settings.night is some(night) and (night.has(time) or night.has(time + 1440))
       is_holiday = @settings.holidays.has(@calendar.day(at))
       percentages = @settings.percentages
-      worked.push(Worked { at, row, day, is_daily, is_weekly, is_night, is_holiday, percentages })
+      cents = if percentages is none { none } else { wages_by_day[@calendar.day(at)] }
+      worked.push(Worked {
+        at,
+        row,
+        day,
+        is_daily,
+        is_weekly,
+        is_night,
+        is_holiday,
+        percentages,
+        cents,
+      })
     }
   }
 
   worked
+}
+
+// Returns the first day on which this row's person worked it without a wage, if that matters.
+pub fn Shop.day_without_wage(self, row: Size) -> Int? {
+  own = @rows[row]
+  if @settings.percentages is none or not @is_paid(row) { return none }
+  for at in own.whole.from..own.whole.to {
+    if own.breaks.any(rest => rest.has(at)) { continue }
+    if @cents_on(own.person(), @calendar.day(at)) is none { return @calendar.day(at) }
+  }
+
+  none
+}
+
+pub fn Shop.needs_fixing(self, row: Size) -> Bool {
+  not @is_paid(row) or @day_without_wage(row) is not none
 }
 
 // Returns the ordinary, overtime and premium minutes.
@@ -197,7 +250,7 @@ pub fn split(minutes: [Worked]) -> List<Int> {
 pub fn Shop.payroll(self) -> Text? {
   var text = "week_start,name,ordinary_minutes,overtime_minutes,premium_minutes,total_minutes\r\n"
   for row in 0..@rows.size {
-    if not @is_paid(row) { return none }
+    if @needs_fixing(row) { return none }
   }
 
   for person in people {
@@ -258,9 +311,12 @@ fn Worked.label(self) -> Text {
 // Returns the lines that explain a paid row, with single spaces. `worked` is its person's.
 pub fn Shop.parts(self, row: Size, worked: [Worked]) -> List<Text> {
   own = @rows[row]
-  var labels = List.filled(own.whole.to - own.whole.from, Text("break unpaid"))
+  unpaid: (Text, Int?) = ("break unpaid", none)
+  var labels = List.filled(own.whole.to - own.whole.from, unpaid)
   for minute in worked {
-    if minute.row == row { labels[minute.at - own.whole.from] = minute.label() }
+    if minute.row == row {
+      labels[minute.at - own.whole.from] = (minute.label(), minute.cents)
+    }
   }
 
   // Two breaks that touch are still shown apart.
@@ -268,7 +324,7 @@ pub fn Shop.parts(self, row: Size, worked: [Worked]) -> List<Text> {
   for index, label in labels {
     to = own.whole.from + index + 1
     if labels.get(index + 1) != label or own.breaks.any(rest => rest.to == to) {
-      lines.push("{@calendar.moment(from)}–{@calendar.time(to)} {to - from} min {label}")
+      lines.push("{@calendar.moment(from)}–{@calendar.time(to)} {to - from} min {label.0}")
       from = to
     }
   }
@@ -352,8 +408,39 @@ pub fn draw_settings(edit rng: Rng) -> Settings {
   drawn
 }
 
-// Shifts gather at the ends of the week and at the clock's change. Half the shops have no row that
-// needs fixing.
+const first_raise_day = -3
+
+// Neighboring wages are often equal, or a cent apart.
+pub fn draw_raise(edit rng: Rng) -> Raise {
+  Raise {
+    name: ["Ann", "ANN", "bob"][rng.below(3)],
+    day: [0, 1, 7, rng.below(12) + first_raise_day][rng.below(4)],
+    cents: [1, 1001, 1001, 1002, 999_999, 1 + rng.below(999_999)][rng.below(6)],
+  }
+}
+
+pub fn Shop.has_raise_like(self, raise: Raise) -> Bool {
+  @raises.any(other => other.person() == raise.person() and other.day == raise.day)
+}
+
+// Most people have a wage from before the week.
+fn Shop.draw_raises(edit self, edit rng: Rng) {
+  for name in people {
+    if rng.below(4) > 0 {
+      @raises.push(Raise { ..draw_raise(edit rng), name, day: first_raise_day })
+    }
+  }
+
+  for _ in 0..rng.below(8) {
+    raise = draw_raise(edit rng)
+    if not @has_raise_like(raise) { @raises.push(raise) }
+  }
+
+  rng.shuffle(edit @raises)
+}
+
+// Shifts gather at the ends of the week and at the clock's change. Half the shops have no row
+// that's incomplete or overlaps.
 pub fn draw_shop(seed: u64, calendar: Calendar) -> Shop {
   var rng = random.new(seed)
   var shop = Shop { calendar, settings: draw_settings(edit rng), rows: [], elsewhere: [] }
@@ -373,6 +460,7 @@ pub fn draw_shop(seed: u64, calendar: Calendar) -> Shop {
     }
   }
 
+  shop.draw_raises(edit rng)
   shop
 }
 
@@ -387,6 +475,11 @@ pub fn Calendar.origin(self) -> Int {
   samples.zone_named(@zone).start_of_day(@date(0)).seconds() / 60
 }
 
+pub fn Raise.wage(self, calendar: Calendar) -> Wage {
+  hourly = Hourly.of(Amount.units(@cents)) else panic("it's out of range")
+  Wage { name: @name, from: calendar.date(@day), hourly }
+}
+
 pub fn Shop.opened(self) -> App {
   var neighbors = Neighbors {}
   for work in @elsewhere {
@@ -395,5 +488,6 @@ pub fn Shop.opened(self) -> App {
   }
 
   entries = @rows.map(work => work.typed(@calendar))
-  App.new(@calendar.week(), @settings.rules(@calendar), entries, neighbors)
+  listed = Wages.of(@raises.map(raise => raise.wage(@calendar))) catch _ { panic("two are alike") }
+  App.new(@calendar.week(), @settings.rules(@calendar), entries, neighbors, Frozen.of(listed))
 }

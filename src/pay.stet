@@ -1,9 +1,10 @@
 // Divides one person's week among the rates, a minute at a time.
 part proofs/pay
 
-import ./money { Percent }
+import ./money { Hourly, Percent }
 import ./rules { Rates, Rules }
 import ./shift { Shift, Span }
+import ./wages { Wage }
 import ./week { Instant, Week, Workday }
 
 // The columns in which minutes are shown.
@@ -28,8 +29,27 @@ pub fn Rate.percent(self, rates: Rates) -> Percent {
 
 pub type Threshold = daily | weekly
 
-// A minute's rate, and everything that decides it. `past` is the threshold that makes it overtime.
-pub data Basis { rate: Rate, past: Threshold?, is_night: Bool, is_holiday: Bool }
+// A week without rates needs no wages.
+pub type MinuteWage = unneeded | missing | hourly(Hourly)
+
+// A minute's wage and rate, and the reasons for that. `past` is the threshold that makes it
+// overtime.
+pub data Basis { wage: MinuteWage, rate: Rate, past: Threshold?, is_night: Bool, is_holiday: Bool }
+
+pub spec fn MinuteWage.is_right(self, own: [Wage], reading: Int, rules: Rules) -> Bool {
+  match self {
+    :unneeded => rules.rates is none
+    :missing => rules.rates is not none and wages.is_in_force(none, own, reading)
+    :hourly(amount) => rules.rates is not none and wages.is_in_force(amount, own, reading)
+  }
+}
+
+fn MinuteWage.of(own: [Wage], reading: week.Reading, rules: Rules) -> MinuteWage {
+  claim result.is_right(own, reading, rules)
+
+  if rules.rates is none { return :unneeded }
+  :hourly(wages.in_force(own, reading) else return :missing)
+}
 
 // Whether no rate that applies pays more than this minute's, or ties with it and comes first.
 pub spec fn Basis.has_highest_rate(self, rates: Rates?) -> Bool {
@@ -50,14 +70,20 @@ pub spec fn Basis.has_highest_rate(self, rates: Rates?) -> Bool {
   }
 }
 
-fn Basis.of(past: Threshold?, is_night: Bool, is_holiday: Bool, rates: Rates?) -> Basis {
+fn Basis.of(
+  wage: MinuteWage,
+  past: Threshold?,
+  is_night: Bool,
+  is_holiday: Bool,
+  rates: Rates?,
+) -> Basis {
   claim result.past == past and result.is_night == is_night and result.is_holiday == is_holiday
-  claim result.has_highest_rate(rates)
+  claim result.wage == wage and result.has_highest_rate(rates)
 
   var rate: Rate = if past is none { :ordinary } else { :overtime }
   if is_night and not pays_less(:night, rate, rates) { rate = :night }
   if is_holiday and not pays_less(:holiday, rate, rates) { rate = :holiday }
-  Basis { rate, past, is_night, is_holiday }
+  Basis { wage, rate, past, is_night, is_holiday }
 }
 
 fn pays_less(rate: Rate, other: Rate, rates: Rates?) -> Bool {
@@ -113,8 +139,9 @@ pub spec fn has_right_threshold(paid: PaidMinute, earlier: [PaidMinute], rules: 
   (paid.basis.past == :daily) == is_daily and (paid.basis.past == :weekly) == is_weekly
 }
 
-// Returns each minute that was worked, in the order of time, with the reasons for its rate.
-pub fn divide(shifts: [Shift], days: Week, rules: Rules) -> List<PaidMinute> {
+// Returns each minute that was worked, in the order of time, with its wage and the reasons for its
+// rate. `own` are this person's wages.
+pub fn divide(shifts: [Shift], days: Week, rules: Rules, own: [Wage]) -> List<PaidMinute> {
   proved require follow_each_other(shifts)
 
   // Every worked minute is paid, and it's paid once, since the times only rise. No other is paid.
@@ -138,6 +165,11 @@ pub fn divide(shifts: [Shift], days: Week, rules: Rules) -> List<PaidMinute> {
 
   claim every paid in result { paid.basis.has_highest_rate(rules.rates) }
 
+  // The wage goes by the clock too, so a raise splits a shift at midnight.
+  claim every paid in result {
+    paid.basis.wage.is_right(own, days.reading(paid.minute.at), rules)
+  }
+
   // However the rates are set, no minute of a holiday is paid less than the holiday rate.
   claim every paid in result {
     if rules.is_holiday(days.reading(paid.minute.at)) {
@@ -160,7 +192,7 @@ pub fn divide(shifts: [Shift], days: Week, rules: Rules) -> List<PaidMinute> {
     rules.weekly_threshold is some(limit) and without_overtime(result) == limit
   }
 
-  classify(worked_minutes(shifts), days, rules)
+  classify(worked_minutes(shifts), days, rules, own)
 }
 
 // Whether this minute is past this threshold: the week's, or else this day's.
@@ -211,16 +243,17 @@ fn worked_minutes(shifts: [Shift]) -> List<Minute> {
   minutes
 }
 
-fn classify(minutes: [Minute], days: Week, rules: Rules) -> List<PaidMinute> {
+fn classify(minutes: [Minute], days: Week, rules: Rules, own: [Wage]) -> List<PaidMinute> {
   claim result.size == minutes.size
   claim every index, minute in minutes { result[index].minute == minute }
 
   var paid = List<PaidMinute>(), toward_day = [0; 7], toward_week = 0
 
-  // The shop's holidays add up over the years, so they're only searched when the date changes.
-  var midnight: week.Reading? = none, is_holiday = false
+  // Holidays and wages add up over the years, so they're only searched when the date changes.
+  var midnight: week.Reading? = none, is_holiday = false, wage = MinuteWage.unneeded
   for minute in minutes {
     invariant if midnight is some(start) { is_holiday == rules.is_holiday(start) }
+    invariant if midnight is some(start) { wage.is_right(own, start, rules) }
     invariant every day in 0..7 { toward_day[day] == on_day(paid, day) }
     invariant toward_week == without_daily_overtime(paid)
 
@@ -233,8 +266,12 @@ fn classify(minutes: [Minute], days: Week, rules: Rules) -> List<PaidMinute> {
 
     reading = days.reading(minute.at)
     today = reading - week.time_of(reading)
-    if midnight != today { (midnight, is_holiday) = (today, rules.is_holiday(today)) }
-    basis = Basis.of(past, rules.is_night(reading), is_holiday, rules.rates)
+    if midnight != today {
+      (midnight, is_holiday) = (today, rules.is_holiday(today))
+      wage = MinuteWage.of(own, today, rules)
+    }
+
+    basis = Basis.of(wage, past, rules.is_night(reading), is_holiday, rules.rates)
     paid.push(PaidMinute { minute, basis })
   }
 
@@ -285,7 +322,7 @@ pub fn Totals.at(self, category: Category) -> Int {
 
 pub fn Totals.worked(self) -> Int { @ordinary + @overtime + @premium() }
 
-// Minutes that follow each other without a break, and have their rate for the same reasons.
+// Minutes that follow each other without a break, and have one wage, rate and set of reasons.
 pub data Stretch { span: Span, basis: Basis }
 
 pub spec fn are_in_order(minutes: [PaidMinute]) -> Bool {

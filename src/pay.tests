@@ -7,7 +7,7 @@ fn split(
   days: Week = january(),
 ) -> List<(Int, Int, Int)> {
   shifts = rows.map(cells => row("Ann|{cells}").shift(days))
-  minutes = divide(shifts, days, rules)
+  minutes = divide(shifts, days, rules, [])
   List.filled_by(shifts.size, index => {
     totals = Totals.of(minutes.filter(paid => paid.minute.shift == index))
     (totals.ordinary, totals.overtime, totals.premium())
@@ -82,7 +82,7 @@ test "a minute that's overtime on a holiday night has the highest percentage, an
     (110, 125, 125, :holiday),
     (100, 100, 100, :holiday),
   )
-  expect Basis.of(:daily, true, true, Rates { overtime, night, holiday }).rate == expected
+  expect Basis.of(:missing, :daily, true, true, Rates { overtime, night, holiday }).rate == expected
 }
 
 test "a rate of 100 still outranks ordinary time" {

@@ -4,9 +4,10 @@ import unicode
 import ./entry { Entry }
 import ./names
 import ./pay
-import ./review { Neighbors, Person, Review }
+import ./review { Neighbors, Outcome, Person, Review }
 import ./rules { Rules }
 import ./shift { Span }
+import ./wages { Wages }
 import ./week { FirstDay, Instant, Week }
 
 // Only `Report.of` can make one, so a sheet that has problems can't be exported.
@@ -16,10 +17,14 @@ const header: List<Text> = [
   "week_start", "name", "ordinary_minutes", "overtime_minutes", "premium_minutes", "total_minutes",
 ]
 
+spec fn needs_fixing(outcome: Outcome) -> Bool {
+  outcome is :incomplete(_) | :overlaps(_)
+    or (outcome is :paid(paid) and any stretch in paid.stretches { stretch.basis.wage is :missing })
+}
+
 // Returns none until every row is fixed.
 pub fn Report.of(sheet: Review, first_day: FirstDay) -> Report? {
-  claim (result is none)
-    == any outcome in sheet.outcomes { outcome is :incomplete(_) | :overlaps(_) }
+  claim (result is none) == any outcome in sheet.outcomes { needs_fixing(outcome) }
 
   claim if result is some(report) {
     report.first_day == first_day and report.csv == to_csv(lines(sheet, first_day))
@@ -90,12 +95,13 @@ pub proof fn no_minute_is_lost_or_doubled(
   days: Week,
   rules: Rules,
   neighbors: Neighbors,
+  shop_wages: Wages,
   row: Size,
   at: Instant,
 ) {
   require row < entries.size and not entries[row].is_blank()
 
-  spec sheet = Review.of(entries, days, rules, neighbors)
+  spec sheet = Review.of(entries, days, rules, neighbors, shop_wages)
   spec key = entries[row].person_key()
 
   require Report.of(sheet, days.first_day) is not none
@@ -103,7 +109,12 @@ pub proof fn no_minute_is_lost_or_doubled(
   claim entries[row].shift(days) succeeds
   claim if entries[row].shift(days).is_worked(at) {
     sheet.people.get(key) is some(person)
-      and any paid in pay.divide(person.shares.shifts.map(share => share.shift), days, rules) {
+      and any paid in pay.divide(
+        person.shares.shifts.map(share => share.shift),
+        days,
+        rules,
+        shop_wages.of_person(key),
+      ) {
         paid.minute.at == at
       }
   }

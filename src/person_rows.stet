@@ -8,6 +8,7 @@ fn review_person(
   entries: [Entry],
   days: Week,
   rules: Rules,
+  own_wages: [Wage],
   elsewhere: [Span],
   edit outcomes: [Outcome],
 ) -> Person {
@@ -21,7 +22,7 @@ fn review_person(
   }
 
   claim result.has_paid_rows(key, entries, outcomes)
-  claim result.shares.follow(days, rules)
+  claim result.shares.follow(days, rules, own_wages)
   claim names.key(result.name) == key
   claim if key.is_empty() { result.paid_rows.is_empty() }
 
@@ -31,7 +32,7 @@ fn review_person(
     name: entries[rows[0]].tidy_name(),
     paid_rows: clear.map(placed => placed.row),
     problem_count: rows.size - clear.size,
-    shares: pay_rows(clear, days, rules, edit outcomes),
+    shares: pay_rows(clear, days, rules, own_wages, edit outcomes),
   }
 }
 
@@ -193,11 +194,17 @@ fn first_overlap(shifts: [RowShift], index: Size) -> Size? {
 }
 
 // Divides one person's shifts, and stores each row's share.
-fn pay_rows(clear: [RowShift], days: Week, rules: Rules, edit outcomes: [Outcome]) -> Shares {
+fn pay_rows(
+  clear: [RowShift],
+  days: Week,
+  rules: Rules,
+  own_wages: [Wage],
+  edit outcomes: [Outcome],
+) -> Shares {
   proved require pay.follow_each_other(clear.map(placed => placed.shift))
   proved require have_sound_breaks(clear) and are_different_rows(clear)
   proved require every placed in clear { placed.row < outcomes.size }
-  claim result.follow(days, rules) and result.shifts.size == clear.size
+  claim result.follow(days, rules, own_wages) and result.shifts.size == clear.size
   claim every index, placed in clear {
     outcomes[placed.row] is :paid(paid)
       and paid == result.shifts[index]
@@ -208,7 +215,7 @@ fn pay_rows(clear: [RowShift], days: Week, rules: Rules, edit outcomes: [Outcome
     has_row(clear, row) or identical(outcomes[row], (old outcomes)[row])
   }
 
-  shares = Shares.of(clear.map(placed => placed.shift), days, rules)
+  shares = Shares.of(clear.map(placed => placed.shift), days, rules, own_wages)
   for index, placed in clear { outcomes[placed.row] = :paid(shares.shifts[index]) }
   shares
 }

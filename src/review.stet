@@ -7,6 +7,7 @@ import ./pay
 import ./rules { Rules }
 import ./share { PaidShift, Shares }
 import ./shift { Shift, Span }
+import ./wages { Wage, Wages }
 import ./week { Week }
 
 // What a shift overlaps: a row of this sheet, or a shift on the sheet of the week before or after.
@@ -51,30 +52,37 @@ pub fn Neighbors.add(edit self, entries: [Entry], days: Week) {
   }
 }
 
+// A row that's `paid` still needs fixing if it lacks a wage, but its minutes are counted.
 pub type Outcome = blank | incomplete(Incomplete) | overlaps(Clash) | paid(PaidShift)
 
 pub fn Outcome.is_problem(self) -> Bool {
   match self {
-    :blank | :paid(_) => false
+    :blank => false
+    :paid(paid) => paid.first_without_wage() is not none
     :incomplete(_) | :overlaps(_) => true
   }
 }
 
 pub fn Outcome.column_to_fix(self) -> Column? {
   match self {
-    :blank | :paid(_) => none
+    :blank => none
+    :paid(paid) => if paid.first_without_wage() is none { none } else { :person }
     :incomplete(problem) => problem.column
     :overlaps(_) => :start
   }
 }
 
-// Rows that have problems aren't in `paid_rows` or `shares`.
+// Rows that are incomplete or overlap are in `problem_count`, and not in `paid_rows` or `shares`.
 pub data Person {
   name: Text,
   // The row of each of the shares' shifts.
   paid_rows: List<Size>,
   problem_count: Size,
   shares: Shares,
+}
+
+pub fn Person.rows_to_fix(self) -> Int {
+  @problem_count + @shares.shifts.count(paid => paid.first_without_wage() is not none)
 }
 
 // `outcomes` has an item for each row, and `people` goes by `Entry.person_key`.
@@ -142,6 +150,7 @@ pub fn Review.of(
   days: Week,
   rules: Rules,
   neighbors: Neighbors = Neighbors {},
+  shop_wages: Wages = Wages.empty(),
 ) -> Review {
   claim result.outcomes.size == entries.size
   claim every row, typed in entries {
@@ -160,7 +169,8 @@ pub fn Review.of(
 
   claim every key, person in result.people { names.key(person.name) == key }
   claim every key, person in result.people {
-    person.has_paid_rows(key, entries, result.outcomes) and person.shares.follow(days, rules)
+    person.has_paid_rows(key, entries, result.outcomes)
+      and person.shares.follow(days, rules, shop_wages.of_person(key))
   }
 
   var outcomes = List.filled(entries.size, Outcome.blank), people = Map<Text, Person>()
@@ -181,7 +191,7 @@ pub fn Review.of(
     invariant every done, person in people {
       not _rest.has(done)
         and person.has_paid_rows(done, entries, outcomes)
-        and person.shares.follow(days, rules)
+        and person.shares.follow(days, rules, shop_wages.of_person(done))
     }
 
     person = review_person(
@@ -190,6 +200,7 @@ pub fn Review.of(
       entries,
       days,
       rules,
+      shop_wages.of_person(key),
       neighbors.spans.get(key) else [],
       edit outcomes,
     )

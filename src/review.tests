@@ -1,7 +1,8 @@
 import unicode
 import ./model { Calendar, Period, Shop }
 import ./pay { Totals }
-import ./samples { date, january, new_york, rows }
+import ./rules { Rates }
+import ./samples { date, january, new_york, rows, wage }
 
 fn reviewed(lines: [Str]) -> Review { Review.of(rows(lines), january(), Rules.usual()) }
 
@@ -51,6 +52,28 @@ test "a night that runs into the next week can't be on both sheets" {
     == [true, false, false, true]
 }
 
+// Ann's first wage is from the Tuesday.
+fn with_rates(lines: [Str]) -> Review {
+  rules = Rules { ..Rules.usual(), rates: Rates { overtime: 150, night: 125, holiday: 200 } }
+  Review.of(rows(lines), january(), rules, shop_wages: Wages.of([wage("Ann|2027-01-05|20")]))
+}
+
+test "one worked minute without a wage is enough for a row to need fixing, but a break isn't" {
+  (cells, count) = each(("Mon|2359|8", 1), ("Mon|24|8", 0), ("Mon|23|8|23-0", 0), ("Tue|0|8", 0))
+  expect with_rates(["Ann|{cells}"]).problem_count() == count
+}
+
+test "minutes that have no wage still count toward the thresholds" {
+  sheet = with_rates([
+    "Ann|Mon|9|17", "Ann|Mon|24|1", "Ann|Tue|9|17", "Ann|Wed|9|17", "Ann|Thu|9|17", "Ann|Fri|9|17",
+    "Ann|Sat|9|10",
+  ])
+  expect sheet.problem_count() == 1
+  for row in [1, 6] {
+    expect sheet.outcomes[row] is :paid(paid) and paid.totals == Totals { overtime: 60 }
+  }
+}
+
 fn period(span: Span, calendar: Calendar) -> Period {
   Period { from: span.start - calendar.origin(), to: span.end - calendar.origin() }
 }
@@ -59,7 +82,8 @@ fn rates(totals: Totals) -> List<Int> { [totals.ordinary, totals.overtime, total
 
 fn expect_outcome(shop: Shop, row: Size, outcome: Outcome) {
   own = shop.rows[row]
-  expect outcome.is_problem() == not shop.is_paid(row)
+  expect outcome.is_problem() == shop.needs_fixing(row)
+    and (outcome is :paid(_)) == shop.is_paid(row)
   match outcome {
     :blank => panic("the model has no blank rows")
     :incomplete(_) => expect not own.is_complete()

@@ -2,6 +2,7 @@
 import ./pay { PaidMinute, Stretch, Totals }
 import ./rules { Rules }
 import ./shift { Shift }
+import ./wages { Wage }
 import ./week { Instant, Week }
 
 pub type PaidShift {
@@ -16,6 +17,13 @@ pub type PaidShift {
   claim every at: Instant {
     @shift.is_worked(at) == any stretch in @stretches { stretch.span.has(at) }
   }
+
+// Returns the first minute that was worked without a wage, in a week that needs one.
+pub fn PaidShift.first_without_wage(self) -> Instant? {
+  claim (result is none) == every stretch in @stretches { stretch.basis.wage is not :missing }
+
+  @stretches.first_where(stretch => stretch.basis.wage is :missing)?.span.start
+}
 
 // Each stretch is inside its shift, and clear of the breaks.
 pub proof fn stretches_fit(paid: PaidShift) {
@@ -58,21 +66,21 @@ pub spec fn Shares.are_of(self, minutes: [PaidMinute]) -> Bool {
 }
 
 // Whether all the figures are those that `pay.divide` gives for these shifts.
-pub spec fn Shares.follow(self, days: Week, rules: Rules) -> Bool {
+pub spec fn Shares.follow(self, days: Week, rules: Rules, own_wages: [Wage]) -> Bool {
   opaque
   worked = @shifts.map(paid => paid.shift)
   pay.follow_each_other(worked)
-    and pay.divide(worked, days, rules) returns _
-    and @are_of(pay.divide(worked, days, rules))
+    and pay.divide(worked, days, rules, own_wages) returns _
+    and @are_of(pay.divide(worked, days, rules, own_wages))
 }
 
-pub fn Shares.of(shifts: [Shift], days: Week, rules: Rules) -> Shares {
+pub fn Shares.of(shifts: [Shift], days: Week, rules: Rules, own_wages: [Wage]) -> Shares {
   proved require pay.follow_each_other(shifts)
   proved require every worked in shifts { shift.lie_apart_in(worked.breaks, worked.span) }
   claim result.shifts.map(paid => paid.shift) == shifts
-  claim result.follow(days, rules)
+  claim result.follow(days, rules, own_wages)
 
-  minutes = pay.divide(shifts, days, rules)
+  minutes = pay.divide(shifts, days, rules, own_wages)
   var shares = List<PaidShift>()
   for index, worked in shifts {
     invariant shares.map(paid => paid.shift) == shifts[..index]

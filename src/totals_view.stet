@@ -57,8 +57,8 @@ fn person_runs(person: Person) -> List<Run> {
   var runs: List<Run> = [Run { text: unicode.fit(person.name, name_width) }]
   runs.append(rows_view.rate_runs(person.shares.totals))
   runs.push(Run { text: "{person.shares.totals.worked()}".pad_start(9) })
-  if person.problem_count > 0 {
-    runs.push(Run { text: "  ! {person.problem_count} to fix", style: styles.problem })
+  if person.rows_to_fix() > 0 {
+    runs.push(Run { text: "  ! {person.rows_to_fix()} to fix", style: styles.problem })
   }
 
   runs

@@ -4,7 +4,7 @@ import ./entry { Column }
 import ./model { Calendar, Period, Settings, Shop, Work }
 import ./review
 import ./rules { Night, Rates, Rules }
-import ./samples { january, rows }
+import ./samples { january, rows, wage }
 
 type Desk { state: App, session: ui.Session }
 
@@ -18,6 +18,15 @@ fn Desk.new(lines: [Str] = [], size: (Int, Int) = (80, 24)) -> Desk {
 fn Desk.with_holidays(dates: [Text], size: (Int, Int) = (80, 24)) -> Desk {
   rules = Rules { ..Rules.usual(), holidays: dates.map(text => samples.date(text)) }
   Desk { state: App.new(january(), rules, []), session: ui.Session.new(size, theme) }
+}
+
+// The rates are the ticket's.
+fn Desk.with_wages(listed: [Str], lines: [Str]) -> Desk {
+  var desk = Desk.new(lines)
+  rates = Rates { overtime: 150, night: 125, holiday: 200 }
+  desk.state.set_rules(Rules { ..Rules.usual(), rates })
+  desk.state.add_wages(listed.map(cells => wage(cells)))
+  desk
 }
 
 fn Desk.frame(edit self) -> tui.Frame {
@@ -175,6 +184,36 @@ test "with rates, the longest reasons still fit in the panel and the whole week"
   holidays: List<time.Date> = [january().date(0)]
   desk.state.set_rules(Rules { ..Rules.usual(), weekly_threshold: 60, holidays, rates })
   expect desk.press("").contains(expected) and desk.press(ctrl('w')).contains(expected)
+}
+
+test "a row without a wage is marked, explained and found, until the wage is added" {
+  var desk = Desk.with_wages(
+    ["Ann|2027-01-01|20", "Gus|2027-01-06|20"],
+    ["ANN|Mon|9|17", "Anne|Tue|9|17", "Gus|Tue|22|6"],
+  )
+  var screen = desk.press("")
+  expect screen.contains("2 rows to fix") and screen.contains("1 ANN Mon 9 17 480 0 0")
+  expect screen.contains("2 Anne Tue 9 17 ! needs a wage\n3 Gus Tue 22 6+1 ! needs a wage")
+  for name in ["Anne", "Gus", "Anne"] {
+    expect desk.press(ctrl('g')).contains("{name} has no wage for 2027-01-05.")
+    expect ui.highlighted_text(desk.frame()).trim() == name
+  }
+
+  expect desk.press(ctrl('e')).contains("Fix 2 rows before exporting.")
+  _ = desk.press("\r{ctrl('p')}Gus\r2027-01-05\r19\r")
+  screen = desk.press(escape)
+  expect screen.contains("1 row to fix") and screen.contains("3 Gus Tue 22 6+1 0 0 480")
+}
+
+test "a raise splits a shift at midnight, and the panel says so" {
+  var desk = Desk.with_wages(["Cy|2027-01-01|15", "Cy|2027-01-11|16"], ["Cy|Sun|20|4"])
+  screen = desk.press("")
+  expect screen.contains("From 2027-01-11, the wage is 16.00.")
+  expect screen.contains("Sun 22:00–00:00 120 min night 125% night hours")
+  expect screen.contains("Mon 00:00–04:00 240 min night 125% night hours")
+
+  desk.state.set_rules(Rules.usual())
+  expect desk.press("").contains("Sun 22:00–04:00 360 min premium night hours")
 }
 
 test "the panel points out a shift that may have been meant to end in the afternoon" {
@@ -440,7 +479,12 @@ test "after any keys on any screen, what's shown is worked out from the rows as 
   var desk = Desk.new(["Ann|Mon|9|18|12-13", "Bob|Sun|22|7"], (size.0, size.1 / 3 + 1))
   for choice in choices.first_items(40) {
     _ = desk.press(some_keys[choice % some_keys.size])
-    fresh = review.Review.of(desk.state.grid.entries, january(), desk.state.rules)
+    fresh = review.Review.of(
+      desk.state.grid.entries,
+      january(),
+      desk.state.rules,
+      shop_wages: desk.state.wages,
+    )
     expect desk.state.review.outcomes == fresh.outcomes and desk.state.review.people == fresh.people
   }
 }
@@ -473,6 +517,9 @@ fn expect_panel(shop: Shop, row: Size, screen: Str) {
   expect_only(screen, " min ", shop.parts(row, worked))
   expect_only(screen, "overtime began", onsets)
   expect screen.contains("No overtime in this shift.") == onsets.is_empty()
+
+  missing = shop.day_without_wage(row).map(day => "has no wage for {shop.calendar.date(day)}.")
+  expect_only(screen, "has no wage", if missing is some(text) { [text] } else { [] })
 
   rates = model.split(worked)
   expect screen.contains("'s week: {rates[0]} ordinary, {rates[1]} overtime, {rates[2]} premium")
@@ -548,6 +595,9 @@ type Change =
   | delete
   | undo
   | settings
+  | add_wage
+  | change_wage
+  | remove_wage
 
 type Changes = List<Change> where it.size <= 12
 
@@ -602,6 +652,7 @@ fn Draft.change(edit self, edit desk: Desk, change: Change, edit rng: Rng) {
       @shop.settings = drawn
       return
     }
+    :add_wage | :change_wage | :remove_wage => return @change_wages(edit desk, change, edit rng)
     :undo => {
       @rows = @history.pop() else before
       _ = desk.press(ctrl('z'))
@@ -634,6 +685,30 @@ fn Draft.change(edit self, edit desk: Desk, change: Change, edit rng: Rng) {
   }
 
   @history.push(before)
+}
+
+fn Draft.change_wages(edit self, edit desk: Desk, change: Change, edit rng: Rng) {
+  drawn = model.draw_raise(edit rng)
+  amount = model.two_decimals(drawn.cents)
+  _ = desk.press(ctrl('p'))
+  if change is :add_wage {
+    screen = desk.press("{drawn.name}\r{@shop.calendar.date(drawn.day)}\r{amount}\r")
+    expect screen.contains("already has a wage") == @shop.has_raise_like(drawn)
+    if @shop.has_raise_like(drawn) { _ = desk.press(escape) } else { @shop.raises.push(drawn) }
+  } else if not @shop.raises.is_empty() {
+    @shop.raises.sort_by(raise => (raise.person(), raise.day))
+    index = rng.below(@shop.raises.size)
+    _ = desk.press(down.repeat(index))
+    if change is :remove_wage {
+      _ = desk.press("{ctrl('d')}y")
+      _ = @shop.raises.remove(index)
+    } else if @shop.raises[index].cents != drawn.cents {
+      _ = desk.press("{ctrl('r')}{ctrl('u')}{amount}\ry")
+      @shop.raises[index].cents = drawn.cents
+    }
+  }
+
+  _ = desk.press(escape)
 }
 
 // Changes one cell in the model, and returns the keys for it, or none if it's already empty.
@@ -680,8 +755,8 @@ fn Draft.expect_shown(self, edit desk: Desk) {
     }
 
     share = shop.worked(work.person()).filter(minute => minute.row == row)
-    expect lines[position].contains(" ! ") == not shop.is_paid(row)
-    if shop.is_paid(row) { expect lines[position].ends_with(" {figures(share)}") }
+    expect lines[position].contains(" ! ") == shop.needs_fixing(row)
+    if not shop.needs_fixing(row) { expect lines[position].ends_with(" {figures(share)}") }
     row += 1
   }
 
@@ -697,7 +772,7 @@ fn Draft.expect_shown(self, edit desk: Desk) {
   _ = desk.press(escape)
 }
 
-test "the figures follow each edit, paste, undo and change of settings" (
+test "the figures follow each edit, paste, undo and change of settings or wages" (
   changes: Changes,
   seed: u64,
   calendar: Calendar,

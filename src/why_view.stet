@@ -51,6 +51,7 @@ fn overlap_advice(state: App, clash: Clash) -> Text {
 fn explain_shift(state: App, paid: PaidShift) {
   person = state.person() else panic("a row that's paid has a name")
   onsets = explain.onsets(person.shares.shifts)
+  warn_if_no_wage(state, person, paid)
   warn_if_partial(person)
   show_onsets(state, onsets.filter(onset => onset.bears_on(paid.shift.workday)), "in this shift")
   show_parts(state, paid)
@@ -62,6 +63,11 @@ fn warn_if_partial(person: Person) {
   ui.text("This may change, since it leaves out {count} to fix.", style: styles.problem)
 }
 
+fn warn_if_no_wage(state: App, person: Person, paid: PaidShift) {
+  warning = explain.missing_wage(person.name, paid, state.days) else return
+  ui.text(warning, style: styles.problem)
+}
+
 fn show_onsets(state: App, onsets: [Onset], scope: Str) {
   if onsets.is_empty() { ui.text("No overtime {scope}.") }
   for onset in onsets {
@@ -70,7 +76,8 @@ fn show_onsets(state: App, onsets: [Onset], scope: Str) {
 }
 
 fn show_parts(state: App, paid: PaidShift) {
-  for remark in explain.remarks(paid.shift.span, state.days) {
+  for remark in explain.remarks(paid.shift.span, state.days)
+      + explain.wage_changes(paid, state.days) {
     ui.text(remark, style: styles.remark)
   }
 
@@ -92,6 +99,7 @@ pub fn week_dialog(edit state: App) {
         length = clock.format_length(paid.totals.worked())
         day = week.day_name(state.days.date(paid.shift.workday))
         ui.label("{day}, row {person.paid_rows[index] + 1}: {length}", style: styles.heading)
+        warn_if_no_wage(state, person, paid)
         show_parts(state, paid)
       }
     }))
