@@ -3,6 +3,7 @@ part proofs/explain
 
 import ./clock { format_length, format_time }
 import ./entry { Incomplete }
+import ./gross { Gross }
 import ./money
 import ./pay { Basis, PaidMinute, Rate, Stretch, Threshold }
 import ./review { Outcome }
@@ -290,6 +291,16 @@ pub fn wage_changes(paid: PaidShift, days: Week) -> List<Text> {
   }
 
   found
+}
+
+// Returns lines such as "  120 night minutes at 15.00 × 125%", by rate and then by wage.
+pub fn working(earned: Gross, rates: Rates) -> List<Text> {
+  earned.working.sorted_by(line => (Int(line.rate), line.wage)).map(line => {
+    count = "{line.minutes}".pad_start(5)
+    noun = if line.minutes == 1 { "minute" } else { "minutes" }
+    percent = money.format_percent(line.rate.percent(rates))
+    "{count} {line.rate.name} {noun} at {line.wage} × {percent}"
+  })
 }
 
 pub fn missing_wage(name: Str, paid: PaidShift, days: Week) -> Text? {

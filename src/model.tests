@@ -246,6 +246,33 @@ pub fn split(minutes: [Worked]) -> List<Int> {
   ["ordinary", "overtime", "premium"].map(rate => minutes.count(minute => minute.rate() == rate))
 }
 
+// Returns the gross pay in cents, if the week has rates and every minute has a wage.
+pub fn Shop.gross(self, worked: [Worked]) -> Int? {
+  all = try @settings.percentages
+  var exact = 0
+  for minute in worked { exact += (try minute.cents) * minute.best_offer(all).1 }
+  cent = 60 * 10_000
+  if 2 * (exact % cent) >= cent { exact / cent + 1 } else { exact / cent }
+}
+
+// Returns the lines that lead to the gross pay, if there is one.
+pub fn Shop.working(self, worked: [Worked]) -> List<Text> {
+  all = @settings.percentages else return []
+  if @gross(worked) is none { return [] }
+  var lines = List<Text>()
+  for name in ["ordinary", "overtime", "night", "holiday"] {
+    at_rate = worked.filter(minute => minute.best_offer(all).0 == name)
+    for cents in Set.of(at_rate.filter_map(minute => minute.cents)).keys().sorted() {
+      count = at_rate.count(minute => minute.cents == cents)
+      minutes = count.with_noun("{name} minute", "{name} minutes").replace(",", "")
+      percentage = shown_percent(at_rate[0].best_offer(all).1)
+      lines.push("{minutes} at {two_decimals(cents)} × {percentage}")
+    }
+  }
+
+  lines
+}
+
 // Returns the payroll file, or none if a row needs fixing.
 pub fn Shop.payroll(self) -> Text? {
   var text = "week_start,name,ordinary_minutes,overtime_minutes,premium_minutes,total_minutes\r\n"

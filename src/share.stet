@@ -1,4 +1,5 @@
 // Gives each of a person's shifts its share of the minutes that src/pay.stet divided.
+import ./gross { Gross }
 import ./pay { PaidMinute, Stretch, Totals }
 import ./rules { Rules }
 import ./shift { Shift }
@@ -50,8 +51,8 @@ pub proof fn stretches_fit(paid: PaidShift) {
   }
 }
 
-// One person's shifts, in the order of time, and the totals for their week.
-pub data Shares { shifts: List<PaidShift>, totals: Totals }
+// One person's shifts, in the order of time, and the totals and gross pay for their week.
+pub data Shares { shifts: List<PaidShift>, totals: Totals, gross: Gross? }
 
 pub spec fn during(minutes: [PaidMinute], worked: Shift) -> [PaidMinute] {
   minutes.filter(paid => worked.span.has(paid.minute.at))
@@ -72,6 +73,7 @@ pub spec fn Shares.follow(self, days: Week, rules: Rules, own_wages: [Wage]) -> 
   pay.follow_each_other(worked)
     and pay.divide(worked, days, rules, own_wages) returns _
     and @are_of(pay.divide(worked, days, rules, own_wages))
+    and gross.is_right(@gross, pay.divide(worked, days, rules, own_wages), rules.rates)
 }
 
 pub fn Shares.of(shifts: [Shift], days: Week, rules: Rules, own_wages: [Wage]) -> Shares {
@@ -100,7 +102,7 @@ pub fn Shares.of(shifts: [Shift], days: Week, rules: Rules, own_wages: [Wage]) -
     shares.push(PaidShift { shift: worked, totals: Totals.of(own), stretches: pay.stretches(own) })
   }
 
-  Shares { shifts: shares, totals: Totals.of(minutes) }
+  Shares { shifts: shares, totals: Totals.of(minutes), gross: Gross.of(minutes, rules.rates) }
 }
 
 fn minutes_during(minutes: [PaidMinute], worked: Shift) -> [PaidMinute] {

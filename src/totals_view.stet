@@ -5,12 +5,13 @@ import extra/tui { Run }
 import ./app { App }
 import ./archive
 import ./explain
+import ./money { Amount }
 import ./payroll { Report }
-import ./review { Person }
+import ./review { Person, Review }
 import ./rows_view
 import ./styles
 
-const name_width = 24
+const pay_width = 12
 
 // Returns whether the manager asks for them to be exported.
 pub fn dialog(edit state: App) -> Bool {
@@ -19,6 +20,8 @@ pub fn dialog(edit state: App) -> Bool {
     ui.column(padding: (1, 0), () => {
       totals_table(state)
       ui.separator()
+      if state.rules.rates is not none { ui.text(sum_of_pay(state.review), style: styles.heading) }
+
       if explain.long_shifts(state.review.outcomes) is some(warning) {
         ui.text(warning, style: styles.problem)
       }
@@ -45,18 +48,40 @@ pub fn dialog(edit state: App) -> Bool {
 
 fn totals_table(state: App) {
   people = payroll.people_by_name(state.review)
-  ui.label("{"Name".pad_end(name_width)}{rows_view.rate_titles()}    Total", style: styles.heading)
+  has_rates = state.rules.rates is not none
+
+  // At 80 columns, the names give way if there's both gross pay and a count of rows to fix.
+  name_width = if has_rates and state.review.problem_count() > 0 { 12 } else { 24 }
+  pay_title = if has_rates { "Gross pay".pad_start(pay_width) } else { "" }
+  titles = "{"Name".pad_end(name_width)}{rows_view.rate_titles()}    Total{pay_title}"
+  ui.label(titles, style: styles.heading)
   ui.scroll_list(
     "people",
     people.size,
-    index => ui.styled_text(person_runs(people[index]), wraps: false),
+    index => ui.styled_text(person_runs(people[index], name_width, has_rates), wraps: false),
   )
 }
 
-fn person_runs(person: Person) -> List<Run> {
+// The sum is of the amounts that are paid, each of which has been rounded.
+fn sum_of_pay(sheet: Review) -> Text {
+  var sum: Amount = 0, left_out = 0
+  for _, person in sheet.people {
+    if person.shares.gross is some(earned) { sum += earned.pay } else { left_out += 1 }
+  }
+
+  if left_out == 0 { return "Sum of gross pay: {sum}" }
+  "Sum of gross pay: {sum}, leaving out {left_out.with_noun("person", "people")} with no wage"
+}
+
+fn person_runs(person: Person, name_width: Size, has_rates: Bool) -> List<Run> {
   var runs: List<Run> = [Run { text: unicode.fit(person.name, name_width) }]
   runs.append(rows_view.rate_runs(person.shares.totals))
   runs.push(Run { text: "{person.shares.totals.worked()}".pad_start(9) })
+  if has_rates {
+    amount = person.shares.gross.map(earned => earned.pay.text()) else "no wage"
+    runs.push(Run { text: amount.pad_start(pay_width) })
+  }
+
   if person.rows_to_fix() > 0 {
     runs.push(Run { text: "  ! {person.rows_to_fix()} to fix", style: styles.problem })
   }

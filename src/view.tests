@@ -216,6 +216,43 @@ test "a raise splits a shift at midnight, and the panel says so" {
   expect desk.press("").contains("Sun 22:00–04:00 360 min premium night hours")
 }
 
+test "the whole week begins with the minutes for each rate and wage, and the gross pay" {
+  var desk = Desk.with_wages(["Cy|2027-01-01|15", "Cy|2027-01-11|16"], ["Cy|Sun|20|4"])
+  expect desk.press(ctrl('w')).replace("│", "").lines()[1..5].map(line => copy line.trim()) == [
+    "120 ordinary minutes at 15.00 × 100%",
+    "120 night minutes at 15.00 × 125%",
+    "240 night minutes at 16.00 × 125%",
+    "Gross pay: 147.50",
+  ]
+}
+
+test "the totals add up the amounts that are paid, each of which was rounded once" {
+  var lines = List<Text>()
+  for name in ["Di", "Ed"] {
+    for day in ["Mon", "Tue", "Wed", "Thu", "Fri"] { lines.push("{name}|{day}|9|9:30") }
+  }
+
+  listed = ["Di|2027-01-01|10.01", "Ed|2027-01-01|10.01"]
+  var desk = Desk.with_wages(listed, lines.map(line => line[..]))
+  screen = desk.press(ctrl('e'))
+  expect screen.contains("Di 150 0 0 150 25.03") and screen.contains("Ed 150 0 0 150 25.03")
+  expect screen.contains("Sum of gross pay: 50.06 │")
+}
+
+test "someone who lacks a wage for some minutes has no gross pay, and is left out of the sum" {
+  var desk = Desk.with_wages(
+    ["Ann|2027-01-01|20", "Gus|2027-01-06|20"],
+    ["Gus|Tue|22|6", "Ann|Mon|9|17", "Ann|Tue|9"],
+  )
+  expect desk.press(ctrl('w'))
+    .contains("There's no gross pay until every worked minute has a wage.")
+  _ = desk.press(escape)
+  screen = desk.press(ctrl('e'))
+  expect screen.contains("Ann 480 0 0 480 160.00 ! 1 to fix")
+  expect screen.contains("Gus 0 0 480 480 no wage ! 1 to fix")
+  expect screen.contains("Sum of gross pay: 160.00, leaving out 1 person with no wage")
+}
+
 test "the panel points out a shift that may have been meant to end in the afternoon" {
   var desk = Desk.new(["Ann|Mon|9|5"])
   expect desk.press("").contains("This shift lasts 20h.")
@@ -581,6 +618,9 @@ test "a person's whole week is explained as the model does" (seed: u64, calendar
   screen = desk.press(ctrl('w'))
   expect_only(screen, "overtime began", shop.onsets(worked))
   expect_only(screen, "day, row ", headings)
+  expect_only(screen, " × ", shop.working(worked))
+  gross = shop.gross(worked).map(cents => "Gross pay: {model.two_decimals(cents)}")
+  expect_only(screen, "Gross pay", if gross is some(text) { [text] } else { [] })
   expect_only(screen, " min ", parts)
 }
 
@@ -763,11 +803,19 @@ fn Draft.expect_shown(self, edit desk: Desk) {
   expect desk.state.report()?.csv == shop.payroll()
   totals = desk.press(ctrl('e')).lower_ascii()
   expect totals.contains("ready to export") == (shop.payroll() is not none)
+  has_rates = shop.settings.percentages is not none
+  var sum = 0
   for person in model.people {
     worked = shop.worked(person)
-    expect totals.contains("│ {person} {figures(worked)} {worked.size} ")
+    gross = shop.gross(worked)
+    sum += gross else 0
+    pay = if has_rates { gross.map(cents => model.two_decimals(cents)) else "no wage" } else { "" }
+    expect totals.contains("│ {person} {figures(worked)} {worked.size} {pay}")
       == shop.rows.any(work => work.person() == person)
   }
+
+  expect totals.contains("gross pay") == has_rates
+  expect totals.contains("sum of gross pay: {model.two_decimals(sum)}") == has_rates
 
   _ = desk.press(escape)
 }

@@ -87,12 +87,25 @@ fn show_parts(state: App, paid: PaidShift) {
   }
 }
 
+fn show_gross_pay(state: App, person: Person) {
+  rates = state.rules.rates else return
+  if person.shares.gross is some(earned) {
+    for line in explain.working(earned, rates) { ui.label(line) }
+    ui.label("Gross pay: {earned.pay}", style: styles.heading)
+  } else {
+    ui.text("There's no gross pay until every worked minute has a wage.", style: styles.problem)
+  }
+
+  ui.label("")
+}
+
 pub fn week_dialog(edit state: App) {
   person = copy (state.person() else panic("it's only opened for a person"))
   ui.dialog("week", summary(person), width: :fixed(80), height: :fill, () => {
     ui.scroll("shifts", () => ui.column(() => {
       shifts = person.shares.shifts
       warn_if_partial(person)
+      show_gross_pay(state, person)
       show_onsets(state, explain.onsets(shifts), "this week")
       for index, paid in shifts {
         ui.label("")

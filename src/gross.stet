@@ -1,0 +1,70 @@
+// Works out one person's gross pay from the minutes that src/pay.stet divided.
+import ./money { Amount, Hourly }
+import ./pay { PaidMinute, Rate }
+import ./rules { Rates }
+
+// A line of the working: how many minutes were paid at one rate and wage.
+pub data Line { rate: Rate, wage: Hourly, minutes: Int }
+
+pub data Gross { working: List<Line>, pay: Amount }
+
+// A wage in cents times a percentage in hundredths is a minute's exact worth, in this many parts of
+// a cent.
+const parts_per_cent = 60 * 100 * 100
+
+spec fn worth(paid: PaidMinute, rates: Rates) -> Int {
+  :hourly(wage) = paid.basis.wage else return 0
+  wage.units * paid.basis.rate.percent(rates).units
+}
+
+// Whether this is the nearest cent to what the minutes are worth, or the higher of two.
+pub spec fn is_rounded_worth(amount: Amount, minutes: [PaidMinute], rates: Rates) -> Bool {
+  exact = minutes.sum(paid => worth(paid, rates))
+  -300_000 < amount.units * 600_000 - exact <= 300_000
+}
+
+spec fn Line.covers(self, paid: PaidMinute) -> Bool {
+  paid.basis.rate == @rate and paid.basis.wage == :hourly(@wage)
+}
+
+// Whether each minute is counted on the one line for its rate and wage.
+spec fn list_all(working: [Line], minutes: [PaidMinute]) -> Bool {
+  (every paid in minutes {
+    any line in working { line.covers(paid) }
+  })
+    and (every line in working { line.minutes == minutes.count(paid => line.covers(paid)) })
+    and working.sum(line => line.minutes) == minutes.size
+}
+
+// There's a gross pay exactly if the week has rates, and each of the minutes has a wage.
+pub spec fn is_right(found: Gross?, minutes: [PaidMinute], rates: Rates?) -> Bool {
+  offered = rates else return found is none
+  has_wages = every paid in minutes { paid.basis.wage is :hourly(_) }
+  match found {
+    none => not has_wages
+    some(gross) => has_wages
+      and is_rounded_worth(gross.pay, minutes, offered)
+      and list_all(gross.working, minutes)
+  }
+}
+
+pub fn Gross.of(minutes: [PaidMinute], rates: Rates?) -> Gross? {
+  claim is_right(result, minutes, rates)
+
+  offered = try rates
+  var working = List<Line>(), parts = 0
+  for index, paid in minutes {
+    invariant parts == minutes[..index].sum(done => worth(done, offered))
+    invariant list_all(working, minutes[..index])
+
+    :hourly(wage) = paid.basis.wage else return none
+    rate = paid.basis.rate
+    parts += wage.units * rate.percent(offered).units
+    match working.find_where(line => line.rate == rate and line.wage == wage) {
+      some(found) => working[found].minutes += 1
+      none => working.push(Line { rate, wage, minutes: 1 })
+    }
+  }
+
+  Gross { working, pay: Amount.units((parts + parts_per_cent / 2) / parts_per_cent) }
+}
