@@ -67,6 +67,21 @@ test "weekly overtime says what it left out" {
   ]
 }
 
+test "the rates don't move the moment at which overtime began" {
+  rates = Rates { overtime: 150, night: 125, holiday: each(money.Percent(200), 110) }
+  expect sentences(["Bob|Tue|20|6|1-1:30"], Rules {
+    ..Rules.usual(),
+    holidays: [date("2027-01-06")],
+    rates,
+  }) == ["Daily overtime began Wed 04:30, after 8h of work for Tuesday."]
+
+  fay = [
+    "Fay|Mon|8|17", "Fay|Tue|8|17", "Fay|Wed|8|17", "Fay|Thu|8|17", "Fay|Fri|8|17", "Fay|Sat|4|8",
+  ]
+  expect sentences(fay, Rules { ..Rules.usual(), rates }).last()
+    == "Weekly overtime began Sat 04:00, after 40h plus 5h of daily overtime."
+}
+
 fn remarks_on(cells: Str, days: Week) -> List<Text> { remarks(row(cells).shift(days).span, days) }
 
 test "a very long shift and a change of the clocks are pointed out" {

@@ -814,6 +814,71 @@ test "a power cut around the first wage's save leaves a folder that opens" with 
   })
 }
 
+fn set_rates(program: HostProcess) {
+  press(program, ctrl_o, "Overtime rate none")
+  close_dialog(program, "\t\t\t\t150\t125\t200{enter}")
+}
+
+// Exports the week that's open, and returns the file's lines.
+fn export(program: HostProcess, first_day: Str = "2027-01-04") -> List<Text> {
+  press(program, ctrl_e + enter, "Exported to {first_day}")
+  close_dialog(program, escape)
+  text = read_file("shop/{first_day}-payroll.csv") else panic("it was exported")
+  text.lines().map(line => copy line)
+}
+
+test "a raise that was entered on another week splits the last night of this one" with scenarios {
+  on_machine(() => {
+    program = new_shop("2027-01-04")
+    set_rates(program)
+    add_wages(program, ["Cy|2027-01-01|15.00"])
+    press(program, "Cy\rsun\r20\r4\r\r{ctrl_f}", "Week of Mon 2027-01-11")
+    add_wages(program, ["Cy|2027-01-11|16.00"])
+    press(program, ctrl_b, "Week of Mon 2027-01-04")
+    expect export(program)[1] == "2027-01-04,Cy,120,0,360,480,360,0,147.50"
+  })
+}
+
+test "a new wage changes an exported week only after a Y, and an older week has no rates"
+    with scenarios {
+  bob = `{"name": "Bob", "day": "Mon", "start": "14:00", "finish": "02:00"}`
+  on_machine(() => {
+    scenarios.write_file("shop/2026-12-28.json", old_sheet([], bob))
+    first = open()
+    set_rates(first)
+    add_wages(first, ["Ann|2027-01-01|20.00"])
+    press(first, "Ann\rmon\r14\r2\r\r", "1 Ann Mon 14:00 02:00+1 480 240 0")
+    expect export(first)[1] == "2027-01-04,Ann,480,240,0,720,0,0,280.00"
+
+    raise = "{ctrl_p}\x12{ctrl_u}21.00{enter}"
+    press(first, raise, "Change Ann's wage of 20.00")
+    press(first, "n", "escape cancel")
+    press(first, escape, "escape close")
+    expect screen(first).contains("Ann 2027-01-01 20.00")
+    press(first, escape, "in minutes exported")
+    press(first, "{raise}y", "Ann 2027-01-01 21.00")
+    close_dialog(first, escape)
+    quit(first)
+
+    second = open()
+    press(second, "", "changed since the export")
+    press(second, ctrl_e, "Ann 480 240 0 720 294.00")
+    close_dialog(second, escape)
+    press(second, ctrl_f + ctrl_o, "Week of Mon 2027-01-11")
+    for rate in ["Overtime rate 150%", "Night rate 125%", "Holiday rate 200%"] {
+      press(second, "", rate)
+    }
+
+    close_dialog(second, escape)
+    press(second, ctrl_b + ctrl_b + ctrl_o, "Overtime rate none")
+    close_dialog(second, escape)
+    expect export(second, "2026-12-28") == [
+      "week_start,name,ordinary_minutes,overtime_minutes,premium_minutes,total_minutes",
+      "2026-12-28,Bob,480,0,240,720",
+    ]
+  })
+}
+
 // A model of a shop over three weeks, which has one set of holidays. Days are those of January
 // 2027, and shifts and holidays lie on either side of the weeks' ends.
 

@@ -275,7 +275,9 @@ pub fn Shop.working(self, worked: [Worked]) -> List<Text> {
 
 // Returns the payroll file, or none if a row needs fixing.
 pub fn Shop.payroll(self) -> Text? {
-  var text = "week_start,name,ordinary_minutes,overtime_minutes,premium_minutes,total_minutes\r\n"
+  var text = "week_start,name,ordinary_minutes,overtime_minutes,premium_minutes,total_minutes"
+  if @settings.percentages is not none { text.add(",night_minutes,holiday_minutes,gross_pay") }
+  text.add("\r\n")
   for row in 0..@rows.size {
     if @needs_fixing(row) { return none }
   }
@@ -284,7 +286,16 @@ pub fn Shop.payroll(self) -> Text? {
     name = (@rows.first_where(own => own.person() == person) else continue).name.trim()
     minutes = @worked(person)
     rates = split(minutes).map(count => "{count}").join(",")
-    text.add("{@calendar.first_day},{name},{rates},{minutes.size}\r\n")
+    text.add("{@calendar.first_day},{name},{rates},{minutes.size}")
+    if @settings.percentages is some(all) {
+      for rate in ["night", "holiday"] {
+        text.add(",{minutes.count(minute => minute.best_offer(all).0 == rate)}")
+      }
+
+      text.add(",{two_decimals(@gross(minutes) else panic("no row lacks a wage"))}")
+    }
+
+    text.add("\r\n")
   }
 
   text

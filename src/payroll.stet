@@ -2,10 +2,11 @@
 import csv
 import unicode
 import ./entry { Entry }
+import ./gross
 import ./names
 import ./pay
 import ./review { Neighbors, Outcome, Person, Review }
-import ./rules { Rules }
+import ./rules { Rates, Rules }
 import ./shift { Span }
 import ./wages { Wages }
 import ./week { FirstDay, Instant, Week }
@@ -17,6 +18,9 @@ const header: List<Text> = [
   "week_start", "name", "ordinary_minutes", "overtime_minutes", "premium_minutes", "total_minutes",
 ]
 
+// These follow the others in a week with rates.
+const pay_header: List<Text> = ["night_minutes", "holiday_minutes", "gross_pay"]
+
 spec fn needs_fixing(outcome: Outcome) -> Bool {
   outcome is :incomplete(_) | :overlaps(_)
     or (outcome is :paid(paid) and any stretch in paid.stretches { stretch.basis.wage is :missing })
@@ -27,17 +31,17 @@ pub fn Report.of(sheet: Review, first_day: FirstDay) -> Report? {
   claim (result is none) == any outcome in sheet.outcomes { needs_fixing(outcome) }
 
   claim if result is some(report) {
-    report.first_day == first_day and report.csv == to_csv(lines(sheet, first_day))
+    report.first_day == first_day and report.csv == to_csv(lines(sheet, first_day), sheet.has_rates)
   }
 
   if sheet.problem_count() > 0 { return none }
-  Report { first_day, csv: to_csv(lines(sheet, first_day)) }
+  Report { first_day, csv: to_csv(lines(sheet, first_day), sheet.has_rates) }
 }
 
 // Whether the cells are this person's, in the order of the header.
-spec fn is_line_of(cells: [Text], person: Person, first_day: FirstDay) -> Bool {
+spec fn is_line_of(cells: [Text], person: Person, first_day: FirstDay, has_rates: Bool) -> Bool {
   totals = person.shares.totals
-  cells.size == 6
+  cells.size == (if has_rates { 9 } else { 6 })
     and cells[0] == first_day.text()
     and cells[1] == person.name
     and cells[2] == signed_decimal(totals.ordinary)
@@ -45,24 +49,30 @@ spec fn is_line_of(cells: [Text], person: Person, first_day: FirstDay) -> Bool {
     and cells[4] == signed_decimal(totals.night + totals.holiday)
     and cells[5]
       == signed_decimal(totals.ordinary + totals.overtime + totals.night + totals.holiday)
+    and if has_rates {
+      cells[6] == signed_decimal(totals.night)
+        and cells[7] == signed_decimal(totals.holiday)
+        and person.shares.gross is some(earned)
+        and cells[8] == earned.pay.text()
+    }
 }
 
 fn lines(sheet: Review, first_day: FirstDay) -> List<List<Text>> {
   // Everyone has a line, and there are no more lines than people.
   claim every _, person in sheet.people {
-    any cells in result { is_line_of(cells, person, first_day) }
+    any cells in result { is_line_of(cells, person, first_day, sheet.has_rates) }
   }
 
   claim result.size == sheet.people.size
 
-  people_by_name(sheet).map(person => line(person, first_day))
+  people_by_name(sheet).map(person => line(person, first_day, sheet.has_rates))
 }
 
-fn line(person: Person, first_day: FirstDay) -> List<Text> {
-  claim is_line_of(result, person, first_day)
+fn line(person: Person, first_day: FirstDay, has_rates: Bool) -> List<Text> {
+  claim is_line_of(result, person, first_day, has_rates)
 
   totals = person.shares.totals
-  [
+  cells: List<Text> = [
     first_day.text(),
     person.name,
     "{totals.ordinary}",
@@ -70,11 +80,15 @@ fn line(person: Person, first_day: FirstDay) -> List<Text> {
     "{totals.premium()}",
     "{totals.worked()}",
   ]
+  if not has_rates { return cells }
+
+  earned = person.shares.gross else panic("a minute without a wage holds back the report")
+  cells + ["{totals.night}", "{totals.holiday}", earned.pay.text()]
 }
 
-fn to_csv(rows: [List<Text>]) -> Text {
+fn to_csv(rows: [List<Text>], has_rates: Bool) -> Text {
   var writer = csv.Writer.for_people(',')
-  writer.write_row(header)
+  writer.write_row(if has_rates { header + pay_header } else { header })
   for cells in rows {
     for cell in cells { writer.write_cell(cell) }
     writer.end_row()
@@ -133,4 +147,32 @@ pub proof fn no_minute_is_lost_or_doubled(
       not (span.has(at) and entries[row].shift(days).is_worked(at))
     }
   }
+}
+
+// Once there's a report, each of a person's minutes has the wage that was in force then and the
+// highest rate, and their gross pay is the nearest cent to what those minutes are worth.
+pub proof fn gross_pay_is_earned(
+  entries: [Entry],
+  days: Week,
+  rules: Rules,
+  neighbors: Neighbors,
+  shop_wages: Wages,
+  key: Text,
+  person: Person,
+  rates: Rates,
+) {
+  spec sheet = Review.of(entries, days, rules, neighbors, shop_wages)
+  spec own = shop_wages.of_person(key)
+  spec minutes = pay.divide(person.shares.shifts.map(share => share.shift), days, rules, own)
+
+  require rules.rates == rates and sheet.people.get(key) == person
+  require Report.of(sheet, days.first_day) is not none
+
+  claim every paid in minutes {
+    paid.basis.wage is :hourly(wage)
+      and wages.is_in_force(wage, own, days.reading(paid.minute.at))
+      and paid.basis.has_highest_rate(rates)
+  }
+
+  claim person.shares.gross is some(earned) and gross.is_rounded_worth(earned.pay, minutes, rates)
 }

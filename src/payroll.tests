@@ -1,6 +1,7 @@
 import ./model { Calendar }
-import ./rules { Rules }
-import ./samples { january, rows }
+import ./money
+import ./rules { Rates, Rules }
+import ./samples { date, january, rows, wage }
 
 fn exported(lines: [Str]) -> Text? {
   Report.of(Review.of(rows(lines), january(), Rules.usual()), january().first_day)?.csv
@@ -41,4 +42,70 @@ test "the export agrees with the model's, or is refused when that is" (
 ) {
   shop = model.draw_shop(seed, calendar)
   expect shop.opened().report()?.csv == shop.payroll()
+}
+
+const six_columns =
+  "week_start,name,ordinary_minutes,overtime_minutes,premium_minutes,total_minutes"
+
+const nine_columns = "{six_columns},night_minutes,holiday_minutes,gross_pay"
+
+const shop_rates = Rates { overtime: 150, night: 125, holiday: 200 }
+
+fn paid(typed: [Str], listed: [Str], rates: Rates?, holidays: [Str] = []) -> Text? {
+  rules = Rules { ..Rules.usual(), rates, holidays: holidays.map(text => date(text)) }
+  shop_wages = Wages.of(listed.map(cells => wage(cells)))
+  sheet = Review.of(rows(typed), january(), rules, shop_wages: shop_wages)
+  Report.of(sheet, january().first_day)?.csv
+}
+
+fn file(titles: Str, people: [Str]) -> Text {
+  "{titles}\r\n" + people.map(cells => "2027-01-04,{cells}\r\n").join("")
+}
+
+test "overtime at night is exported as whichever pays more, and a tie as night" {
+  (night, expected) = each(
+    (money.Percent(125), "Ann,480,240,0,720,0,0,280.00"),
+    (150, "Ann,480,0,240,720,240,0,280.00"),
+    (162.5, "Ann,480,0,240,720,240,0,290.00"),
+  )
+  expect paid(["Ann|Mon|14|2"], ["Ann|2027-01-01|20.00"], Rates { ..shop_rates, night })
+    == file(nine_columns, [expected])
+}
+
+test "a week without rates has six columns, and needs no wages" {
+  listed = ["Ann|2027-01-01|20", "Gus|2027-01-06|20"]
+  expect paid(["Ann|Mon|14|2"], listed, none) == file(six_columns, ["Ann,480,0,240,720"])
+
+  typed = ["ANN|Mon|9|17", "Anne|Tue|9|17", "Gus|Tue|22|6"]
+  expect paid(typed, listed, shop_rates) is none
+  expect paid(typed, listed, none)
+    == file(six_columns, ["ANN,480,0,0,480", "Anne,480,0,0,480", "Gus,0,0,480,480"])
+}
+
+test "a holiday is outranked by a night or overtime that pays more" {
+  (holiday, expected) = each(
+    (money.Percent(200), "Bob,120,0,450,570,120,330,279.00"),
+    (110, "Bob,120,90,360,570,360,0,211.50"),
+  )
+  rates = Rates { ..shop_rates, holiday }
+  expect paid(["Bob|Tue|20|6|1-1:30"], ["Bob|2027-01-01|18"], rates, ["2027-01-06"])
+    == file(nine_columns, [expected])
+}
+
+test "weekly overtime outranks the night" {
+  typed = [
+    "Fay|Mon|8|17", "Fay|Tue|8|17", "Fay|Wed|8|17", "Fay|Thu|8|17", "Fay|Fri|8|17", "Fay|Sat|4|8",
+  ]
+  expect paid(typed, ["Fay|2027-01-01|12.00"], shop_rates)
+    == file(nine_columns, ["Fay,2400,540,0,2940,0,0,642.00"])
+}
+
+test "a week with rates has nine columns, even with nobody or no minutes on it" {
+  expect paid([], [], shop_rates) == file(nine_columns, [])
+  expect paid(["Ann|Mon|9|10|9-10"], [], shop_rates) == file(nine_columns, ["Ann,0,0,0,0,0,0,0.00"])
+}
+
+test "pay of over a thousand has no comma" {
+  expect paid(["Ann|Mon|9|10"], ["Ann|2027-01-01|1234.5"], shop_rates)
+    == file(nine_columns, ["Ann,60,0,0,60,0,0,1234.50"])
 }

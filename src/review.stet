@@ -86,7 +86,11 @@ pub fn Person.rows_to_fix(self) -> Int {
 }
 
 // `outcomes` has an item for each row, and `people` goes by `Entry.person_key`.
-pub type Review { pub readonly outcomes: List<Outcome>, pub readonly people: Map<Text, Person> }
+pub type Review {
+  pub readonly outcomes: List<Outcome>,
+  pub readonly people: Map<Text, Person>,
+  pub readonly has_rates: Bool,
+}
 
 spec fn is_of(typed: Entry, key: Str) -> Bool { not typed.is_blank() and typed.person_key() == key }
 
@@ -152,7 +156,7 @@ pub fn Review.of(
   neighbors: Neighbors = Neighbors {},
   shop_wages: Wages = Wages.empty(),
 ) -> Review {
-  claim result.outcomes.size == entries.size
+  claim result.outcomes.size == entries.size and result.has_rates == (rules.rates is not none)
   claim every row, typed in entries {
     key = typed.person_key()
     if typed.is_blank() {
@@ -207,7 +211,7 @@ pub fn Review.of(
     if not key.is_empty() { people[key] = person }
   }
 
-  Review { outcomes, people }
+  Review { outcomes, people, has_rates: rules.rates is not none }
 }
 
 spec fn are_rows_of(rows: [Size], key: Str, entries: [Entry]) -> Bool {
