@@ -36,6 +36,14 @@ spec fn list_all(working: [Line], minutes: [PaidMinute]) -> Bool {
     and working.sum(line => line.minutes) == minutes.size
 }
 
+spec fn are_different(working: [Line]) -> Bool {
+  every later in 0..working.size {
+    every earlier in 0..later {
+      working[earlier].rate != working[later].rate or working[earlier].wage != working[later].wage
+    }
+  }
+}
+
 // There's a gross pay exactly if the week has rates, and each of the minutes has a wage.
 pub spec fn is_right(found: Gross?, minutes: [PaidMinute], rates: Rates?) -> Bool {
   offered = rates else return found is none
@@ -56,6 +64,7 @@ pub fn Gross.of(minutes: [PaidMinute], rates: Rates?) -> Gross? {
   for index, paid in minutes {
     invariant parts == minutes[..index].sum(done => worth(done, offered))
     invariant list_all(working, minutes[..index])
+    invariant are_different(working)
 
     :hourly(wage) = paid.basis.wage else return none
     rate = paid.basis.rate

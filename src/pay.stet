@@ -248,6 +248,7 @@ fn classify(minutes: [Minute], days: Week, rules: Rules, own: [Wage]) -> List<Pa
   claim every index, minute in minutes { result[index].minute == minute }
 
   var paid = List<PaidMinute>(), toward_day = [0; 7], toward_week = 0
+  paid.reserve(minutes.size)
 
   // Holidays and wages add up over the years, so they're only searched when the date changes.
   var midnight: week.Reading? = none, is_holiday = false, wage = MinuteWage.unneeded
