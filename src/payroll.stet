@@ -147,6 +147,13 @@ pub proof fn no_minute_is_lost_or_doubled(
       not (span.has(at) and entries[row].shift(days).is_worked(at))
     }
   }
+
+  prove every other, typed in entries { typed.is_blank() or sheet.outcomes[other] is :paid(_) }
+  :paid(counted) = sheet.outcomes[row] else return
+  owner = sheet.people.get(key) else return
+  prove owner.shares.shifts.has(counted)
+  prove owner.shares.shifts.map(own => own.shift).has(counted.shift)
+  prove owner.shares.follow(days, rules, shop_wages.of_person(key))
 }
 
 // Once there's a report, each of a person's minutes has the wage that was in force then and the
