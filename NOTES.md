@@ -29,8 +29,8 @@ None.
 - No week is opened if the holidays can't be read, and the file is left as it is. Until an older folder has holidays.json, that takes every one of its sheets. If holidays.json goes missing later, no week is opened until it's put back.
 - No week is opened if wages.json can't be read, or has two wages for one person and date, and the file is left as it is. If it goes missing from a shop that has had wages, no week is opened until it's put back.
 - A rate or a wage is written in digits, with a point before any decimals. A sign, a comma, an exponent or a third decimal is refused, even as in `12.500`. A wage's date is written as 2027-01-01.
-- If one of the pasted wages is refused, none is added, and the message gives its line. A line that repeats a wage exactly is refused too.
-- A wage can be entered for a name that has no rows. Changing a wage's name or date asks first too. Wages have no undo.
+- A refused paste of wages gives the number of its first bad line. A line that repeats a wage exactly is refused too.
+- A wage can be entered for a name that has no rows. Changing a wage's name or date asks first too.
 - All of a folder's weeks start on the same day, which is Monday unless its first sheet says otherwise. A week gets a sheet only once a row or a setting is changed on it, which includes the holidays and the wages, so `--starts-on` is needed until then.
 - Names are one person's if they differ only in case, in extra spaces, in invisible marks such as a zero-width space, or in the shape of a quote or a dash, as O'Brien and O’Brien do. Turkish ı and İ count as i. Other accents make another name.
 - A break is unpaid, so a paid one is left off the sheet. It needs its two clock times. A bare length is refused, since where it falls decides which minutes are paid at which rate.
@@ -38,7 +38,7 @@ None.
 - A row is incomplete if its finish equals its start, or a break lies outside the shift or overlaps another. An empty row is ignored.
 - Two of a person's shifts overlap if they share any minute between start and finish, even one in a break. That includes shifts on the sheets of the weeks before and after.
 - A row that's incomplete or overlaps isn't counted, and the panel warns that the person's other rows may change.
-- A row that lacks a wage for a worked minute needs fixing, but is counted. The panel names the first such date. That person has no gross pay until it's fixed, and Ctrl-E says that its sum leaves them out. A break needs no wage.
+- For a row that lacks a wage, the panel names the first date on which it does. That person has no gross pay until it's fixed, and Ctrl-E says that its sum leaves them out. A break needs no wage.
 - A shift of over 16 hours gets a warning, in the panel and with the totals, since 5 may have been meant as 5pm, but it can be exported.
 - Times are in the computer's time zone, or the one in TZ, and a night when the clocks change is paid for as long as it really lasted. A time that the clocks skipped is refused, and one that they showed twice needs `1st` or `2nd` after it, in either case. The table shows that in a start or a finish, and while a row has one, the names and breaks get less room.
 - Exporting again replaces the week's CSV. Until then, the top line says if the totals have changed since the export, as they can by a holiday or a wage that was entered on another week.

@@ -1,4 +1,4 @@
-// The manager's settings for overtime and premium pay.
+// The manager's settings for overtime, nights and holidays.
 import time { Date }
 import ./clock { TimeOfDay, minutes_per_day }
 import ./money { Percent }
