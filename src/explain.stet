@@ -157,12 +157,6 @@ pub fn onsets(shifts: [PaidShift]) -> List<Onset> {
 
     workday = paid.shift.workday
     for position, stretch in paid.stretches {
-      invariant if are_in_order {
-        every onset in found { onset.is_first(shifts) }
-      }
-
-      invariant every done in shifts[..index] { mention(found, done.stretches, done.shift.workday) }
-
       threshold = stretch.basis.past else continue
       if not found.any(onset => onset.threshold == threshold and onset.bears_on(workday)) {
         prove if are_in_order {

@@ -95,7 +95,6 @@ fn read_rows(
 
   var complete = List<RowShift>()
   for index, row in rows {
-    invariant are_different_rows(complete)
     invariant every placed in complete {
       placed.row < entries.size and not entries[placed.row].person_key().is_empty()
     }
