@@ -1,7 +1,7 @@
 # Notes
 
 ## Open questions about the spec
-None.
+Is it all right that the pay at a rate is sometimes not its own nearest cent? The four nearest cents don't always add up to gross pay, which rule 12 rounds once for the week. At 10.01, 30 ordinary and 24 night minutes at 125% are worth 5.005 each, and 10.01 together. I kept rule 12, so nobody's gross pay changes, and that slip has 5.00 and 5.01. Rounding each rate first would pay 10.02, and change weeks that are already paid.
 
 ## Rules that must always hold
 1. Every minute that someone worked is paid exactly once, and no other minute is paid.
@@ -18,6 +18,8 @@ None.
 12. A person's gross pay is within half a cent of the exact worth of their worked minutes, each at the wage in force then and the highest percentage that applies. It's rounded once for the week, with a half going up.
 13. A wage holds from the midnight that begins its date until that person's next wage. Nobody has two from one date.
 14. A week without rates needs no wages, and keeps its figures and its export, byte for byte.
+15. A person's ordinary, overtime, night and holiday pay add up to their gross pay, on every exported line. Each is less than a cent from the exact worth of the minutes paid at that rate, so a rate with no minutes has 0.00.
+16. Ctrl-W and the export give a person the same amounts.
 
 ## Other rules that a user would notice
 - A whole shift counts toward the daily threshold of the day written on its row, even if it starts at 24:00, and toward that day's week.
@@ -39,9 +41,11 @@ None.
 - Two of a person's shifts overlap if they share any minute between start and finish, even one in a break. That includes shifts on the sheets of the weeks before and after.
 - A row that's incomplete or overlaps isn't counted, and the panel warns that the person's other rows may change.
 - For a row that lacks a wage, the panel names the first date on which it does. That person has no gross pay until it's fixed, and Ctrl-E says that its sum leaves them out. A break needs no wage.
+- The pay at each rate is rounded down, and the cents that are left of the gross pay go one each to the rates that lost the most by that. Ties go to holiday, then night, then overtime, then ordinary. Ctrl-W lists a rate that has minutes even if they come to 0.00.
 - A shift of over 16 hours gets a warning, in the panel and with the totals, since 5 may have been meant as 5pm, but it can be exported.
 - Times are in the computer's time zone, or the one in TZ, and a night when the clocks change is paid for as long as it really lasted. A time that the clocks skipped is refused, and one that they showed twice needs `1st` or `2nd` after it, in either case. The table shows that in a start or a finish, and while a row has one, the names and breaks get less room.
 - Exporting again replaces the week's CSV. Until then, the top line says if the totals have changed since the export, as they can by a holiday or a wage that was entered on another week.
+- An export with the nine columns of an earlier version counts as exported while those nine are right, on the top line and on Ctrl-E. One with thirteen needs all thirteen to be right.
 - Pasted rows are inserted above the cursor, and overwrite nothing. Undo goes back as far as when the week was opened. In a dialog, Ctrl-Z does nothing.
 - A change is saved within about half a second. While saving fails, Ctrl-Q, exporting and turning the week are refused. Ctrl-C still leaves, and then prints the sheet, and the holidays and the wages if they aren't saved.
 - A folder can be open in one window at a time. A week isn't opened if its sheet, a neighboring one or one that may give it its thresholds is damaged, and that file is left as it is.
