@@ -1,4 +1,6 @@
-// Works out one person's gross pay from the minutes that src/pay.stet divided.
+// Works out one person's gross pay, and their pay at each rate, from the minutes that src/pay.stet
+// divided.
+import arrays
 import ./money { Amount, Hourly }
 import ./pay { PaidMinute, Rate }
 import ./rules { Rates }
@@ -6,7 +8,10 @@ import ./rules { Rates }
 // A line of the working: how many minutes were paid at one rate and wage.
 pub data Line { rate: Rate, wage: Hourly, minutes: Int }
 
-pub data Gross { working: List<Line>, pay: Amount }
+// `by_rate` is in the order of `Rate.all`.
+pub data Gross { working: List<Line>, pay: Amount, by_rate: [Amount; 4] }
+
+pub fn Gross.pay_at(self, rate: Rate) -> Amount { @by_rate[Int(rate)] }
 
 // A wage in cents times a percentage in hundredths is a minute's exact worth, in this many parts of
 // a cent.
@@ -60,20 +65,34 @@ pub fn Gross.of(minutes: [PaidMinute], rates: Rates?) -> Gross? {
   claim is_right(result, minutes, rates)
 
   offered = try rates
-  var working = List<Line>(), parts = 0
+  var working = List<Line>(), parts = [0; 4]
   for index, paid in minutes {
-    invariant parts == minutes[..index].sum(done => worth(done, offered))
+    invariant parts.sum() == minutes[..index].sum(done => worth(done, offered))
     invariant list_all(working, minutes[..index])
     invariant are_different(working)
 
     :hourly(wage) = paid.basis.wage else return none
     rate = paid.basis.rate
-    parts += wage.units * rate.percent(offered).units
+    parts[Int(rate)] += wage.units * rate.percent(offered).units
     match working.find_where(line => line.rate == rate and line.wage == wage) {
       some(found) => working[found].minutes += 1
       none => working.push(Line { rate, wage, minutes: 1 })
     }
   }
 
-  Gross { working, pay: Amount.units((parts + parts_per_cent / 2) / parts_per_cent) }
+  cents = (parts.sum() + parts_per_cent / 2) / parts_per_cent
+  Gross { working, pay: Amount.units(cents), by_rate: apportion(cents, parts) }
+}
+
+// Shares the gross pay among the rates, whose exact worths are `parts`. Their nearest cents may not
+// add up to it. So each is rounded down, and the spare cents go to those that lost the most.
+fn apportion(cents: Int, parts: [Int; 4]) -> [Amount; 4] {
+  whole = arrays.map(parts, exact => exact / parts_per_cent)
+  lost = arrays.map(parts, exact => exact % parts_per_cent)
+  spare = cents - whole.sum()
+  arrays.map([0, 1, 2, 3], own => {
+    // The later rate wins a tie, as it does for a minute.
+    ahead = [0, 1, 2, 3].count(other => (lost[other], other) > (lost[own], own))
+    Amount.units(if ahead < spare { whole[own] + 1 } else { whole[own] })
+  })
 }
