@@ -297,6 +297,20 @@ pub fn working(earned: Gross, rates: Rates) -> List<Text> {
   })
 }
 
+table rate_title(rate: Rate) -> Str {
+  :ordinary => "Ordinary"
+  :overtime => "Overtime"
+  :night    => "Night"
+  :holiday  => "Holiday"
+}
+
+// Returns a line such as "Night pay: 117.50" for each rate that has any minutes.
+pub fn pay_by_rate(earned: Gross) -> List<Text> {
+  Rate.all
+    .filter(rate => earned.working.any(line => line.rate == rate))
+    .map(rate => "{rate_title(rate)} pay: {earned.pay_at(rate)}")
+}
+
 pub fn missing_wage(name: Str, paid: PaidShift, days: Week) -> Text? {
   date = week.date_of(days.reading(try paid.first_without_wage()))
   "{name} has no wage for {date}. Check the name, or add one with ctrl+p."

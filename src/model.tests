@@ -255,12 +255,45 @@ pub fn Shop.gross(self, worked: [Worked]) -> Int? {
   if 2 * (exact % cent) >= cent { exact / cent + 1 } else { exact / cent }
 }
 
+const rate_names = ["ordinary", "overtime", "night", "holiday"]
+
+// Returns the cents for each of `rate_names`. It tries every way of rounding them down or up, and
+// of those that add up to the gross pay, takes the closest. A tie goes up at the later rates.
+fn Shop.pay_by_rate(self, worked: [Worked]) -> List<Int>? {
+  all = try @settings.percentages
+  gross = try @gross(worked)
+  cent = 60 * 10_000
+  var exact = [0; 4]
+  for minute in worked {
+    (name, hundredths) = minute.best_offer(all)
+    exact[rate_names.find(name) else panic("that isn't a rate")] += (try minute.cents) * hundredths
+  }
+
+  ways = List.filled_by(16, way => List.filled_by(4, at => exact[at] / cent + ((way >> at) & 1)))
+  ways.reversed()
+    .filter(amounts => amounts.sum() == gross)
+    .sorted_by(amounts => List.filled_by(4, at => (amounts[at] * cent - exact[at]).abs()).sum())[0]
+}
+
+// Returns the lines of a pay slip, which end with the gross pay, if there is one.
+pub fn Shop.slip(self, worked: [Worked]) -> List<Text> {
+  all = @settings.percentages else return []
+  amounts = @pay_by_rate(worked) else return []
+  var lines = List<Text>()
+  for at, name in rate_names {
+    if not worked.any(minute => minute.best_offer(all).0 == name) { continue }
+    lines.push("{name[..1].upper_ascii()}{name[1..]} pay: {two_decimals(amounts[at])}")
+  }
+
+  lines + ["Gross pay: {two_decimals(amounts.sum())}"]
+}
+
 // Returns the lines that lead to the gross pay, if there is one.
 pub fn Shop.working(self, worked: [Worked]) -> List<Text> {
   all = @settings.percentages else return []
   if @gross(worked) is none { return [] }
   var lines = List<Text>()
-  for name in ["ordinary", "overtime", "night", "holiday"] {
+  for name in rate_names {
     at_rate = worked.filter(minute => minute.best_offer(all).0 == name)
     for cents in Set.of(at_rate.filter_map(minute => minute.cents)).keys().sorted() {
       count = at_rate.count(minute => minute.cents == cents)

@@ -216,13 +216,44 @@ test "a raise splits a shift at midnight, and the panel says so" {
   expect desk.press("").contains("Sun 22:00–04:00 360 min premium night hours")
 }
 
-test "the whole week begins with the minutes for each rate and wage, and the gross pay" {
+// Opens the whole week, and returns its lines down to the first blank one.
+fn Desk.pay_lines(edit self) -> List<Text> {
+  lines = @press(ctrl('w')).replace("│", "").lines()[1..].map(line => copy line.trim())
+  copy lines[..lines.find("") else lines.size]
+}
+
+test "the whole week begins with the minutes for each rate and wage, and what they earned" {
   var desk = Desk.with_wages(["Cy|2027-01-01|15", "Cy|2027-01-11|16"], ["Cy|Sun|20|4"])
-  expect desk.press(ctrl('w')).replace("│", "").lines()[1..5].map(line => copy line.trim()) == [
+  expect desk.pay_lines() == [
     "120 ordinary minutes at 15.00 × 100%",
     "120 night minutes at 15.00 × 125%",
     "240 night minutes at 16.00 × 125%",
+    "Ordinary pay: 30.00",
+    "Night pay: 117.50",
     "Gross pay: 147.50",
+  ]
+}
+
+test "the whole week leaves out the pay of a rate that has no minutes" {
+  var desk = Desk.with_wages(["Ann|2027-01-01|20"], ["Ann|Mon|14|2"])
+  expect desk.pay_lines()[2..]
+    == ["Ordinary pay: 160.00", "Overtime pay: 120.00", "Gross pay: 280.00"]
+}
+
+test "the whole week gives a rate that has minutes, even if they come to nothing" {
+  var desk = Desk.with_wages(["Ann|2027-01-01|0.01"], ["Ann|Mon|21|2201"])
+  expect desk.pay_lines()[2..] == ["Ordinary pay: 0.01", "Night pay: 0.00", "Gross pay: 0.01"]
+}
+
+test "the whole week gives the pay at all four rates, in order" {
+  var desk = Desk.with_wages(["Fay|2027-01-01|12"], ["Fay|Mon|8|18", "Fay|Tue|20|2"])
+  desk.state.set_rules(Rules { ..desk.state.rules, holidays: [samples.date("2027-01-06")] })
+  expect desk.pay_lines()[4..] == [
+    "Ordinary pay: 120.00",
+    "Overtime pay: 36.00",
+    "Night pay: 30.00",
+    "Holiday pay: 48.00",
+    "Gross pay: 234.00",
   ]
 }
 
@@ -244,8 +275,7 @@ test "someone who lacks a wage for some minutes has no gross pay, and is left ou
     ["Ann|2027-01-01|20", "Gus|2027-01-06|20"],
     ["Gus|Tue|22|6", "Ann|Mon|9|17", "Ann|Tue|9"],
   )
-  expect desk.press(ctrl('w'))
-    .contains("There's no gross pay until every worked minute has a wage.")
+  expect desk.pay_lines() == ["There's no gross pay until every worked minute has a wage."]
   _ = desk.press(escape)
   screen = desk.press(ctrl('e'))
   expect screen.contains("Ann 480 0 0 480 160.00 ! 1 to fix")
@@ -621,6 +651,7 @@ test "a person's whole week is explained as the model does" (seed: u64, calendar
   expect_only(screen, " × ", shop.working(worked))
   gross = shop.gross(worked).map(cents => "Gross pay: {model.two_decimals(cents)}")
   expect_only(screen, "Gross pay", if gross is some(text) { [text] } else { [] })
+  expect_only(screen, " pay: ", shop.slip(worked))
   expect_only(screen, " min ", parts)
 }
 

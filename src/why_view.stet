@@ -90,7 +90,7 @@ fn show_parts(state: App, paid: PaidShift) {
 fn show_gross_pay(state: App, person: Person) {
   rates = state.rules.rates else return
   if person.shares.gross is some(earned) {
-    for line in explain.working(earned, rates) { ui.label(line) }
+    for line in explain.working(earned, rates) + explain.pay_by_rate(earned) { ui.label(line) }
     ui.label("Gross pay: {earned.pay}", style: styles.heading)
   } else {
     ui.text("There's no gross pay until every worked minute has a wage.", style: styles.problem)
