@@ -835,7 +835,7 @@ test "a raise that was entered on another week splits the last night of this one
     press(program, "Cy\rsun\r20\r4\r\r{ctrl_f}", "Week of Mon 2027-01-11")
     add_wages(program, ["Cy|2027-01-11|16.00"])
     press(program, ctrl_b, "Week of Mon 2027-01-04")
-    expect export(program)[1] == "2027-01-04,Cy,120,0,360,480,360,0,147.50"
+    expect export(program)[1] == "2027-01-04,Cy,120,0,360,480,360,0,147.50,30.00,0.00,117.50,0.00"
   })
 }
 
@@ -848,7 +848,7 @@ test "a new wage changes an exported week only after a Y, and an older week has 
     set_rates(first)
     add_wages(first, ["Ann|2027-01-01|20.00"])
     press(first, "Ann\rmon\r14\r2\r\r", "1 Ann Mon 14:00 02:00+1 480 240 0")
-    expect export(first)[1] == "2027-01-04,Ann,480,240,0,720,0,0,280.00"
+    expect export(first)[1] == "2027-01-04,Ann,480,240,0,720,0,0,280.00,160.00,120.00,0.00,0.00"
 
     raise = "{ctrl_p}\x12{ctrl_u}21.00{enter}"
     press(first, raise, "Change Ann's wage of 20.00")

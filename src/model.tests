@@ -309,7 +309,11 @@ pub fn Shop.working(self, worked: [Worked]) -> List<Text> {
 // Returns the payroll file, or none if a row needs fixing.
 pub fn Shop.payroll(self) -> Text? {
   var text = "week_start,name,ordinary_minutes,overtime_minutes,premium_minutes,total_minutes"
-  if @settings.percentages is not none { text.add(",night_minutes,holiday_minutes,gross_pay") }
+  if @settings.percentages is not none {
+    text.add(",night_minutes,holiday_minutes,gross_pay")
+    for name in rate_names { text.add(",{name}_pay") }
+  }
+
   text.add("\r\n")
   for row in 0..@rows.size {
     if @needs_fixing(row) { return none }
@@ -326,6 +330,7 @@ pub fn Shop.payroll(self) -> Text? {
       }
 
       text.add(",{two_decimals(@gross(minutes) else panic("no row lacks a wage"))}")
+      for cents in @pay_by_rate(minutes) else [] { text.add(",{two_decimals(cents)}") }
     }
 
     text.add("\r\n")

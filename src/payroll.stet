@@ -4,7 +4,7 @@ import unicode
 import ./entry { Entry }
 import ./gross
 import ./names
-import ./pay
+import ./pay { Rate }
 import ./review { Neighbors, Outcome, Person, Review }
 import ./rules { Rates, Rules }
 import ./shift { Span }
@@ -19,7 +19,10 @@ const header: List<Text> = [
 ]
 
 // These follow the others in a week with rates.
-const pay_header: List<Text> = ["night_minutes", "holiday_minutes", "gross_pay"]
+const pay_header: List<Text> = [
+  "night_minutes", "holiday_minutes", "gross_pay",
+  "ordinary_pay", "overtime_pay", "night_pay", "holiday_pay",
+]
 
 spec fn needs_fixing(outcome: Outcome) -> Bool {
   outcome is :incomplete(_) | :overlaps(_)
@@ -41,7 +44,7 @@ pub fn Report.of(sheet: Review, first_day: FirstDay) -> Report? {
 // Whether the cells are this person's, in the order of the header.
 spec fn is_line_of(cells: [Text], person: Person, first_day: FirstDay, has_rates: Bool) -> Bool {
   totals = person.shares.totals
-  cells.size == (if has_rates { 9 } else { 6 })
+  cells.size == (if has_rates { 13 } else { 6 })
     and cells[0] == first_day.text()
     and cells[1] == person.name
     and cells[2] == signed_decimal(totals.ordinary)
@@ -54,6 +57,10 @@ spec fn is_line_of(cells: [Text], person: Person, first_day: FirstDay, has_rates
         and cells[7] == signed_decimal(totals.holiday)
         and person.shares.gross is some(earned)
         and cells[8] == earned.pay.text()
+        and cells[9] == earned.pay_at(:ordinary).text()
+        and cells[10] == earned.pay_at(:overtime).text()
+        and cells[11] == earned.pay_at(:night).text()
+        and cells[12] == earned.pay_at(:holiday).text()
     }
 }
 
@@ -83,7 +90,9 @@ fn line(person: Person, first_day: FirstDay, has_rates: Bool) -> List<Text> {
   if not has_rates { return cells }
 
   earned = person.shares.gross else panic("a minute without a wage holds back the report")
-  cells + ["{totals.night}", "{totals.holiday}", earned.pay.text()]
+  cells
+    + ["{totals.night}", "{totals.holiday}", earned.pay.text()]
+    + Rate.all.map(rate => earned.pay_at(rate).text())
 }
 
 fn to_csv(rows: [List<Text>], has_rates: Bool) -> Text {

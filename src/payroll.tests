@@ -49,6 +49,8 @@ const six_columns =
 
 const nine_columns = "{six_columns},night_minutes,holiday_minutes,gross_pay"
 
+const thirteen_columns = "{nine_columns},ordinary_pay,overtime_pay,night_pay,holiday_pay"
+
 const shop_rates = Rates { overtime: 150, night: 125, holiday: 200 }
 
 fn paid(typed: [Str], listed: [Str], rates: Rates?, holidays: [Str] = []) -> Text? {
@@ -64,12 +66,12 @@ fn file(titles: Str, people: [Str]) -> Text {
 
 test "overtime at night is exported as whichever pays more, and a tie as night" {
   (night, expected) = each(
-    (money.Percent(125), "Ann,480,240,0,720,0,0,280.00"),
-    (150, "Ann,480,0,240,720,240,0,280.00"),
-    (162.5, "Ann,480,0,240,720,240,0,290.00"),
+    (money.Percent(125), "Ann,480,240,0,720,0,0,280.00,160.00,120.00,0.00,0.00"),
+    (150, "Ann,480,0,240,720,240,0,280.00,160.00,0.00,120.00,0.00"),
+    (162.5, "Ann,480,0,240,720,240,0,290.00,160.00,0.00,130.00,0.00"),
   )
   expect paid(["Ann|Mon|14|2"], ["Ann|2027-01-01|20.00"], Rates { ..shop_rates, night })
-    == file(nine_columns, [expected])
+    == file(thirteen_columns, [expected])
 }
 
 test "a week without rates has six columns, and needs no wages" {
@@ -84,12 +86,12 @@ test "a week without rates has six columns, and needs no wages" {
 
 test "a holiday is outranked by a night or overtime that pays more" {
   (holiday, expected) = each(
-    (money.Percent(200), "Bob,120,0,450,570,120,330,279.00"),
-    (110, "Bob,120,90,360,570,360,0,211.50"),
+    (money.Percent(200), "Bob,120,0,450,570,120,330,279.00,36.00,0.00,45.00,198.00"),
+    (110, "Bob,120,90,360,570,360,0,211.50,36.00,40.50,135.00,0.00"),
   )
   rates = Rates { ..shop_rates, holiday }
   expect paid(["Bob|Tue|20|6|1-1:30"], ["Bob|2027-01-01|18"], rates, ["2027-01-06"])
-    == file(nine_columns, [expected])
+    == file(thirteen_columns, [expected])
 }
 
 test "weekly overtime outranks the night" {
@@ -97,15 +99,26 @@ test "weekly overtime outranks the night" {
     "Fay|Mon|8|17", "Fay|Tue|8|17", "Fay|Wed|8|17", "Fay|Thu|8|17", "Fay|Fri|8|17", "Fay|Sat|4|8",
   ]
   expect paid(typed, ["Fay|2027-01-01|12.00"], shop_rates)
-    == file(nine_columns, ["Fay,2400,540,0,2940,0,0,642.00"])
+    == file(thirteen_columns, ["Fay,2400,540,0,2940,0,0,642.00,480.00,162.00,0.00,0.00"])
 }
 
-test "a week with rates has nine columns, even with nobody or no minutes on it" {
-  expect paid([], [], shop_rates) == file(nine_columns, [])
-  expect paid(["Ann|Mon|9|10|9-10"], [], shop_rates) == file(nine_columns, ["Ann,0,0,0,0,0,0,0.00"])
+test "a week with rates has thirteen columns, even with nobody or no minutes on it" {
+  expect paid([], [], shop_rates) == file(thirteen_columns, [])
+  expect paid(["Ann|Mon|9|10|9-10"], [], shop_rates)
+    == file(thirteen_columns, ["Ann,0,0,0,0,0,0,0.00,0.00,0.00,0.00,0.00"])
 }
 
 test "pay of over a thousand has no comma" {
   expect paid(["Ann|Mon|9|10"], ["Ann|2027-01-01|1234.5"], shop_rates)
-    == file(nine_columns, ["Ann,60,0,0,60,0,0,1234.50"])
+    == file(thirteen_columns, ["Ann,60,0,0,60,0,0,1234.50,1234.50,0.00,0.00,0.00"])
+}
+
+test "someone who worked at all four rates has an amount for each" {
+  expect paid(["Fay|Mon|8|18", "Fay|Tue|20|2"], ["Fay|2027-01-01|12"], shop_rates, ["2027-01-06"])
+    == file(thirteen_columns, ["Fay,600,120,240,960,120,120,234.00,120.00,36.00,30.00,48.00"])
+}
+
+test "two half cents don't make the amounts come to more than the gross pay" {
+  expect paid(["Di|Mon|2130|2224"], ["Di|2027-01-01|10.01"], shop_rates)
+    == file(thirteen_columns, ["Di,30,0,24,54,24,0,10.01,5.00,0.00,5.01,0.00"])
 }

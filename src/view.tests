@@ -655,6 +655,30 @@ test "a person's whole week is explained as the model does" (seed: u64, calendar
   expect_only(screen, " min ", parts)
 }
 
+test "an exported line's amounts add up to its gross pay, and are those of the whole week" (
+  seed: u64,
+  calendar: Calendar,
+) {
+  shop = model.draw_shop(seed, calendar)
+  first = shop.rows.first() else return
+  var desk = Desk.of(shop)
+  report = desk.state.report() else return
+  if shop.settings.percentages is none { return }
+
+  screen = desk.press(ctrl('w'))
+  for line in report.csv.lines()[1..] {
+    cells = line.split(',').list()
+    cents = cells[8..].map(cell => cell.replace(".", "").to_int() else panic("it's an amount"))
+    expect cents.size == 5 and cents[1..].sum() == cents[0]
+    if cells[1].lower_ascii() != first.person() { continue }
+
+    for at, title in ["Gross", "Ordinary", "Overtime", "Night", "Holiday"] {
+      shown = screen.cut_text("{title} pay: ").1?.words().first() else "0.00"
+      expect shown == cells[8 + at]
+    }
+  }
+}
+
 type Change =
   | paste
   | rename

@@ -52,7 +52,8 @@ fn check_export(folder: Path) {
 // Overtime pays more than the night, so it takes those hours.
 fn check_pay(folder: Path) {
   text = read_export(folder)
-  if text.lines().count(line => line.ends_with(",2400,1590,0,3990,0,0,1595.00")) != clerks {
+  expected = ",2400,1590,0,3990,0,0,1595.00,800.00,795.00,0.00,0.00"
+  if text.lines().count(line => line.ends_with(expected)) != clerks {
     panic("the clerks' pay is wrong")
   }
 }
