@@ -167,7 +167,7 @@ pub fn App.report(self) -> Report? { Report.of(@review, @days.first_day) }
 
 // Returns whether the payroll file has the totals as they are now.
 pub fn App.is_exported(self) -> Bool {
-  @exported is some(contents) and @report() is some(current) and contents == current.csv.bytes
+  @exported is some(contents) and @report() is some(current) and current.is_in(contents)
 }
 
 // Goes to the next row that has a problem, and from the last of them to the first.

@@ -879,6 +879,41 @@ test "a new wage changes an exported week only after a Y, and an older week has 
   })
 }
 
+test "a week that was exported with nine columns stays exported, until those change"
+    with scenarios {
+  has_raise = each(false, true)
+  titles = "week_start,name,ordinary_minutes,overtime_minutes,premium_minutes,total_minutes,"
+    + "night_minutes,holiday_minutes,gross_pay"
+  earlier = "{titles}\r\n2027-01-04,Ann,480,240,0,720,0,0,280.00\r\n"
+  on_machine(() => {
+    first = new_shop("2027-01-04")
+    set_rates(first)
+    add_wages(first, ["Ann|2027-01-01|20.00"])
+    press(first, "Ann\rmon\r14\r2\r\r", "1 Ann Mon 14:00 02:00+1 480 240 0")
+    quit(first)
+    scenarios.write_file(payroll_file, earlier)
+
+    second = open()
+    press(second, "", "in minutes exported")
+    press(second, ctrl_e, "Exported to 2027-01-04")
+    close_dialog(second, escape)
+    if has_raise {
+      press(second, "{ctrl_p}\x12{ctrl_u}21.00{enter}y", "Ann 2027-01-01 21.00")
+      press(second, escape, "changed since the export")
+    }
+
+    scenarios.wait(1s)
+    expect read_file(payroll_file) == earlier
+
+    amounts = if has_raise { "294.00,168.00,126.00" } else { "280.00,160.00,120.00" }
+    expect export(second) == [
+      "{titles},ordinary_pay,overtime_pay,night_pay,holiday_pay",
+      "2027-01-04,Ann,480,240,0,720,0,0,{amounts},0.00,0.00",
+    ]
+    press(second, "", "in minutes exported")
+  })
+}
+
 // A model of a shop over three weeks, which has one set of holidays. Days are those of January
 // 2027, and shifts and holidays lie on either side of the weeks' ends.
 

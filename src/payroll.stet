@@ -12,7 +12,12 @@ import ./wages { Wages }
 import ./week { FirstDay, Instant, Week }
 
 // Only `Report.of` can make one, so a sheet that has problems can't be exported.
-pub type Report { pub readonly first_day: FirstDay, pub readonly csv: Text }
+pub type Report {
+  pub readonly first_day: FirstDay,
+  pub readonly csv: Text,
+  // The cells that `csv` was written from, with the header first.
+  rows: List<List<Text>>,
+}
 
 const header: List<Text> = [
   "week_start", "name", "ordinary_minutes", "overtime_minutes", "premium_minutes", "total_minutes",
@@ -24,6 +29,9 @@ const pay_header: List<Text> = [
   "ordinary_pay", "overtime_pay", "night_pay", "holiday_pay",
 ]
 
+// An earlier version's export of a week with rates ended at the gross pay.
+const earlier_width = 9
+
 spec fn needs_fixing(outcome: Outcome) -> Bool {
   outcome is :incomplete(_) | :overlaps(_)
     or (outcome is :paid(paid) and any stretch in paid.stretches { stretch.basis.wage is :missing })
@@ -34,11 +42,24 @@ pub fn Report.of(sheet: Review, first_day: FirstDay) -> Report? {
   claim (result is none) == any outcome in sheet.outcomes { needs_fixing(outcome) }
 
   claim if result is some(report) {
-    report.first_day == first_day and report.csv == to_csv(lines(sheet, first_day), sheet.has_rates)
+    report.first_day == first_day
+      and report.rows == [titles(sheet.has_rates)] + lines(sheet, first_day)
+      and report.csv == to_csv(report.rows)
   }
 
   if sheet.problem_count() > 0 { return none }
-  Report { first_day, csv: to_csv(lines(sheet, first_day), sheet.has_rates) }
+  rows = [titles(sheet.has_rates)] + lines(sheet, first_day)
+  Report { first_day, csv: to_csv(rows), rows }
+}
+
+// Returns whether a payroll file is this report, as it's exported now or by an earlier version.
+pub fn Report.is_in(self, contents: [u8]) -> Bool {
+  contents == @csv.bytes
+    or contents == to_csv(@rows.map(cells => copy cells.first_items(earlier_width))).bytes
+}
+
+fn titles(has_rates: Bool) -> List<Text> {
+  if has_rates { header + pay_header } else { header }
 }
 
 // Whether the cells are this person's, in the order of the header.
@@ -95,9 +116,8 @@ fn line(person: Person, first_day: FirstDay, has_rates: Bool) -> List<Text> {
     + Rate.all.map(rate => earned.pay_at(rate).text())
 }
 
-fn to_csv(rows: [List<Text>], has_rates: Bool) -> Text {
+fn to_csv(rows: [List<Text>]) -> Text {
   var writer = csv.Writer.for_people(',')
-  writer.write_row(if has_rates { header + pay_header } else { header })
   for cells in rows {
     for cell in cells { writer.write_cell(cell) }
     writer.end_row()

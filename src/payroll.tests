@@ -53,11 +53,15 @@ const thirteen_columns = "{nine_columns},ordinary_pay,overtime_pay,night_pay,hol
 
 const shop_rates = Rates { overtime: 150, night: 125, holiday: 200 }
 
-fn paid(typed: [Str], listed: [Str], rates: Rates?, holidays: [Str] = []) -> Text? {
+fn report_of(typed: [Str], listed: [Str], rates: Rates?, holidays: [Str] = []) -> Report? {
   rules = Rules { ..Rules.usual(), rates, holidays: holidays.map(text => date(text)) }
   shop_wages = Wages.of(listed.map(cells => wage(cells)))
   sheet = Review.of(rows(typed), january(), rules, shop_wages: shop_wages)
-  Report.of(sheet, january().first_day)?.csv
+  Report.of(sheet, january().first_day)
+}
+
+fn paid(typed: [Str], listed: [Str], rates: Rates?, holidays: [Str] = []) -> Text? {
+  report_of(typed, listed, rates, holidays)?.csv
 }
 
 fn file(titles: Str, people: [Str]) -> Text {
@@ -121,4 +125,36 @@ test "someone who worked at all four rates has an amount for each" {
 test "two half cents don't make the amounts come to more than the gross pay" {
   expect paid(["Di|Mon|2130|2224"], ["Di|2027-01-01|10.01"], shop_rates)
     == file(thirteen_columns, ["Di,30,0,24,54,24,0,10.01,5.00,0.00,5.01,0.00"])
+}
+
+test "a file of nine columns is the report only while all nine are right, for everyone" {
+  typed = ["Ann|Mon|14|2", "=Élan, Jo|Mon|9|10"]
+  listed = ["Ann|2027-01-01|20", "=Élan, Jo|2027-01-01|10"]
+  jo = `"'=Élan, Jo","60","0","0","60","0","0","10.00"`
+  ann = "Ann,480,240,0,720,0,0,280.00"
+  earlier = file(nine_columns, [jo, ann])
+  report = report_of(typed, listed, shop_rates) else panic("no row needs fixing")
+  expect report.is_in(earlier)
+  for at in 0..earlier.size {
+    var changed = copy earlier.bytes
+    changed[at] ^= 1
+    expect not report.is_in(changed) and not report.is_in(earlier.bytes[..at])
+  }
+
+  expect not report.is_in(file(nine_columns, [jo, ann, "Bob,60,0,0,60,0,0,10.00"]))
+
+  // Nor does an export outlast the week's getting rates, or losing them.
+  plain = report_of(typed, listed, none) else panic("no row needs fixing")
+  expect plain.is_in(plain.csv) and not plain.is_in(earlier) and not report.is_in(plain.csv)
+}
+
+test "a file of thirteen columns is out of date even if just the last four have changed" {
+  (typed, listed) = (["Ann|Mon|9|18", "Ann|Tue|22|23"], ["Ann|2027-01-01|20"])
+  before = report_of(typed, listed, shop_rates) else panic("no row needs fixing")
+  swapped = Rates { ..shop_rates, overtime: 125, night: 150 }
+  after = report_of(typed, listed, swapped) else panic("no row needs fixing")
+
+  earlier = file(nine_columns, ["Ann,480,60,60,600,60,0,215.00"])
+  expect before.is_in(earlier) and after.is_in(earlier)
+  expect before.is_in(before.csv) and not after.is_in(before.csv)
 }
