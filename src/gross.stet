@@ -28,6 +28,23 @@ pub spec fn is_rounded_worth(amount: Amount, minutes: [PaidMinute], rates: Rates
   -300_000 < amount.units * 600_000 - exact <= 300_000
 }
 
+spec fn worth_at(rate: Rate, minutes: [PaidMinute], rates: Rates) -> Int {
+  minutes.sum(paid => if paid.basis.rate == rate { worth(paid, rates) } else { 0 })
+}
+
+// Whether the four amounts add up to the gross pay, and each is less than a cent from what the
+// minutes at its rate are worth.
+pub spec fn Gross.is_shared(self, minutes: [PaidMinute], rates: Rates) -> Bool {
+  @pay.units
+      == @pay_at(:ordinary).units
+        + @pay_at(:overtime).units
+        + @pay_at(:night).units
+        + @pay_at(:holiday).units
+    and every rate: Rate {
+      -600_000 < @pay_at(rate).units * 600_000 - worth_at(rate, minutes, rates) < 600_000
+    }
+}
+
 spec fn Line.covers(self, paid: PaidMinute) -> Bool {
   paid.basis.rate == @rate and paid.basis.wage == :hourly(@wage)
 }
@@ -57,6 +74,7 @@ pub spec fn is_right(found: Gross?, minutes: [PaidMinute], rates: Rates?) -> Boo
     none => not has_wages
     some(gross) => has_wages
       and is_rounded_worth(gross.pay, minutes, offered)
+      and gross.is_shared(minutes, offered)
       and list_all(gross.working, minutes)
   }
 }
@@ -68,6 +86,11 @@ pub fn Gross.of(minutes: [PaidMinute], rates: Rates?) -> Gross? {
   var working = List<Line>(), parts = [0; 4]
   for index, paid in minutes {
     invariant parts.sum() == minutes[..index].sum(done => worth(done, offered))
+    invariant every rate: Rate {
+      parts[Int(rate)] == worth_at(rate, minutes[..index], offered)
+    }
+
+    invariant every exact in parts { exact >= 0 }
     invariant list_all(working, minutes[..index])
     invariant are_different(working)
 
@@ -87,6 +110,18 @@ pub fn Gross.of(minutes: [PaidMinute], rates: Rates?) -> Gross? {
 // Shares the gross pay among the rates, whose exact worths are `parts`. Their nearest cents may not
 // add up to it. So each is rounded down, and the spare cents go to those that lost the most.
 fn apportion(cents: Int, parts: [Int; 4]) -> [Amount; 4] {
+  proved require every exact in parts { exact >= 0 }
+  proved require -300_000 < cents * 600_000 - parts.sum() <= 300_000
+  claim result[0].units + result[1].units + result[2].units + result[3].units == cents
+  claim every at in 0..4 { -600_000 < result[at].units * 600_000 - parts[at] < 600_000 }
+
+  // Moving a cent from one rate to another would never bring them closer to their worths.
+  claim every from in 0..4 {
+    every to in 0..4 {
+      (result[from].units - result[to].units) * 600_000 - (parts[from] - parts[to]) <= 600_000
+    }
+  }
+
   whole = arrays.map(parts, exact => exact / parts_per_cent)
   lost = arrays.map(parts, exact => exact % parts_per_cent)
   spare = cents - whole.sum()

@@ -47,6 +47,10 @@ pub fn Report.of(sheet: Review, first_day: FirstDay) -> Report? {
       and report.csv == to_csv(report.rows)
   }
 
+  claim if result is not none and sheet.has_rates {
+    every _, person in sheet.people { person.shares.gross is not none }
+  }
+
   if sheet.problem_count() > 0 { return none }
   rows = [titles(sheet.has_rates)] + lines(sheet, first_day)
   Report { first_day, csv: to_csv(rows), rows }
@@ -186,7 +190,8 @@ pub proof fn no_minute_is_lost_or_doubled(
 }
 
 // Once there's a report, each of a person's minutes has the wage that was in force then and the
-// highest rate, and their gross pay is the nearest cent to what those minutes are worth.
+// highest rate, and their gross pay is the nearest cent to what those minutes are worth. Their pay
+// at the four rates adds up to it.
 pub proof fn gross_pay_is_earned(
   entries: [Entry],
   days: Week,
@@ -211,4 +216,17 @@ pub proof fn gross_pay_is_earned(
   }
 
   claim person.shares.gross is some(earned) and gross.is_rounded_worth(earned.pay, minutes, rates)
+  claim person.shares.gross is some(earned) and earned.is_shared(minutes, rates)
+
+  // No slip has pay at a rate at which the person didn't work.
+  claim every rate: Rate {
+    if every paid in minutes { paid.basis.rate != rate } {
+      person.shares.gross is some(earned) and earned.pay_at(rate) == 0
+    }
+  }
+
+  prove person.shares.follow(days, rules, own)
+  prove gross.is_right(person.shares.gross, minutes, rates)
+  prove person.shares.gross is not none
+  prove every paid in minutes { paid.basis.wage is :hourly(_) }
 }
