@@ -1,6 +1,6 @@
 # Overtime Time Sheet
 
-A weekly sheet of clock times, for a terminal of 80 by 24 or larger. As you type, each row splits into ordinary, overtime and premium minutes, and a panel says when overtime began and why. Once every row is complete and none overlaps, you can export the totals for payroll. If you give it rates and wages, it works out gross pay too.
+A weekly sheet of clock times, for a terminal of 80 by 24 or larger. As you type, each row splits into ordinary, overtime and premium minutes, and a panel says when overtime began and why. Once every row is complete and none overlaps, you can export the totals for payroll. If you give it rates and wages, it works out gross pay too, and the pay at each rate.
 
     stet build
     tmp/main shop                           # this week's sheet, in the folder shop
@@ -29,7 +29,7 @@ A finish that's before the start is on the next day. If just one end of a break 
 | Arrows, Tab, Page Up, Page Down, Home, End | Move |
 | Enter | Goes to the next cell. In an empty one, it first repeats the name above, or gives the next day |
 | Backspace, Delete, Esc | Edit the cell, clear it, or cancel the typing |
-| Ctrl-W | Explains this person's whole week, and their gross pay |
+| Ctrl-W | Explains this person's whole week, and their pay |
 | Ctrl-G | Goes to the next row that needs fixing |
 | Ctrl-N, Ctrl-D, Ctrl-Z | Insert a row, delete one, or undo a change to the rows |
 | Ctrl-O | Opens the settings |
@@ -61,10 +61,14 @@ Ctrl-P opens the whole shop's wages. Each has a name, a first date and an hourly
 | Ctrl-R, Ctrl-D | Change the selected line, or remove it. Both ask first |
 | Esc | Cancels the typing, or else closes the list |
 
-A row needs fixing if its person has no wage for one of its worked minutes, though those still count toward the thresholds. Gross pay is added up exactly, and rounded once for the week, with a half cent going up. Ctrl-W shows the working, and Ctrl-E each person's pay and the sum. The export gains three columns:
+A row needs fixing if its person has no wage for one of its worked minutes, though those still count toward the thresholds. Gross pay is added up exactly, and rounded once for the week, with a half cent going up. Ctrl-W shows the working and the pay at each rate that has minutes, and Ctrl-E each person's gross pay and the sum. The export gains seven columns:
 
-    week_start,name,ordinary_minutes,overtime_minutes,premium_minutes,total_minutes,night_minutes,holiday_minutes,gross_pay
-    2027-01-04,Ann,480,240,0,720,0,0,280.00
+    week_start,name,ordinary_minutes,overtime_minutes,premium_minutes,total_minutes,night_minutes,holiday_minutes,gross_pay,ordinary_pay,overtime_pay,night_pay,holiday_pay
+    2027-01-04,Ann,480,240,0,720,0,0,280.00,160.00,120.00,0.00,0.00
+
+The last four are the whole pay for the minutes at each rate, and always add up to the gross pay. Each is its nearest cent if those add up. Otherwise one or two are rounded the other way, so two rates that are worth 5.005 each are paid as 5.00 and 5.01.
+
+A week that was exported with just the first nine columns still says that it's exported, for as long as those nine are right. Exporting it again writes all thirteen.
 
 ## Limits
 - Apart from a break with am or pm at its other end, a time with no am or pm is on the 24-hour clock, so 1 to 5 is at night.
@@ -94,6 +98,8 @@ The proofs cover any rows, settings and wages. Those about results hold for call
 
 **Gross pay.** A person has one exactly if the week has rates and each of their paid minutes has a wage. It's the nearest cent to the exact worth of those minutes, each at its wage and percentage, with a half going up. The working counts each minute once, on the line for its rate and wage. Drawing the working, and the sum on Ctrl-E, are only tested.
 
+**The pay at each rate.** Whoever has a gross pay has four amounts that add up to it. Each is less than a cent from the exact worth of the minutes at its rate, and is 0.00 if there are none. The step that shares out the cents keeps them as close to those worths as adding up allows. Which rate wins a tie for a cent, and that Ctrl-W shows the export's amounts, are only tested.
+
 **The wages.** Nobody has two from one date. Adding wages leaves the others as they were, and adds none if it's refused. A wage is only changed or removed after a Y, and then it's just the one that the question was for. Reading a wage's text, that nothing but a bad line or a second wage is refused, that its name matches a row's, which keys count as Y, and drawing the question are only tested.
 
 **The explanations.** A shift's parts cover it from start to finish, with no gap or overlap. Each is one of its breaks, or has the rate of its minutes, and a reason that's chosen from their threshold, night and holiday. Each threshold that's passed has a moment at which overtime began. That's the first minute worked past it, with exactly the threshold's minutes before it. The words for each reason and moment, the amount of daily overtime that a sentence mentions, and which sentences the panel picks are only tested.
@@ -102,13 +108,13 @@ The proofs cover any rows, settings and wages. Those about results hold for call
 
 **Nothing is out of date.** After any edit, undo, paste or change of settings or wages, the program's figures are those of the rows, settings and wages as they are. That a key makes the right edit, and drawing the figures, are only tested.
 
-**The export.** There's a report exactly when no row is incomplete, overlaps or, in a week with rates, has a worked minute without a wage. It has one line for each person, with their name and totals in the header's order, and just in a week with rates, their night and holiday minutes and gross pay. The payroll file is only ever written with the report as it is at that moment, after the sheet is saved, and an export only counts as done once the file is written. The header's words, turning the lines into CSV text, their order and the file's name are only tested.
+**The export.** There's a report exactly when no row is incomplete, overlaps or, in a week with rates, has a worked minute without a wage. It has one line for each person, with their name and totals in the header's order, and just in a week with rates, their night and holiday minutes, gross pay and pay at each rate. The payroll file is only ever written with the report as it is at that moment, after the sheet is saved, and an export only counts as done once the file is written. The header's words, turning the lines into CSV text, their order, the file's name and whether a file of nine or thirteen columns still counts as exported are only tested.
 
 **Saving.** The rows, settings and wages that are handed over to be saved are the current ones, and the holidays and wages are saved before the sheet. A change only counts as saved once the files are written, and Ctrl-Q and turning the week wait for it. A week opens with the shop's wages and holidays as they were loaded, whatever its own sheet lists. The files' names and what's in them, reading them back, which week lends its thresholds and rates to another, and how soon a save comes are only tested.
 
 ## What's only tested
 Besides what's named above:
-- A slow model (src/model.tests) works out drawn weeks with several breaks and holidays, rates, raises, missing wages, clock changes and neighboring weeks. It's compared with which rows are refused, the shifts, the totals, the gross pay, the CSV, and the panel's and the whole week's text on the screen. The rows' figures, the totals and the CSV are also compared after drawn edits, pastes, undos and changes of settings and wages.
+- A slow model (src/model.tests) works out drawn weeks with several breaks and holidays, rates, raises, missing wages, clock changes and neighboring weeks. It's compared with which rows are refused, the shifts, the totals, the gross pay, the pay at each rate, the CSV, and the panel's and the whole week's text on the screen. The rows' figures, the totals and the CSV are also compared after drawn edits, pastes, undos and changes of settings and wages.
 - That a holiday which is added or removed holds for every week, also after a restart, and that an older folder gets those of all its sheets. The whole program is compared with a model, on generated folders and keys.
 - That a name stays one person's with any of Unicode's invisible marks or dashes in it, or with any letter in its other case.
 - That a break with am or pm at one end is read as the shorter length, in every hour and around each clock change.
