@@ -1,6 +1,5 @@
 // Works out one person's gross pay, and their pay at each rate, from the minutes that src/pay.stet
 // divided.
-import arrays
 import ./money { Amount, Hourly }
 import ./pay { PaidMinute, Rate }
 import ./rules { Rates }
@@ -122,12 +121,14 @@ fn apportion(cents: Int, parts: [Int; 4]) -> [Amount; 4] {
     }
   }
 
-  whole = arrays.map(parts, exact => exact / parts_per_cent)
-  lost = arrays.map(parts, exact => exact % parts_per_cent)
-  spare = cents - whole.sum()
-  arrays.map([0, 1, 2, 3], own => {
-    // The later rate wins a tie, as it does for a minute.
-    ahead = [0, 1, 2, 3].count(other => (lost[other], other) > (lost[own], own))
-    Amount.units(if ahead < spare { whole[own] + 1 } else { whole[own] })
-  })
+  spare = cents - parts.sum(exact => exact / parts_per_cent)
+  [share(0, parts, spare), share(1, parts, spare), share(2, parts, spare), share(3, parts, spare)]
+}
+
+fn share(own: Size, parts: [Int; 4], spare: Int) -> Amount {
+  (whole, lost) = (parts[own] / parts_per_cent, parts[own] % parts_per_cent)
+
+  // The later rate wins a tie, as it does for a minute.
+  ahead = [0, 1, 2, 3].count(other => (parts[other] % parts_per_cent, other) > (lost, own))
+  Amount.units(if ahead < spare { whole + 1 } else { whole })
 }
