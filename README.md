@@ -82,35 +82,35 @@ A week that was exported with just the first nine columns still says that it's e
 - A wage that's added with a past date changes the pay of those weeks, without asking. One that was exported says so when it's next opened.
 
 ## What's proved
-The proofs cover any rows, settings and wages. Those about results hold for calls that return: it isn't proved that the program never panics.
+The proofs cover any rows, settings and wages, but don't show that the program never crashes. For all the rules below, these are only tested: what typed text such as `5:30pm` or `162.5%` means, which names are one person's, what each key does, and what's drawn on the screen.
 
-**From a row to a shift.** If a row is read as a shift, it starts when the clock shows the typed time on the typed day, and finishes when the clock next shows the typed finish. It has the typed breaks and no others, and they lie apart inside it. A break's end is only moved to the other half of the day if it's from 1:00 to 12:59 and just the other end has am or pm. Such a break is under 12 hours on the clock, which is checked on every call. The proof stops at the text and the zone: what a text such as `5:30pm` means, how a cell is rewritten once it's typed or pasted, which of two times `1st` or `2nd` picks, and when the clocks change are only tested. So is which rows are refused as incomplete.
+**From a row to a shift.** If a row is read as a shift, it starts when the clock shows the typed time on the typed day, and finishes when the clock next shows the typed finish. It has the typed breaks and no others, and they lie apart inside it. A break's end is only moved to the other half of the day if it's from 1:00 to 12:59 and just the other end has am or pm. Such a break is under 12 hours on the clock, which is checked on every call. Only tested: how a cell is rewritten once it's typed or pasted, which time `1st` or `2nd` picks, when the clocks change, and which rows are refused as incomplete.
 
-**Which rows are paid.** Each complete row's minutes are paid, unless it overlaps another of that person's or a shift that was loaded from a neighboring week. Then it isn't paid, and is marked with one that it does overlap. Each paid row counts once toward the person who has its name, and nothing else does. Which names are the same, which rows are blank, and loading the neighboring sheets are only tested.
+**Which rows are paid.** Each complete row's minutes are paid, unless it overlaps another of that person's or a shift that was loaded from a neighboring week. Then it isn't paid, and is marked with one that it does overlap. Each paid row counts once toward the person who has its name, and nothing else does. Only tested: which rows are blank, and loading the neighboring sheets.
 
 **The division** of each person's paid shifts:
 - Each minute of them outside a break is paid exactly once, and no other minute is.
 - Each minute has the highest rate that applies to it: by percentage and then the order for ties, or in a week without rates, by that order alone. So a minute of a holiday is paid at least the holiday rate, or without rates, as premium.
-- In a week with rates, each minute has the latest of that person's wages whose midnight has come, or is marked as having none.
+- In a week with rates, each minute has that person's wage for its date, or is marked as having none.
 - Overtime begins with the first minute past a threshold, and daily overtime doesn't count toward the weekly one. Nobody gets more ordinary minutes than a threshold, and there's no weekly overtime until that whole threshold has been worked outside any overtime.
 - Nights and holidays go by the clock in each minute, so a holiday runs from midnight to midnight.
 - A person's totals count those minutes by their rates, and a row's count those within its shift.
 
-**Gross pay.** A person has one exactly if the week has rates and each of their paid minutes has a wage. It's the nearest cent to the exact worth of those minutes, each at its wage and percentage, with a half going up. The working counts each minute once, on the line for its rate and wage. Drawing the working, and the sum on Ctrl-E, are only tested.
+**Gross pay.** A person has a gross pay if the week has rates and each of their paid minutes has a wage, and not otherwise. It's the nearest cent to the exact worth of those minutes, each at its wage and percentage, with a half going up. The working counts each minute once, on the line for its rate and wage. Only tested: the sum on Ctrl-E.
 
-**The pay at each rate.** Whoever has a gross pay has four amounts that add up to it. Each is less than a cent from the exact worth of the minutes at its rate, and is 0.00 if there are none. The step that shares out the cents keeps them as close to those worths as adding up allows. Which rate wins a tie for a cent, and that Ctrl-W shows the export's amounts, are only tested.
+**The pay at each rate.** Whoever has a gross pay has four amounts that add up to it. Each is less than a cent from the exact worth of the minutes at its rate, and is 0.00 if there are none. Moving a cent from one rate to another would never make the amounts more exact. Only tested: which rate wins a tie for a cent, and that Ctrl-W shows the export's amounts.
 
-**The wages.** Nobody has two from one date. Adding wages leaves the others as they were, and adds none if it's refused. A wage is only changed or removed after a Y, and then it's just the one that the question was for. Reading a wage's text, that nothing but a bad line or a second wage is refused, that its name matches a row's, which keys count as Y, and drawing the question are only tested.
+**The wages.** Nobody has two from one date. Adding wages leaves the others as they were, and adds none if it's refused. A wage is only changed or removed after a Y, and then it's just the one that the question was for. Only tested: that a valid wage is never refused.
 
-**The explanations.** A shift's parts cover it from start to finish, with no gap or overlap. Each is one of its breaks, or has the rate of its minutes, and a reason that's chosen from their threshold, night and holiday. Each threshold that's passed has a moment at which overtime began. That's the first minute worked past it, with exactly the threshold's minutes before it. The words for each reason and moment, the amount of daily overtime that a sentence mentions, and which sentences the panel picks are only tested.
+**The explanations.** A shift's parts cover it from start to finish, with no gap or overlap. Each part is one of its breaks, or has the rate at which its minutes are paid. Each threshold that's passed has a moment at which overtime began. That's the first minute worked past it, with exactly the threshold's minutes before it. Only tested: that the words give the right reason and moment, the amount of daily overtime that a sentence mentions, and which sentences the panel picks.
 
-**The settings.** Night hours that are accepted never include noon, unless they're the ones that the week already has. Settings that lack one of the holidays are only applied after a Y, and the question's list is just those that they lack. That all other night hours are accepted, reading the settings' text, including the rates, which keys count as Y, and drawing the question are only tested.
+**The settings.** Night hours that are accepted never include noon, unless they're the ones that the week already has. Settings that lack one of the holidays are only applied after a Y, and the question's list is just those that they lack. Only tested: that all other night hours are accepted.
 
-**Nothing is out of date.** After any edit, undo, paste or change of settings or wages, the program's figures are those of the rows, settings and wages as they are. That a key makes the right edit, and drawing the figures, are only tested.
+**Nothing is out of date.** After any edit, undo, paste or change of settings or wages, the open week's figures are those of its rows, settings and wages as they are.
 
-**The export.** There's a report exactly when no row is incomplete, overlaps or, in a week with rates, has a worked minute without a wage. It has one line for each person, with their name and totals in the header's order, and just in a week with rates, their night and holiday minutes, gross pay and pay at each rate. The payroll file is only ever written with the report as it is at that moment, after the sheet is saved, and an export only counts as done once the file is written. The header's words, turning the lines into CSV text, their order, the file's name and whether a file of nine or thirteen columns still counts as exported are only tested.
+**The export.** A row holds back the export if it's incomplete, overlaps or, in a week with rates, has a worked minute without a wage. No other row does. Each person has one line, with their name and totals in the order shown above. In a week with rates, it also has their night and holiday minutes, gross pay and pay at each rate. The payroll file is only ever written with the current figures, after the sheet is saved. An export is only recorded once the file is written. Only tested: the header's words, turning the lines into CSV text, their order, the file's name, and that the screen is right when it says that a week is exported or has changed since.
 
-**Saving.** The rows, settings and wages that are handed over to be saved are the current ones, and the holidays and wages are saved before the sheet. A change only counts as saved once the files are written, and Ctrl-Q and turning the week wait for it. A week opens with the shop's wages and holidays as they were loaded, whatever its own sheet lists. The files' names and what's in them, reading them back, which week lends its thresholds and rates to another, and how soon a save comes are only tested.
+**Saving.** The rows, settings and wages that are handed over to be saved are the current ones, and the holidays and wages are saved before the sheet. A change only counts as saved once the files are written, and Ctrl-Q and turning the week wait for it. A sheet's own list of holidays never overrides the shop's. Only tested: the files' names and what's in them, reading them back, how soon a save comes, that each week opens with the shop's latest wages and holidays, and which thresholds, night hours and rates it opens with. That last one has a known bug, in REVIEWS.md: a week that's left with all its rows deleted can lose its settings.
 
 ## What's only tested
 Besides what's named above:
