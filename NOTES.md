@@ -1,7 +1,7 @@
 # Notes
 
 ## Open questions about the spec
-Is it all right that the pay at a rate is sometimes not its own nearest cent? The four nearest cents don't always add up to gross pay, which rule 12 rounds once for the week. At 10.01, 30 ordinary and 24 night minutes at 125% are worth 5.005 each, and 10.01 together. I kept rule 12, so nobody's gross pay changes, and that slip has 5.00 and 5.01. Rounding each rate first would pay 10.02, and change weeks that are already paid.
+None.
 
 ## Rules that must always hold
 1. Every minute that someone worked is paid exactly once, and no other minute is paid.
