@@ -298,6 +298,41 @@ test "a break with pm at just one end is exported as the half hour that it was" 
   })
 }
 
+// Returns the keys that paste lines such as "Ann|Mon|9|17".
+fn pasted(lines: [Str]) -> Text { "\x1b[200~{lines.join("\n").replace("|", "\t")}\x1b[201~" }
+
+test "a row with more break than work gets a warning, and can still be exported" with scenarios {
+  lines = [
+    "Ann|Mon|11am|1am|12:30-1",
+    "Bob|Mon|8|20|11-17",
+    "Cy|Mon|8|20|10-13, 14-17:01",
+    "Di|Mon|9|5",
+  ]
+  on_machine(() => {
+    program = new_shop("2027-01-04")
+    press(program, "{pasted(lines)}\x1b[H", "Ann's week: 90 ordinary, 0 overtime, 0 premium")
+    expect screen(program).contains("More break (12h 30m) than work (1h 30m).")
+    press(program, "\x1b[B", "Bob's week: 360 ordinary, 0 overtime, 0 premium")
+    expect not screen(program).contains("More break")
+    press(program, "\x1b[B", "Cy's week: 359 ordinary, 0 overtime, 0 premium")
+    expect screen(program).contains("More break (6h 1m) than work (5h 59m).")
+
+    press(program, ctrl_e, "More break than work: rows 1, 3.")
+    expect screen(program).contains("Over 16h: row 4.")
+    close_dialog(program, escape)
+    expect export(program)[1..] == [
+      "2027-01-04,Ann,90,0,0,90",
+      "2027-01-04,Bob,360,0,0,360",
+      "2027-01-04,Cy,359,0,0,359",
+      "2027-01-04,Di,480,300,420,1200",
+    ]
+
+    press(program, "\x1b[H\t\t\t\t12:30-1pm", "Ann's week: 480 ordinary, 150 overtime, 180 premium")
+    expect not screen(program).contains("More break")
+    press(program, ctrl_e, "More break than work: row 3.")
+  })
+}
+
 test "a break that was saved on the 24-hour clock stays as it is" with scenarios {
   ann = `{"name": "Ann", "day": "Mon", "start": "05:00", "finish": "18:00", `
     + `"breaks": "05:00-17:30"}`
@@ -698,8 +733,7 @@ const anns_wage = "Ann\r2027-01-01\r20\r"
 
 // Pastes lines such as "Ann|2027-01-01|20" into the list of wages.
 fn add_wages(program: HostProcess, lines: [Str]) {
-  text = lines.join("\n").replace("|", "\t")
-  press(program, "{ctrl_p}\x1b[200~{text}\x1b[201~", "Added {lines.size} wage")
+  press(program, ctrl_p + pasted(lines), "Added {lines.size} wage")
   close_dialog(program, escape)
 }
 
