@@ -67,6 +67,16 @@ pub fn Work.is_complete(self) -> Bool {
     and @breaks.all(rest => @breaks.count(other => other.meets(rest)) == 1)
 }
 
+// Returns how many of its minutes are in a break, and how many are work.
+pub fn Work.break_and_work(self) -> (Int, Int) {
+  var resting = 0, working = 0
+  for at in @whole.from..@whole.to {
+    if @breaks.any(rest => rest.has(at)) { resting += 1 } else { working += 1 }
+  }
+
+  (resting, working)
+}
+
 pub fn Work.typed(self, calendar: Calendar) -> Entry {
   Entry {
     name: @name,

@@ -600,6 +600,51 @@ test "the panel explains each row as the model does" (seed: u64, calendar: Calen
   }
 }
 
+// Returns up to three breaks. Most often they take half of the shift, or miss that by a minute.
+fn draw_long_breaks(edit rng: Rng, whole: Period) -> List<Period> {
+  length = whole.to - whole.from
+  total = [length / 2, length / 2 + 1, rng.below(length + 1)][rng.below(3)]
+  var breaks = List<Period>(), from = whole.from, resting = total, working = length - total
+  for left in reverse 0..3 {
+    gap = rng.below(working + 1)
+    minutes = if left == 0 { resting } else { rng.below(resting + 1) }
+    if minutes > 0 {
+      breaks.push(Period { from: from + gap, to: from + gap + minutes })
+    }
+
+    (from, resting, working) = (from + gap + minutes, resting - minutes, working - gap)
+  }
+
+  breaks
+}
+
+test "just the complete rows with more break than work are warned of, in the panel and the totals" (
+  seed: u64,
+  calendar: Calendar,
+) {
+  var rng = random.new(seed), shop = model.draw_shop(seed, calendar)
+  for edit work in shop.rows { work.breaks = draw_long_breaks(edit rng, work.whole) }
+
+  var desk = Desk { ..Desk.new(), state: shop.opened() }, warned = List<Text>()
+  for row, work in shop.rows {
+    (resting, working) = work.break_and_work()
+    is_warned = work.is_complete() and resting > working
+    warning = "More break ({model.length(resting)}) than work ({model.length(working)})."
+    panel = desk.press(if row == 0 { "" } else { down })
+    expect_only(panel, "More break", if is_warned { [warning] } else { [] })
+    if is_warned { warned.push("{row + 1}") }
+  }
+
+  totals = desk.press(ctrl('e'))
+  match warned.size {
+    0 => expect not totals.contains("More break")
+    1 => expect totals.contains("More break than work: row {warned[0]}.")
+    2 | 3 => expect totals.contains("More break than work: rows {warned.join(", ")}.")
+    else =>
+      expect totals.contains("work: rows {warned[..3].join(", ")} and {warned.size - 3} more.")
+  }
+}
+
 test "at 80 columns, a row around a clock change shows all its times and figures" {
   calendar = each(Calendar.all)
   offsets = [-400, -61, -60, -30, -1, 0, 29, 59, 60]
