@@ -20,6 +20,7 @@ None.
 14. A week without rates needs no wages, and keeps its figures and its export, byte for byte.
 15. A person's ordinary, overtime, night and holiday pay add up to their gross pay, on every exported line. Each is less than a cent from the exact worth of the minutes paid at that rate, so a rate with no minutes has 0.00.
 16. Ctrl-W and the export give a person the same amounts.
+17. A complete row with more break than work always has its warning with the totals, before I export.
 
 ## Other rules that a user would notice
 - A whole shift counts toward the daily threshold of the day written on its row, even if it starts at 24:00, and toward that day's week.
@@ -43,6 +44,7 @@ None.
 - For a row that lacks a wage, the panel names the first date on which it does. That person has no gross pay until it's fixed, and Ctrl-E says that its sum leaves them out. A break needs no wage.
 - The pay at each rate is rounded down, and the cents that are left of the gross pay go one each to the rates that lost the most by that. Ties go to holiday, then night, then overtime, then ordinary. Ctrl-W lists a rate that has minutes even if they come to 0.00.
 - A shift of over 16 hours gets a warning, in the panel and with the totals, since 5 may have been meant as 5pm, but it can be exported.
+- A row with more break than work gets its warning in the panel too, even while it overlaps another. With the totals, each of the two warnings gives the numbers of its first three rows, and counts the rest.
 - Times are in the computer's time zone, or the one in TZ, and a night when the clocks change is paid for as long as it really lasted. A time that the clocks skipped is refused, and one that they showed twice needs `1st` or `2nd` after it, in either case. The table shows that in a start or a finish, and while a row has one, the names and breaks get less room.
 - Exporting again replaces the week's CSV. Until then, the top line says if the totals have changed since the export, as they can by a holiday or a wage that was entered on another week.
 - An export with the nine columns of an earlier version counts as exported while those nine are right, on the top line and on Ctrl-E. One with thirteen needs all thirteen to be right.

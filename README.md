@@ -73,6 +73,7 @@ A week that was exported with just the first nine columns still says that it's e
 ## Limits
 - Apart from a break with am or pm at its other end, a time with no am or pm is on the 24-hour clock, so 1 to 5 is at night.
 - A shift of over 16 hours gets a warning, but can be exported.
+- So does a row whose breaks add up to more minutes than its work, as `12:30-1` does in a shift from `11am` to `1am`. A misread break that takes half of its shift or less gets no warning.
 - There's no list of staff, so a misspelled name is a second person, who in a week with rates lacks a wage, and two people with one name are paid as one.
 - Each row counts toward the day written on it, so to count unbroken work as one day, write it as one row.
 - New thresholds and rates don't reach other weeks that already have rows.
@@ -121,7 +122,7 @@ Besides what's named above:
 - That seconds of `:00` are accepted in every time and no others are, and that the table shows `1st` and `2nd` at 80 columns.
 - That a week without rates is exported byte for byte as it was before there were any.
 - That no week opens with a damaged or lost file of wages.
-- The warning about shifts of over 16 hours.
+- The warnings about shifts of over 16 hours, and about rows with more break than work.
 - Saving, including a full disk, a signal, a power cut and a second copy of the program.
 - That the built program puts back the terminal's modes, screen and cursor after Ctrl-Q, Ctrl-C, a signal to stop or a failed save. On a simulated terminal, no other control key leaves it.
 

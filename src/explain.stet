@@ -9,7 +9,7 @@ import ./pay { Basis, PaidMinute, Rate, Stretch, Threshold }
 import ./review { Outcome }
 import ./share { PaidShift, Shares }
 import ./rules { Rates, Rules }
-import ./shift { Span }
+import ./shift { Shift, Span }
 import ./wages { Wage }
 import ./week { Instant, Week, Workday }
 
@@ -246,14 +246,35 @@ pub fn long_shifts(outcomes: [Outcome]) -> Text? {
     if outcome is :paid(paid) and is_suspicious(paid.shift.span) { rows.push("{row + 1}") }
   }
 
-  listed = match rows {
-    [] => return none
+  "Over {format_length(suspicious_length)}: {try list_rows(rows)}. {afternoon_advice}"
+}
+
+fn list_rows(numbers: [Text]) -> Text? {
+  match numbers {
+    [] => none
     [only] => "row {only}"
-    _ if rows.size <= 3 => "rows {rows.join(", ")}"
-    else => "rows {rows[..3].join(", ")} and {rows.size - 3} more"
+    _ if numbers.size <= 3 => "rows {numbers.join(", ")}"
+    else => "rows {numbers[..3].join(", ")} and {numbers.size - 3} more"
+  }
+}
+
+// In a shift that ends after midnight, a lunch of 12:30-1 is valid too, but swallows the work.
+fn is_mostly_break(worked: Shift) -> Bool { worked.break_minutes() > worked.worked_minutes() }
+
+pub fn long_break(worked: Shift) -> Text? {
+  if not is_mostly_break(worked) { return none }
+  (rest, work) = (format_length(worked.break_minutes()), format_length(worked.worked_minutes()))
+  "More break ({rest}) than work ({work}). {afternoon_advice}"
+}
+
+// Points out all of a sheet's long breaks. `shifts` has an item for each row.
+pub fn long_breaks(shifts: [Shift?]) -> Text? {
+  var rows = List<Text>()
+  for row, found in shifts {
+    if found is some(worked) and is_mostly_break(worked) { rows.push("{row + 1}") }
   }
 
-  "Over {format_length(suspicious_length)}: {listed}. {afternoon_advice}"
+  "More break than work: {try list_rows(rows)}. {afternoon_advice}"
 }
 
 // Returns what's worth knowing about a shift, beyond its parts.

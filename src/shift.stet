@@ -36,3 +36,7 @@ pub fn Shift.is_worked(self, at: Instant) -> Bool {
 
   @span.has(at) and not @breaks.any(rest => rest.has(at))
 }
+
+pub fn Shift.break_minutes(self) -> Int { @breaks.sum(rest => rest.minutes()) }
+
+pub fn Shift.worked_minutes(self) -> Int { @span.minutes() - @break_minutes() }

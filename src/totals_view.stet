@@ -22,10 +22,7 @@ pub fn dialog(edit state: App) -> Bool {
       ui.separator()
       if state.rules.rates is not none { ui.text(sum_of_pay(state.review), style: styles.heading) }
 
-      if explain.long_shifts(state.review.outcomes) is some(warning) {
-        ui.text(warning, style: styles.problem)
-      }
-
+      warnings(state)
       if state.report() is some(report) {
         export_status(state, report)
         if ui.is_pressed(:enter, help: "export") { is_asked = true }
@@ -60,6 +57,13 @@ fn totals_table(state: App) {
     people.size,
     index => ui.styled_text(person_runs(people[index], name_width, has_rates), wraps: false),
   )
+}
+
+fn warnings(state: App) {
+  shifts = List.filled_by(state.grid.entries.size, row => state.shift(row))
+  for found in [explain.long_breaks(shifts), explain.long_shifts(state.review.outcomes)] {
+    if found is some(warning) { ui.text(warning, style: styles.problem) }
+  }
 }
 
 // The sum is of the amounts that are paid, each of which has been rounded.

@@ -6,6 +6,7 @@ import ./explain { Onset }
 import ./pay { Category }
 import ./review { Clash, Person }
 import ./share { PaidShift }
+import ./shift { Shift }
 import ./styles
 import ./week
 
@@ -22,7 +23,10 @@ pub fn panel(state: App) {
   ui.panel(title, height: :percent(45), padding: (1, 0), () => match state.outcome(row) {
     :blank => for line in instructions { ui.text(line, style: styles.muted) }
     :incomplete(problem) => ui.text(explain.advice(problem), style: styles.problem)
-    :overlaps(clash) => ui.text(overlap_advice(state, clash), style: styles.problem)
+    :overlaps(clash) => {
+      ui.text(overlap_advice(state, clash), style: styles.problem)
+      if state.shift(row) is some(worked) { warn_if_mostly_break(worked) }
+    }
     :paid(paid) => explain_shift(state, paid)
   })
 }
@@ -68,6 +72,11 @@ fn warn_if_no_wage(state: App, person: Person, paid: PaidShift) {
   ui.text(warning, style: styles.problem)
 }
 
+fn warn_if_mostly_break(worked: Shift) {
+  warning = explain.long_break(worked) else return
+  ui.text(warning, style: styles.remark)
+}
+
 fn show_onsets(state: App, onsets: [Onset], scope: Str) {
   if onsets.is_empty() { ui.text("No overtime {scope}.") }
   for onset in onsets {
@@ -76,6 +85,7 @@ fn show_onsets(state: App, onsets: [Onset], scope: Str) {
 }
 
 fn show_parts(state: App, paid: PaidShift) {
+  warn_if_mostly_break(paid.shift)
   for remark in explain.remarks(paid.shift.span, state.days)
       + explain.wage_changes(paid, state.days) {
     ui.text(remark, style: styles.remark)
