@@ -6,6 +6,7 @@ const enter = "\r"
 const escape = "\x1b"
 const ctrl_b = "\x02"
 const ctrl_c = "\x03"
+const ctrl_d = "\x04"
 const ctrl_e = "\x05"
 const ctrl_f = "\x06"
 const ctrl_o = "\x0f"
@@ -149,6 +150,64 @@ test "a new threshold reaches a later week on which she only canceled a key, or 
     press(program, "{ctrl_b}{ctrl_o}{ctrl_u}7{enter}", "420 120 0")
     press(program, ctrl_f + monday, "Week of Mon 2027-01-11")
     press(program, "", "1 Ann Mon 09:00 18:00 420 120 0")
+  })
+}
+
+const long_monday = "Ann|Mon|8|18"
+
+// Leaves the week of 2027-01-04, and opens it again.
+fn come_back(program: HostProcess, by_quitting: Bool) -> HostProcess {
+  if by_quitting {
+    quit(program)
+    return open()
+  }
+
+  press(program, ctrl_f, "Week of Mon 2027-01-11")
+  press(program, ctrl_b, "Week of Mon 2027-01-04")
+  program
+}
+
+test "a week that was left with a row keeps its settings once it's emptied" with scenarios {
+  (is_exported, by_quitting) = (each(false, true), each(false, true))
+  on_machine(() => {
+    first = new_shop("2027-01-04")
+    press(first, pasted([long_monday]), "480 120 0")
+    if is_exported { expect export(first)[1] == "2027-01-04,Ann,480,120,0,600" }
+    press(first, "{ctrl_f}{ctrl_o}{ctrl_u}10h{enter}{ctrl_b}{ctrl_d}", "Row 1")
+    press(come_back(first, by_quitting), pasted([long_monday]), "1 Ann Mon 08:00 18:00 480 120 0")
+  })
+}
+
+test "so does one that an earlier version saved with a row, and borrowed settings" with scenarios {
+  by_quitting = each(false, true)
+  rules = `"daily_threshold": 480, "weekly_threshold": 2400, "night": {"from": 1320, "to": 360}`
+  ann = `{"name": "Ann", "day": "Mon", "start": "08:00", "finish": "18:00", "breaks": ""}`
+  sheet = "\{\"rules\": \{{rules}}, \"entries\": [{ann}], \"borrows_rules\": true}"
+  on_machine(() => {
+    scenarios.write_file(this_week, sheet)
+    scenarios.write_file("shop/holidays.json", `{"holidays": []}`)
+    first = open()
+    press(first, "{ctrl_f}{ctrl_o}{ctrl_u}10h{enter}{ctrl_b}{ctrl_d}", "Row 1")
+    press(come_back(first, by_quitting), pasted([long_monday]), "1 Ann Mon 08:00 18:00 480 120 0")
+  })
+}
+
+test "a setting that's changed back settles a week, and a row that's deleted at once doesn't"
+    with scenarios {
+  (there, back, minutes) = each(
+    ("{ctrl_o}{ctrl_u}10h{enter}", "{ctrl_o}{ctrl_u}8h{enter}", "480 120 0"),
+    (pasted([long_monday]), "\x1b[A{ctrl_d}", "360 240 0"),
+  )
+
+  // The longer pause has a save in it.
+  pause = each(0s, 1s)
+  on_machine(() => {
+    program = new_shop("2027-01-11")
+    program.type_text(there)
+    scenarios.wait(pause)
+    press(program, "{back}{ctrl_b}", "Week of Mon 2027-01-04")
+    press(program, "{ctrl_o}{ctrl_u}6h{enter}{ctrl_f}", "Week of Mon 2027-01-11")
+    press(program, pasted([long_monday]), "1 Ann Mon 08:00 18:00 {minutes}")
   })
 }
 
