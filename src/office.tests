@@ -2,7 +2,7 @@ import io
 import system { FakeDisk }
 import ./grid { Grid }
 import ./money
-import ./rules { Rates }
+import ./rules { Night, Rates }
 import ./samples { date, new_york, wage }
 
 with Fs, Disk, FileInfo, FileControl = FakeDisk.new()
@@ -13,13 +13,18 @@ type WeekNumber = Int where 0 <= it < 4
 
 type Step =
   | change_threshold
+  | change_weekly_threshold
+  | change_night
   | change_rates
   | clear_rates
+  | change_and_change_back
   | accept_settings
   | add_holiday
   | add_wage
   | add_row
   | delete_row
+  | export
+  | try_a_row(is_exported: Bool)
   | cancel_a_key
   | erase_a_key
   | turn_to(WeekNumber)
@@ -27,24 +32,17 @@ type Step =
 
 type Steps = List<Step> where it.size <= 24
 
-// A model of which daily threshold and rates each week has. A week is settled by its rows, or by a
-// change of its settings, and nothing else that's done on it counts.
-data ModelWeek {
-  threshold: Size = 480,
-  rates: Rates? = none,
-  is_chosen: Bool = false,
-  row_count: Size = 0,
-}
+// A model of which thresholds, night hours and rates each week has. A week is settled for good once
+// it's opened, left or exported with a row, or one of those is changed on it. Nothing else counts.
+data ModelWeek { rules: Rules, is_settled: Bool = false, row_count: Size = 0 }
 
 data ModelShop { weeks: List<ModelWeek>, current: WeekNumber = 0, wage_count: Size = 0 }
 
-fn ModelWeek.is_settled(self) -> Bool { @is_chosen or @row_count > 0 }
-
 fn ModelShop.open(edit self, number: WeekNumber) {
+  if @weeks[@current].row_count > 0 { @weeks[@current].is_settled = true }
   earlier = @weeks[..number + 1].reversed()
-  lenders = (earlier + @weeks[number..]).filter(other => other.is_settled())
-  @weeks[number].threshold = lenders.first()?.threshold else 480
-  @weeks[number].rates = lenders.first()?.rates
+  lenders = (earlier + @weeks[number..]).filter(other => other.is_settled)
+  @weeks[number].rules = lenders.first()?.rules else Rules.usual()
   @current = number
 }
 
@@ -66,24 +64,23 @@ fn Office.edit_and_save(edit self, change: fn(edit Grid, Week)) {
 // `fresh` is a number that no earlier step has had.
 fn ModelShop.follow(edit self, edit office: Office, step: Step, fresh: Size) {
   edit current = @weeks[@current]
-  var rules = copy office.app.rules
+  before = copy current.rules
+  var holidays = copy office.app.rules.holidays
   match step {
-    :change_threshold => {
-      (current.threshold, current.is_chosen) = (fresh, true)
-      rules.daily_threshold = fresh
-    }
+    :change_threshold => current.rules.daily_threshold = fresh
+    :change_weekly_threshold => current.rules.weekly_threshold = fresh
+    :change_night => current.rules.night = Night { from: 1320, to: fresh }
     :change_rates => {
       overtime = money.parse_percent("{100 + fresh}") else panic("there are few steps")
-      rules.rates = Rates { overtime, night: 125, holiday: 200.25 }
-      (current.rates, current.is_chosen) = (rules.rates, true)
+      current.rules.rates = Rates { overtime, night: 125, holiday: 200.25 }
     }
-    :clear_rates => {
-      // A new threshold makes this a change, even if the week was opened without rates.
-      (current.threshold, current.rates, current.is_chosen) = (fresh, none, true)
-      (rules.daily_threshold, rules.rates) = (fresh, none)
+    :clear_rates => current.rules.rates = none
+    :change_and_change_back => {
+      office.app.set_rules(Rules { ..office.app.rules, daily_threshold: fresh })
+      current.is_settled = true
     }
     :accept_settings => {}
-    :add_holiday => rules.holidays.push(date("{2027 + fresh}-12-25"))
+    :add_holiday => holidays.push(date("{2027 + fresh}-12-25"))
     :add_wage => {
       office.app.add_wages([wage("Ann|{2027 + fresh}-01-01|20")])
       @wage_count += 1
@@ -95,6 +92,20 @@ fn ModelShop.follow(edit self, edit office: Office, step: Step, fresh: Size) {
     :delete_row => {
       office.edit_and_save((edit cells, days) => cells.delete_row(days))
       current.row_count = max(current.row_count - 1, 0)
+    }
+
+    // The rows of `add_row` are incomplete, so this is refused unless the week is empty.
+    :export => office.export(folder)
+    :try_a_row(is_exported) => {
+      office.edit_and_save((edit cells, days) => cells.paste("Bob\tMon\t9\t10", days))
+      if is_exported { office.export(folder) }
+
+      // Bob has no wage.
+      if is_exported and current.row_count == 0 and before.rates is none {
+        current.is_settled = true
+      }
+
+      office.edit_and_save((edit cells, days) => cells.delete_row(days))
     }
     :cancel_a_key | :erase_a_key => {
       office.edit_and_save((edit cells, _) => cells.type_text("x"))
@@ -112,20 +123,28 @@ fn ModelShop.follow(edit self, edit office: Office, step: Step, fresh: Size) {
     }
   }
 
-  office.app.set_rules(rules)
+  if current.rules != before { current.is_settled = true }
+  office.app.set_rules(Rules { ..current.rules, holidays })
   office.save(folder)
 }
 
-test "only its rows or a change of its settings stop a week from following the others" (
+test "a week follows the others until it's settled, and then keeps its settings for good" (
   steps: Steps,
 ) {
   io.make_folders(folder)
-  var shop = ModelShop { weeks: List.filled(4, ModelWeek {}) }, office = open_week(0)
-  tour: List<Step> = [:turn_to(0), :turn_to(1), :turn_to(2), :turn_to(3)]
+  var shop = ModelShop { weeks: List.filled(4, ModelWeek { rules: Rules.usual() }) }
+  var office = open_week(0)
+
+  // At the end, each week in turn loses a row and is opened again, after the one before has
+  // changed.
+  var tour: List<Step> = [:turn_to(0), :turn_to(1), :turn_to(2), :turn_to(3)]
+  for number in 0..4 {
+    tour.append([:turn_to(number), :delete_row, :restart_on(number), :change_threshold])
+  }
+
   for index, step in steps + tour {
     shop.follow(edit office, step, index)
-    expect office.app.rules.daily_threshold == shop.weeks[shop.current].threshold
-    expect office.app.rules.rates == shop.weeks[shop.current].rates
+    expect Rules { ..office.app.rules, holidays: [] } == shop.weeks[shop.current].rules
     expect office.app.wages.list.size == shop.wage_count
   }
 }
