@@ -20,7 +20,7 @@ Press Up, and the panel explains that row:
     Mon 12:30–16:30  240 min  ordinary  within the thresholds
     Mon 16:30–18:00   90 min  overtime  past the daily threshold
 
-In a week without rates, night hours and holidays are premium, which outranks overtime. Night hours can't include noon, so write `22-6` or `10pm-6am`, and not `10-6`. A week that already has such hours keeps them until you change them, and they carry on to other weeks like any night hours, with no warning. The holidays are the whole shop's, so adding or removing one holds for every week. Before any is removed or changed, you're asked: Y goes ahead, and N or Esc returns to the settings with none of them applied. The thresholds, night hours and rates belong to each week, and carry on to the later weeks that have no rows or settings of their own yet.
+In a week without rates, night hours and holidays are premium, which outranks overtime. Night hours can't include noon, so write `22-6` or `10pm-6am`, and not `10-6`. A week that already has such hours keeps them until you change them, and they carry on to other weeks like any night hours, with no warning. The holidays are the whole shop's, so adding or removing one holds for every week. Before any is removed or changed, you're asked: Y goes ahead, and N or Esc returns to the settings with none of them applied. The thresholds, night hours and rates belong to each week, and carry on to the later weeks that have none of their own yet. A week's are its own for good once you change one of them on it, or open, leave or export it with a row.
 
 A finish that's before the start is on the next day. If just one end of a break has am or pm, and the other is from 1:00 to 12:59, that end takes whichever makes the break shorter: `5-5:30pm` becomes 17:00-17:30, and `5-5pm` is refused. You can paste rows from a spreadsheet, with the columns in the order above. Times are in whole minutes, so `9:00:00 AM` is accepted and `9:00:30` is refused.
 
@@ -76,7 +76,7 @@ A week that was exported with just the first nine columns still says that it's e
 - So does a row whose breaks add up to more minutes than its work, as `12:30-1` does in a shift from `11am` to `1am`. A misread break that takes half of its shift or less gets no warning.
 - There's no list of staff, so a misspelled name is a second person, who in a week with rates lacks a wage, and two people with one name are paid as one.
 - Each row counts toward the day written on it, so to count unbroken work as one day, write it as one row.
-- New thresholds and rates don't reach other weeks that already have rows.
+- New thresholds and rates don't reach other weeks that have their own, even ones whose rows have all been deleted since.
 - Nothing else may change the folder's files while the program is open.
 - The export is UTF-8 with no byte-order mark, since it's for payroll, so Excel may garble a name such as Zoé.
 - Settings and wages have no undo.
@@ -107,11 +107,13 @@ The proofs cover any rows, settings and wages, but don't show that the program n
 
 **The settings.** Night hours that are accepted never include noon, unless they're the ones that the week already has. Settings that lack one of the holidays are only applied after a Y, and the question's list is just those that they lack. Only tested: that all other night hours are accepted.
 
+**A week's own settings.** A week is marked as having its own thresholds, night hours and rates when it's opened or exported with a row, or when one of them changes. A change of just the holidays doesn't mark it. No edit takes the mark off, and it's handed over to be saved with the sheet. Only tested: that nothing else marks a week, and that a marked week opens with its own settings again.
+
 **Nothing is out of date.** After any edit, undo, paste or change of settings or wages, the open week's figures are those of its rows, settings and wages as they are.
 
 **The export.** A row holds back the export if it's incomplete, overlaps or, in a week with rates, has a worked minute without a wage. No other row does. Each person has one line, with their name and totals in the order shown above. In a week with rates, it also has their night and holiday minutes, gross pay and pay at each rate. The payroll file is only ever written with the current figures, after the sheet is saved. An export is only recorded once the file is written. Only tested: the header's words, turning the lines into CSV text, their order, the file's name, and that the screen is right when it says that a week is exported or has changed since.
 
-**Saving.** The rows, settings and wages that are handed over to be saved are the current ones, and the holidays and wages are saved before the sheet. A change only counts as saved once the files are written, and Ctrl-Q and turning the week wait for it. A sheet's own list of holidays never overrides the shop's. Only tested: the files' names and what's in them, reading them back, how soon a save comes, that each week opens with the shop's latest wages and holidays, and which thresholds, night hours and rates it opens with. That last one has a known bug, in REVIEWS.md: a week that's left with all its rows deleted can lose its settings.
+**Saving.** The rows, settings and wages that are handed over to be saved are the current ones, and the holidays and wages are saved before the sheet. A change only counts as saved once the files are written, and Ctrl-Q and turning the week wait for it. A sheet's own list of holidays never overrides the shop's. Only tested: the files' names and what's in them, reading them back, how soon a save comes, that each week opens with the shop's latest wages and holidays, and which thresholds, night hours and rates it opens with.
 
 ## What's only tested
 Besides what's named above:

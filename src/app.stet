@@ -25,6 +25,8 @@ pub type Dialog =
 pub type App {
   pub readonly days: Week,
   pub readonly rules: Rules,
+  // Whether the week keeps its thresholds, night hours and rates, even if it's left with no rows.
+  pub readonly is_settled: Bool = false,
   pub readonly wages: Frozen<Wages>,
   pub readonly grid: Grid,
   neighbors: Frozen<Neighbors>,
@@ -41,6 +43,9 @@ pub type App {
 }
   // Every figure that's shown or exported comes from `review`, which is never out of date.
   claim identical(@review, Review.of(@grid.entries, @days, @rules, @neighbors, @wages))
+
+  // A week that's settled stays so.
+  claim every method { @is_settled or not old @is_settled }
 
 pub fn App.new(
   take days: Week,
@@ -72,9 +77,20 @@ pub fn App.edit_grid(edit self, change: fn(edit Grid, Week)) {
 pub fn App.set_rules(edit self, take rules: Rules) {
   claim @rules == old rules
 
+  // Any change but to the holidays settles the week.
+  claim @is_settled
+    == (old @is_settled
+      or @rules.daily_threshold != old @rules.daily_threshold
+      or @rules.weekly_threshold != old @rules.weekly_threshold
+      or @rules.night != old @rules.night
+      or @rules.rates != old @rules.rates)
+
+  if Rules { ..rules, holidays: @rules.holidays } != @rules { @is_settled = true }
   @rules = rules
   @review = Frozen.of(Review.of(@grid.entries, @days, @rules, @neighbors, @wages))
 }
+
+pub fn App.settle(edit self) { @is_settled = true }
 
 // Returns the holidays that these settings would remove, earliest first.
 pub fn App.holidays_removed_by(self, typed: Rules) -> List<Date> {

@@ -38,7 +38,8 @@ pub fn WeekRules.with_holidays(self, holidays: List<Date>) -> Rules {
   }
 }
 
-// The rules are borrowed if they came from another week, and haven't been changed on this one.
+// The rules are borrowed until they're changed on this week, or it's opened or exported with a row.
+// A sheet that's left with a row is settled by that row, until it's next opened.
 pub data Sheet {
   rules: WeekRules,
   entries: List<Entry>,
@@ -76,7 +77,7 @@ pub fn load(folder: Path, first_day: FirstDay) -> Sheet? {
 
 // A sheet may have been saved for no more than a holiday, a wage or a stray key, and the rules of
 // that day mustn't then outlast a later change.
-fn Sheet.is_settled(self) -> Bool {
+pub fn Sheet.is_settled(self) -> Bool {
   not @borrows_rules or @entries.any(typed => not typed.is_blank())
 }
 

@@ -15,10 +15,15 @@ import ./week { FirstDay, Week }
 const save_interval = 500ms
 
 // All that the manager has typed for a week.
-data Typed { rules: Rules, wages: List<Wage>, entries: List<Entry> }
+data Typed { rules: Rules, is_settled: Bool, wages: List<Wage>, entries: List<Entry> }
 
 fn Typed.of(state: App) -> Typed {
-  Typed { rules: state.rules, wages: state.wages.list, entries: state.grid.entries }
+  Typed {
+    rules: state.rules,
+    is_settled: state.is_settled,
+    wages: state.wages.list,
+    entries: state.grid.entries,
+  }
 }
 
 pub type Office {
@@ -29,8 +34,6 @@ pub type Office {
   // As they were last loaded or saved. The App has any change since.
   pub readonly holidays: Holidays,
   stored: StoredWages,
-  // The rules that this week had when it was opened, if they came from another.
-  borrowed: WeekRules?,
   local: Frozen<Zone>,
 }
 
@@ -45,19 +48,18 @@ pub fn Office.open(
   claim if succeeds { result.app.rules.holidays == holidays.dates }
   claim if succeeds { result.app.wages.list == stored.wages.list }
 
+  // A week that's opened with a row is settled.
+  claim if succeeds {
+    result.app.is_settled or every typed in result.app.grid.entries { typed.is_blank() }
+  }
+
   sheet = archive.load_or_start(folder, first_day)
   rules = sheet.rules.with_holidays(holidays.dates)
   neighbors = load_neighbors(folder, first_day, local)
   var opened = App.new(Week.new(first_day, local), rules, sheet.entries, neighbors, stored.wages)
+  if sheet.is_settled() { opened.settle() }
   opened.exported = archive.load_payroll(folder, first_day)
-  Office {
-    saved: Typed.of(opened),
-    app: opened,
-    holidays,
-    stored,
-    borrowed: if sheet.borrows_rules { WeekRules.of(rules) } else { none },
-    local: Frozen.of(local),
-  }
+  Office { saved: Typed.of(opened), app: opened, holidays, stored, local: Frozen.of(local) }
 }
 
 fn load_neighbors(folder: Path, first_day: FirstDay, local: Zone) -> Neighbors {
@@ -74,10 +76,9 @@ fn load_neighbors(folder: Path, first_day: FirstDay, local: Zone) -> Neighbors {
 pub fn Office.ask_for_settings(edit self) { @app.open(:settings) }
 
 pub fn Office.sheet(self) -> Sheet {
-  rules = WeekRules.of(@app.rules)
   Sheet {
-    borrows_rules: @borrowed == rules,
-    rules,
+    borrows_rules: not @app.is_settled,
+    rules: WeekRules.of(@app.rules),
     entries: @app.grid.entries,
     shop_has_wages: not @app.wages.list.is_empty(),
   }
@@ -95,10 +96,16 @@ fn Office.is_saved(self) -> Bool {
   // The claims about saving rest on this: any change to a row, a setting or a wage is yet to be
   // saved.
   claim result
-    == (@saved == Typed { rules: @app.rules, wages: @app.wages.list, entries: @app.grid.entries })
+    == (@saved == Typed {
+      rules: @app.rules,
+      is_settled: @app.is_settled,
+      wages: @app.wages.list,
+      entries: @app.grid.entries,
+    })
 
   @saved is some(typed)
     and typed.rules == @app.rules
+    and typed.is_settled == @app.is_settled
     and typed.wages == @app.wages.list
     and typed.entries == @app.grid.entries
 }
@@ -120,6 +127,7 @@ pub fn Office.save(edit self, folder: Path) {
     first_day == old @app.days.first_day
       and sheet.entries == old @app.grid.entries
       and sheet.rules.with_holidays(old @app.rules.holidays) == old @app.rules
+      and sheet.borrows_rules == not old @app.is_settled
   }
 
   claim @is_saved() == succeeds
@@ -156,6 +164,12 @@ fn Office.export(edit self, folder: Path) {
   // The screen doesn't say that the totals were exported unless they were.
   claim @app.exported == old @app.exported or archive.save_payroll returned _
 
+  // A week that's exported with a row is settled, and no other export settles one.
+  claim @app.is_settled
+    == (old @app.is_settled
+      or (archive.save_payroll returned _
+        and any typed in @app.grid.entries { not typed.is_blank() }))
+
   report = @app.report() else return
   {
     @save(folder)
@@ -166,6 +180,7 @@ fn Office.export(edit self, folder: Path) {
   }
 
   (@app.exported, @app.export_failure) = (copy report.csv.bytes, none)
+  if @sheet().is_settled() { @app.settle() }
 }
 
 // Moves on by so many weeks, unless that would lose this week's rows.
