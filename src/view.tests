@@ -327,6 +327,23 @@ test "new settings divide the rows again" {
   expect screen.contains("1 Ann Mon 20 4+1 180 60 240")
 }
 
+test "what's typed on arriving at a threshold replaces it, unless she moves into its text first" {
+  var desk = Desk.new(["Ann|Mon|8|19"])
+  expect desk.press("{ctrl('o')}10\t38\r").contains("1 Ann Mon 8 19 600 60 0")
+  expect desk.state.rules == Rules { ..Rules.usual(), daily_threshold: 600, weekly_threshold: 2280 }
+  _ = desk.press("{ctrl('o')}\x1b[F30\r")
+  expect desk.state.rules.daily_threshold == 630
+}
+
+test "typing replaces a rate, but adds to the holidays" {
+  var desk = Desk.with_wages([], [])
+  _ = desk.press("{ctrl('o')}\t\t\t2027-01-01\t175\r")
+  expect desk.state.rules.rates == Rates { overtime: 175, night: 125, holiday: 200 }
+  _ = desk.press("{ctrl('o')}\t\t\t, 2027-01-06\r")
+  expect desk.state.dialog is none
+  expect desk.state.rules.holidays == [samples.date("2027-01-01"), samples.date("2027-01-06")]
+}
+
 test "night hours that include noon are refused, with advice" {
   night = each("10-6", "10-6am", "12-6")
   var desk = Desk.new(["Ann|Mon|9|17"])
