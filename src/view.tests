@@ -4,6 +4,7 @@ import ./entry { Column }
 import ./model { Calendar, Period, Settings, Shop, Work }
 import ./review
 import ./rules { Night, Rates, Rules }
+import ./rules_form { Field, Form }
 import ./samples { january, rows, wage }
 
 type Desk { state: App, session: ui.Session }
@@ -342,6 +343,112 @@ test "typing replaces a rate, but adds to the holidays" {
   _ = desk.press("{ctrl('o')}\t\t\t, 2027-01-06\r")
   expect desk.state.dialog is none
   expect desk.state.rules.holidays == [samples.date("2027-01-01"), samples.date("2027-01-06")]
+}
+
+type FormKey =
+  | digit
+  | letter
+  | paste
+  | backspace
+  | delete
+  | left
+  | right
+  | home
+  | end
+  | clear
+  | next(by_arrow: Bool)
+  | previous
+  | enter
+  | reopen
+  | idle
+
+type FormKeys = List<FormKey> where it.size <= 30
+
+// A model of the settings as they're typed. `cursors` has a position in each field's text.
+data ModelForm { form: Form, cursors: List<Int>, field: Field = :daily, has_arrived: Bool = true }
+
+fn ModelForm.of(rules: Rules) -> ModelForm {
+  form = Form.of(rules)
+  ModelForm { cursors: Field.all.map(field => Int(form.text(field).size)), form }
+}
+
+// Follows a key that types or edits, and returns it as the terminal sends it.
+fn ModelForm.edit_text(edit self, key: FormKey) -> Text {
+  edit text = @form.text(@field)
+  edit cursor = @cursors[Int(@field)]
+  if replace(edit @has_arrived, false)
+      and @field != :holidays
+      and key is :digit | :letter | :paste {
+    (text, cursor) = ("", 0)
+  }
+
+  (from, to, added, sent) = match key {
+    :digit => (cursor, cursor, "1", "1")
+    :letter => (cursor, cursor, "H", "H")
+    :paste => (cursor, cursor, "20", "\x1b[200~20\x1b[201~")
+    :backspace => (max(cursor - 1, 0), cursor, "", "\x7f")
+    :delete => (cursor, min(cursor + 1, text.size), "", "\x1b[3~")
+    :clear => (0, cursor, "", "\x15")
+    :left => (max(cursor - 1, 0), max(cursor - 1, 0), "", "\x1b[D")
+    :right => (min(cursor + 1, text.size), min(cursor + 1, text.size), "", "\x1b[C")
+    :home => (0, 0, "", "\x1b[H")
+    :end => (text.size, text.size, "", "\x1b[F")
+    else => panic("that key doesn't edit")
+  }
+
+  (text, cursor) = (text[..from] + added + text[to..], from + added.size)
+  sent
+}
+
+fn ModelForm.follow(edit self, edit desk: Desk, key: FormKey) {
+  match key {
+    :next(by_arrow) => {
+      if @field is :holiday_rate { return }
+      _ = desk.press(if by_arrow and @field != :holidays { down } else { "\t" })
+      (@field, @has_arrived) = (Field.all[Int(@field) + 1], true)
+    }
+    :previous => {
+      if @field is :daily { return }
+      _ = desk.press("\x1b[Z")
+      (@field, @has_arrived) = (Field.all[Int(@field) - 1], true)
+    }
+    :enter => {
+      _ = desk.press("\r")
+      _ = @form.rules(desk.state.rules) catch invalid {
+        (@field, @has_arrived) = (invalid.field, false)
+        return
+      }
+
+      // She declines to remove a holiday, and is back where she was.
+      if desk.state.dialog is some(:removal(_)) {
+        _ = desk.press("1\x7fn")
+      } else {
+        _ = desk.press(ctrl('o'))
+        self = ModelForm.of(desk.state.rules)
+      }
+    }
+    :reopen => {
+      _ = desk.press(escape)
+      _ = desk.press(ctrl('o'))
+      self = ModelForm.of(desk.state.rules)
+    }
+    :idle => _ = desk.press("{ctrl('o')}{ctrl('z')}\x1b[200~\x1b[201~")
+    else => _ = desk.press(@edit_text(key))
+  }
+}
+
+test "whatever is pressed, just the first typing on arriving at a setting replaces its text" (
+  first: Field,
+  keys: FormKeys,
+) {
+  var desk = Desk.with_wages([], [])
+  desk.state.set_rules(Rules { ..desk.state.rules, holidays: [samples.date("2027-01-01")] })
+  var expected = ModelForm.of(desk.state.rules)
+  _ = desk.press(ctrl('o'))
+  for key in List.filled(Int(first), FormKey.next(false)) + keys {
+    expected.follow(edit desk, key)
+    expect desk.state.form == expected.form
+  }
 }
 
 test "night hours that include noon are refused, with advice" {
