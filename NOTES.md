@@ -28,6 +28,7 @@ None.
 - Premium minutes count toward the thresholds. One that's past the daily threshold is daily overtime even though it's paid as premium, so it doesn't count toward the week.
 - A new shop starts with thresholds of 8 and 40 hours, night hours from 22:00 to 06:00, and no holidays, rates or wages. A blank setting turns its rule off. A threshold can't be longer than its day or week.
 - A week has its own thresholds, night hours and rates for good once it's been opened, left or exported with a row, or one of them has been changed on it, even if that was changed back. Until then it has those of the last such week before it, or else the next. A row that's entered and removed in one visit, with no export between, doesn't count, and nor does an export that fails or a change of just the holidays or the wages. An empty sheet that was saved by an earlier version keeps its own, unless that version marked them as borrowed. A sheet from before there were rates has none.
+- Coming back to a setting counts as arriving at it, but returning from the question about holidays doesn't. Readline's keys, such as Ctrl-A and Ctrl-W, begin editing as Home and Backspace do. A blank paste replaces nothing.
 - A week's last night is paid on that week's sheet, at that week's rates.
 - In a folder whose sheets each list their own holidays, the shop's are all the dates that any of them lists. They go into holidays.json with the first change that's saved, and the sheets' lists are ignored from then on.
 - No week is opened if the holidays can't be read, and the file is left as it is. Until an older folder has holidays.json, that takes every one of its sheets. If holidays.json goes missing later, no week is opened until it's put back.

@@ -20,6 +20,8 @@ Press Up, and the panel explains that row:
     Mon 12:30–16:30  240 min  ordinary  within the thresholds
     Mon 16:30–18:00   90 min  overtime  past the daily threshold
 
+When you arrive at a threshold, the night hours or a rate, what you first type or paste replaces its text. To edit the text instead, first press Backspace, Delete, Left, Right, Home or End. You're also editing a setting that Enter has just refused. Typing in the holidays adds to them.
+
 In a week without rates, night hours and holidays are premium, which outranks overtime. Night hours can't include noon, so write `22-6` or `10pm-6am`, and not `10-6`. A week that already has such hours keeps them until you change them, and they carry on to other weeks like any night hours, with no warning. The holidays are the whole shop's, so adding or removing one holds for every week. Before any is removed or changed, you're asked: Y goes ahead, and N or Esc returns to the settings with none of them applied. The thresholds, night hours and rates belong to each week, and carry on to the later weeks that have none of their own yet. A week's are its own for good once you change one of them on it, or open, leave or export it with a row.
 
 A finish that's before the start is on the next day. If just one end of a break has am or pm, and the other is from 1:00 to 12:59, that end takes whichever makes the break shorter: `5-5:30pm` becomes 17:00-17:30, and `5-5pm` is refused. You can paste rows from a spreadsheet, with the columns in the order above. Times are in whole minutes, so `9:00:00 AM` is accepted and `9:00:30` is refused.

@@ -5,7 +5,7 @@ import ./grid { Grid }
 import ./payroll { Report }
 import ./review { Neighbors, Outcome, Person, Review }
 import ./rules { Rules }
-import ./rules_form { Form }
+import ./rules_form { Field, Form }
 import ./shift { Shift }
 import ./wage_form { Editor }
 import ./wages { Change, Wage, Wages }
@@ -34,6 +34,8 @@ pub type App {
   pub dialog: Dialog? = none,
   // What the settings dialog holds.
   pub form: Form,
+  // The setting whose text she's editing. In one at which she has just arrived, typing replaces it.
+  pub edited_field: Field? = none,
   pub wage_editor: Editor = Editor {},
   // Why the last save failed, until one succeeds.
   pub save_failure: Text? = none,
@@ -183,7 +185,7 @@ pub fn App.person(self) -> read Person? {
 
 pub fn App.open(edit self, take dialog: Dialog) {
   @edit_grid((edit cells, days) => cells.finish_typing(days))
-  @form = Form.of(@rules)
+  (@form, @edited_field) = (Form.of(@rules), none)
   @wage_editor = Editor {}
   @export_failure = none
   @dialog = dialog

@@ -1,5 +1,6 @@
 // The dialog in which the settings are changed, and the one that asks before holidays are removed.
 import extra/term_ui as ui
+import extra/tui { Event }
 import ./app { App }
 import ./rules { Rules }
 import ./rules_form { Field, Form }
@@ -20,10 +21,15 @@ pub fn dialog(edit state: App) {
     "Settings",
     width: :fixed(76),
     () => ui.column(gap: 1, padding: (1, 0), () => {
+      if state.dialog is some(:settings) { replace_on_arrival(edit state) }
       is_submitted = fields(edit state.form)
       typed = state.form.rules(state.rules) catch invalid {
         ui.text("{invalid.field.title}: {invalid.advice()}", style: styles.problem)
-        if is_submitted { ui.focus(invalid.field.name) }
+        if is_submitted {
+          ui.focus(invalid.field.name)
+          state.edited_field = invalid.field
+        }
+
         return keys(edit state)
       }
 
@@ -32,6 +38,32 @@ pub fn dialog(edit state: App) {
       keys(edit state)
     }),
   )
+}
+
+// Empties a setting just before its input gets the first typing, so that it's replaced as a cell
+// is.
+fn replace_on_arrival(edit state: App) {
+  ui.intercept_keys(event => {
+    field = Field.all.first_where(found => ui.has_focus(found.name)) else return false
+    if state.edited_field == field { return false }
+    if is_typing(event) and field != :holidays { state.form.text(field) = "" }
+    state.edited_field = if is_typing(event) or is_editing(event) { field } else { none }
+    false
+  })
+}
+
+fn is_typing(event: Event) -> Bool {
+  event is :key(:char(_), :plain) or (event is :paste(text) and not text.is_blank())
+}
+
+// An input takes readline's keys too.
+fn is_editing(event: Event) -> Bool {
+  match event {
+    :key(:backspace | :delete | :left | :right | :home | :end, _) => true
+    :key(:char('a' | 'b' | 'e' | 'f' | 'h' | 'k' | 'u' | 'w' | 'y' | '_'), :ctrl) => true
+    :key(:char('b' | 'd' | 'f'), :alt) => true
+    else => false
+  }
 }
 
 // Returns whether Enter was pressed in one of them.
