@@ -28,6 +28,15 @@ test "a name that's typed on one row and pasted on another gets one line, with i
   expect text.lines()[1..] == ["2027-01-04,{typed},480,120,0,600"]
 }
 
+// Otherwise a week that was exported before these counted as quotes and dashes would have changed.
+test "a name with a rarer quote or dash keeps its place among the lines" {
+  staff = ["O’Neil", "O-Dea", "O`Day", "Oakes", "Olsen", "O«Ba»", "O´Brien", "O„Bo“", "O−Hara"]
+  lines = staff.reversed().map(name => "{name}|Mon|9|10")
+  text = exported(lines.map(line => line[..])) else panic("the rows are complete")
+  expect text.lines()[1..].map(line => copy line)
+    == staff.map(name => "2027-01-04,{name},60,0,0,60")
+}
+
 test "one row that needs fixing holds back everyone's totals" {
   expect exported(["Ann|Mon|9|17", each("Bob|Mon|9", "|Mon|9|17", "Ann|Mon|16|18")]) is none
 }

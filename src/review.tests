@@ -164,6 +164,54 @@ test "no dash or quote that a spreadsheet puts for the keyboard's makes another 
   expect are_one_person(`Jo "JJ" Lee`, "Jo “JJ” Lee", days)
 }
 
+const single_quotes = "'‘’‚‛‹›「」﹁﹂｢｣＇"
+const double_quotes = "\"“”„\u{201f}⹂«»『』﹃﹄\u{301d}\u{301e}\u{301f}\u{ff02}"
+
+test "each of Unicode's quotation marks is single or double" {
+  ranges = unicode.property_ranges("Quotation_Mark") else panic("that's a property")
+  marks =
+    characters_where(found => ranges.chunks(2).any(range => range[0] <= Int(found) <= range[1]))
+  expect marks == "{single_quotes}{double_quotes}".char_list().sorted()
+}
+
+test "just the quotes, the dashes and the named look-alikes count as the keyboard's" {
+  keys = ["'", "\"", "-"].map(plain => names.key("A{plain}a"))
+  for character in characters_where(
+    found => unicode.category(found) is not :unassigned | :private_use
+  ) {
+    // Unicode defines two Greek accents to be ´ and `.
+    mark = unicode.nfc("{character}")
+    expected: Int? = if "{single_quotes}ʼ´`′ʻ".contains(mark) {
+      0
+    } else if "{double_quotes}\u{2033}".contains(mark) {
+      1
+    } else if mark == "−" or unicode.category(character) is :dash_punctuation {
+      2
+    } else {
+      none
+    }
+
+    expect (mark, keys.find(names.key("A{character}a"))) == (mark, expected)
+  }
+}
+
+test "no shape of a quote or a dash splits a person's rows, wages or shifts in other weeks" {
+  shapes = each("{single_quotes}´`′ʻ", "{double_quotes}\u{2033}", "-–−")
+  rules = Rules { ..Rules.usual(), rates: Rates { overtime: 150, night: 125, holiday: 200 } }
+  (days, last_week) = (january(), Week.new(date("2026-12-28"), new_york()))
+  for one in shapes.chars {
+    for other in shapes.chars {
+      (name, twin) = ("O{one}Brien", "O{other}Brien")
+      var neighbors = Neighbors {}
+      neighbors.add(rows(["{twin}|Sun|22|6"]), last_week)
+      entries = rows(["{name}|Tue|7|15", "{twin}|Tue|16|18", "{name}|Mon|5|9"])
+      sheet = Review.of(entries, days, rules, neighbors, Wages.of([wage("{twin}|2027-01-01|20")]))
+      expect sheet.people.values().map(person => person.shares.gross?.pay) == [220]
+      expect sheet.outcomes[2] is :overlaps(:other_week(_)) and are_one_person(name, twin, days)
+    }
+  }
+}
+
 test "names that look different are different people's" {
   staff = ["Ann", "Anne", "Änn", "An n", "An-n", "An'n", "Ann 2", "Анна", "安", "晏"]
   for name in staff {
