@@ -1,7 +1,7 @@
 # Notes
 
 ## Open questions about the spec
-None.
+Is it all right that a saved week's gross pay can change when its rows have just one spelling of a name, but the wages have both? With 20.00 for `O'Brien` from January 1 and 22.00 for `O´Brien` from January 11, the second is now a raise, and `O'Brien`'s weeks from then on are paid at it. The ticket makes them one person in the wages too, so I took those weeks to have both spellings. One that was exported says that it has changed.
 
 ## Rules that must always hold
 1. Every minute that someone worked is paid exactly once, and no other minute is paid.
@@ -13,15 +13,16 @@ None.
 7. Every minute worked on one of my holidays is paid at least the holiday rate, or as premium in a week without rates, whichever week was open when I entered the date, and whichever sheet has the shift.
 8. A holiday that I removed never comes back by itself.
 9. A break with am or pm at just one end, and a time from 1:00 to 12:59 at the other, is never read as 12 hours or more on the clock.
-10. A saved week whose rows were complete and on the 24-hour clock keeps its figures.
+10. A saved week whose rows were complete and on the 24-hour clock keeps its figures, unless it took two shapes of a quote or a dash for two people.
 11. No holiday is removed, and no wage is changed or removed, unless I confirmed it.
 12. A person's gross pay is within half a cent of the exact worth of their worked minutes, each at the wage in force then and the highest percentage that applies. It's rounded once for the week, with a half going up.
 13. A wage holds from the midnight that begins its date until that person's next wage. Nobody has two from one date.
-14. A week without rates needs no wages, and keeps its figures and its export, byte for byte.
+14. A week without rates needs no wages, and keeps its figures and its export, byte for byte, with the same exception as rule 10.
 15. A person's ordinary, overtime, night and holiday pay add up to their gross pay, on every exported line. Each is less than a cent from the exact worth of the minutes paid at that rate, so a rate with no minutes has 0.00.
 16. Ctrl-W and the export give a person the same amounts.
 17. A complete row with more break than work always has its warning with the totals, before I export.
 18. Once a week has its own thresholds, night hours and rates, they only change when I change them on that week.
+19. Names that differ only in the shape of a quote or a dash are paid as one person.
 
 ## Other rules that a user would notice
 - A whole shift counts toward the daily threshold of the day written on its row, even if it starts at 24:00, and toward that day's week.
@@ -32,12 +33,14 @@ None.
 - A week's last night is paid on that week's sheet, at that week's rates.
 - In a folder whose sheets each list their own holidays, the shop's are all the dates that any of them lists. They go into holidays.json with the first change that's saved, and the sheets' lists are ignored from then on.
 - No week is opened if the holidays can't be read, and the file is left as it is. Until an older folder has holidays.json, that takes every one of its sheets. If holidays.json goes missing later, no week is opened until it's put back.
-- No week is opened if wages.json can't be read, or has two wages for one person and date, and the file is left as it is. If it goes missing from a shop that has had wages, no week is opened until it's put back.
+- No week is opened if wages.json can't be read, or has two wages for one person and date, and the file is left as it is. But equal wages from one date, for spellings that an earlier version took for two people, are one wage, under the name that comes first in the file. If it goes missing from a shop that has had wages, no week is opened until it's put back.
 - A rate or a wage is written in digits, with a point before any decimals. A sign, a comma, an exponent or a third decimal is refused, even as in `12.500`. A wage's date is written as 2027-01-01.
 - A refused paste of wages gives the number of its first bad line. A line that repeats a wage exactly is refused too.
 - A wage can be entered for a name that has no rows. Changing a wage's name or date asks first too.
 - All of a folder's weeks start on the same day, which is Monday unless its first sheet says otherwise. A week gets a sheet only once a row or a setting is changed on it, which includes the holidays and the wages, so `--starts-on` is needed until then.
 - Names are one person's if they differ only in case, in extra spaces, in invisible marks such as a zero-width space, or in the shape of a quote or a dash, as O'Brien and O’Brien do. Turkish ı and İ count as i. Other accents make another name.
+- Unicode's quotation marks are those with its Quotation_Mark property, which leaves out ornaments such as ❝. Of the corner brackets, 「」 are single and 『』 are double. `ʼ` counts as `'` too.
+- A person's line has the name on their first row, and keeps the place among the lines that this name has always had, so `O´Brien` comes after `Olsen`.
 - A break is unpaid, so a paid one is left off the sheet. It needs its two clock times. A bare length is refused, since where it falls decides which minutes are paid at which rate.
 - A break that's saved in the middle of typing stays as it was typed, and is read by the same rules. One that an earlier version misread was saved on the 24-hour clock, so it stays misread until it's retyped.
 - A row is incomplete if its finish equals its start, or a break lies outside the shift or overlaps another. An empty row is ignored.

@@ -77,6 +77,7 @@ A week that was exported with just the first nine columns still says that it's e
 - A shift of over 16 hours gets a warning, but can be exported.
 - So does a row whose breaks add up to more minutes than its work, as `12:30-1` does in a shift from `11am` to `1am`. A misread break that takes half of its shift or less gets no warning.
 - There's no list of staff, so a misspelled name is a second person, who in a week with rates lacks a wage, and two people with one name are paid as one.
+- In a name, each of Unicode's quotation marks counts as `'` if it's single, and `"` if it's double. So do `´`, `` ` ``, `′`, `ʻ` and `ʼ` as `'`, and `″` as `"`. Any dash, or the minus sign `−`, counts as `-`. Other look-alikes make another name.
 - Each row counts toward the day written on it, so to count unbroken work as one day, write it as one row.
 - New thresholds and rates don't reach other weeks that have their own, even ones whose rows have all been deleted since.
 - Nothing else may change the folder's files while the program is open.
@@ -121,11 +122,11 @@ The proofs cover any rows, settings and wages, but don't show that the program n
 Besides what's named above:
 - A slow model (src/model.tests) works out drawn weeks with several breaks and holidays, rates, raises, missing wages, clock changes and neighboring weeks. It's compared with which rows are refused, the shifts, the totals, the gross pay, the pay at each rate, the CSV, and the panel's and the whole week's text on the screen. The rows' figures, the totals and the CSV are also compared after drawn edits, pastes, undos and changes of settings and wages.
 - That a holiday which is added or removed holds for every week, also after a restart, and that an older folder gets those of all its sheets. The whole program is compared with a model, on generated folders and keys.
-- That a name stays one person's with any of Unicode's invisible marks or dashes in it, or with any letter in its other case.
+- That a name stays one person's with any of Unicode's invisible marks, dashes or quotation marks in it, or with any letter in its other case, and that no other character counts as a quote or a dash.
 - That a break with am or pm at one end is read as the shorter length, in every hour and around each clock change.
 - That seconds of `:00` are accepted in every time and no others are, and that the table shows `1st` and `2nd` at 80 columns.
 - That a week without rates is exported byte for byte as it was before there were any.
-- That no week opens with a damaged or lost file of wages.
+- That no week opens with a damaged or lost file of wages, and that equal wages which were saved for two spellings of a name are read as one.
 - The warnings about shifts of over 16 hours, and about rows with more break than work.
 - Saving, including a full disk, a signal, a power cut and a second copy of the program.
 - That the built program puts back the terminal's modes, screen and cursor after Ctrl-Q, Ctrl-C, a signal to stop or a failed save. On a simulated terminal, no other control key leaves it.

@@ -24,18 +24,37 @@ fn shapes_letters(character: Char) -> Bool {
 }
 
 // Names that have the same key are one person's.
-pub fn key(name: Str) -> Text {
+pub fn key(name: Str) -> Text { folded(name, character => plain_form(character)) }
+
+// This tells apart the rarer quotes and the minus sign, as earlier versions did. Their exports are
+// in its order, and their files may have a wage for each of a person's spellings.
+pub fn spelling(name: Str) -> Text { folded(name, character => uncurled(character)) }
+
+fn folded(name: Str, form_of: fn(Char) -> Char) -> Text {
   visible = spaced_without(name, mark => unicode.is_default_ignorable(mark))
 
   // Turkish pairs ı with I and i with İ, so all four have to match. İ folds to i and a dot.
-  folded = unicode.name_key(visible.replace("ı", "i")).replace("i\u{307}", "i")
+  lower = unicode.name_key(visible.replace("ı", "i")).replace("i\u{307}", "i")
   var plain = ""
-  for character in folded.chars { plain.push_char(plain_form(character)) }
+  for character in lower.chars { plain.push_char(form_of(character)) }
   plain
 }
 
-// Spreadsheets curl quotes and lengthen dashes as they're typed.
+// With `uncurled`, this has all of Unicode's quotation marks, and what's typed in place of one.
 fn plain_form(character: Char) -> Char {
+  match character {
+    '‚' | '‛' | '‹' | '›' | '＇' | '「' | '」' | '﹁' | '﹂' | '｢' | '｣' => '\''
+    '„' | '\u{201f}' | '⹂' | '«' | '»' | '\u{ff02}' | '\u{301d}'..='\u{301f}' => '"'
+    '『' | '』' | '﹃' | '﹄' => '"'
+    '´' | '`' | '′' | 'ʻ' => '\''
+    '\u{2033}' => '"'  // a double prime
+    '−' => '-'
+    else => uncurled(character)
+  }
+}
+
+// Spreadsheets curl quotes and lengthen dashes as they're typed.
+fn uncurled(character: Char) -> Char {
   match character {
     '‘' | '’' | 'ʼ' => '\''
     '“' | '”' => '"'

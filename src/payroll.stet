@@ -133,7 +133,7 @@ fn to_csv(rows: [List<Text>]) -> Text {
 pub fn people_by_name(sheet: Review) -> List<Person> {
   claim is_permutation(result, sheet.people.values())
 
-  sheet.people.values().sorted_by(person => unicode.nfd(names.key(person.name)))
+  sheet.people.values().sorted_by(person => unicode.nfd(names.spelling(person.name)))
 }
 
 // Payroll never gets a sheet on which a worked minute is left out, or is on two of a person's rows.

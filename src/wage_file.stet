@@ -2,7 +2,10 @@
 import error
 import io
 import json { Json }
+import time { Date }
 import ./archive
+import ./money { Hourly }
+import ./names
 import ./wages { Wage, Wages }
 
 const file_name = "wages.json"
@@ -33,11 +36,24 @@ pub fn load(folder: Path) -> StoredWages {
     fail error.other("{file_name} isn't a list of wages: one has no name")
   }
 
-  listed = Wages.of(file.wages) catch duplicate {
+  listed = Wages.of(without_twins(file.wages)) catch duplicate {
     fail error.other("{file_name} isn't a list of wages: {duplicate}")
   }
 
   StoredWages { wages: Frozen.of(listed), is_in_file: true }
+}
+
+// An earlier version let her give the same wage to two spellings of a name, and that's now one
+// wage. Any other second wage from a date is left in, to be refused.
+fn without_twins(listed: [Wage]) -> List<Wage> {
+  var kept = List<Wage>(), amounts = Set<(Text, Date, Hourly)>(), spellings = Set<(Text, Date)>()
+  for wage in listed {
+    is_new_amount = amounts.add((wage.person_key(), wage.from, wage.hourly))
+    is_new_spelling = spellings.add((names.spelling(wage.name), wage.from))
+    if is_new_amount or not is_new_spelling { kept.push(wage) }
+  }
+
+  kept
 }
 
 // A sheet that can't be read only holds back the weeks that need it, so it's passed over here.
