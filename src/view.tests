@@ -618,6 +618,21 @@ test "a spreadsheet's times can be pasted with their seconds, if those are :00" 
   expect screen.contains("1 Di Tue 09:00 17:30 12:00-12:30 480 0 0")
 }
 
+test "times can be pasted with a no-break space before AM or PM" {
+  (before_half, by_dash) = each(("\u{202f}", "\u{2009}"), ("\u{a0}", "\u{a0}"))
+  cells = "Di\tTue\t9:00:00_AM\t5:30:00_PM\t12:00_PM~–~12:30_PM"
+  var desk = Desk.new()
+  screen = desk.press("\x1b[200~{cells.replace("_", before_half).replace("~", by_dash)}\x1b[201~")
+  expect screen.contains("1 Di Tue 09:00 17:30 12:00-12:30 480 0 0")
+}
+
+test "so can the night hours" {
+  var desk = Desk.new(["Ann|Mon|20|6"])
+  screen = desk.press("{ctrl('o')}\t\t\x1b[200~10\u{202f}PM-5\u{202f}AM\x1b[201~\r")
+  expect screen.contains("1 Ann Mon 20 6+1 120 60 420")
+  expect desk.press(ctrl('o')).contains("Night hours 22:00-05:00")
+}
+
 test "other seconds are refused, and the panel says that times are in whole minutes" {
   var desk = Desk.new()
   screen = desk.press("\x1b[200~Di\tTue\t9:00:30\t17:30:00\t12:00:00-12:30:00\x1b[201~{up}")
