@@ -41,6 +41,7 @@ Is it all right that a saved week's gross pay can change when its rows have just
 - Names are one person's if they differ only in case, in extra spaces, in invisible marks such as a zero-width space, or in the shape of a quote or a dash, as O'Brien and O’Brien do. Turkish ı and İ count as i. Other accents make another name.
 - Unicode's quotation marks are those with its Quotation_Mark property, which leaves out ornaments such as ❝. Of the corner brackets, 「」 are single and 『』 are double. `ʼ` counts as `'` too.
 - A person's line has the name on their first row, and keeps the place among the lines that this name has always had, so `O´Brien` comes after `Olsen`.
+- Unicode's spaces are those with its White_Space property, so a zero-width space in a time is refused. They can also stand around the commas between breaks or holidays.
 - A break is unpaid, so a paid one is left off the sheet. It needs its two clock times. A bare length is refused, since where it falls decides which minutes are paid at which rate.
 - A break that's saved in the middle of typing stays as it was typed, and is read by the same rules. One that an earlier version misread was saved on the 24-hour clock, so it stays misread until it's retyped.
 - A row is incomplete if its finish equals its start, or a break lies outside the shift or overlaps another. An empty row is ignored.

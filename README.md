@@ -24,7 +24,7 @@ When you arrive at a threshold, the night hours or a rate, what you first type o
 
 In a week without rates, night hours and holidays are premium, which outranks overtime. Night hours can't include noon, so write `22-6` or `10pm-6am`, and not `10-6`. A week that already has such hours keeps them until you change them, and they carry on to other weeks like any night hours, with no warning. The holidays are the whole shop's, so adding or removing one holds for every week. Before any is removed or changed, you're asked: Y goes ahead, and N or Esc returns to the settings with none of them applied. The thresholds, night hours and rates belong to each week, and carry on to the later weeks that have none of their own yet. A week's are its own for good once you change one of them on it, or open, leave or export it with a row.
 
-A finish that's before the start is on the next day. If just one end of a break has am or pm, and the other is from 1:00 to 12:59, that end takes whichever makes the break shorter: `5-5:30pm` becomes 17:00-17:30, and `5-5pm` is refused. You can paste rows from a spreadsheet, with the columns in the order above. Times are in whole minutes, so `9:00:00 AM` is accepted and `9:00:30` is refused.
+A finish that's before the start is on the next day. If just one end of a break has am or pm, and the other is from 1:00 to 12:59, that end takes whichever makes the break shorter: `5-5:30pm` becomes 17:00-17:30, and `5-5pm` is refused. You can paste rows from a spreadsheet, with the columns in the order above. Times are in whole minutes, so `9:00:00 AM` is accepted and `9:00:30` is refused. In a clock time, any of Unicode's spaces, such as a no-break one, counts as an ordinary space.
 
 | Key | What it does |
 |-|-|
@@ -124,6 +124,7 @@ Besides what's named above:
 - That a holiday which is added or removed holds for every week, also after a restart, and that an older folder gets those of all its sheets. The whole program is compared with a model, on generated folders and keys.
 - That a name stays one person's with any of Unicode's invisible marks, dashes or quotation marks in it, or with any letter in its other case, and that no other character counts as a quote or a dash.
 - That a break with am or pm at one end is read as the shorter length, in every hour and around each clock change.
+- That each of Unicode's spaces is read as an ordinary one in a start, a finish, the breaks and the night hours.
 - That seconds of `:00` are accepted in every time and no others are, and that the table shows `1st` and `2nd` at 80 columns.
 - That a week without rates is exported byte for byte as it was before there were any.
 - That no week opens with a damaged or lost file of wages, and that equal wages which were saved for two spellings of a name are read as one.

@@ -1,4 +1,5 @@
 // Times of day and lengths of time, as the manager types and reads them.
+import unicode
 
 pub const minutes_per_day = 1440
 pub const noon = 720
@@ -6,14 +7,17 @@ pub const noon = 720
 // Minutes since midnight. The largest is 24:00, the midnight that ends the day.
 pub type TimeOfDay = Int where 0 <= it <= minutes_per_day
 
-// Reads a time such as 9, 930, 09:30, 17:00:00, 24:00, 5pm or 5:30p.
+// Reads a time such as 9, 930, 09:30, 17:00:00, 24:00, 5pm or 5:30p. A spreadsheet may put a
+// no-break space before AM or PM, so the spaces in a time are any of Unicode's.
 pub fn parse_time(text: Str) -> TimeOfDay? {
-  lower = text.trim().lower_ascii()
+  lower = unicode.trim(text).lower_ascii()
   (digits, half) = cut_am_or_pm(lower) else return parse_digits(lower)
   TimeOfDay.of(half + (try parse_twelve_hour(digits)))
 }
 
-pub fn has_am_or_pm(text: Str) -> Bool { cut_am_or_pm(text.trim().lower_ascii()) is not none }
+pub fn has_am_or_pm(text: Str) -> Bool {
+  cut_am_or_pm(unicode.trim(text).lower_ascii()) is not none
+}
 
 // Returns what's before am or pm, and when that half of the day begins.
 fn cut_am_or_pm(lower: Str) -> (Str, TimeOfDay)? {
@@ -26,7 +30,7 @@ pub fn is_on_dial(time: TimeOfDay) -> Bool { 60 <= time < 13 * 60 }
 
 // Returns the minutes since twelve o'clock.
 fn parse_twelve_hour(text: Str) -> TimeOfDay? {
-  time = try parse_digits(text.trim())
+  time = try parse_digits(unicode.trim(text))
   if is_on_dial(time) { time % noon } else { none }
 }
 
@@ -92,6 +96,6 @@ pub fn cut_range(text: Str) -> (Str, Str)? {
 pub fn list_items(text: Str) -> List<Text> {
   text.replace(";", ",")
     .split(',')
-    .map(item => copy item.trim())
+    .map(item => copy unicode.trim(item))
     .filter(item => not item.is_empty())
 }

@@ -185,7 +185,7 @@ table Occurrence | suffix: Str {
 data TypedTime { time: TimeOfDay, has_am_or_pm: Bool, occurrence: Occurrence? }
 
 fn parse_typed_time(text: Str) -> TypedTime? {
-  (rest, occurrence) = cut_occurrence(text.trim())
+  (rest, occurrence) = cut_occurrence(unicode.trim(text))
   TypedTime { time: try clock.parse_time(rest), has_am_or_pm: clock.has_am_or_pm(rest), occurrence }
 }
 

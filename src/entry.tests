@@ -198,6 +198,36 @@ test "in every cell and on either clock, seconds of :00 change nothing, and othe
   }
 }
 
+test "any of Unicode's spaces is read as an ordinary one, anywhere in a time or a break" {
+  (column, text) = each(
+    (Column.start, "1:30:00 AM 2nd"),
+    (:start, "930"),
+    (:start, "9:00:30 AM"),
+    (:finish, "5:30p"),
+    (:breaks, "1-1:30 PM, 3pm – 3:15;"),
+  )
+  days = autumn()
+  for at in 0..=text.char_count() {
+    for space in samples.spaces.chars {
+      var plain = row("Ann|Sun|9|18"), found = copy plain
+      plain.cell(column) = samples.with_space(text, at, ' ')
+      found.cell(column) = samples.with_space(text, at, space)
+      expect shift_or_none(found, days) == shift_or_none(plain, days)
+      expect advice_on(found) == advice_on(plain)
+
+      plain.tidy(column, days)
+      found.tidy(column, days)
+      expect found.cell(column).replace("{space}", " ") == plain.cell(column)
+    }
+  }
+}
+
+test "no space joins the hours to the minutes" {
+  for space in samples.spaces.chars {
+    expect spans("Ann|Mon|9{space}30|17") fails Incomplete { column: :start, mistake: :not_a_time }
+  }
+}
+
 test "a name's case and spacing don't make another person" {
   expect row(" ann  LEE ").person_key() == row("Ann Lee").person_key()
   expect row("Anne Lee").person_key() != row("Ann Lee").person_key()

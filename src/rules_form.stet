@@ -1,5 +1,6 @@
 // The settings as text that's being edited, and how that's read back.
 import time { Date }
+import unicode
 import ./clock { minutes_per_day }
 import ./money { Percent }
 import ./rules { Night, Rates, Rules }
@@ -77,7 +78,7 @@ pub fn Form.rules(self, current: Rules) -> Rules {
   typed = Rules {
     daily_threshold: @threshold(:daily, minutes_per_day),
     weekly_threshold: @threshold(:weekly, 7 * minutes_per_day),
-    night: if @night.is_blank() { none } else { read_night(@night) },
+    night: if unicode.trim(@night).is_empty() { none } else { read_night(@night) },
     holidays: parse_dates(@holidays) else fail Invalid { field: :holidays },
     rates: @rates(),
   }

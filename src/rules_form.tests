@@ -45,6 +45,20 @@ test "a field that can't be read is named" {
   expect typed.rules(Rules.usual()) fails Invalid { field, mistake: :unreadable }
 }
 
+fn with_night(night: Text) -> Rules? {
+  Form { ..Form.of(Rules.usual()), night }.rules(Rules.usual()) catch _ { none }
+}
+
+test "any of Unicode's spaces is read as an ordinary one, anywhere in the night hours" {
+  text = each("10:00:00 PM – 5 AM", "2130-6a", "")
+  for at in 0..=text.char_count() {
+    for space in samples.spaces.chars {
+      expect with_night(samples.with_space(text, at, space))
+        == with_night(samples.with_space(text, at, ' '))
+    }
+  }
+}
+
 fn with_rates(overtime_rate: Text, night_rate: Text, holiday_rate: Text) -> Form {
   Form { ..Form.of(Rules.usual()), overtime_rate, night_rate, holiday_rate }
 }

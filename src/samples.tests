@@ -40,3 +40,14 @@ pub fn wage(cells: Str) -> Wage {
     hourly: money.parse_hourly(hourly) else panic("that isn't a wage"),
   }
 }
+
+// All the characters that Unicode calls white space.
+pub const spaces = " \t\n\u{b}\u{c}\r\u{85}\u{a0}\u{1680}\u{2028}\u{2029}\u{202f}\u{205f}\u{3000}"
+  + "\u{2000}\u{2001}\u{2002}\u{2003}\u{2004}\u{2005}\u{2006}\u{2007}\u{2008}\u{2009}\u{200a}"
+
+// Puts this space in place of each ordinary one, and another after the first `at` characters.
+pub fn with_space(text: Str, at: Size, space: Char) -> Text {
+  var characters = text.char_list()
+  characters.insert(at, ' ')
+  characters.map(found => "{if found == ' ' { space } else { found }}").join("")
+}
