@@ -1,59 +1,68 @@
 # Notes
 
 ## Open questions about the spec
-Is it all right that a saved week's gross pay can change when its rows have just one spelling of a name, but the wages have both? With 20.00 for `O'Brien` from January 1 and 22.00 for `O´Brien` from January 11, the second is now a raise, and `O'Brien`'s weeks from then on are paid at it. The ticket makes them one person in the wages too, so I took those weeks to have both spellings. One that was exported says that it has changed.
+There are none.
 
 ## Rules that must always hold
 1. Every minute that someone worked is paid exactly once, and no other minute is paid.
 2. Each minute is paid at the highest rate that applies to it. In a week with rates, that's the highest percentage, and never a combination. Ties go to holiday, then night, then overtime, then ordinary, which is also the order in a week without rates.
 3. Overtime begins as soon as a threshold has been worked, and no sooner. Daily overtime never counts again toward the weekly threshold.
-4. A holiday runs from midnight to midnight, whenever the shift began.
-5. Nothing goes to payroll while a row is incomplete or overlaps another, and no gross pay does while a worked minute has no wage.
+4. A holiday runs from midnight to midnight. Every minute worked on it is paid at least the holiday rate, or as premium in a week without rates, whenever the shift began, whichever sheet has it, and whichever week was open when I entered the date.
+5. Nothing goes to payroll while a row is incomplete or overlaps another, or, in a week with rates, while a worked minute has no wage.
 6. What I typed is still there when I come back, or I'm told that it couldn't be saved.
-7. Every minute worked on one of my holidays is paid at least the holiday rate, or as premium in a week without rates, whichever week was open when I entered the date, and whichever sheet has the shift.
-8. A holiday that I removed never comes back by itself.
-9. A break with am or pm at just one end, and a time from 1:00 to 12:59 at the other, is never read as 12 hours or more on the clock.
-10. A saved week whose rows were complete and on the 24-hour clock keeps its figures, unless it took two shapes of a quote or a dash for two people.
-11. No holiday is removed, and no wage is changed or removed, unless I confirmed it.
-12. A person's gross pay is within half a cent of the exact worth of their worked minutes, each at the wage in force then and the highest percentage that applies. It's rounded once for the week, with a half going up.
-13. A wage holds from the midnight that begins its date until that person's next wage. Nobody has two from one date.
-14. A week without rates needs no wages, and keeps its figures and its export, byte for byte, with the same exception as rule 10.
-15. A person's ordinary, overtime, night and holiday pay add up to their gross pay, on every exported line. Each is less than a cent from the exact worth of the minutes paid at that rate, so a rate with no minutes has 0.00.
-16. Ctrl-W and the export give a person the same amounts.
-17. A complete row with more break than work always has its warning with the totals, before I export.
-18. Once a week has its own thresholds, night hours and rates, they only change when I change them on that week.
-19. Names that differ only in the shape of a quote or a dash are paid as one person.
+7. No holiday is removed, and no wage is changed or removed, unless I confirmed it. A holiday that I removed never comes back by itself.
+8. A break with am or pm at just one end, and a time from 1:00 to 12:59 at the other, is never read as 12 hours or more on the clock.
+9. A wage holds from the midnight that begins its date until that person's next wage. Nobody has two from one date.
+10. A person's gross pay is within half a cent of the exact worth of their worked minutes, each at the wage in force then and the highest percentage that applies. It's rounded once for the week, with a half going up.
+11. A person's ordinary, overtime, night and holiday pay add up to their gross pay, and are the same on Ctrl-W and in the export. Each is less than a cent from the exact worth of the minutes paid at that rate, so a rate with no minutes has 0.00.
+12. A complete row with more break than work always has its warning with the totals, before I export.
+13. Once a week has its own thresholds, night hours and rates, they only change when I change them on that week.
+14. Names that differ only in the shape of a quote or a dash are paid as one person.
 
 ## Other rules that a user would notice
-- A whole shift counts toward the daily threshold of the day written on its row, even if it starts at 24:00, and toward that day's week.
+
+### Rows and times
+- An empty row is ignored. A row is incomplete if its finish equals its start, or a break lies outside the shift or overlaps another.
+- Two of a person's shifts overlap if they share any minute between start and finish, even one in a break. That includes shifts on the sheets of the weeks before and after.
+- A row that's incomplete or overlaps isn't counted, and the panel warns that the person's other rows may change.
+- A break is unpaid, so a paid one is left off the sheet. It needs its two clock times. A bare length is refused, since where it falls decides which minutes are paid at which rate.
+- A break that's saved in the middle of typing stays as it was typed, and is read by the same rules.
+- Unicode's spaces are those with its White_Space property, so a zero-width space in a time is refused. They can also stand around the commas between breaks or holidays.
+- Times are in the computer's time zone, or the one in TZ, and a night when the clocks change is paid for as long as it really lasted. A time that the clocks skipped is refused, and one that they showed twice needs `1st` or `2nd` after it, in either case. The table shows that in a start or a finish, and while a row has one, the names and breaks get less room.
+- Pasted rows are inserted above the cursor. In a dialog, Ctrl-Z does nothing.
+- Both warnings are in the panel and with the totals, with the one about a break first. A row that overlaps another keeps the warning about its break, but not the one about its length. With the totals, each warning gives the numbers of its first three rows, and counts the rest.
+
+### Names
+- Names are one person's if they differ only in case, in extra spaces, in invisible marks such as a zero-width space, or in the shape of a quote or a dash, as O'Brien and O’Brien do. Turkish ı and İ count as i. Other accents make another name.
+- Unicode's quotation marks are those with its Quotation_Mark property, which leaves out ornaments such as ❝. Of the corner brackets, 「」 are single and 『』 are double.
+- A later wage under another spelling of a name is a raise, even for a saved week whose rows have just the first spelling.
+- A person's line has the name on their first row. In the totals and the export, the rarer quotes and the minus sign sort as themselves, so `O´Brien` comes after `Olsen`. In the wages they sort as the keyboard's, so `O´Brien` comes first.
+
+### Overtime and pay
+- A whole shift counts toward the daily threshold of the day written on its row, even if it starts at 24:00, and toward that day's week. So a week's last night is paid on that week's sheet, at that week's rates.
 - Premium minutes count toward the thresholds. One that's past the daily threshold is daily overtime even though it's paid as premium, so it doesn't count toward the week.
+- For a row that lacks a wage, the panel names the first date on which it does. That person has no gross pay until it's fixed, and Ctrl-E says that its sum leaves them out. A break needs no wage.
+- The pay at each rate is rounded down, and the cents that are left of the gross pay go one each to the rates that lost the most by that. Ties go to holiday, then night, then overtime, then ordinary. Ctrl-W lists a rate that has minutes even if they come to 0.00.
+
+### Settings and wages
 - A new shop starts with thresholds of 8 and 40 hours, night hours from 22:00 to 06:00, and no holidays, rates or wages. A blank setting turns its rule off. A threshold can't be longer than its day or week.
-- A week has its own thresholds, night hours and rates for good once it's been opened, left or exported with a row, or one of them has been changed on it, even if that was changed back. Until then it has those of the last such week before it, or else the next. A row that's entered and removed in one visit, with no export between, doesn't count, and nor does an export that fails or a change of just the holidays or the wages. An empty sheet that was saved by an earlier version keeps its own, unless that version marked them as borrowed. A sheet from before there were rates has none.
+- Until a week has its own thresholds, night hours and rates, it borrows those of the last week before it that has, or else the next. A change makes them its own even if it's changed back. A row that's entered and removed in one visit, with no export between, doesn't, and nor does an export that fails or a change of just the holidays or the wages.
 - Coming back to a setting counts as arriving at it, but returning from the question about holidays doesn't. Readline's keys, such as Ctrl-A and Ctrl-W, begin editing as Home and Backspace do. A blank paste replaces nothing.
-- A week's last night is paid on that week's sheet, at that week's rates.
-- In a folder whose sheets each list their own holidays, the shop's are all the dates that any of them lists. They go into holidays.json with the first change that's saved, and the sheets' lists are ignored from then on.
-- No week is opened if the holidays can't be read, and the file is left as it is. Until an older folder has holidays.json, that takes every one of its sheets. If holidays.json goes missing later, no week is opened until it's put back.
-- No week is opened if wages.json can't be read, or has two wages for one person and date, and the file is left as it is. But equal wages from one date, for spellings that an earlier version took for two people, are one wage, under the name that comes first in the file. If it goes missing from a shop that has had wages, no week is opened until it's put back.
 - A rate or a wage is written in digits, with a point before any decimals. A sign, a comma, an exponent or a third decimal is refused, even as in `12.500`. A wage's date is written as 2027-01-01.
 - A refused paste of wages gives the number of its first bad line. A line that repeats a wage exactly is refused too.
 - A wage can be entered for a name that has no rows. Changing a wage's name or date asks first too.
+
+### The folder
 - All of a folder's weeks start on the same day, which is Monday unless its first sheet says otherwise. A week gets a sheet only once a row or a setting is changed on it, which includes the holidays and the wages, so `--starts-on` is needed until then.
-- Names are one person's if they differ only in case, in extra spaces, in invisible marks such as a zero-width space, or in the shape of a quote or a dash, as O'Brien and O’Brien do. Turkish ı and İ count as i. Other accents make another name.
-- Unicode's quotation marks are those with its Quotation_Mark property, which leaves out ornaments such as ❝. Of the corner brackets, 「」 are single and 『』 are double. `ʼ` counts as `'` too.
-- A person's line has the name on their first row, and keeps the place among the lines that this name has always had, so `O´Brien` comes after `Olsen`.
-- Unicode's spaces are those with its White_Space property, so a zero-width space in a time is refused. They can also stand around the commas between breaks or holidays.
-- A break is unpaid, so a paid one is left off the sheet. It needs its two clock times. A bare length is refused, since where it falls decides which minutes are paid at which rate.
-- A break that's saved in the middle of typing stays as it was typed, and is read by the same rules. One that an earlier version misread was saved on the 24-hour clock, so it stays misread until it's retyped.
-- A row is incomplete if its finish equals its start, or a break lies outside the shift or overlaps another. An empty row is ignored.
-- Two of a person's shifts overlap if they share any minute between start and finish, even one in a break. That includes shifts on the sheets of the weeks before and after.
-- A row that's incomplete or overlaps isn't counted, and the panel warns that the person's other rows may change.
-- For a row that lacks a wage, the panel names the first date on which it does. That person has no gross pay until it's fixed, and Ctrl-E says that its sum leaves them out. A break needs no wage.
-- The pay at each rate is rounded down, and the cents that are left of the gross pay go one each to the rates that lost the most by that. Ties go to holiday, then night, then overtime, then ordinary. Ctrl-W lists a rate that has minutes even if they come to 0.00.
-- A shift of over 16 hours gets a warning, in the panel and with the totals, since 5 may have been meant as 5pm, but it can be exported.
-- A row with more break than work gets its warning in the panel too, even while it overlaps another. With the totals, each of the two warnings gives the numbers of its first three rows, and counts the rest.
-- Times are in the computer's time zone, or the one in TZ, and a night when the clocks change is paid for as long as it really lasted. A time that the clocks skipped is refused, and one that they showed twice needs `1st` or `2nd` after it, in either case. The table shows that in a start or a finish, and while a row has one, the names and breaks get less room.
+- A change is saved within about half a second. While saving fails, Ctrl-Q, exporting and turning the week are refused. Ctrl-C still leaves, and then prints the sheet, the holidays if they aren't saved, and the wages if they aren't. An empty list of wages may be left out of that.
 - Exporting again replaces the week's CSV. Until then, the top line says if the totals have changed since the export, as they can by a holiday or a wage that was entered on another week.
-- An export with the nine columns of an earlier version counts as exported while those nine are right, on the top line and on Ctrl-E. One with thirteen needs all thirteen to be right.
-- Pasted rows are inserted above the cursor, and overwrite nothing. Undo goes back as far as when the week was opened. In a dialog, Ctrl-Z does nothing.
-- A change is saved within about half a second. While saving fails, Ctrl-Q, exporting and turning the week are refused. Ctrl-C still leaves, and then prints the sheet, and the holidays and the wages if they aren't saved.
-- A folder can be open in one window at a time. A week isn't opened if its sheet, a neighboring one or one that may give it its thresholds is damaged, and that file is left as it is.
+- A folder can be open in one window at a time.
+- A file that can't be read is left as it is. No week is opened if it's holidays.json or wages.json, or if wages.json has two wages for one person and date. A week isn't opened if it's that week's sheet, a neighboring one or one that may lend it its settings.
+- If holidays.json goes missing, or wages.json does from a shop that has had wages, no week is opened until it's put back.
+
+### Files from earlier versions
+- In a folder whose sheets each list their own holidays, the shop's are all the dates that any of them lists, so no week is opened unless every sheet can be read. They go into holidays.json with the first change that's saved, and the sheets' lists are ignored from then on.
+- An empty sheet keeps its own settings, unless the version that saved it marked them as borrowed. A sheet from before there were rates has none.
+- A break that an earlier version misread was saved on the 24-hour clock, so it stays misread until it's retyped.
+- Equal wages from one date, for spellings that an earlier version took for two people, are one wage, under the name that comes first in the file.
+- An export with nine columns counts as exported while those nine are right, on the top line and on Ctrl-E. One with thirteen needs all thirteen to be right.
