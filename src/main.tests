@@ -1,19 +1,7 @@
 // These tests run the real main on a simulated machine, and type into its terminal.
 import extra/tui
 import server/scenarios { HostProcess, becomes_true, read_file, run_command, start_command }
-
-const enter = "\r"
-const escape = "\x1b"
-const ctrl_b = "\x02"
-const ctrl_c = "\x03"
-const ctrl_d = "\x04"
-const ctrl_e = "\x05"
-const ctrl_f = "\x06"
-const ctrl_o = "\x0f"
-const ctrl_p = "\x10"
-const ctrl_q = "\x11"
-const ctrl_u = "\x15"
-const ctrl_z = "\x1a"
+import /test/keyboard { ctrl, down, escape, home, left, pasted, up }
 
 const monday = "Ann\rmon\r9\r18\r\r"
 const payroll_file = "shop/2027-01-04-payroll.csv"
@@ -48,12 +36,12 @@ fn open(options: Str = "--week 2027-01-06") -> HostProcess {
 fn start_shop() -> HostProcess {
   program = open()
   press(program, "", "Daily threshold 8h")
-  press(program, enter + monday, "1 Ann Mon 09:00 18:00 480 60 0")
+  press(program, "\r{monday}", "1 Ann Mon 09:00 18:00 480 60 0")
   program
 }
 
 fn quit(program: HostProcess) {
-  program.type_text(ctrl_q)
+  program.type_text(ctrl('q'))
   expect program.wait_for_exit(5s) == 0
 }
 
@@ -73,7 +61,7 @@ test "what was typed is there the next time, however the program ended" with sce
     match ending {
       "quit" => quit(program)
       "interrupt" => {
-        program.type_text(ctrl_c)
+        program.type_text(ctrl('c'))
         expect program.wait_for_exit(5s) == 130
       }
       "term" => program.signal(:term)
@@ -93,13 +81,13 @@ test "a new week takes the last week's settings, and changing them leaves that w
     with scenarios {
   on_machine(() => {
     first = start_shop()
-    press(first, "{ctrl_o}{ctrl_u}7{enter}", "420 120 0")
+    press(first, "{ctrl('o')}{ctrl('u')}7\r", "420 120 0")
     quit(first)
 
     second = open("--week 2027-01-17")
     press(second, monday, "Week of Mon 2027-01-11")
     press(second, "", "420 120 0")
-    press(second, "{ctrl_o}{ctrl_u}6{enter}", "360 180 0")
+    press(second, "{ctrl('o')}{ctrl('u')}6\r", "360 180 0")
     quit(second)
     press(open(), "", "420 120 0")
   })
@@ -115,7 +103,7 @@ test "a week without a sheet takes the settings of the last sheet before it, or 
     ] {
       program = open("--week {date}")
       if hours == 5 { close_dialog(program, escape) }
-      press(program, "{monday}{ctrl_o}{ctrl_u}{hours}{enter}", "18:00 {minutes}")
+      press(program, "{monday}{ctrl('o')}{ctrl('u')}{hours}\r", "18:00 {minutes}")
       quit(program)
     }
 
@@ -126,7 +114,7 @@ test "a week without a sheet takes the settings of the last sheet before it, or 
       ("2027-03-01", 7),
     ] {
       program = open("--week {date}")
-      press(program, ctrl_o, "Daily threshold {hours}h")
+      press(program, ctrl('o'), "Daily threshold {hours}h")
       close_dialog(program, escape)
       quit(program)
     }
@@ -138,7 +126,7 @@ test "a new threshold reaches a later week on which she only canceled a key, or 
   is_holiday = each(false, true)
   on_machine(() => {
     program = start_shop()
-    press(program, ctrl_f, "Week of Mon 2027-01-11")
+    press(program, ctrl('f'), "Week of Mon 2027-01-11")
     if is_holiday {
       set_holidays(program, "2027-01-15")
     } else {
@@ -147,8 +135,8 @@ test "a new threshold reaches a later week on which she only canceled a key, or 
       press(program, escape, "Row 1")
     }
 
-    press(program, "{ctrl_b}{ctrl_o}{ctrl_u}7{enter}", "420 120 0")
-    press(program, ctrl_f + monday, "Week of Mon 2027-01-11")
+    press(program, "{ctrl('b')}{ctrl('o')}{ctrl('u')}7\r", "420 120 0")
+    press(program, ctrl('f') + monday, "Week of Mon 2027-01-11")
     press(program, "", "1 Ann Mon 09:00 18:00 420 120 0")
   })
 }
@@ -162,8 +150,8 @@ fn come_back(program: HostProcess, by_quitting: Bool) -> HostProcess {
     return open()
   }
 
-  press(program, ctrl_f, "Week of Mon 2027-01-11")
-  press(program, ctrl_b, "Week of Mon 2027-01-04")
+  press(program, ctrl('f'), "Week of Mon 2027-01-11")
+  press(program, ctrl('b'), "Week of Mon 2027-01-04")
   program
 }
 
@@ -173,7 +161,7 @@ test "a week that was left with a row keeps its settings once it's emptied" with
     first = new_shop("2027-01-04")
     press(first, pasted([long_monday]), "480 120 0")
     if is_exported { expect export(first)[1] == "2027-01-04,Ann,480,120,0,600" }
-    press(first, "{ctrl_f}{ctrl_o}{ctrl_u}10h{enter}{ctrl_b}{ctrl_d}", "Row 1")
+    press(first, "{ctrl('f')}{ctrl('o')}{ctrl('u')}10h\r{ctrl('b')}{ctrl('d')}", "Row 1")
     press(come_back(first, by_quitting), pasted([long_monday]), "1 Ann Mon 08:00 18:00 480 120 0")
   })
 }
@@ -187,7 +175,7 @@ test "so does one that an earlier version saved with a row, and borrowed setting
     scenarios.write_file(this_week, sheet)
     scenarios.write_file("shop/holidays.json", `{"holidays": []}`)
     first = open()
-    press(first, "{ctrl_f}{ctrl_o}{ctrl_u}10h{enter}{ctrl_b}{ctrl_d}", "Row 1")
+    press(first, "{ctrl('f')}{ctrl('o')}{ctrl('u')}10h\r{ctrl('b')}{ctrl('d')}", "Row 1")
     press(come_back(first, by_quitting), pasted([long_monday]), "1 Ann Mon 08:00 18:00 480 120 0")
   })
 }
@@ -195,8 +183,8 @@ test "so does one that an earlier version saved with a row, and borrowed setting
 test "a setting that's changed back settles a week, and a row that's deleted at once doesn't"
     with scenarios {
   (there, back, minutes) = each(
-    ("{ctrl_o}{ctrl_u}10h{enter}", "{ctrl_o}{ctrl_u}8h{enter}", "480 120 0"),
-    (pasted([long_monday]), "\x1b[A{ctrl_d}", "360 240 0"),
+    ("{ctrl('o')}{ctrl('u')}10h\r", "{ctrl('o')}{ctrl('u')}8h\r", "480 120 0"),
+    (pasted([long_monday]), "{up}{ctrl('d')}", "360 240 0"),
   )
 
   // The longer pause has a save in it.
@@ -205,14 +193,14 @@ test "a setting that's changed back settles a week, and a row that's deleted at 
     program = new_shop("2027-01-11")
     program.type_text(there)
     scenarios.wait(pause)
-    press(program, "{back}{ctrl_b}", "Week of Mon 2027-01-04")
-    press(program, "{ctrl_o}{ctrl_u}6h{enter}{ctrl_f}", "Week of Mon 2027-01-11")
+    press(program, "{back}{ctrl('b')}", "Week of Mon 2027-01-04")
+    press(program, "{ctrl('o')}{ctrl('u')}6h\r{ctrl('f')}", "Week of Mon 2027-01-11")
     press(program, pasted([long_monday]), "1 Ann Mon 08:00 18:00 {minutes}")
   })
 }
 
 test "a change is saved even while a dialog is open" with scenarios {
-  (key, title) = each((ctrl_o, "Settings"), (ctrl_e, "Totals"), ("\x17", "escape close"))
+  (key, title) = each((ctrl('o'), "Settings"), (ctrl('e'), "Totals"), (ctrl('w'), "escape close"))
   on_machine(() => {
     program = start_shop()
     scenarios.wait(1s)
@@ -226,29 +214,29 @@ test "a change is saved even while a dialog is open" with scenarios {
 test "trying to undo in the settings doesn't send her to the shell" with scenarios {
   on_machine(() => {
     program = start_shop()
-    press(program, ctrl_o + ctrl_u, "Daily threshold none")
-    program.type_text(ctrl_z)
+    press(program, ctrl('o') + ctrl('u'), "Daily threshold none")
+    program.type_text(ctrl('z'))
     scenarios.wait(1s)
     expect not has_left_the_screen(program)
-    press(program, "7{enter}", "420 120 0")
+    press(program, "7\r", "420 120 0")
   })
 }
 
 test "on every screen, no control key but Ctrl-C and Ctrl-Q leaves the program" with scenarios {
   (opener, title) = each(
     ("", "ctrl+q quit"),
-    (ctrl_o, "Settings"),
-    ("{ctrl_o}\t\t\t{ctrl_u}{enter}", "Remove 1 holiday?"),
-    (ctrl_p, "Wages"),
-    ("{ctrl_p}Bob\r2027-01-01\r18\r\x04", "Remove Bob's wage"),
-    (ctrl_e, "Totals"),
-    ("\x1b[A\x17", "escape close"),
-    (ctrl_f, "Sorry"),
+    (ctrl('o'), "Settings"),
+    ("{ctrl('o')}\t\t\t{ctrl('u')}\r", "Remove 1 holiday?"),
+    (ctrl('p'), "Wages"),
+    ("{ctrl('p')}Bob\r2027-01-01\r18\r{ctrl('d')}", "Remove Bob's wage"),
+    (ctrl('e'), "Totals"),
+    ("{up}{ctrl('w')}", "escape close"),
+    (ctrl('f'), "Sorry"),
   )
   on_machine(() => {
     for code in 0..32 {
       key = "{Char(u8(code))}"
-      if key == ctrl_c or key == ctrl_q { continue }
+      if key == ctrl('c') or key == ctrl('q') { continue }
       scenarios.write_file(this_week, old_sheet([], `{"name": "Ann"}`))
       scenarios.write_file("shop/2027-01-18.json", "shopping list")
       scenarios.write_file("shop/holidays.json", `{"holidays": ["2027-12-25"]}`)
@@ -258,7 +246,7 @@ test "on every screen, no control key but Ctrl-C and Ctrl-Q leaves the program" 
       program.type_text(key)
       scenarios.wait(1s)
       expect not has_left_the_screen(program)
-      program.type_text(ctrl_c)
+      program.type_text(ctrl('c'))
       expect program.wait_for_exit(5s) == 130
     }
   })
@@ -272,7 +260,7 @@ fn has_left_the_screen(program: HostProcess) -> Bool {
 test "a folder's weeks keep the day on which they start" with scenarios {
   on_machine(() => {
     program = open("--week 2027-01-06 --starts-on sunday")
-    press(program, enter + monday, "Week of Sun 2027-01-03")
+    press(program, "\r{monday}", "Week of Sun 2027-01-03")
     quit(program)
     expect refusal("shop --starts-on mon").contains("this folder's weeks start on Sunday")
     expect run_command("shop --starts-on someday").exit_code == 2
@@ -298,7 +286,7 @@ test "a full disk is reported, and the sheet is saved once there's room" with sc
   on_machine(() => {
     program = start_shop()
     scenarios.set_disk_fault(:full)
-    press(program, "Bob{ctrl_q}", "Not saved")
+    press(program, "Bob{ctrl('q')}", "Not saved")
     scenarios.set_disk_fault(:ok)
     expect becomes_true(2s, () => not screen(program).contains("Not saved"))
     expect read_file(this_week) is some(saved) and saved.contains("Bob")
@@ -309,7 +297,7 @@ test "a sheet that can't be saved at the end is printed" with scenarios {
   on_machine(() => {
     program = start_shop()
     scenarios.set_disk_fault(:full)
-    program.type_text("Bob{ctrl_c}")
+    program.type_text("Bob{ctrl('c')}")
     expect program.wait_for_exit(5s) == 1
     expect program.terminal_output().contains(`"name": "Bob"`)
   })
@@ -332,12 +320,12 @@ test "it says so if there's no terminal" with scenarios {
 test "the totals are exported only once the rows are fixed" with scenarios {
   on_machine(() => {
     program = start_shop()
-    press(program, "Bob\rtue\r20\r{ctrl_e}", "Fix 1 row before exporting.")
-    press(program, enter, "Finish: it has to be filled in.")
+    press(program, "Bob\rtue\r20\r{ctrl('e')}", "Fix 1 row before exporting.")
+    press(program, "\r", "Finish: it has to be filled in.")
     expect read_file(payroll_file) is none
 
-    press(program, "2{ctrl_e}", "Bob 120 0 240 360")
-    press(program, enter, "Exported to 2027-01-04-payroll.csv")
+    press(program, "2{ctrl('e')}", "Bob 120 0 240 360")
+    press(program, "\r", "Exported to 2027-01-04-payroll.csv")
     expect read_file(payroll_file)
       == "week_start,name,ordinary_minutes,overtime_minutes,premium_minutes,total_minutes\r\n"
         + "2027-01-04,Ann,480,60,0,540\r\n"
@@ -347,18 +335,15 @@ test "the totals are exported only once the rows are fixed" with scenarios {
 }
 
 test "a break with pm at just one end is exported as the half hour that it was" with scenarios {
-  keys = each("Ann\rMon\r5am\r6pm\r5-5:30pm\r", "\x1b[200~Ann\tMon\t5am\t6pm\t5-5:30pm\x1b[201~")
+  keys = each("Ann\rMon\r5am\r6pm\r5-5:30pm\r", pasted(["Ann|Mon|5am|6pm|5-5:30pm"]))
   on_machine(() => {
     program = new_shop("2027-01-04")
     press(program, keys, "1 Ann Mon 05:00 18:00 17:00-17:30 420 270 60")
-    press(program, ctrl_e + enter, "Exported to")
+    press(program, "{ctrl('e')}\r", "Exported to")
     expect read_file(payroll_file) is some(totals)
       and totals.contains("2027-01-04,Ann,420,270,60,750")
   })
 }
-
-// Returns the keys that paste lines such as "Ann|Mon|9|17".
-fn pasted(lines: [Str]) -> Text { "\x1b[200~{lines.join("\n").replace("|", "\t")}\x1b[201~" }
 
 test "a row with more break than work gets a warning, and can still be exported" with scenarios {
   lines = [
@@ -369,14 +354,14 @@ test "a row with more break than work gets a warning, and can still be exported"
   ]
   on_machine(() => {
     program = new_shop("2027-01-04")
-    press(program, "{pasted(lines)}\x1b[H", "Ann's week: 90 ordinary, 0 overtime, 0 premium")
+    press(program, "{pasted(lines)}{home}", "Ann's week: 90 ordinary, 0 overtime, 0 premium")
     expect screen(program).contains("More break (12h 30m) than work (1h 30m).")
-    press(program, "\x1b[B", "Bob's week: 360 ordinary, 0 overtime, 0 premium")
+    press(program, down, "Bob's week: 360 ordinary, 0 overtime, 0 premium")
     expect not screen(program).contains("More break")
-    press(program, "\x1b[B", "Cy's week: 359 ordinary, 0 overtime, 0 premium")
+    press(program, down, "Cy's week: 359 ordinary, 0 overtime, 0 premium")
     expect screen(program).contains("More break (6h 1m) than work (5h 59m).")
 
-    press(program, ctrl_e, "More break than work: rows 1, 3.")
+    press(program, ctrl('e'), "More break than work: rows 1, 3.")
     expect screen(program).contains("Over 16h: row 4.")
     close_dialog(program, escape)
     expect export(program)[1..] == [
@@ -386,9 +371,9 @@ test "a row with more break than work gets a warning, and can still be exported"
       "2027-01-04,Di,480,300,420,1200",
     ]
 
-    press(program, "\x1b[H\t\t\t\t12:30-1pm", "Ann's week: 480 ordinary, 150 overtime, 180 premium")
+    press(program, "{home}\t\t\t\t12:30-1pm", "Ann's week: 480 ordinary, 150 overtime, 180 premium")
     expect not screen(program).contains("More break")
-    press(program, ctrl_e, "More break than work: row 3.")
+    press(program, ctrl('e'), "More break than work: row 3.")
   })
 }
 
@@ -404,15 +389,15 @@ test "a break that was saved on the 24-hour clock stays as it is" with scenarios
 test "she's told when the sheet no longer matches the export, even in a later run" with scenarios {
   on_machine(() => {
     first = start_shop()
-    press(first, ctrl_e + enter, "Exported to")
-    press(first, "\x1b", "minutes exported")
+    press(first, "{ctrl('e')}\r", "Exported to")
+    press(first, escape, "minutes exported")
     press(first, "\r\r9\r10", "changed since the export")
     quit(first)
 
     second = open()
     press(second, "", "changed since the export")
-    press(second, ctrl_e, "has other totals")
-    press(second, enter, "Exported to")
+    press(second, ctrl('e'), "has other totals")
+    press(second, "\r", "Exported to")
     expect read_file(payroll_file) is some(totals) and totals.contains("Ann,540,60,0,600")
   })
 }
@@ -422,19 +407,19 @@ test "an export that fails says so" with scenarios {
     program = start_shop()
     scenarios.wait(1s)
     scenarios.set_disk_fault(:full)
-    press(program, ctrl_e + enter, "Not exported")
+    press(program, "{ctrl('e')}\r", "Not exported")
     expect read_file(payroll_file) is none
     scenarios.set_disk_fault(:ok)
-    press(program, enter, "Exported to")
+    press(program, "\r", "Exported to")
   })
 }
 
 test "she can turn to other weeks, and one that she only looks at gets no file" with scenarios {
   on_machine(() => {
     program = start_shop()
-    press(program, ctrl_f, "Week of Mon 2027-01-11")
+    press(program, ctrl('f'), "Week of Mon 2027-01-11")
     expect not screen(program).contains("Ann")
-    press(program, ctrl_b, "1 Ann Mon 09:00 18:00")
+    press(program, ctrl('b'), "1 Ann Mon 09:00 18:00")
     quit(program)
     expect read_file("shop/2027-01-11.json") is none
   })
@@ -444,21 +429,21 @@ test "she stays on this week if it can't be saved, or the other can't be read" w
   on_machine(() => {
     program = start_shop()
     scenarios.set_disk_fault(:full)
-    press(program, "Bob{ctrl_f}", "Not saved")
+    press(program, "Bob{ctrl('f')}", "Not saved")
     scenarios.set_disk_fault(:ok)
     scenarios.write_file("shop/2027-01-11.json", "shopping list")
-    press(program, ctrl_f, "That week can't be opened")
-    press(program, "\x1b", "2 Bob")
+    press(program, ctrl('f'), "That week can't be opened")
+    press(program, escape, "2 Bob")
   })
 }
 
 test "a shift that overlaps one in another week holds back both weeks" with scenarios {
   on_machine(() => {
     program = start_shop()
-    press(program, "\rsun\r22\r6{ctrl_f}Ann\rmon\r5\r9", "overlaps another week")
+    press(program, "\rsun\r22\r6{ctrl('f')}Ann\rmon\r5\r9", "overlaps another week")
     press(program, "", "in the week before, Sun 22:00 to Mon 06:00")
-    press(program, ctrl_b + ctrl_e, "Fix 1 row before exporting.")
-    press(program, enter, "in the week after, Mon 05:00 to Mon 09:00")
+    press(program, ctrl('b') + ctrl('e'), "Fix 1 row before exporting.")
+    press(program, "\r", "in the week after, Mon 05:00 to Mon 09:00")
   })
 }
 
@@ -467,16 +452,16 @@ test "a night when the clocks change goes by the zone in TZ" with scenarios {
   scenarios.run(main, autostart: false, settings: ["TZ={rule}"], () => {
     program = new_shop("2027-03-08")
     press(program, "Ann\rsat\r22\r6\r", "1 Ann Sat 22:00 06:00+1 {minutes}")
-    press(program, ctrl_f, "Week of Mon 2027-03-15")
-    press(program, ctrl_b, "1 Ann Sat 22:00 06:00+1 {minutes}")
+    press(program, ctrl('f'), "Week of Mon 2027-03-15")
+    press(program, ctrl('b'), "1 Ann Sat 22:00 06:00+1 {minutes}")
   })
 }
 
 test "the neighboring weeks' shifts are read in the same zone" with scenarios {
   scenarios.run(main, autostart: false, settings: ["TZ=EST5"], () => {
     program = new_shop("2027-01-04")
-    press(program, "Ann\rsun\r22\r6{ctrl_f}Ann\rmon\r6\r9", "1 Ann Mon 06:00 9_ 180 0 0")
-    press(program, "\x1b[D559", "in the week before, Sun 22:00 to Mon 06:00")
+    press(program, "Ann\rsun\r22\r6{ctrl('f')}Ann\rmon\r6\r9", "1 Ann Mon 06:00 9_ 180 0 0")
+    press(program, "{left}559", "in the week before, Sun 22:00 to Mon 06:00")
   })
 }
 
@@ -501,7 +486,7 @@ const monday_at_nine = "mon\r9\r17\r\r"
 fn new_shop(date: Str) -> HostProcess {
   program = open("--week {date}")
   press(program, "", "Daily threshold 8h")
-  close_dialog(program, enter)
+  close_dialog(program, "\r")
   program
 }
 
@@ -512,20 +497,20 @@ fn close_dialog(program: HostProcess, keys: Str) {
 
 // Replaces the list of holidays in the settings.
 fn set_holidays(program: HostProcess, dates: Str) {
-  press(program, ctrl_o, "Night hours")
-  close_dialog(program, "\t\t\t{ctrl_u}{dates}{enter}")
+  press(program, ctrl('o'), "Night hours")
+  close_dialog(program, "\t\t\t{ctrl('u')}{dates}\r")
 }
 
 // The same, for a list that lacks some of the holidays.
-fn remove_holidays(program: HostProcess, left: Str) {
-  press(program, ctrl_o, "Night hours")
-  press(program, "\t\t\t{ctrl_u}{left}{enter}", "This changes every week.")
+fn remove_holidays(program: HostProcess, kept: Str) {
+  press(program, ctrl('o'), "Night hours")
+  press(program, "\t\t\t{ctrl('u')}{kept}\r", "This changes every week.")
   close_dialog(program, "y")
 }
 
 // Returns the holidays as the settings show them, without the borders between their rows.
 fn listed_holidays(program: HostProcess) -> Text {
-  press(program, ctrl_o, "Night hours")
+  press(program, ctrl('o'), "Night hours")
   shown = screen(program)
   close_dialog(program, escape)
   (_, some(rest)) = shown.cut_text("Holidays ") else panic("the settings have no holidays")
@@ -536,9 +521,9 @@ test "a night is premium once it crosses into a holiday that was entered on the 
     with scenarios {
   on_machine(() => {
     first = new_shop("2027-01-11")
-    press(first, sunday_night + ctrl_f, "Week of Mon 2027-01-18")
+    press(first, sunday_night + ctrl('f'), "Week of Mon 2027-01-18")
     set_holidays(first, "2027-01-18")
-    press(first, ctrl_b, "Week of Mon 2027-01-11")
+    press(first, ctrl('b'), "Week of Mon 2027-01-11")
     expect_holiday_night(first)
     quit(first)
     scenarios.remove_file("shop/2027-01-11-payroll.csv")
@@ -550,7 +535,7 @@ fn expect_holiday_night(program: HostProcess) {
   press(program, "", "1 Ann Sun 20:00 08:00+1 120 0 600")
   press(program, "", "Sun 22:00–00:00 120 min premium night hours")
   press(program, "", "Mon 00:00–04:00 240 min premium holiday night")
-  press(program, ctrl_e + enter, "Exported to")
+  press(program, "{ctrl('e')}\r", "Exported to")
   expect read_file("shop/2027-01-11-payroll.csv") is some(totals)
     and totals.contains("Ann,120,0,600,720")
   close_dialog(program, escape)
@@ -559,12 +544,12 @@ fn expect_holiday_night(program: HostProcess) {
 test "holidays that are entered or removed on one week hold for the others" with scenarios {
   on_machine(() => {
     first = new_shop("2027-01-18")
-    press(first, "Bob\r{monday_at_nine}{ctrl_b}", "Week of Mon 2027-01-11")
+    press(first, "Bob\r{monday_at_nine}{ctrl('b')}", "Week of Mon 2027-01-11")
     set_holidays(first, "2027-01-18, 2027-02-15")
-    press(first, ctrl_f, "1 Bob Mon 09:00 17:00 0 0 480")
-    press(first, ctrl_f.repeat(4), "Week of Mon 2027-02-15")
+    press(first, ctrl('f'), "1 Bob Mon 09:00 17:00 0 0 480")
+    press(first, ctrl('f').repeat(4), "Week of Mon 2027-02-15")
     press(first, "Cy\r{monday_at_nine}", "1 Cy Mon 09:00 17:00 0 0 480")
-    remove_holidays(first, left: "2027-02-15")
+    remove_holidays(first, kept: "2027-02-15")
     quit(first)
 
     second = open("--week 2027-01-11")
@@ -578,14 +563,14 @@ test "holidays that are entered or removed on one week hold for the others" with
     ] {
       press(second, "", expected)
       expect listed_holidays(second) == "2027-02-15"
-      second.type_text(ctrl_f)
+      second.type_text(ctrl('f'))
     }
   })
 }
 
 test "clearing the holidays asks first, and only Y removes them" with scenarios {
   dates = "2027-01-01, 2027-01-06, 2027-12-25"
-  slip = "{ctrl_o}{ctrl_u}7h\t\t\t{ctrl_u}{enter}"
+  slip = "{ctrl('o')}{ctrl('u')}7h\t\t\t{ctrl('u')}\r"
   on_machine(() => {
     first = new_shop("2027-01-04")
     set_holidays(first, dates)
@@ -593,7 +578,7 @@ test "clearing the holidays asks first, and only Y removes them" with scenarios 
     press(first, slip, "Remove 3 holidays? This changes every week.")
     asked = screen(first)
     expect asked.contains(dates)
-    first.type_text(enter)
+    first.type_text("\r")
     scenarios.wait(1s)
     expect screen(first) == asked
     press(first, escape, "enter apply")
@@ -604,7 +589,7 @@ test "clearing the holidays asks first, and only Y removes them" with scenarios 
     second = open()
     press(second, "", "1 Ann Wed 09:00 17:00 0 0 480")
     expect listed_holidays(second) == dates
-    press(second, ctrl_o, "Daily threshold 8h")
+    press(second, ctrl('o'), "Daily threshold 8h")
     close_dialog(second, escape)
     press(second, "{slip}Y", "1 Ann Wed 09:00 17:00 420 60 0")
     quit(second)
@@ -618,9 +603,9 @@ test "nothing is saved if the program ends while it's asking about holidays" wit
     set_holidays(program, "2027-12-25")
     scenarios.wait(1s)
     before = (read_file(this_week), read_file("shop/holidays.json"))
-    press(program, "{ctrl_o}{ctrl_u}7h\t\t\t{ctrl_u}{enter}", "Remove 1 holiday?")
+    press(program, "{ctrl('o')}{ctrl('u')}7h\t\t\t{ctrl('u')}\r", "Remove 1 holiday?")
     scenarios.wait(1s)
-    program.type_text(ctrl_c)
+    program.type_text(ctrl('c'))
     expect program.wait_for_exit(5s) == 130
     expect (read_file(this_week), read_file("shop/holidays.json")) == before
   })
@@ -631,11 +616,11 @@ test "a holiday that changes an exported week is pointed out, and leaves its fil
   (holiday, status) = each(("2027-01-18", "changed since the export"), ("2027-01-19", "exported"))
   on_machine(() => {
     program = new_shop("2027-01-11")
-    press(program, sunday_night + ctrl_e + enter, "Exported to")
+    press(program, "{sunday_night}{ctrl('e')}\r", "Exported to")
     close_dialog(program, escape)
-    press(program, ctrl_f, "Week of Mon 2027-01-18")
+    press(program, ctrl('f'), "Week of Mon 2027-01-18")
     set_holidays(program, holiday)
-    press(program, ctrl_b, "Week of Mon 2027-01-11, in minutes {status}")
+    press(program, ctrl('b'), "Week of Mon 2027-01-11, in minutes {status}")
     quit(program)
     expect read_file("shop/2027-01-11-payroll.csv") is some(totals)
       and totals.contains("Ann,120,120,480,720")
@@ -646,9 +631,9 @@ test "thresholds stay with their week when a holiday is added along with them" w
   on_machine(() => {
     tuesday = "Bob\rtue\r9\r17\r\r"
     program = new_shop("2027-01-11")
-    press(program, tuesday + ctrl_f + tuesday, "Week of Mon 2027-01-18")
-    press(program, "{ctrl_o}{ctrl_u}7h\t\t\t2027-01-18{enter}", "1 Bob Tue 09:00 17:00 420 60 0")
-    press(program, ctrl_b, "1 Bob Tue 09:00 17:00 480 0 0")
+    press(program, tuesday + ctrl('f') + tuesday, "Week of Mon 2027-01-18")
+    press(program, "{ctrl('o')}{ctrl('u')}7h\t\t\t2027-01-18\r", "1 Bob Tue 09:00 17:00 420 60 0")
+    press(program, ctrl('b'), "1 Bob Tue 09:00 17:00 480 0 0")
     expect listed_holidays(program) == "2027-01-18"
   })
 }
@@ -657,7 +642,7 @@ test "a new folder that only has a holiday keeps it, and the day on which weeks 
     with scenarios {
   on_machine(() => {
     first = open("--week 2027-01-06 --starts-on Sunday")
-    close_dialog(first, "\t\t\t2027-01-18{enter}")
+    close_dialog(first, "\t\t\t2027-01-18\r")
     quit(first)
 
     second = open()
@@ -684,7 +669,7 @@ test "a week that was saved with noon in its night keeps it, and takes other set
     set_holidays(program, "2027-01-04")
     press(program, "", "1 Ann Mon 09:00 17:00 0 0 480")
     quit(program)
-    press(open(), ctrl_o, "Night hours 10:00-06:00")
+    press(open(), ctrl('o'), "Night hours 10:00-06:00")
   })
 }
 
@@ -702,14 +687,14 @@ test "an older folder has the holidays of all its sheets, until they're removed"
     first = open("--week 2027-01-11")
     press(first, "", "1 Ann Sun 20:00 08:00+1 120 0 600")
     expect listed_holidays(first) == "2027-01-18, 2027-02-15"
-    press(first, ctrl_f, "Week of Mon 2027-01-18")
+    press(first, ctrl('f'), "Week of Mon 2027-01-18")
     expect listed_holidays(first) == "2027-01-18, 2027-02-15"
-    remove_holidays(first, left: "")
+    remove_holidays(first, kept: "")
     quit(first)
 
     second = open("--week 2027-01-18")
     expect listed_holidays(second) == "none"
-    press(second, ctrl_b, "1 Ann Sun 20:00 08:00+1 120 120 480")
+    press(second, ctrl('b'), "1 Ann Sun 20:00 08:00+1 120 120 480")
     expect listed_holidays(second) == "none"
   })
 }
@@ -731,7 +716,7 @@ test "if the holidays' file is lost, she's told, and the older sheets' lists don
     with scenarios {
   in_older_folder(() => {
     first = open("--week 2027-01-11")
-    remove_holidays(first, left: "2027-12-25")
+    remove_holidays(first, kept: "2027-12-25")
     quit(first)
     scenarios.remove_file("shop/holidays.json")
     message = refusal("shop --week 2027-01-18")
@@ -746,9 +731,9 @@ test "holidays that can't be saved are reported, and are saved once there's room
   in_older_folder(() => {
     first = open("--week 2027-01-11")
     scenarios.set_disk_fault(:full)
-    remove_holidays(first, left: "2027-12-25")
-    press(first, ctrl_f + ctrl_q, `Not saved: "shop/holidays.json"`)
-    press(first, ctrl_e + enter, "Not exported")
+    remove_holidays(first, kept: "2027-12-25")
+    press(first, ctrl('f') + ctrl('q'), `Not saved: "shop/holidays.json"`)
+    press(first, "{ctrl('e')}\r", "Not exported")
     close_dialog(first, escape)
     press(first, "", "Week of Mon 2027-01-11")
     scenarios.set_disk_fault(:ok)
@@ -761,8 +746,8 @@ test "holidays that can't be saved at the end are printed" with scenarios {
   in_older_folder(() => {
     program = open()
     scenarios.set_disk_fault(:full)
-    remove_holidays(program, left: "2027-12-25")
-    program.type_text(ctrl_c)
+    remove_holidays(program, kept: "2027-12-25")
+    program.type_text(ctrl('c'))
     expect program.wait_for_exit(5s) == 1
     expect program.terminal_output().contains(`"2027-12-25"`)
   })
@@ -776,7 +761,7 @@ test "a power cut around an older folder's first save leaves the old holidays or
 
     // Each sync takes a while, so the cuts fall before, between and after the three files' saves.
     scenarios.set_disk_fault(:slow(100ms), optional: true)
-    program.type_text("{ctrl_o}\t\t\t, 2027-12-25{enter}")
+    program.type_text("{ctrl('o')}\t\t\t, 2027-12-25\r")
     scenarios.wait(50ms * (delay + 1))
     scenarios.power_loss()
     scenarios.set_disk_fault(:ok)
@@ -792,21 +777,21 @@ const anns_wage = "Ann\r2027-01-01\r20\r"
 
 // Pastes lines such as "Ann|2027-01-01|20" into the list of wages.
 fn add_wages(program: HostProcess, lines: [Str]) {
-  press(program, ctrl_p + pasted(lines), "Added {lines.size} wage")
+  press(program, ctrl('p') + pasted(lines), "Added {lines.size} wage")
   close_dialog(program, escape)
 }
 
 test "a wage is saved while its dialog is open, and is there on every week" with scenarios {
   on_machine(() => {
     first = open("--week 2027-01-06 --starts-on Sunday")
-    close_dialog(first, enter)
-    press(first, ctrl_p + anns_wage, "Added")
+    close_dialog(first, "\r")
+    press(first, ctrl('p') + anns_wage, "Added")
     scenarios.wait(600ms)
     scenarios.power_loss()
 
     second = open("--week 2027-03-01")
     press(second, "", "Week of Sun 2027-02-28")
-    press(second, ctrl_f + ctrl_p, "Ann 2027-01-01 20.00")
+    press(second, ctrl('f') + ctrl('p'), "Ann 2027-01-01 20.00")
   })
 }
 
@@ -830,7 +815,7 @@ test "no week is opened while the wages can't be read, and their file is left al
     scenarios.write_file(wages_file, "\{\"wages\": [{ann}]}")
     program = open()
     close_dialog(program, escape)
-    press(program, ctrl_p, "Ann 2027-01-01 20.00")
+    press(program, ctrl('p'), "Ann 2027-01-01 20.00")
   })
 }
 
@@ -865,14 +850,14 @@ test "wages that can't be saved are reported, and are saved once there's room" w
     first = start_shop()
     scenarios.wait(1s)
     scenarios.set_disk_fault(:full)
-    press(first, ctrl_p + anns_wage, `Not saved: "shop/wages.json"`)
+    press(first, ctrl('p') + anns_wage, `Not saved: "shop/wages.json"`)
     close_dialog(first, escape)
-    press(first, ctrl_f + ctrl_q + ctrl_e + enter, "Not exported")
+    press(first, "{ctrl('f')}{ctrl('q')}{ctrl('e')}\r", "Not exported")
     close_dialog(first, escape)
     press(first, "", "Week of Mon 2027-01-04")
     scenarios.set_disk_fault(:ok)
     quit(first)
-    press(open(), ctrl_p, "Ann 2027-01-01 20.00")
+    press(open(), ctrl('p'), "Ann 2027-01-01 20.00")
   })
 }
 
@@ -884,7 +869,7 @@ test "wages that can't be saved at the end are printed, whichever file failed" w
     scenarios.set_disk_fault(:full)
     if has_new_holiday { set_holidays(program, "2027-12-25") }
     add_wages(program, ["Ann|2027-01-01|20"])
-    program.type_text(ctrl_c)
+    program.type_text(ctrl('c'))
     expect program.wait_for_exit(5s) == 1
     expect program.terminal_output().contains(`"hourly": 20.00`)
   })
@@ -895,12 +880,12 @@ test "a power cut around the first wage's save leaves a folder that opens" with 
   in_older_folder(() => {
     program = open("--week 2027-01-11")
     scenarios.set_disk_fault(:slow(100ms), optional: true)
-    program.type_text(ctrl_p + anns_wage)
+    program.type_text(ctrl('p') + anns_wage)
     scenarios.wait(50ms * (delay + 1))
     scenarios.power_loss()
     scenarios.set_disk_fault(:ok)
     reopened = open("--week 2027-01-11")
-    press(reopened, ctrl_p, "Hourly wage")
+    press(reopened, ctrl('p'), "Hourly wage")
     has_wage = screen(reopened).contains("Ann 2027-01-01 20.00")
     expect has_wage == (read_file(wages_file) is not none)
     if delay == 25 { expect has_wage }
@@ -908,13 +893,13 @@ test "a power cut around the first wage's save leaves a folder that opens" with 
 }
 
 fn set_rates(program: HostProcess) {
-  press(program, ctrl_o, "Overtime rate none")
-  close_dialog(program, "\t\t\t\t150\t125\t200{enter}")
+  press(program, ctrl('o'), "Overtime rate none")
+  close_dialog(program, "\t\t\t\t150\t125\t200\r")
 }
 
 // Exports the week that's open, and returns the file's lines.
 fn export(program: HostProcess, first_day: Str = "2027-01-04") -> List<Text> {
-  press(program, ctrl_e + enter, "Exported to {first_day}")
+  press(program, "{ctrl('e')}\r", "Exported to {first_day}")
   close_dialog(program, escape)
   text = read_file("shop/{first_day}-payroll.csv") else panic("it was exported")
   text.lines().map(line => copy line)
@@ -925,9 +910,9 @@ test "a raise that was entered on another week splits the last night of this one
     program = new_shop("2027-01-04")
     set_rates(program)
     add_wages(program, ["Cy|2027-01-01|15.00"])
-    press(program, "Cy\rsun\r20\r4\r\r{ctrl_f}", "Week of Mon 2027-01-11")
+    press(program, "Cy\rsun\r20\r4\r\r{ctrl('f')}", "Week of Mon 2027-01-11")
     add_wages(program, ["Cy|2027-01-11|16.00"])
-    press(program, ctrl_b, "Week of Mon 2027-01-04")
+    press(program, ctrl('b'), "Week of Mon 2027-01-04")
     expect export(program)[1] == "2027-01-04,Cy,120,0,360,480,360,0,147.50,30.00,0.00,117.50,0.00"
   })
 }
@@ -943,7 +928,7 @@ test "a new wage changes an exported week only after a Y, and an older week has 
     press(first, "Ann\rmon\r14\r2\r\r", "1 Ann Mon 14:00 02:00+1 480 240 0")
     expect export(first)[1] == "2027-01-04,Ann,480,240,0,720,0,0,280.00,160.00,120.00,0.00,0.00"
 
-    raise = "{ctrl_p}\x12{ctrl_u}21.00{enter}"
+    raise = "{ctrl('p')}{ctrl('r')}{ctrl('u')}21.00\r"
     press(first, raise, "Change Ann's wage of 20.00")
     press(first, "n", "escape cancel")
     press(first, escape, "escape close")
@@ -955,15 +940,15 @@ test "a new wage changes an exported week only after a Y, and an older week has 
 
     second = open()
     press(second, "", "changed since the export")
-    press(second, ctrl_e, "Ann 480 240 0 720 294.00")
+    press(second, ctrl('e'), "Ann 480 240 0 720 294.00")
     close_dialog(second, escape)
-    press(second, ctrl_f + ctrl_o, "Week of Mon 2027-01-11")
+    press(second, ctrl('f') + ctrl('o'), "Week of Mon 2027-01-11")
     for rate in ["Overtime rate 150%", "Night rate 125%", "Holiday rate 200%"] {
       press(second, "", rate)
     }
 
     close_dialog(second, escape)
-    press(second, ctrl_b + ctrl_b + ctrl_o, "Overtime rate none")
+    press(second, ctrl('b') + ctrl('b') + ctrl('o'), "Overtime rate none")
     close_dialog(second, escape)
     expect export(second, "2026-12-28") == [
       "week_start,name,ordinary_minutes,overtime_minutes,premium_minutes,total_minutes",
@@ -988,10 +973,10 @@ test "a week that was exported with nine columns stays exported, until those cha
 
     second = open()
     press(second, "", "in minutes exported")
-    press(second, ctrl_e, "Exported to 2027-01-04")
+    press(second, ctrl('e'), "Exported to 2027-01-04")
     close_dialog(second, escape)
     if has_raise {
-      press(second, "{ctrl_p}\x12{ctrl_u}21.00{enter}y", "Ann 2027-01-01 21.00")
+      press(second, "{ctrl('p')}{ctrl('r')}{ctrl('u')}21.00\ry", "Ann 2027-01-01 21.00")
       press(second, escape, "changed since the export")
     }
 
@@ -1068,7 +1053,7 @@ test "a saved week with both spellings is corrected, and their equal wages are o
       == ["2027-01-04,O'Brien,2400,480,0,2880,0,0,1040.00,800.00,240.00,0.00,0.00"]
 
     // Removing that wage leaves no twin behind.
-    press(first, "{ctrl_p}{ctrl_d}y", "Removed O'Brien's wage")
+    press(first, "{ctrl('p')}{ctrl('d')}y", "Removed O'Brien's wage")
     close_dialog(first, escape)
     quit(first)
     press(open(), "", "6 rows to fix")
@@ -1157,21 +1142,21 @@ fn ModelShop.follow(edit self, edit program: HostProcess, step: Step) {
       // Each shift is another person's, and goes below the others.
       row = @shifts[@week].size
       name = "P{@week}-{row}"
-      press(program, "{"\x1b[B".repeat(row)}{name}\r{work.cells().join(enter)}\r\r", name)
+      press(program, "{down.repeat(row)}{name}\r{work.cells().join("\r")}\r\r", name)
       @shifts[@week].push(work)
     }
     :add_or_remove(edge) => {
       day = edge.day()
       if @holidays.has(day) {
         _ = @holidays.swap_remove(day)
-        remove_holidays(program, left: @listed())
+        remove_holidays(program, kept: @listed())
       } else {
         @holidays.add(day)
         set_holidays(program, @listed())
       }
     }
     :turn_to(week) => {
-      keys = (if week > @week { ctrl_f } else { ctrl_b }).repeat((week - @week).abs())
+      keys = (if week > @week { ctrl('f') } else { ctrl('b') }).repeat((week - @week).abs())
       press(program, keys, "Week of Mon {january(monday_of(week))}")
       @week = week
     }

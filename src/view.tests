@@ -1,5 +1,8 @@
 import random { Rng }
 import time
+import /test/keyboard {
+  alt, back_tab, backspace, ctrl, delete, down, end, escape, home, left, pasted, right, up,
+}
 import ./entry { Column }
 import ./model { Calendar, Period, Settings, Shop, Work }
 import ./review
@@ -39,12 +42,6 @@ fn Desk.press(edit self, keys: Str) -> Text {
   @session.send_keys(keys)
   @frame().text().lines().map(line => line.words().list().join(" ")).join("\n")
 }
-
-fn ctrl(letter: u8) -> Text { "{Char(letter - 96)}" }
-
-const up = "\x1b[A"
-const down = "\x1b[B"
-const escape = "\x1b"
 
 test "a row splits as it's typed" {
   var desk = Desk.new()
@@ -151,7 +148,7 @@ test "the whole week can be read, and keys don't reach the sheet meanwhile" {
   var desk = Desk.new(long_week)
   screen = desk.press("{ctrl('w')}x")
   expect screen.contains("Daily overtime began Mon 16:00") and screen.contains("Monday, row 1: 10h")
-  expect desk.press("\x1b[F").contains("Saturday, row 6: 6h 30m")
+  expect desk.press(end).contains("Saturday, row 6: 6h 30m")
   expect desk.press(escape).contains("1 Ann Mon 8 18")
 }
 
@@ -291,7 +288,7 @@ test "the panel points out a shift that may have been meant to end in the aftern
 
 test "a pasted shift of over 16 hours is pointed out before it's exported" {
   var desk = Desk.new()
-  _ = desk.press("\x1b[200~Bob\tMon\t9\t17\nAnn\tMon\t9\t5\x1b[201~")
+  _ = desk.press(pasted(["Bob|Mon|9|17", "Ann|Mon|9|5"]))
   screen = desk.press(ctrl('e'))
   expect screen.contains("Over 16h: row 2. For the afternoon, write 17 or 5pm.")
   expect screen.contains("Ready to export")
@@ -332,7 +329,7 @@ test "what's typed on arriving at a threshold replaces it, unless she moves into
   var desk = Desk.new(["Ann|Mon|8|19"])
   expect desk.press("{ctrl('o')}10\t38\r").contains("1 Ann Mon 8 19 600 60 0")
   expect desk.state.rules == Rules { ..Rules.usual(), daily_threshold: 600, weekly_threshold: 2280 }
-  _ = desk.press("{ctrl('o')}\x1b[F30\r")
+  _ = desk.press("{ctrl('o')}{end}30\r")
   expect desk.state.rules.daily_threshold == 630
 }
 
@@ -385,14 +382,14 @@ fn ModelForm.edit_text(edit self, key: FormKey) -> Text {
   (from, to, added, sent) = match key {
     :digit => (cursor, cursor, "1", "1")
     :letter => (cursor, cursor, "H", "H")
-    :paste => (cursor, cursor, "20", "\x1b[200~20\x1b[201~")
-    :backspace => (max(cursor - 1, 0), cursor, "", "\x7f")
-    :delete => (cursor, min(cursor + 1, text.size), "", "\x1b[3~")
-    :clear => (0, cursor, "", "\x15")
-    :left => (max(cursor - 1, 0), max(cursor - 1, 0), "", "\x1b[D")
-    :right => (min(cursor + 1, text.size), min(cursor + 1, text.size), "", "\x1b[C")
-    :home => (0, 0, "", "\x1b[H")
-    :end => (text.size, text.size, "", "\x1b[F")
+    :paste => (cursor, cursor, "20", pasted(["20"]))
+    :backspace => (max(cursor - 1, 0), cursor, "", backspace)
+    :delete => (cursor, min(cursor + 1, text.size), "", delete)
+    :clear => (0, cursor, "", ctrl('u'))
+    :left => (max(cursor - 1, 0), max(cursor - 1, 0), "", left)
+    :right => (min(cursor + 1, text.size), min(cursor + 1, text.size), "", right)
+    :home => (0, 0, "", home)
+    :end => (text.size, text.size, "", end)
     else => panic("that key doesn't edit")
   }
 
@@ -409,7 +406,7 @@ fn ModelForm.follow(edit self, edit desk: Desk, key: FormKey) {
     }
     :previous => {
       if @field is :daily { return }
-      _ = desk.press("\x1b[Z")
+      _ = desk.press(back_tab)
       (@field, @has_arrived) = (Field.all[Int(@field) - 1], true)
     }
     :enter => {
@@ -421,7 +418,7 @@ fn ModelForm.follow(edit self, edit desk: Desk, key: FormKey) {
 
       // She declines to remove a holiday, and is back where she was.
       if desk.state.dialog is some(:removal(_)) {
-        _ = desk.press("1\x7fn")
+        _ = desk.press("1{backspace}n")
       } else {
         _ = desk.press(ctrl('o'))
         self = ModelForm.of(desk.state.rules)
@@ -432,7 +429,7 @@ fn ModelForm.follow(edit self, edit desk: Desk, key: FormKey) {
       _ = desk.press(ctrl('o'))
       self = ModelForm.of(desk.state.rules)
     }
-    :idle => _ = desk.press("{ctrl('o')}{ctrl('z')}\x1b[200~\x1b[201~")
+    :idle => _ = desk.press("{ctrl('o')}{ctrl('z')}{pasted([])}")
     else => _ = desk.press(@edit_text(key))
   }
 }
@@ -541,14 +538,14 @@ test "other keys leave the question alone, and N or Escape returns to the settin
   answer = each("n", "N", escape)
   var desk = Desk.with_holidays(["2027-01-01", "2027-12-25"])
   before = copy desk.state.rules
-  typed = desk.press("{ctrl('o')}{ctrl('u')}7\t\t\t\x7f6")
+  typed = desk.press("{ctrl('o')}{ctrl('u')}7\t\t\t{backspace}6")
   asked = desk.press("\r")
-  for keys in ["\r", "x", " ", "\t", "\x7f", ctrl('u'), ctrl('z'), "\x1b[200~y\x1b[201~"] {
+  for keys in ["\r", "x", " ", "\t", backspace, ctrl('u'), ctrl('z'), pasted(["y"])] {
     expect desk.press(keys) == asked
   }
 
   expect desk.press(answer) == typed and desk.state.rules == before
-  expect desk.press("\x7f7").contains("Holidays 2027-01-01, 2027-12-27")
+  expect desk.press("{backspace}7").contains("Holidays 2027-01-01, 2027-12-27")
 }
 
 test "the question names as many holidays as fit, earliest first, however they were listed" {
@@ -563,23 +560,23 @@ test "the question names as many holidays as fit, earliest first, however they w
 }
 
 // Whole edits are among the keys, so that a random run often gets as far as applying one.
-const settings_keys = [
-  "\x0f\t\t\t\x15\r",
-  "\x0f\t\t\t\x7f9\r",
-  "\x0f\x157\t\t\t\x152027-12-25, 2027-01-01\r",
-  "\x0f\t\t\t, 2027-05-01\r",
-  "\x0f",
+const settings_keys: List<Text> = [
+  "{ctrl('o')}\t\t\t{ctrl('u')}\r",
+  "{ctrl('o')}\t\t\t{backspace}9\r",
+  "{ctrl('o')}{ctrl('u')}7\t\t\t{ctrl('u')}2027-12-25, 2027-01-01\r",
+  "{ctrl('o')}\t\t\t, 2027-05-01\r",
+  ctrl('o'),
   "\t",
-  "\x15",
+  ctrl('u'),
   "\r",
   " ",
   "y",
   "Y",
   "n",
-  "\x19",
-  "\x1by",
-  "\x1b[200~y\x1b[201~",
-  "\x1a",
+  ctrl('y'),
+  alt('y'),
+  pasted(["y"]),
+  ctrl('z'),
   escape,
 ]
 
@@ -609,33 +606,33 @@ test "settings that can't be read aren't applied, and Escape forgets them" {
 
 test "pasted rows are divided at once" {
   var desk = Desk.new()
-  expect desk.press("\x1b[200~Ann\tMon\t9\t18\x1b[201~").contains("1 Ann Mon 09:00 18:00 480 60 0")
+  expect desk.press(pasted(["Ann|Mon|9|18"])).contains("1 Ann Mon 09:00 18:00 480 60 0")
 }
 
 test "a spreadsheet's times can be pasted with their seconds, if those are :00" {
   var desk = Desk.new()
-  screen = desk.press("\x1b[200~Di\tTue\t9:00:00 AM\t17:30:00\t12:00:00-12:30:00\x1b[201~")
+  screen = desk.press(pasted(["Di|Tue|9:00:00 AM|17:30:00|12:00:00-12:30:00"]))
   expect screen.contains("1 Di Tue 09:00 17:30 12:00-12:30 480 0 0")
 }
 
 test "times can be pasted with a no-break space before AM or PM" {
   (before_half, by_dash) = each(("\u{202f}", "\u{2009}"), ("\u{a0}", "\u{a0}"))
-  cells = "Di\tTue\t9:00:00_AM\t5:30:00_PM\t12:00_PM~–~12:30_PM"
+  cells = "Di|Tue|9:00:00_AM|5:30:00_PM|12:00_PM~–~12:30_PM"
   var desk = Desk.new()
-  screen = desk.press("\x1b[200~{cells.replace("_", before_half).replace("~", by_dash)}\x1b[201~")
+  screen = desk.press(pasted([cells.replace("_", before_half).replace("~", by_dash)]))
   expect screen.contains("1 Di Tue 09:00 17:30 12:00-12:30 480 0 0")
 }
 
 test "so can the night hours" {
   var desk = Desk.new(["Ann|Mon|20|6"])
-  screen = desk.press("{ctrl('o')}\t\t\x1b[200~10\u{202f}PM-5\u{202f}AM\x1b[201~\r")
+  screen = desk.press("{ctrl('o')}\t\t{pasted(["10\u{202f}PM-5\u{202f}AM"])}\r")
   expect screen.contains("1 Ann Mon 20 6+1 120 60 420")
   expect desk.press(ctrl('o')).contains("Night hours 22:00-05:00")
 }
 
 test "other seconds are refused, and the panel says that times are in whole minutes" {
   var desk = Desk.new()
-  screen = desk.press("\x1b[200~Di\tTue\t9:00:30\t17:30:00\t12:00:00-12:30:00\x1b[201~{up}")
+  screen = desk.press("{pasted(["Di|Tue|9:00:30|17:30:00|12:00:00-12:30:00"])}{up}")
   expect screen.contains("! check the start")
   expect screen.contains("Start: times are in whole minutes")
 }
@@ -643,12 +640,12 @@ test "other seconds are refused, and the panel says that times are in whole minu
 test "an invisible mark in a pasted name doesn't make a second person, who'd miss their overtime" {
   mark = each("\u{200b}", "\u{feff}", "\u{2060}", "\u{ad}", "\u{200e}", "\u{202c}")
   var desk = Desk.new(["Ann|Mon|7|15"])
-  expect desk.press("\x1b[200~{mark}Ann {mark}\tMon\t16\t18\x1b[201~").contains("18:00 0 120 0")
+  expect desk.press(pasted(["{mark}Ann {mark}|Mon|16|18"])).contains("18:00 0 120 0")
   expect desk.state.review.people.size == 1
 }
 
 // Whole cells and rows are among the keys, so that a random run reaches shifts that can be paid.
-const some_keys = [
+const some_keys: List<Text> = [
   "Ann\r",
   "mon\r",
   "9",
@@ -657,23 +654,23 @@ const some_keys = [
   "é",
   "\r",
   "\t",
-  "\x7f",
-  "\x1b[3~",
-  "\x1b[D",
-  "\x1b[F",
+  backspace,
+  delete,
+  left,
+  end,
   up,
   down,
   escape,
-  "\x1b[200~Ann\tMon\t16\t3\x1b[201~",
-  "\x04",
-  "\x05",
-  "\x07",
-  "\x0e",
-  "\x0f",
-  "\x10",
-  "\x15",
-  "\x17",
-  "\x1a",
+  pasted(["Ann|Mon|16|3"]),
+  ctrl('d'),
+  ctrl('e'),
+  ctrl('g'),
+  ctrl('n'),
+  ctrl('o'),
+  ctrl('p'),
+  ctrl('u'),
+  ctrl('w'),
+  ctrl('z'),
 ]
 
 type Side = Int where 1 <= it <= 130
@@ -744,9 +741,9 @@ fn draw_long_breaks(edit rng: Rng, whole: Period) -> List<Period> {
   length = whole.to - whole.from
   total = [length / 2, length / 2 + 1, rng.below(length + 1)][rng.below(3)]
   var breaks = List<Period>(), from = whole.from, resting = total, working = length - total
-  for left in reverse 0..3 {
+  for to_come in reverse 0..3 {
     gap = rng.below(working + 1)
-    minutes = if left == 0 { resting } else { rng.below(resting + 1) }
+    minutes = if to_come == 0 { resting } else { rng.below(resting + 1) }
     if minutes > 0 {
       breaks.push(Period { from: from + gap, to: from + gap + minutes })
     }
@@ -887,8 +884,8 @@ fn Draft.current(self) -> Shop { Shop { ..@shop, rows: @rows.filter_map(work => 
 
 fn Desk.go_to(edit self, row: Size, column: Column) -> Text {
   moves = Int(column) - Int(@state.grid.cursor.column)
-  sideways = (if moves > 0 { "\t" } else { "\x1b[D" }).repeat(moves.abs())
-  @press("{sideways}\x1b[H{down.repeat(row)}")
+  sideways = (if moves > 0 { "\t" } else { left }).repeat(moves.abs())
+  @press("{sideways}{home}{down.repeat(row)}")
 }
 
 fn Desk.type_settings(edit self, settings: Settings, calendar: Calendar) -> Text {
@@ -946,7 +943,7 @@ fn Draft.change(edit self, edit desk: Desk, change: Change, edit rng: Rng) {
       lines = works.map(
         work => Column.all.map(column => copy work.typed(calendar).cell(column)).join("\t")
       )
-      _ = desk.press("\x1b[200~{lines.join("\n")}\x1b[201~")
+      _ = desk.press(pasted(lines.map(line => line[..])))
       for work in reverse works { @rows.insert(row, work) }
     }
     :insert | :delete => {
@@ -1003,10 +1000,10 @@ fn retype(edit work: Work, change: Change, calendar: Calendar, edit rng: Rng) ->
     }
     :clear_finish if work.has_finish => {
       work.has_finish = false
-      (:finish, "\x1b[3~")
+      (:finish, delete)
     }
     :erase_breaks if not work.breaks.is_empty() => {
-      keys = "\x7f".repeat(work.typed(calendar).breaks.size)
+      keys = backspace.repeat(work.typed(calendar).breaks.size)
       work.breaks = []
       (:breaks, keys)
     }

@@ -1,16 +1,8 @@
+import /test/keyboard { alt, back_tab, backspace, ctrl, down, escape, page_down, pasted, up }
 import ./rules { Rules }
 import ./samples { january, wage }
 import ./view
 import ./wages { Wages }
-
-const open = "\x10"
-const ctrl_r = "\x12"
-const ctrl_d = "\x04"
-const ctrl_u = "\x15"
-const back_tab = "\x1b[Z"
-const escape = "\x1b"
-const down = "\x1b[B"
-const page_down = "\x1b[6~"
 
 type Desk { state: App, session: ui.Session }
 
@@ -22,7 +14,7 @@ fn Desk.new(listed: [Text] = []) -> Desk {
     session: ui.Session.new((80, 24), view.theme),
   }
 
-  _ = desk.press(open)
+  _ = desk.press(ctrl('p'))
   desk
 }
 
@@ -41,8 +33,6 @@ fn Desk.selection(edit self) -> Text { ui.highlighted_text(@frame()).words().lis
 fn Desk.listed(self) -> List<Text> {
   @state.wages.list.map(own => "{own.name}|{own.from}|{own.hourly}")
 }
-
-fn pasted(text: Str) -> Text { "\x1b[200~{text}\x1b[201~" }
 
 test "wages are typed one after another, and adding one doesn't ask" {
   var desk = Desk.new()
@@ -76,14 +66,14 @@ test "a bad line or a second wage for one date is refused with the reason, and c
   expect desk.press("{cells.join("\r")}\r").contains(reason)
   expect desk.listed() == ["Ann|2027-01-01|20.00"] and desk.session.focused_name() == field.name
   expect not desk.press("x").contains(reason)
-  expect desk.press("{escape}").contains("escape close")
+  expect desk.press(escape).contains("escape close")
   expect desk.press("Bob\r2027-01-01\r12\r").contains("Added Bob's wage")
 }
 
 test "a spreadsheet's lines are pasted, whatever ends them" {
   ending = each("\n", "\r\n", "\r", "\t\t\n\t\t\n")
   var desk = Desk.new(["Bob|2027-01-01|18"])
-  screen = desk.press(pasted("Cy\t2027-01-01\t15{ending}Ann \t 2026-06-01\t20.00 {ending}"))
+  screen = desk.press(pasted(["Cy|2027-01-01|15{ending}Ann | 2026-06-01|20.00 {ending}"]))
   expect screen.contains("Added 2 wages.")
   expect desk.listed() == ["Ann|2026-06-01|20.00", "Bob|2027-01-01|18.00", "Cy|2027-01-01|15.00"]
 }
@@ -97,14 +87,14 @@ test "one bad line holds back the whole paste, and is named" {
     ]
   )
   var desk = Desk.new(["Ann|2027-01-01|20"])
-  screen = desk.press(pasted("Cy\t2027-01-01\t15\r\n\r\n{cells.join("\t")}\r\nDi\t2027-01-01\t9"))
+  screen = desk.press(pasted(["Cy|2027-01-01|15\r\n\r\n{cells.join("|")}\r\nDi|2027-01-01|9"]))
   expect screen.contains("Nothing was added, because of line 3.") and screen.contains(reason)
   expect desk.listed() == ["Ann|2027-01-01|20.00"]
 }
 
 test "one pasted cell goes into its field" {
   var desk = Desk.new()
-  _ = desk.press("{pasted("Ann\r\n")}\r{pasted("2027-01-01")}\r20\r")
+  _ = desk.press("{pasted(["Ann\r\n"])}\r{pasted(["2027-01-01"])}\r20\r")
   expect desk.listed() == ["Ann|2027-01-01|20.00"]
 }
 
@@ -125,12 +115,12 @@ const ann_and_bob: List<Text> = ["Ann|2027-01-01|20.00", "Bob|2027-01-01|18.00"]
 
 test "changing any part of a wage asks first, and Y goes ahead" {
   (keys, changed) = each(
-    ("{ctrl_u}21\r", "Bob|2027-01-01|21.00"),
-    ("{back_tab}\x7f9\r\r", "Bob|2027-01-09|18.00"),
+    ("{ctrl('u')}21\r", "Bob|2027-01-01|21.00"),
+    ("{back_tab}{backspace}9\r\r", "Bob|2027-01-09|18.00"),
     ("{back_tab}{back_tab}by\r\r\r", "Bobby|2027-01-01|18.00"),
   )
   var desk = Desk.new(ann_and_bob)
-  expect desk.press(down + ctrl_r).contains("Changing Bob's wage of 18.00 from 2027-01-01.")
+  expect desk.press(down + ctrl('r')).contains("Changing Bob's wage of 18.00 from 2027-01-01.")
   screen = desk.press(keys)
   expect screen.contains("Change Bob's wage of 18.00 from 2027-01-01")
   expect screen.contains("to {wage(changed).description()}?") and desk.listed() == ann_and_bob
@@ -141,14 +131,14 @@ test "changing any part of a wage asks first, and Y goes ahead" {
 
 test "a wage that was found by its name is removed after a Y, and so is the last one" {
   var desk = Desk.new(ann_and_bob)
-  expect desk.press("b{ctrl_d}").contains("Remove Bob's wage of 18.00 from 2027-01-01?")
+  expect desk.press("b{ctrl('d')}").contains("Remove Bob's wage of 18.00 from 2027-01-01?")
   expect desk.press("y").contains("Removed Bob's wage") and desk.listed() == [ann_and_bob[0]]
-  _ = desk.press("{ctrl_d}y")
-  expect desk.listed() == [] and desk.press(ctrl_d + ctrl_r).contains("escape close")
+  _ = desk.press("{ctrl('d')}y")
+  expect desk.listed() == [] and desk.press(ctrl('d') + ctrl('r')).contains("escape close")
 }
 
 test "other keys leave the question alone, and N or Escape returns to the list as it was" {
-  (before, asking) = each(("{ctrl_r}{ctrl_u}21", "\r"), (down, ctrl_d))
+  (before, asking) = each(("{ctrl('r')}{ctrl('u')}21", "\r"), (down, ctrl('d')))
   var desk = Desk.new(ann_and_bob)
   typed = desk.press(before)
   asked = desk.press(asking)
@@ -158,10 +148,10 @@ test "other keys leave the question alone, and N or Escape returns to the list a
     " ",
     "\t",
     down,
-    ctrl_d,
-    ctrl_r,
-    pasted("y"),
-    pasted("Cy\t2027-01-01\t9"),
+    ctrl('d'),
+    ctrl('r'),
+    pasted(["y"]),
+    pasted(["Cy|2027-01-01|9"]),
   ] {
     expect desk.press(keys) == asked
   }
@@ -171,41 +161,41 @@ test "other keys leave the question alone, and N or Escape returns to the list a
 
 test "a change that gives someone a second wage from one date is refused, and doesn't ask" {
   var desk = Desk.new(ann_and_bob)
-  screen = desk.press("{down}{ctrl_r}{back_tab}{back_tab}{ctrl_u}ANN\r\r\r")
+  screen = desk.press("{down}{ctrl('r')}{back_tab}{back_tab}{ctrl('u')}ANN\r\r\r")
   expect screen.contains("Ann already has a wage from 2027-01-01.")
   expect desk.state.dialog == :wages and desk.listed() == ann_and_bob
 }
 
 test "a wage that's left as it was, or whose change is canceled, doesn't ask" {
   var desk = Desk.new(ann_and_bob)
-  expect desk.press(ctrl_r + each("\r", "{ctrl_u}21{escape}")).contains("escape close")
+  expect desk.press(ctrl('r') + each("\r", "{ctrl('u')}21{escape}")).contains("escape close")
   expect desk.listed() == ann_and_bob
 }
 
 // Whole edits are among the keys, so that a random run often gets as far as a question.
-const some_keys = [
-  "\x12\x1521\r",
-  "\x12\x1b[Z\x7f2\r\r",
+const some_keys: List<Text> = [
+  "{ctrl('r')}{ctrl('u')}21\r",
+  "{ctrl('r')}{back_tab}{backspace}2\r\r",
   "Ed\r2027-01-01\r15\r",
   "BOB\r2027-01-02\r15\r",
-  "\x1b[200~Bob\t2027-01-01\t9\x1b[201~",
-  "\x1b[200~Di\t2027-01-01\t9\x1b[201~",
-  "\x1b[200~y\x1b[201~",
-  "\x1b[A",
-  "\x19",
-  "\x1a",
-  "\x1by",
+  pasted(["Bob|2027-01-01|9"]),
+  pasted(["Di|2027-01-01|9"]),
+  pasted(["y"]),
+  up,
+  ctrl('y'),
+  ctrl('z'),
+  alt('y'),
   "\r",
   "\t",
   "y",
   "Y",
   "n",
-  ctrl_d,
-  ctrl_r,
-  ctrl_u,
+  ctrl('d'),
+  ctrl('r'),
+  ctrl('u'),
   down,
   escape,
-  open,
+  ctrl('p'),
 ]
 
 test "whatever is pressed, a wage only changes or goes by a Y to a question that named it" (

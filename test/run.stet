@@ -6,10 +6,11 @@ import exec
 import io
 import extra/tui
 import ./driver { play_to_end, wait_for }
+import ./keyboard { ctrl, escape, pasted }
 
 const clerks = 500
 
-fn pasted_rows() -> Text {
+fn clerks_rows() -> Text {
   var rows = ""
   for clerk in 0..clerks {
     for day in ["Mon", "Tue", "Wed", "Thu", "Fri", "Sat", "Sun"] {
@@ -21,7 +22,7 @@ fn pasted_rows() -> Text {
 }
 
 // Each clerk has had a raise in each of ten years, and is now at 20.00.
-fn pasted_wages() -> Text {
+fn clerks_wages() -> Text {
   var lines = "Ann\t2000-01-01\t10\n"
   for clerk in 0..clerks {
     for year in 1..=10 {
@@ -67,26 +68,26 @@ fn type_a_week(folder: Path) {
   wait_for(terminal, edit screen, "Daily threshold")
   terminal.add("\rAnn\rmon\r9\r18\r".bytes)
   wait_for(terminal, edit screen, "480       60")
-  terminal.add("\r\x1b[200~{pasted_rows()}\x1b[201~\x05".bytes)
+  terminal.add("\r{pasted([clerks_rows()])}{ctrl('e')}".bytes)
   wait_for(terminal, edit screen, "Ready to export")
   terminal.add("\r".bytes)
   wait_for(terminal, edit screen, "Exported to")
-  terminal.add("\x1b".bytes)
+  terminal.add(escape.bytes)
   wait_for(terminal, edit screen, "3501 Clerk 499")
   check_export(folder)
 
-  terminal.add("\x0f\t\t\t\t150\t125\t200\r".bytes)
+  terminal.add("{ctrl('o')}\t\t\t\t150\t125\t200\r".bytes)
   wait_for(terminal, edit screen, "3,501 rows to fix")
-  terminal.add("\x10\x1b[200~{pasted_wages()}\x1b[201~".bytes)
+  terminal.add("{ctrl('p')}{pasted([clerks_wages()])}".bytes)
   wait_for(terminal, edit screen, "Added 5,001 wages")
-  terminal.add("\x1b".bytes)
+  terminal.add(escape.bytes)
   wait_for(terminal, edit screen, "changed since the export")
-  terminal.add("\x05\r".bytes)
+  terminal.add("{ctrl('e')}\r".bytes)
   wait_for(terminal, edit screen, "Exported to")
   wait_for(terminal, edit screen, "Sum of gross pay: 797595.00")
-  terminal.add("\x1b".bytes)
+  terminal.add(escape.bytes)
   wait_for(terminal, edit screen, "3501 Clerk 499")
-  terminal.add("\x11".bytes)
+  terminal.add(ctrl('q').bytes)
   play_to_end(terminal, edit screen)
   if not exec.wait_for_end(child) is :exited(0) { panic("it didn't end cleanly") }
   check_pay(folder)

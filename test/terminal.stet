@@ -3,6 +3,7 @@ import exec
 import io
 import extra/tui
 import ./driver { play_to_end, wait_for }
+import ./keyboard { ctrl }
 
 type Ending = quit | interrupt | term | hangup | sigint | sigquit | failed_save
 
@@ -28,8 +29,8 @@ fn check(ending: Ending, folder: Path) {
   terminal.add("\rAnn".bytes)
   wait_for(terminal, edit screen, "Ann_")
   match ending {
-    :quit => terminal.add("\x11".bytes)
-    :interrupt | :failed_save => terminal.add("\x03".bytes)
+    :quit => terminal.add(ctrl('q').bytes)
+    :interrupt | :failed_save => terminal.add(ctrl('c').bytes)
     :term => _ = Exec.signal(child, :term, false)
     :hangup => _ = Exec.signal(child, :hup, false)
     :sigint => _ = Exec.signal(child, :int, false)
