@@ -18,7 +18,7 @@ fn lines_of(cells: Str, rules: Rules) -> List<Text> {
 }
 
 test "with rates, each part has its percentage, and names what it outranked" {
-  rates = Rates { overtime: 150, night: 125, holiday: 140 }
+  rates = Rates { ..samples.rates, holiday: 140 }
   rules = Rules { ..Rules.usual(), holidays: [date("2027-01-05")], rates }
   expect lines_of("Ann|Mon|15|7|16-1630", rules) == [
     "Mon 15:00–16:00   60 min  ordinary 100%  within the thresholds",
@@ -68,7 +68,7 @@ test "weekly overtime says what it left out" {
 }
 
 test "the rates don't move the moment at which overtime began" {
-  rates = Rates { overtime: 150, night: 125, holiday: each(money.Percent(200), 110) }
+  rates = Rates { ..samples.rates, holiday: each(money.Percent(200), 110) }
   expect sentences(["Bob|Tue|20|6|1-1:30"], Rules {
     ..Rules.usual(),
     holidays: [date("2027-01-06")],

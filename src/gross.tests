@@ -1,7 +1,5 @@
 import ./rules { Rules }
-import ./samples { date, january, row, wage }
-
-const rates = Rates { overtime: 150, night: 125, holiday: 200 }
+import ./samples { date, january, rates, row, wage }
 
 // Works out rows such as "Mon|9|17", at a wage from the Monday.
 fn earned_for(rows: [Str], hourly: Str, offered: Rates, holidays: [Str] = []) -> Gross? {
@@ -67,6 +65,6 @@ test "a rate that's worth whole cents gets just those" {
 test "a rate is rounded once, and not at each wage" {
   own = [wage("Ann|2027-01-04|10.01"), wage("Ann|2027-01-05|10.03")]
   shifts = ["Ann|Mon|9|930", "Ann|Tue|9|930"].map(cells => row(cells).shift(january()))
-  minutes = pay.divide(shifts, january(), Rules { ..Rules.usual(), rates }, own)
+  minutes = pay.divide(shifts, january(), samples.rules_with_rates(), own)
   expect Gross.of(minutes, rates)?.pay_at(:ordinary) == 10.02
 }

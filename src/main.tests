@@ -2,16 +2,16 @@
 import extra/tui
 import server/scenarios { HostProcess, becomes_true, read_file, run_command, start_command }
 import /test/keyboard { ctrl, down, escape, home, left, pasted, up }
+import ./desk { squeezed }
 
 const monday = "Ann\rmon\r9\r18\r\r"
 const payroll_file = "shop/2027-01-04-payroll.csv"
 const this_week = "shop/2027-01-04.json"
 
-// Returns the screen, with each run of spaces as one.
 fn screen(program: HostProcess) -> Text {
   var pane = tui.Pane.new(80, 24, 0)
   _ = pane.push(program.terminal_output().bytes)
-  pane.frame(0).text().lines().map(line => line.words().list().join(" ")).join("\n")
+  squeezed(pane.frame(0).text())
 }
 
 // Types the keys, and waits for the screen to show the text.
@@ -32,11 +32,17 @@ fn open(options: Str = "--week 2027-01-06") -> HostProcess {
   program
 }
 
-// Opens a new shop, accepts the usual settings, and types a row.
-fn start_shop() -> HostProcess {
-  program = open()
+// Opens a new shop on the week that has this date, and accepts the usual settings.
+fn new_shop(date: Str = "2027-01-04") -> HostProcess {
+  program = open("--week {date}")
   press(program, "", "Daily threshold 8h")
-  press(program, "\r{monday}", "1 Ann Mon 09:00 18:00 480 60 0")
+  close_dialog(program, "\r")
+  program
+}
+
+fn shop_with_a_row() -> HostProcess {
+  program = new_shop()
+  press(program, monday, "1 Ann Mon 09:00 18:00 480 60 0")
   program
 }
 
@@ -56,7 +62,7 @@ fn on_machine(scene: fn()) { scenarios.run(main, autostart: false, scene) }
 test "what was typed is there the next time, however the program ended" with scenarios {
   ending = each("quit", "interrupt", "term", "hangup", "power")
   on_machine(() => {
-    program = start_shop()
+    program = shop_with_a_row()
     press(program, "Bo", "2 Bo_")
     match ending {
       "quit" => quit(program)
@@ -80,7 +86,7 @@ test "what was typed is there the next time, however the program ended" with sce
 test "a new week takes the last week's settings, and changing them leaves that week alone"
     with scenarios {
   on_machine(() => {
-    first = start_shop()
+    first = shop_with_a_row()
     press(first, "{ctrl('o')}{ctrl('u')}7\r", "420 120 0")
     quit(first)
 
@@ -125,7 +131,7 @@ test "a new threshold reaches a later week on which she only canceled a key, or 
     with scenarios {
   is_holiday = each(false, true)
   on_machine(() => {
-    program = start_shop()
+    program = shop_with_a_row()
     press(program, ctrl('f'), "Week of Mon 2027-01-11")
     if is_holiday {
       set_holidays(program, "2027-01-15")
@@ -158,7 +164,7 @@ fn come_back(program: HostProcess, by_quitting: Bool) -> HostProcess {
 test "a week that was left with a row keeps its settings once it's emptied" with scenarios {
   (is_exported, by_quitting) = (each(false, true), each(false, true))
   on_machine(() => {
-    first = new_shop("2027-01-04")
+    first = new_shop()
     press(first, pasted([long_monday]), "480 120 0")
     if is_exported { expect export(first)[1] == "2027-01-04,Ann,480,120,0,600" }
     press(first, "{ctrl('f')}{ctrl('o')}{ctrl('u')}10h\r{ctrl('b')}{ctrl('d')}", "Row 1")
@@ -166,7 +172,8 @@ test "a week that was left with a row keeps its settings once it's emptied" with
   })
 }
 
-test "so does one that an earlier version saved with a row, and borrowed settings" with scenarios {
+test "a week that an earlier version saved with a row keeps its borrowed settings once it's emptied"
+    with scenarios {
   by_quitting = each(false, true)
   rules = `"daily_threshold": 480, "weekly_threshold": 2400, "night": {"from": 1320, "to": 360}`
   ann = `{"name": "Ann", "day": "Mon", "start": "08:00", "finish": "18:00", "breaks": ""}`
@@ -202,7 +209,7 @@ test "a setting that's changed back settles a week, and a row that's deleted at 
 test "a change is saved even while a dialog is open" with scenarios {
   (key, title) = each((ctrl('o'), "Settings"), (ctrl('e'), "Totals"), (ctrl('w'), "escape close"))
   on_machine(() => {
-    program = start_shop()
+    program = shop_with_a_row()
     scenarios.wait(1s)
     press(program, "Bob{key}", title)
     scenarios.wait(600ms)
@@ -213,7 +220,7 @@ test "a change is saved even while a dialog is open" with scenarios {
 
 test "trying to undo in the settings doesn't send her to the shell" with scenarios {
   on_machine(() => {
-    program = start_shop()
+    program = shop_with_a_row()
     press(program, ctrl('o') + ctrl('u'), "Daily threshold none")
     program.type_text(ctrl('z'))
     scenarios.wait(1s)
@@ -275,7 +282,7 @@ test "a folder's weeks keep the day on which they start" with scenarios {
 
 test "a second copy can't open the folder while the first is typing" with scenarios {
   on_machine(() => {
-    first = start_shop()
+    first = shop_with_a_row()
     expect refusal("shop --week 2027-01-06").contains("already open")
     quit(first)
     press(open(), "", "1 Ann")
@@ -284,7 +291,7 @@ test "a second copy can't open the folder while the first is typing" with scenar
 
 test "a full disk is reported, and the sheet is saved once there's room" with scenarios {
   on_machine(() => {
-    program = start_shop()
+    program = shop_with_a_row()
     scenarios.set_disk_fault(:full)
     press(program, "Bob{ctrl('q')}", "Not saved")
     scenarios.set_disk_fault(:ok)
@@ -295,7 +302,7 @@ test "a full disk is reported, and the sheet is saved once there's room" with sc
 
 test "a sheet that can't be saved at the end is printed" with scenarios {
   on_machine(() => {
-    program = start_shop()
+    program = shop_with_a_row()
     scenarios.set_disk_fault(:full)
     program.type_text("Bob{ctrl('c')}")
     expect program.wait_for_exit(5s) == 1
@@ -319,7 +326,7 @@ test "it says so if there's no terminal" with scenarios {
 
 test "the totals are exported only once the rows are fixed" with scenarios {
   on_machine(() => {
-    program = start_shop()
+    program = shop_with_a_row()
     press(program, "Bob\rtue\r20\r{ctrl('e')}", "Fix 1 row before exporting.")
     press(program, "\r", "Finish: it has to be filled in.")
     expect read_file(payroll_file) is none
@@ -337,7 +344,7 @@ test "the totals are exported only once the rows are fixed" with scenarios {
 test "a break with pm at just one end is exported as the half hour that it was" with scenarios {
   keys = each("Ann\rMon\r5am\r6pm\r5-5:30pm\r", pasted(["Ann|Mon|5am|6pm|5-5:30pm"]))
   on_machine(() => {
-    program = new_shop("2027-01-04")
+    program = new_shop()
     press(program, keys, "1 Ann Mon 05:00 18:00 17:00-17:30 420 270 60")
     press(program, "{ctrl('e')}\r", "Exported to")
     expect read_file(payroll_file) is some(totals)
@@ -353,7 +360,7 @@ test "a row with more break than work gets a warning, and can still be exported"
     "Di|Mon|9|5",
   ]
   on_machine(() => {
-    program = new_shop("2027-01-04")
+    program = new_shop()
     press(program, "{pasted(lines)}{home}", "Ann's week: 90 ordinary, 0 overtime, 0 premium")
     expect screen(program).contains("More break (12h 30m) than work (1h 30m).")
     press(program, down, "Bob's week: 360 ordinary, 0 overtime, 0 premium")
@@ -388,7 +395,7 @@ test "a break that was saved on the 24-hour clock stays as it is" with scenarios
 
 test "she's told when the sheet no longer matches the export, even in a later run" with scenarios {
   on_machine(() => {
-    first = start_shop()
+    first = shop_with_a_row()
     press(first, "{ctrl('e')}\r", "Exported to")
     press(first, escape, "minutes exported")
     press(first, "\r\r9\r10", "changed since the export")
@@ -404,7 +411,7 @@ test "she's told when the sheet no longer matches the export, even in a later ru
 
 test "an export that fails says so" with scenarios {
   on_machine(() => {
-    program = start_shop()
+    program = shop_with_a_row()
     scenarios.wait(1s)
     scenarios.set_disk_fault(:full)
     press(program, "{ctrl('e')}\r", "Not exported")
@@ -416,7 +423,7 @@ test "an export that fails says so" with scenarios {
 
 test "she can turn to other weeks, and one that she only looks at gets no file" with scenarios {
   on_machine(() => {
-    program = start_shop()
+    program = shop_with_a_row()
     press(program, ctrl('f'), "Week of Mon 2027-01-11")
     expect not screen(program).contains("Ann")
     press(program, ctrl('b'), "1 Ann Mon 09:00 18:00")
@@ -427,7 +434,7 @@ test "she can turn to other weeks, and one that she only looks at gets no file" 
 
 test "she stays on this week if it can't be saved, or the other can't be read" with scenarios {
   on_machine(() => {
-    program = start_shop()
+    program = shop_with_a_row()
     scenarios.set_disk_fault(:full)
     press(program, "Bob{ctrl('f')}", "Not saved")
     scenarios.set_disk_fault(:ok)
@@ -439,7 +446,7 @@ test "she stays on this week if it can't be saved, or the other can't be read" w
 
 test "a shift that overlaps one in another week holds back both weeks" with scenarios {
   on_machine(() => {
-    program = start_shop()
+    program = shop_with_a_row()
     press(program, "\rsun\r22\r6{ctrl('f')}Ann\rmon\r5\r9", "overlaps another week")
     press(program, "", "in the week before, Sun 22:00 to Mon 06:00")
     press(program, ctrl('b') + ctrl('e'), "Fix 1 row before exporting.")
@@ -459,7 +466,7 @@ test "a night when the clocks change goes by the zone in TZ" with scenarios {
 
 test "the neighboring weeks' shifts are read in the same zone" with scenarios {
   scenarios.run(main, autostart: false, settings: ["TZ=EST5"], () => {
-    program = new_shop("2027-01-04")
+    program = new_shop()
     press(program, "Ann\rsun\r22\r6{ctrl('f')}Ann\rmon\r6\r9", "1 Ann Mon 06:00 9_ 180 0 0")
     press(program, "{left}559", "in the week before, Sun 22:00 to Mon 06:00")
   })
@@ -468,7 +475,7 @@ test "the neighboring weeks' shifts are read in the same zone" with scenarios {
 test "a power cut around a save leaves the old sheet or the new one" with scenarios {
   delay = each(0..12)
   on_machine(() => {
-    program = start_shop()
+    program = shop_with_a_row()
     scenarios.wait(1s)
     program.type_text("Bob")
     scenarios.wait(496ms + 2ms * delay)
@@ -481,14 +488,6 @@ test "a power cut around a save leaves the old sheet or the new one" with scenar
 
 const sunday_night = "Ann\rsun\r20\r8\r\r"
 const monday_at_nine = "mon\r9\r17\r\r"
-
-// Opens a new shop on the week that has this date, and accepts the usual settings.
-fn new_shop(date: Str) -> HostProcess {
-  program = open("--week {date}")
-  press(program, "", "Daily threshold 8h")
-  close_dialog(program, "\r")
-  program
-}
 
 fn close_dialog(program: HostProcess, keys: Str) {
   program.type_text(keys)
@@ -572,7 +571,7 @@ test "clearing the holidays asks first, and only Y removes them" with scenarios 
   dates = "2027-01-01, 2027-01-06, 2027-12-25"
   slip = "{ctrl('o')}{ctrl('u')}7h\t\t\t{ctrl('u')}\r"
   on_machine(() => {
-    first = new_shop("2027-01-04")
+    first = new_shop()
     set_holidays(first, dates)
     press(first, "Ann\rwed\r9\r17\r\r", "1 Ann Wed 09:00 17:00 0 0 480")
     press(first, slip, "Remove 3 holidays? This changes every week.")
@@ -599,7 +598,7 @@ test "clearing the holidays asks first, and only Y removes them" with scenarios 
 
 test "nothing is saved if the program ends while it's asking about holidays" with scenarios {
   on_machine(() => {
-    program = new_shop("2027-01-04")
+    program = new_shop()
     set_holidays(program, "2027-12-25")
     scenarios.wait(1s)
     before = (read_file(this_week), read_file("shop/holidays.json"))
@@ -821,7 +820,7 @@ test "no week is opened while the wages can't be read, and their file is left al
 
 test "if the wages' file is lost, she's told on any week, unless there were none" with scenarios {
   on_machine(() => {
-    quit(start_shop())
+    quit(shop_with_a_row())
     scenarios.remove_file(wages_file)
     program = open()
     add_wages(program, ["Ann|2027-01-01|20"])
@@ -847,7 +846,7 @@ test "a folder from before there were wages still opens if a distant sheet is da
 
 test "wages that can't be saved are reported, and are saved once there's room" with scenarios {
   on_machine(() => {
-    first = start_shop()
+    first = shop_with_a_row()
     scenarios.wait(1s)
     scenarios.set_disk_fault(:full)
     press(first, ctrl('p') + anns_wage, `Not saved: "shop/wages.json"`)
@@ -864,7 +863,7 @@ test "wages that can't be saved are reported, and are saved once there's room" w
 test "wages that can't be saved at the end are printed, whichever file failed" with scenarios {
   has_new_holiday = each(false, true)
   on_machine(() => {
-    program = start_shop()
+    program = shop_with_a_row()
     scenarios.wait(1s)
     scenarios.set_disk_fault(:full)
     if has_new_holiday { set_holidays(program, "2027-12-25") }
@@ -907,7 +906,7 @@ fn export(program: HostProcess, first_day: Str = "2027-01-04") -> List<Text> {
 
 test "a raise that was entered on another week splits the last night of this one" with scenarios {
   on_machine(() => {
-    program = new_shop("2027-01-04")
+    program = new_shop()
     set_rates(program)
     add_wages(program, ["Cy|2027-01-01|15.00"])
     press(program, "Cy\rsun\r20\r4\r\r{ctrl('f')}", "Week of Mon 2027-01-11")
@@ -964,7 +963,7 @@ test "a week that was exported with nine columns stays exported, until those cha
     + "night_minutes,holiday_minutes,gross_pay"
   earlier = "{titles}\r\n2027-01-04,Ann,480,240,0,720,0,0,280.00\r\n"
   on_machine(() => {
-    first = new_shop("2027-01-04")
+    first = new_shop()
     set_rates(first)
     add_wages(first, ["Ann|2027-01-01|20.00"])
     press(first, "Ann\rmon\r14\r2\r\r", "1 Ann Mon 14:00 02:00+1 480 240 0")
@@ -1008,7 +1007,7 @@ test "names that differ in the shape of a quote or a dash are exported as one pe
     ("O'Brien", "OBrien", "O'Brien,2400,0,0,2400\nOBrien,480,0,0,480"),
   )
   on_machine(() => {
-    program = new_shop("2027-01-04")
+    program = new_shop()
     press(program, pasted(six_days(name, other).map(line => line[..])), "Sat 09:00")
     expect export(program)[1..] == lines.lines().map(line => "2027-01-04,{line}")
     if other == "O´Brien" {

@@ -1,7 +1,6 @@
 import unicode
 import ./model { Calendar, Period, Shop }
 import ./pay { Totals }
-import ./rules { Rates }
 import ./samples { date, january, new_york, rows, wage }
 
 fn reviewed(lines: [Str]) -> Review { Review.of(rows(lines), january(), Rules.usual()) }
@@ -54,7 +53,7 @@ test "a night that runs into the next week can't be on both sheets" {
 
 // Ann's first wage is from the Tuesday.
 fn with_rates(lines: [Str]) -> Review {
-  rules = Rules { ..Rules.usual(), rates: Rates { overtime: 150, night: 125, holiday: 200 } }
+  rules = samples.rules_with_rates()
   Review.of(rows(lines), january(), rules, shop_wages: Wages.of([wage("Ann|2027-01-05|20")]))
 }
 
@@ -197,7 +196,7 @@ test "just the quotes, the dashes and the named look-alikes count as the keyboar
 
 test "no shape of a quote or a dash splits a person's rows, wages or shifts in other weeks" {
   shapes = each("{single_quotes}´`′ʻ", "{double_quotes}\u{2033}", "-–−")
-  rules = Rules { ..Rules.usual(), rates: Rates { overtime: 150, night: 125, holiday: 200 } }
+  rules = samples.rules_with_rates()
   (days, last_week) = (january(), Week.new(date("2026-12-28"), new_york()))
   for one in shapes.chars {
     for other in shapes.chars {

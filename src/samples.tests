@@ -4,6 +4,7 @@ import tzdata
 import zone { Zone }
 import ./entry { Entry }
 import ./money
+import ./rules { Rates, Rules }
 import ./wages { Wage }
 import ./week { Week }
 
@@ -21,6 +22,10 @@ pub fn spring() -> Week { Week.new(date("2027-03-08"), new_york()) }
 
 // On this week's Sunday, the clocks go back from 02:00 to 01:00.
 pub fn autumn() -> Week { Week.new(date("2027-11-01"), new_york()) }
+
+pub const rates = Rates { overtime: 150, night: 125, holiday: 200 }
+
+pub fn rules_with_rates() -> Rules { Rules { ..Rules.usual(), rates } }
 
 // Builds an entry from its cells, as in "Ann|Mon|9|17|12-13".
 pub fn row(cells: Str) -> Entry {

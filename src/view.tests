@@ -3,45 +3,13 @@ import time
 import /test/keyboard {
   alt, back_tab, backspace, ctrl, delete, down, end, escape, home, left, pasted, right, up,
 }
+import ./desk { Desk }
 import ./entry { Column }
 import ./model { Calendar, Period, Settings, Shop, Work }
 import ./review
 import ./rules { Night, Rates, Rules }
 import ./rules_form { Field, Form }
-import ./samples { january, rows, wage }
-
-type Desk { state: App, session: ui.Session }
-
-fn Desk.new(lines: [Str] = [], size: (Int, Int) = (80, 24)) -> Desk {
-  Desk {
-    state: App.new(january(), Rules.usual(), rows(lines)),
-    session: ui.Session.new(size, theme),
-  }
-}
-
-fn Desk.with_holidays(dates: [Text], size: (Int, Int) = (80, 24)) -> Desk {
-  rules = Rules { ..Rules.usual(), holidays: dates.map(text => samples.date(text)) }
-  Desk { state: App.new(january(), rules, []), session: ui.Session.new(size, theme) }
-}
-
-// The rates are the ticket's.
-fn Desk.with_wages(listed: [Str], lines: [Str]) -> Desk {
-  var desk = Desk.new(lines)
-  rates = Rates { overtime: 150, night: 125, holiday: 200 }
-  desk.state.set_rules(Rules { ..Rules.usual(), rates })
-  desk.state.add_wages(listed.map(cells => wage(cells)))
-  desk
-}
-
-fn Desk.frame(edit self) -> tui.Frame {
-  @session.render((edit provider) => with ui.View = edit provider { _ = show(edit @state) })
-}
-
-// Returns the screen after these keys, with each run of spaces as one.
-fn Desk.press(edit self, keys: Str) -> Text {
-  @session.send_keys(keys)
-  @frame().text().lines().map(line => line.words().list().join(" ")).join("\n")
-}
+import ./samples { january, rows }
 
 test "a row splits as it's typed" {
   var desk = Desk.new()
@@ -72,7 +40,7 @@ test "a break that has no length, or runs into the night, holds back the export"
 
 test "on the night when the clocks go back, the table says which time a row has" {
   (second, days) = (each("2nd", "2ND"), Week.new(samples.date("2026-10-26"), samples.new_york()))
-  var desk = Desk { ..Desk.new(), state: App.new(days, Rules.usual(), []) }
+  var desk = Desk.of(App.new(days, Rules.usual(), []))
   screen = desk.press("Ed\rSat\r18\r1:30 1st\r\rFay\rSat\r18\r1:30 {second}\r\r")
   expect screen.contains("1 Ed Sat 18:00 01:30 1st+1 240 0 210")
   expect screen.contains("2 Fay Sat 18:00 01:30 2nd+1 240 0 270")
@@ -80,13 +48,13 @@ test "on the night when the clocks go back, the table says which time a row has"
 
 test "1st and 2nd show even in a cell that was saved in the middle of typing" {
   entries = rows(["Ed|Sun|1:15:00 AM 1ST|1:30:00 AM 2ND"])
-  var desk = Desk { ..Desk.new(), state: App.new(samples.autumn(), Rules.usual(), entries) }
+  var desk = Desk.of(App.new(samples.autumn(), Rules.usual(), entries))
   expect desk.press("").contains("1 Ed Sun 01:15 1st 01:30 2nd 0 0 75")
 }
 
 test "a sheet without 1st or 2nd has that room for its names" {
   entries = rows(["Christopher L|Sat|22:00|06:00"])
-  var desk = Desk { ..Desk.new(), state: App.new(samples.autumn(), Rules.usual(), entries) }
+  var desk = Desk.of(App.new(samples.autumn(), Rules.usual(), entries))
   expect desk.press("").contains("1 Christopher L Sat 22:00 06:00+1 0 0 540")
 }
 
@@ -102,7 +70,7 @@ test "the cursor goes round the cells that need fixing" {
   var desk = Desk.new(["Ann|Mon|9|17", "Ann|Tue|9|late", "Bob|Moon|9|17"])
   for expected in ["late", "Mo…", "late"] {
     _ = desk.press(ctrl('g'))
-    expect ui.highlighted_text(desk.frame()).trim() == expected
+    expect desk.selection() == expected
   }
 }
 
@@ -194,7 +162,7 @@ test "a row without a wage is marked, explained and found, until the wage is add
   expect screen.contains("2 Anne Tue 9 17 ! needs a wage\n3 Gus Tue 22 6+1 ! needs a wage")
   for name in ["Anne", "Gus", "Anne"] {
     expect desk.press(ctrl('g')).contains("{name} has no wage for 2027-01-05.")
-    expect ui.highlighted_text(desk.frame()).trim() == name
+    expect desk.selection() == name
   }
 
   expect desk.press(ctrl('e')).contains("Fix 2 rows before exporting.")
@@ -215,14 +183,14 @@ test "a raise splits a shift at midnight, and the panel says so" {
 }
 
 // Opens the whole week, and returns its lines down to the first blank one.
-fn Desk.pay_lines(edit self) -> List<Text> {
-  lines = @press(ctrl('w')).replace("│", "").lines()[1..].map(line => copy line.trim())
+fn pay_lines(edit desk: Desk) -> List<Text> {
+  lines = desk.press(ctrl('w')).replace("│", "").lines()[1..].map(line => copy line.trim())
   copy lines[..lines.find("") else lines.size]
 }
 
 test "the whole week begins with the minutes for each rate and wage, and what they earned" {
   var desk = Desk.with_wages(["Cy|2027-01-01|15", "Cy|2027-01-11|16"], ["Cy|Sun|20|4"])
-  expect desk.pay_lines() == [
+  expect pay_lines(edit desk) == [
     "120 ordinary minutes at 15.00 × 100%",
     "120 night minutes at 15.00 × 125%",
     "240 night minutes at 16.00 × 125%",
@@ -234,19 +202,19 @@ test "the whole week begins with the minutes for each rate and wage, and what th
 
 test "the whole week leaves out the pay of a rate that has no minutes" {
   var desk = Desk.with_wages(["Ann|2027-01-01|20"], ["Ann|Mon|14|2"])
-  expect desk.pay_lines()[2..]
+  expect pay_lines(edit desk)[2..]
     == ["Ordinary pay: 160.00", "Overtime pay: 120.00", "Gross pay: 280.00"]
 }
 
 test "the whole week gives a rate that has minutes, even if they come to nothing" {
   var desk = Desk.with_wages(["Ann|2027-01-01|0.01"], ["Ann|Mon|21|2201"])
-  expect desk.pay_lines()[2..] == ["Ordinary pay: 0.01", "Night pay: 0.00", "Gross pay: 0.01"]
+  expect pay_lines(edit desk)[2..] == ["Ordinary pay: 0.01", "Night pay: 0.00", "Gross pay: 0.01"]
 }
 
 test "the whole week gives the pay at all four rates, in order" {
   var desk = Desk.with_wages(["Fay|2027-01-01|12"], ["Fay|Mon|8|18", "Fay|Tue|20|2"])
   desk.state.set_rules(Rules { ..desk.state.rules, holidays: [samples.date("2027-01-06")] })
-  expect desk.pay_lines()[4..] == [
+  expect pay_lines(edit desk)[4..] == [
     "Ordinary pay: 120.00",
     "Overtime pay: 36.00",
     "Night pay: 30.00",
@@ -273,7 +241,7 @@ test "someone who lacks a wage for some minutes has no gross pay, and is left ou
     ["Ann|2027-01-01|20", "Gus|2027-01-06|20"],
     ["Gus|Tue|22|6", "Ann|Mon|9|17", "Ann|Tue|9"],
   )
-  expect desk.pay_lines() == ["There's no gross pay until every worked minute has a wage."]
+  expect pay_lines(edit desk) == ["There's no gross pay until every worked minute has a wage."]
   _ = desk.press(escape)
   screen = desk.press(ctrl('e'))
   expect screen.contains("Ann 480 0 0 480 160.00 ! 1 to fix")
@@ -336,7 +304,7 @@ test "what's typed on arriving at a threshold replaces it, unless she moves into
 test "typing replaces a rate, but adds to the holidays" {
   var desk = Desk.with_wages([], [])
   _ = desk.press("{ctrl('o')}\t\t\t2027-01-01\t175\r")
-  expect desk.state.rules.rates == Rates { overtime: 175, night: 125, holiday: 200 }
+  expect desk.state.rules.rates == Rates { ..samples.rates, overtime: 175 }
   _ = desk.press("{ctrl('o')}\t\t\t, 2027-01-06\r")
   expect desk.state.dialog is none
   expect desk.state.rules.holidays == [samples.date("2027-01-01"), samples.date("2027-01-06")]
@@ -502,7 +470,7 @@ test "the rates come after the holidays, and aren't applied until all three are 
   expect desk.state.rules == Rules.usual() and desk.session.focused_name() == "holiday_rate"
   expect desk.press("2\r").contains("Holiday rate: write 100 to 1000, with at most two decimals.")
   expect not desk.press("00\r").contains("Settings")
-  expect desk.state.rules.rates == Rates { overtime: 150, night: 125, holiday: 200 }
+  expect desk.state.rules.rates == samples.rates
 }
 
 test "the settings say which of them hold for every week" {
@@ -623,7 +591,7 @@ test "times can be pasted with a no-break space before AM or PM" {
   expect screen.contains("1 Di Tue 09:00 17:30 12:00-12:30 480 0 0")
 }
 
-test "so can the night hours" {
+test "the night hours can be pasted with a no-break space before AM or PM" {
   var desk = Desk.new(["Ann|Mon|20|6"])
   screen = desk.press("{ctrl('o')}\t\t{pasted(["10\u{202f}PM-5\u{202f}AM"])}\r")
   expect screen.contains("1 Ann Mon 20 6+1 120 60 420")
@@ -693,9 +661,7 @@ test "after any keys on any screen, what's shown is worked out from the rows as 
 }
 
 // The screen is tall enough for all of a drawn shop's explanations.
-fn Desk.of(shop: Shop) -> Desk {
-  Desk { state: shop.opened(), session: ui.Session.new((80, 150), theme) }
-}
+fn tall_desk(shop: Shop) -> Desk { Desk.of(shop.opened(), (80, 150)) }
 
 // Expects just these sentences or lines to have the `mark`, in this order. A sentence may wrap.
 fn expect_only(screen: Str, mark: Str, expected: [Text]) {
@@ -730,7 +696,7 @@ fn expect_panel(shop: Shop, row: Size, screen: Str) {
 
 test "the panel explains each row as the model does" (seed: u64, calendar: Calendar) {
   shop = model.draw_shop(seed, calendar)
-  var desk = Desk.of(shop)
+  var desk = tall_desk(shop)
   for row in 0..shop.rows.size {
     expect_panel(shop, row, desk.press(if row == 0 { "" } else { down }))
   }
@@ -761,7 +727,7 @@ test "just the complete rows with more break than work are warned of, in the pan
   var rng = random.new(seed), shop = model.draw_shop(seed, calendar)
   for edit work in shop.rows { work.breaks = draw_long_breaks(edit rng, work.whole) }
 
-  var desk = Desk { ..Desk.new(), state: shop.opened() }, warned = List<Text>()
+  var desk = Desk.of(shop.opened()), warned = List<Text>()
   for row, work in shop.rows {
     (resting, working) = work.break_and_work()
     is_warned = work.is_complete() and resting > working
@@ -800,7 +766,7 @@ test "at 80 columns, a row around a clock change shows all its times and figures
   settings = Settings { daily: 60, weekly: none, night: Period { from: 0, to: 90 }, holidays: [] }
   in_week = works.filter(work => 0 <= calendar.day(work.whole.from) < 7)
   shop = Shop { calendar, settings, rows: in_week, elsewhere: [] }
-  var desk = Desk.of(shop)
+  var desk = tall_desk(shop)
   screen = desk.press("")
   for row, work in in_week {
     typed = work.typed(calendar)
@@ -825,7 +791,7 @@ test "a person's whole week is explained as the model does" (seed: u64, calendar
     parts.append(shop.parts(row, worked))
   }
 
-  var desk = Desk.of(shop)
+  var desk = tall_desk(shop)
   screen = desk.press(ctrl('w'))
   expect_only(screen, "overtime began", shop.onsets(worked))
   expect_only(screen, "day, row ", headings)
@@ -842,7 +808,7 @@ test "an exported line's amounts add up to its gross pay, and are those of the w
 ) {
   shop = model.draw_shop(seed, calendar)
   first = shop.rows.first() else return
-  var desk = Desk.of(shop)
+  var desk = tall_desk(shop)
   report = desk.state.report() else return
   if shop.settings.percentages is none { return }
 
@@ -882,13 +848,13 @@ data Draft { shop: Shop, rows: List<Work?>, history: List<List<Work?>> = [] }
 
 fn Draft.current(self) -> Shop { Shop { ..@shop, rows: @rows.filter_map(work => copy work) } }
 
-fn Desk.go_to(edit self, row: Size, column: Column) -> Text {
-  moves = Int(column) - Int(@state.grid.cursor.column)
+fn go_to(edit desk: Desk, row: Size, column: Column) -> Text {
+  moves = Int(column) - Int(desk.state.grid.cursor.column)
   sideways = (if moves > 0 { "\t" } else { left }).repeat(moves.abs())
-  @press("{sideways}{home}{down.repeat(row)}")
+  desk.press("{sideways}{home}{down.repeat(row)}")
 }
 
-fn Desk.type_settings(edit self, settings: Settings, calendar: Calendar) -> Text {
+fn type_settings(edit desk: Desk, settings: Settings, calendar: Calendar) -> Text {
   night = settings.night.map(
     hours => [hours.from, hours.to % 1440].map(at => model.hours_and_minutes(at)).join("-")
   )
@@ -901,7 +867,7 @@ fn Desk.type_settings(edit self, settings: Settings, calendar: Calendar) -> Text
     settings.percentages.map(all => model.two_decimals(all.night)) else "",
     settings.percentages.map(all => model.two_decimals(all.holiday)) else "",
   ]
-  @press("{ctrl('o')}{fields.map(text => "{ctrl('u')}{text}").join("\t")}\r")
+  desk.press("{ctrl('o')}{fields.map(text => "{ctrl('u')}{text}").join("\t")}\r")
 }
 
 // Makes the change on a drawn row, both by keys and in the model.
@@ -909,17 +875,17 @@ fn Draft.change(edit self, edit desk: Desk, change: Change, edit rng: Rng) {
   calendar = @shop.calendar
   row = rng.below(@rows.size + 1)
   before = copy @rows
-  _ = desk.go_to(row, :person)
+  _ = go_to(edit desk, row, :person)
   match change {
     :settings => {
       var drawn = model.draw_settings(edit rng)
-      var screen = desk.type_settings(drawn, calendar)
+      var screen = type_settings(edit desk, drawn, calendar)
       if drawn.has_noon_in_night() and drawn.night != @shop.settings.night {
         // She gives up those night hours, and keeps her other changes.
         expect screen.contains("can't include noon")
         _ = desk.press(escape)
         drawn.night = @shop.settings.night
-        screen = desk.type_settings(drawn, calendar)
+        screen = type_settings(edit desk, drawn, calendar)
       }
 
       is_removing = @shop.settings.holidays.any(day => not drawn.holidays.has(day))
@@ -954,7 +920,7 @@ fn Draft.change(edit self, edit desk: Desk, change: Change, edit rng: Rng) {
     :rename | :move_finish | :clear_finish | :erase_breaks => {
       var work = (@rows.get(row) else return) else return
       (column, keys) = retype(edit work, change, calendar, edit rng) else return
-      _ = desk.go_to(row, column)
+      _ = go_to(edit desk, row, column)
       _ = desk.press(keys)
       @rows[row] = work
     }
@@ -1063,7 +1029,7 @@ test "the figures follow each edit, paste, undo and change of settings or wages"
 ) {
   var rng = random.new(seed)
   shop = model.draw_shop(seed, calendar)
-  var desk = Desk.of(shop), draft = Draft { shop, rows: shop.rows.map(work => some(work)) }
+  var desk = tall_desk(shop), draft = Draft { shop, rows: shop.rows.map(work => some(work)) }
   for change in changes {
     draft.change(edit desk, change, edit rng)
     draft.expect_shown(edit desk)

@@ -1,0 +1,49 @@
+// Runs the views without a terminal or a folder, for the tests of what's drawn and what keys do.
+import extra/term_ui as ui
+import extra/tui
+import ./app { App }
+import ./rules { Rules }
+import ./samples { date, january, rows, wage }
+import ./view
+
+pub data Desk { state: App, session: ui.Session }
+
+pub fn Desk.of(take state: App, size: (Int, Int) = (80, 24)) -> Desk {
+  Desk { state, session: ui.Session.new(size, view.theme) }
+}
+
+// Shows rows such as "Ann|Mon|9|17" in a January week, with a new shop's settings.
+pub fn Desk.new(lines: [Str] = [], size: (Int, Int) = (80, 24)) -> Desk {
+  Desk.of(App.new(january(), Rules.usual(), rows(lines)), size)
+}
+
+pub fn Desk.with_holidays(dates: [Text], size: (Int, Int) = (80, 24)) -> Desk {
+  rules = Rules { ..Rules.usual(), holidays: dates.map(text => date(text)) }
+  Desk.of(App.new(january(), rules, []), size)
+}
+
+// The week has the sample rates, and the shop has wages such as "Ann|2027-01-01|20".
+pub fn Desk.with_wages(listed: [Str], lines: [Str]) -> Desk {
+  var desk = Desk.new(lines)
+  desk.state.set_rules(samples.rules_with_rates())
+  desk.state.add_wages(listed.map(cells => wage(cells)))
+  desk
+}
+
+fn Desk.frame(edit self) -> tui.Frame {
+  @session.render((edit provider) => with ui.View = edit provider { _ = view.show(edit @state) })
+}
+
+// Returns the screen after these keys.
+pub fn Desk.press(edit self, keys: Str) -> Text {
+  @session.send_keys(keys)
+  squeezed(@frame().text())
+}
+
+// Returns the cell or the line that's in reverse video.
+pub fn Desk.selection(edit self) -> Text { squeezed(ui.highlighted_text(@frame())) }
+
+// Makes each run of spaces one, so that a test doesn't depend on the columns' widths.
+pub fn squeezed(text: Str) -> Text {
+  text.lines().map(line => line.words().list().join(" ")).join("\n")
+}
