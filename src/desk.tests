@@ -1,7 +1,9 @@
 // Runs the views without a terminal or a folder, for the tests of what's drawn and what keys do.
 import extra/term_ui as ui
 import extra/tui
+import /test/keyboard { ctrl }
 import ./app { App }
+import ./model { Shop }
 import ./rules { Rules }
 import ./samples { date, january, rows, wage }
 import ./view
@@ -30,6 +32,9 @@ pub fn Desk.with_wages(listed: [Str], lines: [Str]) -> Desk {
   desk
 }
 
+// The screen is tall enough for all of a drawn shop's explanations.
+pub fn Desk.with_shop(shop: Shop) -> Desk { Desk.of(shop.opened(), (80, 150)) }
+
 fn Desk.frame(edit self) -> tui.Frame {
   @session.render((edit provider) => with ui.View = edit provider { _ = view.show(edit @state) })
 }
@@ -43,7 +48,24 @@ pub fn Desk.press(edit self, keys: Str) -> Text {
 // Returns the cell or the line that's in reverse video.
 pub fn Desk.selection(edit self) -> Text { squeezed(ui.highlighted_text(@frame())) }
 
+// Opens the whole week, and returns its lines down to the first blank one.
+pub fn Desk.pay_lines(edit self) -> List<Text> {
+  lines = @press(ctrl('w')).replace("│", "").lines()[1..].map(line => copy line.trim())
+  copy lines[..lines.find("") else lines.size]
+}
+
 // Makes each run of spaces one, so that a test doesn't depend on the columns' widths.
 pub fn squeezed(text: Str) -> Text {
   text.lines().map(line => line.words().list().join(" ")).join("\n")
+}
+
+// Expects just these sentences or lines to have the `mark`, in this order. A sentence may wrap.
+pub fn expect_only(screen: Str, mark: Str, expected: [Text]) {
+  unwrapped = screen.replace("│", "").words().list().join(" ")
+  expect unwrapped.count(mark) == expected.size
+  var rest = unwrapped[..]
+  for text in expected {
+    expect rest.contains("{text} ")
+    rest = rest.cut_text(text).1 else ""
+  }
 }

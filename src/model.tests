@@ -256,6 +256,9 @@ pub fn split(minutes: [Worked]) -> List<Int> {
   ["ordinary", "overtime", "premium"].map(rate => minutes.count(minute => minute.rate() == rate))
 }
 
+// Returns the same, as the screen shows them.
+pub fn figures(minutes: [Worked]) -> Text { split(minutes).map(count => "{count}").join(" ") }
+
 // Returns the gross pay in cents, if the week has rates and every minute has a wage.
 pub fn Shop.gross(self, worked: [Worked]) -> Int? {
   all = try @settings.percentages

@@ -1,11 +1,10 @@
 import random { Rng }
-import time
 import /test/keyboard { backspace, ctrl, delete, down, end, escape, home, left, pasted, up }
-import ./desk { Desk }
+import ./desk { Desk, expect_only }
 import ./entry { Column }
 import ./model { Calendar, Period, Settings, Shop, Work }
 import ./review
-import ./rules { Rates, Rules }
+import ./rules { Rules }
 import ./samples { january, rows }
 
 test "a row splits as it's typed" {
@@ -77,78 +76,6 @@ test "an arrow ends the typing, and Escape cancels it" {
   expect desk.press("{up}7{escape}").contains("1 Ann Mon 08:30 17 480 30 0")
 }
 
-const long_week = [
-  "Ann|Mon|8|18",
-  "Ann|Tue|9|17",
-  "Ann|Wed|9|17",
-  "Ann|Thu|9|17",
-  "Ann|Fri|9|13",
-  "Ann|Sat|16|23|19-1930",
-]
-
-test "the panel says when overtime began and why, as the row is typed" {
-  var desk = Desk.new()
-  expect desk.press("Ann\rmo\r9\r").contains("Finish: it has to be filled in.")
-  expect desk.press("17").contains("No overtime in this shift.")
-  screen = desk.press("30")
-  expect screen.contains("Daily overtime began Mon 17:00, after 8h of work for Monday.")
-  expect screen.contains("Mon 17:00–17:30 30 min overtime past the daily threshold")
-  expect screen.contains("Ann's week: 480 ordinary, 30 overtime, 0 premium")
-}
-
-test "the panel shows weekly overtime, and not another day's" {
-  var desk = Desk.new(long_week)
-  screen = desk.press(down.repeat(5))
-  expect screen.contains("Weekly overtime began Sat 20:30") and not screen.contains("began Mon")
-  expect screen.contains("Sat 22:00–23:00 60 min premium night hours, outranks weekly overtime")
-}
-
-test "the panel warns that a person's other rows need fixing" {
-  var desk = Desk.new(["Ann|Mon|9|17", "Ann|Tue|9|12", "Ann|Tue|11|13"])
-  expect desk.press("").contains("it leaves out 2 rows to fix")
-  expect desk.press(down).contains("This shift overlaps row 3, Tue 11–13.")
-}
-
-test "the whole week can be read, and keys don't reach the sheet meanwhile" {
-  var desk = Desk.new(long_week)
-  screen = desk.press("{ctrl('w')}x")
-  expect screen.contains("Daily overtime began Mon 16:00") and screen.contains("Monday, row 1: 10h")
-  expect desk.press(end).contains("Saturday, row 6: 6h 30m")
-  expect desk.press(escape).contains("1 Ann Mon 8 18")
-}
-
-test "the whole week shows the longest reason in full, even beside a scrollbar" {
-  var desk = Desk.new(["Ann|Mon|1|9", "Ann|Tue|1|23", "Ann|Wed|1|23", "Ann|Thu|1|23"])
-  desk.state.set_rules(Rules {
-    ..Rules.usual(),
-    weekly_threshold: 60,
-    holidays: [january().date(0)],
-  })
-
-  expect desk.press(ctrl('w')).contains("240 min premium holiday night, outranks weekly overtime")
-}
-
-test "with rates, the longest reasons still fit in the panel and the whole week" {
-  (rates, expected) = each(
-    (
-      Rates { overtime: 999.99, night: 100, holiday: 100 },
-      "overtime 999.99% weekly, outranks holiday, night",
-    ),
-    (
-      Rates { overtime: 100, night: 999.99, holiday: 100 },
-      "night 999.99% outranks holiday, weekly overtime",
-    ),
-    (
-      Rates { overtime: 100, night: 100, holiday: 999.99 },
-      "holiday 999.99% outranks night, weekly overtime",
-    ),
-  )
-  var desk = Desk.new(["Ann|Mon|1|9", "Ann|Tue|1|23", "Ann|Wed|1|23", "Ann|Thu|1|23"])
-  holidays: List<time.Date> = [january().date(0)]
-  desk.state.set_rules(Rules { ..Rules.usual(), weekly_threshold: 60, holidays, rates })
-  expect desk.press("").contains(expected) and desk.press(ctrl('w')).contains(expected)
-}
-
 test "a row without a wage is marked, explained and found, until the wage is added" {
   var desk = Desk.with_wages(
     ["Ann|2027-01-01|20", "Gus|2027-01-06|20"],
@@ -166,84 +93,6 @@ test "a row without a wage is marked, explained and found, until the wage is add
   _ = desk.press("\r{ctrl('p')}Gus\r2027-01-05\r19\r")
   screen = desk.press(escape)
   expect screen.contains("1 row to fix") and screen.contains("3 Gus Tue 22 6+1 0 0 480")
-}
-
-test "a raise splits a shift at midnight, and the panel says so" {
-  var desk = Desk.with_wages(["Cy|2027-01-01|15", "Cy|2027-01-11|16"], ["Cy|Sun|20|4"])
-  screen = desk.press("")
-  expect screen.contains("From 2027-01-11, the wage is 16.00.")
-  expect screen.contains("Sun 22:00–00:00 120 min night 125% night hours")
-  expect screen.contains("Mon 00:00–04:00 240 min night 125% night hours")
-
-  desk.state.set_rules(Rules.usual())
-  expect desk.press("").contains("Sun 22:00–04:00 360 min premium night hours")
-}
-
-// Opens the whole week, and returns its lines down to the first blank one.
-fn pay_lines(edit desk: Desk) -> List<Text> {
-  lines = desk.press(ctrl('w')).replace("│", "").lines()[1..].map(line => copy line.trim())
-  copy lines[..lines.find("") else lines.size]
-}
-
-test "the whole week begins with the minutes for each rate and wage, and what they earned" {
-  var desk = Desk.with_wages(["Cy|2027-01-01|15", "Cy|2027-01-11|16"], ["Cy|Sun|20|4"])
-  expect pay_lines(edit desk) == [
-    "120 ordinary minutes at 15.00 × 100%",
-    "120 night minutes at 15.00 × 125%",
-    "240 night minutes at 16.00 × 125%",
-    "Ordinary pay: 30.00",
-    "Night pay: 117.50",
-    "Gross pay: 147.50",
-  ]
-}
-
-test "the whole week leaves out the pay of a rate that has no minutes" {
-  var desk = Desk.with_wages(["Ann|2027-01-01|20"], ["Ann|Mon|14|2"])
-  expect pay_lines(edit desk)[2..]
-    == ["Ordinary pay: 160.00", "Overtime pay: 120.00", "Gross pay: 280.00"]
-}
-
-test "the whole week gives a rate that has minutes, even if they come to nothing" {
-  var desk = Desk.with_wages(["Ann|2027-01-01|0.01"], ["Ann|Mon|21|2201"])
-  expect pay_lines(edit desk)[2..] == ["Ordinary pay: 0.01", "Night pay: 0.00", "Gross pay: 0.01"]
-}
-
-test "the whole week gives the pay at all four rates, in order" {
-  var desk = Desk.with_wages(["Fay|2027-01-01|12"], ["Fay|Mon|8|18", "Fay|Tue|20|2"])
-  desk.state.set_rules(Rules { ..desk.state.rules, holidays: [samples.date("2027-01-06")] })
-  expect pay_lines(edit desk)[4..] == [
-    "Ordinary pay: 120.00",
-    "Overtime pay: 36.00",
-    "Night pay: 30.00",
-    "Holiday pay: 48.00",
-    "Gross pay: 234.00",
-  ]
-}
-
-test "the totals add up the amounts that are paid, each of which was rounded once" {
-  var lines = List<Text>()
-  for name in ["Di", "Ed"] {
-    for day in ["Mon", "Tue", "Wed", "Thu", "Fri"] { lines.push("{name}|{day}|9|9:30") }
-  }
-
-  listed = ["Di|2027-01-01|10.01", "Ed|2027-01-01|10.01"]
-  var desk = Desk.with_wages(listed, lines.map(line => line[..]))
-  screen = desk.press(ctrl('e'))
-  expect screen.contains("Di 150 0 0 150 25.03") and screen.contains("Ed 150 0 0 150 25.03")
-  expect screen.contains("Sum of gross pay: 50.06 │")
-}
-
-test "someone who lacks a wage for some minutes has no gross pay, and is left out of the sum" {
-  var desk = Desk.with_wages(
-    ["Ann|2027-01-01|20", "Gus|2027-01-06|20"],
-    ["Gus|Tue|22|6", "Ann|Mon|9|17", "Ann|Tue|9"],
-  )
-  expect pay_lines(edit desk) == ["There's no gross pay until every worked minute has a wage."]
-  _ = desk.press(escape)
-  screen = desk.press(ctrl('e'))
-  expect screen.contains("Ann 480 0 0 480 160.00 ! 1 to fix")
-  expect screen.contains("Gus 0 0 480 480 no wage ! 1 to fix")
-  expect screen.contains("Sum of gross pay: 160.00, leaving out 1 person with no wage")
 }
 
 test "the panel points out a shift that may have been meant to end in the afternoon" {
@@ -364,48 +213,6 @@ test "after any keys on any screen, what's shown is worked out from the rows as 
   }
 }
 
-// The screen is tall enough for all of a drawn shop's explanations.
-fn tall_desk(shop: Shop) -> Desk { Desk.of(shop.opened(), (80, 150)) }
-
-// Expects just these sentences or lines to have the `mark`, in this order. A sentence may wrap.
-fn expect_only(screen: Str, mark: Str, expected: [Text]) {
-  unwrapped = screen.replace("│", "").words().list().join(" ")
-  expect unwrapped.count(mark) == expected.size
-  var rest = unwrapped[..]
-  for text in expected {
-    expect rest.contains("{text} ")
-    rest = rest.cut_text(text).1 else ""
-  }
-}
-
-fn expect_panel(shop: Shop, row: Size, screen: Str) {
-  own = shop.rows[row]
-  if not shop.is_paid(row) {
-    expect not screen.contains(" min ") and not screen.contains("overtime began")
-    return
-  }
-
-  worked = shop.worked(own.person())
-  onsets = shop.onsets(worked, shop.calendar.day(own.whole.from))
-  expect_only(screen, " min ", shop.parts(row, worked))
-  expect_only(screen, "overtime began", onsets)
-  expect screen.contains("No overtime in this shift.") == onsets.is_empty()
-
-  missing = shop.day_without_wage(row).map(day => "has no wage for {shop.calendar.date(day)}.")
-  expect_only(screen, "has no wage", if missing is some(text) { [text] } else { [] })
-
-  rates = model.split(worked)
-  expect screen.contains("'s week: {rates[0]} ordinary, {rates[1]} overtime, {rates[2]} premium")
-}
-
-test "the panel explains each row as the model does" (seed: u64, calendar: Calendar) {
-  shop = model.draw_shop(seed, calendar)
-  var desk = tall_desk(shop)
-  for row in 0..shop.rows.size {
-    expect_panel(shop, row, desk.press(if row == 0 { "" } else { down }))
-  }
-}
-
 // Returns up to three breaks. Most often they take half of the shift, or miss that by a minute.
 fn draw_long_breaks(edit rng: Rng, whole: Period) -> List<Period> {
   length = whole.to - whole.from
@@ -470,63 +277,13 @@ test "at 80 columns, a row around a clock change shows all its times and figures
   settings = Settings { daily: 60, weekly: none, night: Period { from: 0, to: 90 }, holidays: [] }
   in_week = works.filter(work => 0 <= calendar.day(work.whole.from) < 7)
   shop = Shop { calendar, settings, rows: in_week, elsewhere: [] }
-  var desk = tall_desk(shop)
+  var desk = Desk.with_shop(shop)
   screen = desk.press("")
   for row, work in in_week {
     typed = work.typed(calendar)
     mark = if calendar.day(work.whole.to - 1) > calendar.day(work.whole.from) { "+1" } else { "" }
     times = "{typed.start} {typed.finish}{mark} {typed.breaks}".trim()
-    expect screen.lines()[2 + row].ends_with(" {times} {figures(shop.worked(work.person()))}")
-  }
-}
-
-test "a person's whole week is explained as the model does" (seed: u64, calendar: Calendar) {
-  shop = model.draw_shop(seed, calendar)
-  first = shop.rows.first() else return
-  worked = shop.worked(first.person())
-  var headings = List<Text>(), parts = List<Text>()
-  for row in List
-      .filled_by(shop.rows.size, row => row)
-      .sorted_by(row => shop.rows[row].whole.from) {
-    own = shop.rows[row]
-    if own.person() != first.person() or not shop.is_paid(row) { continue }
-    length = model.length(worked.count(minute => minute.row == row))
-    headings.push("{calendar.day_name(calendar.day(own.whole.from))}, row {row + 1}: {length}")
-    parts.append(shop.parts(row, worked))
-  }
-
-  var desk = tall_desk(shop)
-  screen = desk.press(ctrl('w'))
-  expect_only(screen, "overtime began", shop.onsets(worked))
-  expect_only(screen, "day, row ", headings)
-  expect_only(screen, " × ", shop.working(worked))
-  gross = shop.gross(worked).map(cents => "Gross pay: {model.two_decimals(cents)}")
-  expect_only(screen, "Gross pay", if gross is some(text) { [text] } else { [] })
-  expect_only(screen, " pay: ", shop.slip(worked))
-  expect_only(screen, " min ", parts)
-}
-
-test "an exported line's amounts add up to its gross pay, and are those of the whole week" (
-  seed: u64,
-  calendar: Calendar,
-) {
-  shop = model.draw_shop(seed, calendar)
-  first = shop.rows.first() else return
-  var desk = tall_desk(shop)
-  report = desk.state.report() else return
-  if shop.settings.percentages is none { return }
-
-  screen = desk.press(ctrl('w'))
-  for line in report.csv.lines()[1..] {
-    cells = line.split(',').list()
-    cents = cells[8..].map(cell => cell.replace(".", "").to_int() else panic("it's an amount"))
-    expect cents.size == 5 and cents[1..].sum() == cents[0]
-    if cells[1].lower_ascii() != first.person() { continue }
-
-    for at, title in ["Gross", "Ordinary", "Overtime", "Night", "Holiday"] {
-      shown = screen.cut_text("{title} pay: ").1?.words().first() else "0.00"
-      expect shown == cells[8 + at]
-    }
+    expect screen.lines()[2 + row].ends_with(" {times} {model.figures(shop.worked(work.person()))}")
   }
 }
 
@@ -681,10 +438,6 @@ fn retype(edit work: Work, change: Change, calendar: Calendar, edit rng: Rng) ->
   }
 }
 
-fn figures(minutes: [model.Worked]) -> Text {
-  model.split(minutes).map(count => "{count}").join(" ")
-}
-
 // Expects the rows, the totals and the report to have the model's figures.
 fn Draft.expect_shown(self, edit desk: Desk) {
   shop = @current()
@@ -702,7 +455,7 @@ fn Draft.expect_shown(self, edit desk: Desk) {
 
     share = shop.worked(work.person()).filter(minute => minute.row == row)
     expect lines[position].contains(" ! ") == shop.needs_fixing(row)
-    if not shop.needs_fixing(row) { expect lines[position].ends_with(" {figures(share)}") }
+    if not shop.needs_fixing(row) { expect lines[position].ends_with(" {model.figures(share)}") }
     row += 1
   }
 
@@ -716,7 +469,7 @@ fn Draft.expect_shown(self, edit desk: Desk) {
     gross = shop.gross(worked)
     sum += gross else 0
     pay = if has_rates { gross.map(cents => model.two_decimals(cents)) else "no wage" } else { "" }
-    expect totals.contains("│ {person} {figures(worked)} {worked.size} {pay}")
+    expect totals.contains("│ {person} {model.figures(worked)} {worked.size} {pay}")
       == shop.rows.any(work => work.person() == person)
   }
 
@@ -733,7 +486,7 @@ test "the figures follow each edit, paste, undo and change of settings or wages"
 ) {
   var rng = random.new(seed)
   shop = model.draw_shop(seed, calendar)
-  var desk = tall_desk(shop), draft = Draft { shop, rows: shop.rows.map(work => some(work)) }
+  var desk = Desk.with_shop(shop), draft = Draft { shop, rows: shop.rows.map(work => some(work)) }
   for change in changes {
     draft.change(edit desk, change, edit rng)
     draft.expect_shown(edit desk)
