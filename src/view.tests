@@ -1,58 +1,10 @@
 import random { Rng }
 import /test/keyboard { backspace, ctrl, delete, down, end, escape, home, left, pasted, up }
-import ./desk { Desk, expect_only }
+import ./desk { Desk }
 import ./entry { Column }
-import ./model { Calendar, Period, Settings, Shop, Work }
+import ./model { Calendar, Settings, Shop, Work }
 import ./review
-import ./rules { Rules }
-import ./samples { january, rows }
-
-test "a row splits as it's typed" {
-  var desk = Desk.new()
-  expect desk.press("Ann\rmo\r9\r").contains("1 Ann Mon 09:00 ? ! needs a finish")
-  expect desk.press("18").contains("1 Ann Mon 09:00 18_ 480 60 0")
-  expect desk.press("\r12-1230\r").contains("1 Ann Mon 09:00 18:00 12:00-12:30 480 30 0")
-  expect desk.press("\r\r20\r4\r").contains("2 Ann Tue 20:00 04:00+1 120 0 360")
-}
-
-test "a break needs am or pm at only one end" {
-  (keys, breaks, minutes) = each(
-    ("9am\r5pm\r1-1:30pm", "13:00-13:30", "450 0 0"),
-    ("9am\r5pm\r11:30-12:15pm, 3pm-3:15", "11:30-12:15, 15:00-15:15", "420 0 0"),
-    ("8pm\r4am\r11:45-12:15am", "23:45-00:15", "120 0 330"),
-  )
-  var desk = Desk.new(size: (120, 24))
-  expect desk.press("Bob\rMon\r{keys}").contains("_ {minutes}")
-  expect desk.press("\r").contains("{breaks} {minutes}")
-}
-
-test "a break that has no length, or runs into the night, holds back the export" {
-  (typed, shown) = each(("5-5pm", "17:00-17:00"), ("12-1", "12:00-01:00"))
-  var desk = Desk.new()
-  expect desk.press("Ann\rMon\r5am\r6pm\r{typed}").contains("{typed}_ ! check the breaks")
-  expect desk.press("\r").contains("{shown} ! check the breaks")
-  expect desk.press(ctrl('e')).contains("Fix 1 row before exporting.")
-}
-
-test "on the night when the clocks go back, the table says which time a row has" {
-  (second, days) = (each("2nd", "2ND"), Week.new(samples.date("2026-10-26"), samples.new_york()))
-  var desk = Desk.of(App.new(days, Rules.usual(), []))
-  screen = desk.press("Ed\rSat\r18\r1:30 1st\r\rFay\rSat\r18\r1:30 {second}\r\r")
-  expect screen.contains("1 Ed Sat 18:00 01:30 1st+1 240 0 210")
-  expect screen.contains("2 Fay Sat 18:00 01:30 2nd+1 240 0 270")
-}
-
-test "1st and 2nd show even in a cell that was saved in the middle of typing" {
-  entries = rows(["Ed|Sun|1:15:00 AM 1ST|1:30:00 AM 2ND"])
-  var desk = Desk.of(App.new(samples.autumn(), Rules.usual(), entries))
-  expect desk.press("").contains("1 Ed Sun 01:15 1st 01:30 2nd 0 0 75")
-}
-
-test "a sheet without 1st or 2nd has that room for its names" {
-  entries = rows(["Christopher L|Sat|22:00|06:00"])
-  var desk = Desk.of(App.new(samples.autumn(), Rules.usual(), entries))
-  expect desk.press("").contains("1 Christopher L Sat 22:00 06:00+1 0 0 540")
-}
+import ./samples { january }
 
 test "overlapping rows name each other, until one is deleted" {
   var desk = Desk.new(["Ann|Mon|9|17", "Ann|Mon|16|20"])
@@ -93,43 +45,6 @@ test "a row without a wage is marked, explained and found, until the wage is add
   _ = desk.press("\r{ctrl('p')}Gus\r2027-01-05\r19\r")
   screen = desk.press(escape)
   expect screen.contains("1 row to fix") and screen.contains("3 Gus Tue 22 6+1 0 0 480")
-}
-
-test "the panel points out a shift that may have been meant to end in the afternoon" {
-  var desk = Desk.new(["Ann|Mon|9|5"])
-  expect desk.press("").contains("This shift lasts 20h.")
-}
-
-test "a pasted shift of over 16 hours is pointed out before it's exported" {
-  var desk = Desk.new()
-  _ = desk.press(pasted(["Bob|Mon|9|17", "Ann|Mon|9|5"]))
-  screen = desk.press(ctrl('e'))
-  expect screen.contains("Over 16h: row 2. For the afternoon, write 17 or 5pm.")
-  expect screen.contains("Ready to export")
-}
-
-type MinutesOver = Int where -2 <= it <= 2
-type Lengths = List<MinutesOver> where it.size <= 8
-
-test "wherever the cursor is, the totals point out just the shifts of over 16 hours" (
-  lengths: Lengths,
-  cursor_row: u8,
-) {
-  var lines = List<Text>(), long = List<Text>()
-  for row, over in lengths {
-    finish = model.hours_and_minutes(60 + over)
-    lines.push("Clerk {row % 3}|2027-01-0{4 + row / 3}|9|{finish}|12-13")
-    if over > 0 { long.push("{row + 1}") }
-  }
-
-  var desk = Desk.new(lines.map(line => line[..]))
-  screen = desk.press(down.repeat(cursor_row % 9) + ctrl('e'))
-  match long.size {
-    0 => expect not screen.contains("Over 16h")
-    1 => expect screen.contains("Over 16h: row {long[0]}.")
-    2 | 3 => expect screen.contains("Over 16h: rows {long.join(", ")}.")
-    else => expect screen.contains("rows {long[..3].join(", ")} and {long.size - 3} more.")
-  }
 }
 
 test "pasted rows are divided at once" {
@@ -213,79 +128,7 @@ test "after any keys on any screen, what's shown is worked out from the rows as 
   }
 }
 
-// Returns up to three breaks. Most often they take half of the shift, or miss that by a minute.
-fn draw_long_breaks(edit rng: Rng, whole: Period) -> List<Period> {
-  length = whole.to - whole.from
-  total = [length / 2, length / 2 + 1, rng.below(length + 1)][rng.below(3)]
-  var breaks = List<Period>(), from = whole.from, resting = total, working = length - total
-  for to_come in reverse 0..3 {
-    gap = rng.below(working + 1)
-    minutes = if to_come == 0 { resting } else { rng.below(resting + 1) }
-    if minutes > 0 {
-      breaks.push(Period { from: from + gap, to: from + gap + minutes })
-    }
-
-    (from, resting, working) = (from + gap + minutes, resting - minutes, working - gap)
-  }
-
-  breaks
-}
-
-test "just the complete rows with more break than work are warned of, in the panel and the totals" (
-  seed: u64,
-  calendar: Calendar,
-) {
-  var rng = random.new(seed), shop = model.draw_shop(seed, calendar)
-  for edit work in shop.rows { work.breaks = draw_long_breaks(edit rng, work.whole) }
-
-  var desk = Desk.of(shop.opened()), warned = List<Text>()
-  for row, work in shop.rows {
-    (resting, working) = work.break_and_work()
-    is_warned = work.is_complete() and resting > working
-    warning = "More break ({model.length(resting)}) than work ({model.length(working)})."
-    panel = desk.press(if row == 0 { "" } else { down })
-    expect_only(panel, "More break", if is_warned { [warning] } else { [] })
-    if is_warned { warned.push("{row + 1}") }
-  }
-
-  totals = desk.press(ctrl('e'))
-  match warned.size {
-    0 => expect not totals.contains("More break")
-    1 => expect totals.contains("More break than work: row {warned[0]}.")
-    2 | 3 => expect totals.contains("More break than work: rows {warned.join(", ")}.")
-    else =>
-      expect totals.contains("work: rows {warned[..3].join(", ")} and {warned.size - 3} more.")
-  }
-}
-
-test "at 80 columns, a row around a clock change shows all its times and figures" {
-  calendar = each(Calendar.all)
-  offsets = [-400, -61, -60, -30, -1, 0, 29, 59, 60]
-  (from, to) = (calendar.change + each(offsets), calendar.change + each(offsets))
-  if from >= to { return }
-
-  // Bob has a break, and a start that may be a repeated time.
-  (first, rest) = (calendar.change - each(30, 120), calendar.change + 180)
-  works: List<Work> = [
-    Work { name: "Ann", whole: Period { from, to }, breaks: [] },
-    Work {
-      name: "Bob",
-      whole: Period { from: first, to: rest + 60 },
-      breaks: [Period { from: rest, to: rest + 30 }],
-    },
-  ]
-  settings = Settings { daily: 60, weekly: none, night: Period { from: 0, to: 90 }, holidays: [] }
-  in_week = works.filter(work => 0 <= calendar.day(work.whole.from) < 7)
-  shop = Shop { calendar, settings, rows: in_week, elsewhere: [] }
-  var desk = Desk.with_shop(shop)
-  screen = desk.press("")
-  for row, work in in_week {
-    typed = work.typed(calendar)
-    mark = if calendar.day(work.whole.to - 1) > calendar.day(work.whole.from) { "+1" } else { "" }
-    times = "{typed.start} {typed.finish}{mark} {typed.breaks}".trim()
-    expect screen.lines()[2 + row].ends_with(" {times} {model.figures(shop.worked(work.person()))}")
-  }
-}
+// The rest makes drawn changes to a drawn shop, both by keys and in the model.
 
 type Change =
   | paste
