@@ -1,63 +1,14 @@
 // These tests run the real main on a simulated machine, and type into its terminal.
-import extra/tui
-import server/scenarios { HostProcess, becomes_true, read_file, run_command, start_command }
+import server/scenarios { HostProcess, becomes_true, read_file, run_command }
 import /test/keyboard { ctrl, down, escape, home, left, pasted, up }
-import ./desk { squeezed }
-
-const monday = "Ann\rmon\r9\r18\r\r"
-const payroll_file = "shop/2027-01-04-payroll.csv"
-const this_week = "shop/2027-01-04.json"
-
-fn screen(program: HostProcess) -> Text {
-  var pane = tui.Pane.new(80, 24, 0)
-  _ = pane.push(program.terminal_output().bytes)
-  squeezed(pane.frame(0).text())
+import ./scenes/folder { this_week, payroll_file, wages_file, old_sheet, in_older_folder }
+import ./scenes/manager {
+  monday, screen, press, open, new_shop, shop_with_a_row, quit, refusal, close_dialog, set_holidays,
+  remove_holidays, listed_holidays, add_wages, set_rates, export,
 }
 
-// Types the keys, and waits for the screen to show the text.
-fn press(program: HostProcess, keys: Str, expected: Str) {
-  program.type_text(keys)
-  var shown = ""
-  _ = becomes_true(5s, () => {
-    shown = screen(program)
-    shown.contains(expected)
-  })
-
-  expect shown.contains(expected)
-}
-
-fn open(options: Str = "--week 2027-01-06") -> HostProcess {
-  program = start_command("shop {options}", has_terminal: true)
-  press(program, "", "Week of")
-  program
-}
-
-// Opens a new shop on the week that has this date, and accepts the usual settings.
-fn new_shop(date: Str = "2027-01-04") -> HostProcess {
-  program = open("--week {date}")
-  press(program, "", "Daily threshold 8h")
-  close_dialog(program, "\r")
-  program
-}
-
-fn shop_with_a_row() -> HostProcess {
-  program = new_shop()
-  press(program, monday, "1 Ann Mon 09:00 18:00 480 60 0")
-  program
-}
-
-fn quit(program: HostProcess) {
-  program.type_text(ctrl('q'))
-  expect program.wait_for_exit(5s) == 0
-}
-
-fn refusal(arguments: Str) -> Text {
-  ended = run_command(arguments, has_terminal: true)
-  expect ended.exit_code == 1
-  ended.stdout + ended.stderr
-}
-
-fn on_machine(scene: fn()) { scenarios.run(main, autostart: false, scene) }
+// Plays a scene on a machine that has this program, and nothing running.
+pub fn on_machine(scene: fn()) { scenarios.run(main, autostart: false, scene) }
 
 test "what was typed is there the next time, however the program ended" with scenarios {
   ending = each("quit", "interrupt", "term", "hangup", "power")
@@ -311,7 +262,8 @@ test "a sheet that can't be saved at the end is printed" with scenarios {
 }
 
 test "a file that isn't a sheet is left alone" with scenarios {
-  scenarios.run(main, autostart: false, files: [(this_week, "shopping list")], () => {
+  on_machine(() => {
+    scenarios.write_file(this_week, "shopping list")
     expect refusal("shop --week 2027-01-04").contains(`"2027-01-04.json" isn't a time sheet`)
     expect read_file(this_week) == "shopping list"
   })
@@ -489,33 +441,6 @@ test "a power cut around a save leaves the old sheet or the new one" with scenar
 const sunday_night = "Ann\rsun\r20\r8\r\r"
 const monday_at_nine = "mon\r9\r17\r\r"
 
-fn close_dialog(program: HostProcess, keys: Str) {
-  program.type_text(keys)
-  expect becomes_true(5s, () => screen(program).contains("ctrl+q quit"))
-}
-
-// Replaces the list of holidays in the settings.
-fn set_holidays(program: HostProcess, dates: Str) {
-  press(program, ctrl('o'), "Night hours")
-  close_dialog(program, "\t\t\t{ctrl('u')}{dates}\r")
-}
-
-// The same, for a list that lacks some of the holidays.
-fn remove_holidays(program: HostProcess, kept: Str) {
-  press(program, ctrl('o'), "Night hours")
-  press(program, "\t\t\t{ctrl('u')}{kept}\r", "This changes every week.")
-  close_dialog(program, "y")
-}
-
-// Returns the holidays as the settings show them, without the borders between their rows.
-fn listed_holidays(program: HostProcess) -> Text {
-  press(program, ctrl('o'), "Night hours")
-  shown = screen(program)
-  close_dialog(program, escape)
-  (_, some(rest)) = shown.cut_text("Holidays ") else panic("the settings have no holidays")
-  rest.cut_text("Overtime rate").0.words().filter(word => word.bytes.is_ascii()).join(" ")
-}
-
 test "a night is premium once it crosses into a holiday that was entered on the next week"
     with scenarios {
   on_machine(() => {
@@ -650,14 +575,6 @@ test "a new folder that only has a holiday keeps it, and the day on which weeks 
   })
 }
 
-// Returns a sheet as it was saved when each had its own holidays.
-fn old_sheet(holidays: [Text], entries: Str = "") -> Text {
-  night = `"night": {"from": 1320, "to": 360}`
-  dates = holidays.map(date => "\"{date}\"").join(", ")
-  `{"rules": {"daily_threshold": 480, "weekly_threshold": 2400, `
-    + "{night}, \"holidays\": [{dates}]}, \"entries\": [{entries}]}"
-}
-
 test "a week that was saved with noon in its night keeps it, and takes other settings"
     with scenarios {
   ann = `{"name": "Ann", "day": "Mon", "start": "09:00", "finish": "17:00"}`
@@ -669,15 +586,6 @@ test "a week that was saved with noon in its night keeps it, and takes other set
     press(program, "", "1 Ann Mon 09:00 17:00 0 0 480")
     quit(program)
     press(open(), ctrl('o'), "Night hours 10:00-06:00")
-  })
-}
-
-fn in_older_folder(scene: fn()) {
-  ann = `{"name": "Ann", "day": "Sun", "start": "20:00", "finish": "08:00", "breaks": ""}`
-  on_machine(() => {
-    scenarios.write_file("shop/2027-01-11.json", old_sheet(["2027-02-15"], ann))
-    scenarios.write_file("shop/2027-01-18.json", old_sheet(["2027-01-18"]))
-    scene()
   })
 }
 
@@ -771,14 +679,7 @@ test "a power cut around an older folder's first save leaves the old holidays or
   })
 }
 
-const wages_file = "shop/wages.json"
 const anns_wage = "Ann\r2027-01-01\r20\r"
-
-// Pastes lines such as "Ann|2027-01-01|20" into the list of wages.
-fn add_wages(program: HostProcess, lines: [Str]) {
-  press(program, ctrl('p') + pasted(lines), "Added {lines.size} wage")
-  close_dialog(program, escape)
-}
 
 test "a wage is saved while its dialog is open, and is there on every week" with scenarios {
   on_machine(() => {
@@ -889,19 +790,6 @@ test "a power cut around the first wage's save leaves a folder that opens" with 
     expect has_wage == (read_file(wages_file) is not none)
     if delay == 25 { expect has_wage }
   })
-}
-
-fn set_rates(program: HostProcess) {
-  press(program, ctrl('o'), "Overtime rate none")
-  close_dialog(program, "\t\t\t\t150\t125\t200\r")
-}
-
-// Exports the week that's open, and returns the file's lines.
-fn export(program: HostProcess, first_day: Str = "2027-01-04") -> List<Text> {
-  press(program, "{ctrl('e')}\r", "Exported to {first_day}")
-  close_dialog(program, escape)
-  text = read_file("shop/{first_day}-payroll.csv") else panic("it was exported")
-  text.lines().map(line => copy line)
 }
 
 test "a raise that was entered on another week splits the last night of this one" with scenarios {
