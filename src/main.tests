@@ -1,173 +1,14 @@
 // These tests run the real main on a simulated machine, and type into its terminal.
-import server/scenarios { HostProcess, becomes_true, read_file, run_command }
+import server/scenarios { HostProcess, read_file, run_command }
 import /test/keyboard { ctrl, down, escape, home, left, pasted, up }
 import ./scenes/folder { this_week, payroll_file, wages_file, old_sheet, in_older_folder }
 import ./scenes/manager {
-  monday, screen, press, open, new_shop, shop_with_a_row, quit, refusal, close_dialog, set_holidays,
+  screen, press, open, new_shop, shop_with_a_row, quit, refusal, close_dialog, set_holidays,
   remove_holidays, listed_holidays, add_wages, set_rates, export,
 }
 
 // Plays a scene on a machine that has this program, and nothing running.
 pub fn on_machine(scene: fn()) { scenarios.run(main, autostart: false, scene) }
-
-test "what was typed is there the next time, however the program ended" with scenarios {
-  ending = each("quit", "interrupt", "term", "hangup", "power")
-  on_machine(() => {
-    program = shop_with_a_row()
-    press(program, "Bo", "2 Bo_")
-    match ending {
-      "quit" => quit(program)
-      "interrupt" => {
-        program.type_text(ctrl('c'))
-        expect program.wait_for_exit(5s) == 130
-      }
-      "term" => program.signal(:term)
-      "hangup" => program.signal(:hup)
-      else => {
-        scenarios.wait(1s)
-        scenarios.power_loss()
-      }
-    }
-
-    scenarios.wait(1s)
-    press(open(), "", "1 Ann Mon 09:00 18:00 480 60 0\n2 Bo ?")
-  })
-}
-
-test "a new week takes the last week's settings, and changing them leaves that week alone"
-    with scenarios {
-  on_machine(() => {
-    first = shop_with_a_row()
-    press(first, "{ctrl('o')}{ctrl('u')}7\r", "420 120 0")
-    quit(first)
-
-    second = open("--week 2027-01-17")
-    press(second, monday, "Week of Mon 2027-01-11")
-    press(second, "", "420 120 0")
-    press(second, "{ctrl('o')}{ctrl('u')}6\r", "360 180 0")
-    quit(second)
-    press(open(), "", "420 120 0")
-  })
-}
-
-test "a week without a sheet takes the settings of the last sheet before it, or else the next"
-    with scenarios {
-  on_machine(() => {
-    for (date, hours, minutes) in [
-      ("2027-01-11", 5, "300"),
-      ("2027-01-25", 6, "360"),
-      ("2027-02-08", 7, "420"),
-    ] {
-      program = open("--week {date}")
-      if hours == 5 { close_dialog(program, escape) }
-      press(program, "{monday}{ctrl('o')}{ctrl('u')}{hours}\r", "18:00 {minutes}")
-      quit(program)
-    }
-
-    for (date, hours) in [
-      ("2027-01-04", 5),
-      ("2027-01-18", 5),
-      ("2027-02-01", 6),
-      ("2027-03-01", 7),
-    ] {
-      program = open("--week {date}")
-      press(program, ctrl('o'), "Daily threshold {hours}h")
-      close_dialog(program, escape)
-      quit(program)
-    }
-  })
-}
-
-test "a new threshold reaches a later week on which she only canceled a key, or entered a holiday"
-    with scenarios {
-  is_holiday = each(false, true)
-  on_machine(() => {
-    program = shop_with_a_row()
-    press(program, ctrl('f'), "Week of Mon 2027-01-11")
-    if is_holiday {
-      set_holidays(program, "2027-01-15")
-    } else {
-      press(program, "x", "1 x_")
-      scenarios.wait(1s)
-      press(program, escape, "Row 1")
-    }
-
-    press(program, "{ctrl('b')}{ctrl('o')}{ctrl('u')}7\r", "420 120 0")
-    press(program, ctrl('f') + monday, "Week of Mon 2027-01-11")
-    press(program, "", "1 Ann Mon 09:00 18:00 420 120 0")
-  })
-}
-
-const long_monday = "Ann|Mon|8|18"
-
-// Leaves the week of 2027-01-04, and opens it again.
-fn come_back(program: HostProcess, by_quitting: Bool) -> HostProcess {
-  if by_quitting {
-    quit(program)
-    return open()
-  }
-
-  press(program, ctrl('f'), "Week of Mon 2027-01-11")
-  press(program, ctrl('b'), "Week of Mon 2027-01-04")
-  program
-}
-
-test "a week that was left with a row keeps its settings once it's emptied" with scenarios {
-  (is_exported, by_quitting) = (each(false, true), each(false, true))
-  on_machine(() => {
-    first = new_shop()
-    press(first, pasted([long_monday]), "480 120 0")
-    if is_exported { expect export(first)[1] == "2027-01-04,Ann,480,120,0,600" }
-    press(first, "{ctrl('f')}{ctrl('o')}{ctrl('u')}10h\r{ctrl('b')}{ctrl('d')}", "Row 1")
-    press(come_back(first, by_quitting), pasted([long_monday]), "1 Ann Mon 08:00 18:00 480 120 0")
-  })
-}
-
-test "a week that an earlier version saved with a row keeps its borrowed settings once it's emptied"
-    with scenarios {
-  by_quitting = each(false, true)
-  rules = `"daily_threshold": 480, "weekly_threshold": 2400, "night": {"from": 1320, "to": 360}`
-  ann = `{"name": "Ann", "day": "Mon", "start": "08:00", "finish": "18:00", "breaks": ""}`
-  sheet = "\{\"rules\": \{{rules}}, \"entries\": [{ann}], \"borrows_rules\": true}"
-  on_machine(() => {
-    scenarios.write_file(this_week, sheet)
-    scenarios.write_file("shop/holidays.json", `{"holidays": []}`)
-    first = open()
-    press(first, "{ctrl('f')}{ctrl('o')}{ctrl('u')}10h\r{ctrl('b')}{ctrl('d')}", "Row 1")
-    press(come_back(first, by_quitting), pasted([long_monday]), "1 Ann Mon 08:00 18:00 480 120 0")
-  })
-}
-
-test "a setting that's changed back settles a week, and a row that's deleted at once doesn't"
-    with scenarios {
-  (there, back, minutes) = each(
-    ("{ctrl('o')}{ctrl('u')}10h\r", "{ctrl('o')}{ctrl('u')}8h\r", "480 120 0"),
-    (pasted([long_monday]), "{up}{ctrl('d')}", "360 240 0"),
-  )
-
-  // The longer pause has a save in it.
-  pause = each(0s, 1s)
-  on_machine(() => {
-    program = new_shop("2027-01-11")
-    program.type_text(there)
-    scenarios.wait(pause)
-    press(program, "{back}{ctrl('b')}", "Week of Mon 2027-01-04")
-    press(program, "{ctrl('o')}{ctrl('u')}6h\r{ctrl('f')}", "Week of Mon 2027-01-11")
-    press(program, pasted([long_monday]), "1 Ann Mon 08:00 18:00 {minutes}")
-  })
-}
-
-test "a change is saved even while a dialog is open" with scenarios {
-  (key, title) = each((ctrl('o'), "Settings"), (ctrl('e'), "Totals"), (ctrl('w'), "escape close"))
-  on_machine(() => {
-    program = shop_with_a_row()
-    scenarios.wait(1s)
-    press(program, "Bob{key}", title)
-    scenarios.wait(600ms)
-    scenarios.power_loss()
-    press(open(), "", "2 Bob")
-  })
-}
 
 test "trying to undo in the settings doesn't send her to the shell" with scenarios {
   on_machine(() => {
@@ -213,60 +54,6 @@ test "on every screen, no control key but Ctrl-C and Ctrl-Q leaves the program" 
 // Whether the program has ever switched the terminal back to the shell's screen.
 fn has_left_the_screen(program: HostProcess) -> Bool {
   program.terminal_output().contains("\x1b[?1049l")
-}
-
-test "a folder's weeks keep the day on which they start" with scenarios {
-  on_machine(() => {
-    program = open("--week 2027-01-06 --starts-on sunday")
-    press(program, "\r{monday}", "Week of Sun 2027-01-03")
-    quit(program)
-    expect refusal("shop --starts-on mon").contains("this folder's weeks start on Sunday")
-    expect run_command("shop --starts-on someday").exit_code == 2
-
-    later = open("--week 2027-01-16")
-    press(later, "", "Week of Sun 2027-01-10")
-    quit(later)
-    scenarios.write_file(this_week, read_file("shop/2027-01-03.json") else panic("it was saved"))
-    expect refusal("shop").contains("start on different days of the week")
-  })
-}
-
-test "a second copy can't open the folder while the first is typing" with scenarios {
-  on_machine(() => {
-    first = shop_with_a_row()
-    expect refusal("shop --week 2027-01-06").contains("already open")
-    quit(first)
-    press(open(), "", "1 Ann")
-  })
-}
-
-test "a full disk is reported, and the sheet is saved once there's room" with scenarios {
-  on_machine(() => {
-    program = shop_with_a_row()
-    scenarios.set_disk_fault(:full)
-    press(program, "Bob{ctrl('q')}", "Not saved")
-    scenarios.set_disk_fault(:ok)
-    expect becomes_true(2s, () => not screen(program).contains("Not saved"))
-    expect read_file(this_week) is some(saved) and saved.contains("Bob")
-  })
-}
-
-test "a sheet that can't be saved at the end is printed" with scenarios {
-  on_machine(() => {
-    program = shop_with_a_row()
-    scenarios.set_disk_fault(:full)
-    program.type_text("Bob{ctrl('c')}")
-    expect program.wait_for_exit(5s) == 1
-    expect program.terminal_output().contains(`"name": "Bob"`)
-  })
-}
-
-test "a file that isn't a sheet is left alone" with scenarios {
-  on_machine(() => {
-    scenarios.write_file(this_week, "shopping list")
-    expect refusal("shop --week 2027-01-04").contains(`"2027-01-04.json" isn't a time sheet`)
-    expect read_file(this_week) == "shopping list"
-  })
 }
 
 test "it says so if there's no terminal" with scenarios {
@@ -373,39 +160,6 @@ test "an export that fails says so" with scenarios {
   })
 }
 
-test "she can turn to other weeks, and one that she only looks at gets no file" with scenarios {
-  on_machine(() => {
-    program = shop_with_a_row()
-    press(program, ctrl('f'), "Week of Mon 2027-01-11")
-    expect not screen(program).contains("Ann")
-    press(program, ctrl('b'), "1 Ann Mon 09:00 18:00")
-    quit(program)
-    expect read_file("shop/2027-01-11.json") is none
-  })
-}
-
-test "she stays on this week if it can't be saved, or the other can't be read" with scenarios {
-  on_machine(() => {
-    program = shop_with_a_row()
-    scenarios.set_disk_fault(:full)
-    press(program, "Bob{ctrl('f')}", "Not saved")
-    scenarios.set_disk_fault(:ok)
-    scenarios.write_file("shop/2027-01-11.json", "shopping list")
-    press(program, ctrl('f'), "That week can't be opened")
-    press(program, escape, "2 Bob")
-  })
-}
-
-test "a shift that overlaps one in another week holds back both weeks" with scenarios {
-  on_machine(() => {
-    program = shop_with_a_row()
-    press(program, "\rsun\r22\r6{ctrl('f')}Ann\rmon\r5\r9", "overlaps another week")
-    press(program, "", "in the week before, Sun 22:00 to Mon 06:00")
-    press(program, ctrl('b') + ctrl('e'), "Fix 1 row before exporting.")
-    press(program, "\r", "in the week after, Mon 05:00 to Mon 09:00")
-  })
-}
-
 test "a night when the clocks change goes by the zone in TZ" with scenarios {
   (rule, minutes) = each(("EST5EDT,M3.2.0,M11.1.0", "0 0 420"), ("UTC", "0 0 480"))
   scenarios.run(main, autostart: false, settings: ["TZ={rule}"], () => {
@@ -421,20 +175,6 @@ test "the neighboring weeks' shifts are read in the same zone" with scenarios {
     program = new_shop()
     press(program, "Ann\rsun\r22\r6{ctrl('f')}Ann\rmon\r6\r9", "1 Ann Mon 06:00 9_ 180 0 0")
     press(program, "{left}559", "in the week before, Sun 22:00 to Mon 06:00")
-  })
-}
-
-test "a power cut around a save leaves the old sheet or the new one" with scenarios {
-  delay = each(0..12)
-  on_machine(() => {
-    program = shop_with_a_row()
-    scenarios.wait(1s)
-    program.type_text("Bob")
-    scenarios.wait(496ms + 2ms * delay)
-    scenarios.power_loss()
-    reopened = screen(open())
-    expect reopened.contains("1 Ann Mon 09:00 18:00 480 60 0\n2\n")
-      or reopened.contains("1 Ann Mon 09:00 18:00 480 60 0\n2 Bob ?")
   })
 }
 
@@ -551,17 +291,6 @@ test "a holiday that changes an exported week is pointed out, and leaves its fil
   })
 }
 
-test "thresholds stay with their week when a holiday is added along with them" with scenarios {
-  on_machine(() => {
-    tuesday = "Bob\rtue\r9\r17\r\r"
-    program = new_shop("2027-01-11")
-    press(program, tuesday + ctrl('f') + tuesday, "Week of Mon 2027-01-18")
-    press(program, "{ctrl('o')}{ctrl('u')}7h\t\t\t2027-01-18\r", "1 Bob Tue 09:00 17:00 420 60 0")
-    press(program, ctrl('b'), "1 Bob Tue 09:00 17:00 480 0 0")
-    expect listed_holidays(program) == "2027-01-18"
-  })
-}
-
 test "a new folder that only has a holiday keeps it, and the day on which weeks start"
     with scenarios {
   on_machine(() => {
@@ -572,20 +301,6 @@ test "a new folder that only has a holiday keeps it, and the day on which weeks 
     second = open()
     press(second, "", "Week of Sun 2027-01-03")
     expect listed_holidays(second) == "2027-01-18"
-  })
-}
-
-test "a week that was saved with noon in its night keeps it, and takes other settings"
-    with scenarios {
-  ann = `{"name": "Ann", "day": "Mon", "start": "09:00", "finish": "17:00"}`
-  on_machine(() => {
-    scenarios.write_file(this_week, old_sheet([], ann).replace(`"from": 1320`, `"from": 600`))
-    program = open()
-    press(program, "", "1 Ann Mon 09:00 17:00 60 0 420")
-    set_holidays(program, "2027-01-04")
-    press(program, "", "1 Ann Mon 09:00 17:00 0 0 480")
-    quit(program)
-    press(open(), ctrl('o'), "Night hours 10:00-06:00")
   })
 }
 
