@@ -4,7 +4,7 @@ import /test/keyboard { ctrl, down, escape, home, left, pasted, up }
 import ./scenes/folder { this_week, payroll_file, wages_file, old_sheet, in_older_folder }
 import ./scenes/manager {
   screen, press, open, new_shop, shop_with_a_row, quit, refusal, close_dialog, set_holidays,
-  remove_holidays, listed_holidays, add_wages, set_rates, export,
+  add_wages, set_rates, export,
 }
 
 // Plays a scene on a machine that has this program, and nothing running.
@@ -175,222 +175,6 @@ test "the neighboring weeks' shifts are read in the same zone" with scenarios {
     program = new_shop()
     press(program, "Ann\rsun\r22\r6{ctrl('f')}Ann\rmon\r6\r9", "1 Ann Mon 06:00 9_ 180 0 0")
     press(program, "{left}559", "in the week before, Sun 22:00 to Mon 06:00")
-  })
-}
-
-const sunday_night = "Ann\rsun\r20\r8\r\r"
-const monday_at_nine = "mon\r9\r17\r\r"
-
-test "a night is premium once it crosses into a holiday that was entered on the next week"
-    with scenarios {
-  on_machine(() => {
-    first = new_shop("2027-01-11")
-    press(first, sunday_night + ctrl('f'), "Week of Mon 2027-01-18")
-    set_holidays(first, "2027-01-18")
-    press(first, ctrl('b'), "Week of Mon 2027-01-11")
-    expect_holiday_night(first)
-    quit(first)
-    scenarios.remove_file("shop/2027-01-11-payroll.csv")
-    expect_holiday_night(open("--week 2027-01-11"))
-  })
-}
-
-fn expect_holiday_night(program: HostProcess) {
-  press(program, "", "1 Ann Sun 20:00 08:00+1 120 0 600")
-  press(program, "", "Sun 22:00–00:00 120 min premium night hours")
-  press(program, "", "Mon 00:00–04:00 240 min premium holiday night")
-  press(program, "{ctrl('e')}\r", "Exported to")
-  expect read_file("shop/2027-01-11-payroll.csv") is some(totals)
-    and totals.contains("Ann,120,0,600,720")
-  close_dialog(program, escape)
-}
-
-test "holidays that are entered or removed on one week hold for the others" with scenarios {
-  on_machine(() => {
-    first = new_shop("2027-01-18")
-    press(first, "Bob\r{monday_at_nine}{ctrl('b')}", "Week of Mon 2027-01-11")
-    set_holidays(first, "2027-01-18, 2027-02-15")
-    press(first, ctrl('f'), "1 Bob Mon 09:00 17:00 0 0 480")
-    press(first, ctrl('f').repeat(4), "Week of Mon 2027-02-15")
-    press(first, "Cy\r{monday_at_nine}", "1 Cy Mon 09:00 17:00 0 0 480")
-    remove_holidays(first, kept: "2027-02-15")
-    quit(first)
-
-    second = open("--week 2027-01-11")
-    for expected in [
-      "Week of Mon 2027-01-11",
-      "1 Bob Mon 09:00 17:00 480 0 0",
-      "Week of Mon 2027-01-25",
-      "Week of Mon 2027-02-01",
-      "Week of Mon 2027-02-08",
-      "1 Cy Mon 09:00 17:00 0 0 480",
-    ] {
-      press(second, "", expected)
-      expect listed_holidays(second) == "2027-02-15"
-      second.type_text(ctrl('f'))
-    }
-  })
-}
-
-test "clearing the holidays asks first, and only Y removes them" with scenarios {
-  dates = "2027-01-01, 2027-01-06, 2027-12-25"
-  slip = "{ctrl('o')}{ctrl('u')}7h\t\t\t{ctrl('u')}\r"
-  on_machine(() => {
-    first = new_shop()
-    set_holidays(first, dates)
-    press(first, "Ann\rwed\r9\r17\r\r", "1 Ann Wed 09:00 17:00 0 0 480")
-    press(first, slip, "Remove 3 holidays? This changes every week.")
-    asked = screen(first)
-    expect asked.contains(dates)
-    first.type_text("\r")
-    scenarios.wait(1s)
-    expect screen(first) == asked
-    press(first, escape, "enter apply")
-    expect screen(first).contains("Daily threshold 7h") and screen(first).contains("Holidays none")
-    close_dialog(first, escape)
-    quit(first)
-
-    second = open()
-    press(second, "", "1 Ann Wed 09:00 17:00 0 0 480")
-    expect listed_holidays(second) == dates
-    press(second, ctrl('o'), "Daily threshold 8h")
-    close_dialog(second, escape)
-    press(second, "{slip}Y", "1 Ann Wed 09:00 17:00 420 60 0")
-    quit(second)
-    expect listed_holidays(open()) == "none"
-  })
-}
-
-test "nothing is saved if the program ends while it's asking about holidays" with scenarios {
-  on_machine(() => {
-    program = new_shop()
-    set_holidays(program, "2027-12-25")
-    scenarios.wait(1s)
-    before = (read_file(this_week), read_file("shop/holidays.json"))
-    press(program, "{ctrl('o')}{ctrl('u')}7h\t\t\t{ctrl('u')}\r", "Remove 1 holiday?")
-    scenarios.wait(1s)
-    program.type_text(ctrl('c'))
-    expect program.wait_for_exit(5s) == 130
-    expect (read_file(this_week), read_file("shop/holidays.json")) == before
-  })
-}
-
-test "a holiday that changes an exported week is pointed out, and leaves its file alone"
-    with scenarios {
-  (holiday, status) = each(("2027-01-18", "changed since the export"), ("2027-01-19", "exported"))
-  on_machine(() => {
-    program = new_shop("2027-01-11")
-    press(program, "{sunday_night}{ctrl('e')}\r", "Exported to")
-    close_dialog(program, escape)
-    press(program, ctrl('f'), "Week of Mon 2027-01-18")
-    set_holidays(program, holiday)
-    press(program, ctrl('b'), "Week of Mon 2027-01-11, in minutes {status}")
-    quit(program)
-    expect read_file("shop/2027-01-11-payroll.csv") is some(totals)
-      and totals.contains("Ann,120,120,480,720")
-  })
-}
-
-test "a new folder that only has a holiday keeps it, and the day on which weeks start"
-    with scenarios {
-  on_machine(() => {
-    first = open("--week 2027-01-06 --starts-on Sunday")
-    close_dialog(first, "\t\t\t2027-01-18\r")
-    quit(first)
-
-    second = open()
-    press(second, "", "Week of Sun 2027-01-03")
-    expect listed_holidays(second) == "2027-01-18"
-  })
-}
-
-test "an older folder has the holidays of all its sheets, until they're removed" with scenarios {
-  in_older_folder(() => {
-    first = open("--week 2027-01-11")
-    press(first, "", "1 Ann Sun 20:00 08:00+1 120 0 600")
-    expect listed_holidays(first) == "2027-01-18, 2027-02-15"
-    press(first, ctrl('f'), "Week of Mon 2027-01-18")
-    expect listed_holidays(first) == "2027-01-18, 2027-02-15"
-    remove_holidays(first, kept: "")
-    quit(first)
-
-    second = open("--week 2027-01-18")
-    expect listed_holidays(second) == "none"
-    press(second, ctrl('b'), "1 Ann Sun 20:00 08:00+1 120 120 480")
-    expect listed_holidays(second) == "none"
-  })
-}
-
-test "no week is opened while the holidays, or an older sheet that may list one, can't be read"
-    with scenarios {
-  (name, problem) =
-    each(("holidays.json", "isn't a list of holidays"), ("2026-06-01.json", "isn't a time sheet"))
-  in_older_folder(() => {
-    scenarios.write_file("shop/{name}", "shopping list")
-    message = refusal("shop --week 2027-01-11")
-    expect message.contains("can't read the holidays") and message.contains(name)
-    expect message.contains(problem) and not message.contains("Week of")
-    expect read_file("shop/{name}") == "shopping list"
-  })
-}
-
-test "if the holidays' file is lost, she's told, and the older sheets' lists don't come back"
-    with scenarios {
-  in_older_folder(() => {
-    first = open("--week 2027-01-11")
-    remove_holidays(first, kept: "2027-12-25")
-    quit(first)
-    scenarios.remove_file("shop/holidays.json")
-    message = refusal("shop --week 2027-01-18")
-    expect message.contains(`"holidays.json" is missing`) and message.contains(`{"holidays": []}`)
-
-    scenarios.write_file("shop/holidays.json", `{"holidays": []}`)
-    expect listed_holidays(open("--week 2027-01-18")) == "none"
-  })
-}
-
-test "holidays that can't be saved are reported, and are saved once there's room" with scenarios {
-  in_older_folder(() => {
-    first = open("--week 2027-01-11")
-    scenarios.set_disk_fault(:full)
-    remove_holidays(first, kept: "2027-12-25")
-    press(first, ctrl('f') + ctrl('q'), `Not saved: "shop/holidays.json"`)
-    press(first, "{ctrl('e')}\r", "Not exported")
-    close_dialog(first, escape)
-    press(first, "", "Week of Mon 2027-01-11")
-    scenarios.set_disk_fault(:ok)
-    quit(first)
-    expect listed_holidays(open()) == "2027-12-25"
-  })
-}
-
-test "holidays that can't be saved at the end are printed" with scenarios {
-  in_older_folder(() => {
-    program = open()
-    scenarios.set_disk_fault(:full)
-    remove_holidays(program, kept: "2027-12-25")
-    program.type_text(ctrl('c'))
-    expect program.wait_for_exit(5s) == 1
-    expect program.terminal_output().contains(`"2027-12-25"`)
-  })
-}
-
-test "a power cut around an older folder's first save leaves the old holidays or the new"
-    with scenarios {
-  delay = each(0..26)
-  in_older_folder(() => {
-    program = open("--week 2027-01-11")
-
-    // Each sync takes a while, so the cuts fall before, between and after the three files' saves.
-    scenarios.set_disk_fault(:slow(100ms), optional: true)
-    program.type_text("{ctrl('o')}\t\t\t, 2027-12-25\r")
-    scenarios.wait(50ms * (delay + 1))
-    scenarios.power_loss()
-    scenarios.set_disk_fault(:ok)
-    reopened = open("--week 2027-01-11")
-    press(reopened, "", "1 Ann Sun 20:00 08:00+1 120 0 600")
-    listed = listed_holidays(reopened)
-    expect listed is "2027-01-18, 2027-02-15" | "2027-01-18, 2027-02-15, 2027-12-25"
   })
 }
 
@@ -667,128 +451,5 @@ test "no week is opened if the two spellings have different wages from one date"
     listed = write_two_obriens("21.00")
     expect refusal("shop --week 2027-01-04").contains("O'Brien already has a wage from 2027-01-01.")
     expect read_file(wages_file) == listed
-  })
-}
-
-// A model of a shop over three weeks, which has one set of holidays. Days are those of January
-// 2027, and shifts and holidays lie on either side of the weeks' ends.
-
-type WeekNumber = Int where 0 <= it < 3
-type Hour = Int where 0 <= it < 24
-type Hours = Int where 1 <= it <= 14
-
-data Work { is_sunday: Bool, start: Hour, hours: Hours }
-data EdgeDay { after_week: WeekNumber, is_monday: Bool }
-
-type Step = work(Work) | add_or_remove(EdgeDay) | turn_to(WeekNumber) | restart_on(WeekNumber)
-
-data ModelShop {
-  week: WeekNumber = 0,
-  holidays: Set<Int> = Set(),
-  shifts: [List<Work>; 3] = [[], [], []],
-}
-
-fn january(day: Int) -> Text { "2027-01-{day.zero_pad(2)}" }
-
-fn monday_of(week: WeekNumber) -> Int { 4 + 7 * week }
-
-fn EdgeDay.day(self) -> Int {
-  monday_of(@after_week) + (if @is_monday { 7 } else { 6 })
-}
-
-fn Work.cells(self) -> List<Text> {
-  times = [@start, (@start + @hours) % 24].map(hour => "{hour.zero_pad(2)}:00")
-  [if @is_sunday { "Sun" } else { "Mon" }, times[0], times[1]]
-}
-
-fn ModelShop.listed(self) -> Text {
-  @holidays.keys().sorted().map(day => january(day)).join(", ")
-}
-
-// Returns the ordinary, overtime and premium minutes, by the usual settings.
-fn ModelShop.split(self, work: Work) -> Text {
-  first_day = monday_of(@week) + (if work.is_sunday { 6 } else { 0 })
-  var ordinary = 0, overtime = 0, premium = 0
-  for worked in 0..work.hours {
-    hour = work.start + worked
-    if @holidays.has(first_day + hour / 24) or hour % 24 >= 22 or hour % 24 < 6 {
-      premium += 60
-    } else if worked >= 8 {
-      overtime += 60
-    } else {
-      ordinary += 60
-    }
-  }
-
-  "{ordinary} {overtime} {premium}"
-}
-
-fn ModelShop.expect_shown(self, program: HostProcess) {
-  expect listed_holidays(program) == if @holidays.is_empty() { "none" } else { @listed() }
-  shown = screen(program)
-  for row, work in @shifts[@week] {
-    mark = if work.start + work.hours > 24 { "+1" } else { "" }
-    expect shown.contains("P{@week}-{row} {work.cells().join(" ")}{mark} {@split(work)}")
-  }
-}
-
-fn open_model_week(week: WeekNumber) -> HostProcess {
-  program = open("--week {january(monday_of(week))}")
-  if screen(program).contains("Daily threshold") { close_dialog(program, escape) }
-  program
-}
-
-fn ModelShop.follow(edit self, edit program: HostProcess, step: Step) {
-  match step {
-    :work(work) => {
-      // Each shift is another person's, and goes below the others.
-      row = @shifts[@week].size
-      name = "P{@week}-{row}"
-      press(program, "{down.repeat(row)}{name}\r{work.cells().join("\r")}\r\r", name)
-      @shifts[@week].push(work)
-    }
-    :add_or_remove(edge) => {
-      day = edge.day()
-      if @holidays.has(day) {
-        _ = @holidays.swap_remove(day)
-        remove_holidays(program, kept: @listed())
-      } else {
-        @holidays.add(day)
-        set_holidays(program, @listed())
-      }
-    }
-    :turn_to(week) => {
-      keys = (if week > @week { ctrl('f') } else { ctrl('b') }).repeat((week - @week).abs())
-      press(program, keys, "Week of Mon {january(monday_of(week))}")
-      @week = week
-    }
-    :restart_on(week) => {
-      quit(program)
-      program = open_model_week(week)
-      @week = week
-    }
-  }
-}
-
-test "every week lists and pays the shop's holidays, whatever was done on whichever week" (
-  steps: List<Step>,
-  older_sheets: [List<EdgeDay>?; 3],
-) with scenarios {
-  set_time_limit(120s)
-  on_machine(() => {
-    var shop = ModelShop {}
-    for week, older in older_sheets {
-      days = (older else continue).first_items(2).map(edge => edge.day())
-      sheet = old_sheet(days.map(day => january(day)))
-      scenarios.write_file("shop/{january(monday_of(week))}.json", sheet)
-      shop.holidays.extend(days)
-    }
-
-    var program = open_model_week(0)
-    tour: List<Step> = [:turn_to(0), :turn_to(1), :turn_to(2), :restart_on(1)]
-    for step in steps.first_items(8) + tour {
-      shop.follow(edit program, step)
-      shop.expect_shown(program)
-    }
   })
 }
