@@ -1,4 +1,4 @@
-import /test/keyboard { ctrl, escape }
+import /test/keyboard { ctrl, down, escape }
 import ./desk { Desk }
 
 test "the totals add up the amounts that are paid, each of which was rounded once" {
@@ -25,4 +25,11 @@ test "someone who lacks a wage for some minutes has no gross pay, and is left ou
   expect screen.contains("Ann 480 0 0 480 160.00 ! 1 to fix")
   expect screen.contains("Gus 0 0 480 480 no wage ! 1 to fix")
   expect screen.contains("Sum of gross pay: 160.00, leaving out 1 person with no wage")
+}
+
+test "a row that lacks a wage is among the rows to fix, but not among those that are left out" {
+  var desk = Desk.with_wages(["Ann|2027-01-05|20"], ["Ann|Mon|9|17", "Ann|Tue|9|17", "Ann|Wed|9"])
+  screen = desk.press(down)
+  expect screen.lines()[0].ends_with("2 rows to fix") and screen.contains("leaves out 1 row to fix")
+  expect desk.press(ctrl('e')).contains("Ann 960 0 0 960 no wage ! 2 to fix")
 }

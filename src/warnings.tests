@@ -1,5 +1,5 @@
 import random { Rng }
-import /test/keyboard { ctrl, down, pasted }
+import /test/keyboard { ctrl, down, escape, pasted, up }
 import ./desk { Desk, expect_only }
 import ./model { Calendar, Period }
 
@@ -83,4 +83,35 @@ test "just the complete rows with more break than work are warned of, in the pan
     else =>
       expect totals.contains("work: rows {warned[..3].join(", ")} and {warned.size - 3} more.")
   }
+}
+
+test "a row may get both warnings, and keeps just the one about its break while it overlaps" {
+  advice = "For the afternoon, write 17 or 5pm."
+  in_panel: List<Text> = [
+    "More break (13h) than work (7h). {advice}",
+    "This shift lasts 20h. {advice}",
+  ]
+  with_totals: List<Text> = ["More break than work: row 1. {advice}", "Over 16h: row 1. {advice}"]
+  var desk = Desk.new(["Ann|Mon|9|5|10-23"])
+  expect desk.press("").contains("1 Ann Mon 9 5+1 10-23 60 0 360")
+  expect_only(desk.press(""), advice, in_panel)
+  expect_only(desk.press(ctrl('e')), advice, with_totals)
+
+  _ = desk.press(escape)
+  screen = desk.press("{down}Ann\rMon\r12\r13{up}")
+  expect screen.contains("This shift overlaps row 2")
+  expect_only(screen, advice, in_panel[..1])
+  expect_only(desk.press(ctrl('e')), advice, with_totals[..1])
+}
+
+test "night hours that end at noon, and a shift of exactly 16 hours, get no warning" {
+  var desk = Desk.new(["Ann|Mon|8am|4pm", "Bob|Mon|1|5pm"])
+  expect desk.press("{ctrl('o')}\t\t8pm-12\r").contains("1 Ann Mon 8am 4pm 240 0 240")
+  expect desk.press(ctrl('o')).contains("Night hours 20:00-12:00")
+  _ = desk.press(escape)
+  panel = desk.press(down)
+  expect panel.contains("Bob's week: 0 ordinary, 300 overtime, 660 premium")
+  expect not panel.contains("For the afternoon")
+  totals = desk.press(ctrl('e'))
+  expect totals.contains("Ready to export") and not totals.contains("For the afternoon")
 }

@@ -138,3 +138,17 @@ test "a week that was exported with nine columns stays exported, until those cha
     press(second, "", "in minutes exported")
   })
 }
+
+test "a week whose export was moved out of the folder looks unexported" with scenarios {
+  on_machine(() => {
+    first = new_shop()
+    press(first, pasted(["Ann|Mon|8|18"]), "480 120 0")
+    expect export(first)[1] == "2027-01-04,Ann,480,120,0,600"
+    quit(first)
+    scenarios.remove_file(payroll_file)
+
+    second = open()
+    expect screen(second).lines()[0] == "Week of Mon 2027-01-04, in minutes"
+    press(second, ctrl('e'), "Ready to export")
+  })
+}

@@ -3,7 +3,7 @@ import server/scenarios { becomes_true, read_file }
 import /test/keyboard { ctrl }
 import ../main { on_machine }
 import ./folder { this_week }
-import ./manager { screen, press, open, shop_with_a_row, quit, refusal }
+import ./manager { screen, press, open, shop_with_a_row, quit, refusal, set_holidays, add_wages }
 
 test "what was typed is there the next time, however the program ended" with scenarios {
   ending = each("quit", "interrupt", "term", "hangup", "power")
@@ -68,6 +68,31 @@ test "a sheet that can't be saved at the end is printed" with scenarios {
     program.type_text("Bob{ctrl('c')}")
     expect program.wait_for_exit(5s) == 1
     expect program.terminal_output().contains(`"name": "Bob"`)
+  })
+}
+
+test "at the end, the holidays and the wages are only printed if their files lack them"
+    with scenarios {
+  (keys, titles) = each(
+    ("Bob", "entries"),
+    ("{ctrl('o')}\t\t\t{ctrl('u')}\ry", "entries holidays"),
+    ("{ctrl('p')}Bob\r2027-01-01\r18\r", "entries wages"),
+    ("{ctrl('o')}\t\t\t, 2027-12-26\r{ctrl('p')}{ctrl('d')}y", "entries holidays wages"),
+
+    // The failed save of an empty list leaves no wage to print.
+    ("{ctrl('p')}{ctrl('d')}y", "entries"),
+  )
+  on_machine(() => {
+    program = shop_with_a_row()
+    set_holidays(program, "2027-12-25")
+    add_wages(program, ["Ann|2027-01-01|20"])
+    scenarios.wait(1s)
+    scenarios.set_disk_fault(:full)
+    program.type_text(keys + ctrl('c'))
+    expect program.wait_for_exit(5s) == 1
+    printed = program.terminal_output()
+    lists = printed.words().filter(word => word is `"entries":` | `"holidays":` | `"wages":`)
+    expect lists.map(word => copy word[1..word.size - 2]).join(" ") == titles
   })
 }
 

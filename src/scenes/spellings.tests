@@ -1,9 +1,11 @@
 // One person whose name has two spellings.
 import server/scenarios { read_file }
-import /test/keyboard { ctrl, escape, pasted }
+import /test/keyboard { ctrl, escape, home, pasted }
 import ../main { on_machine }
 import ./folder { this_week, payroll_file, wages_file, old_sheet }
-import ./manager { press, open, new_shop, quit, refusal, close_dialog, export }
+import ./manager {
+  press, open, new_shop, quit, refusal, close_dialog, add_wages, set_rates, export,
+}
 
 // Returns five days under one spelling of a name, and a Saturday under another.
 fn six_days(name: Str, other: Str) -> List<Text> {
@@ -78,5 +80,43 @@ test "no week is opened if the two spellings have different wages from one date"
     listed = write_two_obriens("21.00")
     expect refusal("shop --week 2027-01-04").contains("O'Brien already has a wage from 2027-01-01.")
     expect read_file(wages_file) == listed
+  })
+}
+
+test "a later wage under another spelling is a raise" with scenarios {
+  on_machine(() => {
+    program = new_shop()
+    set_rates(program)
+    add_wages(program, ["O'Brien|2027-01-01|20.00", "O´Brien|2027-01-06|22.00"])
+    press(program, pasted(["O'Brien|Tue|22|2"]), "0 0 240")
+    expect export(program)[1..]
+      == ["2027-01-04,O'Brien,0,0,240,240,240,0,105.00,0.00,0.00,105.00,0.00"]
+  })
+}
+
+test "a rarer quote sorts as the keyboard's in the wages, and as itself in the totals and the export"
+    with scenarios {
+  on_machine(() => {
+    program = new_shop()
+    set_rates(program)
+    add_wages(program, ["Olsen|2027-01-01|20.00", "O´Brien|2027-01-01|20.00"])
+    press(program, pasted(["O´Brien|Mon|9|17", "Olsen|Mon|9|17"]), "2 Olsen")
+    press(program, ctrl('p'), "│ O´Brien 2027-01-01 20.00 │\n│ Olsen 2027-01-01 20.00 │")
+    close_dialog(program, escape)
+    press(program, ctrl('e'), "│ Olsen 480 0 0 480 160.00 │\n│ O´Brien 480 0 0 480 160.00 │")
+    close_dialog(program, escape)
+    expect export(program)[1..].map(line => copy line.split(',').list()[1]) == ["Olsen", "O´Brien"]
+  })
+}
+
+test "Weiß and Weiss are exported as one person, and undo ends on turning the week" with scenarios {
+  on_machine(() => {
+    program = new_shop()
+    press(program, pasted(["Weiß|Mon|7|15", "Weiss|Mon|16|18"]), "2 Weiss")
+    expect export(program)[1..] == ["2027-01-04,Weiß,480,120,0,600"]
+    press(program, home + ctrl('d') + ctrl('f'), "Week of Mon 2027-01-11")
+    press(program, ctrl('b') + ctrl('z'), "Week of Mon 2027-01-04")
+    scenarios.wait(1s)
+    press(program, "", "1 Weiss Mon 16:00 18:00 120 0 0\n2\n")
   })
 }
