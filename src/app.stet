@@ -1,5 +1,6 @@
 // The state of the program, and what the manager can do to it. It knows nothing about the screen.
 import time { Date }
+import ./borrowing
 import ./entry { Entry }
 import ./grid { Grid }
 import ./payroll { Report }
@@ -25,8 +26,8 @@ pub type Dialog =
 pub type App {
   pub readonly days: Week,
   pub readonly rules: Rules,
-  // Whether the week keeps its thresholds, night hours and rates, even if it's left with no rows.
-  pub readonly is_settled: Bool = false,
+  // See src/borrowing.stet.
+  pub readonly borrows_rules: Bool,
   pub readonly wages: Frozen<Wages>,
   pub readonly grid: Grid,
   neighbors: Frozen<Neighbors>,
@@ -46,8 +47,8 @@ pub type App {
   // Every figure that's shown or exported comes from `review`, which is never out of date.
   claim identical(@review, Review.of(@grid.entries, @days, @rules, @neighbors, @wages))
 
-  // A week that's settled stays so.
-  claim every method { @is_settled or not old @is_settled }
+  // A week that has its own rules never borrows again.
+  claim every method { old @borrows_rules or not @borrows_rules }
 
 pub fn App.new(
   take days: Week,
@@ -55,12 +56,14 @@ pub fn App.new(
   take entries: List<Entry>,
   take neighbors: Neighbors = Neighbors {},
   take wages: Frozen<Wages> = Frozen.of(Wages.empty()),
+  borrows_rules: Bool = true,
 ) -> App {
   current = Frozen.of(Review.of(entries, days, rules, neighbors, wages))
   App {
     days,
     form: Form.of(rules),
     rules,
+    borrows_rules,
     wages,
     grid: Grid.new(entries),
     neighbors: Frozen.of(neighbors),
@@ -79,20 +82,18 @@ pub fn App.edit_grid(edit self, change: fn(edit Grid, Week)) {
 pub fn App.set_rules(edit self, take rules: Rules) {
   claim @rules == old rules
 
-  // Any change but to the holidays settles the week.
-  claim @is_settled
-    == (old @is_settled
-      or @rules.daily_threshold != old @rules.daily_threshold
-      or @rules.weekly_threshold != old @rules.weekly_threshold
-      or @rules.night != old @rules.night
-      or @rules.rates != old @rules.rates)
+  // Any change but to the holidays ends the borrowing.
+  claim @borrows_rules
+    == (old @borrows_rules
+      and @rules.daily_threshold == old @rules.daily_threshold
+      and @rules.weekly_threshold == old @rules.weekly_threshold
+      and @rules.night == old @rules.night
+      and @rules.rates == old @rules.rates)
 
-  if Rules { ..rules, holidays: @rules.holidays } != @rules { @is_settled = true }
+  if borrowing.is_ended_by_change(@rules, rules) { @borrows_rules = false }
   @rules = rules
   @review = Frozen.of(Review.of(@grid.entries, @days, @rules, @neighbors, @wages))
 }
-
-pub fn App.settle(edit self) { @is_settled = true }
 
 // Returns the holidays that these settings would remove, earliest first.
 pub fn App.holidays_removed_by(self, typed: Rules) -> List<Date> {
@@ -192,6 +193,12 @@ pub fn App.open(edit self, take dialog: Dialog) {
 }
 
 pub fn App.report(self) -> Report? { Report.of(@review, @days.first_day) }
+
+// The report has been written to the payroll file.
+pub fn App.record_export(edit self, written: Report) {
+  (@exported, @export_failure) = (copy written.csv.bytes, none)
+  if borrowing.is_ended_by_rows(@grid.entries) { @borrows_rules = false }
+}
 
 // Returns whether the payroll file has the totals as they are now.
 pub fn App.is_exported(self) -> Bool {

@@ -2,13 +2,14 @@
 import io
 import json { Json }
 import time { Date }
+import ./borrowing
 import ./entry { Entry }
 import ./payroll { Report }
 import ./rules { Night, Rates, Rules }
 import ./week { FirstDay }
 
-// Each week has its own thresholds, night hours and rates, so that new ones don't change a week
-// that's been paid. Only a sheet from before the shop had one list of holidays has `old_holidays`.
+// The rules that belong to a week. Only a sheet from before the shop had one list of holidays has
+// `old_holidays`.
 pub data WeekRules {
   daily_threshold: Size?,
   weekly_threshold: Size?,
@@ -38,11 +39,10 @@ pub fn WeekRules.with_holidays(self, holidays: List<Date>) -> Rules {
   }
 }
 
-// The rules are borrowed until they're changed on this week, or it's opened or exported with a row.
-// A sheet that's left with a row is settled by that row, until it's next opened.
 pub data Sheet {
   rules: WeekRules,
   entries: List<Entry>,
+  // See src/borrowing.stet. A sheet from before there was borrowing has its own.
   borrows_rules: Bool = false,
   // This tells a folder that has lost its file of wages from one that never had any.
   shop_has_wages: Bool = false,
@@ -72,26 +72,22 @@ pub fn read_if_there(path: Path) -> List<u8>? {
 
 pub fn load(folder: Path, first_day: FirstDay) -> Sheet? {
   contents = try read_if_there(sheet_path(folder, first_day))
-  json.decode_saved<Sheet>(contents) catch problem { fail Damaged { first_day, problem } }
+  var sheet = json.decode_saved<Sheet>(contents) catch problem {
+    fail Damaged { first_day, problem }
+  }
+
+  if borrowing.is_ended_by_rows(sheet.entries) { sheet.borrows_rules = false }
+  sheet
 }
 
-// A sheet may have been saved for no more than a holiday, a wage or a stray key, and the rules of
-// that day mustn't then outlast a later change.
-pub fn Sheet.is_settled(self) -> Bool {
-  not @borrows_rules or @entries.any(typed => not typed.is_blank())
-}
-
-// Until a week is settled, it has the rules of the last settled one before it, or else the next.
 pub fn load_or_start(folder: Path, first_day: FirstDay) -> Sheet {
-  if load(folder, first_day) is some(sheet) and sheet.is_settled() { return sheet }
+  if load(folder, first_day) is some(sheet) and not sheet.borrows_rules { return sheet }
   Sheet { rules: borrow_rules(folder, first_day), entries: [], borrows_rules: true }
 }
 
 fn borrow_rules(folder: Path, first_day: FirstDay) -> WeekRules {
-  weeks = saved_weeks(folder)
-  earlier = weeks.filter(other => other < first_day).reversed()
-  for other in earlier + weeks.filter(other => other > first_day) {
-    if load(folder, other) is some(sheet) and sheet.is_settled() { return sheet.rules }
+  for lender in borrowing.lenders(first_day, saved_weeks(folder)) {
+    if load(folder, lender) is some(sheet) and not sheet.borrows_rules { return sheet.rules }
   }
 
   WeekRules.of(Rules.usual())

@@ -15,12 +15,12 @@ import ./week { FirstDay, Week }
 const save_interval = 500ms
 
 // All that the manager has typed for a week.
-data Typed { rules: Rules, is_settled: Bool, wages: List<Wage>, entries: List<Entry> }
+data Typed { rules: Rules, borrows_rules: Bool, wages: List<Wage>, entries: List<Entry> }
 
 fn Typed.of(state: App) -> Typed {
   Typed {
     rules: state.rules,
-    is_settled: state.is_settled,
+    borrows_rules: state.borrows_rules,
     wages: state.wages.list,
     entries: state.grid.entries,
   }
@@ -48,16 +48,16 @@ pub fn Office.open(
   claim if succeeds { result.app.rules.holidays == holidays.dates }
   claim if succeeds { result.app.wages.list == stored.wages.list }
 
-  // A week that's opened with a row is settled.
-  claim if succeeds {
-    result.app.is_settled or every typed in result.app.grid.entries { typed.is_blank() }
+  // A week that's opened with a row has its own rules.
+  claim if succeeds and result.app.borrows_rules {
+    every typed in result.app.grid.entries { typed.is_blank() }
   }
 
   sheet = archive.load_or_start(folder, first_day)
   rules = sheet.rules.with_holidays(holidays.dates)
   neighbors = load_neighbors(folder, first_day, local)
-  var opened = App.new(Week.new(first_day, local), rules, sheet.entries, neighbors, stored.wages)
-  if sheet.is_settled() { opened.settle() }
+  days = Week.new(first_day, local)
+  var opened = App.new(days, rules, sheet.entries, neighbors, stored.wages, sheet.borrows_rules)
   opened.exported = archive.load_payroll(folder, first_day)
   Office { saved: Typed.of(opened), app: opened, holidays, stored, local: Frozen.of(local) }
 }
@@ -77,7 +77,7 @@ pub fn Office.ask_for_settings(edit self) { @app.open(:settings) }
 
 pub fn Office.sheet(self) -> Sheet {
   Sheet {
-    borrows_rules: not @app.is_settled,
+    borrows_rules: @app.borrows_rules,
     rules: WeekRules.of(@app.rules),
     entries: @app.grid.entries,
     shop_has_wages: not @app.wages.list.is_empty(),
@@ -98,14 +98,14 @@ fn Office.is_saved(self) -> Bool {
   claim result
     == (@saved == Typed {
       rules: @app.rules,
-      is_settled: @app.is_settled,
+      borrows_rules: @app.borrows_rules,
       wages: @app.wages.list,
       entries: @app.grid.entries,
     })
 
   @saved is some(typed)
     and typed.rules == @app.rules
-    and typed.is_settled == @app.is_settled
+    and typed.borrows_rules == @app.borrows_rules
     and typed.wages == @app.wages.list
     and typed.entries == @app.grid.entries
 }
@@ -127,7 +127,7 @@ pub fn Office.save(edit self, folder: Path) {
     first_day == old @app.days.first_day
       and sheet.entries == old @app.grid.entries
       and sheet.rules.with_holidays(old @app.rules.holidays) == old @app.rules
-      and sheet.borrows_rules == not old @app.is_settled
+      and sheet.borrows_rules == old @app.borrows_rules
   }
 
   claim @is_saved() == succeeds
@@ -164,10 +164,10 @@ fn Office.export(edit self, folder: Path) {
   // The screen doesn't say that the totals were exported unless they were.
   claim @app.exported == old @app.exported or archive.save_payroll returned _
 
-  // A week that's exported with a row is settled, and no other export settles one.
-  claim @app.is_settled
-    == (old @app.is_settled
-      or (archive.save_payroll returned _
+  // A week that's exported with a row stops borrowing its rules, and no other export ends that.
+  claim @app.borrows_rules
+    == (old @app.borrows_rules
+      and not (archive.save_payroll returned _
         and any typed in @app.grid.entries { not typed.is_blank() }))
 
   report = @app.report() else return
@@ -179,8 +179,7 @@ fn Office.export(edit self, folder: Path) {
     return
   }
 
-  (@app.exported, @app.export_failure) = (copy report.csv.bytes, none)
-  if @sheet().is_settled() { @app.settle() }
+  @app.record_export(report)
 }
 
 // Moves on by so many weeks, unless that would lose this week's rows.

@@ -32,16 +32,16 @@ type Step =
 
 type Steps = List<Step> where it.size <= 24
 
-// A model of which thresholds, night hours and rates each week has. A week is settled for good once
-// it's opened, left or exported with a row, or one of those is changed on it. Nothing else counts.
-data ModelWeek { rules: Rules, is_settled: Bool = false, row_count: Size = 0 }
+// A model of which thresholds, night hours and rates each week has. A week borrows them until it's
+// opened, left or exported with a row, or one of them is changed on it. Nothing else counts.
+data ModelWeek { rules: Rules, borrows_rules: Bool = true, row_count: Size = 0 }
 
 data ModelShop { weeks: List<ModelWeek>, current: WeekNumber = 0, wage_count: Size = 0 }
 
 fn ModelShop.open(edit self, number: WeekNumber) {
-  if @weeks[@current].row_count > 0 { @weeks[@current].is_settled = true }
+  if @weeks[@current].row_count > 0 { @weeks[@current].borrows_rules = false }
   earlier = @weeks[..number + 1].reversed()
-  lenders = (earlier + @weeks[number..]).filter(other => other.is_settled)
+  lenders = (earlier + @weeks[number..]).filter(other => not other.borrows_rules)
   @weeks[number].rules = lenders.first()?.rules else Rules.usual()
   @current = number
 }
@@ -77,7 +77,7 @@ fn ModelShop.follow(edit self, edit office: Office, step: Step, fresh: Size) {
     :clear_rates => current.rules.rates = none
     :change_and_change_back => {
       office.app.set_rules(Rules { ..office.app.rules, daily_threshold: fresh })
-      current.is_settled = true
+      current.borrows_rules = false
     }
     :accept_settings => {}
     :add_holiday => holidays.push(date("{2027 + fresh}-12-25"))
@@ -102,7 +102,7 @@ fn ModelShop.follow(edit self, edit office: Office, step: Step, fresh: Size) {
 
       // Bob has no wage.
       if is_exported and current.row_count == 0 and before.rates is none {
-        current.is_settled = true
+        current.borrows_rules = false
       }
 
       office.edit_and_save((edit cells, days) => cells.delete_row(days))
@@ -123,12 +123,12 @@ fn ModelShop.follow(edit self, edit office: Office, step: Step, fresh: Size) {
     }
   }
 
-  if current.rules != before { current.is_settled = true }
+  if current.rules != before { current.borrows_rules = false }
   office.app.set_rules(Rules { ..current.rules, holidays })
   office.save(folder)
 }
 
-test "a week follows the others until it's settled, and then keeps its settings for good" (
+test "a week borrows its settings until it has its own, and then keeps those for good" (
   steps: Steps,
 ) {
   io.make_folders(folder)

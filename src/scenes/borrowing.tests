@@ -112,7 +112,7 @@ test "a week that an earlier version saved with a row keeps its borrowed setting
   })
 }
 
-test "a setting that's changed back settles a week, and a row that's deleted at once doesn't"
+test "a setting that's changed back ends the borrowing, and a row that's deleted at once doesn't"
     with scenarios {
   (there, back, minutes) = each(
     ("{ctrl('o')}{ctrl('u')}10h\r", "{ctrl('o')}{ctrl('u')}8h\r", "480 120 0"),
