@@ -1,17 +1,13 @@
-// Puts into words why each minute has its rate, and when overtime began.
-part proofs/explain
-
+// Puts a row into words: the parts of its shift and why each has its rate, or what it needs.
 import ./clock { format_length, format_time }
 import ./entry { Incomplete }
-import ./gross { Gross }
 import ./money
-import ./pay { Basis, PaidMinute, Rate, Stretch, Threshold }
+import ./pay { Basis, Rate }
 import ./review { Outcome }
-import ./share { PaidShift, Shares }
-import ./rules { Rates, Rules }
+import ./share { PaidShift }
+import ./rules { Rates }
 import ./shift { Shift, Span }
-import ./wages { Wage }
-import ./week { Instant, Week, Workday }
+import ./week { Instant, Week }
 
 // A part of a shift. A break has no rate.
 pub data Part { span: Span, rate: Rate?, reason: Text }
@@ -107,132 +103,6 @@ fn Part.label(self, rates: Rates?) -> Text {
   (label else "break").pad_end("overtime 150%".size)
 }
 
-// The first minute past a threshold. `left_out` is the daily overtime that came before it.
-pub data Onset { threshold: Threshold, at: Instant, workday: Workday, left_out: Int }
-
-// Whether the minute `at` was worked past this threshold: the week's, or else this day's.
-spec fn is_past(shifts: [PaidShift], threshold: Threshold, day: Workday, at: Instant) -> Bool {
-  any paid in shifts {
-    (threshold is :weekly or paid.shift.workday == day) and has_past(paid.stretches, threshold, at)
-  }
-}
-
-spec fn has_past(stretches: [Stretch], threshold: Threshold, at: Instant) -> Bool {
-  any stretch in stretches { stretch.span.has(at) and stretch.basis.past == threshold }
-}
-
-spec fn Onset.is_first(self, shifts: [PaidShift]) -> Bool {
-  is_past(shifts, @threshold, @workday, @at) and every earlier: Instant {
-    earlier >= @at or not is_past(shifts, @threshold, @workday, earlier)
-  }
-}
-
-spec fn mention(found: [Onset], stretches: [Stretch], day: Workday) -> Bool {
-  every stretch in stretches {
-    if stretch.basis.past is some(threshold) {
-      any onset in found {
-        onset.threshold == threshold and (threshold is :weekly or onset.workday == day)
-      }
-    }
-  }
-}
-
-// Returns each moment at which overtime began. `shifts` are one person's, in the order of time.
-pub fn onsets(shifts: [PaidShift]) -> List<Onset> {
-  spec are_in_order = pay.follow_each_other(shifts.map(paid => paid.shift))
-  claim if are_in_order {
-    every onset in result { onset.is_first(shifts) }
-  }
-
-  // No overtime goes unexplained.
-  claim every paid in shifts { mention(result, paid.stretches, paid.shift.workday) }
-
-  var found = List<Onset>(), left_out = 0
-  for index, paid in shifts {
-    invariant if are_in_order {
-      every onset in found { onset.is_first(shifts) }
-    }
-
-    invariant every done in shifts[..index] { mention(found, done.stretches, done.shift.workday) }
-
-    workday = paid.shift.workday
-    for position, stretch in paid.stretches {
-      threshold = stretch.basis.past else continue
-      if not found.any(onset => onset.threshold == threshold and onset.bears_on(workday)) {
-        prove if are_in_order {
-          Onset { threshold, at: stretch.span.start, workday, left_out }.is_first(shifts)
-        } by {
-          first_stretch(shifts, index, position, found, Onset {
-            threshold,
-            at: stretch.span.start,
-            workday,
-            left_out,
-          })
-        }
-
-        found.push(Onset { threshold, at: stretch.span.start, workday, left_out })
-      }
-
-      if threshold is :daily { left_out += stretch.span.minutes() }
-    }
-  }
-
-  found
-}
-
-// Returns whether this is an onset of one of the two thresholds that this day counts toward.
-pub fn Onset.bears_on(self, workday: Workday) -> Bool {
-  @threshold is :weekly or @workday == workday
-}
-
-// The stated moment is a minute of overtime, with exactly the threshold's minutes before it.
-pub proof fn begins_at_the_threshold(
-  shares: Shares,
-  days: Week,
-  rules: Rules,
-  own_wages: [Wage],
-  onset: Onset,
-) {
-  require shares.follow(days, rules, own_wages) and onsets(shares.shifts).has(onset)
-
-  spec worked = shares.shifts.map(paid => paid.shift)
-  spec minutes = pay.divide(worked, days, rules, own_wages)
-  claim any index, paid in minutes {
-    paid.minute.at == onset.at
-      and pay.is_past(paid, onset.threshold, onset.workday)
-      and pay.fill(minutes[..index], onset.threshold, onset.workday, rules)
-  }
-
-  prove onset.is_first(shares.shifts)
-  same_overtime(shares, minutes, onset.threshold, onset.workday)
-  index = minutes.find_where(
-    paid => paid.minute.at == onset.at and pay.is_past(paid, onset.threshold, onset.workday)
-  ) else return
-
-  pay.first_past(minutes, index, onset.threshold, onset.workday, rules)
-}
-
-pub fn Onset.sentence(self, days: Week, rules: Rules) -> Text {
-  moment = week.format_reading(days.reading(@at))
-  match @threshold {
-    :daily => {
-      limit = format_length(rules.daily_threshold else panic("it was passed, so it's set"))
-      day = week.day_name(days.date(@workday))
-      "Daily overtime began {moment}, after {limit} of work for {day}."
-    }
-    :weekly => {
-      limit = format_length(rules.weekly_threshold else panic("it was passed, so it's set"))
-      rest = if @left_out == 0 {
-        "of work in the week"
-      } else {
-        "plus {format_length(@left_out)} of daily overtime"
-      }
-
-      "Weekly overtime began {moment}, after {limit} {rest}."
-    }
-  }
-}
-
 // Typing 5 for 5pm makes a shift that's valid, but twelve hours too long.
 const suspicious_length = 16 * 60
 const afternoon_advice = "For the afternoon, write 17 or 5pm."
@@ -306,30 +176,6 @@ pub fn wage_changes(paid: PaidShift, days: Week) -> List<Text> {
   }
 
   found
-}
-
-// Returns lines such as "  120 night minutes at 15.00 × 125%", by rate and then by wage.
-pub fn working(earned: Gross, rates: Rates) -> List<Text> {
-  earned.working.sorted_by(line => (Int(line.rate), line.wage)).map(line => {
-    count = "{line.minutes}".pad_start(5)
-    noun = if line.minutes == 1 { "minute" } else { "minutes" }
-    percent = money.format_percent(line.rate.percent(rates))
-    "{count} {line.rate.name} {noun} at {line.wage} × {percent}"
-  })
-}
-
-table rate_title(rate: Rate) -> Str {
-  :ordinary => "Ordinary"
-  :overtime => "Overtime"
-  :night    => "Night"
-  :holiday  => "Holiday"
-}
-
-// Returns a line such as "Night pay: 117.50" for each rate that has any minutes.
-pub fn pay_by_rate(earned: Gross) -> List<Text> {
-  Rate.all
-    .filter(rate => earned.working.any(line => line.rate == rate))
-    .map(rate => "{rate_title(rate)} pay: {earned.pay_at(rate)}")
 }
 
 pub fn missing_wage(name: Str, paid: PaidShift, days: Week) -> Text? {

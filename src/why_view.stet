@@ -2,8 +2,10 @@
 import extra/term_ui as ui
 import ./app { App }
 import ./clock
-import ./explain { Onset }
+import ./explain
+import ./onsets { Onset }
 import ./pay { Category }
+import ./pay_slip
 import ./review { Clash, Person }
 import ./share { PaidShift }
 import ./shift { Shift }
@@ -54,10 +56,10 @@ fn overlap_advice(state: App, clash: Clash) -> Text {
 
 fn explain_shift(state: App, paid: PaidShift) {
   person = state.person() else panic("a row that's paid has a name")
-  onsets = explain.onsets(person.shares.shifts)
+  began = onsets.find(person.shares.shifts)
   warn_if_no_wage(state, person, paid)
   warn_if_partial(person)
-  show_onsets(state, onsets.filter(onset => onset.bears_on(paid.shift.workday)), "in this shift")
+  show_onsets(state, began.filter(onset => onset.bears_on(paid.shift.workday)), "in this shift")
   show_parts(state, paid)
 }
 
@@ -77,9 +79,9 @@ fn warn_if_mostly_break(worked: Shift) {
   ui.text(warning, style: styles.remark)
 }
 
-fn show_onsets(state: App, onsets: [Onset], scope: Str) {
-  if onsets.is_empty() { ui.text("No overtime {scope}.") }
-  for onset in onsets {
+fn show_onsets(state: App, began: [Onset], scope: Str) {
+  if began.is_empty() { ui.text("No overtime {scope}.") }
+  for onset in began {
     ui.text(onset.sentence(state.days, state.rules), style: styles.heading)
   }
 }
@@ -100,7 +102,7 @@ fn show_parts(state: App, paid: PaidShift) {
 fn show_gross_pay(state: App, person: Person) {
   rates = state.rules.rates else return
   if person.shares.gross is some(earned) {
-    for line in explain.working(earned, rates) + explain.pay_by_rate(earned) { ui.label(line) }
+    for line in pay_slip.working(earned, rates) + pay_slip.pay_by_rate(earned) { ui.label(line) }
     ui.label("Gross pay: {earned.pay}", style: styles.heading)
   } else {
     ui.text("There's no gross pay until every worked minute has a wage.", style: styles.problem)
@@ -116,7 +118,7 @@ pub fn week_dialog(edit state: App) {
       shifts = person.shares.shifts
       warn_if_partial(person)
       show_gross_pay(state, person)
-      show_onsets(state, explain.onsets(shifts), "this week")
+      show_onsets(state, onsets.find(shifts), "this week")
       for index, paid in shifts {
         ui.label("")
         length = clock.format_length(paid.totals.worked())

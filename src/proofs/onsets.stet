@@ -1,5 +1,5 @@
 // Lemmas for the claims about when overtime began.
-part of explain
+part of onsets
 
 // A stretch of overtime that no earlier onset accounts for has that threshold's first minute.
 proof fn first_stretch(
