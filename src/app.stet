@@ -7,7 +7,6 @@ import ./payroll { Report }
 import ./review { Neighbors, Outcome, Person, Review }
 import ./rules { Rules }
 import ./rules_form { Field, Form }
-import ./shift { Shift }
 import ./wage_form { Editor }
 import ./wages { Change, Wage, Wages }
 import ./week { Week }
@@ -168,15 +167,6 @@ pub fn App.confirm_wage_change(edit self) {
 
 pub fn App.outcome(self, row: Size) -> Outcome {
   if row == @grid.entries.size { :blank } else { @review.outcomes[row] }
-}
-
-// Returns the shift of a row that's complete, even if it overlaps another.
-pub fn App.shift(self, row: Size) -> Shift? {
-  match @review.outcomes[row] {
-    :blank | :incomplete(_) => none
-    :paid(paid) => paid.shift
-    :overlaps(_) => @grid.entries[row].shift(@days) catch _ { panic("only a shift can overlap") }
-  }
 }
 
 // Returns the person whose row the cursor is on.

@@ -3,10 +3,9 @@ import ./clock { format_length, format_time }
 import ./entry { Incomplete }
 import ./money
 import ./pay { Basis, Rate }
-import ./review { Outcome }
 import ./share { PaidShift }
 import ./rules { Rates }
-import ./shift { Shift, Span }
+import ./shift { Span }
 import ./week { Instant, Week }
 
 // A part of a shift. A break has no rate.
@@ -103,57 +102,9 @@ fn Part.label(self, rates: Rates?) -> Text {
   (label else "break").pad_end("overtime 150%".size)
 }
 
-// Typing 5 for 5pm makes a shift that's valid, but twelve hours too long.
-const suspicious_length = 16 * 60
-const afternoon_advice = "For the afternoon, write 17 or 5pm."
-
-fn is_suspicious(span: Span) -> Bool { span.minutes() > suspicious_length }
-
-// Points out a sheet's long shifts, since the cursor may never have been on their rows.
-pub fn long_shifts(outcomes: [Outcome]) -> Text? {
-  var rows = List<Text>()
-  for row, outcome in outcomes {
-    if outcome is :paid(paid) and is_suspicious(paid.shift.span) { rows.push("{row + 1}") }
-  }
-
-  "Over {format_length(suspicious_length)}: {try list_rows(rows)}. {afternoon_advice}"
-}
-
-fn list_rows(numbers: [Text]) -> Text? {
-  match numbers {
-    [] => none
-    [only] => "row {only}"
-    _ if numbers.size <= 3 => "rows {numbers.join(", ")}"
-    else => "rows {numbers[..3].join(", ")} and {numbers.size - 3} more"
-  }
-}
-
-// In a shift that ends after midnight, a lunch of 12:30-1 is valid too, but swallows the work.
-fn is_mostly_break(worked: Shift) -> Bool { worked.break_minutes() > worked.worked_minutes() }
-
-pub fn long_break(worked: Shift) -> Text? {
-  if not is_mostly_break(worked) { return none }
-  (rest, work) = (format_length(worked.break_minutes()), format_length(worked.worked_minutes()))
-  "More break ({rest}) than work ({work}). {afternoon_advice}"
-}
-
-// Points out all of a sheet's long breaks. `shifts` has an item for each row.
-pub fn long_breaks(shifts: [Shift?]) -> Text? {
-  var rows = List<Text>()
-  for row, found in shifts {
-    if found is some(worked) and is_mostly_break(worked) { rows.push("{row + 1}") }
-  }
-
-  "More break than work: {try list_rows(rows)}. {afternoon_advice}"
-}
-
-// Returns what's worth knowing about a shift, beyond its parts.
-pub fn remarks(span: Span, days: Week) -> List<Text> {
+// Says why a shift is longer or shorter than its clock times.
+pub fn clock_changes(span: Span, days: Week) -> List<Text> {
   var found = List<Text>()
-  if is_suspicious(span) {
-    found.push("This shift lasts {format_length(span.minutes())}. {afternoon_advice}")
-  }
-
   for change in days.changes {
     if span.start < change.at <= span.end {
       direction = if change.minutes > 0 { "forward" } else { "back" }

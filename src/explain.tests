@@ -34,12 +34,12 @@ test "every division of a shift has its reason" {
   ]
 }
 
-fn remarks_on(cells: Str, days: Week) -> List<Text> { remarks(row(cells).shift(days).span, days) }
+fn changes_in(cells: Str, days: Week) -> List<Text> {
+  clock_changes(row(cells).shift(days).span, days)
+}
 
-test "a very long shift and a change of the clocks are pointed out" {
-  expect remarks_on("Ann|Sat|22|6", january()) == []
-  expect remarks_on("Ann|Mon|9|5", january())
-    == ["This shift lasts 20h. For the afternoon, write 17 or 5pm."]
-  expect remarks_on("Ann|Sat|22|6", spring()) == ["The clocks went forward 1h at Sun 02:00."]
-  expect remarks_on("Ann|Sat|22|6", autumn()) == ["The clocks went back 1h at Sun 02:00."]
+test "a change of the clocks is pointed out" {
+  expect changes_in("Ann|Sat|22|6", january()) == []
+  expect changes_in("Ann|Sat|22|6", spring()) == ["The clocks went forward 1h at Sun 02:00."]
+  expect changes_in("Ann|Sat|22|6", autumn()) == ["The clocks went back 1h at Sun 02:00."]
 }

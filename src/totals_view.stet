@@ -4,12 +4,12 @@ import extra/term_ui as ui
 import extra/tui { Run }
 import ./app { App }
 import ./archive
-import ./explain
 import ./money { Amount }
 import ./payroll { Report }
 import ./review { Person, Review }
 import ./rows_view
 import ./styles
+import ./warnings
 
 const pay_width = 12
 
@@ -22,7 +22,7 @@ pub fn dialog(edit state: App) -> Bool {
       ui.separator()
       if state.rules.rates is not none { ui.text(sum_of_pay(state.review), style: styles.heading) }
 
-      warnings(state)
+      show_warnings(state)
       if state.report() is some(report) {
         export_status(state, report)
         if ui.is_pressed(:enter, help: "export") { is_asked = true }
@@ -59,10 +59,9 @@ fn totals_table(state: App) {
   )
 }
 
-fn warnings(state: App) {
-  shifts = List.filled_by(state.grid.entries.size, row => state.shift(row))
-  for found in [explain.long_breaks(shifts), explain.long_shifts(state.review.outcomes)] {
-    if found is some(warning) { ui.text(warning, style: styles.problem) }
+fn show_warnings(state: App) {
+  for warning in warnings.for_sheet(state.grid.entries, state.review.outcomes, state.days) {
+    ui.text(warning, style: styles.problem)
   }
 }
 

@@ -2,6 +2,20 @@ import random { Rng }
 import /test/keyboard { ctrl, down, escape, pasted, up }
 import ./desk { Desk, expect_only }
 import ./model { Calendar, Period }
+import ./review { Review }
+import ./rules { Rules }
+import ./samples { autumn, january, spring }
+
+fn warnings_on(cells: Str, days: Week) -> List<Text> {
+  typed = samples.row(cells)
+  for_row(typed, Review.of([typed], days, Rules.usual()).outcomes[0], days)
+}
+
+test "a very long shift is pointed out, and a usual night isn't" {
+  expect warnings_on("Ann|Sat|22|6", each(january(), spring(), autumn())) == []
+  expect warnings_on("Ann|Mon|9|5", january())
+    == ["This shift lasts 20h. For the afternoon, write 17 or 5pm."]
+}
 
 test "the panel points out a shift that may have been meant to end in the afternoon" {
   var desk = Desk.new(["Ann|Mon|9|5"])
@@ -86,22 +100,27 @@ test "just the complete rows with more break than work are warned of, in the pan
 }
 
 test "a row may get both warnings, and keeps just the one about its break while it overlaps" {
-  advice = "For the afternoon, write 17 or 5pm."
+  afternoon = "For the afternoon, write 17 or 5pm."
   in_panel: List<Text> = [
-    "More break (13h) than work (7h). {advice}",
-    "This shift lasts 20h. {advice}",
+    "More break (13h) than work (7h). {afternoon}",
+    "This shift lasts 20h. {afternoon}",
   ]
-  with_totals: List<Text> = ["More break than work: row 1. {advice}", "Over 16h: row 1. {advice}"]
+  with_totals: List<Text> = [
+    "More break than work: row 1. {afternoon}",
+    "Over 16h: row 1. {afternoon}",
+  ]
   var desk = Desk.new(["Ann|Mon|9|5|10-23"])
   expect desk.press("").contains("1 Ann Mon 9 5+1 10-23 60 0 360")
-  expect_only(desk.press(""), advice, in_panel)
-  expect_only(desk.press(ctrl('e')), advice, with_totals)
-
+  expect_only(desk.press(""), afternoon, in_panel)
+  expect_only(desk.press(ctrl('e')), afternoon, with_totals)
   _ = desk.press(escape)
+  expect_only(desk.press(ctrl('w')), afternoon, in_panel)
+  _ = desk.press(escape)
+
   screen = desk.press("{down}Ann\rMon\r12\r13{up}")
   expect screen.contains("This shift overlaps row 2")
-  expect_only(screen, advice, in_panel[..1])
-  expect_only(desk.press(ctrl('e')), advice, with_totals[..1])
+  expect_only(screen, afternoon, in_panel[..1])
+  expect_only(desk.press(ctrl('e')), afternoon, with_totals[..1])
 }
 
 test "night hours that end at noon, and a shift of exactly 16 hours, get no warning" {

@@ -8,8 +8,8 @@ import ./pay { Category }
 import ./pay_slip
 import ./review { Clash, Person }
 import ./share { PaidShift }
-import ./shift { Shift }
 import ./styles
+import ./warnings
 import ./week
 
 const instructions = [
@@ -27,9 +27,9 @@ pub fn panel(state: App) {
     :incomplete(problem) => ui.text(explain.advice(problem), style: styles.problem)
     :overlaps(clash) => {
       ui.text(overlap_advice(state, clash), style: styles.problem)
-      if state.shift(row) is some(worked) { warn_if_mostly_break(worked) }
+      show_warnings(state, row)
     }
-    :paid(paid) => explain_shift(state, paid)
+    :paid(paid) => explain_shift(state, row, paid)
   })
 }
 
@@ -54,12 +54,13 @@ fn overlap_advice(state: App, clash: Clash) -> Text {
   }
 }
 
-fn explain_shift(state: App, paid: PaidShift) {
+fn explain_shift(state: App, row: Size, paid: PaidShift) {
   person = state.person() else panic("a row that's paid has a name")
   began = onsets.find(person.shares.shifts)
   warn_if_no_wage(state, person, paid)
   warn_if_partial(person)
   show_onsets(state, began.filter(onset => onset.bears_on(paid.shift.workday)), "in this shift")
+  show_warnings(state, row)
   show_parts(state, paid)
 }
 
@@ -74,9 +75,10 @@ fn warn_if_no_wage(state: App, person: Person, paid: PaidShift) {
   ui.text(warning, style: styles.problem)
 }
 
-fn warn_if_mostly_break(worked: Shift) {
-  warning = explain.long_break(worked) else return
-  ui.text(warning, style: styles.remark)
+fn show_warnings(state: App, row: Size) {
+  for warning in warnings.for_row(state.grid.entries[row], state.review.outcomes[row], state.days) {
+    ui.text(warning, style: styles.remark)
+  }
 }
 
 fn show_onsets(state: App, began: [Onset], scope: Str) {
@@ -87,8 +89,7 @@ fn show_onsets(state: App, began: [Onset], scope: Str) {
 }
 
 fn show_parts(state: App, paid: PaidShift) {
-  warn_if_mostly_break(paid.shift)
-  for remark in explain.remarks(paid.shift.span, state.days)
+  for remark in explain.clock_changes(paid.shift.span, state.days)
       + explain.wage_changes(paid, state.days) {
     ui.text(remark, style: styles.remark)
   }
@@ -121,10 +122,12 @@ pub fn week_dialog(edit state: App) {
       show_onsets(state, onsets.find(shifts), "this week")
       for index, paid in shifts {
         ui.label("")
+        row = person.paid_rows[index]
         length = clock.format_length(paid.totals.worked())
         day = week.day_name(state.days.date(paid.shift.workday))
-        ui.label("{day}, row {person.paid_rows[index] + 1}: {length}", style: styles.heading)
+        ui.label("{day}, row {row + 1}: {length}", style: styles.heading)
         warn_if_no_wage(state, person, paid)
+        show_warnings(state, row)
         show_parts(state, paid)
       }
     }))
