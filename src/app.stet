@@ -195,8 +195,8 @@ pub fn App.is_exported(self) -> Bool {
   @exported is some(contents) and @report() is some(current) and current.is_in(contents)
 }
 
-// Goes to the next row that has a problem, and from the last of them to the first.
-pub fn App.go_to_problem(edit self) {
+// Goes to the next row that needs fixing, and from the last of them to the first.
+pub fn App.go_to_next_fix(edit self) {
   count = @review.outcomes.size
   for distance in 1..=count {
     row = (min(@grid.cursor.row, count - 1) + distance) % count

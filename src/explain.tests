@@ -3,7 +3,8 @@ import ./rules { Rules }
 import ./samples { autumn, date, january, row, rows, spring }
 
 fn lines_of(cells: Str, rules: Rules) -> List<Text> {
-  :paid(paid) = Review.of(rows([cells]), january(), rules).outcomes[0] else panic("the row is paid")
+  :paid(paid) =
+    Review.of(rows([cells]), january(), rules).outcomes[0] else panic("the row is left out")
   parts(paid, rules.rates).map(part => part.line(january(), rules.rates))
 }
 

@@ -6,7 +6,7 @@ import ./samples { date, january, rows }
 // The rows have to be in the order of time.
 fn paid_shifts(lines: [Str], rules: Rules) -> List<PaidShift> {
   Review.of(rows(lines), january(), rules).outcomes.map(outcome => {
-    :paid(paid) = outcome else panic("the row has a problem")
+    :paid(paid) = outcome else panic("the row is left out")
     paid
   })
 }

@@ -11,7 +11,7 @@ import ./shift { Span }
 import ./wages { Wages }
 import ./week { FirstDay, Instant, Week }
 
-// Only `Report.of` can make one, so a sheet that has problems can't be exported.
+// Only `Report.of` can make one, so a sheet with a row to fix can't be exported.
 pub type Report {
   pub readonly first_day: FirstDay,
   pub readonly csv: Text,
@@ -51,7 +51,7 @@ pub fn Report.of(sheet: Review, first_day: FirstDay) -> Report? {
     every _, person in sheet.people { person.shares.gross is not none }
   }
 
-  if sheet.problem_count() > 0 { return none }
+  if sheet.rows_to_fix() > 0 { return none }
   rows = [titles(sheet.has_rates)] + lines(sheet, first_day)
   Report { first_day, csv: to_csv(rows), rows }
 }

@@ -31,7 +31,7 @@ fn review_person(
   Person {
     name: entries[rows[0]].tidy_name(),
     paid_rows: clear.map(placed => placed.row),
-    problem_count: rows.size - clear.size,
+    rows_left_out: rows.size - clear.size,
     shares: pay_rows(clear, days, rules, own_wages, edit outcomes),
   }
 }

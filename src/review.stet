@@ -52,37 +52,31 @@ pub fn Neighbors.add(edit self, entries: [Entry], days: Week) {
   }
 }
 
-// A row that's `paid` still needs fixing if it lacks a wage, but its minutes are counted.
+// A row that's incomplete or overlaps is *left out*: none of its minutes are counted.
 pub type Outcome = blank | incomplete(Incomplete) | overlaps(Clash) | paid(PaidShift)
 
-pub fn Outcome.is_problem(self) -> Bool {
-  match self {
-    :blank => false
-    :paid(paid) => paid.first_without_wage() is not none
-    :incomplete(_) | :overlaps(_) => true
-  }
-}
-
+// A row *needs fixing*, and holds back the export, if it's left out or lacks a wage.
 pub fn Outcome.column_to_fix(self) -> Column? {
   match self {
     :blank => none
-    :paid(paid) => if paid.first_without_wage() is none { none } else { :person }
-    :incomplete(problem) => problem.column
+    :paid(paid) => if paid.lacks_wage() { :person } else { none }
+    :incomplete(found) => found.column
     :overlaps(_) => :start
   }
 }
 
-// Rows that are incomplete or overlap are in `problem_count`, and not in `paid_rows` or `shares`.
+pub fn Outcome.needs_fixing(self) -> Bool { @column_to_fix() is not none }
+
 pub data Person {
   name: Text,
   // The row of each of the shares' shifts.
   paid_rows: List<Size>,
-  problem_count: Size,
+  rows_left_out: Size,
   shares: Shares,
 }
 
 pub fn Person.rows_to_fix(self) -> Int {
-  @problem_count + @shares.shifts.count(paid => paid.first_without_wage() is not none)
+  @rows_left_out + @shares.shifts.count(paid => paid.lacks_wage())
 }
 
 // `outcomes` has an item for each row, and `people` goes by `Entry.person_key`.
@@ -239,4 +233,4 @@ fn rows_by_person(entries: [Entry]) -> Map<Text, List<Size>> {
   groups
 }
 
-pub fn Review.problem_count(self) -> Int { @outcomes.count(outcome => outcome.is_problem()) }
+pub fn Review.rows_to_fix(self) -> Int { @outcomes.count(outcome => outcome.needs_fixing()) }

@@ -7,7 +7,7 @@ fn reviewed(lines: [Str]) -> Review { Review.of(rows(lines), january(), Rules.us
 
 test "rows may be in any order, and each person has thresholds of their own" {
   sheet = reviewed(["Ann|Mon|14|20", "Bob|Mon|9|17", "", " ann |Mon|7|12"])
-  expect sheet.problem_count() == 0 and sheet.outcomes[2] is :blank
+  expect sheet.rows_to_fix() == 0 and sheet.outcomes[2] is :blank
   expect sheet.outcomes[0] is :paid(late) and late.totals == Totals { ordinary: 180, overtime: 180 }
   expect sheet.people["ann"].paid_rows == [3, 0]
   expect sheet.people["bob"].shares.totals == Totals { ordinary: 480 }
@@ -16,20 +16,20 @@ test "rows may be in any order, and each person has thresholds of their own" {
 test "both rows of an overlap are marked, and neither is paid" {
   sheet = reviewed(["Ann|Mon|22|6", "Ann|Tue|559|9", "Ann|Wed|9|10"])
   expect sheet.outcomes[..2] == [:overlaps(:row(1)), :overlaps(:row(0))]
-  expect sheet.people["ann"].problem_count == 2 and sheet.people["ann"].shares.totals.worked() == 60
+  expect sheet.people["ann"].rows_left_out == 2 and sheet.people["ann"].shares.totals.worked() == 60
 }
 
 test "a long shift overlaps every shift inside it" {
-  expect reviewed(["Ann|Mon|8|20", "Ann|Mon|9|10", "Ann|Mon|11|12"]).problem_count() == 3
+  expect reviewed(["Ann|Mon|8|20", "Ann|Mon|9|10", "Ann|Mon|11|12"]).rows_to_fix() == 3
 }
 
 test "a shift may start as another finishes" {
-  expect reviewed(["Ann|Mon|9|12", "Ann|Mon|12|15"]).problem_count() == 0
+  expect reviewed(["Ann|Mon|9|12", "Ann|Mon|12|15"]).rows_to_fix() == 0
 }
 
-test "a row without a name is a problem, and nobody's" {
+test "a row without a name needs fixing, and is nobody's" {
   sheet = reviewed(["|Mon|9|12"])
-  expect sheet.problem_count() == 1 and sheet.people.size == 0
+  expect sheet.rows_to_fix() == 1 and sheet.people.size == 0
 }
 
 test "a shift that's all break pays nothing" {
@@ -59,7 +59,7 @@ fn with_rates(lines: [Str]) -> Review {
 
 test "one worked minute without a wage is enough for a row to need fixing, but a break isn't" {
   (cells, count) = each(("Mon|2359|8", 1), ("Mon|24|8", 0), ("Mon|23|8|23-0", 0), ("Tue|0|8", 0))
-  expect with_rates(["Ann|{cells}"]).problem_count() == count
+  expect with_rates(["Ann|{cells}"]).rows_to_fix() == count
 }
 
 test "minutes that have no wage still count toward the thresholds" {
@@ -67,7 +67,7 @@ test "minutes that have no wage still count toward the thresholds" {
     "Ann|Mon|9|17", "Ann|Mon|24|1", "Ann|Tue|9|17", "Ann|Wed|9|17", "Ann|Thu|9|17", "Ann|Fri|9|17",
     "Ann|Sat|9|10",
   ])
-  expect sheet.problem_count() == 1
+  expect sheet.rows_to_fix() == 1
   for row in [1, 6] {
     expect sheet.outcomes[row] is :paid(paid) and paid.totals == Totals { overtime: 60 }
   }
@@ -81,7 +81,7 @@ fn rates(totals: Totals) -> List<Int> { [totals.ordinary, totals.overtime, total
 
 fn expect_outcome(shop: Shop, row: Size, outcome: Outcome) {
   own = shop.rows[row]
-  expect outcome.is_problem() == shop.needs_fixing(row)
+  expect outcome.needs_fixing() == shop.needs_fixing(row)
     and (outcome is :paid(_)) == shop.is_paid(row)
   match outcome {
     :blank => panic("the model has no blank rows")
@@ -108,24 +108,24 @@ test "a sheet agrees with a model that walks through the week" (seed: u64, calen
   for key in model.people {
     worked = shop.worked(key)
     expect rates(sheet.people.get(key)?.shares.totals else Totals {}) == model.split(worked)
-    var problem_count = 0
+    var rows_left_out = 0
     for row, own in shop.rows {
       if own.person() != key { continue }
-      if not shop.is_paid(row) { problem_count += 1 }
+      if not shop.is_paid(row) { rows_left_out += 1 }
       :paid(paid) = sheet.outcomes[row] else continue
       share = worked.filter(minute => minute.row == row)
       expect rates(paid.totals) == model.split(share)
       expect paid.stretches.sum(stretch => stretch.span.minutes()) == share.size
     }
 
-    expect (sheet.people.get(key)?.problem_count else 0) == problem_count
+    expect (sheet.people.get(key)?.rows_left_out else 0) == rows_left_out
   }
 }
 
 // Whether two rows for the same hours are taken for one person's, who'd otherwise be paid twice.
 fn are_one_person(name: Str, other: Str, days: Week) -> Bool {
   entries = [name, other].map(own => Entry { name: own, day: "Mon", start: "9", finish: "901" })
-  Review.of(entries, days, Rules.usual()).problem_count() == 2
+  Review.of(entries, days, Rules.usual()).rows_to_fix() == 2
 }
 
 fn characters_where(is_wanted: fn(Char) -> Bool) -> List<Char> {

@@ -101,7 +101,7 @@ fn ends_next_day(state: App, outcome: Outcome) -> Bool {
 fn outcome_runs(outcome: Outcome) -> List<Run> {
   problem = match outcome {
     :blank => return []
-    :paid(paid) if paid.first_without_wage() is not none => "needs a wage"
+    :paid(paid) if paid.lacks_wage() => "needs a wage"
     :paid(paid) => return rate_runs(paid.totals)
     :incomplete(found) if found.mistake is :missing => "needs a {found.column.title.lower_ascii()}"
     :incomplete(found) => "check the {found.column.title.lower_ascii()}"

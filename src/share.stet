@@ -26,6 +26,8 @@ pub fn PaidShift.first_without_wage(self) -> Instant? {
   @stretches.first_where(stretch => stretch.basis.wage is :missing)?.span.start
 }
 
+pub fn PaidShift.lacks_wage(self) -> Bool { @first_without_wage() is not none }
+
 // Each stretch is inside its shift, and clear of the breaks.
 pub proof fn stretches_fit(paid: PaidShift) {
   claim every stretch in paid.stretches {

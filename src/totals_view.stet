@@ -27,11 +27,11 @@ pub fn dialog(edit state: App) -> Bool {
         export_status(state, report)
         if ui.is_pressed(:enter, help: "export") { is_asked = true }
       } else {
-        count = state.review.problem_count().with_noun("row", "rows")
+        count = state.review.rows_to_fix().with_noun("row", "rows")
         ui.text("Fix {count} before exporting.", style: styles.problem)
         if ui.is_pressed(:enter, help: "go to a problem") {
           state.dialog = none
-          state.go_to_problem()
+          state.go_to_next_fix()
         }
       }
 
@@ -48,7 +48,7 @@ fn totals_table(state: App) {
   has_rates = state.rules.rates is not none
 
   // At 80 columns, the names give way if there's both gross pay and a count of rows to fix.
-  name_width = if has_rates and state.review.problem_count() > 0 { 12 } else { 24 }
+  name_width = if has_rates and state.review.rows_to_fix() > 0 { 12 } else { 24 }
   pay_title = if has_rates { "Gross pay".pad_start(pay_width) } else { "" }
   titles = "{"Name".pad_end(name_width)}{rows_view.rate_titles()}    Total{pay_title}"
   ui.label(titles, style: styles.heading)

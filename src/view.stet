@@ -43,12 +43,12 @@ pub fn show(edit state: App) -> Request? {
 
 fn header(state: App) {
   first = state.days.first_day
-  problems = state.review.problem_count()
+  to_fix = state.review.rows_to_fix()
   ui.row(() => {
     ui.label("Week of {week.short_day_name(first)} {first}, in minutes", style: styles.heading)
     ui.spacer()
-    if problems > 0 {
-      ui.label("{problems.with_noun("row", "rows")} to fix", style: styles.problem)
+    if to_fix > 0 {
+      ui.label("{to_fix.with_noun("row", "rows")} to fix", style: styles.problem)
     } else if state.is_exported() {
       ui.label("exported", style: styles.remark)
     } else if state.exported is not none {
@@ -111,7 +111,7 @@ fn sheet_keys(edit state: App) -> Request? {
   if is_command('b', "last week") { return :turn(-1) }
   if is_command('f', "next week") { return :turn(1) }
   if is_command('w', "why") and state.person() is not none { state.open(:whole_week) }
-  if is_command('g', "fix") { state.go_to_problem() }
+  if is_command('g', "fix") { state.go_to_next_fix() }
   if is_command('n', "insert") {
     state.edit_grid((edit cells, days) => cells.insert_row(days))
   }

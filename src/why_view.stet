@@ -65,8 +65,8 @@ fn explain_shift(state: App, row: Size, paid: PaidShift) {
 }
 
 fn warn_if_partial(person: Person) {
-  if person.problem_count == 0 { return }
-  count = Int(person.problem_count).with_noun("row", "rows")
+  if person.rows_left_out == 0 { return }
+  count = Int(person.rows_left_out).with_noun("row", "rows")
   ui.text("This may change, since it leaves out {count} to fix.", style: styles.problem)
 }
 
