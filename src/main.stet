@@ -12,7 +12,7 @@ import zone
 import extra/term_ui as ui
 import ./app { App }
 import ./archive
-import ./holidays
+import ./holiday_file
 import ./office { Office }
 import ./rules_view
 import ./view
@@ -38,7 +38,7 @@ claim never uses files except [
   io.lock,
   archive.save,
   archive.save_payroll,
-  holidays.Holidays.save,
+  holiday_file.StoredHolidays.save,
   wage_file.StoredWages.save,
 ]
 
@@ -82,9 +82,12 @@ fn open_office(options: Options) -> Office {
   date = options.week else local.to_local(Clock.now()).date
   first_day = week.first_day_of(date, first_weekday(saved_weeks, options.starts_on))
     else fail error.other("{date} is too near the end of the calendar")
-  shop_holidays = holidays.load(folder) catch e { fail error.other("can't read the holidays: {e}") }
-  shop_wages = wage_file.load(folder) catch e { fail error.other("can't read the wages: {e}") }
-  var opened = Office.open(folder, first_day, shop_holidays, shop_wages, local)
+  stored_holidays = holiday_file.load(folder) catch e {
+    fail error.other("can't read the holidays: {e}")
+  }
+
+  stored_wages = wage_file.load(folder) catch e { fail error.other("can't read the wages: {e}") }
+  var opened = Office.open(folder, first_day, stored_holidays, stored_wages, local)
   if saved_weeks.is_empty() { opened.ask_for_settings() }
   opened
 }
@@ -117,9 +120,7 @@ fn run(options: Options) -> ui.Ending {
   var state = open_office(options)
   ending = run_on_screen(edit state, folder)
   state.save(folder) catch e {
-    Console.print(state.sheet().to_json())
-    if not state.holidays.is_in_file { Console.print(state.holidays.to_json()) }
-    if state.unsaved_wages() is some(text) { Console.print(text) }
+    for text in state.unsaved_files() { Console.print(text) }
     fail error.other("can't save the sheet, so it's printed above: {e}")
   }
 

@@ -4,7 +4,7 @@ import extra/term_ui as ui
 import ./app { App }
 import ./archive { Sheet, WeekRules }
 import ./entry { Entry }
-import ./holidays { Holidays }
+import ./holiday_file { StoredHolidays }
 import ./review { Neighbors }
 import ./rules { Rules }
 import ./view
@@ -32,21 +32,21 @@ pub type Office {
   // have replaced the files.
   saved: Typed?,
   // As they were last loaded or saved. The App has any change since.
-  pub readonly holidays: Holidays,
-  stored: StoredWages,
+  stored_holidays: StoredHolidays,
+  stored_wages: StoredWages,
   local: Frozen<Zone>,
 }
 
 pub fn Office.open(
   folder: Path,
   first_day: FirstDay,
-  take holidays: Holidays,
-  take stored: StoredWages,
+  take stored_holidays: StoredHolidays,
+  take stored_wages: StoredWages,
   take local: Zone,
 ) -> Office {
   // Whatever its sheet says, the week is worked out by the shop's holidays and wages.
-  claim if succeeds { result.app.rules.holidays == holidays.dates }
-  claim if succeeds { result.app.wages.list == stored.wages.list }
+  claim if succeeds { result.app.rules.holidays == stored_holidays.dates }
+  claim if succeeds { result.app.wages.list == stored_wages.wages.list }
 
   // A week that's opened with a row has its own rules.
   claim if succeeds and result.app.borrows_rules {
@@ -54,12 +54,19 @@ pub fn Office.open(
   }
 
   sheet = archive.load_or_start(folder, first_day)
-  rules = sheet.rules.with_holidays(holidays.dates)
+  rules = sheet.rules.with_holidays(stored_holidays.dates)
   neighbors = load_neighbors(folder, first_day, local)
   days = Week.new(first_day, local)
-  var opened = App.new(days, rules, sheet.entries, neighbors, stored.wages, sheet.borrows_rules)
+  var opened =
+    App.new(days, rules, sheet.entries, neighbors, stored_wages.wages, sheet.borrows_rules)
   opened.exported = archive.load_payroll(folder, first_day)
-  Office { saved: Typed.of(opened), app: opened, holidays, stored, local: Frozen.of(local) }
+  Office {
+    saved: Typed.of(opened),
+    app: opened,
+    stored_holidays,
+    stored_wages,
+    local: Frozen.of(local),
+  }
 }
 
 fn load_neighbors(folder: Path, first_day: FirstDay, local: Zone) -> Neighbors {
@@ -75,7 +82,7 @@ fn load_neighbors(folder: Path, first_day: FirstDay, local: Zone) -> Neighbors {
 
 pub fn Office.ask_for_settings(edit self) { @app.open(:settings) }
 
-pub fn Office.sheet(self) -> Sheet {
+fn Office.sheet(self) -> Sheet {
   Sheet {
     borrows_rules: @app.borrows_rules,
     rules: WeekRules.of(@app.rules),
@@ -84,12 +91,13 @@ pub fn Office.sheet(self) -> Sheet {
   }
 }
 
-// Returns what the file of wages should hold, if it doesn't. A save may have failed before that
-// one.
-pub fn Office.unsaved_wages(self) -> Text? {
-  is_kept =
-    @stored.wages.list == @app.wages.list and (@stored.is_in_file or @app.wages.list.is_empty())
-  if is_kept { none } else { wage_file.to_json(@app.wages) }
+// Returns what a failed save should have written: the sheet, and each of the shop's files that may
+// be out of date.
+pub fn Office.unsaved_files(self) -> List<Text> {
+  var files: List<Text> = [@sheet().to_json()]
+  if @stored_holidays.unsaved(@app.rules.holidays) is some(text) { files.push(text) }
+  if @stored_wages.unsaved(@app.wages) is some(text) { files.push(text) }
+  files
 }
 
 fn Office.is_saved(self) -> Bool {
@@ -114,7 +122,7 @@ fn Office.is_saved(self) -> Bool {
 // first sheet is what records the day on which its weeks start.
 pub fn Office.save(edit self, folder: Path) {
   // Saving an older sheet drops its own list, which may be the only record of a holiday.
-  claim before archive.save(_, _, _) { Holidays.save returned _ }
+  claim before archive.save(_, _, _) { StoredHolidays.save returned _ }
 
   // A sheet never says that the shop has wages before their file does.
   claim before archive.save(_, _, _) { StoredWages.save returned _ }
@@ -122,7 +130,7 @@ pub fn Office.save(edit self, folder: Path) {
   // What's saved is what's on the screen, and it only counts as saved once all the saves have
   // worked.
   claim before StoredWages.save(_, _, listed) { listed.list == (old @app.wages).list }
-  claim before Holidays.save(_, _, dates) { dates == old @app.rules.holidays }
+  claim before StoredHolidays.save(_, _, dates) { dates == old @app.rules.holidays }
   claim before archive.save(_, first_day, sheet) {
     first_day == old @app.days.first_day
       and sheet.entries == old @app.grid.entries
@@ -135,8 +143,8 @@ pub fn Office.save(edit self, folder: Path) {
 
   if @is_saved() { return }
   @saved = none
-  @holidays.save(folder, @app.rules.holidays)
-  @stored.save(folder, @app.wages)
+  @stored_holidays.save(folder, @app.rules.holidays)
+  @stored_wages.save(folder, @app.wages)
   archive.save(folder, @app.days.first_day, @sheet())
   @saved = Typed.of(@app)
   @app.save_failure = none
@@ -188,7 +196,13 @@ fn Office.turn(edit self, folder: Path, weeks: Int) {
 
   if not @try_save(folder) { return }
   first_day = week.weeks_after(@app.days.first_day, weeks) else return
-  self = Office.open(folder, first_day, copy @holidays, copy @stored, copy @local) catch e {
+  self = Office.open(
+    folder,
+    first_day,
+    copy @stored_holidays,
+    copy @stored_wages,
+    copy @local,
+  ) catch e {
     @app.dialog = :message("That week can't be opened: {e}")
     return
   }

@@ -48,7 +48,7 @@ fn ModelShop.open(edit self, number: WeekNumber) {
 
 fn open_week(number: WeekNumber) -> Office {
   first_day = week.weeks_after(date("2027-01-04"), number) else panic("it's in January")
-  Office.open(folder, first_day, holidays.load(folder), wage_file.load(folder), new_york())
+  Office.open(folder, first_day, holiday_file.load(folder), wage_file.load(folder), new_york())
 }
 
 // Makes an edit on the first row, and saves it as the timer would.

@@ -15,7 +15,7 @@ pub data WageFile { wages: List<Wage> }
 pub WageFile is Json { is_saved = true }
 
 // `is_in_file` is false after a failed save, which may or may not have replaced the file.
-pub type StoredWages { pub readonly wages: Frozen<Wages>, pub readonly is_in_file: Bool }
+pub type StoredWages { pub readonly wages: Frozen<Wages>, is_in_file: Bool }
 
 pub fn load(folder: Path) -> StoredWages {
   contents = archive.read_if_there("{folder}/{file_name}") else {
@@ -66,8 +66,15 @@ fn has_had_wages(folder: Path) -> Bool {
   false
 }
 
-pub fn to_json(listed: Wages) -> Text {
+fn to_json(listed: Wages) -> Text {
   json.pretty(json.encode(WageFile { wages: listed.list })) + "\n"
+}
+
+// Returns what the file should hold for these wages, if it may not. A shop that has none needs no
+// file.
+pub fn StoredWages.unsaved(self, listed: Wages) -> Text? {
+  is_kept = @wages.list == listed.list and (@is_in_file or listed.list.is_empty())
+  if is_kept { none } else { to_json(listed) }
 }
 
 // Makes these the shop's wages, and writes the file unless it already has them.

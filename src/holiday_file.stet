@@ -1,4 +1,4 @@
-// The shop's holidays. They hold for every week, so they're in one file beside the sheets.
+// The file of the shop's holidays. They hold for every week, so it's beside the sheets.
 import error
 import io
 import json { Json }
@@ -12,16 +12,16 @@ pub data HolidayFile { holidays: List<Date> }
 pub HolidayFile is Json { is_saved = true }
 
 // `is_in_file` is false after a failed save, which may or may not have replaced the file.
-pub type Holidays { pub readonly dates: List<Date>, pub readonly is_in_file: Bool }
+pub type StoredHolidays { pub readonly dates: List<Date>, is_in_file: Bool }
 
-pub fn load(folder: Path) -> Holidays {
+pub fn load(folder: Path) -> StoredHolidays {
   contents = archive.read_if_there("{folder}/{file_name}")
-    else return Holidays { dates: listed_on_sheets(folder), is_in_file: false }
+    else return StoredHolidays { dates: listed_on_sheets(folder), is_in_file: false }
   file = json.decode_saved<HolidayFile>(contents) catch problem {
     fail error.other("{file_name} isn't a list of holidays: {problem}")
   }
 
-  Holidays { dates: file.holidays, is_in_file: true }
+  StoredHolidays { dates: file.holidays, is_in_file: true }
 }
 
 // A folder from before there was a file has all the holidays that any of its sheets lists.
@@ -41,12 +41,17 @@ fn listed_on_sheets(folder: Path) -> List<Date> {
   dates.keys().sorted()
 }
 
-pub fn Holidays.to_json(self) -> Text {
-  json.pretty(json.encode(HolidayFile { holidays: @dates })) + "\n"
+fn to_json(dates: List<Date>) -> Text {
+  json.pretty(json.encode(HolidayFile { holidays: dates })) + "\n"
+}
+
+// Returns what the file should hold for these holidays, if it may not.
+pub fn StoredHolidays.unsaved(self, dates: List<Date>) -> Text? {
+  if @is_in_file and @dates == dates { none } else { to_json(dates) }
 }
 
 // Makes these the shop's holidays, and writes the file unless it already has them.
-pub fn Holidays.save(edit self, folder: Path, dates: List<Date>) {
+pub fn StoredHolidays.save(edit self, folder: Path, dates: List<Date>) {
   claim @dates == dates and @is_in_file == succeeds
   claim if succeeds {
     (old @is_in_file and old @dates == dates) or io.save returned _
@@ -54,6 +59,6 @@ pub fn Holidays.save(edit self, folder: Path, dates: List<Date>) {
 
   if @is_in_file and @dates == dates { return }
   (@dates, @is_in_file) = (dates, false)
-  io.save("{folder}/{file_name}", @to_json())
+  io.save("{folder}/{file_name}", to_json(dates))
   @is_in_file = true
 }
