@@ -6,8 +6,8 @@ import ./grid { Grid }
 import ./payroll { Report }
 import ./review { Neighbors, Outcome, Person, Review }
 import ./rules { Rules }
-import ./rules_form { Field, Form }
-import ./wage_form { Editor }
+import ./rules_form
+import ./wage_form
 import ./wages { Change, Wage, Wages }
 import ./week { Week }
 
@@ -32,11 +32,8 @@ pub type App {
   neighbors: Frozen<Neighbors>,
   pub readonly review: Frozen<Review>,
   pub dialog: Dialog? = none,
-  // What the settings dialog holds.
-  pub form: Form,
-  // The setting whose text she's editing. In one at which she has just arrived, typing replaces it.
-  pub edited_field: Field? = none,
-  pub wage_editor: Editor = Editor {},
+  pub rules_editor: rules_form.Editor,
+  pub wage_editor: wage_form.Editor = wage_form.Editor {},
   // Why the last save failed, until one succeeds.
   pub save_failure: Text? = none,
   // What this week's payroll file holds, if there is one.
@@ -60,7 +57,7 @@ pub fn App.new(
   current = Frozen.of(Review.of(entries, days, rules, neighbors, wages))
   App {
     days,
-    form: Form.of(rules),
+    rules_editor: rules_form.Editor.of(rules),
     rules,
     borrows_rules,
     wages,
@@ -176,8 +173,8 @@ pub fn App.person(self) -> read Person? {
 
 pub fn App.open(edit self, take dialog: Dialog) {
   @edit_grid((edit cells, days) => cells.finish_typing(days))
-  (@form, @edited_field) = (Form.of(@rules), none)
-  @wage_editor = Editor {}
+  @rules_editor = rules_form.Editor.of(@rules)
+  @wage_editor = wage_form.Editor {}
   @export_failure = none
   @dialog = dialog
 }

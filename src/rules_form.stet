@@ -132,3 +132,9 @@ fn parse_dates(text: Str) -> List<Date>? {
   for item in clock.list_items(text) { dates.push_unique(try Date.parse(item)) }
   dates.sorted()
 }
+
+// What the settings dialog holds. `edited_field` is the setting whose text she's editing. In one at
+// which she has just arrived, typing replaces it.
+pub data Editor { form: Form, edited_field: Field? = none }
+
+pub fn Editor.of(current: Rules) -> Editor { Editor { form: Form.of(current) } }

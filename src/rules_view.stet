@@ -2,6 +2,7 @@
 import extra/term_ui as ui
 import extra/tui { Event }
 import ./app { App }
+import ./question
 import ./rules { Rules }
 import ./rules_form { Field, Form }
 import ./styles
@@ -22,12 +23,12 @@ pub fn dialog(edit state: App) {
     width: :fixed(76),
     () => ui.column(gap: 1, padding: (1, 0), () => {
       if state.dialog is some(:settings) { replace_on_arrival(edit state) }
-      is_submitted = fields(edit state.form)
-      typed = state.form.rules(state.rules) catch invalid {
+      is_submitted = fields(edit state.rules_editor.form)
+      typed = state.rules_editor.form.rules(state.rules) catch invalid {
         ui.text("{invalid.field.title}: {invalid.advice()}", style: styles.problem)
         if is_submitted {
           ui.focus(invalid.field.name)
-          state.edited_field = invalid.field
+          state.rules_editor.edited_field = invalid.field
         }
 
         return keys(edit state)
@@ -45,9 +46,14 @@ pub fn dialog(edit state: App) {
 fn replace_on_arrival(edit state: App) {
   ui.intercept_keys(event => {
     field = Field.all.first_where(found => ui.has_focus(found.name)) else return false
-    if state.edited_field == field { return false }
-    if is_typing(event) and field != :holidays { state.form.text(field) = "" }
-    state.edited_field = if is_typing(event) or is_editing(event) { field } else { none }
+    if state.rules_editor.edited_field == field { return false }
+    if is_typing(event) and field != :holidays { state.rules_editor.form.text(field) = "" }
+    state.rules_editor.edited_field = if is_typing(event) or is_editing(event) {
+      field
+    } else {
+      none
+    }
+
     false
   })
 }
@@ -91,7 +97,7 @@ fn keys(edit state: App) {
 
 // The settings stay open beneath the question, so that she returns to them as she left them.
 pub fn removal_dialog(edit state: App, typed: Rules) {
-  claim before App.confirm_removal(_) { last is_letter_pressed('y', 'Y') returned true }
+  claim before App.confirm_removal(_) { last question.ask returned some(:yes) }
 
   dialog(edit state)
   removed = state.holidays_removed_by(typed)
@@ -100,13 +106,11 @@ pub fn removal_dialog(edit state: App, typed: Rules) {
       count = removed.size.with_noun("holiday", "holidays")
       ui.text("Remove {count}? This changes every week.", style: styles.problem)
       ui.scroll("dates", () => ui.text(removed.map(date => "{date}").join(", ")))
-      ui.label("y remove  n or esc go back", style: styles.muted)
-      if is_letter_pressed('y', 'Y') { state.confirm_removal() }
-      if is_letter_pressed('n', 'N') or ui.is_pressed(:escape) { state.dialog = :settings }
+      match question.ask("remove") {
+        some(:yes) => state.confirm_removal()
+        some(:no) => state.dialog = :settings
+        none => {}
+      }
     })
   })
-}
-
-pub fn is_letter_pressed(lower: Char, upper: Char) -> Bool {
-  ui.is_pressed(:char(lower)) or ui.is_pressed(:char(upper))
 }

@@ -132,7 +132,7 @@ test "whatever is pressed, just the first typing on arriving at a setting replac
   _ = desk.press(ctrl('o'))
   for key in List.filled(Int(first), FormKey.next(false)) + keys {
     expected.follow(edit desk, key)
-    expect desk.state.form == expected.form
+    expect desk.state.rules_editor.form == expected.form
   }
 }
 

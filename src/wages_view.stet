@@ -5,7 +5,7 @@ import extra/term_ui as ui
 import extra/tui { Style }
 import ./app { App }
 import ./names
-import ./rules_view { is_letter_pressed }
+import ./question
 import ./styles
 import ./wage_form { Field, Form }
 import ./wages { Change, Wage }
@@ -187,25 +187,25 @@ fn refuse_paste(edit state: App, line_number: Size, advice: Str) {
 
 // The list stays open beneath the question, so that she returns to it as she left it.
 pub fn change_dialog(edit state: App, change: Change) {
-  claim before App.confirm_wage_change(_) { last is_letter_pressed('y', 'Y') returned true }
+  claim before App.confirm_wage_change(_) { last question.ask returned some(:yes) }
 
   dialog(edit state)
   ui.dialog("wage_change", "Wages", width: :fixed(76), () => {
     ui.column(gap: 1, padding: (1, 0), () => {
-      verb = if change.after is none { "remove" } else { "change" }
-      ui.text("{question(change)}\nThis changes every week that it covers.", style: styles.problem)
-      ui.label("y {verb}  n or esc go back", style: styles.muted)
-      if is_letter_pressed('y', 'Y') {
-        state.confirm_wage_change()
-        report_change(edit state, change)
+      ui.text("{wording(change)}\nThis changes every week that it covers.", style: styles.problem)
+      match question.ask(if change.after is none { "remove" } else { "change" }) {
+        some(:yes) => {
+          state.confirm_wage_change()
+          report_change(edit state, change)
+        }
+        some(:no) => state.dialog = :wages
+        none => {}
       }
-
-      if is_letter_pressed('n', 'N') or ui.is_pressed(:escape) { state.dialog = :wages }
     })
   })
 }
 
-fn question(change: Change) -> Text {
+fn wording(change: Change) -> Text {
   match change.after {
     some(after) => "Change {change.before.description()}\nto {after.description()}?"
     none => "Remove {change.before.description()}?"
