@@ -38,7 +38,7 @@ pub fn Entry.is_blank(self) -> Bool {
 pub fn Entry.tidy_name(self) -> Text { names.tidy(@name) }
 
 // Rows that have the same key are the same person's.
-pub fn Entry.person_key(self) -> Text { names.key(@tidy_name()) }
+pub fn Entry.person_key(self) -> Text { names.key(@name) }
 
 pub table Mistake | advice: Str {
   missing         | "it has to be filled in."

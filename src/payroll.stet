@@ -1,6 +1,5 @@
 // The totals that go to payroll.
 import csv
-import unicode
 import ./entry { Entry }
 import ./gross
 import ./names
@@ -133,7 +132,7 @@ fn to_csv(rows: [List<Text>]) -> Text {
 pub fn people_by_name(sheet: Review) -> List<Person> {
   claim is_permutation(result, sheet.people.values())
 
-  sheet.people.values().sorted_by(person => unicode.nfd(names.spelling(person.name)))
+  sheet.people.values().sorted_by(person => names.export_order(person.name))
 }
 
 // Payroll never gets a sheet on which a worked minute is left out, or is on two of a person's rows.

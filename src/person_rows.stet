@@ -23,7 +23,7 @@ fn review_person(
 
   claim result.has_paid_rows(key, entries, outcomes)
   claim result.shares.follow(days, rules, own_wages)
-  claim names.key(result.name) == key
+  claim names.key_of_tidy(result.name) == key
   claim if key.is_empty() { result.paid_rows.is_empty() }
 
   complete = read_rows(entries, rows, days, edit outcomes)

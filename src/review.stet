@@ -165,7 +165,7 @@ pub fn Review.of(
     if result.outcomes[row] is :paid(_) { result.people.has(typed.person_key()) }
   }
 
-  claim every key, person in result.people { names.key(person.name) == key }
+  claim every key, person in result.people { names.key_of_tidy(person.name) == key }
   claim every key, person in result.people {
     person.has_paid_rows(key, entries, result.outcomes)
       and person.shares.follow(days, rules, shop_wages.of_person(key))
@@ -185,7 +185,7 @@ pub fn Review.of(
       }
     }
 
-    invariant every done, person in people { names.key(person.name) == done }
+    invariant every done, person in people { names.key_of_tidy(person.name) == done }
     invariant every done, person in people {
       not _rest.has(done)
         and person.has_paid_rows(done, entries, outcomes)

@@ -49,7 +49,7 @@ fn without_twins(listed: [Wage]) -> List<Wage> {
   var kept = List<Wage>(), amounts = Set<(Text, Date, Hourly)>(), spellings = Set<(Text, Date)>()
   for wage in listed {
     is_new_amount = amounts.add((wage.person_key(), wage.from, wage.hourly))
-    is_new_spelling = spellings.add((names.spelling(wage.name), wage.from))
+    is_new_spelling = spellings.add((names.legacy_key(wage.name), wage.from))
     if is_new_amount or not is_new_spelling { kept.push(wage) }
   }
 

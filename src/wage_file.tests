@@ -5,8 +5,8 @@ with Fs, Disk, FileInfo, FileControl = FakeDisk.new()
 
 const folder: Path = "shop"
 
-// `spelling` is the same for names that were one person's before the rarer quotes counted.
-table Name | text: Str | person: Int | spelling: Int {
+// `legacy_key` is the same for names that were one person's before the rarer quotes counted.
+table Name | text: Str | person: Int | legacy_key: Int {
   plain    | "O'Brien" | 1           | 1
   curled   | "O’BRIEN" | 1           | 1
   acute    | "O´Brien" | 1           | 2
@@ -34,7 +34,7 @@ test "a person's saved wages from one date are one, if they're equal and were tw
     twins = lines[..index].filter(other => other.is_twin_of(line))
     if twins.is_empty() { expected.push(line.wage()) }
     for twin in twins {
-      if twin.is_higher != line.is_higher or twin.name.spelling == line.name.spelling {
+      if twin.is_higher != line.is_higher or twin.name.legacy_key == line.name.legacy_key {
         is_refused = true
       }
     }

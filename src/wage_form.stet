@@ -31,8 +31,7 @@ pub fn Form.text(self, field: Field) -> edit Text {
 
 // Returns the wage, or fails with the leftmost field that's in the way.
 pub fn Form.wage(self) -> Wage {
-  name = names.tidy(@name)
-  if names.key(name).is_empty() { fail Invalid { field: :person } }
+  name = names.parse(@name) else fail Invalid { field: :person }
   from = Date.parse(unicode.trim(@from)) else fail Invalid { field: :from }
   hourly = money.parse_hourly(unicode.trim(@hourly)) else fail Invalid { field: :hourly }
   Wage { name, from, hourly }

@@ -1,6 +1,5 @@
 // The shop's hourly wages, each of which holds from its date until that person's next.
 import time { Date }
-import unicode
 import ./clock
 import ./money { Hourly }
 import ./names
@@ -10,8 +9,7 @@ pub data Wage { name: Text, from: Date, hourly: Hourly }
 
 pub fn Wage.description(self) -> Text { "{@name}'s wage of {@hourly} from {@from}" }
 
-// This is `Entry.person_key` of a row with the same name.
-pub fn Wage.person_key(self) -> Text { names.key(names.tidy(@name)) }
+pub fn Wage.person_key(self) -> Text { names.key(@name) }
 
 pub type Wages {
   // By name, and then by date.
@@ -69,7 +67,7 @@ pub fn Wages.of(listed: [Wage]) -> Wages {
     own.push(wage)
   }
 
-  Wages { list: listed.sorted_by(wage => (unicode.nfd(wage.person_key()), wage.from)), by_person }
+  Wages { list: listed.sorted_by(wage => (names.wage_order(wage.name), wage.from)), by_person }
 }
 
 // With no `after`, the wage is removed.
