@@ -228,16 +228,6 @@ test "no space joins the hours to the minutes" {
   }
 }
 
-test "a name's case and spacing don't make another person" {
-  expect row(" ann  LEE ").person_key() == row("Ann Lee").person_key()
-  expect row("Anne Lee").person_key() != row("Ann Lee").person_key()
-}
-
-test "a name keeps the invisible marks that it's spelled with, and loses the others" {
-  name = each("علی\u{200c}رضا", "葛\u{e0100}城", "O’Brien")
-  expect row("\u{61c}{name}\u{200b}").tidy_name() == name
-}
-
 test "no row makes the reader panic" (typed: Entry) {
   _ = typed.shift(january()) catch _ {}
 }

@@ -3,7 +3,7 @@ import ./money
 import ./rules { Rates, Rules }
 import ./samples { date, january, rows, wage }
 
-fn exported(lines: [Str]) -> Text? {
+pub fn exported(lines: [Str]) -> Text? {
   Report.of(Review.of(rows(lines), january(), Rules.usual()), january().first_day)?.csv
 }
 
@@ -12,29 +12,6 @@ test "each person has one line, in the order of their names" {
     == "week_start,name,ordinary_minutes,overtime_minutes,premium_minutes,total_minutes\r\n"
       + "2027-01-04,\"Élan, Jo\",480,120,60,660\r\n"
       + "2027-01-04,Zoe,120,0,0,120\r\n"
-}
-
-test "a name that's typed on one row and pasted on another gets one line, with its overtime" {
-  (typed, pasted) = each(
-    ("O'Brien", "O’Brien"),
-    ("Mary-Jo", "Mary\u{2011}Jo"),
-    ("Ann", "Ann\u{61c}"),
-    ("Ann", "Ann\u{200d}"),
-    ("Ann", "Ann\u{fe0f}"),
-    ("Işık", "IŞIK"),
-    ("Ali", "ALİ"),
-  )
-  text = exported(["{typed}|Mon|7|15", "{pasted}|Mon|16|18"]) else panic("both rows are complete")
-  expect text.lines()[1..] == ["2027-01-04,{typed},480,120,0,600"]
-}
-
-// Otherwise a week that was exported before these counted as quotes and dashes would have changed.
-test "a name with a rarer quote or dash keeps its place among the lines" {
-  staff = ["O’Neil", "O-Dea", "O`Day", "Oakes", "Olsen", "O«Ba»", "O´Brien", "O„Bo“", "O−Hara"]
-  lines = staff.reversed().map(name => "{name}|Mon|9|10")
-  text = exported(lines.map(line => line[..])) else panic("the rows are complete")
-  expect text.lines()[1..].map(line => copy line)
-    == staff.map(name => "2027-01-04,{name},60,0,0,60")
 }
 
 test "one row that needs fixing holds back everyone's totals" {

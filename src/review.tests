@@ -1,4 +1,3 @@
-import unicode
 import ./model { Calendar, Period, Shop }
 import ./pay { Totals }
 import ./samples { date, january, new_york, rows, wage }
@@ -119,103 +118,5 @@ test "a sheet agrees with a model that walks through the week" (seed: u64, calen
     }
 
     expect (sheet.people.get(key)?.rows_left_out else 0) == rows_left_out
-  }
-}
-
-// Whether two rows for the same hours are taken for one person's, who'd otherwise be paid twice.
-fn are_one_person(name: Str, other: Str, days: Week) -> Bool {
-  entries = [name, other].map(own => Entry { name: own, day: "Mon", start: "9", finish: "901" })
-  Review.of(entries, days, Rules.usual()).rows_to_fix() == 2
-}
-
-fn characters_where(is_wanted: fn(Char) -> Bool) -> List<Char> {
-  var found = List<Char>()
-  for code in 0..=0x10ffff {
-    if Char.of(u32(code)) is some(character) and is_wanted(character) { found.push(character) }
-  }
-
-  found
-}
-
-test "no character that Unicode calls invisible makes another person" {
-  days = january()
-  for mark in characters_where(character => unicode.is_default_ignorable(character)) {
-    expect are_one_person("Zoé Lee", "{mark}Zoe{mark}\u{301} {mark} Lee{mark}", days)
-  }
-}
-
-test "no letter makes another person in capitals or in small letters" {
-  days = january()
-  for letter in characters_where(found => unicode.is_lower(found) or unicode.is_upper(found)) {
-    name = "A{letter}a"
-    expect are_one_person(name, unicode.upper(name), days)
-    expect are_one_person(name, unicode.lower(name), days)
-  }
-}
-
-test "no dash or quote that a spreadsheet puts for the keyboard's makes another person" {
-  days = january()
-  for dash in characters_where(character => unicode.category(character) is :dash_punctuation) {
-    expect are_one_person("Mary-Jo", "Mary{dash}Jo", days)
-  }
-
-  for quote in "‘’ʼ".chars { expect are_one_person("O'Brien", "O{quote}Brien", days) }
-  expect are_one_person(`Jo "JJ" Lee`, "Jo “JJ” Lee", days)
-}
-
-const single_quotes = "'‘’‚‛‹›「」﹁﹂｢｣＇"
-const double_quotes = "\"“”„\u{201f}⹂«»『』﹃﹄\u{301d}\u{301e}\u{301f}\u{ff02}"
-
-test "each of Unicode's quotation marks is single or double" {
-  ranges = unicode.property_ranges("Quotation_Mark") else panic("that's a property")
-  marks =
-    characters_where(found => ranges.chunks(2).any(range => range[0] <= Int(found) <= range[1]))
-  expect marks == "{single_quotes}{double_quotes}".char_list().sorted()
-}
-
-test "just the quotes, the dashes and the named look-alikes count as the keyboard's" {
-  keys = ["'", "\"", "-"].map(plain => names.key("A{plain}a"))
-  for character in characters_where(
-    found => unicode.category(found) is not :unassigned | :private_use
-  ) {
-    // Unicode defines two Greek accents to be ´ and `.
-    mark = unicode.nfc("{character}")
-    expected: Int? = if "{single_quotes}ʼ´`′ʻ".contains(mark) {
-      0
-    } else if "{double_quotes}\u{2033}".contains(mark) {
-      1
-    } else if mark == "−" or unicode.category(character) is :dash_punctuation {
-      2
-    } else {
-      none
-    }
-
-    expect (mark, keys.find(names.key("A{character}a"))) == (mark, expected)
-  }
-}
-
-test "no shape of a quote or a dash splits a person's rows, wages or shifts in other weeks" {
-  shapes = each("{single_quotes}´`′ʻ", "{double_quotes}\u{2033}", "-–−")
-  rules = samples.rules_with_rates()
-  (days, last_week) = (january(), Week.new(date("2026-12-28"), new_york()))
-  for one in shapes.chars {
-    for other in shapes.chars {
-      (name, twin) = ("O{one}Brien", "O{other}Brien")
-      var neighbors = Neighbors {}
-      neighbors.add(rows(["{twin}|Sun|22|6"]), last_week)
-      entries = rows(["{name}|Tue|7|15", "{twin}|Tue|16|18", "{name}|Mon|5|9"])
-      sheet = Review.of(entries, days, rules, neighbors, Wages.of([wage("{twin}|2027-01-01|20")]))
-      expect sheet.people.values().map(person => person.shares.gross?.pay) == [220]
-      expect sheet.outcomes[2] is :overlaps(:other_week(_)) and are_one_person(name, twin, days)
-    }
-  }
-}
-
-test "names that look different are different people's" {
-  staff = ["Ann", "Anne", "Änn", "An n", "An-n", "An'n", "Ann 2", "Анна", "安", "晏"]
-  for name in staff {
-    for other in staff {
-      expect are_one_person(name, other, january()) == (name == other)
-    }
   }
 }

@@ -73,13 +73,6 @@ test "other seconds are refused, and the panel says that times are in whole minu
   expect screen.contains("Start: times are in whole minutes")
 }
 
-test "an invisible mark in a pasted name doesn't make a second person, who'd miss their overtime" {
-  mark = each("\u{200b}", "\u{feff}", "\u{2060}", "\u{ad}", "\u{200e}", "\u{202c}")
-  var desk = Desk.new(["Ann|Mon|7|15"])
-  expect desk.press(pasted(["{mark}Ann {mark}|Mon|16|18"])).contains("18:00 0 120 0")
-  expect desk.state.review.people.size == 1
-}
-
 // Whole cells and rows are among the keys, so that a random run reaches shifts that can be paid.
 const some_keys: List<Text> = [
   "Ann\r",

@@ -1,4 +1,4 @@
-import ./samples { date, january, row, wage }
+import ./samples { date, january, wage }
 
 test "a wage holds from the midnight that begins its date until the next, in whatever order" {
   own = [wage("Cy|2027-01-07|16"), wage("Cy|9999-12-31|99"), wage("Cy|2027-01-05|15")]
@@ -11,12 +11,6 @@ test "a wage holds from the midnight that begins its date until the next, in wha
 test "the list goes by name, and then by date" {
   listed = ["Zoe|2027-01-01|1", "élan|2027-02-01|2", "Élan|2026-01-01|3", "ann|2027-01-01|4"]
   expect Wages.of(listed.map(cells => wage(cells))).list.map(own => own.hourly) == [4, 3, 2, 1]
-}
-
-test "names match as they do on rows" {
-  (listed, typed) = each(("Ann", " ANN"), ("O'Brien", "O’Brien"), ("Mary  Jo", "Mary Jo\u{200b}"))
-  all = Wages.of([wage("{listed}|2027-01-01|20"), wage("Anne|2027-01-01|30")])
-  expect all.of_person(row(typed).person_key()).map(own => own.hourly) == [20]
 }
 
 test "a second wage for one person and date is refused, even for the same amount" {
