@@ -1,10 +1,32 @@
 // What reaches the payroll file, and what the screen says about it.
 import server/scenarios { read_file }
-import /test/keyboard { ctrl, down, escape, home, pasted }
+import /test/keyboard { ctrl, down, escape, home, pasted, up }
 import ../main { on_machine }
 import ./folder { this_week, payroll_file, old_sheet }
 import ./manager {
   screen, press, open, new_shop, shop_with_a_row, quit, close_dialog, add_wages, set_rates, export,
+}
+
+test "README.md's steps lead from an empty folder to its export" with scenarios {
+  on_machine(() => {
+    program = new_shop("2027-01-04")
+    press(program, "Ann\rmon\r8\r6pm\r12-1230\r", "1 Ann Mon 08:00 18:00 12:00-12:30 480 90 0")
+    press(program, up, "Daily overtime began Mon 16:30, after 8h of work for Monday.")
+    for part in [
+      "Mon 08:00–12:00 240 min ordinary within the thresholds",
+      "Mon 12:00–12:30 30 min break unpaid",
+      "Mon 12:30–16:30 240 min ordinary within the thresholds",
+      "Mon 16:30–18:00 90 min overtime past the daily threshold",
+    ] {
+      expect screen(program).contains(part)
+    }
+
+    expect export(program) == [
+      "week_start,name,ordinary_minutes,overtime_minutes,premium_minutes,total_minutes",
+      "2027-01-04,Ann,480,90,0,570",
+    ]
+    quit(program)
+  })
 }
 
 test "the totals are exported only once the rows are fixed" with scenarios {
