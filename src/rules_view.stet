@@ -4,7 +4,7 @@ import extra/tui { Event }
 import ./app { App }
 import ./question
 import ./rules { Rules }
-import ./rules_form { Field, Form }
+import ./rules_form { Editor, Field, Form }
 import ./styles
 
 // This many fit on a screen of 24 rows. A longer list scrolls.
@@ -22,7 +22,7 @@ pub fn dialog(edit state: App) {
     "Settings",
     width: :fixed(76),
     () => ui.column(gap: 1, padding: (1, 0), () => {
-      if state.dialog is some(:settings) { replace_on_arrival(edit state) }
+      if state.dialog is some(:settings) { replace_on_arrival(edit state.rules_editor) }
       is_submitted = fields(edit state.rules_editor.form)
       typed = state.rules_editor.form.rules(state.rules) catch invalid {
         ui.text("{invalid.field.title}: {invalid.advice()}", style: styles.problem)
@@ -43,17 +43,12 @@ pub fn dialog(edit state: App) {
 
 // Empties a setting just before its input gets the first typing, so that it's replaced as a cell
 // is.
-fn replace_on_arrival(edit state: App) {
+fn replace_on_arrival(edit editor: Editor) {
   ui.intercept_keys(event => {
     field = Field.all.first_where(found => ui.has_focus(found.name)) else return false
-    if state.rules_editor.edited_field == field { return false }
-    if is_typing(event) and field != :holidays { state.rules_editor.form.text(field) = "" }
-    state.rules_editor.edited_field = if is_typing(event) or is_editing(event) {
-      field
-    } else {
-      none
-    }
-
+    if editor.edited_field == field { return false }
+    if is_typing(event) and field != :holidays { editor.form.text(field) = "" }
+    editor.edited_field = if is_typing(event) or is_editing(event) { field } else { none }
     false
   })
 }
