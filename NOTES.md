@@ -11,13 +11,13 @@ There are none.
 5. Nothing goes to payroll while a row is incomplete or overlaps another, or, in a week with rates, while a worked minute has no wage.
 6. What I typed is still there when I come back, or I'm told that it couldn't be saved.
 7. No holiday is removed, and no wage is changed or removed, unless I confirmed it. A holiday that I removed never comes back by itself.
-8. A break with am or pm at just one end, and a time from 1:00 to 12:59 at the other, is never read as 12 hours or more on the clock.
+8. If just one end of a break has am or pm, and the other is from 1:00 to 12:59, that end takes whichever makes the break shorter. So it's never read as 12 hours or more on the clock, and `5-5pm` is refused.
 9. A wage holds from the midnight that begins its date until that person's next wage. Nobody has two from one date.
 10. A person's gross pay is within half a cent of the exact worth of their worked minutes, each at the wage in force then and the highest percentage that applies. It's rounded once for the week, with a half going up.
 11. A person's ordinary, overtime, night and holiday pay add up to their gross pay, and are the same on Ctrl-W and in the export. Each is less than a cent from the exact worth of the minutes paid at that rate, so a rate with no minutes has 0.00.
 12. A complete row with more break than work always has its warning with the totals, before I export.
 13. Once a week has its own thresholds, night hours and rates, they only change when I change them on that week.
-14. Names that differ only in the shape of a quote or a dash are paid as one person.
+14. Names are paid as one person if they differ only in case, in extra spaces, in invisible marks such as a zero-width space, or in the shape of a quote or a dash, as O'Brien and O’Brien do.
 
 ## Other rules that a user would notice
 
@@ -26,7 +26,6 @@ There are none.
 - Two of a person's shifts overlap if they share any minute between start and finish, even one in a break. That includes shifts on the sheets of the weeks before and after.
 - A row that's incomplete or overlaps isn't counted, and the panel warns that the person's other rows may change.
 - A break is unpaid, so a paid one is left off the sheet. It needs its two clock times. A bare length is refused, since where it falls decides which minutes are paid at which rate.
-- If just one end of a break has am or pm, and the other is from 1:00 to 12:59, that end takes whichever makes the break shorter. So `5-5pm` has no length, and is refused.
 - A break that's saved in the middle of typing stays as it was typed, and is read by the same rules.
 - Times are in whole minutes, so `9:00:00 AM` is accepted and `9:00:30` is refused.
 - In a clock time, any of Unicode's spaces, such as a no-break one, counts as an ordinary space. They're those with its White_Space property, so a zero-width space is refused. They can also stand around the commas between breaks or holidays.
@@ -35,7 +34,7 @@ There are none.
 - Both warnings are in the panel and with the totals, with the one about a break first. A row that overlaps another keeps the warning about its break, but not the one about its length. With the totals, each warning gives the numbers of its first three rows, and counts the rest.
 
 ### Names
-- Names are one person's if they differ only in case, in extra spaces, in invisible marks such as a zero-width space, or in the shape of a quote or a dash, as O'Brien and O’Brien do. Turkish ı and İ count as i. Other accents make another name.
+- Turkish ı and İ count as i. Other accents make another name.
 - Each of Unicode's quotation marks counts as `'` if it's single, and `"` if it's double. They're those with its Quotation_Mark property, which leaves out ornaments such as ❝. Of the corner brackets, 「」 are single and 『』 are double. `´`, `` ` ``, `′`, `ʻ` and `ʼ` count as `'` too, and `″` as `"`. Any dash, or the minus sign `−`, counts as `-`.
 - A later wage under another spelling of a name is a raise, even for a saved week whose rows have just the first spelling.
 - A person's line has the name on their first row. In the totals and the export, the rarer quotes and the minus sign sort as themselves, so `O´Brien` comes after `Olsen`. In the wages they sort as the keyboard's, so `O´Brien` comes first.

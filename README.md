@@ -62,7 +62,7 @@ In a week without rates, night hours and holidays are premium, which outranks ov
 
 The holidays are the whole shop's, so adding or removing one holds for every week. You're asked before any is removed or changed. Y goes ahead, and N or Esc returns to the settings with none of them applied.
 
-The thresholds, night hours and rates belong to each week. A new week borrows them from the weeks before it. They become its own for good once you change one of them on it, or open, leave or export it with a row.
+The thresholds, night hours and rates belong to each week. A new week borrows them, usually from the week before. They become its own for good once you change one of them on it, or open, leave or export it with a row.
 
 ## Rates, wages and gross pay
 To get gross pay, fill in all three rates in the settings, for overtime, nights and holidays. Each is a percentage of the wage from 100 to 1000, such as `150` or `162.5%`. A week without rates needs no wages, and has no gross pay.
